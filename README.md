@@ -1,0 +1,3 @@
+# DSC Run Notebook
+
+An HTTP service that keeps a lab's differential scanning calorimetry runs.

@@ -1,0 +1,47 @@
+// A notebook of calorimetry runs. Nobody signs in, so anyone who can reach it can use all of it.
+// NOTES.md lists the rules that must always hold.
+
+import cores
+import settings
+import system
+import server/attachments
+import server/auth
+import server/config
+import server/http
+import server/saved_state
+import ./state { database }
+import ./uploads
+
+// The whole lab shares one quota, so the default for a single owner would be too small.
+const export_quota = attachments.Options {
+  max_bytes_per_owner: 256 << 30,
+  max_files_per_owner: 1_000_000,
+}
+
+fn add_routes(edit router: http.Router<()>) {
+  uploads.add_routes(edit router)
+  router.health("/healthz", () => true)
+}
+
+fn main() {
+  system.private_file_modes()  // so that this machine's other users can't read what it saves
+  host = settings.host("HOST") else "127.0.0.1"
+  port = settings.port("PORT") else 8080
+  http_config = http.Config { max_body: 65_536 }
+
+  // Check the settings first, since opening the data may upgrade it, and that can't be undone.
+  http_config.validate(host)
+  with saved_state.Store = database.open(saved_state.Options { files: export_quota }) {
+    cores.each(config.core_count(port), _ => {
+      http.serve(
+        host,
+        port,
+        http_config,
+        auth.no_sign_in,
+        http.coded_errors,
+        add_routes,
+        store: database.upkeep(),
+      )
+    })
+  }
+}

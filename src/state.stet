@@ -1,0 +1,41 @@
+// The stored data, and the rules that every change to it follows.
+import server/attachments
+import server/saved_state { Tx }
+import server/store
+import ./sample { Sample }
+
+// What was uploaded. It never changes.
+pub data Upload { sample: Sample, at: Moment, file_name: Text, export: attachments.File }
+
+pub data Run { upload: Upload }
+
+pub type State {
+  pub runs: store.Table<Int, Run, store.InMemory, RunIndexes> = store.Table(),  // by number
+  pub last_number: Int = 0,
+}
+
+pub State is store.Tables
+
+pub const database = saved_state.Database<State>.new()
+
+pub data RunIndexes { pub export_hash: store.Index<Text> }
+
+RunIndexes is store.Indexes<Int, Run> {
+  fn add_keys(edit self, _number: Int, run: Run) { @export_hash.add(run.upload.export.sha256) }
+}
+
+pub State is saved_state.Stored {
+  keeps_files = true
+
+  fn rules(before: State, after: State, edit tx: Tx) {
+    State { runs, last_number: _ } = after
+
+    uploads_stay = runs.all_changes(before.runs, (_, old_run, new_run) => {
+      was = old_run else return true
+      new_run is some(now) and now.upload == was.upload
+    })
+
+    kept_uploads = tx.keeps_rule("an upload is never removed or altered", uploads_stay)
+    proved require kept_uploads
+  }
+}
