@@ -1,0 +1,141 @@
+// Finds the temperature and heat flow columns of an export by their headings, and converts their
+// units.
+import csv
+import ./sample { Milligrams }
+
+pub type TemperatureUnit = celsius | kelvin | fahrenheit
+
+pub table FlowUnit    | milliwatts: F64 | is_per_gram: Bool {
+  microwatts          | 0.001           | false
+  milliwatts_total    | 1.0             | false
+  watts               | 1e3             | false
+  milliwatts_per_gram | 1.0             | true
+  watts_per_gram      | 1e3             | true
+}
+
+// A unit is none if the export names one that we don't know, such as an uncalibrated µV.
+pub data Columns {
+  separator: csv.Separator,
+  count: Size,
+  temperature_at: Size,
+  temperature_unit: TemperatureUnit?,
+  flow_at: Size,
+  flow_unit: FlowUnit?,
+}
+
+const separators: [csv.Separator] = ['\t', ';', ',']
+const punctuation = ascii_set_where(c => not c.is_letter() and not c.is_digit())
+
+// These may stand beside a unit, and don't change it.
+const filler: [Str] = ["deg", "degrees", "per", "endo", "exo", "up", "down", "sample"]
+
+pub fn TemperatureUnit.to_celsius(self, reading: F64) -> F64 {
+  match self {
+    :celsius => reading
+    :kelvin => reading - 273.15
+    :fahrenheit => (reading - 32.0) / 1.8
+  }
+}
+
+pub fn FlowUnit.to_watts_per_gram(self, reading: F64, mass: Milligrams) -> F64 {
+  reading * @milliwatts / if @is_per_gram { 1000.0 } else { F64(mass) }
+}
+
+// Returns the columns that this line heads, or none if it isn't a row of headings.
+pub fn Columns.headed_by(line: Str) -> Columns? {
+  if not line.lower_ascii().contains("temp") { return none }
+  for separator in separators {
+    headings = cells(line, separator).map(cell => words(cell))
+    flow_at = headings.find_where(heading => after_flow(heading) is not none) else continue
+
+    // Some instruments give the programmed temperature first, and the sample's own after it.
+    temperature_at = headings.find_where(
+      heading => is_temperature(heading) and heading.has("sample")
+    )
+      else headings.find_where(heading => is_temperature(heading))
+      else continue
+    if temperature_at == flow_at { continue }
+
+    return Columns {
+      separator,
+      count: headings.size,
+      temperature_at,
+      temperature_unit: temperature_unit(try after_temperature(headings[temperature_at])),
+      flow_at,
+      flow_unit: flow_unit(try after_flow(headings[flow_at])),
+    }
+  }
+
+  none
+}
+
+pub fn Columns.has_units(self) -> Bool { @temperature_unit is not none and @flow_unit is not none }
+
+// Takes the units from a row of their own, below the headings.
+pub fn Columns.read_units(edit self, row: [Text]) {
+  if row.get(@temperature_at).map(cell => words(cell)) is some(unit) and not unit.is_empty() {
+    @temperature_unit = temperature_unit(unit)
+  }
+
+  if row.get(@flow_at).map(cell => words(cell)) is some(unit) and not unit.is_empty() {
+    @flow_unit = flow_unit(unit)
+  }
+}
+
+// Splits a line into trimmed cells. The notes around an export's table needn't be valid CSV, so a
+// line with a stray quote is split at every separator.
+pub fn cells(line: Str, separator: csv.Separator) -> List<Text> {
+  if line.has('"') {
+    rows = csv.rows(line, separator) catch csv.ParseError(_) { [] }
+    if rows is [row] { return row.map(cell => Text(cell.trim())) }
+  }
+
+  line.split(separator).map(cell => Text(cell.trim()))
+}
+
+// Turns "DSC/(mW/mg)" into ["dsc", "mw", "mg"].
+fn words(cell: Str) -> List<Text> {
+  plain = cell.lower_ascii().replace("°", " ").replace("º", " ").replace("µ", "u").replace("μ", "u")
+  plain.split_in(punctuation).filter(word => not word.is_empty()).map(word => Text(word))
+}
+
+fn is_temperature(heading: [Text]) -> Bool { after_temperature(heading) is not none }
+
+// Returns the words that follow the name in a temperature's heading.
+fn after_temperature(heading: [Text]) -> [Text]? {
+  heading[(try heading.find_where(word => word is "temp" | "temperature")) + 1..]
+}
+
+// Returns the words that follow the name in a heat flow's heading.
+fn after_flow(heading: [Text]) -> [Text]? {
+  if heading.any(word => word.starts_with("deriv") or word == "baseline") { return none }
+  for at, word in heading {
+    if word is "dsc" | "heatflow" or (word == "flow" and at > 0 and heading[at - 1] == "heat") {
+      return heading[at + 1..]
+    }
+  }
+
+  none
+}
+
+fn unit_name(unit: [Text]) -> Text { unit.filter(word => not filler.has(word)).join("/") }
+
+fn temperature_unit(unit: [Text]) -> TemperatureUnit? {
+  match unit_name(unit) {
+    "" | "c" | "degc" | "celsius" => :celsius
+    "k" | "kelvin" => :kelvin
+    "f" | "degf" => :fahrenheit
+    else => none
+  }
+}
+
+fn flow_unit(unit: [Text]) -> FlowUnit? {
+  match unit_name(unit) {
+    "uw" => :microwatts
+    "" | "mw" => :milliwatts_total
+    "w" => :watts
+    "mw/g" | "uw/mg" => :milliwatts_per_gram
+    "w/g" | "mw/mg" | "normalized" | "normalized/w/g" => :watts_per_gram
+    else => none
+  }
+}

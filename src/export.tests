@@ -1,0 +1,63 @@
+// Every sample here weighs 10 mg, so 5 mW is 0.5 W/g.
+fn read_text(text: Str) -> List<Point> { read_points(text, 10) }
+
+const one_point: List<Point> = [Point { temperature: 20.5, flow: -0.5 }]
+
+test "the same reading in each layout" {
+  export = each(
+    "Temperature,Heat Flow\n20.5,-5",
+    "\u{feff}time_s,heat_flow_mw,temperature_c\r\n0,-5e0,20.5\r\n\r\n",
+    "Sample: \"PS\nSize\t10 mg\nTime (min)\tTemperature (°C)\tHeat Flow (mW)\n0\t20.5\t-5\nEnd\n",
+    "#MASS /mg:;10\n##Temp./°C;Time/min;DSC/(mW/mg)\n20,5;0,0;-0,5\n#END;1;x\n",
+    "Time,Temperature,Heat Flow (Normalized)\nmin,°C,W/g\n0,20,\n0,20.5,-0.5\n",
+    "Program Temperature,Sample Temperature,Baseline Heat Flow,Heat Flow\n21,20.5,0,-5",
+    "\"Time, s\",\"Temperature, K\",\"Heat flow, µW\"\n0,\"293,65\",-5000,\n",
+    "DSC run, temperature sweep\nMass,10\nTemp,Heat Flow\n20.5,-5",
+    "Temp [°F];Heat Flow [W]\n68.9;-0.005",
+    "Temp;Heat Flow\n[K];[mW/g]\n293.65;-500",
+  )
+
+  expect read_text(export) == one_point
+}
+
+test "Latin-1 and UTF-16 are read too" {
+  expect read_points(concat(["Temp/", [0xb0], "C;DSC/", [0xb5], "W\n20.5;-5000"]), 10) == one_point
+
+  var units = List<u16>(), little = List<u8>(), big = List<u8>()
+  units.extend_utf16("\u{feff}Temperature (°C)\tHeat Flow (mW)\r\n20.5\t-5\r\n")
+  for unit in units {
+    little.put_le16(unit)
+    big.put_be16(unit)
+  }
+
+  expect read_points(little, 10) == one_point and read_points(big, 10) == one_point
+}
+
+test "each segment is read by its own headings" {
+  export = "Temp,Heat Flow\n20.5,-5\n[step]\nHeat Flow (W/g),Temp\n-0.5,20.5\n"
+  expect read_text(export) == one_point + one_point
+}
+
+test "an export that could be misread is refused" {
+  expect read_text("") fails :no_headings
+  expect read_text("20,1\n21,2") fails :no_headings
+  expect read_text("Temp,Heat Flow\n") fails :no_readings
+  expect read_text("Temp,DSC/uV\n20,1") fails :unknown_flow_unit
+  expect read_text("Temp (mV),Heat Flow\n20,1") fails :unknown_temperature_unit
+  expect read_text("Temp,Heat Flow\n20,1\n21,NaN") fails :damaged_row(3)
+  expect read_text("Temp,Heat Flow\n2o,1") fails :damaged_row(2)
+  expect read_text("Temp,Heat Flow\n20,5,1,5") fails :damaged_row(2)
+  expect read_text("Temp,Heat Flow\n-274,1") fails :out_of_range(2)
+  expect read_text("Temp,Heat Flow\n20,1e300") fails :out_of_range(2)
+  expect read_text("\n" + ",".repeat(max_line_bytes + 1)) fails :long_line(2)
+}
+
+test "written points read back" (first: Point, rest: List<Point>) {
+  points = [first] + rest
+  rows = points.map(point => "{point.temperature},{point.flow}")
+  expect read_text("Temperature,Heat Flow (W/g)\n{rows.join("\n")}") == points
+}
+
+test "no bytes make the reader panic" (before: List<u8>, after: List<u8>, mass: Milligrams) {
+  _ = read_points(concat([before, "\nTemp,Heat Flow\n", after]), mass) catch Unreadable(_) { [] }
+}
