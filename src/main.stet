@@ -9,6 +9,7 @@ import server/auth
 import server/config
 import server/http
 import server/saved_state
+import server/saved_state_disk
 import ./state { database }
 import ./uploads
 
@@ -31,7 +32,8 @@ fn main() {
 
   // Check the settings first, since opening the data may upgrade it, and that can't be undone.
   http_config.validate(host)
-  with saved_state.Store = database.open(saved_state.Options { files: export_quota }) {
+  with saved_state.Store =
+      saved_state_disk.open(database, saved_state.Options { files: export_quota }) {
     cores.each(config.core_count(port), _ => {
       http.serve(
         host,

@@ -1,7 +1,8 @@
 // These tests run the real server on a simulated network, disk and clock.
 import multipart
 import tasks
-import server/scenarios { Reply, anonymous, kill, start, stored_rows }
+import server/scenarios { Reply, anonymous, kill, start }
+import server/scenarios_disk { disk_store_rows }
 
 with scenarios
 
@@ -41,7 +42,7 @@ test "a form that's sent twice at once makes one run" {
     })
 
     expect places == ["/runs/1", "/runs/1"]
-    expect stored_rows("runs").size == 1
+    expect disk_store_rows("runs").size == 1
   })
 }
 
@@ -56,6 +57,16 @@ test "an upload with a missing or impossible detail is refused" {
 
     no_file = post_form([:field("name", "PS"), :field("mass", "1"), :field("heating_rate", "1")])
     expect no_file.status() == 400
-    expect stored_rows("runs").is_empty()
+    expect disk_store_rows("runs").is_empty()
+  })
+}
+
+test "an export that can't be analyzed is refused with the reason, and nothing is kept" {
+  with_server(() => {
+    damaged = upload("PS", small_export + "40,x\n")
+    expect damaged.status() == 422 and damaged.contains("Line 4 of the export")
+    expect upload("PS", "%PDF-1.7").contains("needs a row of headings")
+    expect upload("PS", "Temp,Heat Flow\n90,1\n20,1\n").contains("no heating ramp")
+    expect disk_store_rows("runs").is_empty()
   })
 }

@@ -2,15 +2,26 @@
 import server/attachments
 import server/saved_state { Tx }
 import server/store
+import ./curve { Point }
 import ./sample { Sample }
 
 // What was uploaded. It never changes.
-pub data Upload { sample: Sample, at: Moment, file_name: Text, export: attachments.File }
+pub data Upload {
+  sample: Sample,
+  at: Moment,
+  file_name: Text,
+  export: attachments.File,
+  points_in_export: Size,
+  points_in_ramp: Size,
+}
 
 pub data Run { upload: Upload }
 
 pub type State {
   pub runs: store.Table<Int, Run, store.InMemory, RunIndexes> = store.Table(),  // by number
+
+  // Each run's heating ramp, by rising temperature. These are large, so they're kept on disk.
+  pub ramps: store.Table<Int, List<Point>, store.OnDisk> = store.Table(),
   pub last_number: Int = 0,
 }
 
@@ -28,7 +39,7 @@ pub State is saved_state.Stored {
   keeps_files = true
 
   fn rules(before: State, after: State, edit tx: Tx) {
-    State { runs, last_number: _ } = after
+    State { runs, ramps, last_number: _ } = after
 
     uploads_stay = runs.all_changes(before.runs, (_, old_run, new_run) => {
       was = old_run else return true
@@ -37,5 +48,10 @@ pub State is saved_state.Stored {
 
     kept_uploads = tx.keeps_rule("an upload is never removed or altered", uploads_stay)
     proved require kept_uploads
+
+    tx.guard_rule(
+      "a ramp is never removed or altered",
+      ramps.all_old_rows(before.ramps, _ => false),
+    )
   }
 }

@@ -3,9 +3,12 @@ import error
 import multipart
 import unicode
 import server/attachments
-import server/http { Anyone, NoLimit, Response }
+import server/http { Anyone, NoLimit, Request, Response }
 import server/rules
 import server/verbs { Verbs }
+import ./curve { Point }
+import ./export { Unreadable }
+import ./ramp
 import ./sample { KelvinPerMinute, Milligrams, Name, Quantity, Sample }
 import ./state { database, Run, State, Upload }
 
@@ -18,18 +21,28 @@ pub fn add_routes(edit router: http.Router<()>) {
   router.with(http.Options { max_body: max_form_bytes }, group => group.write("POST /runs", upload))
 }
 
-fn upload(_: Anyone<NoLimit>, form: multipart.Form) -> Response {
+fn upload(_: Anyone<NoLimit>, request: Request, form: multipart.Form) -> Response {
   sample = read_sample(form.fields)
-  export = form.file("export") else fail error.bad_request("Choose the instrument's export file.")
-  file_name: Text = export.header.client_file_name.first_bytes(255)
+  file = form.file("export") else fail error.bad_request("Choose the instrument's export file.")
+  file_name: Text = file.header.client_file_name.first_bytes(255)
+  measured = request.compute(() => read_export(file.content, sample.mass))
   number = attachments.create_many(
     rules.no_caller(),
     quota_owner,
     database.upload_folder(),
-    [export.content[..]],
+    [file.content[..]],
     database,
     (state, tx, files) => {
-      add_run(edit state, Upload { sample, at: tx.now, file_name, export: files[0] })
+      new = Upload {
+        sample,
+        at: tx.now,
+        file_name,
+        export: files[0],
+        points_in_export: measured.points_in_export,
+        points_in_ramp: measured.ramp.size,
+      }
+
+      add_run(edit state, new, measured.ramp)
     },
   )
 
@@ -38,14 +51,38 @@ fn upload(_: Anyone<NoLimit>, form: multipart.Form) -> Response {
 
 // Returns the run's number. The same export with the same details is the same run, so a form
 // that's sent twice makes only one.
-fn add_run(edit state: State, new: Upload) -> Int {
+fn add_run(edit state: State, new: Upload, points: [Point]) -> Int {
   for row in state.runs.all_with_key(it => it.export_hash, new.export.sha256) {
     if row.value().upload.sample == new.sample { return row.key() }
   }
 
   state.last_number += 1
   state.runs.insert(state.last_number, Run { upload: new })
+  state.ramps.insert(state.last_number, copy points)
   state.last_number
+}
+
+data Measured { points_in_export: Size, ramp: List<Point> }
+
+// The export is read before it's saved, so that the chemist hears at once if it's the wrong file.
+fn read_export(content: [u8], mass: Milligrams) -> Measured {
+  points = export.read_points(content, mass) catch why { fail error.new(422, explain(why)) }
+  heating = ramp.last_full_heating(points)
+    else fail error.new(422, "The export has no heating ramp. Its temperature never rises by 5 °C.")
+  Measured { points_in_export: points.size, ramp: heating }
+}
+
+fn explain(why: Unreadable) -> error.Sentence {
+  match why {
+    :no_headings => "The export needs a row of headings with a temperature and a heat flow, separated by commas, semicolons or tabs."
+    :no_readings => "The export has no readings below its headings."
+    :too_many_points => "The export has more than {export.max_points} readings."
+    :unknown_temperature_unit => "The temperature must be in °C, K or °F."
+    :unknown_flow_unit => "The heat flow must be in µW, mW, W, mW/g, W/g or mW/mg."
+    :long_line(line) => "Line {line} of the export is longer than {export.max_line_bytes} bytes."
+    :damaged_row(line) => "Line {line} of the export doesn't have one number under each heading."
+    :out_of_range(line) => "Line {line} of the export has an impossible temperature or heat flow."
+  }
 }
 
 fn read_sample(fields: multipart.Fields) -> Sample {
