@@ -1,0 +1,24 @@
+// Made-up thermograms, whose right answers are known.
+import random
+import ./curve { Celsius, Degrees, Flow, Point, WattsPerGram }
+
+pub fn point(temperature: F64, flow: F64) -> Point {
+  Point {
+    temperature: Degrees.from_float(temperature, :half_even)
+      else panic("a test's temperature fits"),
+    flow: Flow.from_float(flow, :half_even) else panic("a test's heat flow fits"),
+  }
+}
+
+// Samples `shape` from 20 to 180 °C, every quarter of a degree, and adds normal noise.
+pub fn sampled(noise: F64, seed: Int, shape: fn(F64) -> F64) -> List<Point> {
+  var rng = random.new(seed), points = List<Point>()
+  for quarter in 80..=720 {
+    temperature = F64(quarter) / 4.0
+    points.push(point(temperature, shape(temperature) + noise * rng.normal()))
+  }
+
+  points
+}
+
+pub fn drift(temperature: F64) -> F64 { -0.2 - 0.0005 * temperature }
