@@ -22,3 +22,12 @@ pub fn sampled(noise: F64, seed: Int, shape: fn(F64) -> F64) -> List<Point> {
 }
 
 pub fn drift(temperature: F64) -> F64 { -0.2 - 0.0005 * temperature }
+
+// A smooth step that's half done at `middle`, and all but over 15 degrees to either side.
+pub fn step(temperature: F64, middle: F64, height: F64) -> F64 {
+  height / (1.0 + ((middle - temperature) / 2.0).exp())
+}
+
+pub fn peak(temperature: F64, middle: F64, height: F64) -> F64 {
+  height * (-((temperature - middle) / 3.0).powi(2)).exp()
+}

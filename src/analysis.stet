@@ -1,0 +1,133 @@
+// Decides whether a curve has a glass transition between two windows, and where.
+import ./baseline { Baseline, Window }
+import ./curve { Celsius, Degrees, Point }
+
+// In W/g. Without a floor, rounding error would stand out from a curve that has no noise at all.
+pub const least_step = 1e-6
+
+pub type Ratio = Decimal(2)
+pub type Multiple = Ratio where 1 <= it <= 1_000
+
+pub data Windows { lower: Window, upper: Window } where lower.end < upper.start
+
+// A step is the upper baseline minus the lower one, in W/g, so its sign depends on which way the
+// instrument plots an endotherm.
+pub data Transition { temperature: Celsius, step: F64 }
+
+pub type Verdict =
+  | transition(Transition)
+  | too_few_points
+  | step_too_small(height: F64, needed: F64)
+  | step_uncertain(height: F64, needed: F64)
+  | baselines_cross
+  | never_halfway
+
+pub type Analysis {
+  pub readonly windows: Windows,
+  pub readonly multiple: Multiple,
+  pub readonly lower: Baseline?,
+  pub readonly upper: Baseline?,
+  pub readonly verdict: Verdict,
+}
+  // A reported transition lies between the windows.
+  claim if @verdict is :transition(found) {
+    @windows.lower.end <= found.temperature <= @windows.upper.start
+  }
+
+  // Its step is the distance between the baselines there, and stands out from the noise of both.
+  claim if @verdict is :transition(found) {
+    @lower is some(lower)
+      and @upper is some(upper)
+      and found.step == upper.at(F64(found.temperature)) - lower.at(F64(found.temperature))
+      and found.step.abs() >= F64(@multiple) * lower.spread
+      and found.step.abs() >= F64(@multiple) * upper.spread
+      and found.step != 0.0
+  }
+
+// `points` go by rising temperature.
+pub fn analyze(points: [Point], windows: Windows, multiple: Multiple) -> Analysis {
+  claim result.windows == windows and result.multiple == multiple
+  claim identical(result.lower, baseline.fit(points, windows.lower))
+  claim identical(result.upper, baseline.fit(points, windows.upper))
+
+  lower = baseline.fit(points, windows.lower)
+  upper = baseline.fit(points, windows.upper)
+  verdict: Verdict = if lower is some(below) and upper is some(above) {
+    judge(points, windows, Baselines { lower: below, upper: above }, multiple)
+  } else {
+    :too_few_points
+  }
+
+  Analysis { windows, multiple, lower, upper, verdict }
+}
+
+data Baselines { lower: Baseline, upper: Baseline }
+
+fn Baselines.step_at(self, temperature: Celsius) -> F64 {
+  @upper.at(F64(temperature)) - @lower.at(F64(temperature))
+}
+
+// How far a point is past the halfway line, toward the upper baseline. It's negative short of it.
+fn Baselines.past_halfway(self, point: Point) -> F64 {
+  step = @step_at(point.temperature)
+  above = F64(point.flow) - (@lower.at(F64(point.temperature)) + step / 2.0)
+  if step > 0.0 { above } else { -above }
+}
+
+fn Baselines.step_error_at(self, temperature: Celsius) -> F64 {
+  @lower.error_at(F64(temperature)).hypot(@upper.error_at(F64(temperature)))
+}
+
+fn judge(points: [Point], windows: Windows, lines: Baselines, multiple: Multiple) -> Verdict {
+  (from, to) = (windows.lower.end, windows.upper.start)
+  needed =
+    max(max(F64(multiple) * lines.lower.spread, F64(multiple) * lines.upper.spread), least_step)
+
+  // Straight lines are furthest apart at one end. If even that is noise, nothing else matters.
+  (first_step, last_step) = (lines.step_at(from), lines.step_at(to))
+  widest = max(first_step.abs(), last_step.abs())
+  if widest < needed { return :step_too_small(widest, needed) }
+  if (first_step > 0.0) != (last_step > 0.0) { return :baselines_cross }
+
+  temperature = halfway_temperature(points, from, to, lines) else return :never_halfway
+  step = lines.step_at(temperature)
+  if not (step.abs() >= needed) { return :step_too_small(step.abs(), needed) }
+
+  // Lines from narrow, distant windows drift apart by chance, even on a curve that has no step.
+  needed_for_certainty = F64(multiple) * lines.step_error_at(temperature)
+  if step.abs() < needed_for_certainty { return :step_uncertain(step.abs(), needed_for_certainty) }
+
+  :transition(Transition { temperature, step })
+}
+
+// Noise or a spike may take the curve over the halfway line several times. This picks the crossing
+// that leaves the fewest points on the wrong side, and the coldest if there's a tie.
+fn halfway_temperature(points: [Point], from: Celsius, to: Celsius, lines: Baselines) -> Celsius? {
+  claim if result is some(temperature) { from <= temperature <= to }
+
+  between = points.filter(point => from <= point.temperature <= to)
+  var lead = 0, best_lead = 0, split = 0
+  for at, point in between {
+    lead += if lines.past_halfway(point) < 0.0 { 1 } else { -1 }
+    if lead > best_lead {
+      best_lead = lead
+      split = at + 1
+    }
+  }
+
+  if split == 0 or split == between.size { return none }
+  crossing(between[split - 1], between[split], lines)
+}
+
+// Interpolates between a point that's short of halfway and the next, which isn't.
+fn crossing(short: Point, past: Point, lines: Baselines) -> Celsius {
+  require short.temperature <= past.temperature
+
+  claim short.temperature <= result <= past.temperature
+
+  shortfall = -lines.past_halfway(short)
+  share = shortfall / (shortfall + lines.past_halfway(past))
+  width = (past.temperature - short.temperature).units
+  offset = (share * F64(width)).round().to_int(0, width) else panic("a share is from 0 to 1")
+  short.temperature + Degrees.units(offset)
+}

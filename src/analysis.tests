@@ -1,0 +1,102 @@
+import ./made_up { drift, peak, point, sampled, step }
+
+const usual = Windows {
+  lower: Window { start: 40, end: 75 },
+  upper: Window { start: 125, end: 160 },
+}
+
+fn verdict(points: [Point], multiple: Multiple = 5) -> Verdict {
+  analyze(points, usual, multiple).verdict
+}
+
+fn found(points: [Point]) -> Transition {
+  :transition(transition) = verdict(points) else panic("expected a transition")
+  transition
+}
+
+type Middle = Int where 90 <= it <= 110
+
+test "a step is found at its half-height, in either direction" (middle: Middle, seed: u8) {
+  height = each(0.05, -0.05)
+  transition = found(sampled(0.0002, seed, t => drift(t) + step(t, F64(middle), height)))
+  expect (F64(transition.temperature) - F64(middle)).abs() < 0.2
+  expect (transition.step - height).abs() < 0.001
+}
+
+test "halfway follows baselines of different slopes, and falls between readings" {
+  // The baselines are 0 and t / 100. The curve climbs as t - 99.1, which is t / 200 at 99.598.
+  transition = found(sampled(0.0, 0, t => (t - 99.1).clamp(0.0, t / 100.0)))
+  expect transition.temperature == 99.598
+  expect (transition.step - 0.99598).abs() < 1e-9
+}
+
+test "a spike on either side, or an overshoot, doesn't move the transition" {
+  extra = each((80.0, 1.0), (120.0, -1.0))
+  spiked = sampled(0.0002, 1, t => step(t, 100.0, 0.05) + if t == extra.0 { extra.1 } else { 0.0 })
+  expect 99.9 < found(spiked).temperature < 100.1
+
+  overshot = sampled(0.0002, 1, t => step(t, 100.0, 0.05) + peak(t, 110.0, 0.1))
+  expect 99.9 < found(overshot).temperature < 100.1
+}
+
+test "the noisier baseline sets the bar, whichever it is" {
+  noisy = each(usual.lower, usual.upper)
+
+  // A zigzag of 0.01 has a spread of 0.01007, so a step of 0.1 is 9.93 times that.
+  points = sampled(0.0, 0, t => {
+    zigzag = if (t * 2.0).floor() == t * 2.0 { 0.01 } else { -0.01 }
+    step(t, 100.0, 0.1) + if F64(noisy.start) <= t <= F64(noisy.end) { zigzag } else { 0.0 }
+  })
+
+  expect verdict(points, 9.9) is :transition(_)
+  expect verdict(points, 10) is :step_too_small(height, needed)
+    and 0.099 < height < 0.101
+    and 0.1 < needed < 0.101
+}
+
+test "the step is judged at the transition, and not where the baselines are furthest apart" {
+  // The bar is about 0.02. The lines are 0.008 apart at 85 °C, and 0.028 apart at 125 °C.
+  points = sampled(0.004, 1, t => step(t, 85.0, 0.0005 * (t - 70.0)))
+  expect verdict(points) is :step_too_small(height, _) and height < 0.015
+}
+
+type Start = Int where 20 <= it <= 70
+type Width = Int where 3 <= it <= 25
+
+test "noise alone is never a transition" (seed: u16, start: Start, width: Width, gap: Start) {
+  lower = Window { start: Degrees(start), end: Degrees(start + width) }
+  upper = Window { start: lower.end + Degrees(gap), end: lower.end + Degrees(gap + width) }
+  points = sampled(each(0.0, 0.001), seed, drift)
+  expect analyze(points, Windows { lower, upper }, 5).verdict is not :transition(_)
+}
+
+test "narrow, distant windows don't make a step out of noise" {
+  narrow = Windows { lower: Window { start: 20, end: 23 }, upper: Window { start: 177, end: 180 } }
+  verdicts = List.filled_by(200, seed => analyze(sampled(0.001, seed, drift), narrow, 5).verdict)
+  expect verdicts.any(each => each is :step_uncertain(_, _))
+  expect not verdicts.any(each => each is :transition(_))
+}
+
+test "each other refusal has its reason" {
+  expect verdict([]) is :too_few_points
+  expect verdict(sampled(0.0, 0, drift)[..300]) is :too_few_points
+  expect verdict(sampled(0.0, 0, _ => 1.0)) is :step_too_small(_, _)
+  expect verdict(sampled(0.0002, 1, t => drift(t) + peak(t, 100.0, 1.0))) is :step_too_small(_, _)
+  expect verdict(sampled(0.0002, 1, t => (t - 100.0).powi(2) / 1e4)) is :baselines_cross
+
+  // There are no readings between the windows, or none that get halfway.
+  with_gap =
+    sampled(0.0, 0, t => step(t, 100.0, 1.0)).filter(each => not (70 < each.temperature < 130))
+  expect verdict(with_gap) is :never_halfway
+  expect verdict(with_gap[..201] + [point(80.0, 0.0), point(90.0, 0.1)] + with_gap[201..])
+    is :never_halfway
+}
+
+test "no curve makes the analysis panic" (
+  extra: List<Point>,
+  windows: Windows,
+  multiple: Multiple,
+) {
+  points = (sampled(0.001, 0, t => step(t, 100.0, 1.0)) + extra).sorted_by(each => each.temperature)
+  _ = analyze(points, each(windows, usual), multiple)
+}
