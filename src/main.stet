@@ -10,6 +10,8 @@ import server/config
 import server/http
 import server/saved_state
 import server/saved_state_disk
+import ./layout
+import ./run_page
 import ./state { database }
 import ./uploads
 
@@ -21,6 +23,7 @@ const export_quota = attachments.Options {
 
 fn add_routes(edit router: http.Router<()>) {
   uploads.add_routes(edit router)
+  run_page.add_routes(edit router)
   router.health("/healthz", () => true)
 }
 
@@ -40,7 +43,7 @@ fn main() {
         port,
         http_config,
         auth.no_sign_in,
-        http.coded_errors,
+        layout.error_page,
         add_routes,
         store: database.upkeep(),
       )

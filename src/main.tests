@@ -1,14 +1,26 @@
 // These tests run the real server on a simulated network, disk and clock.
 import multipart
 import tasks
-import server/scenarios { Reply, anonymous, kill, start }
+import server/scenarios { Reply, anonymous, kill, power_loss, start }
 import server/scenarios_disk { disk_store_rows }
+import ./made_up { drift, sampled, step }
 
 with scenarios
 
 fn with_server(scene: fn()) { scenarios.run(main, scene) }
 
 const small_export = "Temperature,Heat Flow\n20,1\n30,2\n"
+
+// The export of a 10 mg sample, in mW.
+fn export_of(shape: fn(F64) -> F64) -> Text {
+  rows = sampled(0.0002, 1, shape).map(point => "{point.temperature},{point.flow * 10}")
+  "Temperature (°C),Heat Flow (mW)\n{rows.join("\n")}\n"
+}
+
+// A glass transition of 0.05 W/g, which at 10 K/min is 0.3 J/(g·K).
+fn glassy_export(middle: F64 = 100.0) -> Text { export_of(t => drift(t) + step(t, middle, -0.05)) }
+
+fn get(path: Str) -> Reply { anonymous().get(path) }
 
 fn post_form(parts: [multipart.Part]) -> Reply {
   form = multipart.encode(parts) catch _ { panic("a test's form can be encoded") }
@@ -68,5 +80,31 @@ test "an export that can't be analyzed is refused with the reason, and nothing i
     expect upload("PS", "%PDF-1.7").contains("needs a row of headings")
     expect upload("PS", "Temp,Heat Flow\n90,1\n20,1\n").contains("no heating ramp")
     expect disk_store_rows("runs").is_empty()
+  })
+}
+
+test "a run's page has its details and its curve, and its export comes back as it was" {
+  with_server(() => {
+    export = concat([[0xb0, '\n'], glassy_export().replace("°", "")])
+    _ = upload("<b>PS</b>", export, mass: "10.50")
+    power_loss()
+    start([])
+
+    shown = get("/runs/1")
+    expect shown.body.contains("<h1>Run 1: &lt;b&gt;PS&lt;/b&gt;</h1>")
+    expect shown.contains("10.5 mg, heated at 10 K/min")
+    expect shown.body.contains(`class="curve"`)
+    expect get("/runs/1/export").bytes() == export
+    expect get("/runs/2").status() == 404 and get("/runs/2/export").status() == 404
+  })
+}
+
+test "a one-reading spike in a long run reaches the top of the plot" {
+  with_server(() => {
+    rows = List.filled_by(5_000, at => "{F64(at) / 20.0},{if at == 3_210 { 9 } else { at % 2 }}")
+    _ = upload("PS", "Temperature,Heat Flow\n{rows.join("\n")}")
+
+    // With its margin, the plot's highest point is 42.2 pixels down.
+    expect get("/runs/1").body.contains(",42.2 ")
   })
 }

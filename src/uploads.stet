@@ -11,6 +11,7 @@ import ./export { Unreadable }
 import ./ramp
 import ./sample { KelvinPerMinute, Milligrams, Name, Quantity, Sample }
 import ./state { database, Run, State, Upload }
+import ./thinning
 
 const max_form_bytes = 32 << 20
 
@@ -42,7 +43,7 @@ fn upload(_: Anyone<NoLimit>, request: Request, form: multipart.Form) -> Respons
         points_in_ramp: measured.ramp.size,
       }
 
-      add_run(edit state, new, measured.ramp)
+      add_run(edit state, new, measured)
     },
   )
 
@@ -51,25 +52,26 @@ fn upload(_: Anyone<NoLimit>, request: Request, form: multipart.Form) -> Respons
 
 // Returns the run's number. The same export with the same details is the same run, so a form
 // that's sent twice makes only one.
-fn add_run(edit state: State, new: Upload, points: [Point]) -> Int {
+fn add_run(edit state: State, new: Upload, measured: Measured) -> Int {
   for row in state.runs.all_with_key(it => it.export_hash, new.export.sha256) {
     if row.value().upload.sample == new.sample { return row.key() }
   }
 
   state.last_number += 1
   state.runs.insert(state.last_number, Run { upload: new })
-  state.ramps.insert(state.last_number, copy points)
+  state.ramps.insert(state.last_number, measured.ramp)
+  state.outlines.insert(state.last_number, measured.outline)
   state.last_number
 }
 
-data Measured { points_in_export: Size, ramp: List<Point> }
+data Measured { points_in_export: Size, ramp: List<Point>, outline: List<Point> }
 
 // The export is read before it's saved, so that the chemist hears at once if it's the wrong file.
 fn read_export(content: [u8], mass: Milligrams) -> Measured {
   points = export.read_points(content, mass) catch why { fail error.new(422, explain(why)) }
   heating = ramp.last_full_heating(points)
     else fail error.new(422, "The export has no heating ramp. Its temperature never rises by 5 °C.")
-  Measured { points_in_export: points.size, ramp: heating }
+  Measured { points_in_export: points.size, outline: thinning.thin(heating), ramp: heating }
 }
 
 fn explain(why: Unreadable) -> error.Sentence {

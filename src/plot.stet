@@ -1,0 +1,105 @@
+// Draws curves of heat flow against temperature, as SVG.
+import markup
+import ./curve { Point }
+
+// The plotting area, in pixels. The axes' labels go around it.
+const left = 84.0
+const right = 884.0
+const top = 16.0
+const bottom = 396.0
+
+// These stay distinct for readers who are color-blind.
+pub const colors: [Str] = [
+  "#0072b2", "#d55e00", "#009e73", "#cc79a7", "#e69f00", "#56b4e9", "#222222", "#7b3fb0",
+]
+
+data Axis { low: F64, high: F64 }
+
+// Leaves a margin on each side, and gives a flat curve some height.
+fn Axis.around(values: [F64], margin: F64) -> Axis {
+  low = values.min() else panic("a plot has points")
+  high = values.max() else panic("a plot has points")
+  room = if low == high { 0.5 } else { (high - low) * margin }
+  Axis { low: low - room, high: high + room }
+}
+
+fn Axis.share(self, value: F64) -> F64 { (value - @low) / (@high - @low) }
+
+// Returns round values along the axis, with their labels.
+fn Axis.ticks(self) -> List<(F64, Text)> {
+  rough = (@high - @low) / 10.0
+  exponent = rough.log10().floor().to_int() else panic("an axis has a length")
+  (digit, power) = match rough / 10.0.powi(exponent) {
+    leading if leading <= 1.0 => (1.0, exponent)
+    leading if leading <= 2.0 => (2.0, exponent)
+    leading if leading <= 5.0 => (5.0, exponent)
+    else => (1.0, exponent + 1)
+  }
+
+  spacing = digit * 10.0.powi(power)
+  first = (@low / spacing).ceil()
+  values = List.filled_by(11, at => (first + F64(at)) * spacing).filter(value => value <= @high)
+  values.map(value => (value, value.to_fixed(max(-power, 0))))
+}
+
+// Maps °C and W/g to pixels.
+pub type Frame { temperature: Axis, flow: Axis }
+
+pub fn Frame.around(points: [Point]) -> Frame {
+  require not points.is_empty()
+
+  Frame {
+    temperature: Axis.around(points.map(point => F64(point.temperature)), 0.01),
+    flow: Axis.around(points.map(point => F64(point.flow)), 0.08),
+  }
+}
+
+fn Frame.x(self, temperature: F64) -> F64 {
+  left + (right - left) * @temperature.share(temperature)
+}
+
+fn Frame.y(self, flow: F64) -> F64 { bottom - (bottom - top) * @flow.share(flow) }
+
+fn pixels(position: F64) -> Text { position.to_fixed(1) }
+
+fn Frame.place(self, temperature: F64, flow: F64) -> Text {
+  "{pixels(@x(temperature))},{pixels(@y(flow))}"
+}
+
+pub fn Frame.curve(self, points: [Point], color: Str) -> Html {
+  places = points.map(point => @place(F64(point.temperature), F64(point.flow))).join(" ")
+  """
+    <polyline class="curve" points="{places}" fill="none" stroke="{color}" stroke-width="1.5" stroke-linejoin="round"/>
+    """
+}
+
+// Returns the whole picture. Whatever `layers` draw outside the plotting area is cut off.
+pub fn Frame.draw(self, title: Str, layers: [Html]) -> Html {
+  var grid = List<Html>()
+  for (value, label) in @temperature.ticks() {
+    x = pixels(@x(value))
+    grid.push("""
+      <line x1="{x}" y1="{top}" x2="{x}" y2="{bottom}" stroke="#e4e7eb"/>
+      <text x="{x}" y="{bottom + 18.0}" text-anchor="middle">{label}</text>
+      """)
+  }
+
+  for (value, label) in @flow.ticks() {
+    y = @y(value)
+    grid.push("""
+      <line x1="{left}" y1="{pixels(y)}" x2="{right}" y2="{pixels(y)}" stroke="#e4e7eb"/>
+      <text x="{left - 6.0}" y="{pixels(y + 4.0)}" text-anchor="end">{label}</text>
+      """)
+  }
+
+  (width, height) = (right - left, bottom - top)
+  """
+    <svg viewBox="0 0 900 440" role="img" aria-label="{title}" font-size="13" fill="#333333">
+    {grid}
+    <svg x="{left}" y="{top}" width="{width}" height="{height}" viewBox="{left} {top} {width} {height}">{layers}</svg>
+    <rect x="{left}" y="{top}" width="{width}" height="{height}" fill="none" stroke="#7b8794"/>
+    <text x="{left + width / 2.0}" y="434" text-anchor="middle">Temperature (°C)</text>
+    <text transform="translate(14 {top + height / 2.0}) rotate(-90)" text-anchor="middle">Heat flow (W/g)</text>
+    </svg>
+    """
+}
