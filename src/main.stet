@@ -11,6 +11,7 @@ import server/http
 import server/saved_state
 import server/saved_state_disk
 import ./layout
+import ./notebook
 import ./run_page
 import ./state { database }
 import ./uploads
@@ -22,6 +23,7 @@ const export_quota = attachments.Options {
 }
 
 fn add_routes(edit router: http.Router<()>) {
+  notebook.add_routes(edit router)
   uploads.add_routes(edit router)
   run_page.add_routes(edit router)
   router.health("/healthz", () => true)
