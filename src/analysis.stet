@@ -8,6 +8,8 @@ pub const least_step = 1e-6
 pub type Ratio = Decimal(2)
 pub type Multiple = Ratio where 1 <= it <= 1_000
 
+pub const usual_multiple: Multiple = 5
+
 pub data Windows { lower: Window, upper: Window } where lower.end < upper.start
 
 // A step is the upper baseline minus the lower one, in W/g, so its sign depends on which way the
