@@ -1,4 +1,5 @@
 // Decides whether a curve has a glass transition between two windows, and where.
+import server/store
 import ./baseline { Baseline, Window }
 import ./curve { Celsius, Degrees, Point }
 
@@ -45,6 +46,8 @@ pub type Analysis {
       and found.step.abs() >= F64(@multiple) * upper.spread
       and found.step != 0.0
   }
+
+pub Analysis is store.Row
 
 // `points` go by rising temperature.
 pub fn analyze(points: [Point], windows: Windows, multiple: Multiple) -> Analysis {

@@ -10,6 +10,8 @@ import server/config
 import server/http
 import server/saved_state
 import server/saved_state_disk
+import server/work_queue
+import ./fitting { Fits }
 import ./layout
 import ./notebook
 import ./run_page
@@ -26,6 +28,7 @@ fn add_routes(edit router: http.Router<()>) {
   notebook.add_routes(edit router)
   uploads.add_routes(edit router)
   run_page.add_routes(edit router)
+  fitting.add_workers(edit router)
   router.health("/healthz", () => true)
 }
 
@@ -37,8 +40,9 @@ fn main() {
 
   // Check the settings first, since opening the data may upgrade it, and that can't be undone.
   http_config.validate(host)
-  with saved_state.Store =
-      saved_state_disk.open(database, saved_state.Options { files: export_quota }) {
+  options = saved_state.Options { files: export_quota }
+  with saved_state.Store = saved_state_disk.open(database, options),
+      Fits = work_queue.new(fitting.queue_capacity) {
     cores.each(config.core_count(port), _ => {
       http.serve(
         host,

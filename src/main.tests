@@ -1,7 +1,7 @@
 // These tests run the real server on a simulated network, disk and clock.
 import multipart
 import tasks
-import server/scenarios { Reply, anonymous, kill, power_loss, start }
+import server/scenarios { Reply, anonymous, becomes_true, kill, power_loss, start, wait }
 import server/scenarios_disk { disk_store_rows }
 import ./made_up { drift, sampled, step }
 
@@ -137,5 +137,36 @@ test "a long list goes on to older runs, with the same search" {
     expect linked_runs(first) == List.filled_by(50, at => 52 - at)
     link = first.body.cut_text("<a href='").1 else panic("there's a link to older runs")
     expect linked_runs(get(link.cut('\'').0.replace("&amp;", "&"))) == [1]
+  })
+}
+
+fn wait_for_fits() {
+  expect becomes_true(2m, () => not get("/").contains("fitting…"))
+}
+
+test "a run is fitted in the background, as soon as it's uploaded" {
+  with_server(() => {
+    _ = upload("PS", glassy_export())
+    _ = upload("Empty pan", export_of(drift))
+    expect becomes_true(1s, () => not get("/").contains("fitting…"))
+    expect get("/?q=PS").contains(" °C (suggested windows)")
+    expect get("/?q=pan").contains("none marked (suggested windows)")
+  })
+}
+
+// This runs many times, with a crash, a power loss, a full disk or a failed sync at each step.
+test "whatever fails, an accepted run is kept whole, and is fitted" {
+  set_time_limit(120s)
+  with_server(() => {
+    first = simulate(() => {
+      reply = upload("PS", small_export)
+      wait(1s)
+      reply
+    })
+
+    if first.end is not :status(303) { expect upload("PS", small_export).status() == 303 }
+    wait_for_fits()
+    expect linked_runs(get("/")) == [1]
+    expect get("/runs/1").status() == 200 and get("/runs/1/export").body == small_export
   })
 }

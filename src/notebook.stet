@@ -5,7 +5,9 @@ import time
 import server/http { Anyone, Request, Response }
 import server/verbs { Verbs }
 import ./layout { plain }
-import ./state { database, Run }
+import ./run { Run }
+import ./state { database }
+import ./wording
 
 const page_size = 50
 
@@ -75,7 +77,7 @@ fn upload_form() -> Html {
 fn run_table(rows: [Html]) -> Html {
   """
     <table>
-    <tr><th>Run</th><th>Sample</th><th>Mass (mg)</th><th>Rate (K/min)</th><th>Uploaded</th></tr>
+    <tr><th>Run</th><th>Sample</th><th>Mass (mg)</th><th>Rate (K/min)</th><th>Uploaded</th><th>Glass transition</th></tr>
     {rows}
     </table>
     """
@@ -85,6 +87,6 @@ fn row(number: Int, run: Run) -> Html {
   sample = run.upload.sample
   """
     <tr><td>{number}</td><td><a href="/runs/{number}">{sample.name}</a></td><td>{plain(sample.mass)}</td>
-    <td>{plain(sample.heating_rate)}</td><td>{time.date(run.upload.at).text()}</td></tr>
+    <td>{plain(sample.heating_rate)}</td><td>{time.date(run.upload.at).text()}</td><td>{wording.summary(run)}</td></tr>
     """
 }

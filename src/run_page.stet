@@ -7,7 +7,8 @@ import server/verbs { Verbs }
 import ./curve { Point }
 import ./layout { plain }
 import ./plot { Frame }
-import ./state { database, Upload }
+import ./run { Upload }
+import ./state { database }
 
 pub fn add_routes(edit router: http.Router<()>) {
   router.read("GET /runs/:number", show)

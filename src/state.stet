@@ -1,22 +1,9 @@
 // The stored data, and the rules that every change to it follows.
 import error
-import server/attachments
 import server/saved_state { Tx }
 import server/store
 import ./curve { Point }
-import ./sample { Sample }
-
-// What was uploaded. It never changes.
-pub data Upload {
-  sample: Sample,
-  at: Moment,
-  file_name: Text,
-  export: attachments.File,
-  points_in_export: Size,
-  points_in_ramp: Size,
-}
-
-pub data Run { upload: Upload }
+import ./run { Run }
 
 pub type State {
   pub runs: store.Table<Int, Run, store.InMemory, RunIndexes> = store.Table(),  // by number
@@ -37,14 +24,21 @@ pub fn State.run(self, number: Int) -> Run {
   @runs.get(number) else fail error.not_found("There's no run {number}.")
 }
 
+pub fn State.ramp(self, number: Int) -> List<Point> {
+  @ramps.get(number) else panic("every run has a ramp")
+}
+
 pub fn State.outline(self, number: Int) -> List<Point> {
   @outlines.get(number) else panic("every run has an outline")
 }
 
-pub data RunIndexes { pub export_hash: store.Index<Text> }
+pub data RunIndexes { pub export_hash: store.Index<Text>, pub waiting: store.Index<Int> }
 
 RunIndexes is store.Indexes<Int, Run> {
-  fn add_keys(edit self, _number: Int, run: Run) { @export_hash.add(run.upload.export.sha256) }
+  fn add_keys(edit self, number: Int, run: Run) {
+    @export_hash.add(run.upload.export.sha256)
+    if run.fitted is none { @waiting.add(number) }
+  }
 }
 
 pub State is saved_state.Stored {

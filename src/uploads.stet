@@ -8,9 +8,11 @@ import server/rules
 import server/verbs { Verbs }
 import ./curve { Point }
 import ./export { Unreadable }
+import ./fitting
 import ./ramp
+import ./run { Run, Upload }
 import ./sample { KelvinPerMinute, Milligrams, Name, Quantity, Sample }
-import ./state { database, Run, State, Upload }
+import ./state { database, State }
 import ./thinning
 
 const max_form_bytes = 32 << 20
@@ -47,6 +49,7 @@ fn upload(_: Anyone<NoLimit>, request: Request, form: multipart.Form) -> Respons
     },
   )
 
+  fitting.request(number)
   http.redirect("/runs/{number}")
 }
 
@@ -58,7 +61,7 @@ fn add_run(edit state: State, new: Upload, measured: Measured) -> Int {
   }
 
   state.last_number += 1
-  state.runs.insert(state.last_number, Run { upload: new })
+  state.runs.insert(state.last_number, Run(new))
   state.ramps.insert(state.last_number, measured.ramp)
   state.outlines.insert(state.last_number, measured.outline)
   state.last_number

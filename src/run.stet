@@ -1,0 +1,36 @@
+// A run: what was uploaded, how it's to be fitted, and the result once there is one.
+import server/attachments
+import server/store
+import ./analysis { Analysis, Multiple, Windows }
+import ./sample { Sample }
+
+// What was uploaded. It never changes.
+pub data Upload {
+  sample: Sample,
+  at: Moment,
+  file_name: Text,
+  export: attachments.File,
+  points_in_export: Size,
+  points_in_ramp: Size,
+}
+
+pub type Run {
+  pub readonly upload: Upload,
+  pub readonly picked: Windows? = none,  // Until the chemist picks some, the service suggests them.
+  pub readonly multiple: Multiple = analysis.usual_multiple,
+  pub readonly fitted: Analysis? = none,  // This is none while the run waits for a fit.
+}
+  // A result is always for the run's present windows and multiple.
+  claim if @fitted is some(fitted) {
+    fitted.multiple == @multiple and (@picked is none or @picked == some(fitted.windows))
+  }
+
+pub Run is store.Row
+
+pub fn Run.new(take upload: Upload) -> Run { Run { upload } }
+
+// Drops a result that the chemist's choice has overtaken while it was being worked out.
+pub fn Run.record(edit self, take fitted: Analysis) {
+  is_wanted = fitted.multiple == @multiple and (@picked is none or @picked == some(fitted.windows))
+  if is_wanted { @fitted = fitted }
+}

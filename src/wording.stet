@@ -1,0 +1,39 @@
+// Puts a run's result into words, for pages and exports alike.
+import ./analysis { Transition, Verdict }
+import ./baseline
+import ./run { Run }
+
+// Four significant digits at least, since heat flows differ by many powers of ten.
+pub fn figure(value: F64) -> Text {
+  if value == 0.0 { return "0" }
+  exponent = value.abs().log10().floor().to_int() else panic("a fitted value is finite")
+  value.to_fixed((3 - exponent).clamp(0, 12))
+}
+
+pub fn degrees(found: Transition) -> Text { F64(found.temperature).to_fixed(2) }
+
+// Says why no transition was marked, or returns none if one was.
+pub fn refusal(verdict: Verdict) -> Text? {
+  match verdict {
+    :transition(_) => none
+    :too_few_points =>
+      "Each window needs at least {baseline.least_points} readings, at more than one temperature."
+    :step_too_small(height, needed) => "The step of {figure(height)} W/g doesn't stand out from the baseline noise. It would have to be {figure(needed)} W/g."
+    :step_uncertain(height, needed) => "The baselines are too uncertain this far from their windows. The step of {figure(height)} W/g would have to be {figure(needed)} W/g. Try wider or closer windows."
+    :baselines_cross => "The baselines cross between the windows, so they don't frame a step."
+    :never_halfway =>
+      "Between the windows, the curve doesn't pass halfway from one baseline to the other."
+  }
+}
+
+// A few words for a table's cell.
+pub fn summary(run: Run) -> Text {
+  fitted = run.fitted else return "fitting…"
+  words: Text = if fitted.verdict is :transition(found) {
+    "{degrees(found)} °C"
+  } else {
+    "none marked"
+  }
+
+  if run.picked is none { "{words} (suggested windows)" } else { words }
+}
