@@ -6,7 +6,8 @@ import server/page
 
 const style: Html = embed "style.html"
 
-pub fn respond(title: Str, body: Html, status: u16 = 200) -> Response {
+pub fn respond(title: Str, body: Html, status: u16 = 200, reloads: Bool = false) -> Response {
+  refresh: Html = if reloads { "<meta http-equiv='refresh' content='1'>" } else { "" }
   page.html(status, """
     <!doctype html>
     <html lang="en">
@@ -14,6 +15,7 @@ pub fn respond(title: Str, body: Html, status: u16 = 200) -> Response {
     <meta charset="utf-8">
     <meta name="viewport" content="width=device-width, initial-scale=1">
     <title>{title} · DSC Run Notebook</title>
+    {refresh}
     {style}
     </head>
     <body>

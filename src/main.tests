@@ -170,3 +170,28 @@ test "whatever fails, an accepted run is kept whole, and is fitted" {
     expect get("/runs/1").status() == 200 and get("/runs/1/export").body == small_export
   })
 }
+
+// Returns the number that follows `words` on a page.
+fn number_after(page: Reply, words: Str) -> F64 {
+  rest = page.body.cut_text(words).1 else panic("the page doesn't have those words")
+  (rest.words().first() else "").to_float() else panic("no number follows those words")
+}
+
+test "a fitted run's page draws its baselines, and marks its transition or says why not" {
+  with_server(() => {
+    _ = upload("PS", glassy_export())
+    _ = upload("Empty pan", export_of(drift))
+    wait_for_fits()
+
+    glassy = get("/runs/1")
+    expect (number_after(glassy, "Glass transition at") - 100.0).abs() < 0.2
+    expect (number_after(glassy, "heat capacity of") - 0.3).abs() < 0.005
+    expect glassy.body.count(`class="baseline"`) == 4
+      and glassy.body.count(`class="transition"`) == 2
+    expect glassy.contains("These windows were suggested") and not glassy.contains("refresh")
+
+    empty = get("/runs/2")
+    expect empty.contains("doesn't stand out from the baseline noise")
+    expect empty.body.contains(`class="baseline"`) and not empty.body.contains(`class="transition"`)
+  })
+}

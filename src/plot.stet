@@ -1,5 +1,7 @@
 // Draws curves of heat flow against temperature, as SVG.
 import markup
+import ./analysis { Analysis }
+import ./baseline { Baseline, Window }
 import ./curve { Point }
 
 // The plotting area, in pixels. The axes' labels go around it.
@@ -12,6 +14,8 @@ const bottom = 396.0
 pub const colors: [Str] = [
   "#0072b2", "#d55e00", "#009e73", "#cc79a7", "#e69f00", "#56b4e9", "#222222", "#7b3fb0",
 ]
+
+const baseline_color = "#d55e00"
 
 data Axis { low: F64, high: F64 }
 
@@ -70,6 +74,51 @@ pub fn Frame.curve(self, points: [Point], color: Str) -> Html {
   places = points.map(point => @place(F64(point.temperature), F64(point.flow))).join(" ")
   """
     <polyline class="curve" points="{places}" fill="none" stroke="{color}" stroke-width="1.5" stroke-linejoin="round"/>
+    """
+}
+
+// Shades both windows, and draws each baseline: solid in its own window, and dashed where it's
+// extended toward the other.
+pub fn Frame.baselines(self, fitted: Analysis) -> Html {
+  (lower, upper) = (fitted.windows.lower, fitted.windows.upper)
+  gap = Window { start: lower.end, end: upper.start }
+  var parts: List<Html> = [@shade(lower), @shade(upper)]
+  for (fit, window) in [(fitted.lower, lower), (fitted.upper, upper)] {
+    line = fit else continue
+    parts.push("""
+      <g class="baseline" fill="none" stroke="{baseline_color}">
+      <polyline points="{@along(line, window)}" stroke-width="2"/>
+      <polyline points="{@along(line, gap)}" stroke-dasharray="6 4"/>
+      </g>
+      """)
+  }
+
+  Html.join(parts)
+}
+
+fn Frame.shade(self, window: Window) -> Html {
+  (from, to) = (@x(F64(window.start)), @x(F64(window.end)))
+  """
+    <rect x="{pixels(from)}" y="{top}" width="{pixels(to - from)}" height="{bottom - top}" fill="{baseline_color}" fill-opacity="0.08"/>
+    """
+}
+
+fn Frame.along(self, line: Baseline, window: Window) -> Text {
+  [F64(window.start), F64(window.end)].map(end => @place(end, line.at(end))).join(" ")
+}
+
+// Marks the transition, if there is one, with a bar between the baselines and a dot halfway up it.
+pub fn Frame.transition(self, fitted: Analysis, color: Str) -> Html {
+  :transition(found) = fitted.verdict else return ""
+  lower = fitted.lower else panic("a transition has baselines")
+  temperature = F64(found.temperature)
+  foot = lower.at(temperature)
+  (x, y) = (@x(temperature), @y(foot + found.step / 2.0))
+  """
+    <g class="transition">
+    <polyline points="{@place(temperature, foot)} {@place(temperature, foot + found.step)}" fill="none" stroke="{color}"/>
+    <circle cx="{pixels(x)}" cy="{pixels(y)}" r="4.5" fill="{color}" stroke="#ffffff"/>
+    </g>
     """
 }
 

@@ -1,3 +1,6 @@
+import ./analysis { Windows }
+import ./made_up { sampled, step }
+
 fn labels(low: F64, high: F64) -> Text { Axis { low, high }.ticks().map(tick => tick.1).join(" ") }
 
 expect labels(18.4, 181.6) == "20 40 60 80 100 120 140 160 180"
@@ -14,4 +17,15 @@ test "every point is drawn inside the plotting area" (first: Point, rest: List<P
 
   drawn = frame.draw("", [frame.curve(points, colors[0])])
   expect not drawn.text().lower_ascii().contains("nan")
+}
+
+test "the baselines and the mark are drawn where they were fitted" {
+  // The frame puts 100 °C at x = 484, and flows of 0, 0.5 and 1 at y = 369.8, 206 and 42.2.
+  points = sampled(0.0, 0, t => step(t, 100.0, 1.0))
+  windows = Windows { lower: Window { start: 20, end: 60 }, upper: Window { start: 140, end: 180 } }
+  (frame, fitted) = (Frame.around(points), analysis.analyze(points, windows, 5))
+  lines = frame.baselines(fitted)
+  expect lines.text().contains(`"91.8,369.8 287.9,369.8"`)
+    and lines.text().contains(`"680.1,42.2 876.2,42.2"`)
+  expect frame.transition(fitted, colors[0]).text().contains(`cx="484.0" cy="206.0"`)
 }

@@ -4,11 +4,14 @@ import time
 import server/attachments
 import server/http { Anyone, Request, Response }
 import server/verbs { Verbs }
+import ./analysis { Analysis }
+import ./baseline { Baseline, Window }
 import ./curve { Point }
 import ./layout { plain }
 import ./plot { Frame }
-import ./run { Upload }
+import ./run { Run, Upload }
 import ./state { database }
+import ./wording { figure }
 
 pub fn add_routes(edit router: http.Router<()>) {
   router.read("GET /runs/:number", show)
@@ -17,13 +20,22 @@ pub fn add_routes(edit router: http.Router<()>) {
 
 fn show(_: Anyone, request: Request, number: Int) -> Response {
   (run, outline) = database.read(request, state => (state.run(number), state.outline(number)))
-  layout.respond(
-    "Run {number}: {run.upload.sample.name}",
+  body: Html = if run.fitted is some(fitted) {
     """
-      {details(number, run.upload)}
-      {thermogram("Thermogram", outline)}
-      """,
-  )
+      {verdict(run, fitted)}
+      {thermogram("Thermogram", outline, fitted)}
+      {close_up(outline, fitted)}
+      {baseline_table(fitted)}
+      """
+  } else {
+    """
+      <p class="verdict">Fitting… This page reloads until the baselines are ready.</p>
+      {thermogram("Thermogram", outline, none)}
+      """
+  }
+
+  title = "Run {number}: {run.upload.sample.name}"
+  layout.respond(title, "{details(number, run.upload)}{body}", reloads: run.fitted is none)
 }
 
 fn download(_: Anyone, edit out: http.Stream, request: Request, number: Int) {
@@ -48,7 +60,61 @@ fn details(number: Int, upload: Upload) -> Html {
     """
 }
 
-fn thermogram(title: Str, points: [Point]) -> Html {
+fn verdict(run: Run, fitted: Analysis) -> Html {
+  caution: Html = if run.picked is none {
+    "<br><span class='note'>These windows were suggested. Check them, and pick your own below.</span>"
+  } else {
+    ""
+  }
+
+  :transition(found) = fitted.verdict else {
+    why = wording.refusal(fitted.verdict) else panic("every other verdict has a reason")
+    return "<p class='verdict'><b>No glass transition is marked.</b> {why}{caution}</p>"
+  }
+
+  """
+    <p class="verdict"><b>Glass transition at {wording.degrees(found)} °C.</b>
+    The step is {figure(found.step.abs())} W/g, which is a change in heat capacity of
+    {figure(run.upload.sample.heat_capacity_change(found.step))} J/(g·K).{caution}</p>
+    """
+}
+
+fn thermogram(title: Str, points: [Point], fitted: Analysis?) -> Html {
   frame = Frame.around(points)
-  frame.draw(title, [frame.curve(points, plot.colors[0])])
+  var layers: List<Html> = [frame.curve(points, plot.colors[0])]
+  if fitted is some(known) {
+    layers.extend([frame.baselines(known), frame.transition(known, "#222222")])
+  }
+
+  frame.draw(title, layers)
+}
+
+// A melting peak can dwarf the step, so the part from one window to the other gets its own plot.
+fn close_up(outline: [Point], fitted: Analysis) -> Html {
+  (from, to) = (fitted.windows.lower.start, fitted.windows.upper.end)
+  points = outline.filter(point => from <= point.temperature <= to)
+  if points.size < 2 { return "" }
+  "<h2>Close-up</h2>{thermogram("Close-up of the windows", points, fitted)}"
+}
+
+fn baseline_table(fitted: Analysis) -> Html {
+  """
+    <h2>Baselines</h2>
+    <table>
+    <tr><th></th><th>Window (°C)</th><th>Readings</th><th>Slope (W/g per K)</th><th>At 0 °C (W/g)</th><th>Residual spread (W/g)</th></tr>
+    {baseline_row("Lower", fitted.windows.lower, fitted.lower)}
+    {baseline_row("Upper", fitted.windows.upper, fitted.upper)}
+    </table>
+    <p class="note">A step is marked only if it's at least {plain(fitted.multiple)} times the larger spread.</p>
+    """
+}
+
+fn baseline_row(name: Str, window: Window, fit: Baseline?) -> Html {
+  values: Html = if fit is some(line) {
+    "<td>{line.points}</td><td>{figure(line.slope)}</td><td>{figure(line.at(0.0))}</td><td>{figure(line.spread)}</td>"
+  } else {
+    "<td colspan='4'>too few readings</td>"
+  }
+
+  "<tr><th>{name}</th><td>{plain(window.start)} to {plain(window.end)}</td>{values}</tr>"
 }
