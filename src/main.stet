@@ -14,6 +14,7 @@ import server/work_queue
 import ./fitting { Fits }
 import ./layout
 import ./notebook
+import ./picking
 import ./run_page
 import ./state { database }
 import ./uploads
@@ -28,6 +29,7 @@ fn add_routes(edit router: http.Router<()>) {
   notebook.add_routes(edit router)
   uploads.add_routes(edit router)
   run_page.add_routes(edit router)
+  picking.add_routes(edit router)
   fitting.add_workers(edit router)
   router.health("/healthz", () => true)
 }

@@ -195,3 +195,93 @@ test "a fitted run's page draws its baselines, and marks its transition or says 
     expect empty.body.contains(`class="baseline"`) and not empty.body.contains(`class="transition"`)
   })
 }
+
+fn pick(number: Int, ends: [Int; 4], multiple: Str = "") -> Reply {
+  form = "lower_start={ends[0]}&lower_end={ends[1]}&upper_start={ends[2]}&upper_end={ends[3]}"
+  anonymous().post("/runs/{number}/windows", "{form}&multiple={multiple}", :form)
+}
+
+// A blend, with one transition at 60 °C and another at 140 °C.
+fn blend_export() -> Text {
+  export_of(t => drift(t) + step(t, 60.0, -0.05) + step(t, 140.0, -0.05))
+}
+
+const around_first = [20, 45, 75, 100]
+const around_second = [100, 125, 155, 180]
+
+fn shown_transition(number: Int) -> F64 {
+  number_after(get("/runs/{number}"), "Glass transition at").round()
+}
+
+test "the chemist's windows and multiple decide the result" {
+  with_server(() => {
+    _ = upload("Blend", blend_export())
+    expect pick(1, around_first).header("location") == "/runs/1"
+    wait_for_fits()
+    expect shown_transition(1) == 60.0 and not get("/runs/1").contains("suggested")
+
+    // The step is about 250 times the noise.
+    _ = pick(1, around_second, multiple: "300")
+    wait_for_fits()
+    expect get("/runs/1").contains("doesn't stand out")
+    _ = pick(1, around_first)
+    wait_for_fits()
+    expect get("/runs/1").contains("at least 300 times")
+    _ = pick(1, around_second, multiple: "200")
+    wait_for_fits()
+    expect shown_transition(1) == 140.0
+
+    _ = pick(1, [-200, -100, 1000, 2000])
+    wait_for_fits()
+    expect get("/runs/1").contains("Each window needs at least 10 readings")
+  })
+}
+
+test "windows that are out of order, or a multiple below 1, change nothing" {
+  with_server(() => {
+    _ = upload("PS", small_export)
+    wait_for_fits()
+    before = get("/runs/1").body
+    for ends in [[45, 20, 75, 100], [20, 75, 75, 100], [75, 100, 20, 45], [-300, 45, 75, 100]] {
+      expect pick(1, ends).status() == 400
+    }
+
+    expect pick(1, around_first, multiple: "0.5").status() == 400
+    expect pick(2, around_first).status() == 404
+    expect get("/runs/1").body == before
+  })
+}
+
+test "when two chemists pick at once during a fit, the result is for the windows that were kept" {
+  set_time_limit(120s)
+  with_server(() => {
+    _ = upload("Blend", blend_export())
+    wait_for_fits()
+    simulate(only: [], () => {
+      _ = tasks.map_index(2, at => pick(1, [around_first, around_second][at]).status())
+      wait_for_fits()
+    })
+
+    kept_first = get("/runs/1").body.contains(`name="lower_start" value="20"`)
+    expect shown_transition(1) == if kept_first { 60.0 } else { 140.0 }
+  })
+}
+
+test "a later pick isn't overwritten by an earlier fit, and is fitted after a crash" {
+  set_time_limit(120s)
+  with_server(() => {
+    _ = upload("Blend", blend_export())
+    wait_for_fits()
+    simulate(only: [], () => {
+      expect pick(1, around_first).status() == 303 and pick(1, around_second).status() == 303
+    })
+
+    if each(false, true) {
+      power_loss()
+      start([])
+    }
+
+    wait_for_fits()
+    expect shown_transition(1) == 140.0
+  })
+}

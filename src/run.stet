@@ -29,6 +29,14 @@ pub Run is store.Row
 
 pub fn Run.new(take upload: Upload) -> Run { Run { upload } }
 
+pub fn Run.pick(edit self, windows: Windows, multiple: Multiple) {
+  claim @picked == some(windows) and @multiple == multiple
+
+  @fitted = none
+  @picked = windows
+  @multiple = multiple
+}
+
 // Drops a result that the chemist's choice has overtaken while it was being worked out.
 pub fn Run.record(edit self, take fitted: Analysis) {
   is_wanted = fitted.multiple == @multiple and (@picked is none or @picked == some(fitted.windows))

@@ -8,6 +8,7 @@ import ./analysis { Analysis }
 import ./baseline { Baseline, Window }
 import ./curve { Point }
 import ./layout { plain }
+import ./picking
 import ./plot { Frame }
 import ./run { Run, Upload }
 import ./state { database }
@@ -24,6 +25,7 @@ fn show(_: Anyone, request: Request, number: Int) -> Response {
     """
       {verdict(run, fitted)}
       {thermogram("Thermogram", outline, fitted)}
+      {picking.form(number, fitted)}
       {close_up(outline, fitted)}
       {baseline_table(fitted)}
       """
