@@ -11,6 +11,7 @@ import server/http
 import server/saved_state
 import server/saved_state_disk
 import server/work_queue
+import ./comparison
 import ./fitting { Fits }
 import ./layout
 import ./notebook
@@ -30,6 +31,7 @@ fn add_routes(edit router: http.Router<()>) {
   uploads.add_routes(edit router)
   run_page.add_routes(edit router)
   picking.add_routes(edit router)
+  comparison.add_routes(edit router)
   fitting.add_workers(edit router)
   router.health("/healthz", () => true)
 }

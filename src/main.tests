@@ -285,3 +285,21 @@ test "a later pick isn't overwritten by an earlier fit, and is fitted after a cr
     expect shown_transition(1) == 140.0
   })
 }
+
+test "a comparison draws each chosen run once, with its own transition" {
+  with_server(() => {
+    _ = upload("PS", glassy_export(100.0))
+    _ = upload("PET", glassy_export(75.0))
+    _ = upload("PLA", glassy_export(60.0), heating_rate: "20")
+    _ = upload("Empty pan", export_of(drift))
+    wait_for_fits()
+
+    compared = get("/compare?run=3&run=1&run=4&run=3")
+    expect linked_runs(compared) == [3, 1, 4]
+    expect compared.body.count(`class="curve"`) == 3
+      and compared.body.count(`class="transition"`) == 2
+    expect number_after(compared, "<td>20</td><td>").round() == 60.0
+    expect number_after(compared, "\n<td>10</td><td>").round() == 100.0
+    expect get("/compare").status() == 400 and get("/compare?run=1&run=9").status() == 404
+  })
+}

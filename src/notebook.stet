@@ -76,17 +76,21 @@ fn upload_form() -> Html {
 
 fn run_table(rows: [Html]) -> Html {
   """
+    <form action="/compare">
     <table>
     <tr><th>Run</th><th>Sample</th><th>Mass (mg)</th><th>Rate (K/min)</th><th>Uploaded</th><th>Glass transition</th></tr>
     {rows}
     </table>
+    <button>Compare the ticked runs</button>
+    </form>
     """
 }
 
 fn row(number: Int, run: Run) -> Html {
   sample = run.upload.sample
   """
-    <tr><td>{number}</td><td><a href="/runs/{number}">{sample.name}</a></td><td>{plain(sample.mass)}</td>
+    <tr><td><label><input type="checkbox" name="run" value="{number}"> {number}</label></td>
+    <td><a href="/runs/{number}">{sample.name}</a></td><td>{plain(sample.mass)}</td>
     <td>{plain(sample.heating_rate)}</td><td>{time.date(run.upload.at).text()}</td><td>{wording.summary(run)}</td></tr>
     """
 }

@@ -77,6 +77,14 @@ pub fn Frame.curve(self, points: [Point], color: Str) -> Html {
     """
 }
 
+// Writes a short label just above a curve's last point.
+pub fn Frame.label(self, last: Point, words: Str, color: Str) -> Html {
+  (x, y) = (@x(F64(last.temperature)), @y(F64(last.flow)) - 6.0)
+  """
+    <text x="{pixels(x)}" y="{pixels(y)}" text-anchor="end" fill="{color}">{words}</text>
+    """
+}
+
 // Shades both windows, and draws each baseline: solid in its own window, and dashed where it's
 // extended toward the other.
 pub fn Frame.baselines(self, fitted: Analysis) -> Html {

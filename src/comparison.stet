@@ -1,0 +1,76 @@
+// Shows several runs on one page. Heat flow is per gram, so samples of any mass share an axis.
+import error
+import markup
+import server/http { Anyone, Request, Response }
+import server/verbs { Verbs }
+import ./curve { Point }
+import ./layout { plain }
+import ./plot { Frame }
+import ./run { Run }
+import ./state { database }
+import ./wording
+
+const max_runs = 50
+
+data Chosen is http.Query { run: List<Int> = [] }
+data Entry { number: Int, run: Run, outline: List<Point> }
+
+pub fn add_routes(edit router: http.Router<()>) { router.read("GET /compare", compare) }
+
+fn compare(_: Anyone, request: Request, chosen: Chosen) -> Response {
+  numbers = Set.of(chosen.run).keys()
+  if not (1 <= numbers.size <= max_runs) {
+    fail error.bad_request("Choose from 1 to {max_runs} runs to compare.")
+  }
+
+  database.read(request, state => {
+    entries = numbers.map(number => Entry {
+      number,
+      run: state.run(number),
+      outline: state.outline(number),
+    })
+
+    layout.respond("Comparison", body(entries))
+  })
+}
+
+fn body(entries: [Entry]) -> Html {
+  frame = Frame.around(entries.flat_map(entry => entry.outline))
+  var curves = List<Html>(), marks = List<Html>(), rows = List<Html>(), kept = List<Html>()
+  for at, entry in entries {
+    color = plot.colors[at % plot.colors.size]
+    curves.push(frame.curve(entry.outline, color))
+    marks.push(frame.label(entry.outline[entry.outline.size - 1], "{entry.number}", color))
+    if entry.run.fitted is some(fitted) { marks.push(frame.transition(fitted, color)) }
+    rows.push(row(entry, color))
+    kept.push("<input type='hidden' name='run' value='{entry.number}'>")
+  }
+
+  """
+    {frame.draw("Thermograms of the compared runs", curves + marks)}
+    <table>
+    <tr><th>Run</th><th>Sample</th><th>Mass (mg)</th><th>Rate (K/min)</th><th>Glass transition</th><th>ΔCp (J/(g·K))</th></tr>
+    {rows}
+    </table>
+    <form action="/compare" class="fields">
+    {kept}
+    <label>Another run <input type="number" name="run" min="1" required></label>
+    <button>Add</button>
+    </form>
+    """
+}
+
+fn row(entry: Entry, color: Str) -> Html {
+  sample = entry.run.upload.sample
+  change: Text = if entry.run.fitted?.verdict is some(:transition(found)) {
+    wording.figure(sample.heat_capacity_change(found.step))
+  } else {
+    ""
+  }
+
+  """
+    <tr><td><svg width="20" height="10" aria-hidden="true"><rect y="3" width="20" height="4" fill="{color}"/></svg> {entry.number}</td>
+    <td><a href="/runs/{entry.number}">{sample.name}</a></td><td>{plain(sample.mass)}</td>
+    <td>{plain(sample.heating_rate)}</td><td>{wording.summary(entry.run)}</td><td>{change}</td></tr>
+    """
+}
