@@ -57,6 +57,7 @@ fn body(entries: [Entry]) -> Html {
     <label>Another run <input type="number" name="run" min="1" required></label>
     <button>Add</button>
     </form>
+    <form action="/fits.csv">{kept}<p><button>Export these runs as CSV</button></p></form>
     """
 }
 

@@ -16,6 +16,7 @@ import ./fitting { Fits }
 import ./layout
 import ./notebook
 import ./picking
+import ./report
 import ./run_page
 import ./state { database }
 import ./uploads
@@ -32,6 +33,7 @@ fn add_routes(edit router: http.Router<()>) {
   run_page.add_routes(edit router)
   picking.add_routes(edit router)
   comparison.add_routes(edit router)
+  report.add_routes(edit router)
   fitting.add_workers(edit router)
   router.health("/healthz", () => true)
 }

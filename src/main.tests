@@ -1,4 +1,5 @@
 // These tests run the real server on a simulated network, disk and clock.
+import csv
 import multipart
 import tasks
 import server/scenarios { Reply, anonymous, becomes_true, kill, power_loss, start, wait }
@@ -301,5 +302,53 @@ test "a comparison draws each chosen run once, with its own transition" {
     expect number_after(compared, "<td>20</td><td>").round() == 60.0
     expect number_after(compared, "\n<td>10</td><td>").round() == 100.0
     expect get("/compare").status() == 400 and get("/compare?run=1&run=9").status() == 404
+  })
+}
+
+// Returns a column of an exported sheet, whose rows must all be as long as its headings.
+fn column(path: Str, heading: Str) -> List<Text> {
+  sheet = get(path).body
+  var reader = csv.named_reader(sheet, ','), cells = List<Text>()
+  while reader.next() {
+    cells.push(reader.get(heading) else panic("the sheet has no such column"))
+  }
+
+  cells
+}
+
+test "the sheet has each run's fitted values, or the reason that there's no transition" {
+  with_server(() => {
+    _ = upload("PS", glassy_export(), mass: "5", heating_rate: "20")
+    _ = upload("=1+1, empty", export_of(drift))
+    _ = upload("Short", small_export)
+    _ = pick(1, [40, 75, 125, 170])
+    wait_for_fits()
+
+    // This sample is half as heavy as the usual one, so its heat flow per gram is doubled.
+    for (heading, expected, tolerance) in [
+      ("tg_c", 100.0, 0.1),
+      ("step_w_per_g", -0.1, 0.001),
+      ("delta_cp_j_per_g_k", 0.3, 0.003),
+      ("noise_multiple", 5.0, 0.0),
+      ("lower_end_c", 75.0, 0.0),
+      ("lower_readings", 141.0, 0.0),
+      ("lower_intercept_w_per_g", -0.4, 0.001),
+      ("upper_start_c", 125.0, 0.0),
+      ("upper_intercept_w_per_g", -0.5, 0.002),
+      ("upper_slope_w_per_g_k", -0.001, 0.00001),
+      ("upper_spread_w_per_g", 0.0004, 0.00005),
+    ] {
+      expect column("/fits.csv", heading)[0].to_float() is some(value)
+        and (value - expected).abs() <= tolerance
+    }
+
+    expect column("/fits.csv", "sample") == ["PS", "'=1+1, empty", "Short"]
+    expect column("/fits.csv", "windows") == ["picked", "suggested", "suggested"]
+    expect column("/fits.csv", "status") == ["transition", "no_transition", "no_transition"]
+    expect column("/fits.csv", "tg_c")[1..] == ["", ""]
+    expect column("/fits.csv", "reason")[1].contains("baseline noise")
+    expect column("/fits.csv?q=short", "run") == ["3"]
+    expect column("/fits.csv?run=2&run=1", "run") == ["2", "1"]
+    expect get("/fits.csv?run=9").status() == 404
   })
 }

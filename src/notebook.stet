@@ -57,6 +57,7 @@ fn list(_: Anyone, request: Request, search: Search) -> Response {
       </form>
       {listing}
       {older}
+      <p><a href="/fits.csv?q={search.q}">Export the fitted values of every run that was found, as CSV</a></p>
       """,
   )
 }

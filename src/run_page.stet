@@ -28,6 +28,7 @@ fn show(_: Anyone, request: Request, number: Int) -> Response {
       {picking.form(number, fitted)}
       {close_up(outline, fitted)}
       {baseline_table(fitted)}
+      <p><a href="/fits.csv?run={number}">Export these values as CSV</a></p>
       """
   } else {
     """
@@ -70,7 +71,7 @@ fn verdict(run: Run, fitted: Analysis) -> Html {
   }
 
   :transition(found) = fitted.verdict else {
-    why = wording.refusal(fitted.verdict) else panic("every other verdict has a reason")
+    why = wording.refusal(fitted.verdict)
     return "<p class='verdict'><b>No glass transition is marked.</b> {why}{caution}</p>"
   }
 

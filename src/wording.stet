@@ -12,10 +12,10 @@ pub fn figure(value: F64) -> Text {
 
 pub fn degrees(found: Transition) -> Text { F64(found.temperature).to_fixed(2) }
 
-// Says why no transition was marked, or returns none if one was.
-pub fn refusal(verdict: Verdict) -> Text? {
+// Says why no transition was marked.
+pub fn refusal(verdict: Verdict) -> Text {
   match verdict {
-    :transition(_) => none
+    :transition(_) => panic("a transition isn't a refusal")
     :too_few_points =>
       "Each window needs at least {baseline.least_points} readings, at more than one temperature."
     :step_too_small(height, needed) => "The step of {figure(height)} W/g doesn't stand out from the baseline noise. It would have to be {figure(needed)} W/g."

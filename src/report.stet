@@ -1,0 +1,90 @@
+// Exports the fitted values as a spreadsheet, with a row for each run.
+import csv
+import server/http { Anyone, Request, Response }
+import server/sheets
+import server/verbs { Verbs }
+import ./analysis { Analysis }
+import ./baseline { Baseline, Window }
+import ./layout { plain }
+import ./notebook { SearchText }
+import ./run { Run }
+import ./state { database }
+import ./wording
+
+const run_headings: List<Text> = [
+  "run", "sample", "mass_mg", "heating_rate_k_per_min", "uploaded_at", "windows", "noise_multiple",
+]
+
+const result_headings: List<Text> = [
+  "status", "tg_c", "step_w_per_g", "delta_cp_j_per_g_k", "reason",
+]
+
+const baseline_headings: List<Text> = [
+  "start_c", "end_c", "readings", "slope_w_per_g_k", "intercept_w_per_g", "spread_w_per_g",
+]
+
+const headings = run_headings
+  + result_headings
+  + baseline_headings.map(heading => "lower_{heading}")
+  + baseline_headings.map(heading => "upper_{heading}")
+
+// With no `run`, every run that matches the search is exported.
+data Wanted is http.Query { q: SearchText = "", run: List<Int> = [] }
+
+pub fn add_routes(edit router: http.Router<()>) { router.read("GET /fits.csv", export_fits) }
+
+fn export_fits(_: Anyone, request: Request, wanted: Wanted) -> Response {
+  database.read(request, state => {
+    var sheet = csv.Writer.for_people(',', [:general, :words])
+    sheet.write_row(headings)
+    numbers = if wanted.run.is_empty() {
+      state.runs.all().keys()
+    } else {
+      Set.of(wanted.run).keys()
+    }
+
+    for number in numbers {
+      run = state.run(number)
+      if notebook.matches(run, wanted.q) { sheet.write_row(row(number, run)) }
+    }
+
+    sheets.download("fits.csv", sheet)
+  })
+}
+
+fn row(number: Int, run: Run) -> List<Text> {
+  sample = run.upload.sample
+  var cells: List<Text> = [
+    "{number}",
+    sample.name,
+    plain(sample.mass),
+    plain(sample.heating_rate),
+    "{run.upload.at}",
+    if run.picked is none { "suggested" } else { "picked" },
+    plain(run.multiple),
+  ]
+
+  if run.fitted is some(fitted) {
+    cells.append(result_cells(run, fitted))
+    cells.append(baseline_cells(fitted.windows.lower, fitted.lower))
+    cells.append(baseline_cells(fitted.windows.upper, fitted.upper))
+  } else {
+    cells.push("fitting")
+  }
+
+  cells.grow_to(headings.size, "")
+  cells
+}
+
+fn result_cells(run: Run, fitted: Analysis) -> List<Text> {
+  :transition(found) =
+    fitted.verdict else return ["no_transition", "", "", "", wording.refusal(fitted.verdict)]
+  change = run.upload.sample.heat_capacity_change(found.step)
+  ["transition", plain(found.temperature), "{found.step}", "{change}", ""]
+}
+
+fn baseline_cells(window: Window, fit: Baseline?) -> List<Text> {
+  (start, end) = (plain(window.start), plain(window.end))
+  line = fit else return [start, end, "", "", "", ""]
+  [start, end, "{line.points}", "{line.slope}", "{line.at(0.0)}", "{line.spread}"]
+}
