@@ -37,15 +37,22 @@ pub type Analysis {
     @windows.lower.end <= found.temperature <= @windows.upper.start
   }
 
-  // Its step is the distance between the baselines there, and stands out from the noise of both.
-  claim if @verdict is :transition(found) {
-    @lower is some(lower)
-      and @upper is some(upper)
-      and found.step == upper.at(F64(found.temperature)) - lower.at(F64(found.temperature))
-      and found.step.abs() >= F64(@multiple) * lower.spread
-      and found.step.abs() >= F64(@multiple) * upper.spread
-      and found.step != 0.0
-  }
+  // Its step stands out from the noise of both baselines.
+  claim if @verdict is :transition(found) { stands_out(found, @lower, @upper, @multiple) }
+
+spec fn stands_out(
+  found: Transition,
+  below: Baseline?,
+  above: Baseline?,
+  multiple: Multiple,
+) -> Bool {
+  lower = below else return false
+  upper = above else return false
+  found.step == upper.at(F64(found.temperature)) - lower.at(F64(found.temperature))
+    and found.step.abs() >= F64(multiple) * lower.spread
+    and found.step.abs() >= F64(multiple) * upper.spread
+    and found.step != 0.0
+}
 
 pub Analysis is store.Row
 
