@@ -21,7 +21,11 @@ const max_form_bytes = 32 << 20
 const quota_owner = "lab"
 
 pub fn add_routes(edit router: http.Router<()>) {
-  router.with(http.Options { max_body: max_form_bytes }, group => group.write("POST /runs", upload))
+  // Saving the longest ramp takes more CPU time than a request gets by default.
+  router.with(
+    http.Options { max_body: max_form_bytes, cpu: 5s },
+    group => group.write("POST /runs", upload),
+  )
 }
 
 fn upload(_: Anyone<NoLimit>, request: Request, form: multipart.Form) -> Response {

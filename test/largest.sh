@@ -1,0 +1,71 @@
+#!/bin/sh
+# Takes the largest export through every route of the built server, across a kill.
+set -e
+
+start() {
+  DATA=data "$PROGRAM" >server.out &
+  server=$!
+  eventually curl -fso /dev/null "$URL/healthz"
+}
+
+eventually() {
+  for _ in $(seq 600); do
+    if "$@"; then return; fi
+    sleep 0.1
+  done
+  echo "never happened: $*" >&2
+  return 1
+}
+
+# Prints an export with this many readings, which has a glass transition at 100 °C.
+export_of() {
+  LC_ALL=C awk -v count="$1" 'BEGIN {
+    print "Time (min),Temperature (C),Heat Flow (mW)"
+    for (i = 0; i < count; i++) {
+      t = 200 * i / count
+      flow = -2 - 0.005 * t - 0.5 / (1 + exp((100 - t) / 2)) + (rand() - 0.5) / 500
+      printf "%.6f,%.6f,%.9f\n", t / 10, t, flow
+    }
+  }'
+}
+
+upload() {
+  curl -s -o reply -w '%{http_code}' "$URL/runs" -F name="$1" -F mass=10 -F heating_rate=10 -F export=@"$2"
+}
+
+has_transition() { curl -fs "$URL/fits.csv" | tr -d '"' | grep -Eq ",$1,5,transition,(99\.9|100\.0|100,)"; }
+
+trap 'kill -9 "$server" 2>/dev/null || true' EXIT
+export_of 1000000 >largest.csv
+export_of 1000001 >too_long.csv
+start
+
+test "$(upload "too long" too_long.csv)" = 422
+grep -q "more than 1000000 readings" reply
+test "$(upload largest largest.csv)" = 303
+
+# The run was saved, so it's fitted even if the kill comes first.
+kill -9 "$server"
+wait "$server" || true
+start
+eventually has_transition suggested
+
+curl -fs "$URL/runs/1/windows" -d 'lower_start=0&lower_end=75&upper_start=125&upper_end=200'
+eventually has_transition picked
+curl -fs "$URL/runs/1/export" | cmp - largest.csv
+curl -fs "$URL/runs/1" >page.html
+grep -q "Glass transition at" page.html
+test "$(wc -c <page.html)" -lt 100000
+
+# The largest comparison, of runs whose plots are as detailed as they can be.
+export_of 5000 >usual.csv
+runs="run=1"
+for number in $(seq 2 50); do
+  test "$(upload "sample $number" usual.csv)" = 303
+  runs="$runs&run=$number"
+done
+test "$(curl -fs "$URL/compare?$runs" | grep -o 'class="curve"' | wc -l)" -eq 50
+curl -fs "$URL/?q=largest" | grep -q 'href="/runs/1"'
+
+kill "$server"
+wait "$server"
