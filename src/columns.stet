@@ -28,6 +28,7 @@ const punctuation = ascii_set_where(c => not c.is_letter() and not c.is_digit())
 
 // These may stand beside a unit, and don't change it.
 const filler: [Str] = ["deg", "degrees", "per", "endo", "exo", "up", "down", "sample"]
+const per_gram_words: [Str] = ["normalized", "normalised", "specific"]
 
 pub fn TemperatureUnit.to_celsius(self, reading: F64) -> F64 {
   match self {
@@ -62,7 +63,7 @@ pub fn Columns.headed_by(line: Str) -> Columns? {
       temperature_at,
       temperature_unit: temperature_unit(try after_temperature(headings[temperature_at])),
       flow_at,
-      flow_unit: flow_unit(try after_flow(headings[flow_at])),
+      flow_unit: flow_unit_of_heading(headings[flow_at]),
     }
   }
 
@@ -80,6 +81,13 @@ pub fn Columns.read_units(edit self, row: [Text]) {
   if row.get(@flow_at).map(cell => words(cell)) is some(unit) and not unit.is_empty() {
     @flow_unit = flow_unit(unit)
   }
+}
+
+// The same for a comment, which may hold the units or anything else.
+pub fn Columns.read_units_if_known(edit self, row: [Text]) {
+  var trial = self
+  trial.read_units(row)
+  if trial.has_units() { self = trial }
 }
 
 // Splits a line into trimmed cells. The notes around an export's table needn't be valid CSV, so a
@@ -129,13 +137,19 @@ fn temperature_unit(unit: [Text]) -> TemperatureUnit? {
   }
 }
 
+fn flow_unit_of_heading(heading: [Text]) -> FlowUnit? {
+  unit = (try after_flow(heading)).filter(word => not per_gram_words.has(word))
+  is_per_gram = heading.any(word => per_gram_words.has(word))
+  if is_per_gram and unit_name(unit).is_empty() { :watts_per_gram } else { flow_unit(unit) }
+}
+
 fn flow_unit(unit: [Text]) -> FlowUnit? {
   match unit_name(unit) {
     "uw" => :microwatts
     "" | "mw" => :milliwatts_total
     "w" => :watts
     "mw/g" | "uw/mg" => :milliwatts_per_gram
-    "w/g" | "mw/mg" | "normalized" | "normalized/w/g" => :watts_per_gram
+    "w/g" | "mw/mg" => :watts_per_gram
     else => none
   }
 }

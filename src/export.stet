@@ -20,7 +20,7 @@ pub type Unreadable =
 // segments may repeat its headings, and each table is read by its own.
 pub fn read_points(export: [u8], mass: Milligrams) -> List<Point> {
   text = decode(export)
-  var points = List<Point>(), current: Columns? = none, line_number = 0, units_line = 0
+  var points = List<Point>(), current: Columns? = none, line_number = 0, expects_units = false
   for line in text.split('\n') {
     line_number += 1
     if line.is_blank() { continue }
@@ -28,13 +28,18 @@ pub fn read_points(export: [u8], mass: Milligrams) -> List<Point> {
 
     if Columns.headed_by(line.trim_suffix("\r")) is some(headed) {
       current = copy headed
-      units_line = line_number + 1
+      expects_units = true
       continue
     }
 
     edit layout = current else continue
-    if line.starts_with("#") { continue }
     row = columns.cells(line.trim_suffix("\r"), layout.separator)
+    follows_headings = replace(edit expects_units, false)
+    if line.starts_with("#") {
+      if follows_headings { layout.read_units_if_known(row) }
+      continue
+    }
+
     match read_row(row, layout) {
       :numbers(temperature, flow) => {
         if points.size == max_points { fail Unreadable.too_many_points }
@@ -42,7 +47,7 @@ pub fn read_points(export: [u8], mass: Milligrams) -> List<Point> {
           to_point(temperature, flow, layout, mass) else fail Unreadable.out_of_range(line_number)
         points.push(point)
       }
-      :words => if line_number == units_line { layout.read_units(row) }
+      :words => if follows_headings { layout.read_units(row) }
       :incomplete => {}
 
       // A note such as "DSC run, temperature sweep" passes for headings, but has no units.

@@ -13,6 +13,11 @@ test "the same reading in each layout" {
     "Program Temperature,Sample Temperature,Baseline Heat Flow,Heat Flow\n21,20.5,0,-5",
     "\"Time, s\",\"Temperature, K\",\"Heat flow, µW\"\n0,\"293,65\",-5000,\n",
     "DSC run, temperature sweep\nMass,10\nTemp,Heat Flow\n20.5,-5",
+    "Temp,Heat Flow\n\nK,W/g\n293.65,-0.5",
+    "#Temp,Heat Flow\n#K,W/g\n293.65,-0.5",
+    "Temp,Heat Flow\n# segment 1\n20.5,-5",
+    "Temp,Normalized Heat Flow\n20.5,-0.5",
+    "Temp,Heat Flow (Normalized) (mW/g)\n20.5,-500",
     "Temp [°F];Heat Flow [W]\n68.9;-0.005",
     "Temp;Heat Flow\n[K];[mW/g]\n293.65;-500",
   )
