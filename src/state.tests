@@ -1,0 +1,52 @@
+// These break the rules in `State.rules` on purpose, so that it's noticed if one is weakened.
+import server/attachments
+import ./analysis { Windows }
+import ./baseline { Window }
+import ./run { Upload }
+import ./sample { Milligrams, Sample }
+
+fn run_weighing(mass: Milligrams) -> Run {
+  Run(Upload {
+    sample: Sample { name: "PS", mass, heating_rate: 10 },
+    at: Moment.epoch(),
+    file_name: "ps.csv",
+    export: attachments.fake_file(),
+    points_in_export: 0,
+    points_in_ramp: 0,
+  })
+}
+
+fn is_allowed(change: fn(edit State)) -> Bool {
+  var before = State {}
+  before.runs.insert(1, run_weighing(10))
+  before.ramps.insert(1, [])
+  before.outlines.insert(1, [])
+  var after = copy before, tx = saved_state.fake_tx("", Moment.epoch())
+  change(edit after)
+  saved_state.run_rules(before, after, edit tx)
+  tx.broken_rule is none
+}
+
+const near = Windows { lower: Window { start: 1, end: 2 }, upper: Window { start: 3, end: 4 } }
+const far = Windows { lower: Window { start: 1, end: 2 }, upper: Window { start: 8, end: 9 } }
+
+test "a run's windows may change, but not its upload or its curves" {
+  expect is_allowed(state => { _ = state.runs.update(1, stored => stored.pick(near, 3)) })
+  expect not is_allowed(state => state.runs.remove(1))
+  expect not is_allowed(state => state.runs.put(1, run_weighing(11)))
+  expect not is_allowed(state => state.ramps.remove(1))
+  expect not is_allowed(state => state.outlines.put(1, [Point { temperature: 1, flow: 1 }]))
+}
+
+test "a run keeps only a result for its present windows and multiple" {
+  var stored = run_weighing(10)
+  stored.pick(near, 3)
+  stored.record(analysis.analyze([], far, 3))
+  stored.record(analysis.analyze([], near, 5))
+  expect stored.fitted is none
+
+  stored.record(analysis.analyze([], near, 3))
+  expect stored.fitted is not none
+  stored.pick(far, 3)
+  expect stored.fitted is none
+}
