@@ -7,7 +7,10 @@
   starts at 5, and is shown and exported with the result.
 - **Which windows does the fit after an upload use,** since the chemist hasn't picked any yet? The
   service suggests a pair, and labels the result "suggested" until the chemist picks their own.
-- **Which instruments' exports?** The spec names none, so the service reads delimited text.
+- **Which instruments' exports?** The spec names none, so the service reads delimited text with a row
+  of headings. It should be tried on the lab's own files.
+- **Should a run be correctable or removable?** The spec doesn't say so, and it isn't. After a
+  mistyped mass, the chemist uploads again, and the first run stays.
 
 ## Rules that must always hold
 1. Each baseline is fitted only from points inside its own window.
@@ -18,3 +21,27 @@
 4. No peak or dip vanishes from the plot: thinning keeps each bucket's lowest and highest point.
 5. A result that I'm shown belongs to the windows and the multiple that I'm shown with it.
 6. A run that I uploaded is never lost or altered, and gets fitted even if the server restarts.
+
+## Other rules
+- Only the last full heating ramp is plotted and fitted, such as the second heat of a heat, cool,
+  heat run. A ramp is full if it's at least three quarters as wide as the widest, and a fall of 5 °C
+  ends it. An export that never rises by 5 °C is refused.
+- Heat flow is shown per gram, with the export's own sign. A step may go up or down, and ΔCp is its
+  size divided by the heating rate.
+- A window includes both of its ends, and the lower must end below the start of the upper. It needs
+  10 readings, at more than one temperature.
+- The residual spread is the standard deviation about the least-squares line, with n − 2 degrees of
+  freedom. The step is the distance between the two lines at the transition.
+- The multiple is from 1 to 1,000.
+- A step also isn't marked if it's under 0.000001 W/g, if the baselines cross between the windows,
+  or if it's less than the multiple times its own standard error, as with narrow, distant windows.
+- If the curve passes halfway more than once, the crossing that leaves the fewest readings on the
+  wrong side is used. On a tie, it's the coldest.
+- Suggested windows frame the clearest step, and avoid peaks. With no step, they're at 10 to 30% and
+  70 to 90% of the ramp.
+- A plot's buckets are up to 800 runs of equally many readings.
+- An export that can't be read is refused at once, and isn't kept. A row with a blank temperature or
+  heat flow is skipped, but one with a number and a non-number refuses the export.
+- If several columns fit, the first is used, except that a sample's temperature is preferred.
+- Uploading the same export with the same name, mass and heating rate gives the existing run.
+- The lab's raw exports may take 256 GiB in all. Dates are in UTC.
