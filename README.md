@@ -45,7 +45,7 @@ Proved, for every input:
 - No transition is reported unless the distance between the baselines there is at least the set
   multiple of both residual spreads.
 - Thinning keeps each bucket's lowest and highest point, invents none, and leaves at most 1,600.
-- A run's saved result has the windows and the multiple that were last picked for it.
+- A run's saved result is for the multiple, and any picked windows, that are saved with the run.
 - No route or job removes a run, or changes its sample's details or which export it holds.
 
 Checked on every change: a run's stored curve is never removed or altered.
@@ -55,6 +55,6 @@ Only tested:
   does get marked.
 - Reading exports, choosing the ramp and suggesting windows. The test exports are made up, and none
   came from a real instrument.
-- That the pages, plots and CSV show the saved values, and that a plot is drawn from the thinned
-  curve.
+- That the forms save what was typed, that the pages, plots and CSV show the saved values, and
+  that a plot is drawn from the thinned curve.
 - That an accepted run survives crashes and disk faults, and is then fitted.

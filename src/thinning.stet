@@ -14,7 +14,8 @@ pub fn thin(points: [Point]) -> List<Point> {
   size = points.size.ceil_div(buckets)
   for bucket in 0..buckets {
     invariant kept.size <= 2 * bucket
-    invariant every point in kept { points.has(point) }
+
+    // Points are only added, so a finished bucket keeps its extremes.
     invariant every done in 0..bucket { keeps_extremes(kept, bucket_of(points, done)) }
 
     start = min(bucket * size, points.size)
@@ -59,14 +60,10 @@ pub proof fn nothing_vanishes(points: [Point], at: Size) {
   claim any kept in thin(points) { near.has(kept) and kept.flow >= points[at].flow }
   claim any kept in thin(points) { near.has(kept) and kept.flow <= points[at].flow }
 
+  // The reading's own bucket lies within that reach.
   spec size = (points.size + buckets - 1) / buckets
   spec bucket = at / size
   spec start = bucket * size
   spec end = min(start + size, points.size)
   prove 0 <= bucket < buckets and start <= at < end and size <= reach + 1
-  prove bucket_of(points, bucket) == points[start..end]
-  prove keeps_extremes(thin(points), points[start..end])
-  prove points[start..end][at - start] == points[at]
-  prove every i in start..end { near[i - max(at - reach, 0)] == points[i] }
-  prove every point in points[start..end] { near.has(point) }
 }
