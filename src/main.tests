@@ -3,7 +3,6 @@ import csv
 import multipart
 import tasks
 import server/scenarios { Reply, anonymous, becomes_true, kill, power_loss, start, wait }
-import server/scenarios_disk { disk_store_rows }
 import ./made_up { drift, sampled, step }
 
 with scenarios
@@ -55,7 +54,7 @@ test "a form that's sent twice at once makes one run" {
     })
 
     expect places == ["/runs/1", "/runs/1"]
-    expect disk_store_rows("runs").size == 1
+    expect linked_runs(get("/")).size == 1
   })
 }
 
@@ -70,7 +69,7 @@ test "an upload with a missing or impossible detail is refused" {
 
     no_file = post_form([:field("name", "PS"), :field("mass", "1"), :field("heating_rate", "1")])
     expect no_file.status() == 400
-    expect disk_store_rows("runs").is_empty()
+    expect linked_runs(get("/")).is_empty()
   })
 }
 
@@ -80,7 +79,7 @@ test "an export that can't be analyzed is refused with the reason, and nothing i
     expect damaged.status() == 422 and damaged.contains("Line 4 of the export")
     expect upload("PS", "%PDF-1.7").contains("needs a row of headings")
     expect upload("PS", "Temp,Heat Flow\n90,1\n20,1\n").contains("no heating ramp")
-    expect disk_store_rows("runs").is_empty()
+    expect linked_runs(get("/")).is_empty()
   })
 }
 
@@ -265,6 +264,20 @@ test "when two chemists pick at once during a fit, the result is for the windows
 
     kept_first = get("/runs/1").body.contains(`name="lower_start" value="20"`)
     expect shown_transition(1) == if kept_first { 60.0 } else { 140.0 }
+  })
+}
+
+// The export is tiny, so that many more orders of the tasks can be tried.
+test "whatever the order of the tasks, a run ends up fitted with its last pick" {
+  set_time_limit(120s)
+  with_server(() => {
+    _ = upload("PS", small_export)
+    simulate(only: [], () => {
+      expect pick(1, around_first).status() == 303 and pick(1, around_second).status() == 303
+      wait(1s)
+    })
+
+    expect column("/fits.csv", "lower_start_c") == ["100"]
   })
 }
 
