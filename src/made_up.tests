@@ -31,3 +31,36 @@ pub fn step(temperature: F64, middle: F64, height: F64) -> F64 {
 pub fn peak(temperature: F64, middle: F64, height: F64) -> F64 {
   height * (-((temperature - middle) / 3.0).powi(2)).exp()
 }
+
+// A ramp as an instrument gives it: 1,501 readings from 30 to 180 °C, to six decimals, with the
+// heat that the sample takes up plotted downward.
+pub fn measured(noise: Noise, uptake: fn(F64) -> F64) -> List<Point> {
+  var rng = random.new(if noise is :normal(_, seed) { seed } else { 0 }), points = List<Point>()
+  for tenth in 300..=1_800 {
+    temperature = F64(tenth) / 10.0
+    error = match noise {
+      :alternating => if tenth % 2 == 0 { 0.0001 } else { -0.0001 }
+      :normal(deviation, _) => deviation * rng.normal()
+    }
+
+    points.push(point(temperature, ((error - uptake(temperature)) * 1e6).round() / 1e6))
+  }
+
+  points
+}
+
+pub type Noise = alternating | normal(deviation: F64, seed: Int)
+
+// The parts of an uptake.
+pub fn line(temperature: F64) -> F64 { -drift(temperature) }
+
+pub fn rise(temperature: F64, middle: F64, width: F64) -> F64 {
+  1.0 / (1.0 + ((middle - temperature) / width).exp())
+}
+
+pub fn bell(temperature: F64, middle: F64, width: F64) -> F64 {
+  (-((temperature - middle) / width).powi(2) / 2.0).exp()
+}
+
+// The hook that a ramp has while the instrument settles. It multiplies the rest.
+pub fn settling(temperature: F64) -> F64 { 1.0 - (-(temperature - 30.0) / 1.5).exp() }

@@ -3,7 +3,7 @@ import csv
 import multipart
 import tasks
 import server/scenarios { Reply, anonymous, becomes_true, kill, power_loss, start, wait }
-import ./made_up { drift, sampled, step }
+import ./made_up { Noise, bell, drift, line, measured, rise, sampled, settling, step }
 
 with scenarios
 
@@ -363,5 +363,43 @@ test "the sheet has each run's fitted values, or the reason that there's no tran
     expect column("/fits.csv?q=short", "run") == ["3"]
     expect column("/fits.csv?run=2&run=1", "run") == ["2", "1"]
     expect get("/fits.csv?run=9").status() == 404
+  })
+}
+
+// Uploads a run of 10 mg at 10 K/min, with each kind of noise in turn, and waits for its fit.
+fn upload_measured(uptake: fn(F64) -> F64) {
+  noise = each(Noise.alternating, :normal(0.0002, 1), :normal(0.0002, 2))
+  rows = measured(noise, uptake).map(point => {
+    "{F64(point.temperature).to_fixed(1)},{F64(point.flow).to_fixed(6)}"
+  })
+
+  expect upload("Sample", "Temperature (°C),Heat Flow (W/g)\n{rows.join("\n")}\n").status() == 303
+  wait_for_fits()
+}
+
+fn expect_no_clear_step() {
+  expect column("/fits.csv", "tg_c") == [""] and column("/fits.csv", "delta_cp_j_per_g_k") == [""]
+  expect column("/fits.csv", "status") == ["no_transition"]
+  expect get("/").contains("none marked") and get("/compare?run=1").contains("none marked")
+
+  advice = "No clear step was found, so pick the windows yourself."
+  shown = get("/runs/1")
+  expect column("/fits.csv", "reason")[0].starts_with(advice) and shown.contains(advice)
+  expect shown.body.contains(`action="/runs/1/windows"`)
+  expect not shown.body.contains(`class="transition"`)
+}
+
+test "a sample that only melts gets no transition, and the chemist is asked to pick the windows" {
+  middle = each(130.0, 150.0)
+  with_server(() => {
+    upload_measured(t => line(t) + 1.2 * bell(t, middle, 5.0))
+    expect_no_clear_step()
+  })
+}
+
+test "a start-up hook and a melting peak don't make a transition between them" {
+  with_server(() => {
+    upload_measured(t => (line(t) + 2.0 * bell(t, 130.0, 4.0)) * settling(t))
+    expect_no_clear_step()
   })
 }
