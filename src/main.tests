@@ -366,9 +366,10 @@ test "the sheet has each run's fitted values, or the reason that there's no tran
   })
 }
 
-// Uploads a run of 10 mg at 10 K/min, with each kind of noise in turn, and waits for its fit.
-fn upload_measured(uptake: fn(F64) -> F64) {
-  noise = each(Noise.alternating, :normal(0.0002, 1), :normal(0.0002, 2))
+// Uploads a run of 10 mg at 10 K/min, and waits for its fit. Unless it's told which
+// noise to add, it tries each kind in turn.
+fn upload_measured(uptake: fn(F64) -> F64, only: Noise? = none) {
+  noise = only else each(Noise.alternating, :normal(0.0002, 1), :normal(0.0002, 2))
   rows = measured(noise, uptake).map(point => {
     "{F64(point.temperature).to_fixed(1)},{F64(point.flow).to_fixed(6)}"
   })
@@ -401,5 +402,50 @@ test "a start-up hook and a melting peak don't make a transition between them" {
   with_server(() => {
     upload_measured(t => (line(t) + 2.0 * bell(t, 130.0, 4.0)) * settling(t))
     expect_no_clear_step()
+  })
+}
+
+fn expect_suggested_transition(expected: F64) {
+  expect column("/fits.csv", "windows") == ["suggested"]
+  expect column("/fits.csv", "tg_c")[0].to_float() is some(found)
+    and (found - expected).abs() <= 0.5
+  expect (number_after(get("/runs/1"), "Glass transition at") - expected).abs() <= 0.5
+}
+
+fn aged(t: F64) -> F64 {
+  (line(t) + 0.05 * rise(t, 100.0, 1.5) + 0.12 * bell(t, 104.0, 2.0)) * settling(t)
+}
+
+test "an aged sample's step is found, though it ends in an overshoot" {
+  with_server(() => {
+    upload_measured(aged)
+    expect_suggested_transition(99.2)
+  })
+}
+
+test "an aged sample's picked windows give its half-height and its change in heat capacity" {
+  with_server(() => {
+    upload_measured(aged, :alternating)
+    _ = pick(1, [55, 85, 120, 150])
+    wait_for_fits()
+    expect get("/runs/1").contains("Glass transition at 99.19 °C")
+    expect (number_after(get("/runs/1"), "heat capacity of") - 0.3).abs() < 0.0005
+  })
+}
+
+test "a clear step is found after a hook, alone or before crystallization and melting" {
+  (middle, width, height, crystallization, melting) = each(
+    (100.0, 1.5, 0.05, 0.0, (0.0, 150.0, 5.0)),
+    (70.0, 2.0, 0.02, 0.0, (1.2, 150.0, 5.0)),
+    (70.0, 1.5, 0.05, 0.6, (0.5, 160.0, 4.0)),
+  )
+
+  with_server(() => {
+    upload_measured(t => {
+      peaks = melting.0 * bell(t, melting.1, melting.2) - crystallization * bell(t, 115.0, 4.0)
+      (line(t) + height * rise(t, middle, width) + peaks) * settling(t)
+    })
+
+    expect_suggested_transition(middle)
   })
 }
