@@ -1,5 +1,6 @@
+import random { Rng }
 import ./analysis { Verdict }
-import ./made_up { drift, peak, point, sampled, step }
+import ./made_up { Noise, bell, drift, line, measured, peak, point, rise, sampled, settling, step }
 
 fn suggested_verdict(points: [Point]) -> Verdict {
   analysis.analyze(points, suggest(points), analysis.usual_multiple).verdict
@@ -46,4 +47,106 @@ test "the narrowest ramps get windows, even at the ends of the scale" {
 
 test "every ramp gets windows" (points: List<Point>) {
   _ = suggest(ramp.last_full_heating(points) else return)
+}
+
+// The tests below draw whole kinds of run, and judge the first fit by the steps that were put in.
+
+fn uniform(edit rng: Rng, low: F64, high: F64) -> F64 { low + (high - low) * rng.float() }
+
+// Adds the instrument's part: a sloping line, some noise, and usually a hook.
+fn drawn_verdict(edit rng: Rng, sample: fn(F64) -> F64) -> Verdict {
+  noises: [Noise; 4] = [
+    :alternating,
+    :normal(0.0, 0),
+    :normal(0.0002, rng.below(999)),
+    :normal(0.0005, rng.below(999)),
+  ]
+  (noise, has_hook) = (noises[rng.below(4)], rng.chance(0.7))
+  suggested_verdict(
+    measured(noise, t => (line(t) + sample(t)) * if has_hook { settling(t) } else { 1.0 })
+  )
+}
+
+data Peak { middle: F64, height: F64, lead: F64, tail: F64 }
+
+// It may be sharp or broad, and like a real melting peak, it may fall faster than it rose.
+fn Peak.draw(edit rng: Rng, middle: F64, height: F64) -> Peak {
+  lead = uniform(edit rng, 1.4, 4.0).powi(2)
+  Peak { middle, height, lead, tail: lead * min(uniform(edit rng, 0.3, 1.3), 1.0) }
+}
+
+fn Peak.at(self, t: F64) -> F64 {
+  @height * bell(t, @middle, if t < @middle { @lead } else { @tail })
+}
+
+data Step { middle: F64, height: F64, width: F64, overshoot: F64 = 0.0, delay: F64 = 4.0 }
+
+fn Step.draw(edit rng: Rng, coldest: F64, hottest: F64) -> Step {
+  Step {
+    middle: uniform(edit rng, coldest, hottest),
+    height: uniform(edit rng, 0.02, 0.1),
+    width: uniform(edit rng, 1.0, 2.0),
+  }
+}
+
+// The overshoot is in heights of the step.
+fn Step.aged(self, edit rng: Rng, most_overshoot: F64) -> Step {
+  Step {
+    ..self,
+    overshoot: uniform(edit rng, 0.0, most_overshoot),
+    delay: uniform(edit rng, 2.0, 6.0),
+  }
+}
+
+fn Step.at(self, t: F64) -> F64 {
+  @height * (rise(t, @middle, @width) + @overshoot * bell(t, @middle + @delay, 2.0))
+}
+
+// Whether the verdict gives this step's half-height, within 0.5 °C, and its size, within 15%.
+fn Step.is_given_by(self, verdict: Verdict) -> Bool {
+  :transition(found) = verdict else return false
+  temperature = F64(found.temperature)
+  @at(temperature - 0.5) < @height / 2.0 < @at(temperature + 0.5)
+    and (-found.step / @height - 1.0).abs() < 0.15
+}
+
+test "a run that has only peaks is never given a transition" (seed: u32) {
+  var rng = random.new(Int(seed))
+  melting = Peak.draw(edit rng, uniform(edit rng, 70.0, 175.0), uniform(edit rng, 0.1, 2.5))
+
+  // There may also be an earlier melting peak, or crystallization.
+  share = each(0.0, 1.0, -1.0) * uniform(edit rng, 0.3, 1.2)
+  earlier =
+    Peak.draw(edit rng, melting.middle - uniform(edit rng, 5.0, 50.0), share * melting.height)
+  expect drawn_verdict(edit rng, t => melting.at(t) + earlier.at(t)) is not :transition(_)
+}
+
+test "wherever a step is, and whatever its overshoot, it's given rightly or not at all" (
+  seed: u32,
+) {
+  var rng = random.new(Int(seed))
+  glass = Step.draw(edit rng, 35.0, 175.0).aged(edit rng, each(3.0, 10.0))
+  verdict = drawn_verdict(edit rng, t => glass.at(t))
+  expect verdict is not :transition(_) or glass.is_given_by(verdict)
+}
+
+test "a blend is given one of its two steps or none, and never the level between them" (seed: u32) {
+  var rng = random.new(Int(seed))
+  first = Step.draw(edit rng, 60.0, 110.0)
+  second = Step {
+    ..Step.draw(edit rng, first.middle + 20.0, first.middle + 50.0),
+    height: first.height * uniform(edit rng, 0.6, 1.6),
+  }
+
+  verdict = drawn_verdict(edit rng, t => first.at(t) + second.at(t))
+  expect verdict is not :transition(_) or first.is_given_by(verdict) or second.is_given_by(verdict)
+}
+
+test "a step with room on both sides is always found, fresh or aged, melting or not" (seed: u32) {
+  var rng = random.new(Int(seed))
+  glass = Step.draw(edit rng, 70.0, 105.0).aged(edit rng, each(0.0, 3.0))
+  melting = each(0.0, 1.0) * uniform(edit rng, 0.1, 2.5)
+  expect glass.is_given_by(
+    drawn_verdict(edit rng, t => glass.at(t) + melting * bell(t, 160.0, 4.0))
+  )
 }
