@@ -21,6 +21,8 @@
 4. No peak or dip vanishes from the plot: thinning keeps each bucket's lowest and highest point.
 5. A result that I'm shown belongs to the windows and the multiple that I'm shown with it.
 6. A run that I uploaded is never lost or altered, and gets fitted even if the server restarts.
+7. Unless I picked the windows, a transition is marked only from windows that meet README.md's rule
+   for a baseline. Otherwise I'm told why not. Rules 1 to 4 hold for suggested and picked windows alike.
 
 ## Other rules
 - Only the last full heating ramp is plotted and fitted, such as the second heat of a heat, cool,
@@ -37,8 +39,8 @@
   or if it's less than the multiple times its own standard error, as with narrow, distant windows.
 - If the curve passes halfway more than once, the crossing that leaves the fewest readings on the
   wrong side is used. On a tie, it's the coldest.
-- Suggested windows frame the clearest step, and avoid peaks. With no step, they're at 10 to 30% and
-  70 to 90% of the ramp.
+- If the search finds no pair of windows to trust, the suggested ones are at 10 to 30% and 70 to 90%
+  of the ramp. Their lines are still shown and exported, and the reason says what's wrong with them.
 - A plot's buckets are up to 800 runs of equally many readings.
 - An export that can't be read is refused at once, and isn't kept. A row with a blank temperature or
   heat flow is skipped, but one with a number and a non-number refuses the export.

@@ -37,6 +37,35 @@ million readings. Notes around the table and decimal commas are fine. It needs a
 that has `Temperature` or `Temp`, and `Heat Flow` or `DSC`. Units go in the headings or in the row
 below: °C, K or °F, and µW, mW, W, mW/g, W/g or mW/mg. With no unit, °C and mW are assumed.
 
+## When suggested windows are trusted
+
+The fit after an upload marks a transition only if the curve is **two straight, parallel stretches
+with one step between them.** That's judged on the ramp averaged over 400 equal slices of its range.
+
+- **Straight:** each window's residual spread is at most twice its point-to-point noise, or at most
+  0.0003 W/g.
+- **Parallel:** lines fitted to the halves of both windows drift apart by at most half the step, over
+  the distance from the start of the lower window to the end of the upper.
+- **One step,** of at least 0.0003 W/g: between the windows, the curve goes at most four steps past
+  the upper baseline and one step the other way from the lower. At most a quarter of its points there
+  are in the middle half of the step.
+
+The service tries windows that are 7 to 20% of the ramp wide, and at least half as wide as the gap
+between them, and takes the clearest step among the pairs that meet the rule. If none does, it marks
+nothing, and the page and the CSV say that no clear step was found and that you should pick the
+windows. The rule doesn't apply to windows that you pick.
+
+It would rather give no number than a false one, and it has limits:
+- **It misses real steps** that are within about 15% of the ramp from an end, the start-up hook or a
+  peak, that take up more than about a quarter of the ramp, or that overshoot by more than four times
+  their height. It may miss one whose baselines are curved or have very different slopes, or whose
+  export was heavily smoothed.
+- **It can be fooled by whatever has a step's shape.** A small melting peak that shifts the baseline
+  by a quarter of its height looks like an aged sample. Rarely, so do two broad peaks that merge. Two
+  steps may be read as one if they're less than about 15% of the ramp apart, or one is much smaller.
+- Of several clear steps, it gives only the clearest.
+- A result that was saved before there was this rule keeps its number until you pick its windows.
+
 ## What's proved, and what's tested
 
 Proved, for every input:
@@ -46,13 +75,19 @@ Proved, for every input:
   multiple of both residual spreads.
 - Thinning keeps each bucket's lowest and highest point, invents none, and leaves at most 1,600.
 - A run's saved result is for the multiple, and any picked windows, that are saved with the run.
+- A run with picked windows never holds a result that refuses them by the rule for suggested ones.
 - No route or job removes a run, or changes its sample's details or which export it holds.
 
 Checked on every change: a run's stored curve is never removed or altered.
 
+Checked on every first fit, by a check that it's proved not to skip: its transition comes from
+windows that meet the rule above.
+
 Only tested:
 - The values of the lines and their spreads, that the mark is at half-height, and that a clear step
   does get marked.
+- That the check is the rule as it's written above, and that every run without picked windows gets
+  it. That the rule refuses peaks and finds clear steps is tested on drawn runs.
 - Reading exports, choosing the ramp and suggesting windows. The test exports are made up, and none
   came from a real instrument.
 - That the forms save what was typed, that the pages, plots and CSV show the saved values, and

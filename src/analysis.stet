@@ -24,6 +24,7 @@ pub type Verdict =
   | step_uncertain(height: F64, needed: F64)
   | baselines_cross
   | never_halfway
+  | untrusted_windows  // Only suggested windows get this.
 
 pub type Analysis {
   pub readonly windows: Windows,
@@ -72,6 +73,9 @@ pub fn analyze(points: [Point], windows: Windows, multiple: Multiple) -> Analysi
 
   Analysis { windows, multiple, lower, upper, verdict }
 }
+
+// Keeps the windows and their lines, but not the transition that they gave.
+pub fn Analysis.distrusted(self) -> Analysis { Analysis { ..self, verdict: :untrusted_windows } }
 
 data Baselines { lower: Baseline, upper: Baseline }
 

@@ -7,6 +7,10 @@ pub const least_points = 10
 // Both ends belong to the window.
 pub data Window { start: Celsius, end: Celsius } where start < end
 
+pub fn Window.points_in(self, points: [Point]) -> List<Point> {
+  points.filter(point => @start <= point.temperature <= @end)
+}
+
 // A least-squares line, in °C and W/g.
 pub data Baseline {
   points: Size,
@@ -19,6 +23,10 @@ pub data Baseline {
 
 pub fn Baseline.at(self, temperature: F64) -> F64 { @level + @slope * (temperature - @center) }
 
+pub fn Baseline.residual(self, point: Point) -> F64 {
+  F64(point.flow) - @at(F64(point.temperature))
+}
+
 // The standard error of `at`, which grows as the line is extended past its window.
 pub fn Baseline.error_at(self, temperature: F64) -> F64 {
   @spread * (1.0 / F64(@points) + (temperature - @center).powi(2) / @leverage).sqrt()
@@ -26,7 +34,8 @@ pub fn Baseline.error_at(self, temperature: F64) -> F64 {
 
 // Returns none if the window has too few points, or they're all at one temperature.
 pub fn fit(points: [Point], window: Window) -> Baseline? {
-  least_squares(points.filter(point => window.start <= point.temperature <= window.end))
+  inside = window.points_in(points)
+  if inside.size < least_points { none } else { least_squares(inside) }
 }
 
 // Adding or removing a point outside the window, anywhere in the curve, changes nothing.
@@ -42,8 +51,10 @@ pub proof fn outside_points_are_ignored(
   claim identical(fit(before + [stray] + after, window), fit(before + after, window))
 }
 
-fn least_squares(points: [Point]) -> Baseline? {
-  if points.size < least_points { return none }
+// Returns none if the points are all at one temperature.
+pub fn least_squares(points: [Point]) -> Baseline? {
+  require points.size > 2
+
   if points.all(point => point.temperature == points[0].temperature) { return none }
 
   // Sums are taken about the means, so that a large offset doesn't swamp a small spread.

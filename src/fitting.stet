@@ -46,9 +46,11 @@ fn fit(number: Int) {
 
   points = store.read_state(database.state(), state => state.ramp(number))
   (picked, multiple) = (run.picked, run.multiple)
-  fitted = cores.compute(
-    () => analysis.analyze(points, picked else suggestion.suggest(points), multiple)
-  ) else fail error.unavailable("the fit was interrupted")
+  fitted = cores.compute(() => {
+    windows = picked else return suggestion.first_fit(points, multiple)
+    analysis.analyze(points, windows, multiple)
+  }) else fail error.unavailable("the fit was interrupted")
+
   database.change(rules.no_caller(), (state, _) => {
     _ = state.runs.update(number, latest => latest.record(fitted))
   })

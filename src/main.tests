@@ -449,3 +449,22 @@ test "a clear step is found after a hook, alone or before crystallization and me
     expect_suggested_transition(middle)
   })
 }
+
+test "windows that aren't trusted as a suggestion give their transition once they're picked" {
+  with_server(() => {
+    // Melting shifts this baseline, so windows near the ends have a step between them.
+    upload_measured(t => line(t) + 1.2 * bell(t, 105.0, 4.0) + 0.05 * rise(t, 105.0, 2.0))
+    expect_no_clear_step()
+    expect get("/runs/1").contains("can't be trusted as baselines")
+    expect column("/fits.csv", "lower_start_c") == ["45"]
+      and column("/fits.csv", "upper_end_c") == ["165"]
+
+    _ = pick(1, [45, 75, 135, 165])
+    wait_for_fits()
+    expect column("/fits.csv", "status") == ["transition"]
+
+    _ = pick(1, [45, 75, 135, 165], multiple: "1000")
+    wait_for_fits()
+    expect column("/fits.csv", "reason")[0].starts_with("The step of")
+  })
+}

@@ -78,7 +78,7 @@ fn row(number: Int, run: Run) -> List<Text> {
 
 fn result_cells(run: Run, fitted: Analysis) -> List<Text> {
   :transition(found) =
-    fitted.verdict else return ["no_transition", "", "", "", wording.refusal(fitted.verdict)]
+    fitted.verdict else return ["no_transition", "", "", "", wording.refusal(run, fitted.verdict)]
   change = run.upload.sample.heat_capacity_change(found.step)
   ["transition", plain(found.temperature), "{found.step}", "{change}", ""]
 }

@@ -25,6 +25,11 @@ pub type Run {
     fitted.multiple == @multiple and (@picked is none or @picked == some(fitted.windows))
   }
 
+  // The chemist's own windows are never refused by the rule for suggested ones.
+  claim if @picked is not none and @fitted is some(fitted) {
+    fitted.verdict is not :untrusted_windows
+  }
+
 pub Run is store.Row
 
 pub fn Run.new(take upload: Upload) -> Run { Run { upload } }
@@ -39,6 +44,7 @@ pub fn Run.pick(edit self, windows: Windows, multiple: Multiple) {
 
 // Drops a result that the chemist's choice has overtaken while it was being worked out.
 pub fn Run.record(edit self, take fitted: Analysis) {
-  is_wanted = fitted.multiple == @multiple and (@picked is none or @picked == some(fitted.windows))
-  if is_wanted { @fitted = fitted }
+  // The chemist may have picked the very windows that were suggested.
+  is_for_picked = @picked == some(fitted.windows) and fitted.verdict is not :untrusted_windows
+  if fitted.multiple == @multiple and (@picked is none or is_for_picked) { @fitted = fitted }
 }

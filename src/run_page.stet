@@ -71,7 +71,7 @@ fn verdict(run: Run, fitted: Analysis) -> Html {
   }
 
   :transition(found) = fitted.verdict else {
-    why = wording.refusal(fitted.verdict)
+    why = wording.refusal(run, fitted.verdict)
     return "<p class='verdict'><b>No glass transition is marked.</b> {why}{caution}</p>"
   }
 

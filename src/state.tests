@@ -50,3 +50,14 @@ test "a run keeps only a result for its present windows and multiple" {
   stored.pick(far, 3)
   expect stored.fitted is none
 }
+
+test "a first fit's refusal of its windows is dropped if the chemist has since picked the same ones" {
+  refused = analysis.analyze([], near, 5).distrusted()
+  var stored = run_weighing(10)
+  stored.record(refused)
+  expect stored.fitted is not none
+
+  stored.pick(near, 5)
+  stored.record(refused)
+  expect stored.fitted is none
+}

@@ -1,28 +1,53 @@
-// Suggests a pair of windows for a new run, until the chemist picks their own. It only proposes:
-// the windows are then analyzed as any others are, so a poor suggestion can't break a rule.
-import ./analysis { Analysis, Windows }
+// Suggests a pair of windows for a new run, until the chemist picks their own. The search only
+// proposes: its windows are analyzed as any others are, and then have to be trusted too.
+import ./analysis { Analysis, Multiple, Windows }
 import ./baseline { Baseline, Window }
 import ./curve { Celsius, Degrees, Flow, Point }
 import ./ramp
+import ./trust
 
-// The search runs on this many averaged points at most, however long the ramp is.
+// Windows are sought and judged on this many averaged points at most, however long the ramp is.
 const slices = 400
 
 // The shapes to try around each possible middle, in percent of the ramp's range.
-const half_gaps = [3, 5, 8, 12, 18]
-const widths = [5, 10, 20]
+const half_gaps = [3, 5, 6, 8, 12, 18]
+const widths = [7, 10, 20]
 
 data Span { coldest: Celsius, hottest: Celsius } where hottest - coldest >= ramp.least_turn
 
-// Returns the windows around the clearest step, or one near each end if there's no step.
-// `points` is a heating ramp.
-pub fn suggest(points: [Point]) -> Windows {
-  span = Span { coldest: points[0].temperature, hottest: points[points.size - 1].temperature }
-  coarse = averaged(points, span)
+fn Span.of_ramp(points: [Point]) -> Span {
+  Span { coldest: points[0].temperature, hottest: points[points.size - 1].temperature }
+}
+
+// Fits a run whose windows nobody has picked. `points` is a heating ramp.
+pub fn first_fit(points: [Point], multiple: Multiple) -> Analysis {
+  claim if result.verdict is :transition(_) { are_trusted(points, result.windows) }
+  claim identical(result.lower, baseline.fit(points, result.windows.lower))
+  claim identical(result.upper, baseline.fit(points, result.windows.upper))
+
+  fitted = analysis.analyze(points, suggest(points), multiple)
+  if fitted.verdict is :transition(_) and not are_trusted(points, fitted.windows) {
+    return fitted.distrusted()
+  }
+
+  fitted
+}
+
+fn are_trusted(points: [Point], windows: Windows) -> Bool {
+  coarse = averaged(points)
+  trust.is_met(analysis.analyze(coarse, windows, analysis.usual_multiple), coarse)
+}
+
+// Returns the trusted windows around the clearest step. If there are none, it returns one near each
+// end, for the chemist to start from.
+fn suggest(points: [Point]) -> Windows {
+  (span, coarse) = (Span.of_ramp(points), averaged(points))
   var best = span.windows(50, 20, 20), best_clarity = 0.0
   for middle in 0..=100 {
     for half_gap in half_gaps {
       for width in widths {
+        // Any curve looks straight in a window that's narrow enough.
+        if width < half_gap { continue }
         if half_gap + width > min(middle, 100 - middle) { continue }
         windows = span.windows(middle, half_gap, width)
         clarity = clarity_of(analysis.analyze(coarse, windows, analysis.usual_multiple), coarse)
@@ -38,24 +63,14 @@ pub fn suggest(points: [Point]) -> Windows {
   best
 }
 
-// How many times the step exceeds what's in doubt about it. It's none if there's no step, or if it
-// doesn't have the shape of a glass transition.
+// How many times the step exceeds what's in doubt about it. It's none if there's no step, or if its
+// windows can't be trusted.
 fn clarity_of(trial: Analysis, points: [Point]) -> F64? {
   :transition(found) = trial.verdict else return none
+  if not trust.is_met(trial, points) { return none }
   (lower, upper, height) = (try trial.lower, try trial.upper, found.step.abs())
   (from, to) = (trial.windows.lower.end, trial.windows.upper.start)
-
-  // Baselines that are far from parallel mean that a window is on the flank of a peak.
-  extent = F64(trial.windows.upper.end - trial.windows.lower.start)
-  if (upper.slope - lower.slope).abs() * extent > height { return none }
-
-  // A curve that strays far from both has a peak between the windows, as it does when it melts.
   between = points.filter(point => from <= point.temperature <= to)
-  if between.any(
-    point => (residual(point, lower) + residual(point, upper)).abs() / 2.0 > 2.0 * height
-  ) {
-    return none
-  }
 
   // Windows that crowd the step tilt their lines, so the curve should have settled before them.
   quarter = between.size.ceil_div(4)
@@ -65,12 +80,8 @@ fn clarity_of(trial: Analysis, points: [Point]) -> F64? {
   height / (max(lower.spread, upper.spread) + unsettled + uncertainty + analysis.least_step)
 }
 
-fn residual(point: Point, line: Baseline) -> F64 {
-  F64(point.flow) - line.at(F64(point.temperature))
-}
-
 fn mean_residual(points: [Point], line: Baseline) -> F64 {
-  points.sum(point => residual(point, line)) / F64(points.size)
+  points.sum(point => line.residual(point)) / F64(points.size)
 }
 
 fn Span.windows(self, middle: Int, half_gap: Int, width: Int) -> Windows {
@@ -91,7 +102,8 @@ fn Span.at(self, percent: Int) -> Celsius {
 }
 
 // Replaces the points in each slice of the range by their mean.
-fn averaged(points: [Point], span: Span) -> List<Point> {
+fn averaged(points: [Point]) -> List<Point> {
+  span = Span.of_ramp(points)
   range = (span.hottest - span.coldest).units
   parts = points.chunks_by(point => (point.temperature - span.coldest).units * slices / range)
   parts.map(part => Point {

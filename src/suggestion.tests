@@ -3,7 +3,7 @@ import ./analysis { Verdict }
 import ./made_up { Noise, bell, drift, line, measured, peak, point, rise, sampled, settling, step }
 
 fn suggested_verdict(points: [Point]) -> Verdict {
-  analysis.analyze(points, suggest(points), analysis.usual_multiple).verdict
+  first_fit(points, analysis.usual_multiple).verdict
 }
 
 // These steps fall by 0.00625 W/g a degree at their middle, so noise in the readings moves the
@@ -46,7 +46,7 @@ test "the narrowest ramps get windows, even at the ends of the scale" {
 }
 
 test "every ramp gets windows" (points: List<Point>) {
-  _ = suggest(ramp.last_full_heating(points) else return)
+  _ = suggested_verdict(ramp.last_full_heating(points) else return)
 }
 
 // The tests below draw whole kinds of run, and judge the first fit by the steps that were put in.
@@ -110,15 +110,22 @@ fn Step.is_given_by(self, verdict: Verdict) -> Bool {
     and (-found.step / @height - 1.0).abs() < 0.15
 }
 
-test "a run that has only peaks is never given a transition" (seed: u32) {
+// Before the melting peak there may be another, with `earlier_sign` 1, or crystallization, with -1.
+fn verdict_of_peaks(seed: u32, earlier_sign: F64) -> Verdict {
   var rng = random.new(Int(seed))
   melting = Peak.draw(edit rng, uniform(edit rng, 70.0, 175.0), uniform(edit rng, 0.1, 2.5))
-
-  // There may also be an earlier melting peak, or crystallization.
-  share = each(0.0, 1.0, -1.0) * uniform(edit rng, 0.3, 1.2)
+  share = earlier_sign * uniform(edit rng, 0.3, 1.2)
   earlier =
     Peak.draw(edit rng, melting.middle - uniform(edit rng, 5.0, 50.0), share * melting.height)
-  expect drawn_verdict(edit rng, t => melting.at(t) + earlier.at(t)) is not :transition(_)
+  drawn_verdict(edit rng, t => melting.at(t) + earlier.at(t))
+}
+
+test "a run that has only peaks is never given a transition" (seed: u32) {
+  expect verdict_of_peaks(seed, each(0.0, 1.0, -1.0)) is not :transition(_)
+}
+
+test "two broad melting peaks that merge into a plateau or a shoulder aren't a step" {
+  expect verdict_of_peaks(each(196_612, 3_534_095_297), 1.0) is not :transition(_)
 }
 
 test "wherever a step is, and whatever its overshoot, it's given rightly or not at all" (

@@ -13,7 +13,12 @@ pub fn figure(value: F64) -> Text {
 pub fn degrees(found: Transition) -> Text { F64(found.temperature).to_fixed(2) }
 
 // Says why no transition was marked.
-pub fn refusal(verdict: Verdict) -> Text {
+pub fn refusal(run: Run, verdict: Verdict) -> Text {
+  if run.picked is not none { return reason(verdict) }
+  "No clear step was found, so pick the windows yourself. With the suggested windows: {reason(verdict)}"
+}
+
+fn reason(verdict: Verdict) -> Text {
   match verdict {
     :transition(_) => panic("a transition isn't a refusal")
     :too_few_points =>
@@ -23,6 +28,7 @@ pub fn refusal(verdict: Verdict) -> Text {
     :baselines_cross => "The baselines cross between the windows, so they don't frame a step."
     :never_halfway =>
       "Between the windows, the curve doesn't pass halfway from one baseline to the other."
+    :untrusted_windows => "The curve isn't two straight, parallel stretches with one step between them, so they can't be trusted as baselines."
   }
 }
 
