@@ -1,16 +1,7 @@
 # Notes
 
 ## Open questions
-- **Who may use the notebook?** The spec names no users, so nobody signs in. Anyone who can reach
-  the server can read every run, upload one and move its windows.
-- **Who sets "the set multiple"?** Here the chemist does, for each run, beside its windows. It
-  starts at 5, and is shown and exported with the result.
-- **Which windows does the fit after an upload use,** since the chemist hasn't picked any yet? The
-  service suggests a pair, and labels the result "suggested" until the chemist picks their own.
-- **Which instruments' exports?** The spec names none, so the service reads delimited text with a row
-  of headings. It should be tried on the lab's own files.
-- **Should a run be correctable or removable?** The spec doesn't say so, and it isn't. After a
-  mistyped mass, the chemist uploads again, and the first run stays.
+None.
 
 ## Rules that must always hold
 1. Each baseline is fitted only from points inside its own window.
@@ -34,7 +25,9 @@
   10 readings, at more than one temperature.
 - The residual spread is the standard deviation about the least-squares line, with n − 2 degrees of
   freedom. The step is the distance between the two lines at the transition.
-- The multiple is from 1 to 1,000.
+- The chemist sets the multiple for each run, from 1 to 1,000. It starts at 5, and is shown and
+  exported with the result.
+- A result is labelled "suggested" until the chemist picks the run's windows.
 - A step also isn't marked if it's under 0.000001 W/g, if the baselines cross between the windows,
   or if it's less than the multiple times its own standard error, as with narrow, distant windows.
 - If the curve passes halfway more than once, the crossing that leaves the fewest readings on the
@@ -46,4 +39,5 @@
   heat flow is skipped, but one with a number and a non-number refuses the export.
 - If several columns fit, the first is used, except that a sample's temperature is preferred.
 - Uploading the same export with the same name, mass and heating rate gives the existing run.
+- A run can't be corrected or removed. After a mistyped mass, the chemist uploads again.
 - The lab's raw exports may take 256 GiB in all. Dates are in UTC.
