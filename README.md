@@ -61,8 +61,9 @@ It would rather give no number than a false one, and it has limits:
   their height. It may miss one whose baselines are curved or have very different slopes, or whose
   export was heavily smoothed.
 - **It can be fooled by whatever has a step's shape.** A small melting peak that shifts the baseline
-  by a quarter of its height looks like an aged sample. Rarely, so do two broad peaks that merge. Two
-  steps may be read as one if they're less than about 15% of the ramp apart, or one is much smaller.
+  by about a quarter of its height, or more, looks like an aged sample. Rarely, two broad peaks merge
+  into the shape of a step. Two steps may be read as one if they're less than about 15% of the ramp
+  apart, or if one is much smaller.
 - Of several clear steps, it gives only the clearest.
 - A result that was saved before there was this rule keeps its number until you pick its windows.
 
