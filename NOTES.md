@@ -1,7 +1,9 @@
 # Notes
 
 ## Open questions
-None.
+- Should a curve that passes halfway between the windows and then falls back be marked? If the step
+  itself is outside the gap, that crossing is only a spike or a bump. So for now it isn't marked, and
+  the reason says that the readings don't end nearer the upper baseline, or start nearer the lower.
 
 ## Rules that must always hold
 1. Each baseline is fitted only from points inside its own window.
@@ -28,10 +30,12 @@ None.
 - The chemist sets the multiple for each run, from 1 to 1,000. It starts at 5, and is shown and
   exported with the result.
 - A result is labelled "suggested" until the chemist picks the run's windows.
-- A step also isn't marked if it's under 0.000001 W/g, if the baselines cross between the windows,
-  or if it's less than the multiple times its own standard error, as with narrow, distant windows.
+- A step also isn't marked if it's under 0.000001 W/g, if the baselines meet or cross between the
+  windows, or if it's less than the multiple times its own standard error, as with narrow, distant
+  windows.
 - If the curve passes halfway more than once, the crossing that leaves the fewest readings on the
-  wrong side is used. On a tie, it's the coldest.
+  wrong side is used. On a tie, it's the coldest. Nothing is marked if a step before the first
+  reading between the windows would leave as few, or one after the last would leave fewer.
 - If the search finds no pair of windows to trust, the suggested ones are at 10 to 30% and 70 to 90%
   of the ramp. Their lines are still shown and exported, and the reason says what's wrong with them.
 - A plot's buckets are up to 800 runs of equally many readings.

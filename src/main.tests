@@ -468,3 +468,15 @@ test "windows that aren't trusted as a suggestion give their transition once the
     expect column("/fits.csv", "reason")[0].starts_with("The step of")
   })
 }
+
+test "a curve that passes halfway and falls back isn't said never to have passed it" {
+  with_server(() => {
+    // The step itself comes after the last reading between the windows.
+    _ = upload("PS", export_of(t => if 80.0 <= t <= 90.0 or t > 120.1 { 0.05 } else { 0.0 }))
+    _ = pick(1, [40, 75, 120, 160])
+    wait_for_fits()
+    expect column("/fits.csv", "reason") == [
+      "The readings between the windows don't start nearer the lower baseline and end nearer the upper.",
+    ]
+  })
+}

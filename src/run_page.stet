@@ -116,7 +116,7 @@ fn baseline_row(name: Str, window: Window, fit: Baseline?) -> Html {
   values: Html = if fit is some(line) {
     "<td>{line.points}</td><td>{figure(line.slope)}</td><td>{figure(line.at(0.0))}</td><td>{figure(line.spread)}</td>"
   } else {
-    "<td colspan='4'>too few readings</td>"
+    "<td colspan='4'>too few readings, or all at one temperature</td>"
   }
 
   "<tr><th>{name}</th><td>{plain(window.start)} to {plain(window.end)}</td>{values}</tr>"
