@@ -29,11 +29,15 @@ pub fn Baseline.residual(self, point: Point) -> F64 {
 
 // The standard error of `at`, which grows as the line is extended past its window.
 pub fn Baseline.error_at(self, temperature: F64) -> F64 {
-  @spread * (1.0 / F64(@points) + (temperature - @center).powi(2) / @leverage).sqrt()
+  @spread * (1.0 / F64(@points) + squared(temperature - @center) / @leverage).sqrt()
 }
 
 // Returns none if the window has too few points, or they're all at one temperature.
 pub fn fit(points: [Point], window: Window) -> Baseline? {
+  spec readings = readings_in(points, window.start, window.end)
+  claim (result is none) == (readings.size < 10 or is_a_hold(readings))
+  claim if result is some(line) { is_least_squares(line, readings) }
+
   inside = window.points_in(points)
   if inside.size < least_points { none } else { least_squares(inside) }
 }
@@ -55,19 +59,122 @@ pub proof fn outside_points_are_ignored(
 pub fn least_squares(points: [Point]) -> Baseline? {
   require points.size > 2
 
+  claim (result is none) == is_a_hold(points)
+  claim if result is some(line) { is_least_squares(line, points) }
+
   if points.all(point => point.temperature == points[0].temperature) { return none }
 
   // Sums are taken about the means, so that a large offset doesn't swamp a small spread.
   count = F64(points.size)
   center = points.sum(point => F64(point.temperature)) / count
   level = points.sum(point => F64(point.flow)) / count
-  leverage = points.sum(point => (F64(point.temperature) - center).powi(2))
+  leverage = points.sum(point => squared(F64(point.temperature) - center))
   slope =
     points.sum(point => (F64(point.temperature) - center) * (F64(point.flow) - level)) / leverage
   squared_residuals = points.sum(point => {
-    (F64(point.flow) - level - slope * (F64(point.temperature) - center)).powi(2)
+    squared(F64(point.flow) - level - slope * (F64(point.temperature) - center))
   })
 
   spread = (squared_residuals / (count - 2.0)).sqrt()
-  Baseline { points: points.size, center, level, slope, spread, leverage }
+  line = Baseline { points: points.size, center, level, slope, spread, leverage }
+  prove identical(
+    squared_residuals,
+    points.sum(point => square(F64(point.flow) - level - slope * offset(point, center))),
+  )
+  prove identical(squared_residuals, squared_misses(line, points))
+  prove identical(spread, (squared_misses(line, points) / (count - 2.0)).sqrt())
+  prove identical(
+    line.slope,
+    points.sum(point => offset(point, line.center) * (F64(point.flow) - line.level))
+      / line.leverage,
+  )
+  line
+}
+
+// Proofs can't follow `powi`.
+fn squared(value: F64) -> F64 { value * value }
+
+// What follows defines a baseline for the claims. It calls none of the code above, so that a slip
+// there can't change both.
+
+pub spec fn readings_in(points: [Point], coldest: Celsius, hottest: Celsius) -> [Point] {
+  points.filter(point => coldest <= point.temperature <= hottest)
+}
+
+pub spec fn is_a_hold(points: [Point]) -> Bool {
+  every point in points { point.temperature == points[0].temperature }
+}
+
+// The textbook's formulas, in floating point.
+pub spec fn is_least_squares(line: Baseline, points: [Point]) -> Bool {
+  count = F64(points.size)
+  covariation = points.sum(point => offset(point, line.center) * (F64(point.flow) - line.level))
+  line.points == points.size
+    and identical(line.center, points.sum(point => F64(point.temperature)) / count)
+    and identical(line.level, points.sum(point => F64(point.flow)) / count)
+    and identical(line.leverage, points.sum(point => square(offset(point, line.center))))
+    and identical(line.slope, covariation / line.leverage)
+    and identical(line.spread, (squared_misses(line, points) / (count - 2.0)).sqrt())
+}
+
+spec fn offset(point: Point, center: F64) -> F64 { F64(point.temperature) - center }
+
+spec fn square(value: F64) -> F64 { value * value }
+
+spec fn miss(line: Baseline, point: Point) -> F64 {
+  F64(point.flow) - line.level - line.slope * offset(point, line.center)
+}
+
+spec fn squared_misses(line: Baseline, points: [Point]) -> F64 {
+  (center, level, slope) = (line.center, line.level, line.slope)
+  points.sum(point => square(F64(point.flow) - level - slope * offset(point, center)))
+}
+
+// The harm that a spread must never do is to hide noise. However the sums round, no reading is
+// further from its line than the spread allows. No curve's spread comes near the limit here.
+pub proof fn spread_hides_no_reading(points: [Point], at: Size) {
+  require 2 < points.size and at < points.size
+
+  claim if least_squares(points) is some(line) and line.spread <= 1e9 {
+    miss(line, points[at]).abs() <= line.spread * (F64(points.size) - 2.0).sqrt() * 1.000001 + 1e-12
+  }
+
+  if least_squares(points) is some(line) and line.spread <= 1e9 {
+    sum_covers_each_miss(line, points, at)
+    root_keeps_the_bound(
+      miss(line, points[at]),
+      squared_misses(line, points),
+      F64(points.size) - 2.0,
+    )
+  }
+}
+
+proof fn sum_covers_each_miss(line: Baseline, points: [Point], at: Size) {
+  spec sum = squared_misses(line, points)
+  claim sum.is_nan() or sum >= 0.0
+  claim if at < points.size { sum.is_nan() or square(miss(line, points[at])) <= sum }
+
+  if points.last() is some(last) {
+    spec earlier = points[..points.size - 1]
+    sum_covers_each_miss(line, earlier, at)
+    a_square_adds(squared_misses(line, earlier), miss(line, last))
+    prove identical(sum, squared_misses(line, earlier) + square(miss(line, last)))
+  }
+}
+
+proof fn a_square_adds(sum: F64, term: F64) {
+  require sum.is_nan() or sum >= 0.0
+
+  spec more = sum + square(term)
+  claim more.is_nan() or (more >= sum >= 0.0 and more >= square(term))
+}
+
+proof fn root_keeps_the_bound(term: F64, sum: F64, freedom: F64) {
+  require square(term) <= sum, 1.0 <= freedom <= 1e17, (sum / freedom).sqrt() <= 1e9
+
+  claim term.abs() <= (sum / freedom).sqrt() * freedom.sqrt() * 1.000001 + 1e-12
+
+  prove sum / freedom <= 1e19
+  prove sum <= 1e37
+  prove term.abs() <= 1e19
 }

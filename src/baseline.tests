@@ -1,3 +1,4 @@
+import big { Integer }
 import ./made_up { drift, point, sampled }
 
 const window = Window { start: 40, end: 80 }
@@ -30,4 +31,62 @@ test "too few points, or a hold at one temperature, give no line" {
   expect fit([], window) is none
   expect fit(List.filled_by(9, t => point(F64(50 + t), 1.0)), window) is none
   expect fit(List.filled_by(50, flow => point(50.1, F64(flow))), window) is none
+}
+
+data Exact { slope: F64, spread: F64, at_zero: F64 }
+
+// Solves the normal equations in whole numbers, so only the last division rounds.
+fn exact_fit(points: [Point]) -> Exact {
+  count = Integer.from_int(points.size)
+  (xs, ys) = (points.map(it => it.temperature.units), points.map(it => it.flow.units))
+  (xx, xy, yy) = (moment(xs, xs), moment(xs, ys), moment(ys, ys))
+  (sum_x, sum_y) = (total(xs, _ => 1), total(ys, _ => 1))
+  squared_residuals = ratio(yy.mul(xx).sub(xy.mul(xy)), count.mul(xx)) / 1e18
+  Exact {
+    slope: ratio(xy, xx) / 1e5,
+    spread: (squared_residuals / F64(points.size - 2)).sqrt(),
+    at_zero: ratio(sum_y.mul(xx).sub(xy.mul(sum_x)), count.mul(xx)) / 1e9,
+  }
+}
+
+fn moment(xs: [Int], ys: [Int]) -> Integer {
+  total(xs, at => ys[at]).mul_int(xs.size).sub(total(xs, _ => 1).mul(total(ys, _ => 1)))
+}
+
+fn total(values: [Int], weight: fn(Size) -> Int) -> Integer {
+  var sum = Integer.from_int(0)
+  for at, value in values { sum = sum.add(Integer.from_int(value).mul_int(weight(at))) }
+  sum
+}
+
+fn ratio(top: Integer, bottom: Integer) -> F64 {
+  top.divide_to_float(bottom) else panic("the points are at different temperatures")
+}
+
+// Each value may be off by a trillionth of the largest number that went into it.
+fn expect_exact(points: [Point]) {
+  line = least_squares(points) else panic("the points are at different temperatures")
+  exact = exact_fit(points)
+  temperatures = points.map(it => F64(it.temperature))
+  width = (temperatures.max() else 0.0) - (temperatures.min() else 0.0)
+  furthest = temperatures.map(it => it.abs()).max() else 0.0
+  scale = (points.map(it => F64(it.flow).abs()).max() else 0.0) * (1.0 + furthest / width)
+  expect (line.spread - exact.spread).abs() <= 1e-12 * scale
+  expect (line.slope - exact.slope).abs() * width <= 1e-12 * scale
+  expect (line.at(0.0) - exact.at_zero).abs() <= 1e-12 * scale * (1.0 + furthest / width)
+}
+
+test "a line and its spread agree with exact arithmetic, on any readings" (
+  three: [Point; 3],
+  more: List<Point>,
+) {
+  points = copy three[..] + more
+  if points.any(it => it.temperature != points[0].temperature) { expect_exact(points) }
+}
+
+test "they agree on quiet, steep, offset and narrow ramps too" {
+  (noise, offset, slope) = (each(0.0, 1e-8, 0.01), each(0.0, -900_000.0), each(0.0, 0.0005, -300.0))
+  points = sampled(noise, 1, t => offset + slope * t)
+  expect_exact(points)
+  expect_exact(points[600..610])
 }
