@@ -2,6 +2,7 @@
 import server/store
 import ./baseline { Baseline, Window }
 import ./curve { Celsius, Degrees, Point }
+import ./meaning { Gap }
 
 // In W/g. Without a floor, rounding error would stand out from a curve that has no noise at all.
 pub const least_step = 1e-6
@@ -62,6 +63,7 @@ pub fn analyze(points: [Point], windows: Windows, multiple: Multiple) -> Analysi
   claim result.windows == windows and result.multiple == multiple
   claim identical(result.lower, baseline.fit(points, windows.lower))
   claim identical(result.upper, baseline.fit(points, windows.upper))
+  claim meaning.mark_is_right(result, points)
 
   lower = baseline.fit(points, windows.lower)
   upper = baseline.fit(points, windows.upper)
@@ -119,11 +121,27 @@ fn judge(points: [Point], windows: Windows, lines: Baselines, multiple: Multiple
 // Noise or a spike may take the curve over the halfway line several times. This picks the crossing
 // that leaves the fewest points on the wrong side, and the coldest if there's a tie.
 fn halfway_temperature(points: [Point], from: Celsius, to: Celsius, lines: Baselines) -> Celsius? {
+  spec gap = Gap {
+    lower: lines.lower,
+    upper: lines.upper,
+    readings: baseline.readings_in(points, from, to),
+  }
+
   claim if result is some(temperature) { from <= temperature <= to }
+  claim if result is some(temperature) { gap.is_half_height(temperature) }
+  claim if gap.starts_short_and_ends_past() { result is not none }
 
   between = points.filter(point => from <= point.temperature <= to)
   var lead = 0, best_lead = 0, split = 0
   for at, point in between {
+    invariant 0 <= split <= at
+    invariant lead == gap.misplaced(0) - gap.misplaced(at)
+    invariant best_lead == gap.misplaced(0) - gap.misplaced(split)
+    invariant every other in 0..=at { gap.misplaced(split) <= gap.misplaced(other) }
+    invariant every colder in 0..split { gap.misplaced(split) < gap.misplaced(colder) }
+
+    proof meaning.moving_the_split(gap, at)
+    prove identical(lines.past_halfway(point), gap.margin(point))
     lead += if lines.past_halfway(point) < 0.0 { 1 } else { -1 }
     if lead > best_lead {
       best_lead = lead
@@ -131,6 +149,7 @@ fn halfway_temperature(points: [Point], from: Celsius, to: Celsius, lines: Basel
     }
   }
 
+  proof meaning.best_split_is_a_crossing(gap, split)
   if split == 0 or split == between.size { return none }
   crossing(between[split - 1], between[split], lines)
 }
@@ -140,10 +159,14 @@ fn crossing(short: Point, past: Point, lines: Baselines) -> Celsius {
   require short.temperature <= past.temperature
 
   claim short.temperature <= result <= past.temperature
+  claim Gap { lower: lines.lower, upper: lines.upper, readings: [] }.passes_halfway(
+    short, past, result,
+  )
 
   shortfall = -lines.past_halfway(short)
   share = shortfall / (shortfall + lines.past_halfway(past))
   width = (past.temperature - short.temperature).units
   offset = (share * F64(width)).round().to_int(0, width) else panic("a share is from 0 to 1")
+  proof meaning.rounding_is_near(share * F64(width), width, offset)
   short.temperature + Degrees.units(offset)
 }

@@ -1,0 +1,116 @@
+// What a result means, for the claims in analysis.stet. None of this is built, and it calls none of
+// the code that it judges, so that a slip there can't change both.
+import ./analysis { Analysis, Windows }
+import ./baseline { Baseline }
+import ./curve { Celsius, Point }
+
+// Two fitted lines, and the readings from the end of one's window to the start of the other's.
+pub spec data Gap { lower: Baseline, upper: Baseline, readings: List<Point> }
+
+pub spec fn gap_of(points: [Point], windows: Windows, lower: Baseline, upper: Baseline) -> Gap {
+  Gap {
+    lower,
+    upper,
+    readings: baseline.readings_in(points, windows.lower.end, windows.upper.start),
+  }
+}
+
+spec fn flow_of(line: Baseline, temperature: Celsius) -> F64 {
+  line.level + line.slope * (F64(temperature) - line.center)
+}
+
+pub spec fn Gap.step(self, temperature: Celsius) -> F64 {
+  flow_of(@upper, temperature) - flow_of(@lower, temperature)
+}
+
+// How far a flow is past the middle of two others, toward the second.
+spec fn past_middle(flow: F64, first: F64, second: F64) -> F64 {
+  middle = first + (second - first) / 2.0
+  if second - first > 0.0 { flow - middle } else { -(flow - middle) }
+}
+
+// "Short of halfway" means nearer the lower baseline, whichever way the step goes.
+pub proof fn short_is_nearer_the_first(flow: F64, first: F64, second: F64) {
+  require flow.abs() <= 1e6, first.abs() <= 1e6, second.abs() <= 1e6
+
+  spec lead = (flow - second).abs() - (flow - first).abs()
+  claim if past_middle(flow, first, second) < 0.0 { lead >= -1e-8 } else { lead <= 1e-8 }
+}
+
+pub spec fn Gap.margin(self, point: Point) -> F64 {
+  past_middle(
+    F64(point.flow),
+    flow_of(@lower, point.temperature),
+    flow_of(@upper, point.temperature),
+  )
+}
+
+pub spec fn Gap.is_short(self, point: Point) -> Bool { @margin(point) < 0.0 }
+
+// How many readings are on the wrong side of halfway, if the step comes just before the one at
+// `split`.
+pub spec fn Gap.misplaced(self, split: Int) -> Int {
+  at = split.clamp(0, @readings.size)
+  @readings[..at].count(point => not @is_short(point))
+    + @readings[at..].count(point => @is_short(point))
+}
+
+// No other place for the step leaves fewer readings on the wrong side, and no colder one as few.
+pub spec fn Gap.is_best_split(self, split: Int) -> Bool {
+  (every other in 0..=@readings.size { @misplaced(split) <= @misplaced(other) })
+    and (every colder in 0..split { @misplaced(split) < @misplaced(colder) })
+}
+
+// The straight line from one reading to the other is halfway at `temperature`, to the nearest
+// 0.0001 °C.
+pub spec fn Gap.passes_halfway(self, short: Point, past: Point, temperature: Celsius) -> Bool {
+  share = -@margin(short) / (-@margin(short) + @margin(past))
+  width = past.temperature.units - short.temperature.units
+  short.temperature <= temperature <= past.temperature
+    and (F64(temperature.units - short.temperature.units) - share * F64(width)).abs() <= 0.500001
+}
+
+pub spec fn Gap.is_half_height(self, temperature: Celsius) -> Bool {
+  any split in 1..@readings.size {
+    @is_short(@readings[split - 1])
+      and not @is_short(@readings[split])
+      and @is_best_split(split)
+      and @passes_halfway(@readings[split - 1], @readings[split], temperature)
+  }
+}
+
+pub spec fn Gap.starts_short_and_ends_past(self) -> Bool {
+  @readings.size > 0 and @is_short(@readings[0]) and not @is_short(@readings[@readings.size - 1])
+}
+
+// A marked transition is at half-height, and its step is the distance between the lines there.
+pub spec fn mark_is_right(fitted: Analysis, points: [Point]) -> Bool {
+  :transition(found) = fitted.verdict else return true
+  lower = fitted.lower else return false
+  upper = fitted.upper else return false
+  gap = gap_of(points, fitted.windows, lower, upper)
+  gap.is_half_height(found.temperature) and identical(found.step, gap.step(found.temperature))
+}
+
+pub proof fn moving_the_split(gap: Gap, at: Int) {
+  require 0 <= at < gap.readings.size
+
+  claim gap.misplaced(at + 1)
+    == gap.misplaced(at) + if gap.is_short(gap.readings[at]) { -1 } else { 1 }
+}
+
+pub proof fn best_split_is_a_crossing(gap: Gap, split: Int) {
+  require 0 <= split <= gap.readings.size, gap.is_best_split(split)
+
+  claim if split > 0 { gap.is_short(gap.readings[split - 1]) }
+  claim if split < gap.readings.size { not gap.is_short(gap.readings[split]) }
+
+  if split > 0 { moving_the_split(gap, split - 1) }
+  if split < gap.readings.size { moving_the_split(gap, split) }
+}
+
+pub proof fn rounding_is_near(exact: F64, most: Int, rounded: Int) {
+  require 0 <= most <= 100_000_000, exact.round().to_int(0, most) == some(rounded)
+
+  claim (F64(rounded) - exact).abs() <= 0.500001
+}
