@@ -63,7 +63,15 @@ pub fn analyze(points: [Point], windows: Windows, multiple: Multiple) -> Analysi
   claim result.windows == windows and result.multiple == multiple
   claim identical(result.lower, baseline.fit(points, windows.lower))
   claim identical(result.upper, baseline.fit(points, windows.upper))
-  claim meaning.mark_is_right(result, points)
+
+  // The mark is at half-height, or else the reason is true. A clear step is always marked.
+  claim if result.lower is some(below) and result.upper is some(above) {
+    gap = meaning.gap_of(points, windows, below, above)
+    gap.bears_out(result.verdict, windows, multiple)
+      and if gap.has_clear_step(windows, multiple) { result.verdict is :transition(_) }
+  } else {
+    result.verdict is :too_few_points
+  }
 
   lower = baseline.fit(points, windows.lower)
   upper = baseline.fit(points, windows.upper)
@@ -97,6 +105,14 @@ fn Baselines.step_error_at(self, temperature: Celsius) -> F64 {
 }
 
 fn judge(points: [Point], windows: Windows, lines: Baselines, multiple: Multiple) -> Verdict {
+  spec gap = meaning.gap_of(points, windows, lines.lower, lines.upper)
+  claim gap.bears_out(result, windows, multiple)
+  claim if gap.has_clear_step(windows, multiple) { result is :transition(_) }
+  claim if result is :transition(found) {
+    windows.lower.end <= found.temperature <= windows.upper.start
+      and stands_out(found, lines.lower, lines.upper, multiple)
+  }
+
   (from, to) = (windows.lower.end, windows.upper.start)
   needed =
     max(max(F64(multiple) * lines.lower.spread, F64(multiple) * lines.upper.spread), least_step)
@@ -104,15 +120,22 @@ fn judge(points: [Point], windows: Windows, lines: Baselines, multiple: Multiple
   // Straight lines are furthest apart at one end. If even that is noise, nothing else matters.
   (first_step, last_step) = (lines.step_at(from), lines.step_at(to))
   widest = max(first_step.abs(), last_step.abs())
+  prove identical(needed, gap.bar(multiple))
+  prove identical(first_step, gap.step(from)) and identical(last_step, gap.step(to))
+  prove if gap.has_clear_step(windows, multiple) { gap.clears_both_bars(multiple, from) }
   if widest < needed { return :step_too_small(widest, needed) }
   if (first_step > 0.0) != (last_step > 0.0) { return :baselines_cross }
 
   temperature = halfway_temperature(points, from, to, lines) else return :never_halfway
   step = lines.step_at(temperature)
+  prove identical(step, gap.step(temperature))
+  prove gap.is_step_at_half_height(temperature, step.abs())
+  prove if gap.has_clear_step(windows, multiple) { gap.clears_both_bars(multiple, temperature) }
   if not (step.abs() >= needed) { return :step_too_small(step.abs(), needed) }
 
   // Lines from narrow, distant windows drift apart by chance, even on a curve that has no step.
   needed_for_certainty = F64(multiple) * lines.step_error_at(temperature)
+  prove identical(needed_for_certainty, gap.bar_for_certainty(multiple, temperature))
   if step.abs() < needed_for_certainty { return :step_uncertain(step.abs(), needed_for_certainty) }
 
   :transition(Transition { temperature, step })

@@ -1,6 +1,6 @@
 // What a result means, for the claims in analysis.stet. None of this is built, and it calls none of
 // the code that it judges, so that a slip there can't change both.
-import ./analysis { Analysis, Windows }
+import ./analysis { Multiple, Transition, Verdict, Windows }
 import ./baseline { Baseline }
 import ./curve { Celsius, Point }
 
@@ -83,13 +83,74 @@ pub spec fn Gap.starts_short_and_ends_past(self) -> Bool {
   @readings.size > 0 and @is_short(@readings[0]) and not @is_short(@readings[@readings.size - 1])
 }
 
-// A marked transition is at half-height, and its step is the distance between the lines there.
-pub spec fn mark_is_right(fitted: Analysis, points: [Point]) -> Bool {
-  :transition(found) = fitted.verdict else return true
-  lower = fitted.lower else return false
-  upper = fitted.upper else return false
-  gap = gap_of(points, fitted.windows, lower, upper)
-  gap.is_half_height(found.temperature) and identical(found.step, gap.step(found.temperature))
+// The least step that stands out from the noise.
+pub spec fn Gap.bar(self, multiple: Multiple) -> F64 {
+  max(max(F64(multiple) * @lower.spread, F64(multiple) * @upper.spread), 0.000001)
+}
+
+// The least step that stands out from its own standard error.
+pub spec fn Gap.bar_for_certainty(self, multiple: Multiple, temperature: Celsius) -> F64 {
+  F64(multiple) * error_of(@lower, temperature).hypot(error_of(@upper, temperature))
+}
+
+spec fn error_of(line: Baseline, temperature: Celsius) -> F64 {
+  offset = F64(temperature) - line.center
+  line.spread * (1.0 / F64(line.points) + offset * offset / line.leverage).sqrt()
+}
+
+spec fn Gap.lines_meet(self, windows: Windows) -> Bool {
+  (@step(windows.lower.end) > 0.0) != (@step(windows.upper.start) > 0.0)
+}
+
+// A marked transition is at half-height. Its step is the distance between the lines there, and
+// clears both bars.
+pub spec fn Gap.bears_out_mark(
+  self,
+  found: Transition,
+  windows: Windows,
+  multiple: Multiple,
+) -> Bool {
+  @is_half_height(found.temperature)
+    and identical(found.step, @step(found.temperature))
+    and found.step.abs() >= @bar(multiple)
+    and not (found.step.abs() < @bar_for_certainty(multiple, found.temperature))
+    and not @lines_meet(windows)
+}
+
+// A refusal's reason holds of the curve, and its numbers are the real ones.
+pub spec fn Gap.bears_out(self, verdict: Verdict, windows: Windows, multiple: Multiple) -> Bool {
+  widest = max(@step(windows.lower.end).abs(), @step(windows.upper.start).abs())
+  match verdict {
+    :transition(found) => @bears_out_mark(found, windows, multiple)
+    :step_too_small(height, needed) => not (height >= needed)
+      and identical(needed, @bar(multiple))
+      and (identical(height, widest) or any at: Celsius { @is_step_at_half_height(at, height) })
+    :step_uncertain(height, needed) => height < needed and any at: Celsius {
+      @is_step_at_half_height(at, height) and identical(needed, @bar_for_certainty(multiple, at))
+    }
+    :baselines_cross => @lines_meet(windows)
+    :never_halfway => not @starts_short_and_ends_past()
+
+    // There are two lines here, and only a first fit distrusts its windows.
+    :too_few_points | :untrusted_windows => false
+  }
+}
+
+pub spec fn Gap.is_step_at_half_height(self, temperature: Celsius, height: F64) -> Bool {
+  @is_half_height(temperature) and identical(height, @step(temperature).abs())
+}
+
+// The curve goes from one line to the other, and those are far enough apart all the way from one
+// window to the other.
+pub spec fn Gap.has_clear_step(self, windows: Windows, multiple: Multiple) -> Bool {
+  @starts_short_and_ends_past() and not @lines_meet(windows) and every at: Celsius {
+    if windows.lower.end <= at <= windows.upper.start { @clears_both_bars(multiple, at) }
+  }
+}
+
+pub spec fn Gap.clears_both_bars(self, multiple: Multiple, temperature: Celsius) -> Bool {
+  height = @step(temperature).abs()
+  height >= @bar(multiple) and height >= @bar_for_certainty(multiple, temperature)
 }
 
 pub proof fn moving_the_split(gap: Gap, at: Int) {
