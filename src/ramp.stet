@@ -16,6 +16,11 @@ fn Ramp.rise(self, points: [Point]) -> Degrees {
 // sample's history. A ramp is full if it's at least three quarters as wide as the widest, which
 // leaves out a final return to room temperature.
 pub fn last_full_heating(points: [Point]) -> List<Point>? {
+  claim if result is some(ramp) {
+    (every point in ramp { points.has(point) })
+      and (every at in 1..ramp.size { ramp[at - 1].temperature <= ramp[at].temperature })
+  }
+
   ramps = heating_ramps(points)
   widest = try ramps.map(ramp => ramp.rise(points)).max()
   chosen = try ramps.last_where(ramp => ramp.rise(points) * 4 >= widest * 3)

@@ -4,6 +4,7 @@ import server/saved_state { Tx }
 import server/store
 import ./curve { Point }
 import ./run { Run }
+import ./thinning
 
 pub type State {
   pub runs: store.Table<Int, Run, store.InMemory, RunIndexes> = store.Table(),  // by number
@@ -25,12 +26,26 @@ pub fn State.run(self, number: Int) -> Run {
 }
 
 pub fn State.ramp(self, number: Int) -> List<Point> {
+  claim @ramps.row(number) == some(result)
+
   @ramps.get(number) else panic("every run has a ramp")
 }
 
 pub fn State.outline(self, number: Int) -> List<Point> {
+  claim @outlines.row(number) == some(result)
+
   @outlines.get(number) else panic("every run has an outline")
 }
+
+pub spec fn State.outlines_are_true(self) -> Bool {
+  every number: Int {
+    if @outlines.row(number) is some(outline) {
+      @ramps.row(number) is some(ramp) and outline == thinning.thin(ramp)
+    }
+  }
+}
+
+pub proof fn a_new_notebook_has_true_outlines() { claim State {}.outlines_are_true() }
 
 pub data RunIndexes { pub export_hash: store.Index<Text>, pub waiting: store.Index<Int> }
 
@@ -57,6 +72,20 @@ pub State is saved_state.Stored {
 
     curves_stay = ramps.all_old_rows(before.ramps, _ => false)
       and outlines.all_old_rows(before.outlines, _ => false)
-    tx.guard_rule("a curve is never removed or altered", curves_stay)
+    kept_curves = tx.keeps_rule("a curve is never removed or altered", curves_stay)
+    proved require kept_curves
+
+    starts_whole = runs.all_changes(before.runs, (number, old_run, new_run) => {
+      if old_run is not none { return true }
+      new_run?.fitted is none and ramps.has(number) and outlines.has(number)
+    })
+
+    kept_start = tx.keeps_rule("a new run has its curves, and no result yet", starts_whole)
+    proved require kept_start
+
+    // This is only proved, since thinning again would hold up every other change.
+    if not tx.skips_proof {
+      proved require if before.outlines_are_true() { after.outlines_are_true() }
+    }
   }
 }

@@ -38,6 +38,17 @@ test "a run's windows may change, but not its upload or its curves" {
   expect not is_allowed(state => state.outlines.put(1, [Point { temperature: 1, flow: 1 }]))
 }
 
+test "a new run needs both of its curves, and can't come with a result" {
+  (has_ramp, has_outline, has_result) = (each(true, false), each(true, false), each(false, true))
+  var new = run_weighing(11)
+  if has_result { new.record(analysis.analyze([], near, 5)) }
+  expect (has_ramp and has_outline and not has_result) == is_allowed(state => {
+    state.runs.insert(2, new)
+    if has_ramp { state.ramps.insert(2, []) }
+    if has_outline { state.outlines.insert(2, []) }
+  })
+}
+
 test "a run keeps only a result for its present windows and multiple" {
   var stored = run_weighing(10)
   stored.pick(near, 3)

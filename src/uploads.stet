@@ -71,7 +71,8 @@ fn add_run(edit state: State, new: Upload, measured: Measured) -> Int {
   state.last_number
 }
 
-data Measured { points_in_export: Size, ramp: List<Point>, outline: List<Point> }
+type Measured { points_in_export: Size, ramp: List<Point>, outline: List<Point> }
+  claim @outline == thinning.thin(@ramp)
 
 // The export is read before it's saved, so that the chemist hears at once if it's the wrong file.
 fn read_export(content: [u8], mass: Milligrams) -> Measured {
