@@ -9,9 +9,8 @@ import server/http
 import server/rules
 import server/store
 import server/work_queue
-import ./analysis
+import ./fit { Fit }
 import ./state { database }
-import ./suggestion
 
 pub locked port Fits = work_queue.Queue<Int, ()>  // A job is a run's number.
 
@@ -20,7 +19,7 @@ const workers = 2
 const sweep_interval = 30s
 
 pub fn add_workers(edit router: http.Router<()>) {
-  router.background(() => tasks.each_index(workers, _ => work_queue.worker(Fits, fit)))
+  router.background(() => tasks.each_index(workers, _ => work_queue.worker(Fits, fit_run)))
   router.background(sweep)
 }
 
@@ -40,18 +39,14 @@ fn sweep() {
   }
 }
 
-fn fit(number: Int) {
+fn fit_run(number: Int) {
   run = database.state().run(number)
   if run.fitted is not none { return }  // It was queued twice.
 
-  points = store.read_state(database.state(), state => state.ramp(number))
+  ramp = store.read_state(database.state(), state => state.ramp(number))
   (picked, multiple) = (run.picked, run.multiple)
-  fitted = cores.compute(() => {
-    windows = picked else return suggestion.first_fit(points, multiple)
-    analysis.analyze(points, windows, multiple)
-  }) else fail error.unavailable("the fit was interrupted")
+  finished = cores.compute(() => Fit(ramp, picked, multiple))
+    else fail error.unavailable("the fit was interrupted")
 
-  database.change(rules.no_caller(), (state, _) => {
-    _ = state.runs.update(number, latest => latest.record(fitted))
-  })
+  database.change(rules.no_caller(), (state, _) => state.record(finished))
 }

@@ -18,8 +18,12 @@ import ./notebook
 import ./picking
 import ./report
 import ./run_page
-import ./state { database }
+import ./run { Run }
+import ./state { database, State }
 import ./uploads
+
+// `State.record` gives a result to the run whose ramp it was made from, and nothing goes round it.
+claim never uses Run.record except [State.record]
 
 // The whole lab shares one quota, so the default for a single owner would be too small.
 const export_quota = attachments.Options {

@@ -2,6 +2,7 @@
 import server/attachments
 import server/store
 import ./analysis { Analysis, Multiple, Windows }
+import ./fit { Fit }
 import ./sample { Sample }
 
 // What was uploaded. It never changes.
@@ -30,9 +31,16 @@ pub type Run {
     fitted.verdict is not :untrusted_windows
   }
 
+  // A result only comes from `record`, and any other change drops it.
+  claim every method except [record] { @fitted is none or identical(self, old self) }
+
 pub Run is store.Row
 
-pub fn Run.new(take upload: Upload) -> Run { Run { upload } }
+pub fn Run.new(take upload: Upload) -> Run {
+  claim result.fitted is none
+
+  Run { upload }
+}
 
 pub fn Run.pick(edit self, windows: Windows, multiple: Multiple) {
   claim @picked == some(windows) and @multiple == multiple
@@ -43,8 +51,10 @@ pub fn Run.pick(edit self, windows: Windows, multiple: Multiple) {
 }
 
 // Drops a result that the chemist's choice has overtaken while it was being worked out.
-pub fn Run.record(edit self, take fitted: Analysis) {
-  // The chemist may have picked the very windows that were suggested.
-  is_for_picked = @picked == some(fitted.windows) and fitted.verdict is not :untrusted_windows
-  if fitted.multiple == @multiple and (@picked is none or is_for_picked) { @fitted = fitted }
+pub fn Run.record(edit self, fit: Fit) {
+  spec is_current = old @picked == fit.picked and old @multiple == fit.fitted.multiple
+  claim identical(@fitted, if is_current { some(fit.fitted) } else { old @fitted })
+  claim @upload == old @upload and @picked == old @picked and @multiple == old @multiple
+
+  if @picked == fit.picked and @multiple == fit.fitted.multiple { @fitted = fit.fitted }
 }

@@ -3,6 +3,7 @@ import error
 import server/saved_state { Tx }
 import server/store
 import ./curve { Point }
+import ./fit { Fit }
 import ./run { Run }
 import ./thinning
 
@@ -25,16 +26,38 @@ pub fn State.run(self, number: Int) -> Run {
   @runs.get(number) else fail error.not_found("There's no run {number}.")
 }
 
-pub fn State.ramp(self, number: Int) -> List<Point> {
-  claim @ramps.row(number) == some(result)
+// A ramp that knows whose it is. A stored ramp never changes, so this can't go out of date.
+pub type StoredRamp {
+  pub readonly number: Int,
+  pub readonly points: List<Point>,
+  read_from: ProofOnly<State>,
+}
+  claim @read_from.ramps.row(@number) == some(@points)
 
-  @ramps.get(number) else panic("every run has a ramp")
+pub fn State.ramp(self, number: Int) -> StoredRamp {
+  claim result.number == number and @ramps.row(number) == some(result.points)
+
+  points = @ramps.get(number) else panic("every run has a ramp")
+  StoredRamp { number, points, read_from: proof_only(self) }
 }
 
 pub fn State.outline(self, number: Int) -> List<Point> {
   claim @outlines.row(number) == some(result)
 
   @outlines.get(number) else panic("every run has an outline")
+}
+
+pub fn State.record(edit self, fit: Fit) {
+  claim @runs.differs_only_at(old @runs, fit.number)
+
+  // It's kept unless the chemist has chosen again.
+  claim if (old @runs).row(fit.number) is some(was)
+      and was.picked == fit.picked
+      and was.multiple == fit.fitted.multiple {
+    @runs.row(fit.number) is some(now) and identical(now.fitted, some(fit.fitted))
+  }
+
+  _ = @runs.update(fit.number, run => run.record(fit))
 }
 
 pub spec fn State.outlines_are_true(self) -> Bool {

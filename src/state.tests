@@ -1,7 +1,8 @@
 // These break the rules in `State.rules` on purpose, so that it's noticed if one is weakened.
 import server/attachments
-import ./analysis { Windows }
+import ./analysis { Multiple, Windows }
 import ./baseline { Window }
+import ./made_up { bell, rise, sampled }
 import ./run { Upload }
 import ./sample { Milligrams, Sample }
 
@@ -27,6 +28,12 @@ fn is_allowed(change: fn(edit State)) -> Bool {
   tx.broken_rule is none
 }
 
+fn fit_of(shape: fn(F64) -> F64, picked: Windows?, multiple: Multiple) -> Fit {
+  var state = State {}
+  state.ramps.insert(1, sampled(0.0002, 1, shape))
+  Fit(state.ramp(1), picked, multiple)
+}
+
 const near = Windows { lower: Window { start: 1, end: 2 }, upper: Window { start: 3, end: 4 } }
 const far = Windows { lower: Window { start: 1, end: 2 }, upper: Window { start: 8, end: 9 } }
 
@@ -41,7 +48,7 @@ test "a run's windows may change, but not its upload or its curves" {
 test "a new run needs both of its curves, and can't come with a result" {
   (has_ramp, has_outline, has_result) = (each(true, false), each(true, false), each(false, true))
   var new = run_weighing(11)
-  if has_result { new.record(analysis.analyze([], near, 5)) }
+  if has_result { new.record(fit_of(_ => 0.0, none, 5)) }
   expect (has_ramp and has_outline and not has_result) == is_allowed(state => {
     state.runs.insert(2, new)
     if has_ramp { state.ramps.insert(2, []) }
@@ -52,23 +59,24 @@ test "a new run needs both of its curves, and can't come with a result" {
 test "a run keeps only a result for its present windows and multiple" {
   var stored = run_weighing(10)
   stored.pick(near, 3)
-  stored.record(analysis.analyze([], far, 3))
-  stored.record(analysis.analyze([], near, 5))
+  stored.record(fit_of(_ => 0.0, far, 3))
+  stored.record(fit_of(_ => 0.0, near, 5))
   expect stored.fitted is none
 
-  stored.record(analysis.analyze([], near, 3))
+  stored.record(fit_of(_ => 0.0, near, 3))
   expect stored.fitted is not none
   stored.pick(far, 3)
   expect stored.fitted is none
 }
 
 test "a first fit's refusal of its windows is dropped if the chemist has since picked the same ones" {
-  refused = analysis.analyze([], near, 5).distrusted()
+  refused = fit_of(t => bell(t, 100.0, 4.0) + 0.05 * rise(t, 100.0, 2.0), none, 5)
+  expect refused.fitted.verdict is :untrusted_windows
   var stored = run_weighing(10)
   stored.record(refused)
   expect stored.fitted is not none
 
-  stored.pick(near, 5)
+  stored.pick(refused.fitted.windows, 5)
   stored.record(refused)
   expect stored.fitted is none
 }

@@ -33,7 +33,7 @@ pub fn first_fit(points: [Point], multiple: Multiple) -> Analysis {
   fitted
 }
 
-fn are_trusted(points: [Point], windows: Windows) -> Bool {
+pub fn are_trusted(points: [Point], windows: Windows) -> Bool {
   coarse = averaged(points)
   trust.is_met(analysis.analyze(coarse, windows, analysis.usual_multiple), coarse)
 }

@@ -1,0 +1,47 @@
+// A result on its way to being saved. A run takes one in no other form, so its claims hold of
+// every result that's saved.
+import ./analysis { Analysis, Multiple, Windows }
+import ./curve { Point }
+import ./state { StoredRamp }
+import ./suggestion
+
+pub type Fit {
+  pub readonly number: Int,
+  ramp: ProofOnly<StoredRamp>,
+  pub readonly picked: Windows?,  // the chemist's choice when the fit began
+  pub readonly fitted: Analysis,
+}
+  claim @number == @ramp.number and is_made_from(@fitted, @ramp.points, @picked)
+  claim if @picked is some(windows) {
+    @fitted.windows == windows and @fitted.verdict is not :untrusted_windows
+  }
+
+// The result is the ramp's own analysis. With no picked windows, it keeps its transition if they
+// meet the rule for suggested ones, and otherwise says that they don't.
+spec fn is_made_from(fitted: Analysis, ramp: [Point], picked: Windows?) -> Bool {
+  if ramp.size > 1 << 48 { return false }
+  plain = analysis.analyze(ramp, fitted.windows, fitted.multiple)
+  if picked is none
+      and plain.verdict is :transition(_)
+      and not suggestion.are_trusted(ramp, fitted.windows) {
+    fitted.verdict is :untrusted_windows
+      and identical(fitted.lower, plain.lower)
+      and identical(fitted.upper, plain.upper)
+  } else {
+    identical(fitted, plain)
+  }
+}
+
+pub fn Fit.new(ramp: StoredRamp, picked: Windows?, multiple: Multiple) -> Fit {
+  claim result.number == ramp.number
+    and result.picked == picked
+    and result.fitted.multiple == multiple
+
+  fitted = if picked is some(windows) {
+    analysis.analyze(ramp.points, windows, multiple)
+  } else {
+    suggestion.first_fit(ramp.points, multiple)
+  }
+
+  Fit { number: ramp.number, ramp: proof_only(ramp), picked, fitted }
+}
