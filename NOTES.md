@@ -38,7 +38,8 @@
   reading between the windows would leave as few, or one after the last would leave fewer.
 - If the search finds no pair of windows to trust, the suggested ones are at 10 to 30% and 70 to 90%
   of the ramp. Their lines are still shown and exported, and the reason says what's wrong with them.
-- A plot's buckets are up to 800 runs of equally many readings.
+- A plot's buckets are up to 800 runs of equally many readings. The close-up has buckets of its own,
+  over the readings from the start of the lower window to the end of the upper.
 - An export that can't be read is refused at once, and isn't kept. A row with a blank temperature or
   heat flow is skipped, but one with a number and a non-number refuses the export.
 - If several columns fit, the first is used, except that a sample's temperature is preferred.

@@ -1,6 +1,7 @@
 // A result on its way to being saved. A run takes one in no other form, so its claims hold of
 // every result that's saved.
 import ./analysis { Analysis, Multiple, Windows }
+import ./close_up { CloseUp }
 import ./curve { Point }
 import ./state { StoredRamp }
 import ./suggestion
@@ -10,8 +11,10 @@ pub type Fit {
   ramp: ProofOnly<StoredRamp>,
   pub readonly picked: Windows?,  // the chemist's choice when the fit began
   pub readonly fitted: Analysis,
+  pub readonly close_up: CloseUp,
 }
   claim @number == @ramp.number and is_made_from(@fitted, @ramp.points, @picked)
+  claim @close_up.span == close_up.span_of(@fitted.windows) and @close_up.shows(@ramp.points)
   claim if @picked is some(windows) {
     @fitted.windows == windows and @fitted.verdict is not :untrusted_windows
   }
@@ -43,5 +46,11 @@ pub fn Fit.new(ramp: StoredRamp, picked: Windows?, multiple: Multiple) -> Fit {
     suggestion.first_fit(ramp.points, multiple)
   }
 
-  Fit { number: ramp.number, ramp: proof_only(ramp), picked, fitted }
+  Fit {
+    number: ramp.number,
+    ramp: proof_only(ramp),
+    picked,
+    fitted,
+    close_up: CloseUp(ramp.points, close_up.span_of(fitted.windows)),
+  }
 }

@@ -480,3 +480,57 @@ test "a curve that passes halfway and falls back isn't said never to have passed
     ]
   })
 }
+
+// Returns the places, in pixels, that each curve on a page is drawn through.
+fn drawn_curves(page: Reply) -> List<List<(F64, F64)>> {
+  page.body.split_text(`class="curve" points="`).list()[1..].map(rest => {
+    rest.cut('"').0.words().map(place => {
+      (x, y) = place.cut(',')
+      (x.to_float() else panic("x is a number"), y?.to_float() else panic("y is a number"))
+    })
+  })
+}
+
+// 8,000 readings from 0 °C, 40 to a degree, so each bucket of the whole ramp has 10.
+fn long_export(flow_at: fn(Size) -> Int) -> Text {
+  rows = List.filled_by(8_000, at => "{F64(at) / 40.0},{flow_at(at)}")
+  "Temperature,Heat Flow\n{rows.join("\n")}"
+}
+
+test "the close-up keeps a peak or a dip at its edge, beside a larger one that's outside it" {
+  sign = each(1, -1)
+
+  // The readings at 100 and 120 °C are 4,000 and 4,800, and the second begins a bucket.
+  with_server(() => {
+    _ = upload("PS", long_export(at => match at {
+      4_800 => 5 * sign
+      4_801 => 9 * sign
+      else => 0
+    }))
+
+    _ = pick(1, [100, 105, 115, 120])
+    wait_for_fits()
+
+    // With its margins, a plot's points are from 42.2 to 369.8 pixels down, and end at 876.2
+    // across.
+    close_up = drawn_curves(get("/runs/1"))[1]
+    expect close_up.last() == some((876.2, if sign > 0 { 42.2 } else { 369.8 }))
+  })
+}
+
+test "the close-up tells apart peaks and dips that the whole plot draws as one" {
+  with_server(() => {
+    _ = upload("PS", long_export(at => match at {
+      4_401 | 4_405 => 9
+      4_403 | 4_407 => -9
+      else => 0
+    }))
+
+    _ = pick(1, [100, 105, 115, 119])
+    wait_for_fits()
+
+    heights =
+      drawn_curves(get("/runs/1")).map(curve => curve.map(it => it.1).filter(y => y != 206.0))
+    expect heights == [[42.2, 369.8], [42.2, 369.8, 42.2, 369.8]]
+  })
+}

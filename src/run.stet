@@ -50,11 +50,15 @@ pub fn Run.pick(edit self, windows: Windows, multiple: Multiple) {
   @multiple = multiple
 }
 
+pub fn Run.accepts(self, fit: Fit) -> Bool {
+  @picked == fit.picked and @multiple == fit.fitted.multiple
+}
+
 // Drops a result that the chemist's choice has overtaken while it was being worked out.
 pub fn Run.record(edit self, fit: Fit) {
   spec is_current = old @picked == fit.picked and old @multiple == fit.fitted.multiple
   claim identical(@fitted, if is_current { some(fit.fitted) } else { old @fitted })
   claim @upload == old @upload and @picked == old @picked and @multiple == old @multiple
 
-  if @picked == fit.picked and @multiple == fit.fitted.multiple { @fitted = fit.fitted }
+  if @accepts(fit) { @fitted = fit.fitted }
 }

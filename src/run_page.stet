@@ -6,12 +6,13 @@ import server/http { Anyone, Request, Response }
 import server/verbs { Verbs }
 import ./analysis { Analysis }
 import ./baseline { Baseline, Window }
+import ./close_up
 import ./curve { Point }
 import ./layout { plain }
 import ./picking
 import ./plot { Frame }
 import ./run { Run, Upload }
-import ./state { database }
+import ./state { database, State }
 import ./wording { figure }
 
 pub fn add_routes(edit router: http.Router<()>) {
@@ -20,13 +21,17 @@ pub fn add_routes(edit router: http.Router<()>) {
 }
 
 fn show(_: Anyone, request: Request, number: Int) -> Response {
-  (run, outline) = database.read(request, state => (state.run(number), state.outline(number)))
+  database.read(request, state => page(state, number))
+}
+
+fn page(state: State, number: Int) -> Response {
+  (run, outline) = (state.run(number), state.outline(number))
   body: Html = if run.fitted is some(fitted) {
     """
       {verdict(run, fitted)}
       {thermogram("Thermogram", outline, fitted)}
       {picking.form(number, fitted)}
-      {close_up(outline, fitted)}
+      {close_up_plot(state, number, fitted)}
       {baseline_table(fitted)}
       <p><a href="/fits.csv?run={number}">Export these values as CSV</a></p>
       """
@@ -93,9 +98,8 @@ fn thermogram(title: Str, points: [Point], fitted: Analysis?) -> Html {
 }
 
 // A melting peak can dwarf the step, so the part from one window to the other gets its own plot.
-fn close_up(outline: [Point], fitted: Analysis) -> Html {
-  (from, to) = (fitted.windows.lower.start, fitted.windows.upper.end)
-  points = outline.filter(point => from <= point.temperature <= to)
+fn close_up_plot(state: State, number: Int, fitted: Analysis) -> Html {
+  points = state.close_up(number, close_up.span_of(fitted.windows)).points
   if points.size < 2 { return "" }
   "<h2>Close-up</h2>{thermogram("Close-up of the windows", points, fitted)}"
 }

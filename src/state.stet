@@ -2,6 +2,8 @@
 import error
 import server/saved_state { Tx }
 import server/store
+import ./baseline { Window }
+import ./close_up { CloseUp }
 import ./curve { Point }
 import ./fit { Fit }
 import ./run { Run }
@@ -15,6 +17,9 @@ pub type State {
 
   // The same ramps, thinned for display, so that a page needn't read a whole one.
   pub outlines: store.Table<Int, List<Point>, store.OnDisk> = store.Table(),
+
+  // Each run's close-up, from its latest fit. It's private, so that only `record` can save one.
+  close_ups: store.Table<Int, CloseUp, store.OnDisk> = store.Table(),
   pub last_number: Int = 0,
 }
 
@@ -47,8 +52,21 @@ pub fn State.outline(self, number: Int) -> List<Point> {
   @outlines.get(number) else panic("every run has an outline")
 }
 
+// A run that was fitted before close-ups were saved has none, so its ramp is thinned each time.
+pub fn State.close_up(self, number: Int, span: Window) -> CloseUp {
+  claim result.span == span
+  claim @close_ups.row(number) == some(result)
+    or (@ramps.row(number) is some(ramp) and result.shows(ramp))
+
+  if @close_ups.get(number) is some(saved) and saved.span == span { return saved }
+  CloseUp(@ramp(number).points, span)
+}
+
 pub fn State.record(edit self, fit: Fit) {
   claim @runs.differs_only_at(old @runs, fit.number)
+  claim @close_ups.differs_only_at(old @close_ups, fit.number)
+  claim @close_ups.row(fit.number) == (old @close_ups).row(fit.number)
+    or @close_ups.row(fit.number) == some(fit.close_up)
 
   // It's kept unless the chemist has chosen again.
   claim if (old @runs).row(fit.number) is some(was)
@@ -57,7 +75,11 @@ pub fn State.record(edit self, fit: Fit) {
     @runs.row(fit.number) is some(now) and identical(now.fitted, some(fit.fitted))
   }
 
-  _ = @runs.update(fit.number, run => run.record(fit))
+  var run = @runs.get(fit.number) else panic("a run is never removed")
+  if not run.accepts(fit) { return }
+  run.record(fit)
+  @runs.put(fit.number, run)
+  @close_ups.put(fit.number, fit.close_up)
 }
 
 pub spec fn State.outlines_are_true(self) -> Bool {
@@ -83,7 +105,7 @@ pub State is saved_state.Stored {
   keeps_files = true
 
   fn rules(before: State, after: State, edit tx: Tx) {
-    State { runs, ramps, outlines, last_number: _ } = after
+    State { runs, ramps, outlines, close_ups: _, last_number: _ } = after
 
     uploads_stay = runs.all_changes(before.runs, (_, old_run, new_run) => {
       was = old_run else return true

@@ -2,6 +2,7 @@
 import server/attachments
 import ./analysis { Multiple, Windows }
 import ./baseline { Window }
+import ./curve { Celsius }
 import ./made_up { bell, rise, sampled }
 import ./run { Upload }
 import ./sample { Milligrams, Sample }
@@ -79,4 +80,29 @@ test "a first fit's refusal of its windows is dropped if the chemist has since p
   stored.pick(refused.fitted.windows, 5)
   stored.record(refused)
   expect stored.fitted is none
+}
+
+test "a close-up is of the windows that are asked for, whichever one was saved" {
+  var state = State {}
+  ramp = sampled(0.0002, 1, _ => 0.0)
+  (narrow, wide) = (windows_to(100), windows_to(150))
+  state.runs.insert(1, run_weighing(10))
+  state.ramps.insert(1, ramp)
+
+  // With none, it's a run that was fitted before close-ups were saved.
+  if each(none, some(narrow), some(wide)) is some(windows) {
+    _ = state.runs.update(1, run => run.pick(windows, 5))
+    state.record(Fit(state.ramp(1), windows, 5))
+
+    // A fit that comes too late doesn't replace it.
+    state.record(Fit(state.ramp(1), windows_to(120), 5))
+    expect state.close_ups.get(1)?.span == close_up.span_of(windows)
+  }
+
+  // The ramp has four readings to a degree from 20 °C, so it's short enough to be drawn whole.
+  expect state.close_up(1, close_up.span_of(narrow)).points == ramp[40..321]
+}
+
+fn windows_to(end: Celsius) -> Windows {
+  Windows { lower: Window { start: 30, end: 40 }, upper: Window { start: 90, end } }
 }
