@@ -7,7 +7,7 @@ import ./curve { Point }
 import ./layout { plain }
 import ./plot { Frame }
 import ./run { Run }
-import ./state { database }
+import ./state { database, State }
 import ./wording
 
 const max_runs = 50
@@ -23,21 +23,32 @@ fn compare(_: Anyone, request: Request, chosen: Chosen) -> Response {
     fail error.bad_request("Choose from 1 to {max_runs} runs to compare.")
   }
 
-  database.read(request, state => {
-    entries = numbers.map(number => Entry {
-      number,
-      run: state.run(number),
-      outline: state.outline(number),
-    })
-
-    layout.respond("Comparison", body(entries))
-  })
+  database.read(request, state => layout.respond("Comparison", body(state, numbers)))
 }
 
-fn body(entries: [Entry]) -> Html {
+fn body(state: State, numbers: [Int]) -> Html {
+  // Each run is drawn in its turn, from its own thinned ramp.
+  claim if succeeds { Frame.curve.calls.size == numbers.size }
+  claim before Frame.curve(_, points, _) {
+    numbers.get(Frame.curve.calls.size) is some(number)
+      and if state.outlines_are_true() { state.is_thinned_ramp(number, points) }
+  }
+
+  var entries = List<Entry>()
+  for at, number in numbers {
+    invariant entries.size == at
+    invariant every done in 0..at {
+      if state.outlines_are_true() { state.is_thinned_ramp(numbers[done], entries[done].outline) }
+    }
+
+    entries.push(Entry { number, run: state.run(number), outline: state.outline(number) })
+  }
+
   frame = Frame.around(entries.flat_map(entry => entry.outline))
   var curves = List<Html>(), marks = List<Html>(), rows = List<Html>(), kept = List<Html>()
   for at, entry in entries {
+    invariant Frame.curve.calls.size == at
+
     color = plot.colors[at % plot.colors.size]
     curves.push(frame.curve(entry.outline, color))
     marks.push(frame.label(entry.outline[entry.outline.size - 1], "{entry.number}", color))

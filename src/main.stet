@@ -16,6 +16,7 @@ import ./fitting { Fits }
 import ./layout
 import ./notebook
 import ./picking
+import ./plot { Frame }
 import ./report
 import ./run_page
 import ./run { Run }
@@ -24,6 +25,9 @@ import ./uploads
 
 // `State.record` gives a result to the run whose ramp it was made from, and nothing goes round it.
 claim never uses Run.record except [State.record]
+
+// These two claim that each curve is drawn from its run's thinned ramp.
+claim never uses Frame.curve except [run_page.page, comparison.body]
 
 // The whole lab shares one quota, so the default for a single owner would be too small.
 const export_quota = attachments.Options {

@@ -497,6 +497,37 @@ fn long_export(flow_at: fn(Size) -> Int) -> Text {
   "Temperature,Heat Flow\n{rows.join("\n")}"
 }
 
+test "each page draws every bucket's highest and lowest reading, in its place" {
+  with_server(() => {
+    // Each bucket has a peak at its third reading and a dip at its eighth.
+    _ = upload("PS", long_export(at => match at % 10 {
+      2 => 9
+      7 => -9
+      else => 0
+    }))
+
+    wait_for_fits()
+    for path in ["/runs/1", "/compare?run=1"] {
+      drawn = drawn_curves(get(path))[0]
+      expect drawn.size == 1_600
+      for at, (x, y) in drawn {
+        expect (x - (91.84 + 784.31 * F64(at) / 1_599.0)).abs() < 0.06
+        expect y == if at % 2 == 0 { 42.2 } else { 369.8 }
+      }
+    }
+  })
+}
+
+test "a comparison's plot has room for every run's peaks and dips" {
+  with_server(() => {
+    _ = upload("Peak", long_export(at => if at == 3_333 { 9 } else { 0 }))
+    _ = upload("Dip", long_export(at => if at == 5_555 { -9 } else { 0 }))
+    heights = drawn_curves(get("/compare?run=2&run=1"))
+      .map(curve => curve.map(it => it.1).filter(y => y != 206.0))
+    expect heights == [[369.8], [42.2]]
+  })
+}
+
 test "the close-up keeps a peak or a dip at its edge, beside a larger one that's outside it" {
   sign = each(1, -1)
 

@@ -25,6 +25,21 @@ fn show(_: Anyone, request: Request, number: Int) -> Response {
 }
 
 fn page(state: State, number: Int) -> Response {
+  // The first plot is this run's thinned ramp, and any other is the close-up of its windows.
+  claim if succeeds { Frame.curve called }
+  claim before Frame.curve(_, points, _) {
+    if Frame.curve never called {
+      if state.outlines_are_true() { state.is_thinned_ramp(number, points) }
+    } else {
+      any State.close_up(_, whose, span) returned shown {
+        whose == number
+          and points == shown.points
+          and state.runs.row(number)?.fitted is some(fitted)
+          and span == close_up.span_of(fitted.windows)
+      }
+    }
+  }
+
   (run, outline) = (state.run(number), state.outline(number))
   body: Html = if run.fitted is some(fitted) {
     """

@@ -47,7 +47,7 @@ pub fn State.ramp(self, number: Int) -> StoredRamp {
 }
 
 pub fn State.outline(self, number: Int) -> List<Point> {
-  claim @outlines.row(number) == some(result)
+  claim if @outlines_are_true() { @is_thinned_ramp(number, result) }
 
   @outlines.get(number) else panic("every run has an outline")
 }
@@ -84,10 +84,12 @@ pub fn State.record(edit self, fit: Fit) {
 
 pub spec fn State.outlines_are_true(self) -> Bool {
   every number: Int {
-    if @outlines.row(number) is some(outline) {
-      @ramps.row(number) is some(ramp) and outline == thinning.thin(ramp)
-    }
+    if @outlines.row(number) is some(outline) { @is_thinned_ramp(number, outline) }
   }
+}
+
+pub spec fn State.is_thinned_ramp(self, number: Int, points: [Point]) -> Bool {
+  @ramps.row(number) is some(ramp) and points == thinning.thin(ramp)
 }
 
 pub proof fn a_new_notebook_has_true_outlines() { claim State {}.outlines_are_true() }
