@@ -565,3 +565,128 @@ test "the close-up tells apart peaks and dips that the whole plot draws as one" 
     expect heights == [[42.2, 369.8], [42.2, 369.8, 42.2, 369.8]]
   })
 }
+
+// Each of these samples has a sharp step of its own size, halfway between two readings.
+table Polymer | rises_at: Int | tg: Str | step: Str {
+  pla         | 85            | "82.5"  | "1"
+  ps          | 100           | "97.5"  | "2"
+  pmma        | 115           | "112.5" | "4"
+}
+
+// There's a reading every 5 °C, which is too few for suggested windows, and quick to fit.
+fn upload_polymer(polymer: Polymer) -> Reply {
+  rows = List.filled_by(33, at => {
+    temperature = 20 + 5 * at
+    "{temperature},{if temperature < polymer.rises_at { "0" } else { polymer.step }}"
+  })
+
+  upload(polymer.name, "Temperature,Heat Flow (W/g)\n{rows.join("\n")}")
+}
+
+table Choice | lower_end: Int | multiple: Str | has_enough_readings: Bool {
+  wide       | 75             | ""            | true
+  strict     | 65             | "12.5"        | true
+  narrow     | 60             | "2"           | false
+}
+
+fn choose(number: Int, choice: Choice) -> Reply {
+  pick(number, [20, choice.lower_end, 135, 180], choice.multiple)
+}
+
+data ModelRun { polymer: Polymer, choice: Choice? = none, multiple: Text = "5" }
+
+fn ModelRun.choose(edit self, choice: Choice) {
+  @choice = choice
+  if choice.multiple != "" { @multiple = choice.multiple }
+}
+
+fn expect_notebook(model: [ModelRun]) {
+  wait_for_fits()
+  marked = model.map(run => if run.choice?.has_enough_readings == some(true) {
+    some(run.polymer)
+  } else {
+    none
+  })
+
+  expect column("/fits.csv", "sample") == model.map(run => "{run.polymer.name}")
+  expect column("/fits.csv", "noise_multiple") == model.map(run => run.multiple)
+  expect column("/fits.csv", "lower_end_c") == model.map(run => "{run.choice?.lower_end else 68}")
+  expect column("/fits.csv", "tg_c") == marked.map(polymer => "{polymer?.tg else ""}")
+  expect column("/fits.csv", "step_w_per_g") == marked.map(polymer => "{polymer?.step else ""}")
+
+  // Both plots leave the lower baseline where this run does. Picked windows span the whole ramp.
+  for at, run in model {
+    curves = drawn_curves(get("/runs/{at + 1}"))
+    expect curves[0].count(place => place.1 == 369.8) == (run.polymer.rises_at - 20) / 5
+    expect curves.size == 2 and (run.choice is none or curves[1] == curves[0])
+  }
+}
+
+type Action = upload(Polymer) | choose(Polymer, Choice) | crash | look
+type Actions = List<Action> where it.size <= 12
+
+test "the notebook agrees with a plain list of runs" (actions: Actions) {
+  set_time_limit(120s)
+  with_server(() => {
+    var model = List<ModelRun>()
+    for action in actions {
+      match action {
+        :upload(polymer) | :choose(polymer, _) => {
+          if not model.any(run => run.polymer == polymer) { model.push(ModelRun { polymer }) }
+          at = model.find_where(run => run.polymer == polymer) else panic("it was just added")
+          expect upload_polymer(polymer).header("location") == "/runs/{at + 1}"
+          if action is :choose(_, choice) {
+            expect choose(at + 1, choice).status() == 303
+            model[at].choose(choice)
+          }
+        }
+        :crash => {
+          power_loss()
+          start([])
+        }
+        :look => expect_notebook(model)
+      }
+    }
+
+    expect_notebook(model)
+  })
+}
+
+test "chemists who upload and pick at once each get their own sample's result" {
+  set_time_limit(120s)
+  with_server(() => {
+    numbers = simulate(only: [], () => {
+      tasks.map_index(3, at => {
+        place = upload_polymer(Polymer.all[at]).header("location")
+        number = place.trim_prefix("/runs/").to_int() else panic("an upload leads to its run")
+        expect choose(number, :wide).status() == 303
+        wait(1s)
+        number
+      })
+    })
+
+    expect numbers.sorted() == [1, 2, 3]
+    polymers = Polymer.all.sorted_by(polymer => numbers[Int(polymer)])
+    expect_notebook(polymers.map(polymer => ModelRun { polymer, choice: :wide }))
+  })
+}
+
+test "whatever fails, an accepted pick is fitted, and the run has one pick's result or the other's" {
+  set_time_limit(120s)
+  with_server(() => {
+    _ = upload_polymer(:ps)
+    _ = choose(1, :narrow)
+    wait_for_fits()
+    reply = simulate(() => {
+      sent = choose(1, :strict)
+      wait(1s)
+      sent
+    })
+
+    wait_for_fits()
+    is_kept = reply.end is :status(303) or column("/fits.csv", "lower_end_c") == ["65"]
+    var run = ModelRun { polymer: :ps }
+    run.choose(if is_kept { :strict } else { :narrow })
+    expect_notebook([run])
+  })
+}
