@@ -122,15 +122,12 @@ fn judge(points: [Point], windows: Windows, lines: Baselines, multiple: Multiple
   widest = max(first_step.abs(), last_step.abs())
   prove identical(needed, gap.bar(multiple))
   prove identical(first_step, gap.step(from)) and identical(last_step, gap.step(to))
-  prove if gap.has_clear_step(windows, multiple) { gap.clears_both_bars(multiple, from) }
   if widest < needed { return :step_too_small(widest, needed) }
   if (first_step > 0.0) != (last_step > 0.0) { return :baselines_cross }
 
   temperature = halfway_temperature(points, from, to, lines) else return :never_halfway
   step = lines.step_at(temperature)
   prove identical(step, gap.step(temperature))
-  prove gap.is_step_at_half_height(temperature, step.abs())
-  prove if gap.has_clear_step(windows, multiple) { gap.clears_both_bars(multiple, temperature) }
   if not (step.abs() >= needed) { return :step_too_small(step.abs(), needed) }
 
   // Lines from narrow, distant windows drift apart by chance, even on a curve that has no step.

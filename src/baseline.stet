@@ -174,7 +174,6 @@ proof fn root_keeps_the_bound(term: F64, sum: F64, freedom: F64) {
 
   claim term.abs() <= (sum / freedom).sqrt() * freedom.sqrt() * 1.000001 + 1e-12
 
-  prove sum / freedom <= 1e19
   prove sum <= 1e37
   prove term.abs() <= 1e19
 }

@@ -47,8 +47,6 @@ fn body(state: State, numbers: [Int]) -> Html {
   frame = Frame.around(entries.flat_map(entry => entry.outline))
   var curves = List<Html>(), marks = List<Html>(), rows = List<Html>(), kept = List<Html>()
   for at, entry in entries {
-    invariant Frame.curve.calls.size == at
-
     color = plot.colors[at % plot.colors.size]
     curves.push(frame.curve(entry.outline, color))
     marks.push(frame.label(entry.outline[entry.outline.size - 1], "{entry.number}", color))

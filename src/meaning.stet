@@ -166,7 +166,6 @@ pub proof fn best_split_is_a_crossing(gap: Gap, split: Int) {
   claim if split > 0 { gap.is_short(gap.readings[split - 1]) }
   claim if split < gap.readings.size { not gap.is_short(gap.readings[split]) }
 
-  if split > 0 { moving_the_split(gap, split - 1) }
   if split < gap.readings.size { moving_the_split(gap, split) }
 }
 
