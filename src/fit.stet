@@ -22,7 +22,7 @@ pub type Fit {
 // The result is the ramp's own analysis. With no picked windows, it keeps its transition if they
 // meet the rule for suggested ones, and otherwise says that they don't.
 spec fn is_made_from(fitted: Analysis, ramp: [Point], picked: Windows?) -> Bool {
-  if ramp.size > 1 << 48 { return false }
+  if ramp.size > 1 << 48 { return false }  // Code can't be called on a longer list.
   plain = analysis.analyze(ramp, fitted.windows, fitted.multiple)
   if picked is none
       and plain.verdict is :transition(_)

@@ -2,7 +2,9 @@
 import csv
 import multipart
 import tasks
-import server/scenarios { Reply, anonymous, becomes_true, kill, power_loss, start, wait }
+import server/scenarios {
+  Reply, anonymous, becomes_true, kill, power_loss, set_disk_fault, start, wait,
+}
 import ./made_up { Noise, bell, drift, line, measured, rise, sampled, settling, step }
 
 with scenarios
@@ -688,5 +690,84 @@ test "whatever fails, an accepted pick is fitted, and the run has one pick's res
     var run = ModelRun { polymer: :ps }
     run.choose(if is_kept { :strict } else { :narrow })
     expect_notebook([run])
+  })
+}
+
+test "the pages show a result that was worked out by hand, each figure in its place" {
+  // The lines are 1 + 0.02t and 3 + 0.01t, with spreads of 0.01 and 0.02. The curve leaps from one
+  // to the other after 19 °C, and is halfway at 19.5014 °C, where they're 1.805 W/g apart.
+  residuals = [1.0, -1.0, -1.0, 1.0, 0.0, 0.0, 1.0, -1.0, -1.0, 1.0]
+  rows = List.filled_by(40, at => {
+    (t, residual) = (F64(at), if 10 <= at < 30 { 0.0 } else { residuals[at % 10] })
+    flow = if at < 20 { 1.0 + 0.02 * t + 0.01 * residual } else { 3.0 + 0.01 * t + 0.02 * residual }
+    "{at},{flow}"
+  })
+
+  with_server(() => {
+    _ = upload("PS", "Temperature,Heat Flow (W/g)\n{rows.join("\n")}", heating_rate: "20")
+    _ = pick(1, [-5, 9, 30, 45], multiple: "7.5")
+    wait_for_fits()
+
+    shown = get("/runs/1")
+    expect shown.contains("Glass transition at 19.50 °C")
+    expect number_after(shown, "The step is") == 1.805
+      and number_after(shown, "heat capacity of") == 5.415
+    expect cells_after(shown, "<th>Lower</th>") == ["-5", "9", "10", "0.02", "1", "0.01"]
+    expect cells_after(shown, "<th>Upper</th>") == ["30", "45", "10", "0.01", "3", "0.02"]
+    for (field, value) in [
+      ("lower_start", "-5"),
+      ("lower_end", "9"),
+      ("upper_start", "30"),
+      ("upper_end", "45"),
+      ("multiple", "7.5"),
+    ] {
+      expect shown.body.contains("name=\"{field}\" value=\"{value}\"")
+    }
+
+    expect get("/compare?run=1").body.contains("<td>20</td><td>19.50 °C</td><td>5.415</td>")
+    expect column("/fits.csv", "tg_c") == ["19.5014"]
+  })
+}
+
+// Returns the numbers in the rest of a table's row, without their trailing zeros.
+fn cells_after(page: Reply, heading: Str) -> List<Text> {
+  rest = page.body.cut_text(heading).1 else panic("the page has no such row")
+  row = rest.cut_text("</tr>").0.replace("<td>", " ").replace("</td>", " ")
+  row.words().filter_map(word => word.to_float()).map(number => "{number}")
+}
+
+test "the same export with a corrected name, mass or heating rate is a new run" {
+  with_server(() => {
+    expect upload("PS", small_export).header("location") == "/runs/1"
+    expect upload("PS", small_export, mass: "11").header("location") == "/runs/2"
+    expect upload("PS", small_export, heating_rate: "20").header("location") == "/runs/3"
+    expect upload("PET", small_export).header("location") == "/runs/4"
+    expect upload("PS", small_export + "40,3\n").header("location") == "/runs/5"
+    expect upload("PS", small_export, mass: "11.0").header("location") == "/runs/2"
+  })
+}
+
+test "a fit that couldn't be saved is tried again once there's room" {
+  with_server(() => {
+    // The power fails before the first try is synced, and the disk is full for the second.
+    set_disk_fault(:slow(1s))
+    _ = upload("PS", small_export)
+    power_loss()
+    set_disk_fault(:full)
+    start([])
+    wait(5m)
+    expect get("/").contains("fitting…")
+
+    set_disk_fault(:ok)
+    wait_for_fits()
+  })
+}
+
+test "windows around just two readings still get a close-up" {
+  with_server(() => {
+    _ = upload("PS", small_export)
+    _ = pick(1, [20, 21, 29, 30])
+    wait_for_fits()
+    expect drawn_curves(get("/runs/1")).map(curve => curve.size) == [2, 2]
   })
 }

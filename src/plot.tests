@@ -27,5 +27,9 @@ test "the baselines and the mark are drawn where they were fitted" {
   lines = frame.baselines(fitted)
   expect lines.text().contains(`"91.8,369.8 287.9,369.8"`)
     and lines.text().contains(`"680.1,42.2 876.2,42.2"`)
+
+  // Each is extended across the gap, and no further.
+  expect lines.text().contains(`"287.9,369.8 680.1,369.8"`)
+    and lines.text().contains(`"287.9,42.2 680.1,42.2"`)
   expect frame.transition(fitted, colors[0]).text().contains(`cx="484.0" cy="206.0"`)
 }

@@ -28,6 +28,10 @@ expect legs_kept([20, 200, -50, 200]) == some([3])
 expect legs_kept([-50, 200, 0, 190]) == some([3])
 expect legs_kept([-80, 200, -80, 25]) == some([1])
 
+// Three quarters of the widest is just enough.
+expect legs_kept([0, 200, 0, 150]) == some([3])
+expect legs_kept([0, 200, 0, 149]) == some([1])
+
 // Cooling alone, a hold and no points at all have no ramp.
 expect legs_kept([200, 20]) is none
 expect legs_kept([20, 24, 20, 24]) is none

@@ -49,6 +49,13 @@ test "every ramp gets windows" (points: List<Point>) {
   _ = suggested_verdict(ramp.last_full_heating(points) else return)
 }
 
+test "the rule is judged on the means of 400 equal slices" {
+  // Each slice is a degree wide and has four readings, and the hottest reading is one by itself.
+  coarse = averaged(List.filled_by(1_601, at => point(F64(at) / 4.0, F64(at))))
+  expect coarse[..400] == List.filled_by(400, at => point(F64(at) + 0.375, F64(4 * at) + 1.5))
+  expect coarse[400..] == [point(400.0, 1_600.0)]
+}
+
 // The tests below draw whole kinds of run, and judge the first fit by the steps that were put in.
 
 fn uniform(edit rng: Rng, low: F64, high: F64) -> F64 { low + (high - low) * rng.float() }

@@ -29,6 +29,13 @@ test "a window may ripple by twice its noise, or by 0.0003 W/g" {
   })
 }
 
+test "a window's point-to-point noise is its standard deviation, even on a bend" {
+  bend = each(0.0, 1.0)
+  points = sampled(0.01, each(1, 2, 3), t => drift(t) + bend * bell(t, 100.0, 30.0))
+  line = baseline.least_squares(points) else panic("the points are at different temperatures")
+  expect 0.009 < noise(points, line) < 0.011
+}
+
 test "a step has to reach 0.0003 W/g, even with no noise" {
   (height, expected) = each((0.00031, true), (-0.00031, true), (0.00029, false), (0.000002, false))
   expect expected == trusts(0.0, t => height * glass(t))
