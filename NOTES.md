@@ -10,9 +10,10 @@
 2. A reported transition lies between the end of the lower window and the start of the upper one,
    where the curve is halfway between the baselines.
 3. No transition is reported unless the step is at least the set multiple of the larger baseline's
-   residual spread. When none is reported, I'm told why.
-4. No peak or dip vanishes from the plot: thinning keeps each bucket's lowest and highest point.
-5. A result that I'm shown belongs to the windows and the multiple that I'm shown with it.
+   residual spread. When none is reported, I'm told why, and the reason is true.
+4. No peak or dip vanishes from a plot, the close-up included: thinning keeps each bucket's lowest and
+   highest point.
+5. A result that I'm shown belongs to the run, the windows and the multiple that I'm shown with it.
 6. A run that I uploaded is never lost or altered, and gets fitted even if the server restarts.
 7. Unless I picked the windows, a transition is marked only from windows that meet README.md's rule
    for a baseline. Otherwise I'm told why not. Rules 1 to 4 hold for suggested and picked windows alike.

@@ -69,28 +69,48 @@ It would rather give no number than a false one, and it has limits:
 
 ## What's proved, and what's tested
 
-Proved, for every input:
-- Each baseline is fitted from its own window. No point outside that window can change it.
+The proofs cover every input, but not a call that panics or runs out of memory. They take Stet's store
+at its word.
+
+**Proved of a fit:**
+- Each baseline is fitted from its own window. No point outside that window can change it. There's
+  no line only if the window has fewer than 10 readings, or they're all at one temperature.
+- A line and its residual spread are what the least-squares formulas give in floating point. No
+  reading in the window is further from its line than the spread times √(n − 2), give or take rounding.
 - A reported transition lies between the end of the lower window and the start of the upper one.
+- It's at half-height: between a reading that's short of halfway and the next, which isn't,
+  interpolated to 0.0001 °C. No other crossing leaves fewer readings on the wrong side.
 - No transition is reported unless the distance between the baselines there is at least the set
   multiple of both residual spreads.
-- Thinning keeps each bucket's lowest and highest point, invents none, and leaves at most 1,600.
+- A refusal's reason is true of the curve, and so are the two numbers that it may give.
+- A clear step between picked windows is marked. It's clear if the readings between them start short
+  of halfway and end past it, and all across that gap the baselines stay on their own sides and are
+  far enough apart: 0.000001 W/g, and the multiple of both spreads and of the step's standard error.
+
+**Proved of what's saved,** for every route and job:
 - A run's saved result is for the multiple, and any picked windows, that are saved with the run.
-- A run with picked windows never holds a result that refuses them by the rule for suggested ones.
-- No route or job removes a run, or changes its sample's details or which export it holds.
+- A result is made from the ramp that was read under that run's number, and no stored ramp or thinned
+  ramp is ever removed or altered.
+- A run without picked windows is given a transition only if its windows passed the check for
+  suggested ones, which runs on every first fit that finds a step. It's told that they can't be trusted
+  only if they failed. A run with picked windows is never told so.
+- No run is removed, and its sample's details and its export never change.
 
-Checked on every change: a run's stored curve is never removed or altered.
+**Proved of the plots:**
+- Thinning keeps each bucket's lowest and highest point, invents none, and leaves at most 1,600.
+- The points that a run's page or a comparison gives to be drawn are that run's ramp, thinned. A
+  close-up's are the ramp's readings from the lower window's start to the upper's end, thinned.
 
-Checked on every first fit, by a check that it's proved not to skip: its transition comes from
-windows that meet the rule above.
+Nothing checks old data against these proofs. A result keeps what it was saved with until you pick its
+run's windows, so one from before the rule for suggested windows may not meet it.
 
-Only tested:
-- The values of the lines and their spreads, that the mark is at half-height, and that a clear step
-  does get marked.
-- That the check is the rule as it's written above, and that every run without picked windows gets
-  it. That the rule refuses peaks and finds clear steps is tested on drawn runs.
-- Reading exports, choosing the ramp and suggesting windows. The test exports are made up, and none
-  came from a real instrument.
-- That the forms save what was typed, that the pages, plots and CSV show the saved values, and
-  that a plot is drawn from the thinned curve.
-- That an accepted run survives crashes and disk faults, and is then fitted.
+**Only tested:**
+- That rounding leaves the lines and their spreads near their true values, against exact arithmetic.
+- That the check for suggested windows is the rule as it's written above. That the rule refuses peaks,
+  and that the search finds clear steps, is tested on drawn runs.
+- Reading exports, which ramp is chosen, and that an upload stores its own export's ramp. The test
+  exports are made up, and none came from a real instrument.
+- That the forms save what was typed, that the pages and the CSV show the saved values and put each
+  reason into the right words, and that points, lines and marks land on the right pixels.
+- That no curve makes a fit panic.
+- That an accepted run or pick survives crashes, disk faults and other chemists, and is then fitted.
