@@ -66,3 +66,25 @@ test "written points read back" (first: Point, rest: List<Point>) {
 test "no bytes make the reader panic" (before: List<u8>, after: List<u8>, mass: Milligrams) {
   _ = read_points(concat([before, "\nTemp,Heat Flow\n", after]), mass) catch Unreadable(_) { [] }
 }
+
+test "a note or an empty row below the headings doesn't hide a unit, or replace one" {
+  export = each(
+    "Temp,Heat Flow\n# segment 1\nK,W/g\n293.65,-0.5",
+    "Temp,Heat Flow\n,\nK,W/g\n293.65,-0.5",
+    "Temp,Heat Flow\n-----,-----\nK,W/g\n293.65,-0.5",
+    "Temp (K),Heat Flow (W/g)\n# exo up\n293.65,-0.5",
+    "Heat Flow (W/g),Temp (K)\n# exo up\n-0.5,293.65",
+    "Temp,Heat Flow\n# Sample F\n20.5,-5",
+  )
+
+  expect read_text(export) == one_point
+}
+
+test "an unknown unit is refused in a comment too" {
+  expect read_text("#Temp,Heat Flow\n#°C,µV\n20,1") fails :unknown_flow_unit
+}
+
+test "headings that are repeated without their row of units keep those units" {
+  export = "Temp,Heat Flow\nK,W/g\n293.65,-0.5\nTemp,Heat Flow\n293.65,-0.5"
+  expect read_text(export) == one_point + one_point
+}
