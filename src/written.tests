@@ -1,0 +1,87 @@
+// Writes drawn exports whose readings are known, and checks that those are what's read.
+import ./curve { Point }
+import ./export
+
+// Every unit's reading is the same one, of a sample that weighs 10 mg.
+const reading = Point { temperature: 20.5, flow: -0.5 }
+
+table Scale  | unit: Str | reading: Str {
+  celsius    | "°C"      | "20.5"
+  kelvin     | "K"       | "293.65"
+  fahrenheit | "°F"      | "68.9"
+}
+
+table Signal | unit: Str | reading: Str {
+  milliwatts | "mW"      | "-5"
+  microwatts | "µW"      | "-5000"
+  per_gram   | "W/g"     | "-0.5"
+  microvolts | "µV"      | "7"  // It's uncalibrated, so it has to be refused.
+}
+
+table Separator | text: Str {
+  comma         | ","
+  semicolon     | ";"
+  tab           | "\t"
+}
+
+type UnitsPlace = headings | row | comment
+
+data Layout {
+  scale: Scale,
+  signal: Signal,
+  units_place: UnitsPlace,
+  separator: Separator,
+  is_flow_first: Bool,
+}
+
+fn Layout.line(self, temperature: Str, flow: Str) -> Text {
+  cells = if @is_flow_first { [flow, temperature] } else { [temperature, flow] }
+  "{cells.join(@separator.text)}\n"
+}
+
+fn Layout.headings(self) -> Text {
+  if @units_place is not :headings { return @line("Temperature", "Heat Flow") }
+  @line("Temperature ({@scale.unit})", "Heat Flow ({@signal.unit})")
+}
+
+fn Layout.units(self) -> Text {
+  match @units_place {
+    :headings => ""
+    :row => @line(@scale.unit, @signal.unit)
+    :comment => "#{@line(@scale.unit, @signal.unit)}"
+  }
+}
+
+fn Layout.reading(self) -> Text { @line(@scale.reading, @signal.reading) }
+
+// Lines that say nothing about the readings.
+type Aside = blank | empty_cells | ruled | segment | direction | label
+
+fn Layout.asides(self, asides: [Aside]) -> Text {
+  lines: List<Text> = asides.map(aside => match aside {
+    :blank => "\n"
+    :empty_cells => @line("", "")
+    :ruled => @line("-----", "-----")
+    :segment => "#{@line("segment 1", "heating")}"
+    :direction => "# exo up\n"
+    :label => "# Sample F\n"
+  })
+
+  lines.join("")
+}
+
+test "readings are in their export's own units, whatever stands around those" (
+  layout: Layout,
+  above: List<Aside>,
+  below: List<Aside>,
+  repeats_units: Bool,
+) {
+  first = layout.headings() + layout.asides(above) + layout.units() + layout.asides(below)
+  again = layout.headings() + if repeats_units { layout.units() } else { layout.asides(below) }
+  text = first + layout.reading() + again + layout.reading()
+  if layout.signal is :microvolts {
+    expect export.read_points(text, 10) fails :unknown_flow_unit
+  } else {
+    expect export.read_points(text, 10) == [reading, reading]
+  }
+}
