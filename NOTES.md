@@ -43,6 +43,9 @@
   over the readings from the start of the lower window to the end of the upper.
 - An export that can't be read is refused at once, and isn't kept. A row with a blank temperature or
   heat flow is skipped, but one with a number and a non-number refuses the export.
+- A row between the headings and the first reading gives the units if it has a known unit under either
+  heading, even in a `#` comment. Until then, any other words there are taken for unknown units, unless
+  they're in a comment. Headings that are repeated keep their units, unless they're given new ones.
 - If several columns fit, the first is used, except that a sample's temperature is preferred.
 - Uploading the same export with the same name, mass and heating rate gives the existing run.
 - A run can't be corrected or removed. After a mistyped mass, the chemist uploads again.

@@ -27,7 +27,7 @@ const separators: [csv.Separator] = ['\t', ';', ',']
 const punctuation = ascii_set_where(c => not c.is_letter() and not c.is_digit())
 
 // These may stand beside a unit, and don't change it.
-const filler: [Str] = ["deg", "degrees", "per", "endo", "exo", "up", "down", "sample"]
+const filler: [Str] = ["deg", "degrees", "per", "endo", "exo", "up", "down"]
 const per_gram_words: [Str] = ["normalized", "normalised", "specific"]
 
 pub fn TemperatureUnit.to_celsius(self, reading: F64) -> F64 {
@@ -61,7 +61,7 @@ pub fn Columns.headed_by(line: Str) -> Columns? {
       separator,
       count: headings.size,
       temperature_at,
-      temperature_unit: temperature_unit(try after_temperature(headings[temperature_at])),
+      temperature_unit: temperature_unit_of_heading(headings[temperature_at]),
       flow_at,
       flow_unit: flow_unit_of_heading(headings[flow_at]),
     }
@@ -72,22 +72,21 @@ pub fn Columns.headed_by(line: Str) -> Columns? {
 
 pub fn Columns.has_units(self) -> Bool { @temperature_unit is not none and @flow_unit is not none }
 
-// Takes the units from a row of their own, below the headings.
-pub fn Columns.read_units(edit self, row: [Text]) {
-  if row.get(@temperature_at).map(cell => words(cell)) is some(unit) and not unit.is_empty() {
-    @temperature_unit = temperature_unit(unit)
-  }
-
-  if row.get(@flow_at).map(cell => words(cell)) is some(unit) and not unit.is_empty() {
-    @flow_unit = flow_unit(unit)
-  }
+// Whether a row has a unit that we know under either heading, which shows that it isn't a note.
+pub fn Columns.finds_a_unit(self, row: [Text]) -> Bool {
+  (unit_at(row, @temperature_at) is some(degrees) and temperature_unit(degrees) is not none)
+    or (unit_at(row, @flow_at) is some(power) and flow_unit(power) is not none)
 }
 
-// The same for a comment, which may hold the units or anything else.
-pub fn Columns.read_units_if_known(edit self, row: [Text]) {
-  var trial = self
-  trial.read_units(row)
-  if trial.has_units() { self = trial }
+// Takes the units from a row of their own. A cell that names none leaves its heading's.
+pub fn Columns.read_units(edit self, row: [Text]) {
+  if unit_at(row, @temperature_at) is some(unit) { @temperature_unit = temperature_unit(unit) }
+  if unit_at(row, @flow_at) is some(unit) { @flow_unit = flow_unit(unit) }
+}
+
+fn unit_at(row: [Text], at: Size) -> List<Text>? {
+  unit = words(try row.get(at))
+  if unit_name(unit).is_empty() { none } else { unit }
 }
 
 // Splits a line into trimmed cells. The notes around an export's table needn't be valid CSV, so a
@@ -128,6 +127,10 @@ fn after_flow(heading: [Text]) -> [Text]? {
 
 fn unit_name(unit: [Text]) -> Text { unit.filter(word => not filler.has(word)).join("/") }
 
+fn temperature_unit_of_heading(heading: [Text]) -> TemperatureUnit? {
+  temperature_unit((try after_temperature(heading)).filter(word => word != "sample"))
+}
+
 fn temperature_unit(unit: [Text]) -> TemperatureUnit? {
   match unit_name(unit) {
     "" | "c" | "degc" | "celsius" => :celsius
@@ -138,7 +141,7 @@ fn temperature_unit(unit: [Text]) -> TemperatureUnit? {
 }
 
 fn flow_unit_of_heading(heading: [Text]) -> FlowUnit? {
-  unit = (try after_flow(heading)).filter(word => not per_gram_words.has(word))
+  unit = (try after_flow(heading)).filter(word => word != "sample" and not per_gram_words.has(word))
   is_per_gram = heading.any(word => per_gram_words.has(word))
   if is_per_gram and unit_name(unit).is_empty() { :watts_per_gram } else { flow_unit(unit) }
 }

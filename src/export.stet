@@ -20,44 +20,74 @@ pub type Unreadable =
 // segments may repeat its headings, and each table is read by its own.
 pub fn read_points(export: [u8], mass: Milligrams) -> List<Point> {
   text = decode(export)
-  var points = List<Point>(), current: Columns? = none, line_number = 0, expects_units = false
-  for line in text.split('\n') {
+  var points = List<Point>(), current: Table? = none, line_number = 0
+  for raw_line in text.split('\n') {
     line_number += 1
-    if line.is_blank() { continue }
-    if line.size > max_line_bytes { fail Unreadable.long_line(line_number) }
+    if raw_line.is_blank() { continue }
+    if raw_line.size > max_line_bytes { fail Unreadable.long_line(line_number) }
 
-    if Columns.headed_by(line.trim_suffix("\r")) is some(headed) {
-      current = copy headed
-      expects_units = true
+    line = raw_line.trim_suffix("\r")
+    if Columns.headed_by(line) is some(headings) {
+      current = Table(headings, current)
       continue
     }
 
-    edit layout = current else continue
-    row = columns.cells(line.trim_suffix("\r"), layout.separator)
-    follows_headings = replace(edit expects_units, false)
-    if line.starts_with("#") {
-      if follows_headings { layout.read_units_if_known(row) }
-      continue
-    }
-
-    match read_row(row, layout) {
-      :numbers(temperature, flow) => {
-        if points.size == max_points { fail Unreadable.too_many_points }
-        point =
-          to_point(temperature, flow, layout, mass) else fail Unreadable.out_of_range(line_number)
-        points.push(point)
-      }
-      :words => if follows_headings { layout.read_units(row) }
-      :incomplete => {}
-
-      // A note such as "DSC run, temperature sweep" passes for headings, but has no units.
-      :damaged => if layout.has_units() { fail Unreadable.damaged_row(line_number) }
-    }
+    edit open = current else continue
+    point = open.read_line(line, line_number, mass) else continue
+    if points.size == max_points { fail Unreadable.too_many_points }
+    points.push(point)
   }
 
   if current is none { fail Unreadable.no_headings }
   if points.is_empty() { fail Unreadable.no_readings }
   points
+}
+
+// The lines from one row of headings to the next.
+type Table {
+  headings: Columns,
+  columns: Columns,  // the same, with any units from a row of their own
+  has_units_row: Bool = false,
+  has_readings: Bool = false,
+}
+
+// Headings that are repeated keep their units, unless they're given new ones.
+fn Table.new(headings: Columns, previous: Table?) -> Table {
+  if previous is some(last) and last.headings == headings {
+    Table { headings, columns: last.columns }
+  } else {
+    Table { headings, columns: headings }
+  }
+}
+
+// Returns the line's reading, if it has one.
+fn Table.read_line(edit self, line: Str, line_number: Int, mass: Milligrams) -> Point? {
+  row = columns.cells(line, @columns.separator)
+  is_comment = line.starts_with("#")
+  match if is_comment { Row.words } else { read_row(row, @columns) } {
+    :numbers(temperature, flow) => {
+      @has_readings = true
+      return to_point(temperature, flow, @columns, mass)
+        else fail Unreadable.out_of_range(line_number)
+    }
+    :words => if not @has_readings { @read_units(row, is_comment) }
+    :incomplete => {}
+
+    // A note such as "DSC run, temperature sweep" passes for headings, but has no units.
+    :damaged => if @columns.has_units() { fail Unreadable.damaged_row(line_number) }
+  }
+
+  none
+}
+
+// Until there's a row of units, any row but a comment may be one, with units that we don't know.
+fn Table.read_units(edit self, row: [Text], is_comment: Bool) {
+  if @columns.finds_a_unit(row) {
+    @columns.read_units(row)
+    @has_units_row = true
+  } else if not is_comment and not @has_units_row {
+    @columns.read_units(row)
+  }
 }
 
 // Instruments write UTF-8, Latin-1, or UTF-16 with a byte-order mark.
