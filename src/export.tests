@@ -88,3 +88,14 @@ test "headings that are repeated without their row of units keep those units" {
   export = "Temp,Heat Flow\nK,W/g\n293.65,-0.5\nTemp,Heat Flow\n293.65,-0.5"
   expect read_text(export) == one_point + one_point
 }
+
+test "a note that passes for headings doesn't hide the second heat" {
+  heat = "0\t20.5\t-5\n"
+  export = "Time\tTemp\tHeat Flow\n{heat}# DSC run, temperature sweep 2\n{heat}"
+  expect read_text(export) fails Unreadable(_)
+}
+
+test "another kind of table isn't read as heat flow" {
+  headings = each("Time,Temp,Weight (%)", "Time,Temp,Deriv. Heat Flow", "Step,Temperature,Rate")
+  expect read_text("Time,Temp,Heat Flow\n0,20.5,-5\n\n{headings}\n1,30,10\n") fails Unreadable(_)
+}
