@@ -85,3 +85,51 @@ test "readings are in their export's own units, whatever stands around those" (
     expect export.read_points(text, 10) == [reading, reading]
   }
 }
+
+// Notes that name a heat flow and a temperature, as headings do.
+table Lookalike | text: Str {
+  sweep         | "# DSC run, temperature sweep 2\n"
+  ramp          | "Second heat; DSC; temperature ramp\n"
+  method        | "Method\tDSC\tTemp\n"
+}
+
+table OtherColumn | heading: Str {
+  weight          | "Weight (%)"
+  derivative      | "Deriv. Heat Flow"
+  enthalpy        | "Enthalpy"
+}
+
+type Part = reading | headings | aside(Aside) | lookalike(Lookalike)
+data Segment { layout: Layout, parts: List<Part>, other_table: OtherColumn? }
+type Segments = List<Segment> where 1 <= it.size <= 3
+
+test "an export gives all of its readings and no others, or else is refused" (segments: Segments) {
+  var text = "", written = List<Point>(), is_plain = true
+  for Segment { layout, parts, other_table } in segments {
+    text += layout.headings() + layout.units()
+    for part in parts + [Part.reading] {
+      text += match part {
+        :reading => layout.reading()
+        :headings => layout.headings()
+        :aside(aside) => layout.asides([aside])
+        :lookalike(note) => note.text
+      }
+
+      if part is :reading { written.push(reading) }
+      if part is :lookalike(_) { is_plain = false }
+    }
+
+    if other_table is some(other) {
+      text += layout.line("Temperature", other.heading) + layout.line("140", "95")
+    }
+
+    if other_table is not none or layout.signal is :microvolts { is_plain = false }
+  }
+
+  points = export.read_points(text, 10) catch export.Unreadable(_) {
+    expect not is_plain
+    return
+  }
+
+  expect points == written
+}
