@@ -46,6 +46,10 @@
 - A row between the headings and the first reading gives the units if it has a known unit under either
   heading, even in a `#` comment. Until then, any other words there are taken for unknown units, unless
   they're in a comment. Headings that are repeated keep their units, unless they're given new ones.
+- An export is refused if it's unclear which headings its readings belong under. That's so if they
+  follow a row with other words under both headings, as another table's do, or if later headings have
+  rows of numbers below them but no readings. A comment counts as such a row only if the table's own
+  headings are in one.
 - If several columns fit, the first is used, except that a sample's temperature is preferred.
 - Uploading the same export with the same name, mass and heating rate gives the existing run.
 - A run can't be corrected or removed. After a mistyped mass, the chemist uploads again.

@@ -23,7 +23,7 @@ pub data Columns {
   flow_unit: FlowUnit?,
 }
 
-const separators: [csv.Separator] = ['\t', ';', ',']
+pub const separators: [csv.Separator] = ['\t', ';', ',']
 const punctuation = ascii_set_where(c => not c.is_letter() and not c.is_digit())
 
 // These may stand beside a unit, and don't change it.
@@ -82,6 +82,14 @@ pub fn Columns.finds_a_unit(self, row: [Text]) -> Bool {
 pub fn Columns.read_units(edit self, row: [Text]) {
   if unit_at(row, @temperature_at) is some(unit) { @temperature_unit = temperature_unit(unit) }
   if unit_at(row, @flow_at) is some(unit) { @flow_unit = flow_unit(unit) }
+}
+
+// Whether a row names two things in these columns, as another table's headings would. A ruled line
+// or a gap in the readings, such as "NaN,NaN", doesn't.
+pub fn Columns.are_named_in(self, row: [Text]) -> Bool {
+  first = words(row.get(@temperature_at) else return false)
+  second = words(row.get(@flow_at) else return false)
+  not first.is_empty() and not second.is_empty() and first != second
 }
 
 fn unit_at(row: [Text], at: Size) -> List<Text>? {

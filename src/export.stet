@@ -14,6 +14,7 @@ pub type Unreadable =
   | unknown_flow_unit
   | long_line(Int)
   | damaged_row(Int)
+  | unclear_headings(Int)
   | out_of_range(Int)
 
 // Returns the export's points in the order that they were measured. An export with several
@@ -21,14 +22,26 @@ pub type Unreadable =
 pub fn read_points(export: [u8], mass: Milligrams) -> List<Point> {
   text = decode(export)
   var points = List<Point>(), current: Table? = none, line_number = 0
+  var last_with_units_row: Table? = none
   for raw_line in text.split('\n') {
     line_number += 1
     if raw_line.is_blank() { continue }
     if raw_line.size > max_line_bytes { fail Unreadable.long_line(line_number) }
 
     line = raw_line.trim_suffix("\r")
-    if Columns.headed_by(line) is some(headings) {
-      current = Table(headings, current)
+    if Columns.headed_by(line) is some(headed) {
+      if current is some(ended) {
+        ended.check_nothing_was_skipped()
+        if ended.has_units_row { last_with_units_row = ended }
+      }
+
+      current = Table {
+        headings: line,
+        headings_line: line_number,
+        is_first: current is none,
+        columns: columns_of_repeat(line, last_with_units_row) else headed,
+      }
+
       continue
     }
 
@@ -38,26 +51,27 @@ pub fn read_points(export: [u8], mass: Milligrams) -> List<Point> {
     points.push(point)
   }
 
-  if current is none { fail Unreadable.no_headings }
+  last = current else fail Unreadable.no_headings
+  last.check_nothing_was_skipped()
   if points.is_empty() { fail Unreadable.no_readings }
   points
 }
 
 // The lines from one row of headings to the next.
 type Table {
-  headings: Columns,
-  columns: Columns,  // the same, with any units from a row of their own
+  headings: Text,
+  headings_line: Int,
+  is_first: Bool,
+  columns: Columns,
   has_units_row: Bool = false,
   has_readings: Bool = false,
+  has_skipped_numbers: Bool = false,
+  other_headings_line: Int? = none,
 }
 
 // Headings that are repeated keep their units, unless they're given new ones.
-fn Table.new(headings: Columns, previous: Table?) -> Table {
-  if previous is some(last) and last.headings == headings {
-    Table { headings, columns: last.columns }
-  } else {
-    Table { headings, columns: headings }
-  }
+fn columns_of_repeat(headings: Str, earlier: Table?) -> Columns? {
+  if earlier is some(same) and same.headings == headings { same.columns } else { none }
 }
 
 // Returns the line's reading, if it has one.
@@ -66,18 +80,44 @@ fn Table.read_line(edit self, line: Str, line_number: Int, mass: Milligrams) -> 
   is_comment = line.starts_with("#")
   match if is_comment { Row.words } else { read_row(row, @columns) } {
     :numbers(temperature, flow) => {
+      // Nothing tells a note in the table from the headings of a different one.
+      if @other_headings_line is some(other) { fail Unreadable.unclear_headings(other) }
       @has_readings = true
       return to_point(temperature, flow, @columns, mass)
         else fail Unreadable.out_of_range(line_number)
     }
-    :words => if not @has_readings { @read_units(row, is_comment) }
-    :incomplete => {}
+    :words => if not @has_readings {
+      @read_units(row, is_comment)
+    } else if (not is_comment or @headings.starts_with("#")) and @columns.are_named_in(row) {
+      @other_headings_line = line_number
+    }
+
+    // A row that fits the headings may leave a reading blank.
+    :incomplete => if row.size == @columns.count { return none }
 
     // A note such as "DSC run, temperature sweep" passes for headings, but has no units.
     :damaged => if @columns.has_units() { fail Unreadable.damaged_row(line_number) }
   }
 
+  if not (is_comment or @has_readings or @has_skipped_numbers) {
+    @has_skipped_numbers = has_two_numbers(line)
+  }
+
   none
+}
+
+// If a table has numbers but no readings, its headings may be only a note, which hides the rest of
+// the table before it.
+fn Table.check_nothing_was_skipped(self) {
+  if @has_skipped_numbers and not @has_readings and not @is_first {
+    fail Unreadable.unclear_headings(@headings_line)
+  }
+}
+
+fn has_two_numbers(line: Str) -> Bool {
+  columns.separators.any(separator => {
+    columns.cells(line, separator).count(cell => read_number(cell) is not none) >= 2
+  })
 }
 
 // Until there's a row of units, any row but a comment may be one, with units that we don't know.
@@ -122,8 +162,10 @@ fn read_row(row: [Text], layout: Columns) -> Row {
 fn read_cell(row: [Text], at: Size) -> Cell {
   cell = row.get(at) else return :blank
   if cell.is_empty() { return :blank }
-  :number(cell.to_float() else cell.replace(",", ".").to_float() else return :words)
+  :number(read_number(cell) else return :words)
 }
+
+fn read_number(cell: Str) -> F64? { cell.to_float() else cell.replace(",", ".").to_float() }
 
 // Returns none if a reading is out of range.
 fn to_point(temperature: F64, flow: F64, layout: Columns, mass: Milligrams) -> Point? {

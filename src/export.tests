@@ -89,13 +89,31 @@ test "headings that are repeated without their row of units keep those units" {
   expect read_text(export) == one_point + one_point
 }
 
+test "headings that give the default units don't take an earlier table's" {
+  export = "Temp,Heat Flow\nK,W/g\n293.65,-0.5\nTemp (°C),Heat Flow (mW)\n20.5,-5"
+  expect read_text(export) == one_point + one_point
+}
+
 test "a note that passes for headings doesn't hide the second heat" {
   heat = "0\t20.5\t-5\n"
   export = "Time\tTemp\tHeat Flow\n{heat}# DSC run, temperature sweep 2\n{heat}"
-  expect read_text(export) fails Unreadable(_)
+  expect read_text(export) fails :unclear_headings(3)
 }
 
 test "another kind of table isn't read as heat flow" {
   headings = each("Time,Temp,Weight (%)", "Time,Temp,Deriv. Heat Flow", "Step,Temperature,Rate")
-  expect read_text("Time,Temp,Heat Flow\n0,20.5,-5\n\n{headings}\n1,30,10\n") fails Unreadable(_)
+  expect read_text(
+    "Time,Temp,Heat Flow\n0,20.5,-5\n\n{headings}\n1,30,10\n"
+  ) fails :unclear_headings(4)
+  expect read_text("##Time,Temp,DSC\n0,20.5,-5\n##{headings}\n1,30,10\n") fails :unclear_headings(3)
+}
+
+test "notes and gaps that can't hide or add a reading are passed over" {
+  export = each(
+    "Temp,Heat Flow\n20.5,-5\nSegment 2\n# heating, again\nNaN,NaN\n20.5,-5\nOperator,Ann",
+    "DSC run, temperature sweep\nIndium\t156.6\t28.7\nTemp,Heat Flow\n20.5,-5\n20.5,-5",
+    "Temp,DSC\n20.5,-5\nTime,Temp,DSC\n0,20,\nTime,Temp,DSC\n0,20.5,-5",
+  )
+
+  expect read_text(export) == one_point + one_point
 }

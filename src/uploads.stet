@@ -91,6 +91,7 @@ fn explain(why: Unreadable) -> error.Sentence {
     :unknown_flow_unit => "The heat flow must be in µW, mW, W, mW/g, W/g or mW/mg."
     :long_line(line) => "Line {line} of the export is longer than {export.max_line_bytes} bytes."
     :damaged_row(line) => "Line {line} of the export doesn't have one number under each heading."
+    :unclear_headings(line) => "Line {line} of the export looks like headings, but not those of the temperatures and heat flows below it. Remove it if it's a note, or else remove its table."
     :out_of_range(line) => "Line {line} of the export has an impossible temperature or heat flow."
   }
 }
