@@ -117,3 +117,12 @@ test "notes and gaps that can't hide or add a reading are passed over" {
 
   expect read_text(export) == one_point + one_point
 }
+
+test "a thousands separator isn't read as a decimal mark" {
+  export = each(
+    "Temp\tHeat Flow (µW)\n20.5\t-999\n20.6\t-1,005",
+    "Temp;Heat Flow (µW)\n20,5;-999\n20,6;-1.005",
+  )
+
+  expect read_text(export) fails Unreadable(_)
+}
