@@ -133,3 +133,32 @@ test "an export gives all of its readings and no others, or else is refused" (se
 
   expect points == written
 }
+
+table Locale | decimal_mark: Str | thousands_mark: Str {
+  english    | "."               | ","
+  german     | ","               | "."
+  swiss      | "."               | "'"
+  french     | ","               | " "
+}
+
+type Microwatts = Int where -2_000_000 <= it <= 2_000_000
+
+test "numbers are read at their own size, or else refused, however they're written" (
+  first: Microwatts,
+  rest: List<Microwatts>,
+) {
+  (locale, is_grouped, fraction) = (each(Locale.all), each(false, true), each("", ".0"))
+  flows = [first] + rest
+  rows = flows.map(flow => {
+    whole = flow.with_commas().replace(",", if is_grouped { locale.thousands_mark } else { "" })
+    "20{locale.decimal_mark}5;{whole}{fraction.replace(".", locale.decimal_mark)}"
+  })
+
+  text = "Temperature;Heat Flow (µW)\n{rows.join("\n")}"
+  points = export.read_points(text, 10) catch export.Unreadable(_) {
+    expect is_grouped and flows.any(flow => flow.abs() >= 1_000)
+    return
+  }
+
+  expect points.map(point => (point.flow * 10_000).to_int(:down)) == flows
+}
