@@ -15,6 +15,7 @@ pub type Unreadable =
   | long_line(Int)
   | damaged_row(Int)
   | unclear_headings(Int)
+  | mixed_decimal_marks(Int)
   | out_of_range(Int)
 
 // Returns the export's points in the order that they were measured. An export with several
@@ -66,6 +67,8 @@ type Table {
   has_units_row: Bool = false,
   has_readings: Bool = false,
   has_skipped_numbers: Bool = false,
+  has_decimal_points: Bool = false,
+  has_decimal_commas: Bool = false,
   other_headings_line: Int? = none,
 }
 
@@ -82,6 +85,7 @@ fn Table.read_line(edit self, line: Str, line_number: Int, mass: Milligrams) -> 
     :numbers(temperature, flow) => {
       // Nothing tells a note in the table from the headings of a different one.
       if @other_headings_line is some(other) { fail Unreadable.unclear_headings(other) }
+      @check_decimal_marks(row, line_number)
       @has_readings = true
       return to_point(temperature, flow, @columns, mass)
         else fail Unreadable.out_of_range(line_number)
@@ -104,6 +108,18 @@ fn Table.read_line(edit self, line: Str, line_number: Int, mass: Milligrams) -> 
   }
 
   none
+}
+
+// If the readings have both points and commas, one of those separates thousands.
+fn Table.check_decimal_marks(edit self, row: [Text], line_number: Int) {
+  for at in [@columns.temperature_at, @columns.flow_at] {
+    if row[at].has('.') { @has_decimal_points = true }
+    if row[at].has(',') { @has_decimal_commas = true }
+  }
+
+  if @has_decimal_points and @has_decimal_commas {
+    fail Unreadable.mixed_decimal_marks(line_number)
+  }
 }
 
 // If a table has numbers but no readings, its headings may be only a note, which hides the rest of

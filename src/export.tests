@@ -124,5 +124,5 @@ test "a thousands separator isn't read as a decimal mark" {
     "Temp;Heat Flow (µW)\n20,5;-999\n20,6;-1.005",
   )
 
-  expect read_text(export) fails Unreadable(_)
+  expect read_text(export) fails :mixed_decimal_marks(3)
 }
