@@ -36,12 +36,15 @@ upload() {
 has_transition() { curl -fs "$URL/fits.csv" | tr -d '"' | grep -Eq ",$1,5,transition,(99\.9|100\.0|100,)"; }
 
 trap 'kill -9 "$server" 2>/dev/null || true' EXIT
-export_of 1000000 >largest.csv
+# The largest export has the most readings, and comments that fill it to the most bytes.
+{ export_of 1000000; yes '# padding'; } | head -c $((32 << 20)) >largest.csv
+{ cat largest.csv; echo; } >too_large.csv
 export_of 1000001 >too_long.csv
 start
 
 test "$(upload "too long" too_long.csv)" = 422
 grep -q "more than 1000000 readings" reply
+test "$(upload "too large" too_large.csv)" = 413
 test "$(upload largest largest.csv)" = 303
 
 # The run was saved, so it's fitted even if the kill comes first.
@@ -55,6 +58,7 @@ eventually has_transition picked
 curl -fs "$URL/runs/1/export" | cmp - largest.csv
 curl -fs "$URL/runs/1" >page.html
 grep -q "Glass transition at" page.html
+grep -q "1,000,000 readings" page.html
 test "$(wc -c <page.html)" -lt 100000
 
 # The largest comparison, of runs whose plots are as detailed as they can be.
