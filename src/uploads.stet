@@ -15,7 +15,8 @@ import ./sample { KelvinPerMinute, Milligrams, Name, Quantity, Sample }
 import ./state { database, State }
 import ./thinning
 
-const max_form_bytes = 32 << 20
+const max_export_bytes = 32 << 20
+const max_form_bytes = max_export_bytes + (64 << 10)  // with room for the sample's details
 
 // There are no accounts, so every file counts against one quota.
 const quota_owner = "lab"
@@ -31,6 +32,7 @@ pub fn add_routes(edit router: http.Router<()>) {
 fn upload(_: Anyone<NoLimit>, request: Request, form: multipart.Form) -> Response {
   sample = read_sample(form.fields)
   file = form.file("export") else fail error.bad_request("Choose the instrument's export file.")
+  if file.content.size > max_export_bytes { fail error.new(413, "The export is over 32 MiB.") }
   file_name: Text = file.header.client_file_name.first_bytes(255)
   measured = request.compute(() => read_export(file.content, sample.mass))
   number = attachments.create_many(
