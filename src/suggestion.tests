@@ -45,6 +45,15 @@ test "the narrowest ramps get windows, even at the ends of the scale" {
   expect ends[0].temperature <= windows.lower.start and windows.upper.end <= ends[1].temperature
 }
 
+test "even around a broad step near an end, each window is at least half as wide as the gap" {
+  (middle, width) = (each(60.0, 68.0, 76.0, 142.0), each(2.0, 3.0, 4.0))
+  windows = suggest(measured(:alternating, t => line(t) + 0.05 * rise(t, middle, width)))
+
+  // Each end is rounded to a whole degree.
+  least_width = (windows.upper.start - windows.lower.end).div(2, :down) - 2
+  expect [windows.lower, windows.upper].all(window => window.end - window.start >= least_width)
+}
+
 test "every ramp gets windows" (points: List<Point>) {
   _ = suggested_verdict(ramp.last_full_heating(points) else return)
 }
