@@ -1,6 +1,18 @@
 # Notes
 
 ## Open questions
+- Should an isothermal hold be left out of the ramp? The time column isn't read, so for now a hold's
+  readings count like any others. A hold at 105 °C moved a transition from 100 to 105.2 °C, with picked
+  windows and no warning. A window that takes in a hold at either end had its clear step refused. After
+  a day's hold, the rest of the ramp was drawn through 17 points and not 891. Leaving holds out would
+  need the time column, or a rule for how many readings at one temperature make a hold.
+- Should the last heat be used even if it's much narrower than the first? After heats to 300 and then
+  to 180 °C, the first is used for now, and the page doesn't say which one it was.
+- Should a step have to exceed the export's last digit? A straight line written to three decimals has
+  no spread between changes of that digit, and for now one such change can be marked as a transition.
+- Should another kind of table in an export, such as a weight or a list of results, be skipped? Its
+  headings can't be told from a note between two heats, so for now the export is refused. The lab's
+  own files would settle this, and show whether the misreadings in README.md matter.
 - Should a curve that passes halfway between the windows and then falls back be marked? If the step
   itself is outside the gap, that crossing is only a spike or a bump. So for now it isn't marked, and
   the reason says that the readings don't end nearer the upper baseline, or start nearer the lower.

@@ -33,9 +33,25 @@ The pages' forms work from a script too:
 ## Exports that it reads
 
 A table separated by commas, semicolons or tabs, in UTF-8, Latin-1 or UTF-16, of up to 32 MiB and a
-million readings. Notes around the table and decimal commas are fine. It needs a row of headings
-that has `Temperature` or `Temp`, and `Heat Flow` or `DSC`. Units go in the headings or in the row
+million readings. Decimal commas are fine, but thousands separators aren't. It needs a row of headings
+that has `Temperature` or `Temp`, and `Heat Flow` or `DSC`. Units go after those names or in a row
 below: °C, K or °F, and µW, mW, W, mW/g, W/g or mW/mg. With no unit, °C and mW are assumed.
+
+Notes around the table are passed over. But the export is refused, with the line to look at, if a note
+below the headings has a number in one of those two columns, or if a note or another table makes it
+unclear which headings the readings belong under.
+
+Check a run's plot and its count of readings, since **these are still misread without a warning:**
+- A unit that comes before its column's name, or that has no letters, such as `%`.
+- Thousands separators, if no reading has a decimal mark.
+- A note between readings that could be the table's own headings, such as `Second heat, DSC, same temp`
+  in a table of three columns with commas.
+- Readings that change to another separator without new headings. They're skipped.
+- An isothermal hold before, during or after the ramp. It's plotted and fitted as part of the ramp, so
+  a long one leaves the plot coarse, and one between the windows can move the transition.
+
+A stored run is never read again, and uploading it with the same details gives the same run. To have
+an export read afresh by a newer build, upload it under another name.
 
 ## When suggested windows are trusted
 
@@ -63,7 +79,8 @@ It would rather give no number than a false one, and it has limits:
 - **It can be fooled by whatever has a step's shape.** A small melting peak that shifts the baseline
   by about a quarter of its height, or more, looks like an aged sample. Rarely, two broad peaks merge
   into the shape of a step. Two steps may be read as one if they're less than about 15% of the ramp
-  apart, or if one is much smaller.
+  apart, or if one is much smaller. An export with too few decimals to show its noise has a step
+  wherever its last digit changes.
 - Of several clear steps, it gives only the clearest.
 - A result that was saved before there was this rule keeps its number until you pick its windows.
 
@@ -111,6 +128,6 @@ run's windows, so one from before the rule for suggested windows may not meet it
 - Reading exports, which ramp is chosen, and that an upload stores its own export's ramp. The test
   exports are made up, and none came from a real instrument.
 - That the forms save what was typed, that the pages and the CSV show the saved values and put each
-  reason into the right words, and that points, lines and marks land on the right pixels.
+  reason into the right words, and that points, lines and marks land on the right pixels, in order.
 - That no curve makes a fit panic.
 - That an accepted run or pick survives crashes, disk faults and other chemists, and is then fitted.
