@@ -45,7 +45,7 @@
 - A result is labelled "suggested" until the chemist picks the run's windows.
 - A step also isn't marked if it's under 0.000001 W/g, if the baselines meet or cross between the
   windows, or if it's less than the multiple times its own standard error, as with narrow, distant
-  windows.
+  windows. At a multiple of 5, noise alone still passes about once in a million picks.
 - If the curve passes halfway more than once, the crossing that leaves the fewest readings on the
   wrong side is used. On a tie, it's the coldest. Nothing is marked if a step before the first
   reading between the windows would leave as few, or one after the last would leave fewer.

@@ -63,11 +63,30 @@ test "the step is judged at the transition, and not where the baselines are furt
 type Start = Int where 20 <= it <= 70
 type Width = Int where 3 <= it <= 25
 
-test "noise alone is never a transition" (seed: u16, start: Start, width: Width, gap: Start) {
+// Noise clears any bar once in a while, but the same windows mustn't then mark other noise too.
+test "noise alone is no transition, but by a fluke" (
+  seed: u16,
+  start: Start,
+  width: Width,
+  gap: Start,
+) {
   lower = Window { start: Degrees(start), end: Degrees(start + width) }
   upper = Window { start: lower.end + Degrees(gap), end: lower.end + Degrees(gap + width) }
-  points = sampled(each(0.0, 0.001), seed, drift)
-  expect analyze(points, Windows { lower, upper }, 5).verdict is not :transition(_)
+  (windows, noise) = (Windows { lower, upper }, each(0.0, 0.001))
+  expect not marks_noise(noise, seed, windows, 5)
+    or not List
+      .filled_by(200, at => Int(seed) + 1 + at)
+      .any(next => marks_noise(noise, next, windows, 5))
+}
+
+fn marks_noise(noise: F64, seed: Int, windows: Windows, multiple: Multiple) -> Bool {
+  analyze(sampled(noise, seed, drift), windows, multiple).verdict is :transition(_)
+}
+
+test "a fluke is marked only as far as it clears the bar" {
+  // These lines are 7.99 spreads apart at the mark, and 5.17 standard errors.
+  windows = Windows { lower: Window { start: 28, end: 37 }, upper: Window { start: 65, end: 74 } }
+  expect marks_noise(0.001, 1, windows, 5.17) and not marks_noise(0.001, 1, windows, 5.18)
 }
 
 test "narrow, distant windows don't make a step out of noise" {
