@@ -64,3 +64,29 @@ pub fn bell(temperature: F64, middle: F64, width: F64) -> F64 {
 
 // The hook that a ramp has while the instrument settles. It multiplies the rest.
 pub fn settling(temperature: F64) -> F64 { 1.0 - (-(temperature - 30.0) / 1.5).exp() }
+
+// A glass transition of 0.3 J/(g·K) at 10 K/min.
+pub fn glassy(temperature: F64, middle: F64 = 100.0) -> F64 {
+  drift(temperature) + step(temperature, middle, -0.05)
+}
+
+// Heats or cools with a reading every 0.1 °C, both ends included, and noise of 0.0001 W/g.
+pub fn sweep(from: Int, to: Int, middle: F64 = 100.0) -> List<Point> {
+  var rng = random.new(from), points = List<Point>()
+  for tenth in 0..=10 * (to - from).abs() {
+    temperature = F64(10 * from + tenth * (to - from).sign()) / 10.0
+    points.push(point(temperature, glassy(temperature, middle) + 0.0001 * rng.normal()))
+  }
+
+  points
+}
+
+// Stays within 0.01 °C of a temperature, with the same noise and no heat flow.
+pub fn stay(temperature: Int, readings: Size) -> List<Point> {
+  var rng = random.new(temperature), points = List<Point>()
+  for _ in 0..readings {
+    points.push(point(F64(temperature) + 0.02 * (rng.float() - 0.5), 0.0001 * rng.normal()))
+  }
+
+  points
+}

@@ -5,7 +5,10 @@ import tasks
 import server/scenarios {
   Reply, anonymous, becomes_true, kill, power_loss, set_disk_fault, start, wait,
 }
-import ./made_up { Noise, bell, drift, line, measured, rise, sampled, settling, step }
+import ./curve { Point }
+import ./made_up {
+  Noise, bell, drift, glassy, line, measured, point, rise, sampled, settling, stay, step, sweep,
+}
 
 with scenarios
 
@@ -769,5 +772,88 @@ test "windows around just two readings still get a close-up" {
     _ = pick(1, [20, 21, 29, 30])
     wait_for_fits()
     expect drawn_curves(get("/runs/1")).map(curve => curve.size) == [2, 2]
+  })
+}
+
+fn rows_of(points: [Point], decimals: Size = 6) -> Text {
+  points.map(it => "{it.temperature},{F64(it.flow).to_fixed(decimals)}\n").join("")
+}
+
+const per_gram_headings = "Temperature (°C),Heat Flow (W/g)\n"
+
+fn upload_points(points: [Point], decimals: Size = 6) {
+  expect upload("Sample", per_gram_headings + rows_of(points, decimals)).status() == 303
+  wait_for_fits()
+}
+
+const usual_windows = [50, 85, 115, 150]
+
+fn fit_with(ends: [Int; 4], multiple: Str = "") {
+  expect pick(1, ends, multiple).status() == 303
+  wait_for_fits()
+}
+
+fn exported(heading: Str) -> F64 {
+  column("/fits.csv", heading)[0].to_float() else panic("the sheet has no number there")
+}
+
+fn expect_usual_mark() {
+  expect column("/fits.csv", "reason") == [""]
+  expect (exported("tg_c") - 100.0).abs() <= 0.3
+  expect (exported("delta_cp_j_per_g_k") - 0.3).abs() < 0.005
+}
+
+fn expect_refusal(words: Str) {
+  expect column("/fits.csv", "tg_c") == [""]
+  expect column("/fits.csv", "reason")[0].contains(words)
+  shown = get("/runs/1")
+  expect shown.contains(words) and not shown.body.contains(`class="transition"`)
+}
+
+fn held_at(temperature: Int) -> List<Point> {
+  sweep(30, temperature) + stay(temperature, 1_000) + sweep(temperature, 180)[1..]
+}
+
+test "a hold between the windows is named, and nothing is marked across it" {
+  with_server(() => {
+    upload_points(held_at(110))
+    fit_with(usual_windows)
+    expect_refusal("hold at 110 °C lies between the windows")
+    expect get("/runs/1").contains("A hold at 110 °C is left out.")
+  })
+}
+
+test "a hold inside a window gives it no readings" {
+  with_server(() => {
+    upload_points(held_at(70))
+    fit_with(usual_windows)
+    expect_usual_mark()
+    expect 330.0 <= exported("lower_readings") <= 352.0
+  })
+}
+
+test "holds at the ends spoil neither the windows that reach them nor the plot" {
+  set_time_limit(120s)
+  with_server(() => {
+    upload_points(stay(30, 144_000) + sweep(30, 180) + stay(180, 300))
+    fit_with([30, 85, 115, 180])
+    expect_usual_mark()
+    expect drawn_curves(get("/runs/1"))[0].size >= 1_479
+  })
+}
+
+test "a ramp that slows to a quarter of its rate, or is in whole degrees, has no hold" {
+  slow = List.filled_by(399, at => 160.025 + F64(at) / 40.0).map(t => point(t, glassy(t)))
+  melting = (sweep(30, 160) + slow + sweep(170, 180)).map(it => {
+    point(F64(it.temperature), F64(it.flow) - 0.5 * bell(F64(it.temperature), 165.0, 2.0))
+  })
+
+  rounded = sweep(30, 180).map(it => point(F64(it.temperature).round(), F64(it.flow)))
+  (points, readings) = each((melting, "has 1,801"), (rounded, "has 1,492"))
+  with_server(() => {
+    upload_points(points)
+    fit_with(usual_windows)
+    expect_usual_mark()
+    expect get("/runs/1").contains(readings) and not get("/runs/1").contains("hold")
   })
 }
