@@ -1,4 +1,6 @@
+import random
 import ./curve
+import ./made_up
 
 // Goes through these temperatures a degree at a time. A point's flow is the number of its leg.
 fn program(turns: [Int]) -> List<Point> {
@@ -47,4 +49,62 @@ test "a ramp is in order, and has only the run's points" (points: List<Point>) {
   expect ramp.map(point => point.temperature).is_sorted()
   expect ramp[ramp.size - 1].temperature - ramp[0].temperature >= least_turn
   expect ramp.all(point => points.has(point))
+}
+
+type Percent = Int where 0 <= it <= 100
+
+// It wanders by up to 0.1 °C either way, for as long as 10 to 1,010 °C of the ramp take.
+data Stay { place: Percent, wander: Percent, length: Percent }
+type Stays = List<Stay> where it.size <= 14
+
+// A heat from 30 to 180 °C, of which a part may go at a quarter of the rate.
+data Heat { stays: Stays, slow_from: Percent, slow_width: Percent, seed: u8 }
+
+fn Stay.temperature(self) -> F64 { 30.0 + 3.0 * F64(@place / 2) }
+
+// The ramp's own readings have a flow of 1, and those of a stay have 0.
+fn Heat.readings(self, spacing: F64) -> List<Point> {
+  var rng = random.new(@seed), points = List<Point>(), temperature = 30.0
+  var stays = @stays.sorted_by(stay => -stay.place)
+  loop {
+    while stays.last() is some(stay) and stay.temperature() <= temperature {
+      for _ in 0..(F64(10 + stay.length * stay.length / 10) / spacing).ceil()
+          .to_int_clamped(0, 1 << 20) {
+        error = F64(stay.wander) / 1_000.0 * (2.0 * rng.float() - 1.0)
+        points.push(made_up.point(stay.temperature() + error, 0.0))
+      }
+
+      _ = stays.pop()
+    }
+
+    if temperature > 180.0 { return points }
+    points.push(made_up.point(temperature, 1.0))
+
+    // The slow part is under half of the range, or it would be the ramp's own rate.
+    is_slow = 0.0 <= temperature - 30.0 - F64(@slow_from) < 0.7 * F64(@slow_width)
+    temperature += if is_slow { spacing / 4.0 } else { spacing }
+  }
+}
+
+test "a ramp has no reading of a hold, and every reading that's over 1 °C from one" (heat: Heat) {
+  points = heat.readings(each(0.125, 0.5, 2.0))
+  kept = last_full_heating(points) else panic("it heats")
+  expect kept.all(point => point.flow == 1)
+
+  expect kept.filter(point => heat.is_clear(point)) == points.filter(point => heat.is_clear(point))
+}
+
+fn Heat.is_clear(self, point: Point) -> Bool {
+  @stays.all(stay => (F64(point.temperature) - stay.temperature()).abs() > 1.0)
+}
+
+test "a ramp in whole degrees has no hold, even where it slows" (heat: Heat) {
+  exact = Heat { ..heat, stays: [] }.readings(each(0.125, 0.5, 2.0))
+  points = exact.map(point => made_up.point(F64(point.temperature).round(), 1.0))
+  kept = last_full_heating(points) else panic("it heats")
+
+  // A ramp starts at the last of its coldest readings, and ends at the first of its hottest.
+  (coldest, hottest) = (points[0], points[points.size - 1])
+  expect kept
+    == [coldest] + points.filter(point => point != coldest and point != hottest) + [hottest]
 }
