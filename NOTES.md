@@ -1,11 +1,6 @@
 # Notes
 
 ## Open questions
-- Should an isothermal hold be left out of the ramp? The time column isn't read, so for now a hold's
-  readings count like any others. A hold at 105 °C moved a transition from 100 to 105.2 °C, with picked
-  windows and no warning. A window that takes in a hold at either end had its clear step refused. After
-  a day's hold, the rest of the ramp was drawn through 17 points and not 891. Leaving holds out would
-  need the time column, or a rule for how many readings at one temperature make a hold.
 - Should the last heat be used even if it's much narrower than the first? After heats to 300 and then
   to 180 °C, the first is used for now, and the page doesn't say which one it was.
 - Should a step have to exceed the export's last digit? A straight line written to three decimals has
@@ -29,11 +24,15 @@
 6. A run that I uploaded is never lost or altered, and gets fitted even if the server restarts.
 7. Unless I picked the windows, a transition is marked only from windows that meet README.md's rule
    for a baseline. Otherwise I'm told why not. Rules 1 to 4 hold for suggested and picked windows alike.
+8. A hold never supplies a baseline's readings, and no transition is marked across one.
 
 ## Other rules
 - Only the last full heating ramp is plotted and fitted, such as the second heat of a heat, cool,
   heat run. A ramp is full if it's at least three quarters as wide as the widest, and a fall of 5 °C
-  ends it. An export that never rises by 5 °C is refused.
+  ends it. An export that never rises by 5 °C is refused, and so is one whose ramp spans less than that
+  without its holds.
+- A hold at the inner end of a window counts as between the windows. That reason comes before any
+  other, and gives the coldest such hold. A hold at an end of the ramp is left out, but isn't named.
 - Heat flow is shown per gram, with the export's own sign. A step may go up or down, and ΔCp is its
   size divided by the heating rate.
 - A window includes both of its ends, and the lower must end below the start of the upper. It needs

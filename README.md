@@ -47,11 +47,26 @@ Check a run's plot and its count of readings, since **these are still misread wi
 - A note between readings that could be the table's own headings, such as `Second heat, DSC, same temp`
   in a table of three columns with commas.
 - Readings that change to another separator without new headings. They're skipped.
-- An isothermal hold before, during or after the ramp. It's plotted and fitted as part of the ramp, so
-  a long one leaves the plot coarse, and one between the windows can move the transition.
 
 A stored run is never read again, and uploading it with the same details gives the same run. To have
 an export read afresh by a newer build, upload it under another name.
+
+## Holds
+
+**A hold is wherever a quarter of a degree has more readings than 6 °C of the ramp usually has,** and
+at least three. "Usually" is the median over the ramp's range. A hold's readings aren't plotted or
+fitted, and nor are any others within about 0.75 °C of them. The page names the holds inside the ramp,
+to 0.1 °C. The curve takes some degrees to recover from a hold, so nothing is marked if one lies
+between the windows.
+
+The rule takes the readings to be evenly spaced in time, and it has limits:
+- It misses a shorter stay, such as half a minute at 10 K/min, and a hold that was logged too seldom
+  or that wanders too far to crowd a quarter of a degree. Those are fitted as part of the ramp.
+- A stretch at under about 1/24 of the usual rate is taken for a row of holds, or at under 1/6 if it's
+  written in whole degrees. If over half of the range is slow, that's the usual rate.
+- Holds less than about 0.75 °C apart are named as one.
+- The recovery after a hold is kept. Check a window that has a hold inside it or just below it, above
+  all if the hold is near the window's inner end.
 
 ## When suggested windows are trusted
 
@@ -70,6 +85,9 @@ The service tries windows that are 7 to 20% of the ramp wide, and at least half 
 between them, and takes the clearest step among the pairs that meet the rule. If none does, it marks
 nothing, and the page and the CSV say that no clear step was found and that you should pick the
 windows. The rule doesn't apply to windows that you pick.
+
+It doesn't try a window that has a hold within 5 °C of its inner end. It takes a pair with a hold
+between them only if no other meets the rule, and then marks nothing and says why.
 
 It would rather give no number than a false one, and it has limits:
 - **It misses real steps** that are within about 15% of the ramp from an end, the start-up hook or a

@@ -14,6 +14,16 @@ pub const usual_multiple: Multiple = 5
 
 pub data Windows { lower: Window, upper: Window } where lower.end < upper.start
 
+// What an export tells of its ramp that the points don't, and that may rule out a mark.
+pub data Caveats {
+  holds: List<Degrees> = [],  // the temperatures of the holds that the ramp carries on across
+}
+
+// The curve takes some degrees to recover from a hold, so one here could move the transition.
+pub fn Caveats.hold_between(self, windows: Windows) -> Degrees? {
+  @holds.first_where(hold => windows.lower.end <= hold <= windows.upper.start)
+}
+
 // A step is the upper baseline minus the lower one, in W/g, so its sign depends on which way the
 // instrument plots an endotherm.
 pub data Transition { temperature: Celsius, step: F64 }
@@ -26,6 +36,7 @@ pub type Verdict =
   | baselines_cross
   | never_halfway
   | untrusted_windows  // Only suggested windows get this.
+  | hold_between(Degrees)
 
 pub type Analysis {
   pub readonly windows: Windows,
@@ -59,13 +70,23 @@ spec fn stands_out(
 pub Analysis is store.Row
 
 // `points` go by rising temperature.
-pub fn analyze(points: [Point], windows: Windows, multiple: Multiple) -> Analysis {
+pub fn analyze(
+  points: [Point],
+  windows: Windows,
+  multiple: Multiple,
+  caveats: Caveats = Caveats {},
+) -> Analysis {
   claim result.windows == windows and result.multiple == multiple
   claim identical(result.lower, baseline.fit(points, windows.lower))
   claim identical(result.upper, baseline.fit(points, windows.upper))
 
-  // The mark is at half-height, or else the reason is true. A clear step is always marked.
-  claim if result.lower is some(below) and result.upper is some(above) {
+  // Nothing is marked across a hold. Otherwise the mark is at half-height, or else the reason is
+  // true, and a clear step is always marked.
+  claim if any hold in caveats.holds { meaning.is_between(hold, windows) } {
+    result.verdict is :hold_between(named)
+      and caveats.holds.has(named)
+      and meaning.is_between(named, windows)
+  } else if result.lower is some(below) and result.upper is some(above) {
     gap = meaning.gap_of(points, windows, below, above)
     gap.bears_out(result.verdict, windows, multiple)
       and if gap.has_clear_step(windows, multiple) { result.verdict is :transition(_) }
@@ -73,9 +94,16 @@ pub fn analyze(points: [Point], windows: Windows, multiple: Multiple) -> Analysi
     result.verdict is :too_few_points
   }
 
+  // Wherever a mark is, each hold is beyond the inner end of one window or the other.
+  claim if result.verdict is :transition(_) {
+    every hold in caveats.holds { hold < windows.lower.end or hold > windows.upper.start }
+  }
+
   lower = baseline.fit(points, windows.lower)
   upper = baseline.fit(points, windows.upper)
-  verdict: Verdict = if lower is some(below) and upper is some(above) {
+  verdict: Verdict = if caveats.hold_between(windows) is some(hold) {
+    :hold_between(hold)
+  } else if lower is some(below) and upper is some(above) {
     judge(points, windows, Baselines { lower: below, upper: above }, multiple)
   } else {
     :too_few_points

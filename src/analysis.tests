@@ -119,3 +119,11 @@ test "no curve makes the analysis panic" (
   points = (sampled(0.001, 0, t => step(t, 100.0, 1.0)) + extra).sorted_by(each => each.temperature)
   _ = analyze(points, each(windows, usual), multiple)
 }
+
+test "nothing is marked if a hold is between the windows, or at the inner end of one" {
+  points = sampled(0.0002, 1, t => step(t, 100.0, 0.05))
+  expect analyze(points, usual, 5, Caveats { holds: [74.9, 125.1] }).verdict is :transition(_)
+
+  hold: Degrees = each(75, 110, 125)
+  expect analyze(points, usual, 5, Caveats { holds: [50, hold] }).verdict == :hold_between(hold)
+}

@@ -1,6 +1,6 @@
 // A result on its way to being saved. A run takes one in no other form, so its claims hold of
 // every result that's saved.
-import ./analysis { Analysis, Multiple, Windows }
+import ./analysis { Analysis, Caveats, Multiple, Windows }
 import ./close_up { CloseUp }
 import ./curve { Point }
 import ./state { StoredRamp }
@@ -13,7 +13,7 @@ pub type Fit {
   pub readonly fitted: Analysis,
   pub readonly close_up: CloseUp,
 }
-  claim @number == @ramp.number and is_made_from(@fitted, @ramp.points, @picked)
+  claim @number == @ramp.number and is_made_from(@fitted, @ramp.points, @ramp.caveats, @picked)
   claim @close_up.span == close_up.span_of(@fitted.windows) and @close_up.shows(@ramp.points)
   claim if @picked is some(windows) {
     @fitted.windows == windows and @fitted.verdict is not :untrusted_windows
@@ -21,9 +21,9 @@ pub type Fit {
 
 // The result is the ramp's own analysis. With no picked windows, it keeps its transition if they
 // meet the rule for suggested ones, and otherwise says that they don't.
-spec fn is_made_from(fitted: Analysis, ramp: [Point], picked: Windows?) -> Bool {
+spec fn is_made_from(fitted: Analysis, ramp: [Point], caveats: Caveats, picked: Windows?) -> Bool {
   if ramp.size > 1 << 48 { return false }  // Code can't be called on a longer list.
-  plain = analysis.analyze(ramp, fitted.windows, fitted.multiple)
+  plain = analysis.analyze(ramp, fitted.windows, fitted.multiple, caveats)
   if picked is none
       and plain.verdict is :transition(_)
       and not suggestion.are_trusted(ramp, fitted.windows) {
@@ -41,9 +41,9 @@ pub fn Fit.new(ramp: StoredRamp, picked: Windows?, multiple: Multiple) -> Fit {
     and result.fitted.multiple == multiple
 
   fitted = if picked is some(windows) {
-    analysis.analyze(ramp.points, windows, multiple)
+    analysis.analyze(ramp.points, windows, multiple, ramp.caveats)
   } else {
-    suggestion.first_fit(ramp.points, multiple)
+    suggestion.first_fit(ramp.points, multiple, ramp.caveats)
   }
 
   Fit {

@@ -857,3 +857,31 @@ test "a ramp that slows to a quarter of its rate, or is in whole degrees, has no
     expect get("/runs/1").contains(readings) and not get("/runs/1").contains("hold")
   })
 }
+
+test "a page names the first ten holds, and counts the rest" {
+  (count, ending) = each((10, "130 °C are left out."), (13, "130 °C and 3 more are left out."))
+  var points = sweep(30, 40)
+  for at in 0..count {
+    points += stay(40 + 10 * at, 100) + sweep(40 + 10 * at, 50 + 10 * at)
+  }
+
+  with_server(() => {
+    upload_points(points)
+    expect get("/runs/1").contains(
+      "Holds at 40 °C, 50 °C, 60 °C, 70 °C, 80 °C, 90 °C, 100 °C, 110 °C, 120 °C, {ending}"
+    )
+  })
+}
+
+test "wherever a hold is, the first fit marks the step from one side of it, or says why not" {
+  hold = each(60, 80, 92, 96, 100, 104, 108, 120)
+  with_server(() => {
+    upload_points(held_at(hold))
+    if (hold - 100).abs() < 12 {
+      expect_refusal("hold at {hold} °C lies between the windows")
+    } else {
+      expect_usual_mark()
+      expect not (exported("lower_end_c") <= F64(hold) <= exported("upper_start_c"))
+    }
+  })
+}

@@ -2,7 +2,7 @@
 // the code that it judges, so that a slip there can't change both.
 import ./analysis { Multiple, Transition, Verdict, Windows }
 import ./baseline { Baseline }
-import ./curve { Celsius, Point }
+import ./curve { Celsius, Degrees, Point }
 
 // Two fitted lines, and the readings from the end of one's window to the start of the other's.
 pub spec data Gap { lower: Baseline, upper: Baseline, readings: List<Point> }
@@ -13,6 +13,10 @@ pub spec fn gap_of(points: [Point], windows: Windows, lower: Baseline, upper: Ba
     upper,
     readings: baseline.readings_in(points, windows.lower.end, windows.upper.start),
   }
+}
+
+pub spec fn is_between(temperature: Degrees, windows: Windows) -> Bool {
+  windows.lower.end <= temperature <= windows.upper.start
 }
 
 spec fn flow_of(line: Baseline, temperature: Celsius) -> F64 {
@@ -131,8 +135,8 @@ pub spec fn Gap.bears_out(self, verdict: Verdict, windows: Windows, multiple: Mu
     :baselines_cross => @lines_meet(windows)
     :never_halfway => not @starts_short_and_ends_past()
 
-    // There are two lines here, and only a first fit distrusts its windows.
-    :too_few_points | :untrusted_windows => false
+    // There are two lines here with no hold between, and only a first fit distrusts its windows.
+    :too_few_points | :hold_between(_) | :untrusted_windows => false
   }
 }
 

@@ -1,9 +1,12 @@
 // Picks the heating ramp to analyze. A run that heats, cools and heats again passes each
 // temperature three times, and a window mustn't mix those passes.
 import ./curve { Degrees, Point }
+import ./hold { Hold }
 
 // A smaller fall is jitter and doesn't end a ramp, and a smaller rise isn't a ramp.
 pub const least_turn: Degrees = 5
+
+const near_an_end: Degrees = 1
 
 // The positions of a ramp's coldest and hottest points.
 data Ramp { first: Size, last: Size }
@@ -12,19 +15,52 @@ fn Ramp.rise(self, points: [Point]) -> Degrees {
   points[@last].temperature - points[@first].temperature
 }
 
-// Returns the last full heating ramp, by rising temperature, since an earlier one mostly shows the
-// sample's history. A ramp is full if it's at least three quarters as wide as the widest, which
-// leaves out a final return to room temperature.
-pub fn last_full_heating(points: [Point]) -> List<Point>? {
-  claim if result is some(ramp) {
-    (every point in ramp { points.has(point) })
-      and (every at in 1..ramp.size { ramp[at - 1].temperature <= ramp[at].temperature })
+// A ramp's points by rising temperature, without those of its holds, and the temperatures of the
+// holds that it carries on across.
+pub data Heating { points: List<Point>, holds: List<Degrees> }
+
+pub type NoRamp = never_heats | only_holds
+
+// Returns the last full heating ramp, since an earlier one mostly shows the sample's history. A
+// ramp is full if it's at least three quarters as wide as the widest, which leaves out a final
+// return to room temperature.
+pub fn last_full_heating(points: [Point]) -> Heating {
+  claim if succeeds {
+    (every point in result.points { points.has(point) })
+      and (every at in 1..result.points.size {
+        result.points[at - 1].temperature <= result.points[at].temperature
+      })
   }
 
   ramps = heating_ramps(points)
-  widest = try ramps.map(ramp => ramp.rise(points)).max()
-  chosen = try ramps.last_where(ramp => ramp.rise(points) * 4 >= widest * 3)
-  points[chosen.first..chosen.last + 1].sorted_by(point => point.temperature.units)
+  widest = ramps.map(ramp => ramp.rise(points)).max() else fail NoRamp.never_heats
+  chosen =
+    ramps.last_where(ramp => ramp.rise(points) * 4 >= widest * 3) else panic("the widest is full")
+  holds = chosen.holds(points)
+  kept = points[chosen.first..chosen.last + 1]
+    .filter(point => not hold.any_takes(holds, point.temperature))
+    .sorted_by(point => point.temperature.units)
+  if kept.is_empty() { fail NoRamp.only_holds }
+  (coldest, hottest) = (kept[0].temperature, kept[kept.size - 1].temperature)
+  if hottest - coldest < least_turn { fail NoRamp.only_holds }
+
+  Heating {
+    points: kept,
+    holds: holds.map(it => it.temperature).filter(temperature => coldest < temperature < hottest),
+  }
+}
+
+// A ramp may begin with the last reading of a hold, or end with the first, so this also looks at
+// the readings that stay near each end.
+fn Ramp.holds(self, points: [Point]) -> List<Hold> {
+  (coldest, hottest) = (points[@first].temperature, points[@last].temperature)
+  var first = @first, last = @last
+  while first > 0 and (points[first - 1].temperature - coldest).abs() <= near_an_end { first -= 1 }
+  while last + 1 < points.size and (points[last + 1].temperature - hottest).abs() <= near_an_end {
+    last += 1
+  }
+
+  hold.find(points[first..last + 1].map(point => point.temperature).sorted_by(it => it.units))
 }
 
 fn heating_ramps(points: [Point]) -> List<Ramp> {

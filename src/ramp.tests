@@ -19,7 +19,8 @@ fn program(turns: [Int]) -> List<Point> {
 }
 
 fn legs_kept(turns: [Int]) -> List<Int>? {
-  var legs = (try last_full_heating(program(turns))).map(point => point.flow.to_int(:down))
+  heating = last_full_heating(program(turns)) catch :never_heats { return none }
+  var legs = heating.points.map(point => point.flow.to_int(:down))
   legs.dedup()
   legs
 }
@@ -40,12 +41,12 @@ expect legs_kept([20, 24, 20, 24]) is none
 expect legs_kept([]) is none
 
 test "jitter doesn't end a ramp" {
-  ramp = last_full_heating(program([20, 100, 96, 200])) else panic("it heats")
+  ramp = last_full_heating(program([20, 100, 96, 200])).points
   expect ramp.size == 81 + 5 + 105
 }
 
 test "a ramp is in order, and has only the run's points" (points: List<Point>) {
-  ramp = last_full_heating(points) else return
+  ramp = last_full_heating(points).points catch NoRamp(_) { return }
   expect ramp.map(point => point.temperature).is_sorted()
   expect ramp[ramp.size - 1].temperature - ramp[0].temperature >= least_turn
   expect ramp.all(point => points.has(point))
@@ -88,7 +89,7 @@ fn Heat.readings(self, spacing: F64) -> List<Point> {
 
 test "a ramp has no reading of a hold, and every reading that's over 1 °C from one" (heat: Heat) {
   points = heat.readings(each(0.125, 0.5, 2.0))
-  kept = last_full_heating(points) else panic("it heats")
+  kept = last_full_heating(points).points
   expect kept.all(point => point.flow == 1)
 
   expect kept.filter(point => heat.is_clear(point)) == points.filter(point => heat.is_clear(point))
@@ -101,10 +102,56 @@ fn Heat.is_clear(self, point: Point) -> Bool {
 test "a ramp in whole degrees has no hold, even where it slows" (heat: Heat) {
   exact = Heat { ..heat, stays: [] }.readings(each(0.125, 0.5, 2.0))
   points = exact.map(point => made_up.point(F64(point.temperature).round(), 1.0))
-  kept = last_full_heating(points) else panic("it heats")
+  kept = last_full_heating(points).points
 
   // A ramp starts at the last of its coldest readings, and ends at the first of its hottest.
   (coldest, hottest) = (points[0], points[points.size - 1])
   expect kept
     == [coldest] + points.filter(point => point != coldest and point != hottest) + [hottest]
+}
+
+fn holds_of(points: [Point]) -> List<Degrees> { last_full_heating(points).holds }
+
+test "each hold inside a ramp is named once, by its temperature" (heat: Heat) {
+  var inside =
+    heat.stays.map(stay => stay.temperature()).filter(it => 30.0 < it < 180.0).sorted_by(it => it)
+  inside.dedup()
+  named = holds_of(heat.readings(each(0.125, 0.5, 2.0)))
+  expect named.size == inside.size
+  for at, hold in named { expect (F64(hold) - inside[at]).abs() < 0.11 }
+}
+
+test "a hold has more readings in a quarter of a degree than 6 °C of the ramp" {
+  // The ramp has a reading at each degree, so that at 50 °C makes one more.
+  (count, reach, expected) = each((6, 0.25, true), (5, 0.25, false), (6, 0.2501, false))
+  extra = List.filled(count, made_up.point(50.0 + reach, 0.0))
+  expect holds_of(program([20, 50]) + extra + program([51, 80])).is_empty() != expected
+}
+
+test "a hold is found however near the next one is, or however far off a stray reading" {
+  var points = [made_up.point(each(30.0, -273.0), 0.0)] + made_up.sweep(30, 40)
+  for start in 40..140 by 2 {
+    points += made_up.stay(start, 100) + made_up.sweep(start, start + 2)
+  }
+
+  expect holds_of(points) == List.filled_by(50, at => Degrees(40 + 2 * at))
+}
+
+test "a hold at an end is found, though the ramp has only one of its readings" {
+  (before, after) = (made_up.point(29.99, 0.0), made_up.point(180.01, 0.0))
+  kept =
+    last_full_heating(List.filled(100, before) + made_up.sweep(30, 180) + List.filled(100, after))
+  expect kept.points.all(point => point.flow != 0) and kept.holds.is_empty()
+}
+
+test "a reading that's repeated at a turn isn't a hold, even on a sparse ramp" {
+  points = [40.0, 30.0, 20.0, 20.0, 30.0, 40.0, 40.0, 30.0].map(it => made_up.point(it, 0.0))
+  expect last_full_heating(points).points == points[3..6]
+}
+
+test "a crawl is a row of holds, and a ramp that has little else is refused" {
+  crawl = List.filled_by(1_000, at => made_up.point(50.0 + F64(at) / 100.0, 0.0))
+  expect holds_of(program([20, 49]) + crawl + program([60, 90])).size >= 5
+  expect last_full_heating(made_up.stay(30, 99) + made_up.sweep(30, 35)) fails :only_holds
+  expect last_full_heating(made_up.stay(30, 999) + made_up.stay(90, 999)) fails :only_holds
 }

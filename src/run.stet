@@ -1,7 +1,7 @@
 // A run: what was uploaded, how it's to be fitted, and the result once there is one.
 import server/attachments
 import server/store
-import ./analysis { Analysis, Multiple, Windows }
+import ./analysis { Analysis, Caveats, Multiple, Windows }
 import ./fit { Fit }
 import ./sample { Sample }
 
@@ -13,6 +13,7 @@ pub data Upload {
   export: attachments.File,
   points_in_export: Size,
   points_in_ramp: Size,
+  caveats: Caveats = Caveats {},  // A run that was read before these were sought has none.
 }
 
 pub type Run {

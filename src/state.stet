@@ -2,6 +2,7 @@
 import error
 import server/saved_state { Tx }
 import server/store
+import ./analysis { Caveats }
 import ./baseline { Window }
 import ./close_up { CloseUp }
 import ./curve { Point }
@@ -31,19 +32,23 @@ pub fn State.run(self, number: Int) -> Run {
   @runs.get(number) else fail error.not_found("There's no run {number}.")
 }
 
-// A ramp that knows whose it is. A stored ramp never changes, so this can't go out of date.
+// A ramp that knows whose it is. Neither it nor its upload ever changes, so this can't go out of
+// date.
 pub type StoredRamp {
   pub readonly number: Int,
   pub readonly points: List<Point>,
+  pub readonly caveats: Caveats,
   read_from: ProofOnly<State>,
 }
   claim @read_from.ramps.row(@number) == some(@points)
+  claim @read_from.runs.row(@number) is some(run) and run.upload.caveats == @caveats
 
 pub fn State.ramp(self, number: Int) -> StoredRamp {
   claim result.number == number and @ramps.row(number) == some(result.points)
 
   points = @ramps.get(number) else panic("every run has a ramp")
-  StoredRamp { number, points, read_from: proof_only(self) }
+  run = @runs.get(number) else panic("every ramp has a run")
+  StoredRamp { number, points, caveats: run.upload.caveats, read_from: proof_only(self) }
 }
 
 pub fn State.outline(self, number: Int) -> List<Point> {

@@ -31,6 +31,7 @@ fn is_allowed(change: fn(edit State)) -> Bool {
 
 fn fit_of(shape: fn(F64) -> F64, picked: Windows?, multiple: Multiple) -> Fit {
   var state = State {}
+  state.runs.insert(1, run_weighing(10))
   state.ramps.insert(1, sampled(0.0002, 1, shape))
   Fit(state.ramp(1), picked, multiple)
 }

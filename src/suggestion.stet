@@ -1,6 +1,6 @@
 // Suggests a pair of windows for a new run, until the chemist picks their own. The search only
 // proposes: its windows are analyzed as any others are, and then have to be trusted too.
-import ./analysis { Analysis, Multiple, Windows }
+import ./analysis { Analysis, Caveats, Multiple, Windows }
 import ./baseline { Baseline, Window }
 import ./curve { Celsius, Degrees, Flow, Point }
 import ./ramp
@@ -13,6 +13,10 @@ const slices = 400
 const half_gaps = [3, 5, 6, 8, 12, 18]
 const widths = [7, 10, 20]
 
+// A window that only just takes in a hold has too few readings beyond it to show whether the curve
+// recovers, so the recovery could pass for a step.
+const room_for_a_hold: Degrees = 5
+
 data Span { coldest: Celsius, hottest: Celsius } where hottest - coldest >= ramp.least_turn
 
 fn Span.of_ramp(points: [Point]) -> Span {
@@ -20,12 +24,12 @@ fn Span.of_ramp(points: [Point]) -> Span {
 }
 
 // Fits a run whose windows nobody has picked. `points` is a heating ramp.
-pub fn first_fit(points: [Point], multiple: Multiple) -> Analysis {
+pub fn first_fit(points: [Point], multiple: Multiple, caveats: Caveats) -> Analysis {
   claim if result.verdict is :transition(_) { are_trusted(points, result.windows) }
   claim identical(result.lower, baseline.fit(points, result.windows.lower))
   claim identical(result.upper, baseline.fit(points, result.windows.upper))
 
-  fitted = analysis.analyze(points, suggest(points), multiple)
+  fitted = analysis.analyze(points, suggest(points, caveats), multiple, caveats)
   if fitted.verdict is :transition(_) and not are_trusted(points, fitted.windows) {
     return fitted.distrusted()
   }
@@ -38,11 +42,12 @@ pub fn are_trusted(points: [Point], windows: Windows) -> Bool {
   trust.is_met(analysis.analyze(coarse, windows, analysis.usual_multiple), coarse)
 }
 
-// Returns the trusted windows around the clearest step. If there are none, it returns one near each
-// end, for the chemist to start from.
-fn suggest(points: [Point]) -> Windows {
+// Returns the trusted windows around the clearest step. A pair that a caveat rules out comes after
+// any other, but still shows the chemist why. If there are none, it returns one near each end, for
+// the chemist to start from.
+fn suggest(points: [Point], caveats: Caveats) -> Windows {
   (span, coarse) = (Span.of_ramp(points), averaged(points))
-  var best = span.windows(50, 20, 20), best_clarity = 0.0
+  var best = span.windows(50, 20, 20), best_clarity = 0.0, is_best_allowed = false
   for middle in 0..=100 {
     for half_gap in half_gaps {
       for width in widths {
@@ -50,9 +55,13 @@ fn suggest(points: [Point]) -> Windows {
         if width < half_gap { continue }
         if half_gap + width > min(middle, 100 - middle) { continue }
         windows = span.windows(middle, half_gap, width)
+        is_allowed = caveats.hold_between(windows) is none
+        if is_allowed and has_hold_near_gap(windows, caveats) { continue }
         clarity = clarity_of(analysis.analyze(coarse, windows, analysis.usual_multiple), coarse)
           else continue
-        if clarity > best_clarity {
+        is_better = if is_allowed == is_best_allowed { clarity > best_clarity } else { is_allowed }
+        if is_better {
+          is_best_allowed = is_allowed
           best = windows
           best_clarity = clarity
         }
@@ -61,6 +70,12 @@ fn suggest(points: [Point]) -> Windows {
   }
 
   best
+}
+
+fn has_hold_near_gap(windows: Windows, caveats: Caveats) -> Bool {
+  caveats.holds.any(hold => {
+    windows.lower.end - room_for_a_hold < hold < windows.upper.start + room_for_a_hold
+  })
 }
 
 // How many times the step exceeds what's in doubt about it. It's none if there's no step, or if its

@@ -3,7 +3,7 @@ import ./analysis { Verdict }
 import ./made_up { Noise, bell, drift, line, measured, peak, point, rise, sampled, settling, step }
 
 fn suggested_verdict(points: [Point]) -> Verdict {
-  first_fit(points, analysis.usual_multiple).verdict
+  first_fit(points, analysis.usual_multiple, Caveats {}).verdict
 }
 
 // These steps fall by 0.00625 W/g a degree at their middle, so noise in the readings moves the
@@ -41,13 +41,14 @@ test "searching many windows doesn't find a step in noise, a peak or a start-up 
 test "the narrowest ramps get windows, even at the ends of the scale" {
   coldest = each(-273.15, 20.0, 4_985.0)
   ends = [point(coldest, 0.0), point(coldest + each(5.0, 10.0, 15.0), 0.0)]
-  windows = suggest(ends)
+  windows = suggest(ends, Caveats {})
   expect ends[0].temperature <= windows.lower.start and windows.upper.end <= ends[1].temperature
 }
 
 test "even around a broad step near an end, each window is at least half as wide as the gap" {
   (middle, width) = (each(60.0, 68.0, 76.0, 142.0), each(2.0, 3.0, 4.0))
-  windows = suggest(measured(:alternating, t => line(t) + 0.05 * rise(t, middle, width)))
+  windows =
+    suggest(measured(:alternating, t => line(t) + 0.05 * rise(t, middle, width)), Caveats {})
 
   // Each end is rounded to a whole degree.
   least_width = (windows.upper.start - windows.lower.end).div(2, :down) - 2
@@ -55,7 +56,8 @@ test "even around a broad step near an end, each window is at least half as wide
 }
 
 test "every ramp gets windows" (points: List<Point>) {
-  _ = suggested_verdict(ramp.last_full_heating(points) else return)
+  heating = ramp.last_full_heating(points) catch _ { return }
+  _ = first_fit(heating.points, analysis.usual_multiple, Caveats { holds: heating.holds })
 }
 
 test "the rule is judged on the means of 400 equal slices" {
@@ -172,4 +174,19 @@ test "a step with room on both sides is always found, fresh or aged, melting or 
   expect glass.is_given_by(
     drawn_verdict(edit rng, t => glass.at(t) + melting * bell(t, 160.0, 4.0))
   )
+}
+
+// After a hold, the curve settles from no heat flow onto a baseline that may have shifted.
+test "a curve's recovery from a hold is never suggested as a transition" {
+  (hold, lag, shift) =
+    (each(80, 97, 108, 110, 111), each(0.1, 0.3, 0.6, 1.5), each(-0.05, -0.2, 0.05))
+  before = made_up.sweep(30, hold).map(it => point(F64(it.temperature), drift(F64(it.temperature))))
+  after = made_up.sweep(hold, 180).map(it => {
+    t = F64(it.temperature)
+    point(t, (drift(t) + shift) * (1.0 - ((F64(hold) - t) / lag).exp()))
+  })
+
+  heating = ramp.last_full_heating(before + made_up.stay(hold, 200) + after)
+  fitted = first_fit(heating.points, analysis.usual_multiple, Caveats { holds: heating.holds })
+  expect fitted.verdict is not :transition(_)
 }

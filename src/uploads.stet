@@ -6,10 +6,11 @@ import server/attachments
 import server/http { Anyone, NoLimit, Request, Response }
 import server/rules
 import server/verbs { Verbs }
+import ./analysis { Caveats }
 import ./curve { Point }
 import ./export { Unreadable }
 import ./fitting
-import ./ramp
+import ./ramp { NoRamp }
 import ./run { Run, Upload }
 import ./sample { KelvinPerMinute, Milligrams, Name, Quantity, Sample }
 import ./state { database, State }
@@ -49,6 +50,7 @@ fn upload(_: Anyone<NoLimit>, request: Request, form: multipart.Form) -> Respons
         export: files[0],
         points_in_export: measured.points_in_export,
         points_in_ramp: measured.ramp.size,
+        caveats: measured.caveats,
       }
 
       add_run(edit state, new, measured)
@@ -73,15 +75,26 @@ fn add_run(edit state: State, new: Upload, measured: Measured) -> Int {
   state.last_number
 }
 
-type Measured { points_in_export: Size, ramp: List<Point>, outline: List<Point> }
+type Measured { points_in_export: Size, ramp: List<Point>, outline: List<Point>, caveats: Caveats }
   claim @outline == thinning.thin(@ramp)
 
 // The export is read before it's saved, so that the chemist hears at once if it's the wrong file.
 fn read_export(content: [u8], mass: Milligrams) -> Measured {
   points = export.read_points(content, mass) catch why { fail error.new(422, explain(why)) }
-  heating = ramp.last_full_heating(points)
-    else fail error.new(422, "The export has no heating ramp. Its temperature never rises by 5 °C.")
-  Measured { points_in_export: points.size, outline: thinning.thin(heating), ramp: heating }
+  heating = ramp.last_full_heating(points) catch why { fail error.new(422, explain_no_ramp(why)) }
+  Measured {
+    points_in_export: points.size,
+    outline: thinning.thin(heating.points),
+    ramp: heating.points,
+    caveats: Caveats { holds: heating.holds },
+  }
+}
+
+fn explain_no_ramp(why: NoRamp) -> error.Sentence {
+  match why {
+    :never_heats => "The export has no heating ramp. Its temperature never rises by 5 °C."
+    :only_holds => "Once its holds are left out, the export's heating ramp spans less than 5 °C."
+  }
 }
 
 fn explain(why: Unreadable) -> error.Sentence {

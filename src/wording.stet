@@ -1,6 +1,8 @@
 // Puts a run's result into words, for pages and exports alike.
 import ./analysis { Transition, Verdict }
 import ./baseline
+import ./curve { Degrees }
+import ./layout { plain }
 import ./run { Run }
 
 // Four significant digits at least, since heat flows differ by many powers of ten.
@@ -11,6 +13,19 @@ pub fn figure(value: F64) -> Text {
 }
 
 pub fn degrees(found: Transition) -> Text { F64(found.temperature).to_fixed(2) }
+
+const most_holds_named = 10
+
+// Names the holds inside a ramp, if it has any.
+pub fn holds(temperatures: [Degrees]) -> Text {
+  named = temperatures.first_items(most_holds_named).map(hold => "{plain(hold)} °C").join(", ")
+  match temperatures.size {
+    0 => ""
+    1 => "A hold at {named} is left out."
+    count if count <= most_holds_named => "Holds at {named} are left out."
+    count => "Holds at {named} and {(count - most_holds_named).with_commas()} more are left out."
+  }
+}
 
 // Says why no transition was marked.
 pub fn refusal(run: Run, verdict: Verdict) -> Text {
@@ -29,6 +44,7 @@ fn reason(verdict: Verdict) -> Text {
       "The baselines meet or cross between the windows, so they don't frame a step."
     :never_halfway => "The readings between the windows don't start nearer the lower baseline and end nearer the upper."
     :untrusted_windows => "The curve isn't two straight, parallel stretches with one step between them, so they can't be trusted as baselines."
+    :hold_between(hold) => "The hold at {plain(hold)} °C lies between the windows, and the curve takes some degrees to recover from a hold."
   }
 }
 

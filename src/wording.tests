@@ -15,6 +15,7 @@ test "each refusal is put in its own words, with its numbers in their places" {
     (:baselines_cross, "meet or cross between the windows"),
     (:never_halfway, "don't start nearer the lower baseline and end nearer the upper"),
     (:untrusted_windows, "can't be trusted as baselines"),
+    (:hold_between(110.5), "hold at 110.5 °C lies between the windows"),
   )
 
   expect reason(verdict).contains(words)

@@ -1,0 +1,81 @@
+// Finds a ramp's isothermal holds. Readings come at a steady pace, so a hold is where too many of
+// them share a temperature. README.md gives the same rule, with its limits.
+import ./curve { Celsius, Degrees }
+
+// A hold has more readings in this band than the ramp usually has in `least_worth`. A ramp in whole
+// degrees that slows to a quarter of its rate has 4 °C worth, and 10 °C worth must be caught.
+const band: Degrees = 0.25
+const least_worth: Degrees = 6
+
+// A reading that's only repeated, as where two segments meet, isn't a stay.
+const least_readings = 3
+
+// The readings this near a crowded band go with it, since the sample is settling there.
+const margin: Degrees = 0.5
+
+// A crawl becomes a row of holds, so that each one's temperature says where it is.
+const widest: Degrees = 2
+
+// A break in the readings counts as no wider than this, so that a stray one can't set the pace.
+const widest_break: Degrees = 5
+
+// The readings from `start` to `end` go with it. Its temperature is its middle reading's, to 0.1
+// °C.
+pub data Hold { temperature: Degrees, start: Degrees, end: Degrees }
+
+// Takes a ramp's temperatures in rising order, and returns its holds in that order too.
+pub fn find(temperatures: [Celsius]) -> List<Hold> {
+  crowd = max(usual_count(temperatures) + 1, least_readings)
+  var crowded = List<Stretch>()
+  for last in crowd - 1..temperatures.size {
+    first = last + 1 - crowd
+    if temperatures[last] - temperatures[first] > band { continue }
+    if edit crowded.last() is some(open)
+        and temperatures[first] - temperatures[open.last] <= band
+        and temperatures[last] - temperatures[open.first] <= widest {
+      open.last = last
+    } else {
+      crowded.push(Stretch { first, last })
+    }
+  }
+
+  crowded.map(stretch => Hold {
+    temperature: Degrees.round(temperatures[(stretch.first + stretch.last) / 2], 1, :half_even)
+      else panic("a temperature can be rounded"),
+    start: temperatures[stretch.first] - margin,
+    end: temperatures[stretch.last] + margin,
+  })
+}
+
+// `holds` are as `find` returns them.
+pub fn any_takes(holds: [Hold], temperature: Celsius) -> Bool {
+  holds.get(holds.partition_point(hold => hold.end < temperature)) is some(next)
+    and next.start <= temperature
+}
+
+// The positions of its first and last readings.
+data Stretch { first: Size, last: Size }
+
+// How many readings `least_worth` would have at the pace of one part of the ramp.
+data Pace { count: Int, width: Degrees }
+
+// How many readings the ramp usually has in `least_worth`. It's the median over the ramp's range,
+// of which holds take up little, however long they last.
+fn usual_count(temperatures: [Celsius]) -> Int {
+  var paces = List<Pace>(), first = 0
+  for at, temperature in temperatures {
+    width = temperature - temperatures[first]
+    if width <= band { continue }
+    count = (at - first) * least_worth.units / width.units
+    paces.push(Pace { count, width: min(width, widest_break) })
+    first = at
+  }
+
+  var to_middle = paces.sum(pace => pace.width.units) / 2
+  for pace in paces.sorted_by(pace => pace.count) {
+    to_middle -= pace.width.units
+    if to_middle <= 0 { return pace.count }
+  }
+
+  panic("a ramp is wider than a band")
+}
