@@ -885,3 +885,19 @@ test "wherever a hold is, the first fit marks the step from one side of it, or s
     }
   })
 }
+
+test "a narrower second heat is the one that's used, and the page says so" {
+  with_server(() => {
+    upload_points(sweep(30, 300, middle: 60.0) + sweep(300, 30)[1..] + sweep(30, 180)[1..])
+    expect_usual_mark()
+    expect get("/runs/1").contains("Heat 2 of 2 is used, from 30 to 180 °C")
+  })
+}
+
+test "a return to room temperature counts as a heat, but isn't used" {
+  with_server(() => {
+    upload_points(sweep(-80, 200) + sweep(200, -80)[1..] + sweep(-80, 25)[1..])
+    expect_usual_mark()
+    expect get("/runs/1").contains("Heat 1 of 2 is used, from -80 to 200 °C")
+  })
+}
