@@ -155,3 +155,27 @@ test "a crawl is a row of holds, and a ramp that has little else is refused" {
   expect last_full_heating(made_up.stay(30, 99) + made_up.sweep(30, 35)) fails :only_holds
   expect last_full_heating(made_up.stay(30, 999) + made_up.stay(90, 999)) fails :only_holds
 }
+
+// In tens of degrees, so that ties with each bound are common.
+type Tens = Int where -8 <= it <= 12
+type Rise = Int where 1 <= it <= 20
+data Leg { start: Tens, rise: Rise }
+type Legs = List<Leg> where 1 <= it.size <= 5
+
+test "no later heat that's full, or that rises by 30 °C to above 50 °C, is passed over" (
+  legs: Legs,
+) {
+  // Between two heats, the run cools by 10 °C at least.
+  var turns = List<Int>()
+  for leg in legs {
+    start = min(10 * leg.start, (turns.last() else 1_000) - 10)
+    turns.extend([start, start + 10 * leg.rise])
+  }
+
+  wanted = List.filled_by(legs.size, at => at).last_where(at => {
+    is_full = legs.all(other => legs[at].rise * 4 >= other.rise * 3)
+    is_full or (legs[at].rise >= 3 and turns[2 * at + 1] > 50)
+  }) else panic("the widest is full")
+
+  expect legs_kept(turns) == some([2 * wanted + 1])
+}
