@@ -1,8 +1,6 @@
 # Notes
 
 ## Open questions
-- Should the last heat be used even if it's much narrower than the first? After heats to 300 and then
-  to 180 °C, the first is used for now, and the page doesn't say which one it was.
 - Should a step have to exceed the export's last digit? A straight line written to three decimals has
   no spread between changes of that digit, and for now one such change can be marked as a transition.
 - Should another kind of table in an export, such as a weight or a list of results, be skipped? Its
@@ -27,10 +25,9 @@
 8. A hold never supplies a baseline's readings, and no transition is marked across one.
 
 ## Other rules
-- Only the last full heating ramp is plotted and fitted, such as the second heat of a heat, cool,
-  heat run. A ramp is full if it's at least three quarters as wide as the widest, and a fall of 5 °C
-  ends it. An export that never rises by 5 °C is refused, and so is one whose ramp spans less than that
-  without its holds.
+- A heating ramp is any rise of 5 °C or more, and a fall of 5 °C ends it. An export that has none is
+  refused, and so is one whose chosen heat spans less than 5 °C without its holds.
+- A heat that ends in a hold ends at that hold's temperature, so a rest at 50 °C isn't above 50 °C.
 - A hold at the inner end of a window counts as between the windows. That reason comes before any
   other, and gives the coldest such hold. A hold at an end of the ramp is left out, but isn't named.
 - Heat flow is shown per gram, with the export's own sign. A step may go up or down, and ΔCp is its

@@ -51,7 +51,11 @@ Check a run's plot and its count of readings, since **these are still misread wi
 A stored run is never read again, and uploading it with the same details gives the same run. To have
 an export read afresh by a newer build, upload it under another name.
 
-## Holds
+## Heats and holds
+
+One heat is plotted and fitted: the last that's either full, or rises by at least 30 °C and ends above
+50 °C. A heat is full if it's at least three quarters as wide as the widest. The page says which it
+is, as in "Heat 2 of 2", with its range.
 
 **A hold is wherever a quarter of a degree has more readings than 6 °C of the ramp usually has,** and
 at least three. "Usually" is the median over the ramp's range. A hold's readings aren't plotted or

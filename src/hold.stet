@@ -47,10 +47,10 @@ pub fn find(temperatures: [Celsius]) -> List<Hold> {
   })
 }
 
-// `holds` are as `find` returns them.
-pub fn any_takes(holds: [Hold], temperature: Celsius) -> Bool {
-  holds.get(holds.partition_point(hold => hold.end < temperature)) is some(next)
-    and next.start <= temperature
+// Returns the hold that a reading goes with. `holds` are as `find` returns them.
+pub fn taking(holds: [Hold], temperature: Celsius) -> Hold? {
+  next = try holds.get(holds.partition_point(hold => hold.end < temperature))
+  if next.start <= temperature { next } else { none }
 }
 
 // The positions of its first and last readings.

@@ -6,6 +6,10 @@ import ./hold { Hold }
 // A smaller fall is jitter and doesn't end a ramp, and a smaller rise isn't a ramp.
 pub const least_turn: Degrees = 5
 
+// A ramp that isn't full has to rise by this much, and end above where an instrument rests.
+const least_narrow_rise: Degrees = 30
+const warmest_rest: Degrees = 50
+
 const near_an_end: Degrees = 1
 
 // The positions of a ramp's coldest and hottest points.
@@ -15,16 +19,17 @@ fn Ramp.rise(self, points: [Point]) -> Degrees {
   points[@last].temperature - points[@first].temperature
 }
 
+// Which of an export's heating ramps this is, counting from 1, and its range.
+pub data Heat { number: Size, count: Size, start: Degrees, end: Degrees }
+
 // A ramp's points by rising temperature, without those of its holds, and the temperatures of the
 // holds that it carries on across.
-pub data Heating { points: List<Point>, holds: List<Degrees> }
+pub data Heating { heat: Heat, points: List<Point>, holds: List<Degrees> }
 
 pub type NoRamp = never_heats | only_holds
 
-// Returns the last full heating ramp, since an earlier one mostly shows the sample's history. A
-// ramp is full if it's at least three quarters as wide as the widest, which leaves out a final
-// return to room temperature.
-pub fn last_full_heating(points: [Point]) -> Heating {
+// Returns the last real heat, since an earlier one mostly shows the sample's history.
+pub fn last_heating(points: [Point]) -> Heating {
   claim if succeeds {
     (every point in result.points { points.has(point) })
       and (every at in 1..result.points.size {
@@ -34,20 +39,40 @@ pub fn last_full_heating(points: [Point]) -> Heating {
 
   ramps = heating_ramps(points)
   widest = ramps.map(ramp => ramp.rise(points)).max() else fail NoRamp.never_heats
-  chosen =
-    ramps.last_where(ramp => ramp.rise(points) * 4 >= widest * 3) else panic("the widest is full")
+  place = ramps.find_last_where(ramp => ramp.is_a_real_heat(points, widest))
+    else panic("the widest is full")
+  chosen = ramps[place]
   holds = chosen.holds(points)
   kept = points[chosen.first..chosen.last + 1]
-    .filter(point => not hold.any_takes(holds, point.temperature))
+    .filter(point => hold.taking(holds, point.temperature) is none)
     .sorted_by(point => point.temperature.units)
   if kept.is_empty() { fail NoRamp.only_holds }
   (coldest, hottest) = (kept[0].temperature, kept[kept.size - 1].temperature)
   if hottest - coldest < least_turn { fail NoRamp.only_holds }
 
   Heating {
+    heat: Heat {
+      number: place + 1,
+      count: ramps.size,
+      start: steadied(points[chosen.first], holds),
+      end: steadied(points[chosen.last], holds),
+    },
     points: kept,
     holds: holds.map(it => it.temperature).filter(temperature => coldest < temperature < hottest),
   }
+}
+
+// A ramp is full if it's at least three quarters as wide as the widest. A narrower one may only be
+// a return to room temperature.
+fn Ramp.is_a_real_heat(self, points: [Point], widest: Degrees) -> Bool {
+  rise = @rise(points)
+  rise * 4 >= widest * 3
+    or (rise >= least_narrow_rise and steadied(points[@last], @holds(points)) > warmest_rest)
+}
+
+// A ramp that ends in a hold ends at that hold's temperature, and not at its furthest reading.
+fn steadied(end: Point, holds: [Hold]) -> Degrees {
+  hold.taking(holds, end.temperature)?.temperature else end.temperature
 }
 
 // A ramp may begin with the last reading of a hold, or end with the first, so this also looks at

@@ -19,7 +19,7 @@ fn program(turns: [Int]) -> List<Point> {
 }
 
 fn legs_kept(turns: [Int]) -> List<Int>? {
-  heating = last_full_heating(program(turns)) catch :never_heats { return none }
+  heating = last_heating(program(turns)) catch :never_heats { return none }
   var legs = heating.points.map(point => point.flow.to_int(:down))
   legs.dedup()
   legs
@@ -33,7 +33,14 @@ expect legs_kept([-80, 200, -80, 25]) == some([1])
 
 // Three quarters of the widest is just enough.
 expect legs_kept([0, 200, 0, 150]) == some([3])
-expect legs_kept([0, 200, 0, 149]) == some([1])
+expect legs_kept([-150, 50, -150, 0]) == some([3])
+expect legs_kept([-150, 50, -150, -1]) == some([1])
+
+// So is a rise of 30 °C that ends above 50 °C.
+expect legs_kept([0, 200, 0, 149]) == some([3])
+expect legs_kept([0, 200, 21, 51]) == some([3])
+expect legs_kept([0, 200, 22, 51]) == some([1])
+expect legs_kept([0, 200, 0, 50]) == some([1])
 
 // Cooling alone, a hold and no points at all have no ramp.
 expect legs_kept([200, 20]) is none
@@ -41,12 +48,12 @@ expect legs_kept([20, 24, 20, 24]) is none
 expect legs_kept([]) is none
 
 test "jitter doesn't end a ramp" {
-  ramp = last_full_heating(program([20, 100, 96, 200])).points
+  ramp = last_heating(program([20, 100, 96, 200])).points
   expect ramp.size == 81 + 5 + 105
 }
 
 test "a ramp is in order, and has only the run's points" (points: List<Point>) {
-  ramp = last_full_heating(points).points catch NoRamp(_) { return }
+  ramp = last_heating(points).points catch NoRamp(_) { return }
   expect ramp.map(point => point.temperature).is_sorted()
   expect ramp[ramp.size - 1].temperature - ramp[0].temperature >= least_turn
   expect ramp.all(point => points.has(point))
@@ -59,12 +66,12 @@ data Stay { place: Percent, wander: Percent, length: Percent }
 type Stays = List<Stay> where it.size <= 14
 
 // A heat from 30 to 180 °C, of which a part may go at a quarter of the rate.
-data Heat { stays: Stays, slow_from: Percent, slow_width: Percent, seed: u8 }
+data DrawnHeat { stays: Stays, slow_from: Percent, slow_width: Percent, seed: u8 }
 
 fn Stay.temperature(self) -> F64 { 30.0 + 3.0 * F64(@place / 2) }
 
 // The ramp's own readings have a flow of 1, and those of a stay have 0.
-fn Heat.readings(self, spacing: F64) -> List<Point> {
+fn DrawnHeat.readings(self, spacing: F64) -> List<Point> {
   var rng = random.new(@seed), points = List<Point>(), temperature = 30.0
   var stays = @stays.sorted_by(stay => -stay.place)
   loop {
@@ -87,22 +94,24 @@ fn Heat.readings(self, spacing: F64) -> List<Point> {
   }
 }
 
-test "a ramp has no reading of a hold, and every reading that's over 1 °C from one" (heat: Heat) {
+test "a ramp has no reading of a hold, and every reading that's over 1 °C from one" (
+  heat: DrawnHeat,
+) {
   points = heat.readings(each(0.125, 0.5, 2.0))
-  kept = last_full_heating(points).points
+  kept = last_heating(points).points
   expect kept.all(point => point.flow == 1)
 
   expect kept.filter(point => heat.is_clear(point)) == points.filter(point => heat.is_clear(point))
 }
 
-fn Heat.is_clear(self, point: Point) -> Bool {
+fn DrawnHeat.is_clear(self, point: Point) -> Bool {
   @stays.all(stay => (F64(point.temperature) - stay.temperature()).abs() > 1.0)
 }
 
-test "a ramp in whole degrees has no hold, even where it slows" (heat: Heat) {
-  exact = Heat { ..heat, stays: [] }.readings(each(0.125, 0.5, 2.0))
+test "a ramp in whole degrees has no hold, even where it slows" (heat: DrawnHeat) {
+  exact = DrawnHeat { ..heat, stays: [] }.readings(each(0.125, 0.5, 2.0))
   points = exact.map(point => made_up.point(F64(point.temperature).round(), 1.0))
-  kept = last_full_heating(points).points
+  kept = last_heating(points).points
 
   // A ramp starts at the last of its coldest readings, and ends at the first of its hottest.
   (coldest, hottest) = (points[0], points[points.size - 1])
@@ -110,9 +119,9 @@ test "a ramp in whole degrees has no hold, even where it slows" (heat: Heat) {
     == [coldest] + points.filter(point => point != coldest and point != hottest) + [hottest]
 }
 
-fn holds_of(points: [Point]) -> List<Degrees> { last_full_heating(points).holds }
+fn holds_of(points: [Point]) -> List<Degrees> { last_heating(points).holds }
 
-test "each hold inside a ramp is named once, by its temperature" (heat: Heat) {
+test "each hold inside a ramp is named once, by its temperature" (heat: DrawnHeat) {
   var inside =
     heat.stays.map(stay => stay.temperature()).filter(it => 30.0 < it < 180.0).sorted_by(it => it)
   inside.dedup()
@@ -139,21 +148,20 @@ test "a hold is found however near the next one is, or however far off a stray r
 
 test "a hold at an end is found, though the ramp has only one of its readings" {
   (before, after) = (made_up.point(29.99, 0.0), made_up.point(180.01, 0.0))
-  kept =
-    last_full_heating(List.filled(100, before) + made_up.sweep(30, 180) + List.filled(100, after))
+  kept = last_heating(List.filled(100, before) + made_up.sweep(30, 180) + List.filled(100, after))
   expect kept.points.all(point => point.flow != 0) and kept.holds.is_empty()
 }
 
 test "a reading that's repeated at a turn isn't a hold, even on a sparse ramp" {
   points = [40.0, 30.0, 20.0, 20.0, 30.0, 40.0, 40.0, 30.0].map(it => made_up.point(it, 0.0))
-  expect last_full_heating(points).points == points[3..6]
+  expect last_heating(points).points == points[3..6]
 }
 
 test "a crawl is a row of holds, and a ramp that has little else is refused" {
   crawl = List.filled_by(1_000, at => made_up.point(50.0 + F64(at) / 100.0, 0.0))
   expect holds_of(program([20, 49]) + crawl + program([60, 90])).size >= 5
-  expect last_full_heating(made_up.stay(30, 99) + made_up.sweep(30, 35)) fails :only_holds
-  expect last_full_heating(made_up.stay(30, 999) + made_up.stay(90, 999)) fails :only_holds
+  expect last_heating(made_up.stay(30, 99) + made_up.sweep(30, 35)) fails :only_holds
+  expect last_heating(made_up.stay(30, 999) + made_up.stay(90, 999)) fails :only_holds
 }
 
 // In tens of degrees, so that ties with each bound are common.
@@ -178,4 +186,13 @@ test "no later heat that's full, or that rises by 30 °C to above 50 °C, is pas
   }) else panic("the widest is full")
 
   expect legs_kept(turns) == some([2 * wanted + 1])
+  (start, end) = (Degrees(turns[2 * wanted]), Degrees(turns[2 * wanted + 1]))
+  expect last_heating(program(turns)).heat
+    == Heat { number: wanted + 1, count: legs.size, start, end }
+}
+
+test "a heat ends at its hold's temperature, so a rest at 50 °C isn't above it" {
+  first = made_up.stay(0, 200) + made_up.sweep(0, 200) + made_up.stay(200, 200)
+  points = first + made_up.sweep(200, 0) + made_up.sweep(0, 50) + made_up.stay(50, 200)
+  expect last_heating(points).heat == Heat { number: 1, count: 2, start: 0, end: 200 }
 }

@@ -3,6 +3,7 @@ import server/attachments
 import server/store
 import ./analysis { Analysis, Caveats, Multiple, Windows }
 import ./fit { Fit }
+import ./ramp { Heat }
 import ./sample { Sample }
 
 // What was uploaded. It never changes.
@@ -13,7 +14,10 @@ pub data Upload {
   export: attachments.File,
   points_in_export: Size,
   points_in_ramp: Size,
-  caveats: Caveats = Caveats {},  // A run that was read before these were sought has none.
+
+  // A run that an earlier build read has neither of these, and its ramp may include holds.
+  heat: Heat? = none,
+  caveats: Caveats = Caveats {},
 }
 
 pub type Run {

@@ -78,9 +78,7 @@ fn details(number: Int, upload: Upload) -> Html {
   """
     <p>{plain(upload.sample.mass)} mg, heated at {plain(upload.sample.heating_rate)} K/min.
     Uploaded on {time.date(upload.at).text()} as <a href="/runs/{number}/export">{upload.file_name}</a>.
-    <span class="note">The last full heating ramp is used, which has {upload.points_in_ramp.with_commas()}
-    of the export's {upload.points_in_export.with_commas()} readings.
-    {wording.holds(upload.caveats.holds)}</span></p>
+    <span class="note">{wording.ramp_used(upload)}</span></p>
     """
 }
 

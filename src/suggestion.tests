@@ -56,7 +56,7 @@ test "even around a broad step near an end, each window is at least half as wide
 }
 
 test "every ramp gets windows" (points: List<Point>) {
-  heating = ramp.last_full_heating(points) catch _ { return }
+  heating = ramp.last_heating(points) catch _ { return }
   _ = first_fit(heating.points, analysis.usual_multiple, Caveats { holds: heating.holds })
 }
 
@@ -186,7 +186,7 @@ test "a curve's recovery from a hold is never suggested as a transition" {
     point(t, (drift(t) + shift) * (1.0 - ((F64(hold) - t) / lag).exp()))
   })
 
-  heating = ramp.last_full_heating(before + made_up.stay(hold, 200) + after)
+  heating = ramp.last_heating(before + made_up.stay(hold, 200) + after)
   fitted = first_fit(heating.points, analysis.usual_multiple, Caveats { holds: heating.holds })
   expect fitted.verdict is not :transition(_)
 }

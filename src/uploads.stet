@@ -10,7 +10,7 @@ import ./analysis { Caveats }
 import ./curve { Point }
 import ./export { Unreadable }
 import ./fitting
-import ./ramp { NoRamp }
+import ./ramp { Heat, NoRamp }
 import ./run { Run, Upload }
 import ./sample { KelvinPerMinute, Milligrams, Name, Quantity, Sample }
 import ./state { database, State }
@@ -50,6 +50,7 @@ fn upload(_: Anyone<NoLimit>, request: Request, form: multipart.Form) -> Respons
         export: files[0],
         points_in_export: measured.points_in_export,
         points_in_ramp: measured.ramp.size,
+        heat: measured.heat,
         caveats: measured.caveats,
       }
 
@@ -75,17 +76,24 @@ fn add_run(edit state: State, new: Upload, measured: Measured) -> Int {
   state.last_number
 }
 
-type Measured { points_in_export: Size, ramp: List<Point>, outline: List<Point>, caveats: Caveats }
+type Measured {
+  points_in_export: Size,
+  ramp: List<Point>,
+  outline: List<Point>,
+  heat: Heat,
+  caveats: Caveats,
+}
   claim @outline == thinning.thin(@ramp)
 
 // The export is read before it's saved, so that the chemist hears at once if it's the wrong file.
 fn read_export(content: [u8], mass: Milligrams) -> Measured {
   points = export.read_points(content, mass) catch why { fail error.new(422, explain(why)) }
-  heating = ramp.last_full_heating(points) catch why { fail error.new(422, explain_no_ramp(why)) }
+  heating = ramp.last_heating(points) catch why { fail error.new(422, explain_no_ramp(why)) }
   Measured {
     points_in_export: points.size,
     outline: thinning.thin(heating.points),
     ramp: heating.points,
+    heat: heating.heat,
     caveats: Caveats { holds: heating.holds },
   }
 }

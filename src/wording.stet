@@ -3,7 +3,7 @@ import ./analysis { Transition, Verdict }
 import ./baseline
 import ./curve { Degrees }
 import ./layout { plain }
-import ./run { Run }
+import ./run { Run, Upload }
 
 // Four significant digits at least, since heat flows differ by many powers of ten.
 pub fn figure(value: F64) -> Text {
@@ -14,10 +14,24 @@ pub fn figure(value: F64) -> Text {
 
 pub fn degrees(found: Transition) -> Text { F64(found.temperature).to_fixed(2) }
 
+// Says which part of an export is plotted and fitted.
+pub fn ramp_used(upload: Upload) -> Text {
+  (used, total) = (upload.points_in_ramp.with_commas(), upload.points_in_export.with_commas())
+  share = "which has {used} of the export's {total} readings."
+  heat = upload.heat
+    else return "The last full heating ramp is used, {share} This run was read by an earlier version, which didn't look for holds or a narrower last heat. To have it read afresh, upload it under another name."
+
+  range = "from {tenths(heat.start)} to {tenths(heat.end)} °C"
+  "Heat {heat.number} of {heat.count} is used, {range}, {share} {holds(upload.caveats.holds)}"
+}
+
+fn tenths(temperature: Degrees) -> Text {
+  plain(temperature.round(1, :half_even) else panic("a temperature can be rounded"))
+}
+
 const most_holds_named = 10
 
-// Names the holds inside a ramp, if it has any.
-pub fn holds(temperatures: [Degrees]) -> Text {
+fn holds(temperatures: [Degrees]) -> Text {
   named = temperatures.first_items(most_holds_named).map(hold => "{plain(hold)} °C").join(", ")
   match temperatures.size {
     0 => ""
