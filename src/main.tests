@@ -901,3 +901,24 @@ test "a return to room temperature counts as a heat, but isn't used" {
     expect get("/runs/1").contains("Heat 1 of 2 is used, from -80 to 200 °C")
   })
 }
+
+test "a change in an export's last digit isn't a step" {
+  with_server(() => {
+    straight =
+      sweep(30, 180).map(it => point(F64(it.temperature), -0.2 - 0.00005 * F64(it.temperature)))
+    upload_points(straight, decimals: 3)
+    expect column("/fits.csv", "tg_c") == [""]
+    for multiple in ["5", "1"] {
+      fit_with([55, 65, 75, 85], multiple)
+      expect_refusal("export more decimals")
+    }
+  })
+}
+
+test "a real step is marked in an export with three decimals" {
+  with_server(() => {
+    upload_points(sweep(30, 180), decimals: 3)
+    fit_with(usual_windows)
+    expect_usual_mark()
+  })
+}
