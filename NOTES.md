@@ -1,8 +1,6 @@
 # Notes
 
 ## Open questions
-- Should a step have to exceed the export's last digit? A straight line written to three decimals has
-  no spread between changes of that digit, and for now one such change can be marked as a transition.
 - Should another kind of table in an export, such as a weight or a list of results, be skipped? Its
   headings can't be told from a note between two heats, so for now the export is refused. The lab's
   own files would settle this, and show whether the misreadings in README.md matter.
@@ -23,6 +21,7 @@
 7. Unless I picked the windows, a transition is marked only from windows that meet README.md's rule
    for a baseline. Otherwise I'm told why not. Rules 1 to 4 hold for suggested and picked windows alike.
 8. A hold never supplies a baseline's readings, and no transition is marked across one.
+9. No step is marked that's under two and a half units of its export's last digit.
 
 ## Other rules
 - A heating ramp is any rise of 5 °C or more, and a fall of 5 °C ends it. An export that has none is

@@ -37,6 +37,10 @@ million readings. Decimal commas are fine, but thousands separators aren't. It n
 that has `Temperature` or `Temp`, and `Heat Flow` or `DSC`. Units go after those names or in a row
 below: °C, K or °F, and µW, mW, W, mW/g, W/g or mW/mg. With no unit, °C and mW are assumed.
 
+An export's last digit is the finest decimal place to which any of its heat flows is written, trailing
+zeros and exponents included. No step under two and a half units of it is marked. If nothing else
+stops the mark, the reason says to export more decimals.
+
 Notes around the table are passed over. But the export is refused, with the line to look at, if a note
 below the headings has a number in one of those two columns, or if a note or another table makes it
 unclear which headings the readings belong under.
@@ -91,7 +95,8 @@ nothing, and the page and the CSV say that no clear step was found and that you 
 windows. The rule doesn't apply to windows that you pick.
 
 It doesn't try a window that has a hold within 5 °C of its inner end. It takes a pair with a hold
-between them only if no other meets the rule, and then marks nothing and says why.
+between them, or with a step that's too near the last digit, only if no other meets the rule. It then
+marks nothing and says why.
 
 It would rather give no number than a false one, and it has limits:
 - **It misses real steps** that are within about 15% of the ramp from an end, the start-up hook or a
@@ -101,8 +106,7 @@ It would rather give no number than a false one, and it has limits:
 - **It can be fooled by whatever has a step's shape.** A small melting peak that shifts the baseline
   by about a quarter of its height, or more, looks like an aged sample. Rarely, two broad peaks merge
   into the shape of a step. Two steps may be read as one if they're less than about 15% of the ramp
-  apart, or if one is much smaller. An export with too few decimals to show its noise has a step
-  wherever its last digit changes.
+  apart, or if one is much smaller.
 - Of several clear steps, it gives only the clearest.
 - A result that was saved before there was this rule keeps its number until you pick its windows.
 

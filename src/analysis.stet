@@ -1,11 +1,14 @@
 // Decides whether a curve has a glass transition between two windows, and where.
 import server/store
 import ./baseline { Baseline, Window }
-import ./curve { Celsius, Degrees, Point }
+import ./curve { Celsius, Degrees, LastDigit, Point }
 import ./meaning { Gap }
 
 // In W/g. Without a floor, rounding error would stand out from a curve that has no noise at all.
 pub const least_step = 1e-6
+
+// Rounding alone makes steps in an export that has too few decimals to show its noise.
+const least_step_in_digits = 2.5
 
 pub type Ratio = Decimal(2)
 pub type Multiple = Ratio where 1 <= it <= 1_000
@@ -17,6 +20,7 @@ pub data Windows { lower: Window, upper: Window } where lower.end < upper.start
 // What an export tells of its ramp that the points don't, and that may rule out a mark.
 pub data Caveats {
   holds: List<Degrees> = [],  // the temperatures of the holds that the ramp carries on across
+  last_digit: LastDigit = 0.0,
 }
 
 // The curve takes some degrees to recover from a hold, so one here could move the transition.
@@ -37,6 +41,7 @@ pub type Verdict =
   | never_halfway
   | untrusted_windows  // Only suggested windows get this.
   | hold_between(Degrees)
+  | too_few_decimals(height: F64, needed: F64)
 
 pub type Analysis {
   pub readonly windows: Windows,
@@ -81,15 +86,17 @@ pub fn analyze(
   claim identical(result.upper, baseline.fit(points, windows.upper))
 
   // Nothing is marked across a hold. Otherwise the mark is at half-height, or else the reason is
-  // true, and a clear step is always marked.
+  // true, and a clear step is always marked unless it's too near the export's last digit.
   claim if any hold in caveats.holds { meaning.is_between(hold, windows) } {
     result.verdict is :hold_between(named)
       and caveats.holds.has(named)
       and meaning.is_between(named, windows)
   } else if result.lower is some(below) and result.upper is some(above) {
     gap = meaning.gap_of(points, windows, below, above)
-    gap.bears_out(result.verdict, windows, multiple)
-      and if gap.has_clear_step(windows, multiple) { result.verdict is :transition(_) }
+    gap.bears_out(result.verdict, windows, multiple, caveats.last_digit)
+      and if gap.has_clear_step(windows, multiple) {
+        result.verdict is :transition(_) | :too_few_decimals(_, _)
+      }
   } else {
     result.verdict is :too_few_points
   }
@@ -99,12 +106,15 @@ pub fn analyze(
     every hold in caveats.holds { hold < windows.lower.end or hold > windows.upper.start }
   }
 
+  // No marked step could be a change or two in the export's last digit.
+  claim if result.verdict is :transition(found) { found.step.abs() >= 2.5 * caveats.last_digit }
+
   lower = baseline.fit(points, windows.lower)
   upper = baseline.fit(points, windows.upper)
   verdict: Verdict = if caveats.hold_between(windows) is some(hold) {
     :hold_between(hold)
   } else if lower is some(below) and upper is some(above) {
-    judge(points, windows, Baselines { lower: below, upper: above }, multiple)
+    judge(points, windows, Baselines { lower: below, upper: above }, multiple, caveats.last_digit)
   } else {
     :too_few_points
   }
@@ -132,10 +142,19 @@ fn Baselines.step_error_at(self, temperature: Celsius) -> F64 {
   @lower.error_at(F64(temperature)).hypot(@upper.error_at(F64(temperature)))
 }
 
-fn judge(points: [Point], windows: Windows, lines: Baselines, multiple: Multiple) -> Verdict {
+fn judge(
+  points: [Point],
+  windows: Windows,
+  lines: Baselines,
+  multiple: Multiple,
+  last_digit: LastDigit,
+) -> Verdict {
   spec gap = meaning.gap_of(points, windows, lines.lower, lines.upper)
-  claim gap.bears_out(result, windows, multiple)
-  claim if gap.has_clear_step(windows, multiple) { result is :transition(_) }
+  claim gap.bears_out(result, windows, multiple, last_digit)
+  claim if gap.has_clear_step(windows, multiple) {
+    result is :transition(_) | :too_few_decimals(_, _)
+  }
+
   claim if result is :transition(found) {
     windows.lower.end <= found.temperature <= windows.upper.start
       and stands_out(found, lines.lower, lines.upper, multiple)
@@ -162,6 +181,12 @@ fn judge(points: [Point], windows: Windows, lines: Baselines, multiple: Multiple
   needed_for_certainty = F64(multiple) * lines.step_error_at(temperature)
   prove identical(needed_for_certainty, gap.bar_for_certainty(multiple, temperature))
   if step.abs() < needed_for_certainty { return :step_uncertain(step.abs(), needed_for_certainty) }
+
+  // This comes last, so that the chemist exports again only if that would help.
+  needed_for_rounding = least_step_in_digits * last_digit
+  if not (step.abs() >= needed_for_rounding) {
+    return :too_few_decimals(step.abs(), needed_for_rounding)
+  }
 
   :transition(Transition { temperature, step })
 }

@@ -127,3 +127,13 @@ test "nothing is marked if a hold is between the windows, or at the inner end of
   hold: Degrees = each(75, 110, 125)
   expect analyze(points, usual, 5, Caveats { holds: [50, hold] }).verdict == :hold_between(hold)
 }
+
+test "a step has to reach two and a half units of the last digit, which is the last reason given" {
+  points = sampled(0.0, 0, t => if t < 100.0 { 0.0 } else { 0.625 })
+  expect analyze(points, usual, 1, Caveats { last_digit: 0.25 }).verdict is :transition(_)
+  expect analyze(points, usual, 1, Caveats { last_digit: 0.2501 }).verdict
+    is :too_few_decimals(_, _)
+
+  noisy = sampled(0.5, 0, t => step(t, 100.0, 0.625))
+  expect analyze(noisy, usual, 5, Caveats { last_digit: 1.0 }).verdict is :step_too_small(_, _)
+}

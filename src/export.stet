@@ -1,6 +1,6 @@
 // Reads the points in an instrument's export: a table of delimited text, with any notes around it.
 import ./columns { Columns }
-import ./curve { Celsius, Degrees, Flow, Point, WattsPerGram }
+import ./curve { Celsius, Degrees, Flow, LastDigit, Point, WattsPerGram }
 import ./sample { Milligrams }
 
 pub const max_points = 1_000_000
@@ -18,12 +18,16 @@ pub type Unreadable =
   | mixed_decimal_marks(Int)
   | out_of_range(Int)
 
-// Returns the export's points in the order that they were measured. An export with several
-// segments may repeat its headings, and each table is read by its own.
-pub fn read_points(export: [u8], mass: Milligrams) -> List<Point> {
+// The points are in the order that they were measured, and the last digit is the finest of theirs.
+pub data Readings { points: List<Point>, last_digit: LastDigit }
+
+data Reading { point: Point, last_digit: LastDigit }
+
+// An export with several segments may repeat its headings, and each table is read by its own.
+pub fn parse(export: [u8], mass: Milligrams) -> Readings {
   text = decode(export)
   var points = List<Point>(), current: Table? = none, line_number = 0
-  var last_with_units_row: Table? = none
+  var last_with_units_row: Table? = none, last_digit = F64.infinity()
   for raw_line in text.split('\n') {
     line_number += 1
     if raw_line.is_blank() { continue }
@@ -47,15 +51,16 @@ pub fn read_points(export: [u8], mass: Milligrams) -> List<Point> {
     }
 
     edit open = current else continue
-    point = open.read_line(line, line_number, mass) else continue
+    reading = open.read_line(line, line_number, mass) else continue
     if points.size == max_points { fail Unreadable.too_many_points }
-    points.push(point)
+    points.push(reading.point)
+    last_digit = min(last_digit, reading.last_digit)
   }
 
   last = current else fail Unreadable.no_headings
   last.check_nothing_was_skipped()
   if points.is_empty() { fail Unreadable.no_readings }
-  points
+  Readings { points, last_digit }
 }
 
 // The lines from one row of headings to the next.
@@ -78,7 +83,7 @@ fn columns_of_repeat(headings: Str, earlier: Table?) -> Columns? {
 }
 
 // Returns the line's reading, if it has one.
-fn Table.read_line(edit self, line: Str, line_number: Int, mass: Milligrams) -> Point? {
+fn Table.read_line(edit self, line: Str, line_number: Int, mass: Milligrams) -> Reading? {
   row = columns.cells(line, @columns.separator)
   is_comment = line.starts_with("#")
   match if is_comment { Row.words } else { read_row(row, @columns) } {
@@ -87,7 +92,7 @@ fn Table.read_line(edit self, line: Str, line_number: Int, mass: Milligrams) -> 
       if @other_headings_line is some(other) { fail Unreadable.unclear_headings(other) }
       @check_decimal_marks(row, line_number)
       @has_readings = true
-      return to_point(temperature, flow, @columns, mass)
+      return to_reading(temperature, flow, last_place(row[@columns.flow_at]), @columns, mass)
         else fail Unreadable.out_of_range(line_number)
     }
     :words => if not @has_readings {
@@ -183,11 +188,30 @@ fn read_cell(row: [Text], at: Size) -> Cell {
 
 fn read_number(cell: Str) -> F64? { cell.to_float() else cell.replace(",", ".").to_float() }
 
+// What a 1 in a number's last place is worth, such as 0.01 for "-2,50" or for "2.5e-1".
+fn last_place(number: Str) -> F64 {
+  (digits, exponent) = number.cut(if number.has('E') { 'E' } else { 'e' })
+  decimals = digits.cut(if digits.has(',') { ',' } else { '.' }).1?.size else 0
+  one: Text = if decimals == 0 { "1" } else { "0.{"0".repeat(decimals - 1)}1" }
+
+  // Only a zero can be written to a place that's too large for a float.
+  "{one}e{exponent else "0"}".to_float() else F64.infinity()
+}
+
 // Returns none if a reading is out of range.
-fn to_point(temperature: F64, flow: F64, layout: Columns, mass: Milligrams) -> Point? {
+fn to_reading(
+  temperature: F64,
+  flow: F64,
+  place: F64,
+  layout: Columns,
+  mass: Milligrams,
+) -> Reading? {
   temperature_unit = layout.temperature_unit else fail Unreadable.unknown_temperature_unit
   flow_unit = layout.flow_unit else fail Unreadable.unknown_flow_unit
   degrees = try Degrees.from_float(temperature_unit.to_celsius(temperature), :half_even)
   specific_flow = try Flow.from_float(flow_unit.to_watts_per_gram(flow, mass), :half_even)
-  Point { temperature: try Celsius.of(degrees), flow: try WattsPerGram.of(specific_flow) }
+  Reading {
+    point: Point { temperature: try Celsius.of(degrees), flow: try WattsPerGram.of(specific_flow) },
+    last_digit: flow_unit.to_watts_per_gram(place, mass),
+  }
 }

@@ -1,3 +1,5 @@
+fn read_points(export: [u8], mass: Milligrams) -> List<Point> { parse(export, mass).points }
+
 // Every sample here weighs 10 mg, so 5 mW is 0.5 W/g.
 fn read_text(text: Str) -> List<Point> { read_points(text, 10) }
 
@@ -125,4 +127,18 @@ test "a thousands separator isn't read as a decimal mark" {
   )
 
   expect read_text(export) fails :mixed_decimal_marks(3)
+}
+
+expect ["5", "-1200", "5.", ".5", "-0.200", "-2,50", "2.5e-1", "2,50E+03", "1e3"].map(last_place)
+  == [1.0, 1.0, 1.0, 0.1, 0.001, 0.01, 0.01, 10.0, 1_000.0]
+
+test "an export's last digit is the finest of any heat flow's, in W/g" {
+  (export, expected) = each(
+    ("Temp,Heat Flow (W/g)\n20.12345,-0.2\n21,-0.200\n22,0", 0.001),
+    ("Temp,Heat Flow (µW)\n20,-2000\n21,0e999", 0.0001),
+    ("Temp,Heat Flow (mW)\n20,-2.00\nTemp,Heat Flow (W/g)\n21,-0.20", 0.001),
+    ("Temp,Heat Flow (mW)\n20,-2.00\nTemp,Heat Flow (W/g)\n21,-0.2000", 0.0001),
+  )
+
+  expect (parse(export, 10).last_digit / expected - 1.0).abs() < 1e-12
 }

@@ -582,7 +582,7 @@ table Polymer | rises_at: Int | tg: Str | step: Str {
 fn upload_polymer(polymer: Polymer) -> Reply {
   rows = List.filled_by(33, at => {
     temperature = 20 + 5 * at
-    "{temperature},{if temperature < polymer.rises_at { "0" } else { polymer.step }}"
+    "{temperature},{if temperature < polymer.rises_at { "0.0" } else { polymer.step }}"
   })
 
   upload(polymer.name, "Temperature,Heat Flow (W/g)\n{rows.join("\n")}")

@@ -2,7 +2,7 @@
 // the code that it judges, so that a slip there can't change both.
 import ./analysis { Multiple, Transition, Verdict, Windows }
 import ./baseline { Baseline }
-import ./curve { Celsius, Degrees, Point }
+import ./curve { Celsius, Degrees, LastDigit, Point }
 
 // Two fitted lines, and the readings from the end of one's window to the start of the other's.
 pub spec data Gap { lower: Baseline, upper: Baseline, readings: List<Point> }
@@ -122,16 +122,33 @@ pub spec fn Gap.bears_out_mark(
 }
 
 // A refusal's reason holds of the curve, and its numbers are the real ones.
-pub spec fn Gap.bears_out(self, verdict: Verdict, windows: Windows, multiple: Multiple) -> Bool {
+pub spec fn Gap.bears_out(
+  self,
+  verdict: Verdict,
+  windows: Windows,
+  multiple: Multiple,
+  last_digit: LastDigit,
+) -> Bool {
   widest = max(@step(windows.lower.end).abs(), @step(windows.upper.start).abs())
   match verdict {
-    :transition(found) => @bears_out_mark(found, windows, multiple)
+    :transition(found) =>
+      @bears_out_mark(found, windows, multiple) and found.step.abs() >= 2.5 * last_digit
     :step_too_small(height, needed) => not (height >= needed)
       and identical(needed, @bar(multiple))
       and (identical(height, widest) or any at: Celsius { @is_step_at_half_height(at, height) })
     :step_uncertain(height, needed) => height < needed and any at: Celsius {
       @is_step_at_half_height(at, height) and identical(needed, @bar_for_certainty(multiple, at))
     }
+
+    // Nothing else stops the mark.
+    :too_few_decimals(height, needed) => not (height >= needed)
+      and identical(needed, 2.5 * last_digit)
+      and not @lines_meet(windows)
+      and any at: Celsius {
+        @is_step_at_half_height(at, height)
+          and height >= @bar(multiple)
+          and not (height < @bar_for_certainty(multiple, at))
+      }
     :baselines_cross => @lines_meet(windows)
     :never_halfway => not @starts_short_and_ends_past()
 

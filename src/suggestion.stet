@@ -55,10 +55,11 @@ fn suggest(points: [Point], caveats: Caveats) -> Windows {
         if width < half_gap { continue }
         if half_gap + width > min(middle, 100 - middle) { continue }
         windows = span.windows(middle, half_gap, width)
-        is_allowed = caveats.hold_between(windows) is none
-        if is_allowed and has_hold_near_gap(windows, caveats) { continue }
+        if only_just_clear_a_hold(windows, caveats) { continue }
         clarity = clarity_of(analysis.analyze(coarse, windows, analysis.usual_multiple), coarse)
           else continue
+        is_allowed = analysis.analyze(coarse, windows, analysis.usual_multiple, caveats).verdict
+          is :transition(_)
         is_better = if is_allowed == is_best_allowed { clarity > best_clarity } else { is_allowed }
         if is_better {
           is_best_allowed = is_allowed
@@ -72,8 +73,8 @@ fn suggest(points: [Point], caveats: Caveats) -> Windows {
   best
 }
 
-fn has_hold_near_gap(windows: Windows, caveats: Caveats) -> Bool {
-  caveats.holds.any(hold => {
+fn only_just_clear_a_hold(windows: Windows, caveats: Caveats) -> Bool {
+  caveats.hold_between(windows) is none and caveats.holds.any(hold => {
     windows.lower.end - room_for_a_hold < hold < windows.upper.start + room_for_a_hold
   })
 }

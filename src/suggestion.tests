@@ -190,3 +190,14 @@ test "a curve's recovery from a hold is never suggested as a transition" {
   fitted = first_fit(heating.points, analysis.usual_multiple, Caveats { holds: heating.holds })
   expect fitted.verdict is not :transition(_)
 }
+
+test "a real step is preferred to a change in the last digit, though that has no spread at all" {
+  points = sampled(0.0, 0, t => {
+    ripple = if t > 100.0 { 0.002 * (t * 7.0).sin() } else { 0.0 }
+    ((step(t, 140.0, 0.03) + ripple) * 1e3).round() / 1e3 + if t > 50.0 { 0.001 } else { 0.0 }
+  })
+
+  expect is_found_near(points, 50.0, 0.002)
+  fitted = first_fit(points, analysis.usual_multiple, Caveats { last_digit: 0.001 })
+  expect fitted.verdict is :transition(found) and 139 < found.temperature < 141
+}

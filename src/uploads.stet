@@ -87,14 +87,17 @@ type Measured {
 
 // The export is read before it's saved, so that the chemist hears at once if it's the wrong file.
 fn read_export(content: [u8], mass: Milligrams) -> Measured {
-  points = export.read_points(content, mass) catch why { fail error.new(422, explain(why)) }
-  heating = ramp.last_heating(points) catch why { fail error.new(422, explain_no_ramp(why)) }
+  readings = export.parse(content, mass) catch why { fail error.new(422, explain(why)) }
+  heating = ramp.last_heating(readings.points) catch why {
+    fail error.new(422, explain_no_ramp(why))
+  }
+
   Measured {
-    points_in_export: points.size,
+    points_in_export: readings.points.size,
     outline: thinning.thin(heating.points),
     ramp: heating.points,
     heat: heating.heat,
-    caveats: Caveats { holds: heating.holds },
+    caveats: Caveats { holds: heating.holds, last_digit: readings.last_digit },
   }
 }
 

@@ -19,7 +19,7 @@ pub fn ramp_used(upload: Upload) -> Text {
   (used, total) = (upload.points_in_ramp.with_commas(), upload.points_in_export.with_commas())
   share = "which has {used} of the export's {total} readings."
   heat = upload.heat
-    else return "The last full heating ramp is used, {share} This run was read by an earlier version, which didn't look for holds or a narrower last heat. To have it read afresh, upload it under another name."
+    else return "The last full heating ramp is used, {share} This run was read by an earlier version, which didn't look for holds, a narrower last heat or too few decimals. To have it read afresh, upload it under another name."
 
   range = "from {tenths(heat.start)} to {tenths(heat.end)} °C"
   "Heat {heat.number} of {heat.count} is used, {range}, {share} {holds(upload.caveats.holds)}"
@@ -58,6 +58,7 @@ fn reason(verdict: Verdict) -> Text {
       "The baselines meet or cross between the windows, so they don't frame a step."
     :never_halfway => "The readings between the windows don't start nearer the lower baseline and end nearer the upper."
     :untrusted_windows => "The curve isn't two straight, parallel stretches with one step between them, so they can't be trusted as baselines."
+    :too_few_decimals(height, needed) => "The step of {figure(height)} W/g could come from rounding to the export's last digit. It would have to be {figure(needed)} W/g, so export more decimals."
     :hold_between(hold) => "The hold at {plain(hold)} °C lies between the windows, and the curve takes some degrees to recover from a hold."
   }
 }

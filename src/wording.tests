@@ -19,6 +19,10 @@ test "each refusal is put in its own words, with its numbers in their places" {
     (:baselines_cross, "meet or cross between the windows"),
     (:never_halfway, "don't start nearer the lower baseline and end nearer the upper"),
     (:untrusted_windows, "can't be trusted as baselines"),
+    (
+      :too_few_decimals(0.25, 0.5),
+      "step of 0.2500 W/g could come from rounding to the export's last digit. It would have to be 0.5000 W/g",
+    ),
     (:hold_between(110.5), "hold at 110.5 °C lies between the windows"),
   )
 

@@ -80,9 +80,9 @@ test "readings are in their export's own units, whatever stands around those" (
   again = layout.headings() + if repeats_units { layout.units() } else { layout.asides(below) }
   text = first + layout.reading() + again + layout.reading()
   if layout.signal is :microvolts {
-    expect export.read_points(text, 10) fails :unknown_flow_unit
+    expect export.parse(text, 10) fails :unknown_flow_unit
   } else {
-    expect export.read_points(text, 10) == [reading, reading]
+    expect export.parse(text, 10).points == [reading, reading]
   }
 }
 
@@ -126,7 +126,7 @@ test "an export gives all of its readings and no others, or else is refused" (se
     if other_table is not none or layout.signal is :microvolts { is_plain = false }
   }
 
-  points = export.read_points(text, 10) catch export.Unreadable(_) {
+  points = export.parse(text, 10).points catch export.Unreadable(_) {
     expect not is_plain
     return
   }
@@ -155,7 +155,7 @@ test "numbers are read at their own size, or else refused, however they're writt
   })
 
   text = "Temperature;Heat Flow (µW)\n{rows.join("\n")}"
-  points = export.read_points(text, 10) catch export.Unreadable(_) {
+  points = export.parse(text, 10).points catch export.Unreadable(_) {
     expect is_grouped and flows.any(flow => flow.abs() >= 1_000)
     return
   }
