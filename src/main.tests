@@ -969,3 +969,20 @@ test "a step is marked just if it's two and a half units of the last digit, howe
     }
   })
 }
+
+test "units that come before their columns' names are read" {
+  rows = sweep(30, 180).map(it => Point { ..it, temperature: it.temperature + 273.15 })
+  with_server(() => {
+    expect upload("PS", "(K) Temperature,(W/g) Heat Flow\n{rows_of(rows)}").status() == 303
+    wait_for_fits()
+    expect_usual_mark()
+  })
+}
+
+test "a heat flow in percent is refused" {
+  with_server(() => {
+    refused = upload("PS", "Temperature,Heat Flow (%)\n{rows_of(sweep(30, 180))}")
+    expect refused.status() == 422 and refused.contains("The heat flow must be in")
+    expect linked_runs(get("/")).is_empty()
+  })
+}
