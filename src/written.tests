@@ -16,7 +16,10 @@ table Signal | unit: Str | reading: Str {
   microwatts | "µW"      | "-5000"
   per_gram   | "W/g"     | "-0.5"
   microvolts | "µV"      | "7"  // It's uncalibrated, so it has to be refused.
+  percent    | "%"       | "7"  // So has this.
 }
+
+fn Signal.is_known(self) -> Bool { not (self is :microvolts | :percent) }
 
 table Separator | text: Str {
   comma         | ","
@@ -24,7 +27,7 @@ table Separator | text: Str {
   tab           | "\t"
 }
 
-type UnitsPlace = headings | row | comment
+type UnitsPlace = after_name | before_name | bare_before_name | row | comment
 
 data Layout {
   scale: Scale,
@@ -40,13 +43,17 @@ fn Layout.line(self, temperature: Str, flow: Str) -> Text {
 }
 
 fn Layout.headings(self) -> Text {
-  if @units_place is not :headings { return @line("Temperature", "Heat Flow") }
-  @line("Temperature ({@scale.unit})", "Heat Flow ({@signal.unit})")
+  match @units_place {
+    :after_name => @line("Temperature ({@scale.unit})", "Heat Flow ({@signal.unit})")
+    :before_name => @line("({@scale.unit}) Temperature", "[{@signal.unit}] Heat Flow")
+    :bare_before_name => @line("{@scale.unit} Temperature", "{@signal.unit} Heat Flow")
+    :row | :comment => @line("Temperature", "Heat Flow")
+  }
 }
 
 fn Layout.units(self) -> Text {
   match @units_place {
-    :headings => ""
+    :after_name | :before_name | :bare_before_name => ""
     :row => @line(@scale.unit, @signal.unit)
     :comment => "#{@line(@scale.unit, @signal.unit)}"
   }
@@ -79,7 +86,7 @@ test "readings are in their export's own units, whatever stands around those" (
   first = layout.headings() + layout.asides(above) + layout.units() + layout.asides(below)
   again = layout.headings() + if repeats_units { layout.units() } else { layout.asides(below) }
   text = first + layout.reading() + again + layout.reading()
-  if layout.signal is :microvolts {
+  if not layout.signal.is_known() {
     expect export.parse(text, 10) fails :unknown_flow_unit
   } else {
     expect export.parse(text, 10).points == [reading, reading]
@@ -123,7 +130,7 @@ test "an export gives all of its readings and no others, or else is refused" (se
       text += layout.line("Temperature", other.heading) + layout.line("140", "95")
     }
 
-    if other_table is not none or layout.signal is :microvolts { is_plain = false }
+    if other_table is not none or not layout.signal.is_known() { is_plain = false }
   }
 
   points = export.parse(text, 10).points catch export.Unreadable(_) {
