@@ -53,6 +53,9 @@
 - A row between the headings and the first reading gives the units if it has a known unit under either
   heading, even in a `#` comment. Until then, any other words there are taken for unknown units, unless
   they're in a comment. Headings that are repeated keep their units, unless they're given new ones.
+- A heading is refused if it has different known units before and after its name. With no unit after
+  it, it's refused if it opens with an unknown one in brackets, or has a unit among other words before
+  the name, as in `Sample F Temperature`.
 - An export is refused if it's unclear which headings its readings belong under. That's so if they
   follow a row with other words under both headings, as another table's do, or if later headings have
   rows of numbers below them but no readings. A comment counts as such a row only if the table's own

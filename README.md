@@ -34,8 +34,9 @@ The pages' forms work from a script too:
 
 A table separated by commas, semicolons or tabs, in UTF-8, Latin-1 or UTF-16, of up to 32 MiB and a
 million readings. Decimal commas are fine, but thousands separators aren't. It needs a row of headings
-that has `Temperature` or `Temp`, and `Heat Flow` or `DSC`. Units go after those names or in a row
-below: °C, K or °F, and µW, mW, W, mW/g, W/g or mW/mg. With no unit, °C and mW are assumed.
+that has `Temperature` or `Temp`, and `Heat Flow` or `DSC`. Units go before or after those names, or
+in a row below: °C, K or °F, and µW, mW, W, mW/g, W/g or mW/mg. With no unit, °C and mW are assumed.
+Any other unit, such as `%`, is refused.
 
 An export's last digit is the finest decimal place to which any of its heat flows is written, trailing
 zeros and exponents included. No step under two and a half units of it is marked. If nothing else
@@ -46,7 +47,8 @@ below the headings has a number in one of those two columns, or if a note or ano
 unclear which headings the readings belong under.
 
 Check a run's plot and its count of readings, since **these are still misread without a warning:**
-- A unit that comes before its column's name, or that has no letters, such as `%`.
+- An unusual unit before its column's name, if the heading doesn't open with it in brackets, as in
+  `BTU/h Heat Flow`.
 - Thousands separators, if no reading has a decimal mark.
 - A note between readings that could be the table's own headings, such as `Second heat, DSC, same temp`
   in a table of three columns with commas.

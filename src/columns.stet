@@ -24,11 +24,19 @@ pub data Columns {
 }
 
 pub const separators: [csv.Separator] = ['\t', ';', ',']
-const punctuation = ascii_set_where(c => not c.is_letter() and not c.is_digit())
+const punctuation = ascii_set_where(c => not c.is_letter() and not c.is_digit() and c != '%')
+const comment_marks = ascii_set("#% ")
 
 // These may stand beside a unit, and don't change it.
 const filler: [Str] = ["deg", "degrees", "per", "endo", "exo", "up", "down"]
 const per_gram_words: [Str] = ["normalized", "normalised", "specific"]
+
+// Before a name, one of these shows that the words there may give a unit other than the default.
+const temperature_unit_words: [Str] = ["k", "kelvin", "f", "degf", "uv", "mv"]
+
+const flow_unit_words: [Str] = [
+  "uw", "w", "kw", "g", "mg", "kg", "uv", "mv", "v", "mcal", "cal", "mj", "j", "%",
+]
 
 pub fn TemperatureUnit.to_celsius(self, reading: F64) -> F64 {
   match self {
@@ -46,7 +54,8 @@ pub fn FlowUnit.to_watts_per_gram(self, reading: F64, mass: Milligrams) -> F64 {
 pub fn Columns.headed_by(line: Str) -> Columns? {
   if not line.lower_ascii().contains("temp") { return none }
   for separator in separators {
-    headings = cells(line, separator).map(cell => words(cell))
+    row = cells(line, separator)
+    headings = row.map(cell => words(cell))
     flow_at = headings.find_where(heading => after_flow(heading) is not none) else continue
 
     // Some instruments give the programmed temperature first, and the sample's own after it.
@@ -61,9 +70,9 @@ pub fn Columns.headed_by(line: Str) -> Columns? {
       separator,
       count: headings.size,
       temperature_at,
-      temperature_unit: temperature_unit_of_heading(headings[temperature_at]),
+      temperature_unit: temperature_unit_of_heading(row[temperature_at]),
       flow_at,
-      flow_unit: flow_unit_of_heading(headings[flow_at]),
+      flow_unit: flow_unit_of_heading(row[flow_at]),
     }
   }
 
@@ -93,7 +102,11 @@ pub fn Columns.are_named_in(self, row: [Text]) -> Bool {
 }
 
 fn unit_at(row: [Text], at: Size) -> List<Text>? {
-  unit = words(try row.get(at))
+  cell = try row.get(at)
+
+  // A % that only begins a line marks a comment, and isn't a unit.
+  is_marked = at == 0 and cell.starts_with("%") and (cell != "%" or row.size == 1)
+  unit = words(if is_marked { cell.trim_chars("%") } else { cell })
   if unit_name(unit).is_empty() { none } else { unit }
 }
 
@@ -111,7 +124,10 @@ pub fn cells(line: Str, separator: csv.Separator) -> List<Text> {
 // Turns "DSC/(mW/mg)" into ["dsc", "mw", "mg"].
 fn words(cell: Str) -> List<Text> {
   plain = cell.lower_ascii().replace("°", " ").replace("º", " ").replace("µ", "u").replace("μ", "u")
-  plain.split_in(punctuation).filter(word => not word.is_empty()).map(word => Text(word))
+  plain.replace("%", " % ")
+    .split_in(punctuation)
+    .filter(word => not word.is_empty())
+    .map(word => Text(word))
 }
 
 fn is_temperature(heading: [Text]) -> Bool { after_temperature(heading) is not none }
@@ -135,8 +151,34 @@ fn after_flow(heading: [Text]) -> [Text]? {
 
 fn unit_name(unit: [Text]) -> Text { unit.filter(word => not filler.has(word)).join("/") }
 
-fn temperature_unit_of_heading(heading: [Text]) -> TemperatureUnit? {
-  temperature_unit((try after_temperature(heading)).filter(word => word != "sample"))
+// Returns those of the words before a heading's name that give its unit: any in the brackets that
+// it opens with, or all of them if the others have one of `unit_words`.
+fn leading_unit(cell: Str, before: [Text], unit_words: [Str]) -> List<Text> {
+  plain = cell.trim_chars(comment_marks).replace("[", "(").replace("]", ")")
+  bracketed = Set.of(words(plain.strip_prefix("(")?.cut(')').0 else ""))
+  has_bare_unit = before.any(word => unit_words.has(word) and not bracketed.has(word))
+  before.filter(word => {
+    is_label = word == "sample" or word.to_u64() is not none
+    not per_gram_words.has(word) and (has_bare_unit or (bracketed.has(word) and not is_label))
+  })
+}
+
+// The unit after a name decides, unless a known one before it disagrees.
+fn either_unit<U: Equal + Copy>(
+  leading: [Text],
+  trailing: [Text],
+  unit_of: fn([Text]) -> U?,
+) -> U? {
+  if unit_name(trailing).is_empty() { return unit_of(leading) }
+  if unit_name(leading).is_empty() or unit_of(leading) is none { return unit_of(trailing) }
+  if unit_of(leading) == unit_of(trailing) { unit_of(trailing) } else { none }
+}
+
+fn temperature_unit_of_heading(cell: Str) -> TemperatureUnit? {
+  heading = words(cell)
+  after = try after_temperature(heading)
+  leading = leading_unit(cell, heading[..heading.size - after.size - 1], temperature_unit_words)
+  either_unit(leading, after.filter(word => word != "sample"), unit => temperature_unit(unit))
 }
 
 fn temperature_unit(unit: [Text]) -> TemperatureUnit? {
@@ -148,10 +190,15 @@ fn temperature_unit(unit: [Text]) -> TemperatureUnit? {
   }
 }
 
-fn flow_unit_of_heading(heading: [Text]) -> FlowUnit? {
-  unit = (try after_flow(heading)).filter(word => word != "sample" and not per_gram_words.has(word))
+fn flow_unit_of_heading(cell: Str) -> FlowUnit? {
+  heading = words(cell)
+  after = try after_flow(heading)
+  before = heading[..heading.size - after.size - 1].filter(word => word != "heat")
+  leading = leading_unit(cell, before, flow_unit_words)
+  trailing = after.filter(word => word != "sample" and not per_gram_words.has(word))
   is_per_gram = heading.any(word => per_gram_words.has(word))
-  if is_per_gram and unit_name(unit).is_empty() { :watts_per_gram } else { flow_unit(unit) }
+  if is_per_gram and unit_name(leading + trailing).is_empty() { return :watts_per_gram }
+  either_unit(leading, trailing, unit => flow_unit(unit))
 }
 
 fn flow_unit(unit: [Text]) -> FlowUnit? {

@@ -142,3 +142,32 @@ test "an export's last digit is the finest of any heat flow's, in W/g" {
 
   expect (parse(export, 10).last_digit / expected - 1.0).abs() < 1e-12
 }
+
+test "a unit before a name is read, and other words there are passed over" {
+  export = each(
+    "# (K) Program Temperature,(W/g) Sample Heat Flow\n293.65,-0.5",
+    "(K) Temperature (K),mW/mg DSC\n293.65,-0.5",
+    "(°C) Furnace Temp,(mW) Normalized Heat Flow\n20.5,-5",
+    "Temp,W/g Normalized Heat Flow\n20.5,-0.5",
+    "(Sample) Temp,(Normalized) Heat Flow\n20.5,-0.5",
+    "[1] Temperature,[2] Unsubtracted Heat Flow\n20.5,-5",
+    "[Temperature],[Heat Flow]\n20.5,-5",
+    "Type K Temperature (°C),(Corrected) Heat Flow (mW)\n20.5,-5",
+    "% Temperature,Heat Flow\n%\n%-----\n20.5,-5",
+    "%Temperature,Heat Flow\n%K,W/g\n293.65,-0.5",
+  )
+
+  expect read_text(export) == one_point
+}
+
+test "a unit that's unknown or unclear is refused, on either side of its name" {
+  for heading in ["(K) Temp (°C)", "(°R) Temp", "Sample F Temp", "Sample (K) Temp", "Temp (%)"] {
+    expect read_text("{heading},Heat Flow\n20,1") fails :unknown_temperature_unit
+  }
+
+  for heading in [
+    "(W/g) DSC (mW)", "(BTU/h) DSC", "Raw W/g DSC", "DSC/%", "Normalized DSC (%)", "DSC (‰)",
+  ] {
+    expect read_text("Temp,{heading}\n20,1") fails :unknown_flow_unit
+  }
+}
