@@ -986,3 +986,12 @@ test "a heat flow in percent is refused" {
     expect linked_runs(get("/")).is_empty()
   })
 }
+
+test "readings that change separator are refused, with the line" {
+  rest = rows_of(sweep(180, 30) + sweep(30, 180, middle: 120.0)).replace(",", ";")
+  with_server(() => {
+    refused = upload("PS", per_gram_headings + rows_of(sweep(30, 180)) + rest)
+    expect refused.status() == 422 and refused.contains("Line 1503 of the export")
+    expect linked_runs(get("/")).is_empty()
+  })
+}
