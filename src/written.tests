@@ -169,3 +169,44 @@ test "numbers are read at their own size, or else refused, however they're writt
 
   expect points.map(point => (point.flow * 10_000).to_int(:down)) == flows
 }
+
+type Place = Int where 0 <= it <= 3
+
+// The table has three readings, and the stray one may come before, among or after them.
+test "a reading with another separator is never dropped, and the refusal gives its line" (
+  layout: Layout,
+  place: Place,
+  has_decimal_commas: Bool,
+) {
+  if not layout.signal.is_known() { return }
+  other = each(",", ";", "\t", " ", "   ", "|")
+  if other == layout.separator.text { return }
+
+  (heading, cell) = each(("", ""), ("Time", "0.5"), ("Segment", "Heating"))
+  var above = layout.headings() + layout.units(), own = layout.reading()
+  if heading != "" {
+    above = above.lines()
+      .map(
+        line => "{if line.starts_with("#") { "#" } else { heading }}{layout.separator.text}{line.trim_prefix("#")}\n"
+      )
+      .join("")
+    own = "{cell}{layout.separator.text}{own}"
+  }
+
+  var stray = own.replace(layout.separator.text, other)
+  if has_decimal_commas and other != "," { stray = stray.replace(".", ",") }
+  text = above + own.repeat(place) + stray + own.repeat(3 - place)
+  line = above.count("\n") + place + 1
+  expect refused_line(text) == some(line)
+}
+
+fn refused_line(text: Str) -> Int? {
+  _ = export.parse(text, 10) catch why {
+    return match why {
+      :damaged_row(line) => line
+      else => none
+    }
+  }
+
+  none
+}
