@@ -60,6 +60,8 @@
   follow a row with other words under both headings, as another table's do, or if later headings have
   rows of numbers below them but no readings. A comment counts as such a row only if the table's own
   headings are in one.
+- A line counts as a reading with another separator if, split that way, it has numbers under both
+  headings, or two numbers and nothing else. A comment never does.
 - A table's readings may have decimal points or decimal commas. With both, the export is refused.
 - If several columns fit, the first is used, except that a sample's temperature is preferred.
 - Uploading the same export with the same name, mass and heating rate gives the existing run.

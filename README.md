@@ -43,8 +43,9 @@ zeros and exponents included. No step under two and a half units of it is marked
 stops the mark, the reason says to export more decimals.
 
 Notes around the table are passed over. But the export is refused, with the line to look at, if a note
-below the headings has a number in one of those two columns, or if a note or another table makes it
-unclear which headings the readings belong under.
+below the headings has a number in one of those two columns, if a note or another table makes it
+unclear which headings the readings belong under, or if the readings change separator without new
+headings.
 
 Check a run's plot and its count of readings, since **these are still misread without a warning:**
 - An unusual unit before its column's name, if the heading doesn't open with it in brackets, as in
@@ -52,7 +53,8 @@ Check a run's plot and its count of readings, since **these are still misread wi
 - Thousands separators, if no reading has a decimal mark.
 - A note between readings that could be the table's own headings, such as `Second heat, DSC, same temp`
   in a table of three columns with commas.
-- Readings that change to another separator without new headings. They're skipped.
+- Readings that change, without new headings, to a separator other than a comma, a semicolon, a tab,
+  `|` or spaces. They're skipped.
 
 A stored run is never read again, and uploading it with the same details gives the same run. To have
 an export read afresh by a newer build, upload it under another name.

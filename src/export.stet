@@ -1,10 +1,14 @@
 // Reads the points in an instrument's export: a table of delimited text, with any notes around it.
+import csv
 import ./columns { Columns }
 import ./curve { Celsius, Degrees, Flow, LastDigit, Point, WattsPerGram }
 import ./sample { Milligrams }
 
 pub const max_points = 1_000_000
 pub const max_line_bytes = 100_000
+
+// Besides spaces, these may separate readings that would otherwise be skipped as notes.
+const other_separators: [csv.Separator] = ['\t', ';', ',', '|']
 
 pub type Unreadable =
   | no_headings
@@ -15,6 +19,7 @@ pub type Unreadable =
   | long_line(Int)
   | damaged_row(Int)
   | unclear_headings(Int)
+  | changed_separator(Int)
   | mixed_decimal_marks(Int)
   | out_of_range(Int)
 
@@ -75,6 +80,7 @@ type Table {
   has_decimal_points: Bool = false,
   has_decimal_commas: Bool = false,
   other_headings_line: Int? = none,
+  other_separator_line: Int? = none,
 }
 
 // Headings that are repeated keep their units, unless they're given new ones.
@@ -90,6 +96,7 @@ fn Table.read_line(edit self, line: Str, line_number: Int, mass: Milligrams) -> 
     :numbers(temperature, flow) => {
       // Nothing tells a note in the table from the headings of a different one.
       if @other_headings_line is some(other) { fail Unreadable.unclear_headings(other) }
+      if @other_separator_line is some(other) { fail Unreadable.changed_separator(other) }
       @check_decimal_marks(row, line_number)
       @has_readings = true
       return to_reading(temperature, flow, last_place(row[@columns.flow_at]), @columns, mass)
@@ -112,7 +119,35 @@ fn Table.read_line(edit self, line: Str, line_number: Int, mass: Milligrams) -> 
     @has_skipped_numbers = has_two_numbers(line)
   }
 
+  // Until the table has a reading, its headings may be only a note.
+  if not is_comment and @other_separator_line is none and @has_other_separator(line, row) {
+    if @has_readings { fail Unreadable.changed_separator(line_number) }
+    @other_separator_line = line_number
+  }
+
   none
+}
+
+// Whether a line that gave no reading looks like one when it's split another way: it has numbers
+// under both headings, or it has nothing else.
+fn Table.has_other_separator(self, line: Str, row: [Text]) -> Bool {
+  if not line.bytes.any(byte => byte.is_digit()) { return false }
+
+  // The table's own row may stop short, even after one number with a decimal comma.
+  if has_only_numbers(row) and (row.size > 1 or @has_decimal_commas) { return false }
+
+  var splits = other_separators
+    .filter(separator => separator != @columns.separator and line.has(separator))
+    .map(separator => columns.cells(line, separator))
+  splits.push(line.words().map(word => Text(word)))
+  splits.any(cells => {
+    read_row(cells, @columns) is :numbers(_, _)
+      or (has_only_numbers(cells) and cells.count(cell => cell != "") >= 2)
+  })
+}
+
+fn has_only_numbers(cells: [Text]) -> Bool {
+  cells.all(cell => cell.is_empty() or read_number(cell) is not none)
 }
 
 // If the readings have both points and commas, one of those separates thousands.
@@ -130,9 +165,9 @@ fn Table.check_decimal_marks(edit self, row: [Text], line_number: Int) {
 // If a table has numbers but no readings, its headings may be only a note, which hides the rest of
 // the table before it.
 fn Table.check_nothing_was_skipped(self) {
-  if @has_skipped_numbers and not @has_readings and not @is_first {
-    fail Unreadable.unclear_headings(@headings_line)
-  }
+  if @has_readings or @is_first { return }
+  if @has_skipped_numbers { fail Unreadable.unclear_headings(@headings_line) }
+  if @other_separator_line is some(other) { fail Unreadable.changed_separator(other) }
 }
 
 fn has_two_numbers(line: Str) -> Bool {

@@ -171,3 +171,20 @@ test "a unit that's unknown or unclear is refused, on either side of its name" {
     expect read_text("Temp,{heading}\n20,1") fails :unknown_flow_unit
   }
 }
+
+test "readings in another separator are refused, even with other columns or under repeated headings" {
+  expect read_text("Time,Temp,DSC\n0,20.5,-5\n20.5;-5") fails :changed_separator(3)
+  expect read_text("Temp;DSC\n20;-5\n21,5") fails :changed_separator(3)
+  expect read_text("Temp,DSC\n20.5,-5\nTemp,DSC\n20.5 -5") fails :changed_separator(4)
+}
+
+test "a short row, a comment or a note with numbers isn't taken for another separator" {
+  export = each(
+    "Time\tTemp\tDSC\n0\t20.5\t-5\n1\t21",
+    "Time, Temp, DSC\n0, 20.5, -5\n1, 21",
+    "Temp;DSC\n20,5;-5\n20,6",
+    "Temp,DSC\n20.5,-5\n#20.5;-5\nSegment 2 of 3\nIndium\t156.6\t28.7\n2027-01-07 12:30",
+  )
+
+  expect read_text(export) == one_point
+}

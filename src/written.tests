@@ -203,7 +203,7 @@ test "a reading with another separator is never dropped, and the refusal gives i
 fn refused_line(text: Str) -> Int? {
   _ = export.parse(text, 10) catch why {
     return match why {
-      :damaged_row(line) => line
+      :damaged_row(line) | :changed_separator(line) => line
       else => none
     }
   }
