@@ -76,6 +76,7 @@ The rule takes the readings to be evenly spaced in time, and it has limits:
   or that wanders too far to crowd a quarter of a degree. Those are fitted as part of the ramp.
 - A stretch at under about 1/24 of the usual rate is taken for a row of holds, or at under 1/6 if it's
   written in whole degrees. If over half of the range is slow, that's the usual rate.
+- Far slower cooling next to an end of the ramp may count as a hold there, which costs it a degree.
 - Holds less than about 0.75 °C apart are named as one.
 - The recovery after a hold is kept. Check a window that has a hold inside it or just below it, above
   all if the hold is near the window's inner end.
@@ -99,8 +100,8 @@ nothing, and the page and the CSV say that no clear step was found and that you 
 windows. The rule doesn't apply to windows that you pick.
 
 It doesn't try a window that has a hold within 5 °C of its inner end. It takes a pair with a hold
-between them, or with a step that's too near the last digit, only if no other meets the rule. It then
-marks nothing and says why.
+between them only if that's ten times as clear as any other, and one whose step is too near the last
+digit only if no other meets the rule. It then marks nothing, and says why.
 
 It would rather give no number than a false one, and it has limits:
 - **It misses real steps** that are within about 15% of the ramp from an end, the start-up hook or a

@@ -17,6 +17,10 @@ const widths = [7, 10, 20]
 // recovers, so the recovery could pass for a step.
 const room_for_a_hold: Degrees = 5
 
+// A pair with a hold between can't give a mark, so a less clear one is preferred. But one that's
+// far less clear has crowded the step to get round the hold, and would understate it.
+const worth_across_a_hold = 0.1
+
 data Span { coldest: Celsius, hottest: Celsius } where hottest - coldest >= ramp.least_turn
 
 fn Span.of_ramp(points: [Point]) -> Span {
@@ -42,12 +46,12 @@ pub fn are_trusted(points: [Point], windows: Windows) -> Bool {
   trust.is_met(analysis.analyze(coarse, windows, analysis.usual_multiple), coarse)
 }
 
-// Returns the trusted windows around the clearest step. A pair that a caveat rules out comes after
-// any other, but still shows the chemist why. If there are none, it returns one near each end, for
-// the chemist to start from.
+// Returns the trusted windows around the clearest step. A change in the last digit can be clearer
+// than any real step, so it comes after them all. If there are none, it returns one near each end,
+// for the chemist to start from.
 fn suggest(points: [Point], caveats: Caveats) -> Windows {
   (span, coarse) = (Span.of_ramp(points), averaged(points))
-  var best = span.windows(50, 20, 20), best_clarity = 0.0, is_best_allowed = false
+  var best = span.windows(50, 20, 20), best_score = 0.0, is_best_rounding = true
   for middle in 0..=100 {
     for half_gap in half_gaps {
       for width in widths {
@@ -58,13 +62,19 @@ fn suggest(points: [Point], caveats: Caveats) -> Windows {
         if only_just_clear_a_hold(windows, caveats) { continue }
         clarity = clarity_of(analysis.analyze(coarse, windows, analysis.usual_multiple), coarse)
           else continue
-        is_allowed = analysis.analyze(coarse, windows, analysis.usual_multiple, caveats).verdict
-          is :transition(_)
-        is_better = if is_allowed == is_best_allowed { clarity > best_clarity } else { is_allowed }
+        verdict = analysis.analyze(coarse, windows, analysis.usual_multiple, caveats).verdict
+        is_rounding = verdict is :too_few_decimals(_, _)
+        score = if verdict is :hold_between(_) { clarity * worth_across_a_hold } else { clarity }
+        is_better = if is_rounding == is_best_rounding {
+          score > best_score
+        } else {
+          not is_rounding
+        }
+
         if is_better {
-          is_best_allowed = is_allowed
           best = windows
-          best_clarity = clarity
+          best_score = score
+          is_best_rounding = is_rounding
         }
       }
     }

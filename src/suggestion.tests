@@ -201,3 +201,15 @@ test "a real step is preferred to a change in the last digit, though that has no
   fitted = first_fit(points, analysis.usual_multiple, Caveats { last_digit: 0.001 })
   expect fitted.verdict is :transition(found) and 139 < found.temperature < 141
 }
+
+test "the search doesn't crowd a step to get round a hold" {
+  hold = each(60..=140)
+  points = made_up.sweep(30, hold) + made_up.stay(hold, 200) + made_up.sweep(hold, 180)
+  heating = ramp.last_heating(points)
+  fitted = first_fit(heating.points, analysis.usual_multiple, Caveats { holds: heating.holds })
+  if fitted.verdict is :transition(found) {
+    expect 99.7 < found.temperature < 100.3 and (found.step + 0.05).abs() < 0.0008
+  } else {
+    expect fitted.verdict == :hold_between(Degrees(hold)) and 80 < hold < 120
+  }
+}
