@@ -71,5 +71,14 @@ done
 test "$(curl -fs "$URL/compare?$runs" | grep -o 'class="curve"' | wc -l)" -eq 50
 curl -fs "$URL/?q=largest" | grep -q 'href="/runs/1"'
 
+# The longest hold, which has all but 1,500 of the most readings.
+export_of 1500 | LC_ALL=C awk '{ print } NR == 826 {
+  for (i = 0; i < 998500; i++) printf "11,%.4f,0\n", 110 + (rand() - 0.5) / 50
+}' >held.csv
+test "$(upload held held.csv)" = 303
+curl -fs "$URL/runs/51/windows" -d 'lower_start=50&lower_end=85&upper_start=115&upper_end=150'
+names_the_hold() { curl -fs "$URL/fits.csv?run=51" | grep -q "hold at 110 °C lies between"; }
+eventually names_the_hold
+
 kill "$server"
 wait "$server"
