@@ -1,12 +1,9 @@
 # Notes
 
 ## Open questions
-- Should another kind of table in an export, such as a weight or a list of results, be skipped? Its
-  headings can't be told from a note between two heats, so for now the export is refused. The lab's
-  own files would settle this, and show whether the misreadings in README.md matter.
-- Should a curve that passes halfway between the windows and then falls back be marked? If the step
-  itself is outside the gap, that crossing is only a spike or a bump. So for now it isn't marked, and
-  the reason says that the readings don't end nearer the upper baseline, or start nearer the lower.
+- Should a hold just inside a picked window also stop the mark? The curve's recovery from a hold at
+  97 °C, with the lower window picked to end at 98 °C, can be marked as a transition. A clear step has
+  to be marked unless a hold is between the windows, so for now only suggested windows keep 5 °C away.
 
 ## Rules that must always hold
 1. Each baseline is fitted only from points inside its own window.
@@ -22,6 +19,8 @@
    for a baseline. Otherwise I'm told why not. Rules 1 to 4 hold for suggested and picked windows alike.
 8. A hold never supplies a baseline's readings, and no transition is marked across one.
 9. No step is marked that's under two and a half units of its export's last digit.
+
+Rules 8 and 9 don't reach a run that was stored without its holds and last digit. Its page says so.
 
 ## Other rules
 - A heating ramp is any rise of 5 °C or more, and a fall of 5 °C ends it. An export that has none is
@@ -44,6 +43,8 @@
 - If the curve passes halfway more than once, the crossing that leaves the fewest readings on the
   wrong side is used. On a tie, it's the coldest. Nothing is marked if a step before the first
   reading between the windows would leave as few, or one after the last would leave fewer.
+- A curve that passes halfway and falls back isn't marked. The reason says that the readings don't
+  start nearer the lower baseline and end nearer the upper.
 - If the search finds no pair of windows to trust, the suggested ones are at 10 to 30% and 70 to 90%
   of the ramp. Their lines are still shown and exported, and the reason says what's wrong with them.
 - A plot's buckets are up to 800 runs of equally many readings. The close-up has buckets of its own,

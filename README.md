@@ -57,7 +57,9 @@ Check a run's plot and its count of readings, since **these are still misread wi
   `|` or spaces. They're skipped.
 
 A stored run is never read again, and uploading it with the same details gives the same run. To have
-an export read afresh by a newer build, upload it under another name.
+an export read afresh by a newer build, upload it under another name. If a run's page gives no heat's
+number, it was read without the rules for holds, narrower heats and the last digit, and those don't
+apply even when you pick its windows again. The page says so.
 
 ## Heats and holds
 
@@ -130,15 +132,20 @@ at its word.
   interpolated to 0.0001 °C. No other crossing leaves fewer readings on the wrong side.
 - No transition is reported unless the distance between the baselines there is at least the set
   multiple of both residual spreads.
-- A refusal's reason is true of the curve, and so are the two numbers that it may give.
-- A clear step between picked windows is marked. It's clear if the readings between them start short
-  of halfway and end past it, and all across that gap the baselines stay on their own sides and are
-  far enough apart: 0.000001 W/g, and the multiple of both spreads and of the step's standard error.
+- No transition is reported if a hold that was found lies between the windows, and the reason then
+  names such a hold. Nor is a step under two and a half units of the last digit that was read. Finding
+  the holds, leaving out their readings and reading that digit are only tested.
+- A refusal's reason is true of the curve, and so are the two numbers that it may give. More decimals
+  are asked for only if the step at half-height clears every other bar.
+- A clear step between picked windows is marked, unless a hold lies between them or it's under two and
+  a half units of the last digit. It's clear if the readings between them start short of halfway and
+  end past it, and all across that gap the baselines stay on their own sides and are far enough apart:
+  0.000001 W/g, and the multiple of both spreads and of the step's standard error.
 
 **Proved of what's saved,** for every route and job:
 - A run's saved result is for the multiple, and any picked windows, that are saved with the run.
-- A result is made from the ramp that was read under that run's number, and no stored ramp or thinned
-  ramp is ever removed or altered.
+- A result is made from the ramp, the holds and the last digit that were saved under that run's number,
+  and no stored ramp or thinned ramp is ever removed or altered.
 - A run without picked windows is given a transition only if its windows passed the check for
   suggested ones, which runs on every first fit that finds a step. It's told that they can't be trusted
   only if they failed. A run with picked windows is never told so.
@@ -156,8 +163,9 @@ run's windows, so one from before the rule for suggested windows may not meet it
 - That rounding leaves the lines and their spreads near their true values, against exact arithmetic.
 - That the check for suggested windows is the rule as it's written above. That the rule refuses peaks,
   and that the search finds clear steps, is tested on drawn runs.
-- Reading exports, which ramp is chosen, and that an upload stores its own export's ramp. The test
-  exports are made up, and none came from a real instrument.
+- Reading exports, which heat is chosen, which readings are a hold's, and that an upload stores its
+  own export's ramp, holds and last digit. The test exports are made up, and none came from a real
+  instrument.
 - That the forms save what was typed, that the pages and the CSV show the saved values and put each
   reason into the right words, and that points, lines and marks land on the right pixels, in order.
 - That no curve makes a fit panic.
