@@ -67,17 +67,17 @@ One heat is plotted and fitted: the last that's either full, or rises by at leas
 50 °C. A heat is full if it's at least three quarters as wide as the widest. The page says which it
 is, as in "Heat 2 of 2", with its range.
 
-**A hold is wherever a quarter of a degree has more readings than 6 °C of the ramp usually has,** and
-at least three. "Usually" is the median over the ramp's range. A hold's readings aren't plotted or
-fitted, and nor are any others within about 0.75 °C of them. The page names the holds inside the ramp,
-to 0.1 °C. The curve takes some degrees to recover from a hold, so nothing is marked if one lies
-between the windows.
+**A hold is wherever a quarter of a degree has more readings than 8 °C of the ramp,** and at least
+three. The ramp is counted at the rate that the fastest quarter of its range reaches. A hold's readings
+aren't plotted or fitted, and nor are any others within about 0.75 °C of them. The page names the holds
+inside the ramp, to 0.1 °C. The curve takes some degrees to recover from a hold, so nothing is marked
+if one lies between the windows.
 
 The rule takes the readings to be evenly spaced in time, and it has limits:
 - It misses a shorter stay, such as half a minute at 10 K/min, and a hold that was logged too seldom
   or that wanders too far to crowd a quarter of a degree. Those are fitted as part of the ramp.
-- A stretch at under about 1/24 of the usual rate is taken for a row of holds, or at under 1/6 if it's
-  written in whole degrees. If over half of the range is slow, that's the usual rate.
+- A stretch at under about 1/32 of that rate is taken for a row of holds. In whole degrees it's 1/8, or
+  as much as 1/4 if there are only a reading or two to a degree.
 - Far slower cooling next to an end of the ramp may count as a hold there, which costs it a degree.
 - Holds less than about 0.75 °C apart are named as one.
 - The recovery after a hold is kept. Check a window that has a hold inside it or just below it, above

@@ -2,10 +2,11 @@
 // them share a temperature. README.md gives the same rule, with its limits.
 import ./curve { Celsius, Degrees }
 
-// A hold has more readings in this band than the ramp usually has in `least_worth`. A ramp in whole
-// degrees that slows to a quarter of its rate has 4 °C worth, and 10 °C worth must be caught.
+// A hold has more readings in this band than the ramp has in `least_worth`. 10 °C worth must be
+// caught. A ramp in whole degrees that slows to a quarter of its rate has 4 °C worth, and rounding
+// can make that seem twice as much.
 const band: Degrees = 0.25
-const least_worth: Degrees = 6
+const least_worth: Degrees = 8
 
 // A reading that's only repeated, as where two segments meet, isn't a stay.
 const least_readings = 3
@@ -25,7 +26,7 @@ pub data Hold { temperature: Degrees, start: Degrees, end: Degrees }
 
 // Takes a ramp's temperatures in rising order, and returns its holds in that order too.
 pub fn find(temperatures: [Celsius]) -> List<Hold> {
-  crowd = max(usual_count(temperatures) + 1, least_readings)
+  crowd = max(count_at_full_rate(temperatures) + 1, least_readings)
   var crowded = List<Stretch>()
   for last in crowd - 1..temperatures.size {
     first = last + 1 - crowd
@@ -59,9 +60,9 @@ data Stretch { first: Size, last: Size }
 // How many readings `least_worth` would have at the pace of one part of the ramp.
 data Pace { count: Int, width: Degrees }
 
-// How many readings the ramp usually has in `least_worth`. It's the median over the ramp's range,
-// of which holds take up little, however long they last.
-fn usual_count(temperatures: [Celsius]) -> Int {
+// How many readings the ramp has in `least_worth` at its full rate, which is the one that a quarter
+// of its range reaches. Neither holds nor a slow stretch can change that much.
+fn count_at_full_rate(temperatures: [Celsius]) -> Int {
   var paces = List<Pace>(), first = 0
   for at, temperature in temperatures {
     width = temperature - temperatures[first]
@@ -71,10 +72,10 @@ fn usual_count(temperatures: [Celsius]) -> Int {
     first = at
   }
 
-  var to_middle = paces.sum(pace => pace.width.units) / 2
+  var to_quartile = paces.sum(pace => pace.width.units) / 4
   for pace in paces.sorted_by(pace => pace.count) {
-    to_middle -= pace.width.units
-    if to_middle <= 0 { return pace.count }
+    to_quartile -= pace.width.units
+    if to_quartile <= 0 { return pace.count }
   }
 
   panic("a ramp is wider than a band")

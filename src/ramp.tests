@@ -88,7 +88,7 @@ fn DrawnHeat.readings(self, spacing: F64) -> List<Point> {
     if temperature > 180.0 { return points }
     points.push(made_up.point(temperature, 1.0))
 
-    // The slow part is under half of the range, or it would be the ramp's own rate.
+    // The slow part leaves a quarter of the range at the full rate, even between 14 holds.
     is_slow = 0.0 <= temperature - 30.0 - F64(@slow_from) < 0.7 * F64(@slow_width)
     temperature += if is_slow { spacing / 4.0 } else { spacing }
   }
@@ -109,7 +109,7 @@ fn DrawnHeat.is_clear(self, point: Point) -> Bool {
 }
 
 test "a ramp in whole degrees has no hold, even where it slows" (heat: DrawnHeat) {
-  exact = DrawnHeat { ..heat, stays: [] }.readings(each(0.125, 0.5, 2.0))
+  exact = DrawnHeat { ..heat, stays: [] }.readings(each(0.125, 0.5, 0.6, 1.15, 2.0))
   points = exact.map(point => made_up.point(F64(point.temperature).round(), 1.0))
   kept = last_heating(points).points
 
@@ -130,9 +130,9 @@ test "each hold inside a ramp is named once, by its temperature" (heat: DrawnHea
   for at, hold in named { expect (F64(hold) - inside[at]).abs() < 0.11 }
 }
 
-test "a hold has more readings in a quarter of a degree than 6 °C of the ramp" {
+test "a hold has more readings in a quarter of a degree than 8 °C of the ramp" {
   // The ramp has a reading at each degree, so that at 50 °C makes one more.
-  (count, reach, expected) = each((6, 0.25, true), (5, 0.25, false), (6, 0.2501, false))
+  (count, reach, expected) = each((8, 0.25, true), (7, 0.25, false), (8, 0.2501, false))
   extra = List.filled(count, made_up.point(50.0 + reach, 0.0))
   expect holds_of(program([20, 50]) + extra + program([51, 80])).is_empty() != expected
 }
@@ -195,4 +195,10 @@ test "a heat ends at its hold's temperature, so a rest at 50 °C isn't above it"
   first = made_up.stay(0, 200) + made_up.sweep(0, 200) + made_up.stay(200, 200)
   points = first + made_up.sweep(200, 0) + made_up.sweep(0, 50) + made_up.stay(50, 200)
   expect last_heating(points).heat == Heat { number: 1, count: 2, start: 0, end: 200 }
+}
+
+test "short holds are found on a sparse ramp that's slow for nearly half of its range" {
+  stays = [2, 4, 50].map(place => Stay { place, wander: 0, length: 0 })
+  heat = DrawnHeat { stays, slow_from: each(3, 22), slow_width: 99, seed: 0 }
+  expect holds_of(heat.readings(2.0)) == [33, 36, 105]
 }
