@@ -46,19 +46,15 @@ pub fn last_heating(points: [Point]) -> Heating {
   kept = points[chosen.first..chosen.last + 1]
     .filter(point => hold.taking(holds, point.temperature) is none)
     .sorted_by(point => point.temperature.units)
-  if kept.is_empty() { fail NoRamp.only_holds }
-  (coldest, hottest) = (kept[0].temperature, kept[kept.size - 1].temperature)
-  if hottest - coldest < least_turn { fail NoRamp.only_holds }
+  if kept.is_empty() or kept[kept.size - 1].temperature - kept[0].temperature < least_turn {
+    fail NoRamp.only_holds
+  }
 
+  (start, end) = (steadied(points[chosen.first], holds), steadied(points[chosen.last], holds))
   Heating {
-    heat: Heat {
-      number: place + 1,
-      count: ramps.size,
-      start: steadied(points[chosen.first], holds),
-      end: steadied(points[chosen.last], holds),
-    },
+    heat: Heat { number: place + 1, count: ramps.size, start, end },
     points: kept,
-    holds: holds.map(it => it.temperature).filter(temperature => coldest < temperature < hottest),
+    holds: holds.map(it => it.temperature).filter(temperature => start < temperature < end),
   }
 }
 

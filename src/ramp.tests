@@ -202,3 +202,8 @@ test "short holds are found on a sparse ramp that's slow for nearly half of its 
   heat = DrawnHeat { stays, slow_from: each(3, 22), slow_width: 99, seed: 0 }
   expect holds_of(heat.readings(2.0)) == [33, 36, 105]
 }
+
+test "a hold is named though no reading is left between it and the hold at an end" {
+  stays = [98, 100].map(place => Stay { place, wander: 0, length: 0 })
+  expect holds_of(DrawnHeat { stays, slow_from: 0, slow_width: 93, seed: 0 }.readings(2.0)) == [177]
+}
