@@ -1,9 +1,12 @@
 # Notes
 
 ## Open questions
-- Should a hold just inside a picked window also stop the mark? The curve's recovery from a hold at
-  97 °C, with the lower window picked to end at 98 °C, can be marked as a transition. A clear step has
-  to be marked unless a hold is between the windows, so for now only suggested windows keep 5 °C away.
+- When does an export "only cool"? Two coolings always have a rise of 5 °C between them, which counts
+  as a heat. For now the first fit takes a cooling if no heat spans 5 °C without its holds. A bare jump
+  back to the top may still pass for a heat of two readings, and you then add the coolings' fits yourself.
+- Should suggested windows also be refused at exactly 5 °C from a hold, or near one at an end of the
+  ramp? The new rule names picked windows, so suggestions are as they were. Such a suggestion is
+  marked, and loses its mark if you pick the same windows.
 
 ## Rules that must always hold
 1. Each baseline is fitted only from points inside its own window.
@@ -14,29 +17,39 @@
 4. No peak or dip vanishes from a plot, the close-up included: thinning keeps each bucket's lowest and
    highest point.
 5. A result that I'm shown belongs to the run, the windows and the multiple that I'm shown with it.
+   A fit's values and plots come only from the ramp that's named with them.
 6. A run that I uploaded is never lost or altered, and gets fitted even if the server restarts.
 7. Unless I picked the windows, a transition is marked only from windows that meet README.md's rule
    for a baseline. Otherwise I'm told why not. Rules 1 to 4 hold for suggested and picked windows alike.
-8. A hold never supplies a baseline's readings, and no transition is marked across one.
+8. A hold never supplies a baseline's readings, and no transition is marked across one, or with one
+   within 5 °C of the gap between picked windows, 5 included.
 9. No step is marked that's under two and a half units of its export's last digit.
+10. Adding, picking or removing one fit never changes another, or the run's upload.
+11. An accepted fit is kept until I remove it, and gets fitted even if the server restarts. A run has
+    up to 12 at a time, fit 1 can't be removed, and a fit's number is never reused.
 
-Rules 8 and 9 don't reach a run that was stored without its holds and last digit. Its page says so.
+Rules 8 and 9 don't reach fit 1 of a run that was stored without its holds and last digit. Its page
+says so. A saved result stays until its windows are picked again, even if it has a hold near its gap.
 
 ## Other rules
-- A heating ramp is any rise of 5 °C or more, and a fall of 5 °C ends it. An export that has none is
-  refused, and so is one whose chosen heat spans less than 5 °C without its holds.
-- A heat that ends in a hold ends at that hold's temperature, so a rest at 50 °C isn't above 50 °C.
+- A heat is any rise of 5 °C or more, and a fall of 5 °C ends it. A cooling is the reverse. An export
+  that has neither is refused, and so is one whose first fit's ramp spans less than 5 °C without its
+  holds. Any other such ramp is listed and numbered, but can't be fitted.
+- Every rule applies to each ramp separately. The lower window is the colder one, on a cooling too.
+- A ramp that ends in a hold ends at that hold's temperature, so a rest at 50 °C isn't above 50 °C.
 - A hold at the inner end of a window counts as between the windows. That reason comes before any
-  other, and gives the coldest such hold. A hold at an end of the ramp is left out, but isn't named.
+  other, and gives the coldest such hold. Next comes the coldest within 5 °C of a picked gap.
+- A hold at an end of the ramp is left out, and is named only if it's within 5 °C of a picked gap,
+  where it stops the mark as any other does.
 - Heat flow is shown per gram, with the export's own sign. A step may go up or down, and ΔCp is its
-  size divided by the heating rate.
+  size divided by the fit's rate.
 - A window includes both of its ends, and the lower must end below the start of the upper. It needs
   10 readings, at more than one temperature.
 - The residual spread is the standard deviation about the least-squares line, with n − 2 degrees of
   freedom. The step is the distance between the two lines at the transition.
-- The chemist sets the multiple for each run, from 1 to 1,000. It starts at 5, and is shown and
+- The chemist sets the multiple for each fit, from 1 to 1,000. It starts at 5, and is shown and
   exported with the result.
-- A result is labelled "suggested" until the chemist picks the run's windows.
+- A result is labelled "suggested" until the chemist picks the fit's windows.
 - A step also isn't marked if it's under 0.000001 W/g, if the baselines meet or cross between the
   windows, or if it's less than the multiple times its own standard error, as with narrow, distant
   windows. At a multiple of 5, noise alone still passes about once in a million picks.
@@ -66,5 +79,12 @@ Rules 8 and 9 don't reach a run that was stored without its holds and last digit
 - A table's readings may have decimal points or decimal commas. With both, the export is refused.
 - If several columns fit, the first is used, except that a sample's temperature is preferred.
 - Uploading the same export with the same name, mass and heating rate gives the existing run.
+- A form for a new fit is matched against each fit's present windows and multiple. Windows that were
+  only suggested count as none picked. A fit's ramp and rate can't be changed.
+- A ramp's name is in lower case, and counts from 1 with no leading zero. Anything else is malformed.
+- A comparison or a CSV has first the runs named by `fit`, and then those named by `run`, each in the
+  order given.
+- A stored run's fit 1 whose heat has no number shares its ramp with no other fit, so a comparison
+  gives it a curve of its own.
 - A run can't be corrected or removed. After a mistyped mass, the chemist uploads again.
 - The lab's raw exports may take 256 GiB in all. Dates are in UTC.
