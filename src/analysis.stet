@@ -10,6 +10,10 @@ pub const least_step = 1e-6
 // Rounding alone makes steps in an export that has too few decimals to show its noise.
 const least_step_in_digits = 2.5
 
+// A window that only just takes in a hold has too few readings beyond it to show whether the curve
+// recovers, so the recovery could pass for a step.
+pub const room_for_a_hold: Degrees = 5
+
 pub type Ratio = Decimal(2)
 pub type Multiple = Ratio where 1 <= it <= 1_000
 
@@ -42,6 +46,7 @@ pub type Verdict =
   | untrusted_windows  // Only suggested windows get this.
   | hold_between(Degrees)
   | too_few_decimals(height: F64, needed: F64)
+  | hold_near(Degrees)  // Only picked windows get this.
 
 pub type Analysis {
   pub readonly windows: Windows,
@@ -120,6 +125,43 @@ pub fn analyze(
   }
 
   Analysis { windows, multiple, lower, upper, verdict }
+}
+
+// Analyzes windows that the chemist picked. `end_holds` are the holds that the ramp starts or ends
+// in, which can't be between two baselines but can be near their gap.
+pub fn analyze_picked(
+  points: [Point],
+  windows: Windows,
+  multiple: Multiple,
+  caveats: Caveats,
+  end_holds: [Degrees],
+) -> Analysis {
+  spec plain = analyze(points, windows, multiple, caveats)
+  claim result.windows == windows and result.multiple == multiple
+  claim identical(result.lower, plain.lower) and identical(result.upper, plain.upper)
+
+  // A hold near the gap is named, unless one between the windows is. Nothing else changes.
+  claim if plain.verdict is not :hold_between(_)
+      and any hold in caveats.holds + end_holds { meaning.is_near_gap(hold, windows) } {
+    result.verdict is :hold_near(named)
+      and (caveats.holds + end_holds).has(named)
+      and meaning.is_near_gap(named, windows)
+  } else {
+    identical(result, plain)
+  }
+
+  // Wherever a mark is, each baseline has over 5 °C between any hold and its inner end.
+  claim if result.verdict is :transition(_) {
+    every hold in caveats.holds + end_holds {
+      windows.lower.end - hold > 5 or hold - windows.upper.start > 5
+    }
+  }
+
+  fitted = analyze(points, windows, multiple, caveats)
+  if fitted.verdict is :hold_between(_) { return fitted }
+  (from, to) = (windows.lower.end - room_for_a_hold, windows.upper.start + room_for_a_hold)
+  near = (caveats.holds + end_holds).filter(hold => from <= hold <= to).min() else return fitted
+  Analysis { ..fitted, verdict: :hold_near(near) }
 }
 
 // Keeps the windows and their lines, but not the transition that they gave.

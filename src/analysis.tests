@@ -128,6 +128,24 @@ test "nothing is marked if a hold is between the windows, or at the inner end of
   expect analyze(points, usual, 5, Caveats { holds: [50, hold] }).verdict == :hold_between(hold)
 }
 
+fn picked_verdict(holds: List<Degrees>, end_holds: [Degrees] = []) -> Verdict {
+  points = sampled(0.0002, 1, t => step(t, 100.0, 0.05))
+  analyze_picked(points, usual, 5, Caveats { holds }, end_holds).verdict
+}
+
+test "nothing is marked if a hold is within 5 °C of the gap between picked windows" {
+  expect picked_verdict([69.9, 130.1]) is :transition(_)
+
+  hold: Degrees = each(70, 74.9, 125.1, 130)
+  expect picked_verdict([50, hold]) == :hold_near(hold)
+  expect picked_verdict([], [hold]) == :hold_near(hold)
+}
+
+test "a hold between the windows is named first, and then the coldest that's near" {
+  expect picked_verdict([72, 110]) == :hold_between(110)
+  expect picked_verdict([73, 128], [71]) == :hold_near(71)
+}
+
 test "a step has to reach two and a half units of the last digit, which is the last reason given" {
   points = sampled(0.0, 0, t => if t < 100.0 { 0.0 } else { 0.625 })
   expect analyze(points, usual, 1, Caveats { last_digit: 0.25 }).verdict is :transition(_)

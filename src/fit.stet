@@ -2,7 +2,6 @@
 // every result that's saved.
 import ./analysis { Analysis, Caveats, Multiple, Windows }
 import ./close_up { CloseUp }
-import ./curve { Point }
 import ./state { StoredRamp }
 import ./suggestion
 
@@ -13,7 +12,7 @@ pub type Fit {
   pub readonly fitted: Analysis,
   pub readonly close_up: CloseUp,
 }
-  claim @number == @ramp.number and is_made_from(@fitted, @ramp.points, @ramp.caveats, @picked)
+  claim @number == @ramp.number and is_made_from(@fitted, @ramp, @picked)
   claim @close_up.span == close_up.span_of(@fitted.windows) and @close_up.shows(@ramp.points)
   claim if @picked is some(windows) {
     @fitted.windows == windows and @fitted.verdict is not :untrusted_windows
@@ -21,12 +20,18 @@ pub type Fit {
 
 // The result is the ramp's own analysis. With no picked windows, it keeps its transition if they
 // meet the rule for suggested ones, and otherwise says that they don't.
-spec fn is_made_from(fitted: Analysis, ramp: [Point], caveats: Caveats, picked: Windows?) -> Bool {
+spec fn is_made_from(fitted: Analysis, stored: StoredRamp, picked: Windows?) -> Bool {
+  (ramp, caveats) = (stored.points, stored.caveats)
   if ramp.size > 1 << 48 { return false }  // Code can't be called on a longer list.
+  if picked is some(windows) {
+    return identical(
+      fitted,
+      analysis.analyze_picked(ramp, windows, fitted.multiple, caveats, stored.end_holds()),
+    )
+  }
+
   plain = analysis.analyze(ramp, fitted.windows, fitted.multiple, caveats)
-  if picked is none
-      and plain.verdict is :transition(_)
-      and not suggestion.are_trusted(ramp, fitted.windows) {
+  if plain.verdict is :transition(_) and not suggestion.are_trusted(ramp, fitted.windows) {
     fitted.verdict is :untrusted_windows
       and identical(fitted.lower, plain.lower)
       and identical(fitted.upper, plain.upper)
@@ -41,7 +46,7 @@ pub fn Fit.new(ramp: StoredRamp, picked: Windows?, multiple: Multiple) -> Fit {
     and result.fitted.multiple == multiple
 
   fitted = if picked is some(windows) {
-    analysis.analyze(ramp.points, windows, multiple, ramp.caveats)
+    analysis.analyze_picked(ramp.points, windows, multiple, ramp.caveats, ramp.end_holds())
   } else {
     suggestion.first_fit(ramp.points, multiple, ramp.caveats)
   }

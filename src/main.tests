@@ -832,6 +832,22 @@ test "a hold inside a window gives it no readings" {
   })
 }
 
+test "a hold 5 °C from the gap between picked windows stops the mark, and one at 6 °C doesn't" {
+  (points, near, clear, hold) = each(
+    (held_at(80), [50, 85, 115, 150], [50, 86, 115, 150], 80),
+    (held_at(120), [50, 85, 115, 150], [50, 85, 114, 150], 120),
+    (stay(80, 300) + sweep(80, 180), [80, 85, 115, 150], [80, 86, 115, 150], 80),
+  )
+
+  with_server(() => {
+    upload_points(points)
+    fit_with(near)
+    expect_refusal("hold at {hold} °C is within 5 °C of the gap")
+    fit_with(clear)
+    expect column("/fits.csv", "reason") == [""] and (exported("tg_c") - 100.0).abs() <= 0.3
+  })
+}
+
 test "holds at the ends spoil neither the windows that reach them nor the plot" {
   set_time_limit(120s)
   with_server(() => {

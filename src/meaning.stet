@@ -19,6 +19,10 @@ pub spec fn is_between(temperature: Degrees, windows: Windows) -> Bool {
   windows.lower.end <= temperature <= windows.upper.start
 }
 
+pub spec fn is_near_gap(temperature: Degrees, windows: Windows) -> Bool {
+  windows.lower.end - 5 <= temperature <= windows.upper.start + 5
+}
+
 spec fn flow_of(line: Baseline, temperature: Celsius) -> F64 {
   line.level + line.slope * (F64(temperature) - line.center)
 }
@@ -152,8 +156,8 @@ pub spec fn Gap.bears_out(
     :baselines_cross => @lines_meet(windows)
     :never_halfway => not @starts_short_and_ends_past()
 
-    // There are two lines here with no hold between, and only a first fit distrusts its windows.
-    :too_few_points | :hold_between(_) | :untrusted_windows => false
+    // There are two lines here with no hold between, and the last two reasons are given elsewhere.
+    :too_few_points | :hold_between(_) | :untrusted_windows | :hold_near(_) => false
   }
 }
 

@@ -22,6 +22,15 @@ fn Ramp.rise(self, points: [Point]) -> Degrees {
 // Which of an export's heating ramps this is, counting from 1, and its range.
 pub data Heat { number: Size, count: Size, start: Degrees, end: Degrees }
 
+// The holds that the ramp starts or ends in. `kept` are its points, which stop short of such an end
+// and reach any other. That's so of stored ramps too, which were saved without these holds.
+pub fn Heat.end_holds(self, kept: [Point]) -> List<Degrees> {
+  var holds = List<Degrees>()
+  if @start != kept[0].temperature { holds.push(@start) }
+  if @end != kept[kept.size - 1].temperature { holds.push(@end) }
+  holds
+}
+
 // A ramp's points by rising temperature, without those of its holds, and the temperatures of the
 // holds that it carries on across.
 pub data Heating { heat: Heat, points: List<Point>, holds: List<Degrees> }

@@ -130,6 +130,12 @@ test "each hold inside a ramp is named once, by its temperature" (heat: DrawnHea
   for at, hold in named { expect (F64(hold) - inside[at]).abs() < 0.11 }
 }
 
+test "the holds at a ramp's ends can be told from its range and its points" (heat: DrawnHeat) {
+  heating = last_heating(heat.readings(each(0.125, 0.5)))
+  ends = [30.0, 180.0].filter(end => heat.stays.any(stay => stay.temperature() == end))
+  expect heating.heat.end_holds(heating.points).map(hold => F64(hold).round()) == ends
+}
+
 test "a hold has more readings in a quarter of a degree than 8 °C of the ramp" {
   // The ramp has a reading at each degree, so that at 50 °C makes one more.
   (count, reach, expected) = each((8, 0.25, true), (7, 0.25, false), (8, 0.2501, false))

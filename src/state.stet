@@ -5,8 +5,9 @@ import server/store
 import ./analysis { Caveats }
 import ./baseline { Window }
 import ./close_up { CloseUp }
-import ./curve { Point }
+import ./curve { Degrees, Point }
 import ./fit { Fit }
+import ./ramp { Heat }
 import ./run { Run }
 import ./thinning
 
@@ -37,18 +38,29 @@ pub fn State.run(self, number: Int) -> Run {
 pub type StoredRamp {
   pub readonly number: Int,
   pub readonly points: List<Point>,
+  pub readonly heat: Heat?,
   pub readonly caveats: Caveats,
   read_from: ProofOnly<State>,
 }
   claim @read_from.ramps.row(@number) == some(@points)
-  claim @read_from.runs.row(@number) is some(run) and run.upload.caveats == @caveats
+  claim @read_from.runs.row(@number) is some(run)
+    and run.upload.caveats == @caveats
+    and run.upload.heat == @heat
+
+pub fn StoredRamp.end_holds(self) -> List<Degrees> { @heat?.end_holds(@points) else [] }
 
 pub fn State.ramp(self, number: Int) -> StoredRamp {
   claim result.number == number and @ramps.row(number) == some(result.points)
 
   points = @ramps.get(number) else panic("every run has a ramp")
   run = @runs.get(number) else panic("every ramp has a run")
-  StoredRamp { number, points, caveats: run.upload.caveats, read_from: proof_only(self) }
+  StoredRamp {
+    number,
+    points,
+    heat: run.upload.heat,
+    caveats: run.upload.caveats,
+    read_from: proof_only(self),
+  }
 }
 
 pub fn State.outline(self, number: Int) -> List<Point> {

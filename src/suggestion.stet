@@ -1,6 +1,6 @@
 // Suggests a pair of windows for a new run, until the chemist picks their own. The search only
 // proposes: its windows are analyzed as any others are, and then have to be trusted too.
-import ./analysis { Analysis, Caveats, Multiple, Windows }
+import ./analysis { Analysis, Caveats, Multiple, Windows, room_for_a_hold }
 import ./baseline { Baseline, Window }
 import ./curve { Celsius, Degrees, Flow, Point }
 import ./ramp
@@ -12,10 +12,6 @@ const slices = 400
 // The shapes to try around each possible middle, in percent of the ramp's range.
 const half_gaps = [3, 5, 6, 8, 12, 18]
 const widths = [7, 10, 20]
-
-// A window that only just takes in a hold has too few readings beyond it to show whether the curve
-// recovers, so the recovery could pass for a step.
-const room_for_a_hold: Degrees = 5
 
 // A pair with a hold between can't give a mark, so a less clear one is preferred. But one that's
 // far less clear has crowded the step to get round the hold, and would understate it.

@@ -60,6 +60,7 @@ fn reason(verdict: Verdict) -> Text {
     :untrusted_windows => "The curve isn't two straight, parallel stretches with one step between them, so they can't be trusted as baselines."
     :too_few_decimals(height, needed) => "The step of {figure(height)} W/g could come from rounding to the export's last digit. It would have to be {figure(needed)} W/g, so export more decimals."
     :hold_between(hold) => "The hold at {plain(hold)} °C lies between the windows, and the curve takes some degrees to recover from a hold."
+    :hold_near(hold) => "The hold at {plain(hold)} °C is within {plain(analysis.room_for_a_hold)} °C of the gap between the windows, and the curve takes some degrees to recover from a hold."
   }
 }
 

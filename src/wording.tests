@@ -24,6 +24,7 @@ test "each refusal is put in its own words, with its numbers in their places" {
       "step of 0.2500 W/g could come from rounding to the export's last digit. It would have to be 0.5000 W/g",
     ),
     (:hold_between(110.5), "hold at 110.5 °C lies between the windows"),
+    (:hold_near(80.5), "hold at 80.5 °C is within 5 °C of the gap"),
   )
 
   expect reason(verdict).contains(words)
