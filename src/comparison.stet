@@ -4,6 +4,7 @@ import markup
 import server/http { Anyone, Request, Response }
 import server/verbs { Verbs }
 import ./curve { Point }
+import ./fit { RampId }
 import ./layout { plain }
 import ./plot { Frame }
 import ./run { Run }
@@ -23,25 +24,28 @@ fn compare(_: Anyone, request: Request, chosen: Chosen) -> Response {
     fail error.bad_request("Choose from 1 to {max_runs} runs to compare.")
   }
 
-  database.read(request, state => layout.respond("Comparison", body(state, numbers)))
+  database.read(request, state => {
+    ramps = numbers.map(number => state.run(number).fits[1].source.id(number))
+    layout.respond("Comparison", body(state, ramps))
+  })
 }
 
-fn body(state: State, numbers: [Int]) -> Html {
-  // Each run is drawn in its turn, from its own thinned ramp.
-  claim if succeeds { Frame.curve.calls.size == numbers.size }
+fn body(state: State, ramps: [RampId]) -> Html {
+  // Each ramp is drawn in its turn, from its own thinned points.
+  claim if succeeds { Frame.curve.calls.size == ramps.size }
   claim before Frame.curve(_, points, _) {
-    numbers.get(Frame.curve.calls.size) is some(number)
-      and if state.outlines_are_true() { state.is_thinned_ramp(number, points) }
+    ramps.get(Frame.curve.calls.size) is some(ramp)
+      and if state.outlines_are_true() { state.is_thinned_ramp(ramp, points) }
   }
 
   var entries = List<Entry>()
-  for at, number in numbers {
+  for at, ramp in ramps {
     invariant entries.size == at
     invariant every done in 0..at {
-      if state.outlines_are_true() { state.is_thinned_ramp(numbers[done], entries[done].outline) }
+      if state.outlines_are_true() { state.is_thinned_ramp(ramps[done], entries[done].outline) }
     }
 
-    entries.push(Entry { number, run: state.run(number), outline: state.outline(number) })
+    entries.push(Entry { number: ramp.run, run: state.run(ramp.run), outline: state.outline(ramp) })
   }
 
   frame = Frame.around(entries.flat_map(entry => entry.outline))
@@ -50,7 +54,7 @@ fn body(state: State, numbers: [Int]) -> Html {
     color = plot.colors[at % plot.colors.size]
     curves.push(frame.curve(entry.outline, color))
     marks.push(frame.label(entry.outline[entry.outline.size - 1], "{entry.number}", color))
-    if entry.run.fitted is some(fitted) { marks.push(frame.transition(fitted, color)) }
+    if entry.run.fits[1].fitted is some(fitted) { marks.push(frame.transition(fitted, color)) }
     rows.push(row(entry, color))
     kept.push("<input type='hidden' name='run' value='{entry.number}'>")
   }
@@ -72,8 +76,8 @@ fn body(state: State, numbers: [Int]) -> Html {
 
 fn row(entry: Entry, color: Str) -> Html {
   sample = entry.run.upload.sample
-  change: Text = if entry.run.fitted?.verdict is some(:transition(found)) {
-    wording.figure(sample.heat_capacity_change(found.step))
+  change: Text = if entry.run.fits[1].fitted?.verdict is some(:transition(found)) {
+    wording.figure(entry.run.fits[1].heat_capacity_change(found.step))
   } else {
     ""
   }
@@ -81,6 +85,6 @@ fn row(entry: Entry, color: Str) -> Html {
   """
     <tr><td><svg width="20" height="10" aria-hidden="true"><rect y="3" width="20" height="4" fill="{color}"/></svg> {entry.number}</td>
     <td><a href="/runs/{entry.number}">{sample.name}</a></td><td>{plain(sample.mass)}</td>
-    <td>{plain(sample.heating_rate)}</td><td>{wording.summary(entry.run)}</td><td>{change}</td></tr>
+    <td>{plain(sample.heating_rate)}</td><td>{wording.summary(entry.run.fits[1])}</td><td>{change}</td></tr>
     """
 }

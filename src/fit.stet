@@ -1,61 +1,101 @@
-// A result on its way to being saved. A run takes one in no other form, so its claims hold of
-// every result that's saved.
+// One of a run's fits: which ramp it's of, how that's to be fitted, and the result once there is
+// one.
+import server/store
 import ./analysis { Analysis, Caveats, Multiple, Windows }
-import ./close_up { CloseUp }
-import ./state { StoredRamp }
-import ./suggestion
+import ./earlier { RunV1 }
+import ./outcome { Outcome }
+import ./ramp { Heat }
+import ./sample { KelvinPerMinute }
+
+// A run's fits count from 1.
+pub data FitId { run: Int, number: Int }
+pub FitId is Ordered
+
+pub data RampId { run: Int, stored_as: Text }
+pub RampId is Ordered
+
+// The ramp that a fit is made from. Its points are kept apart, under `stored_as`.
+pub data Source {
+  stored_as: Text,
+  points_in_export: Size,
+  points_in_ramp: Size,
+
+  // A ramp that an early build read has neither of these, and may include holds.
+  heat: Heat?,
+  caveats: Caveats,
+}
+
+pub fn Source.id(self, run: Int) -> RampId { RampId { run, stored_as: @stored_as } }
 
 pub type Fit {
-  pub readonly number: Int,
-  ramp: ProofOnly<StoredRamp>,
-  pub readonly picked: Windows?,  // the chemist's choice when the fit began
-  pub readonly fitted: Analysis,
-  pub readonly close_up: CloseUp,
+  pub readonly source: Source,
+  pub readonly rate: KelvinPerMinute,
+  pub readonly picked: Windows?,  // Until the chemist picks some, the service suggests them.
+  pub readonly multiple: Multiple,
+  pub readonly fitted: Analysis?,  // This is none while it waits to be fitted.
 }
-  claim @number == @ramp.number and is_made_from(@fitted, @ramp, @picked)
-  claim @close_up.span == close_up.span_of(@fitted.windows) and @close_up.shows(@ramp.points)
-  claim if @picked is some(windows) {
-    @fitted.windows == windows and @fitted.verdict is not :untrusted_windows
+  // A result is always for the fit's present windows and multiple.
+  claim if @fitted is some(fitted) {
+    fitted.multiple == @multiple and (@picked is none or @picked == some(fitted.windows))
   }
 
-// The result is the ramp's own analysis. With no picked windows, it keeps its transition if they
-// meet the rule for suggested ones, and otherwise says that they don't.
-spec fn is_made_from(fitted: Analysis, stored: StoredRamp, picked: Windows?) -> Bool {
-  (ramp, caveats) = (stored.points, stored.caveats)
-  if ramp.size > 1 << 48 { return false }  // Code can't be called on a longer list.
-  if picked is some(windows) {
-    return identical(
-      fitted,
-      analysis.analyze_picked(ramp, windows, fitted.multiple, caveats, stored.end_holds()),
-    )
+  // The chemist's own windows are never refused by the rule for suggested ones.
+  claim if @picked is not none and @fitted is some(fitted) {
+    fitted.verdict is not :untrusted_windows
   }
 
-  plain = analysis.analyze(ramp, fitted.windows, fitted.multiple, caveats)
-  if plain.verdict is :transition(_) and not suggestion.are_trusted(ramp, fitted.windows) {
-    fitted.verdict is :untrusted_windows
-      and identical(fitted.lower, plain.lower)
-      and identical(fitted.upper, plain.upper)
-  } else {
-    identical(fitted, plain)
-  }
+  // A result only comes from `record`, and any other change drops it.
+  claim every method except [record] { @fitted is none or identical(self, old self) }
+
+pub Fit is store.Row
+
+pub fn Fit.new(
+  take source: Source,
+  rate: KelvinPerMinute,
+  picked: Windows? = none,
+  multiple: Multiple = analysis.usual_multiple,
+) -> Fit {
+  claim result.fitted is none
+
+  Fit { source, rate, picked, multiple, fitted: none }
 }
 
-pub fn Fit.new(ramp: StoredRamp, picked: Windows?, multiple: Multiple) -> Fit {
-  claim result.number == ramp.number
-    and result.picked == picked
-    and result.fitted.multiple == multiple
-
-  fitted = if picked is some(windows) {
-    analysis.analyze_picked(ramp.points, windows, multiple, ramp.caveats, ramp.end_holds())
-  } else {
-    suggestion.first_fit(ramp.points, multiple, ramp.caveats)
-  }
+// The one fit that a run used to have.
+pub fn Fit.of_earlier(run: RunV1) -> Fit {
+  claim result.picked == run.picked and result.multiple == run.multiple
+  claim identical(result.fitted, run.fitted)
 
   Fit {
-    number: ramp.number,
-    ramp: proof_only(ramp),
-    picked,
-    fitted,
-    close_up: CloseUp(ramp.points, close_up.span_of(fitted.windows)),
+    source: run.upload.source(),
+    rate: run.upload.sample.heating_rate,
+    picked: run.picked,
+    multiple: run.multiple,
+    fitted: run.fitted,
   }
 }
+
+pub fn Fit.pick(edit self, windows: Windows, multiple: Multiple) {
+  claim @picked == some(windows) and @multiple == multiple
+
+  @fitted = none
+  @picked = windows
+  @multiple = multiple
+}
+
+pub fn Fit.accepts(self, outcome: Outcome) -> Bool {
+  @source == outcome.source and @picked == outcome.picked and @multiple == outcome.fitted.multiple
+}
+
+// Drops a result that the chemist's choice has overtaken while it was being worked out.
+pub fn Fit.record(edit self, outcome: Outcome) {
+  spec is_current = old @source == outcome.source
+    and old @picked == outcome.picked
+    and old @multiple == outcome.fitted.multiple
+  claim identical(@fitted, if is_current { some(outcome.fitted) } else { old @fitted })
+  claim identical(self, Fit { ..old self, fitted: @fitted })
+
+  if @accepts(outcome) { @fitted = outcome.fitted }
+}
+
+// Converts a step in heat flow, in W/g, to the change in heat capacity, in J/(g·K).
+pub fn Fit.heat_capacity_change(self, step: F64) -> F64 { step.abs() * 60.0 / F64(@rate) }

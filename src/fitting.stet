@@ -1,7 +1,7 @@
-// Fits runs in the background.
+// Works out fits in the background.
 //
-// The queue is only in memory. What's saved is that a run has no result yet, and a sweep queues
-// such runs again, so a restart, a full queue or a failed save only delays a fit.
+// The queue is only in memory. What's saved is that a fit has no result yet, and a sweep queues
+// such fits again, so a restart, a full queue or a failed save only delays a fit.
 import cores
 import error
 import tasks
@@ -9,44 +9,58 @@ import server/http
 import server/rules
 import server/store
 import server/work_queue
-import ./fit { Fit }
+import ./fit { FitId }
+import ./outcome { Outcome }
 import ./state { database }
 
-pub locked port Fits = work_queue.Queue<Int, ()>  // A job is a run's number.
+pub locked port Fits = work_queue.Queue<FitId, ()>
 
 pub const queue_capacity = 10_000
 const workers = 2
 const sweep_interval = 30s
 
 pub fn add_workers(edit router: http.Router<()>) {
-  router.background(() => tasks.each_index(workers, _ => work_queue.worker(Fits, fit_run)))
+  router.background(() => tasks.each_index(workers, _ => work_queue.worker(Fits, work_out)))
   router.background(sweep)
 }
 
-// Call this once the change that leaves the run waiting has been saved.
-pub fn request(number: Int) {
-  work_queue.add(Fits, number) catch e { Log.line("run {number} waits for the next sweep: {e}") }
+// Call this once the change that leaves the fit waiting has been saved.
+pub fn request(id: FitId) {
+  work_queue.add(Fits, id) catch e {
+    Log.line("fit {id.number} of run {id.run} waits for the next sweep: {e}")
+  }
 }
 
 fn sweep() {
   loop {
     if Fits.waiting() == 0 {
-      waiting = database.state().runs.all_by(it => it.waiting).limit(queue_capacity / 2).keys()
-      for number in waiting { request(number) }
+      for id in waiting_fits().first_items(queue_capacity / 2) { request(id) }
     }
 
     if tasks.sleep(sweep_interval) is not :woke { return }
   }
 }
 
-fn fit_run(number: Int) {
-  run = database.state().run(number)
-  if run.fitted is not none { return }  // It was queued twice.
+fn waiting_fits() -> List<FitId> {
+  var waiting = List<FitId>()
+  for row in database.state().runs.all_by(it => it.waiting).limit(queue_capacity / 2) {
+    for number, fit in row.value().fits {
+      if fit.fitted is none { waiting.push(FitId { run: row.key(), number }) }
+    }
+  }
 
-  ramp = store.read_state(database.state(), state => state.ramp(number))
-  (picked, multiple) = (run.picked, run.multiple)
-  finished = cores.compute(() => Fit(ramp, picked, multiple))
+  waiting
+}
+
+fn work_out(id: FitId) {
+  saved = database.state()
+  fit = saved.fit(id)
+  if fit.fitted is not none { return }  // It was queued twice.
+
+  ramp = store.read_state(saved, state => state.ramp(id))
+  (picked, multiple) = (fit.picked, fit.multiple)
+  outcome = cores.compute(() => Outcome(ramp, picked, multiple))
     else fail error.unavailable("the fit was interrupted")
 
-  database.change(rules.no_caller(), (state, _) => state.record(finished))
+  database.change(rules.no_caller(), (state, _) => state.record(outcome))
 }

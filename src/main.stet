@@ -12,6 +12,7 @@ import server/saved_state
 import server/saved_state_disk
 import server/work_queue
 import ./comparison
+import ./fit { Fit }
 import ./fitting { Fits }
 import ./layout
 import ./notebook
@@ -19,14 +20,13 @@ import ./picking
 import ./plot { Frame }
 import ./report
 import ./run_page
-import ./run { Run }
 import ./state { database, State }
 import ./uploads
 
-// `State.record` gives a result to the run whose ramp it was made from, and nothing goes round it.
-claim never uses Run.record except [State.record]
+// `State.record` gives a result to the fit whose ramp it was made from, and nothing goes round it.
+claim never uses Fit.record except [State.record]
 
-// These two claim that each curve is drawn from its run's thinned ramp.
+// These two claim that each curve is drawn from its fit's thinned ramp.
 claim never uses Frame.curve except [run_page.page, comparison.body]
 
 // The whole lab shares one quota, so the default for a single owner would be too small.

@@ -5,10 +5,14 @@ import tasks
 import server/scenarios {
   Reply, anonymous, becomes_true, kill, power_loss, set_disk_fault, start, wait,
 }
+import ./analysis { Caveats, Windows }
+import ./baseline { Window }
 import ./curve { Point }
+import ./earlier { EarlierRun }
 import ./made_up {
   Noise, bell, drift, glassy, line, measured, point, rise, sampled, settling, stay, step, sweep,
 }
+import ./ramp { Heat }
 
 with scenarios
 
@@ -1009,5 +1013,46 @@ test "readings that change separator are refused, with the line" {
     refused = upload("PS", per_gram_headings + rows_of(sweep(30, 180)) + rest)
     expect refused.status() == 422 and refused.contains("Line 1503 of the export")
     expect linked_runs(get("/")).is_empty()
+  })
+}
+
+// Runs a scene on the data that an earlier build left.
+fn with_stored(run: EarlierRun, scene: fn()) {
+  scenarios.run(() => either_build(run), autostart: false, () => {
+    _ = scenarios.run_command("BUILD=earlier DATA=data")
+    start([])
+    scene()
+  })
+}
+
+fn either_build(run: EarlierRun) -> u8 {
+  if Env.get("BUILD") != "earlier" { return main() }
+  earlier.save(run) catch _ { return 1 }
+  0
+}
+
+const stored_windows = Windows {
+  lower: Window { start: 50, end: 85 },
+  upper: Window { start: 115, end: 150 },
+}
+
+test "a stored result stays, though it has a hold near its gap, until its windows are picked again" {
+  stored = EarlierRun {
+    export: per_gram_headings + rows_of(held_at(80)),
+    ramp: sweep(30, 180).filter(it => (it.temperature - 80).abs() > 0.5),
+    heat: Heat { number: 1, count: 1, start: 30, end: 180 },
+    caveats: Caveats { holds: [80] },
+    picked: stored_windows,
+  }
+
+  with_stored(stored, () => {
+    wait(1m)
+    expect_usual_mark()
+    expect drawn_curves(get("/runs/1")).map(curve => curve.size) == [1_490, 990]
+    expect get("/runs/1/export").body == stored.export
+
+    fit_with([50, 85, 115, 150])
+    expect_refusal("hold at 80 °C is within 5 °C of the gap")
+    expect upload("PS", small_export).header("location") == "/runs/2"
   })
 }

@@ -92,6 +92,6 @@ fn row(number: Int, run: Run) -> Html {
   """
     <tr><td><label><input type="checkbox" name="run" value="{number}"> {number}</label></td>
     <td><a href="/runs/{number}">{sample.name}</a></td><td>{plain(sample.mass)}</td>
-    <td>{plain(sample.heating_rate)}</td><td>{time.date(run.upload.at).text()}</td><td>{wording.summary(run)}</td></tr>
+    <td>{plain(sample.heating_rate)}</td><td>{time.date(run.upload.at).text()}</td><td>{wording.summary(run.fits[1])}</td></tr>
     """
 }

@@ -7,6 +7,7 @@ import server/verbs { Verbs }
 import ./analysis { Analysis, Multiple, Windows }
 import ./baseline { Window }
 import ./curve { Celsius }
+import ./fit { FitId }
 import ./fitting
 import ./layout { plain }
 import ./state { database }
@@ -33,14 +34,13 @@ fn pick(_: Anyone<NoLimit>, request: Request, number: Int, picked: Picked) -> Re
     upper: Window { start: picked.upper_start, end: picked.upper_end },
   }
 
+  id = FitId { run: number, number: 1 }
   response = database.write(request, rules.no_caller(), (state, _) => {
-    var run = state.run(number)
-    run.pick(windows, picked.multiple else run.multiple)
-    state.runs.put(number, run)
+    state.pick(id, windows, picked.multiple)
     http.redirect("/runs/{number}")
   })
 
-  fitting.request(number)
+  fitting.request(id)
   response
 }
 

@@ -5,6 +5,7 @@ import server/sheets
 import server/verbs { Verbs }
 import ./analysis { Analysis }
 import ./baseline { Baseline, Window }
+import ./fit { Fit }
 import ./layout { plain }
 import ./notebook { SearchText }
 import ./run { Run }
@@ -45,14 +46,14 @@ fn export_fits(_: Anyone, request: Request, wanted: Wanted) -> Response {
 
     for number in numbers {
       run = state.run(number)
-      if notebook.matches(run, wanted.q) { sheet.write_row(row(number, run)) }
+      if notebook.matches(run, wanted.q) { sheet.write_row(row(number, run, run.fits[1])) }
     }
 
     sheets.download("fits.csv", sheet)
   })
 }
 
-fn row(number: Int, run: Run) -> List<Text> {
+fn row(number: Int, run: Run, fit: Fit) -> List<Text> {
   sample = run.upload.sample
   var cells: List<Text> = [
     "{number}",
@@ -60,12 +61,12 @@ fn row(number: Int, run: Run) -> List<Text> {
     plain(sample.mass),
     plain(sample.heating_rate),
     "{run.upload.at}",
-    if run.picked is none { "suggested" } else { "picked" },
-    plain(run.multiple),
+    if fit.picked is none { "suggested" } else { "picked" },
+    plain(fit.multiple),
   ]
 
-  if run.fitted is some(fitted) {
-    cells.append(result_cells(run, fitted))
+  if fit.fitted is some(fitted) {
+    cells.append(result_cells(fit, fitted))
     cells.append(baseline_cells(fitted.windows.lower, fitted.lower))
     cells.append(baseline_cells(fitted.windows.upper, fitted.upper))
   } else {
@@ -76,10 +77,10 @@ fn row(number: Int, run: Run) -> List<Text> {
   cells
 }
 
-fn result_cells(run: Run, fitted: Analysis) -> List<Text> {
+fn result_cells(fit: Fit, fitted: Analysis) -> List<Text> {
   :transition(found) =
-    fitted.verdict else return ["no_transition", "", "", "", wording.refusal(run, fitted.verdict)]
-  change = run.upload.sample.heat_capacity_change(found.step)
+    fitted.verdict else return ["no_transition", "", "", "", wording.refusal(fit, fitted.verdict)]
+  change = fit.heat_capacity_change(found.step)
   ["transition", plain(found.temperature), "{found.step}", "{change}", ""]
 }
 

@@ -1,69 +1,58 @@
-// A run: what was uploaded, how it's to be fitted, and the result once there is one.
+// A run: what was uploaded, and the fits that are made of it.
 import server/attachments
 import server/store
-import ./analysis { Analysis, Caveats, Multiple, Windows }
-import ./fit { Fit }
-import ./ramp { Heat }
+import ./analysis { Multiple, Windows }
+import ./earlier { RunV1, UploadV1 }
+import ./fit { Fit, Source }
+import ./outcome { Outcome }
 import ./sample { Sample }
 
 // What was uploaded. It never changes.
-pub data Upload {
-  sample: Sample,
-  at: Moment,
-  file_name: Text,
-  export: attachments.File,
-  points_in_export: Size,
-  points_in_ramp: Size,
-
-  // A run that an earlier build read has neither of these, and its ramp may include holds.
-  heat: Heat? = none,
-  caveats: Caveats = Caveats {},
-}
+pub data Upload { sample: Sample, at: Moment, file_name: Text, export: attachments.File }
 
 pub type Run {
   pub readonly upload: Upload,
-  pub readonly picked: Windows? = none,  // Until the chemist picks some, the service suggests them.
-  pub readonly multiple: Multiple = analysis.usual_multiple,
-  pub readonly fitted: Analysis? = none,  // This is none while the run waits for a fit.
+  pub readonly fits: Map<Int, Fit>,  // by number, and in that order
 }
-  // A result is always for the run's present windows and multiple.
-  claim if @fitted is some(fitted) {
-    fitted.multiple == @multiple and (@picked is none or @picked == some(fitted.windows))
+  claim @fits.has(1)
+
+pub Run is store.Row {
+  version = 2
+
+  fn upgrade(take old: RunV1) -> Run {
+    UploadV1 { sample, at, file_name, export, .. } = old.upload
+    Run.with_first(Upload { sample, at, file_name, export }, Fit.of_earlier(old))
   }
+}
 
-  // The chemist's own windows are never refused by the rule for suggested ones.
-  claim if @picked is not none and @fitted is some(fitted) {
-    fitted.verdict is not :untrusted_windows
+pub fn Run.new(take upload: Upload, take first: Source) -> Run {
+  rate = upload.sample.heating_rate
+  Run.with_first(upload, Fit(first, rate))
+}
+
+fn Run.with_first(take upload: Upload, take first: Fit) -> Run {
+  var fits = Map<Int, Fit>()
+  fits[1] = first
+  Run { upload, fits }
+}
+
+// Whether the upload and every fit but one are as they were.
+pub spec fn Run.differs_only_at(self, was: Run, number: Int) -> Bool {
+  @upload == was.upload and every other: Int {
+    other == number or identical(@fits.get(other), was.fits.get(other))
   }
-
-  // A result only comes from `record`, and any other change drops it.
-  claim every method except [record] { @fitted is none or identical(self, old self) }
-
-pub Run is store.Row
-
-pub fn Run.new(take upload: Upload) -> Run {
-  claim result.fitted is none
-
-  Run { upload }
 }
 
-pub fn Run.pick(edit self, windows: Windows, multiple: Multiple) {
-  claim @picked == some(windows) and @multiple == multiple
+pub fn Run.pick(edit self, number: Int, windows: Windows, multiple: Multiple) {
+  claim @differs_only_at(old self, number)
 
-  @fitted = none
-  @picked = windows
-  @multiple = multiple
+  edit fit = @fits.get(number) else panic("only a fit that's there is picked")
+  fit.pick(windows, multiple)
 }
 
-pub fn Run.accepts(self, fit: Fit) -> Bool {
-  @picked == fit.picked and @multiple == fit.fitted.multiple
-}
+pub fn Run.record(edit self, outcome: Outcome) {
+  claim @differs_only_at(old self, outcome.id.number)
 
-// Drops a result that the chemist's choice has overtaken while it was being worked out.
-pub fn Run.record(edit self, fit: Fit) {
-  spec is_current = old @picked == fit.picked and old @multiple == fit.fitted.multiple
-  claim identical(@fitted, if is_current { some(fit.fitted) } else { old @fitted })
-  claim @upload == old @upload and @picked == old @picked and @multiple == old @multiple
-
-  if @accepts(fit) { @fitted = fit.fitted }
+  edit fit = @fits.get(outcome.id.number) else panic("only a fit that's there takes a result")
+  fit.record(outcome)
 }

@@ -8,10 +8,11 @@ import ./analysis { Analysis }
 import ./baseline { Baseline, Window }
 import ./close_up
 import ./curve { Point }
+import ./fit { Fit, FitId }
 import ./layout { plain }
 import ./picking
 import ./plot { Frame }
-import ./run { Run, Upload }
+import ./run { Upload }
 import ./state { database, State }
 import ./wording { figure }
 
@@ -21,34 +22,36 @@ pub fn add_routes(edit router: http.Router<()>) {
 }
 
 fn show(_: Anyone, request: Request, number: Int) -> Response {
-  database.read(request, state => page(state, number))
+  database.read(request, state => page(state, FitId { run: number, number: 1 }))
 }
 
-fn page(state: State, number: Int) -> Response {
-  // The first plot is this run's thinned ramp, and any other is the close-up of its windows.
+fn page(state: State, id: FitId) -> Response {
+  // The first plot is this fit's thinned ramp, and any other is the close-up of its windows.
   claim if succeeds { Frame.curve called }
   claim before Frame.curve(_, points, _) {
-    if Frame.curve never called {
-      if state.outlines_are_true() { state.is_thinned_ramp(number, points) }
-    } else {
-      any State.close_up(_, whose, span) returned shown {
-        whose == number
-          and points == shown.points
-          and state.runs.row(number)?.fitted is some(fitted)
-          and span == close_up.span_of(fitted.windows)
+    state.saved_fit(id) is some(saved)
+      and if Frame.curve never called {
+        if state.outlines_are_true() { state.is_thinned_ramp(saved.source.id(id.run), points) }
+      } else {
+        any State.close_up(_, whose, span) returned shown {
+          whose == id
+            and points == shown.points
+            and saved.fitted is some(fitted)
+            and span == close_up.span_of(fitted.windows)
+        }
       }
-    }
   }
 
-  (run, outline) = (state.run(number), state.outline(number))
-  body: Html = if run.fitted is some(fitted) {
+  (upload, fit) = (state.run(id.run).upload, state.fit(id))
+  outline = state.outline(fit.source.id(id.run))
+  body: Html = if fit.fitted is some(fitted) {
     """
-      {verdict(run, fitted)}
+      {verdict(fit, fitted)}
       {thermogram("Thermogram", outline, fitted)}
-      {picking.form(number, fitted)}
-      {close_up_plot(state, number, fitted)}
+      {picking.form(id.run, fitted)}
+      {close_up_plot(state, id, fitted)}
       {baseline_table(fitted)}
-      <p><a href="/fits.csv?run={number}">Export these values as CSV</a></p>
+      <p><a href="/fits.csv?run={id.run}">Export these values as CSV</a></p>
       """
   } else {
     """
@@ -57,8 +60,8 @@ fn page(state: State, number: Int) -> Response {
       """
   }
 
-  title = "Run {number}: {run.upload.sample.name}"
-  layout.respond(title, "{details(number, run.upload)}{body}", reloads: run.fitted is none)
+  title = "Run {id.run}: {upload.sample.name}"
+  layout.respond(title, "{details(id.run, upload, fit)}{body}", reloads: fit.fitted is none)
 }
 
 fn download(_: Anyone, edit out: http.Stream, request: Request, number: Int) {
@@ -74,30 +77,30 @@ fn download(_: Anyone, edit out: http.Stream, request: Request, number: Int) {
   )
 }
 
-fn details(number: Int, upload: Upload) -> Html {
+fn details(number: Int, upload: Upload, fit: Fit) -> Html {
   """
-    <p>{plain(upload.sample.mass)} mg, heated at {plain(upload.sample.heating_rate)} K/min.
+    <p>{plain(upload.sample.mass)} mg, heated at {plain(fit.rate)} K/min.
     Uploaded on {time.date(upload.at).text()} as <a href="/runs/{number}/export">{upload.file_name}</a>.
-    <span class="note">{wording.ramp_used(upload)}</span></p>
+    <span class="note">{wording.ramp_used(fit.source)}</span></p>
     """
 }
 
-fn verdict(run: Run, fitted: Analysis) -> Html {
-  caution: Html = if run.picked is none {
+fn verdict(fit: Fit, fitted: Analysis) -> Html {
+  caution: Html = if fit.picked is none {
     "<br><span class='note'>These windows were suggested. Check them, and pick your own below.</span>"
   } else {
     ""
   }
 
   :transition(found) = fitted.verdict else {
-    why = wording.refusal(run, fitted.verdict)
+    why = wording.refusal(fit, fitted.verdict)
     return "<p class='verdict'><b>No glass transition is marked.</b> {why}{caution}</p>"
   }
 
   """
     <p class="verdict"><b>Glass transition at {wording.degrees(found)} °C.</b>
     The step is {figure(found.step.abs())} W/g, which is a change in heat capacity of
-    {figure(run.upload.sample.heat_capacity_change(found.step))} J/(g·K).{caution}</p>
+    {figure(fit.heat_capacity_change(found.step))} J/(g·K).{caution}</p>
     """
 }
 
@@ -112,8 +115,8 @@ fn thermogram(title: Str, points: [Point], fitted: Analysis?) -> Html {
 }
 
 // A melting peak can dwarf the step, so the part from one window to the other gets its own plot.
-fn close_up_plot(state: State, number: Int, fitted: Analysis) -> Html {
-  points = state.close_up(number, close_up.span_of(fitted.windows)).points
+fn close_up_plot(state: State, id: FitId, fitted: Analysis) -> Html {
+  points = state.close_up(id, close_up.span_of(fitted.windows)).points
   if points.size < 2 { return "" }
   "<h2>Close-up</h2>{thermogram("Close-up of the windows", points, fitted)}"
 }

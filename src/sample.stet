@@ -7,8 +7,3 @@ pub type Milligrams = Quantity where 0.000001 <= it <= 1_000_000
 pub type KelvinPerMinute = Quantity where 0.000001 <= it <= 1_000_000
 
 pub data Sample { name: Name, mass: Milligrams, heating_rate: KelvinPerMinute }
-
-// Converts a step in heat flow, in W/g, to the change in heat capacity, in J/(g·K).
-pub fn Sample.heat_capacity_change(self, step: F64) -> F64 {
-  step.abs() * 60.0 / F64(@heating_rate)
-}

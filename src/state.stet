@@ -2,30 +2,35 @@
 import error
 import server/saved_state { Tx }
 import server/store
-import ./analysis { Caveats }
+import ./analysis { Multiple, Windows }
 import ./baseline { Window }
 import ./close_up { CloseUp }
 import ./curve { Degrees, Point }
-import ./fit { Fit }
-import ./ramp { Heat }
+import ./earlier
+import ./fit { Fit, FitId, RampId, Source }
+import ./outcome { Outcome }
 import ./run { Run }
 import ./thinning
 
 pub type State {
   pub runs: store.Table<Int, Run, store.InMemory, RunIndexes> = store.Table(),  // by number
 
-  // Each run's heating ramp, by rising temperature. These are large, so they're kept on disk.
-  pub ramps: store.Table<Int, List<Point>, store.OnDisk> = store.Table(),
+  // Each ramp that has had a fit, by rising temperature. These are large, so they're kept on disk.
+  pub ramps: store.Table<RampId, List<Point>, store.OnDisk> = store.Table(),
 
   // The same ramps, thinned for display, so that a page needn't read a whole one.
-  pub outlines: store.Table<Int, List<Point>, store.OnDisk> = store.Table(),
+  pub outlines: store.Table<RampId, List<Point>, store.OnDisk> = store.Table(),
 
-  // Each run's close-up, from its latest fit. It's private, so that only `record` can save one.
-  close_ups: store.Table<Int, CloseUp, store.OnDisk> = store.Table(),
+  // Each fit's close-up, from its latest result. It's private, so that only `record` can save one.
+  close_ups: store.Table<FitId, CloseUp, store.OnDisk> = store.Table(),
   pub last_number: Int = 0,
 }
 
-pub State is store.Tables
+pub State is store.Tables {
+  ramps as store.key_version(2, by: earlier.ramp_of)
+  outlines as store.key_version(2, by: earlier.ramp_of)
+  close_ups as store.key_version(2, by: earlier.fit_of)
+}
 
 pub const database = saved_state.Database<State>.new()
 
@@ -33,80 +38,107 @@ pub fn State.run(self, number: Int) -> Run {
   @runs.get(number) else fail error.not_found("There's no run {number}.")
 }
 
-// A ramp that knows whose it is. Neither it nor its upload ever changes, so this can't go out of
-// date.
+pub fn State.fit(self, id: FitId) -> Fit {
+  claim if succeeds { identical(@saved_fit(id), some(result)) }
+
+  @run(id.run).fits.get(id.number) else fail error.not_found("Run {id.run} has no fit {id.number}.")
+}
+
+pub spec fn State.saved_fit(self, id: FitId) -> Fit? {
+  run = @runs.row(id.run) else return none
+  run.fits.get(id.number)
+}
+
+// A ramp that knows which fit it's for. A fit's ramp never changes, so this can't go out of date.
 pub type StoredRamp {
-  pub readonly number: Int,
+  pub readonly fit: FitId,
+  pub readonly source: Source,
   pub readonly points: List<Point>,
-  pub readonly heat: Heat?,
-  pub readonly caveats: Caveats,
   read_from: ProofOnly<State>,
 }
-  claim @read_from.ramps.row(@number) == some(@points)
-  claim @read_from.runs.row(@number) is some(run)
-    and run.upload.caveats == @caveats
-    and run.upload.heat == @heat
+  claim @read_from.saved_fit(@fit) is some(saved) and identical(saved.source, @source)
+  claim @read_from.ramps.row(@source.id(@fit.run)) == some(@points)
 
-pub fn StoredRamp.end_holds(self) -> List<Degrees> { @heat?.end_holds(@points) else [] }
+pub fn StoredRamp.end_holds(self) -> List<Degrees> { @source.heat?.end_holds(@points) else [] }
 
-pub fn State.ramp(self, number: Int) -> StoredRamp {
-  claim result.number == number and @ramps.row(number) == some(result.points)
-
-  points = @ramps.get(number) else panic("every run has a ramp")
-  run = @runs.get(number) else panic("every ramp has a run")
-  StoredRamp {
-    number,
-    points,
-    heat: run.upload.heat,
-    caveats: run.upload.caveats,
-    read_from: proof_only(self),
+pub fn State.ramp(self, id: FitId) -> StoredRamp {
+  claim if succeeds {
+    result.fit == id
+      and @saved_fit(id) is some(saved)
+      and @ramps.row(saved.source.id(id.run)) == some(result.points)
   }
+
+  source = @fit(id).source
+  points = @ramps.get(source.id(id.run)) else panic("every fit has a ramp")
+  StoredRamp { fit: id, source, points, read_from: proof_only(self) }
 }
 
-pub fn State.outline(self, number: Int) -> List<Point> {
-  claim if @outlines_are_true() { @is_thinned_ramp(number, result) }
+pub fn State.outline(self, id: RampId) -> List<Point> {
+  claim if @outlines_are_true() { @is_thinned_ramp(id, result) }
 
-  @outlines.get(number) else panic("every run has an outline")
+  @outlines.get(id) else panic("every ramp has an outline")
 }
 
 // A run that was fitted before close-ups were saved has none, so its ramp is thinned each time.
-pub fn State.close_up(self, number: Int, span: Window) -> CloseUp {
-  claim result.span == span
-  claim @close_ups.row(number) == some(result)
-    or (@ramps.row(number) is some(ramp) and result.shows(ramp))
-
-  if @close_ups.get(number) is some(saved) and saved.span == span { return saved }
-  CloseUp(@ramp(number).points, span)
-}
-
-pub fn State.record(edit self, fit: Fit) {
-  claim @runs.differs_only_at(old @runs, fit.number)
-  claim @close_ups.differs_only_at(old @close_ups, fit.number)
-  claim @close_ups.row(fit.number) == (old @close_ups).row(fit.number)
-    or @close_ups.row(fit.number) == some(fit.close_up)
-
-  // It's kept unless the chemist has chosen again.
-  claim if (old @runs).row(fit.number) is some(was)
-      and was.picked == fit.picked
-      and was.multiple == fit.fitted.multiple {
-    @runs.row(fit.number) is some(now) and identical(now.fitted, some(fit.fitted))
+pub fn State.close_up(self, id: FitId, span: Window) -> CloseUp {
+  claim if succeeds { result.span == span }
+  claim if succeeds {
+    @close_ups.row(id) == some(result)
+      or (@saved_fit(id) is some(saved)
+        and @ramps.row(saved.source.id(id.run)) is some(ramp)
+        and result.shows(ramp))
   }
 
-  var run = @runs.get(fit.number) else panic("a run is never removed")
-  if not run.accepts(fit) { return }
-  run.record(fit)
-  @runs.put(fit.number, run)
-  @close_ups.put(fit.number, fit.close_up)
+  if @close_ups.get(id) is some(saved) and saved.span == span { return saved }
+  CloseUp(@ramp(id).points, span)
+}
+
+// With no multiple, the fit keeps the one that it has.
+pub fn State.pick(edit self, id: FitId, windows: Windows, multiple: Multiple?) {
+  claim @differs_only_at(old self, id)
+
+  kept = @fit(id).multiple
+  var run = @run(id.run)
+  run.pick(id.number, windows, multiple else kept)
+  @runs.put(id.run, run)
+}
+
+pub fn State.record(edit self, outcome: Outcome) {
+  spec id = outcome.id
+  claim @differs_only_at(old self, id)
+  claim @close_ups.row(id) == (old @close_ups).row(id)
+    or @close_ups.row(id) == some(outcome.close_up)
+
+  // It's kept unless the chemist has chosen again.
+  claim if (old self).saved_fit(id) is some(was)
+      and was.source == outcome.source
+      and was.picked == outcome.picked
+      and was.multiple == outcome.fitted.multiple {
+    @saved_fit(id) is some(now) and identical(now.fitted, some(outcome.fitted))
+  }
+
+  var run = @runs.get(outcome.id.run) else panic("a run is never removed")
+  if run.fits.get(outcome.id.number)?.accepts(outcome) != some(true) { return }
+  run.record(outcome)
+  @runs.put(outcome.id.run, run)
+  @close_ups.put(outcome.id, outcome.close_up)
+}
+
+// Whether every fit but one is as it was, with its close-up.
+pub spec fn State.differs_only_at(self, was: State, id: FitId) -> Bool {
+  @close_ups.differs_only_at(was.close_ups, id) and every other: FitId {
+    other == id or identical(@saved_fit(other), was.saved_fit(other))
+  }
 }
 
 pub spec fn State.outlines_are_true(self) -> Bool {
-  every number: Int {
-    if @outlines.row(number) is some(outline) { @is_thinned_ramp(number, outline) }
+  every id: RampId {
+    if @outlines.row(id) is some(outline) { @is_thinned_ramp(id, outline) }
   }
 }
 
-pub spec fn State.is_thinned_ramp(self, number: Int, points: [Point]) -> Bool {
-  @ramps.row(number) is some(ramp) and points == thinning.thin(ramp)
+pub spec fn State.is_thinned_ramp(self, id: RampId, points: [Point]) -> Bool {
+  @ramps.row(id) is some(ramp) and points == thinning.thin(ramp)
 }
 
 pub proof fn a_new_notebook_has_true_outlines() { claim State {}.outlines_are_true() }
@@ -116,7 +148,7 @@ pub data RunIndexes { pub export_hash: store.Index<Text>, pub waiting: store.Ind
 RunIndexes is store.Indexes<Int, Run> {
   fn add_keys(edit self, number: Int, run: Run) {
     @export_hash.add(run.upload.export.sha256)
-    if run.fitted is none { @waiting.add(number) }
+    if run.fits.any((_, fit) => fit.fitted is none) { @waiting.add(number) }
   }
 }
 
@@ -140,12 +172,28 @@ pub State is saved_state.Stored {
     proved require kept_curves
 
     starts_whole = runs.all_changes(before.runs, (number, old_run, new_run) => {
-      if old_run is not none { return true }
-      new_run?.fitted is none and ramps.has(number) and outlines.has(number)
+      now = new_run else return true
+      now.fits.all((fit_number, fit) => {
+        if old_run is some(was) and was.fits.has(fit_number) { return true }
+        ramp = fit.source.id(number)
+        fit.fitted is none and ramps.has(ramp) and outlines.has(ramp)
+      })
     })
 
-    kept_start = tx.keeps_rule("a new run has its curves, and no result yet", starts_whole)
+    kept_start = tx.keeps_rule("a new fit has its curves, and no result yet", starts_whole)
     proved require kept_start
+
+    ramps_stay = runs.all_changes(before.runs, (_, old_run, new_run) => {
+      was = old_run else return true
+      now = new_run else return true
+      now.fits.all((number, fit) => {
+        earlier_fit = was.fits.get(number) else return true
+        fit.source == earlier_fit.source and fit.rate == earlier_fit.rate
+      })
+    })
+
+    kept_ramps = tx.keeps_rule("a fit keeps its ramp and its rate", ramps_stay)
+    proved require kept_ramps
 
     // This is only proved, since thinning again would hold up every other change.
     if not tx.skips_proof {

@@ -9,8 +9,9 @@ import server/verbs { Verbs }
 import ./analysis { Caveats }
 import ./curve { Point }
 import ./export { Unreadable }
+import ./fit { FitId, Source }
 import ./fitting
-import ./ramp { Heat, NoRamp }
+import ./ramp { NoRamp }
 import ./run { Run, Upload }
 import ./sample { KelvinPerMinute, Milligrams, Name, Quantity, Sample }
 import ./state { database, State }
@@ -43,22 +44,12 @@ fn upload(_: Anyone<NoLimit>, request: Request, form: multipart.Form) -> Respons
     [file.content[..]],
     database,
     (state, tx, files) => {
-      new = Upload {
-        sample,
-        at: tx.now,
-        file_name,
-        export: files[0],
-        points_in_export: measured.points_in_export,
-        points_in_ramp: measured.ramp.size,
-        heat: measured.heat,
-        caveats: measured.caveats,
-      }
-
+      new = Upload { sample, at: tx.now, file_name, export: files[0] }
       add_run(edit state, new, measured)
     },
   )
 
-  fitting.request(number)
+  fitting.request(FitId { run: number, number: 1 })
   http.redirect("/runs/{number}")
 }
 
@@ -70,19 +61,13 @@ fn add_run(edit state: State, new: Upload, measured: Measured) -> Int {
   }
 
   state.last_number += 1
-  state.runs.insert(state.last_number, Run(new))
-  state.ramps.insert(state.last_number, measured.ramp)
-  state.outlines.insert(state.last_number, measured.outline)
+  state.runs.insert(state.last_number, Run(new, measured.source))
+  state.ramps.insert(measured.source.id(state.last_number), measured.ramp)
+  state.outlines.insert(measured.source.id(state.last_number), measured.outline)
   state.last_number
 }
 
-type Measured {
-  points_in_export: Size,
-  ramp: List<Point>,
-  outline: List<Point>,
-  heat: Heat,
-  caveats: Caveats,
-}
+type Measured { source: Source, ramp: List<Point>, outline: List<Point> }
   claim @outline == thinning.thin(@ramp)
 
 // The export is read before it's saved, so that the chemist hears at once if it's the wrong file.
@@ -93,11 +78,15 @@ fn read_export(content: [u8], mass: Milligrams) -> Measured {
   }
 
   Measured {
-    points_in_export: readings.points.size,
+    source: Source {
+      stored_as: "heat{heating.heat.number}",
+      points_in_export: readings.points.size,
+      points_in_ramp: heating.points.size,
+      heat: heating.heat,
+      caveats: Caveats { holds: heating.holds, last_digit: readings.last_digit },
+    },
     outline: thinning.thin(heating.points),
     ramp: heating.points,
-    heat: heating.heat,
-    caveats: Caveats { holds: heating.holds, last_digit: readings.last_digit },
   }
 }
 

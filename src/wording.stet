@@ -1,9 +1,9 @@
-// Puts a run's result into words, for pages and exports alike.
+// Puts a fit's result into words, for pages and exports alike.
 import ./analysis { Transition, Verdict }
 import ./baseline
 import ./curve { Degrees }
+import ./fit { Fit, Source }
 import ./layout { plain }
-import ./run { Run, Upload }
 
 // Four significant digits at least, since heat flows differ by many powers of ten.
 pub fn figure(value: F64) -> Text {
@@ -15,14 +15,14 @@ pub fn figure(value: F64) -> Text {
 pub fn degrees(found: Transition) -> Text { F64(found.temperature).to_fixed(2) }
 
 // Says which part of an export is plotted and fitted.
-pub fn ramp_used(upload: Upload) -> Text {
-  (used, total) = (upload.points_in_ramp.with_commas(), upload.points_in_export.with_commas())
+pub fn ramp_used(source: Source) -> Text {
+  (used, total) = (source.points_in_ramp.with_commas(), source.points_in_export.with_commas())
   share = "which has {used} of the export's {total} readings."
-  heat = upload.heat
+  heat = source.heat
     else return "The last full heating ramp is used, {share} This run was read by an earlier version, which didn't look for holds, a narrower last heat or too few decimals. To have it read afresh, upload it under another name."
 
   range = "from {tenths(heat.start)} to {tenths(heat.end)} °C"
-  "Heat {heat.number} of {heat.count} is used, {range}, {share} {holds(upload.caveats.holds)}"
+  "Heat {heat.number} of {heat.count} is used, {range}, {share} {holds(source.caveats.holds)}"
 }
 
 fn tenths(temperature: Degrees) -> Text {
@@ -42,8 +42,8 @@ fn holds(temperatures: [Degrees]) -> Text {
 }
 
 // Says why no transition was marked.
-pub fn refusal(run: Run, verdict: Verdict) -> Text {
-  if run.picked is not none { return reason(verdict) }
+pub fn refusal(fit: Fit, verdict: Verdict) -> Text {
+  if fit.picked is not none { return reason(verdict) }
   "No clear step was found, so pick the windows yourself. With the suggested windows: {reason(verdict)}"
 }
 
@@ -65,13 +65,13 @@ fn reason(verdict: Verdict) -> Text {
 }
 
 // A few words for a table's cell.
-pub fn summary(run: Run) -> Text {
-  fitted = run.fitted else return "fitting…"
+pub fn summary(fit: Fit) -> Text {
+  fitted = fit.fitted else return "fitting…"
   words: Text = if fitted.verdict is :transition(found) {
     "{degrees(found)} °C"
   } else {
     "none marked"
   }
 
-  if run.picked is none { "{words} (suggested windows)" } else { words }
+  if fit.picked is none { "{words} (suggested windows)" } else { words }
 }

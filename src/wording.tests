@@ -1,6 +1,5 @@
-import server/attachments
+import ./analysis { Caveats }
 import ./ramp { Heat }
-import ./sample { Sample }
 
 expect [0.0, 0.05, -0.00012341, 12.3456, 123456.7].map(figure)
   == ["0", "0.05000", "-0.0001234", "12.35", "123457"]
@@ -31,19 +30,18 @@ test "each refusal is put in its own words, with its numbers in their places" {
 }
 
 test "a run that an earlier build read is given no heat's number, and isn't said to be free of holds" {
-  earlier = Upload {
-    sample: Sample { name: "PS", mass: 10, heating_rate: 10 },
-    at: Moment.epoch(),
-    file_name: "ps.csv",
-    export: attachments.fake_file(),
+  earlier = Source {
+    stored_as: "",
     points_in_export: 3_000,
     points_in_ramp: 1_000,
+    heat: none,
+    caveats: Caveats {},
   }
 
   expect ramp_used(earlier).starts_with("The last full heating ramp is used, which has 1,000 of")
   expect ramp_used(earlier).contains("didn't look for holds")
 
   heat = Heat { number: 2, count: 3, start: -0.0123, end: 179.9412 }
-  expect ramp_used(Upload { ..earlier, heat }).trim()
+  expect ramp_used(Source { ..earlier, heat }).trim()
     == "Heat 2 of 3 is used, from 0 to 179.9 °C, which has 1,000 of the export's 3,000 readings."
 }

@@ -1,0 +1,51 @@
+// How runs were saved when each had one ramp and one fit. Such data is converted as it's opened.
+import server/attachments
+import server/store
+import ./analysis { Analysis, Caveats, Multiple, Windows }
+import ./fit { FitId, RampId, Source }
+import ./ramp { Heat }
+import ./sample { Sample }
+
+pub data UploadV1 {
+  sample: Sample,
+  at: Moment,
+  file_name: Text,
+  export: attachments.File,
+  points_in_export: Size,
+  points_in_ramp: Size,
+  heat: Heat? = none,
+  caveats: Caveats = Caveats {},
+}
+
+pub type RunV1 {
+  pub readonly upload: UploadV1,
+  pub readonly picked: Windows? = none,
+  pub readonly multiple: Multiple = analysis.usual_multiple,
+  pub readonly fitted: Analysis? = none,
+}
+  claim if @fitted is some(fitted) {
+    fitted.multiple == @multiple and (@picked is none or @picked == some(fitted.windows))
+  }
+
+  claim if @picked is not none and @fitted is some(fitted) {
+    fitted.verdict is not :untrusted_windows
+  }
+
+pub RunV1 is store.Row
+
+// A key is converted without its row, so it can't say which heat this was.
+const only_ramp = ""
+
+pub fn UploadV1.source(self) -> Source {
+  Source {
+    stored_as: only_ramp,
+    points_in_export: @points_in_export,
+    points_in_ramp: @points_in_ramp,
+    heat: @heat,
+    caveats: @caveats,
+  }
+}
+
+pub fn ramp_of(run: Int) -> RampId? { RampId { run, stored_as: only_ramp } }
+
+pub fn fit_of(run: Int) -> FitId? { FitId { run, number: 1 } }
