@@ -3,7 +3,7 @@ import server/attachments
 import server/store
 import ./analysis { Analysis, Caveats, Multiple, Windows }
 import ./fit { FitId, RampId, Source }
-import ./ramp { Heat }
+import ./ramp { Segment }
 import ./sample { Sample }
 
 pub data UploadV1 {
@@ -13,7 +13,7 @@ pub data UploadV1 {
   export: attachments.File,
   points_in_export: Size,
   points_in_ramp: Size,
-  heat: Heat? = none,
+  heat: Segment? = none,
   caveats: Caveats = Caveats {},
 }
 
@@ -41,7 +41,7 @@ pub fn UploadV1.source(self) -> Source {
     stored_as: only_ramp,
     points_in_export: @points_in_export,
     points_in_ramp: @points_in_ramp,
-    heat: @heat,
+    segment: @heat,
     caveats: @caveats,
   }
 }

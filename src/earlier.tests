@@ -29,7 +29,7 @@ const database = saved_state.Database<State>.new()
 pub data EarlierRun {
   export: Text,
   ramp: List<Point>,
-  heat: Heat?,
+  heat: Segment?,
   caveats: Caveats = Caveats {},
   picked: Windows,
 }

@@ -4,7 +4,7 @@ import server/store
 import ./analysis { Analysis, Caveats, Multiple, Windows }
 import ./earlier { RunV1 }
 import ./outcome { Outcome }
-import ./ramp { Heat }
+import ./ramp { Segment }
 import ./sample { KelvinPerMinute }
 
 // A run's fits count from 1.
@@ -21,7 +21,7 @@ pub data Source {
   points_in_ramp: Size,
 
   // A ramp that an early build read has neither of these, and may include holds.
-  heat: Heat?,
+  segment: Segment?,
   caveats: Caveats,
 }
 

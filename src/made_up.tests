@@ -81,6 +81,17 @@ pub fn sweep(from: Int, to: Int, middle: F64 = 100.0) -> List<Point> {
   points
 }
 
+// Cools with a reading every 0.2 °C, and -2 times the heat flow of a heat.
+pub fn cooling(from: Int, to: Int, middle: F64 = 96.0) -> List<Point> {
+  var rng = random.new(from), points = List<Point>()
+  for fifth in reverse 5 * to..5 * from + 1 {
+    temperature = F64(fifth) / 5.0
+    points.push(point(temperature, -2.0 * glassy(temperature, middle) + 0.0001 * rng.normal()))
+  }
+
+  points
+}
+
 // Stays within 0.01 °C of a temperature, with the same noise and no heat flow.
 pub fn stay(temperature: Int, readings: Size) -> List<Point> {
   var rng = random.new(temperature), points = List<Point>()

@@ -10,9 +10,10 @@ import ./baseline { Window }
 import ./curve { Point }
 import ./earlier { EarlierRun }
 import ./made_up {
-  Noise, bell, drift, glassy, line, measured, point, rise, sampled, settling, stay, step, sweep,
+  Noise, bell, cooling, drift, glassy, line, measured, point, rise, sampled, settling, stay, step,
+  sweep,
 }
-import ./ramp { Heat }
+import ./ramp { Segment }
 
 with scenarios
 
@@ -87,7 +88,7 @@ test "an export that can't be analyzed is refused with the reason, and nothing i
     damaged = upload("PS", small_export + "40,x\n")
     expect damaged.status() == 422 and damaged.contains("Line 4 of the export")
     expect upload("PS", "%PDF-1.7").contains("needs a row of headings")
-    expect upload("PS", "Temp,Heat Flow\n90,1\n20,1\n").contains("no heating ramp")
+    expect upload("PS", "Temp,Heat Flow\n24,1\n20,1\n").contains("no heating ramp")
     expect linked_runs(get("/")).is_empty()
   })
 }
@@ -1016,6 +1017,21 @@ test "readings that change separator are refused, with the line" {
   })
 }
 
+test "an export that only cools is fitted, but one that stays put is refused" {
+  with_server(() => {
+    expect upload("PS", per_gram_headings + rows_of(cooling(180, 30)), heating_rate: "20").status()
+      == 303
+    wait_for_fits()
+    expect (exported("tg_c") - 96.0).abs() <= 0.3
+      and (exported("delta_cp_j_per_g_k") - 0.3).abs() <= 0.01
+    shown = get("/runs/1")
+    expect shown.contains("cooled at 20 K/min")
+      and shown.contains("Cool 1 of 1 is used, from 180 to 30 °C")
+
+    expect upload("PS", per_gram_headings + rows_of(stay(30, 1_000))).status() == 422
+  })
+}
+
 // Runs a scene on the data that an earlier build left.
 fn with_stored(run: EarlierRun, scene: fn()) {
   scenarios.run(() => either_build(run), autostart: false, () => {
@@ -1040,7 +1056,7 @@ test "a stored result stays, though it has a hold near its gap, until its window
   stored = EarlierRun {
     export: per_gram_headings + rows_of(held_at(80)),
     ramp: sweep(30, 180).filter(it => (it.temperature - 80).abs() > 0.5),
-    heat: Heat { number: 1, count: 1, start: 30, end: 180 },
+    heat: Segment { number: 1, count: 1, start: 30, end: 180 },
     caveats: Caveats { holds: [80] },
     picked: stored_windows,
   }

@@ -19,7 +19,7 @@ fn program(turns: [Int]) -> List<Point> {
 }
 
 fn legs_kept(turns: [Int]) -> List<Int>? {
-  heating = last_heating(program(turns)) catch :never_heats { return none }
+  heating = first_to_fit(program(turns)) catch :flat { return none }
   var legs = heating.points.map(point => point.flow.to_int(:down))
   legs.dedup()
   legs
@@ -42,18 +42,21 @@ expect legs_kept([0, 200, 21, 51]) == some([3])
 expect legs_kept([0, 200, 22, 51]) == some([1])
 expect legs_kept([0, 200, 0, 50]) == some([1])
 
-// Cooling alone, a hold and no points at all have no ramp.
-expect legs_kept([200, 20]) is none
+// A cooling is used only if there's no heat.
+expect legs_kept([200, 20]) == some([1])
+expect legs_kept([200, 20, 25]) == some([2])
+
+// A hold and no points at all have no ramp.
 expect legs_kept([20, 24, 20, 24]) is none
 expect legs_kept([]) is none
 
 test "jitter doesn't end a ramp" {
-  ramp = last_heating(program([20, 100, 96, 200])).points
+  ramp = first_to_fit(program([20, 100, 96, 200])).points
   expect ramp.size == 81 + 5 + 105
 }
 
 test "a ramp is in order, and has only the run's points" (points: List<Point>) {
-  ramp = last_heating(points).points catch NoRamp(_) { return }
+  ramp = first_to_fit(points).points catch NoRamp(_) { return }
   expect ramp.map(point => point.temperature).is_sorted()
   expect ramp[ramp.size - 1].temperature - ramp[0].temperature >= least_turn
   expect ramp.all(point => points.has(point))
@@ -98,7 +101,7 @@ test "a ramp has no reading of a hold, and every reading that's over 1 °C from 
   heat: DrawnHeat,
 ) {
   points = heat.readings(each(0.125, 0.5, 2.0))
-  kept = last_heating(points).points
+  kept = first_to_fit(points).points
   expect kept.all(point => point.flow == 1)
 
   expect kept.filter(point => heat.is_clear(point)) == points.filter(point => heat.is_clear(point))
@@ -111,7 +114,7 @@ fn DrawnHeat.is_clear(self, point: Point) -> Bool {
 test "a ramp in whole degrees has no hold, even where it slows" (heat: DrawnHeat) {
   exact = DrawnHeat { ..heat, stays: [] }.readings(each(0.125, 0.5, 0.6, 1.15, 2.0))
   points = exact.map(point => made_up.point(F64(point.temperature).round(), 1.0))
-  kept = last_heating(points).points
+  kept = first_to_fit(points).points
 
   // A ramp starts at the last of its coldest readings, and ends at the first of its hottest.
   (coldest, hottest) = (points[0], points[points.size - 1])
@@ -119,7 +122,7 @@ test "a ramp in whole degrees has no hold, even where it slows" (heat: DrawnHeat
     == [coldest] + points.filter(point => point != coldest and point != hottest) + [hottest]
 }
 
-fn holds_of(points: [Point]) -> List<Degrees> { last_heating(points).holds }
+fn holds_of(points: [Point]) -> List<Degrees> { first_to_fit(points).holds }
 
 test "each hold inside a ramp is named once, by its temperature" (heat: DrawnHeat) {
   var inside =
@@ -131,9 +134,9 @@ test "each hold inside a ramp is named once, by its temperature" (heat: DrawnHea
 }
 
 test "the holds at a ramp's ends can be told from its range and its points" (heat: DrawnHeat) {
-  heating = last_heating(heat.readings(each(0.125, 0.5)))
+  heating = first_to_fit(heat.readings(each(0.125, 0.5)))
   ends = [30.0, 180.0].filter(end => heat.stays.any(stay => stay.temperature() == end))
-  expect heating.heat.end_holds(heating.points).map(hold => F64(hold).round()) == ends
+  expect heating.segment.end_holds(heating.points).map(hold => F64(hold).round()) == ends
 }
 
 test "a hold has more readings in a quarter of a degree than 8 °C of the ramp" {
@@ -154,20 +157,20 @@ test "a hold is found however near the next one is, or however far off a stray r
 
 test "a hold at an end is found, though the ramp has only one of its readings" {
   (before, after) = (made_up.point(29.99, 0.0), made_up.point(180.01, 0.0))
-  kept = last_heating(List.filled(100, before) + made_up.sweep(30, 180) + List.filled(100, after))
+  kept = first_to_fit(List.filled(100, before) + made_up.sweep(30, 180) + List.filled(100, after))
   expect kept.points.all(point => point.flow != 0) and kept.holds.is_empty()
 }
 
 test "a reading that's repeated at a turn isn't a hold, even on a sparse ramp" {
   points = [40.0, 30.0, 20.0, 20.0, 30.0, 40.0, 40.0, 30.0].map(it => made_up.point(it, 0.0))
-  expect last_heating(points).points == points[3..6]
+  expect first_to_fit(points).points == points[3..6]
 }
 
 test "a crawl is a row of holds, and a ramp that has little else is refused" {
   crawl = List.filled_by(1_000, at => made_up.point(50.0 + F64(at) / 100.0, 0.0))
   expect holds_of(program([20, 49]) + crawl + program([60, 90])).size >= 5
-  expect last_heating(made_up.stay(30, 99) + made_up.sweep(30, 35)) fails :only_holds
-  expect last_heating(made_up.stay(30, 999) + made_up.stay(90, 999)) fails :only_holds
+  expect first_to_fit(made_up.stay(30, 99) + made_up.sweep(30, 35)) fails :only_holds
+  expect first_to_fit(made_up.stay(30, 999) + made_up.stay(90, 999)) fails :only_holds
 }
 
 // In tens of degrees, so that ties with each bound are common.
@@ -193,14 +196,14 @@ test "no later heat that's full, or that rises by 30 °C to above 50 °C, is pas
 
   expect legs_kept(turns) == some([2 * wanted + 1])
   (start, end) = (Degrees(turns[2 * wanted]), Degrees(turns[2 * wanted + 1]))
-  expect last_heating(program(turns)).heat
-    == Heat { number: wanted + 1, count: legs.size, start, end }
+  expect first_to_fit(program(turns)).segment
+    == Segment { number: wanted + 1, count: legs.size, start, end }
 }
 
 test "a heat ends at its hold's temperature, so a rest at 50 °C isn't above it" {
   first = made_up.stay(0, 200) + made_up.sweep(0, 200) + made_up.stay(200, 200)
   points = first + made_up.sweep(200, 0) + made_up.sweep(0, 50) + made_up.stay(50, 200)
-  expect last_heating(points).heat == Heat { number: 1, count: 2, start: 0, end: 200 }
+  expect first_to_fit(points).segment == Segment { number: 1, count: 2, start: 0, end: 200 }
 }
 
 test "short holds are found on a sparse ramp that's slow for nearly half of its range" {
@@ -212,4 +215,35 @@ test "short holds are found on a sparse ramp that's slow for nearly half of its 
 test "a hold is named though no reading is left between it and the hold at an end" {
   stays = [98, 100].map(place => Stay { place, wander: 0, length: 0 })
   expect holds_of(DrawnHeat { stays, slow_from: 0, slow_width: 93, seed: 0 }.readings(2.0)) == [177]
+}
+
+test "a cooling is cut as the same heat would be, were it run backward" (heat: DrawnHeat) {
+  points = heat.readings(each(0.125, 0.5, 2.0))
+  (heating, cooling) = (first_to_fit(points), first_to_fit(points.reversed()))
+  expect cooling.points == heating.points and cooling.holds == heating.holds
+  (start, end) = (heating.segment.end, heating.segment.start)
+  expect cooling.segment == Segment { direction: :cool, number: 1, count: 1, start, end }
+  expect cooling.segment.end_holds(cooling.points) == heating.segment.end_holds(heating.points)
+}
+
+test "a cooling in whole degrees has its readings in their true order" {
+  points = List.filled_by(200, at => made_up.point((90.0 - F64(at) / 4.0).round(), -F64(at)))
+  expect first_to_fit(points).points.map(point => point.flow).is_sorted()
+}
+
+// Each of these coolings starts and ends in a hold, and the export jumps from one to the next.
+fn coolings(ranges: [(Int, Int)]) -> List<Point> {
+  ranges.flat_map(
+    ((from, to)) => made_up.stay(from, 200) + made_up.sweep(from, to) + made_up.stay(to, 200)
+  )
+}
+
+test "an export that only cools gives its widest cooling, and the last of a tie" {
+  expect first_to_fit(coolings([(180, 30), (170, 30)])).segment.name().code() == "cool1"
+  expect first_to_fit(coolings([(180, 30), (190, 40), (100, 30)])).segment.name().code() == "cool2"
+  expect first_to_fit(made_up.stay(90, 999) + made_up.stay(30, 999)) fails :only_holds
+}
+
+test "an export that really heats is refused if its chosen heat is only holds, though it cools too" {
+  expect first_to_fit(made_up.sweep(30, 180) + coolings([(180, 30), (180, 30)])) fails :only_holds
 }

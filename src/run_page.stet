@@ -78,8 +78,9 @@ fn download(_: Anyone, edit out: http.Stream, request: Request, number: Int) {
 }
 
 fn details(number: Int, upload: Upload, fit: Fit) -> Html {
+  direction = fit.source.segment?.direction else :heat
   """
-    <p>{plain(upload.sample.mass)} mg, heated at {plain(fit.rate)} K/min.
+    <p>{plain(upload.sample.mass)} mg, {direction.verb} at {plain(fit.rate)} K/min.
     Uploaded on {time.date(upload.at).text()} as <a href="/runs/{number}/export">{upload.file_name}</a>.
     <span class="note">{wording.ramp_used(fit.source)}</span></p>
     """

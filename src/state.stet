@@ -59,7 +59,7 @@ pub type StoredRamp {
   claim @read_from.saved_fit(@fit) is some(saved) and identical(saved.source, @source)
   claim @read_from.ramps.row(@source.id(@fit.run)) == some(@points)
 
-pub fn StoredRamp.end_holds(self) -> List<Degrees> { @source.heat?.end_holds(@points) else [] }
+pub fn StoredRamp.end_holds(self) -> List<Degrees> { @source.segment?.end_holds(@points) else [] }
 
 pub fn State.ramp(self, id: FitId) -> StoredRamp {
   claim if succeeds {

@@ -10,7 +10,7 @@ const heat = Source {
   stored_as: "heat1",
   points_in_export: 0,
   points_in_ramp: 0,
-  heat: none,
+  segment: none,
   caveats: Caveats {},
 }
 

@@ -1,4 +1,4 @@
-// Suggests a pair of windows for a new run, until the chemist picks their own. The search only
+// Suggests a pair of windows for a new fit, until the chemist picks their own. The search only
 // proposes: its windows are analyzed as any others are, and then have to be trusted too.
 import ./analysis { Analysis, Caveats, Multiple, Windows, room_for_a_hold }
 import ./baseline { Baseline, Window }
@@ -23,7 +23,7 @@ fn Span.of_ramp(points: [Point]) -> Span {
   Span { coldest: points[0].temperature, hottest: points[points.size - 1].temperature }
 }
 
-// Fits a run whose windows nobody has picked. `points` is a heating ramp.
+// Fits a ramp whose windows nobody has picked. `points` is a ramp, by rising temperature.
 pub fn first_fit(points: [Point], multiple: Multiple, caveats: Caveats) -> Analysis {
   claim if result.verdict is :transition(_) { are_trusted(points, result.windows) }
   claim identical(result.lower, baseline.fit(points, result.windows.lower))

@@ -56,7 +56,7 @@ test "even around a broad step near an end, each window is at least half as wide
 }
 
 test "every ramp gets windows" (points: List<Point>) {
-  heating = ramp.last_heating(points) catch _ { return }
+  heating = ramp.first_to_fit(points) catch _ { return }
   _ = first_fit(heating.points, analysis.usual_multiple, Caveats { holds: heating.holds })
 }
 
@@ -186,7 +186,7 @@ test "a curve's recovery from a hold is never suggested as a transition" {
     point(t, (drift(t) + shift) * (1.0 - ((F64(hold) - t) / lag).exp()))
   })
 
-  heating = ramp.last_heating(before + made_up.stay(hold, 200) + after)
+  heating = ramp.first_to_fit(before + made_up.stay(hold, 200) + after)
   fitted = first_fit(heating.points, analysis.usual_multiple, Caveats { holds: heating.holds })
   expect fitted.verdict is not :transition(_)
 }
@@ -205,7 +205,7 @@ test "a real step is preferred to a change in the last digit, though that has no
 test "the search doesn't crowd a step to get round a hold" {
   hold = each(60..=140)
   points = made_up.sweep(30, hold) + made_up.stay(hold, 200) + made_up.sweep(hold, 180)
-  heating = ramp.last_heating(points)
+  heating = ramp.first_to_fit(points)
   fitted = first_fit(heating.points, analysis.usual_multiple, Caveats { holds: heating.holds })
   if fitted.verdict is :transition(found) {
     expect 99.7 < found.temperature < 100.3 and (found.step + 0.05).abs() < 0.0008

@@ -73,27 +73,26 @@ type Measured { source: Source, ramp: List<Point>, outline: List<Point> }
 // The export is read before it's saved, so that the chemist hears at once if it's the wrong file.
 fn read_export(content: [u8], mass: Milligrams) -> Measured {
   readings = export.parse(content, mass) catch why { fail error.new(422, explain(why)) }
-  heating = ramp.last_heating(readings.points) catch why {
-    fail error.new(422, explain_no_ramp(why))
-  }
+  cut = ramp.first_to_fit(readings.points) catch why { fail error.new(422, explain_no_ramp(why)) }
 
   Measured {
     source: Source {
-      stored_as: "heat{heating.heat.number}",
+      stored_as: cut.segment.name().code(),
       points_in_export: readings.points.size,
-      points_in_ramp: heating.points.size,
-      heat: heating.heat,
-      caveats: Caveats { holds: heating.holds, last_digit: readings.last_digit },
+      points_in_ramp: cut.points.size,
+      segment: cut.segment,
+      caveats: Caveats { holds: cut.holds, last_digit: readings.last_digit },
     },
-    outline: thinning.thin(heating.points),
-    ramp: heating.points,
+    outline: thinning.thin(cut.points),
+    ramp: cut.points,
   }
 }
 
 fn explain_no_ramp(why: NoRamp) -> error.Sentence {
   match why {
-    :never_heats => "The export has no heating ramp. Its temperature never rises by 5 °C."
-    :only_holds => "Once its holds are left out, the export's heating ramp spans less than 5 °C."
+    :flat =>
+      "The export has no heating ramp and no cooling. Its temperature never rises or falls by 5 °C."
+    :only_holds => "Once its holds are left out, the export's ramp spans less than 5 °C."
   }
 }
 

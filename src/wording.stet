@@ -4,6 +4,7 @@ import ./baseline
 import ./curve { Degrees }
 import ./fit { Fit, Source }
 import ./layout { plain }
+import ./ramp { Segment }
 
 // Four significant digits at least, since heat flows differ by many powers of ten.
 pub fn figure(value: F64) -> Text {
@@ -18,12 +19,14 @@ pub fn degrees(found: Transition) -> Text { F64(found.temperature).to_fixed(2) }
 pub fn ramp_used(source: Source) -> Text {
   (used, total) = (source.points_in_ramp.with_commas(), source.points_in_export.with_commas())
   share = "which has {used} of the export's {total} readings."
-  heat = source.heat
+  segment = source.segment
     else return "The last full heating ramp is used, {share} This run was read by an earlier version, which didn't look for holds, a narrower last heat or too few decimals. To have it read afresh, upload it under another name."
 
-  range = "from {tenths(heat.start)} to {tenths(heat.end)} °C"
-  "Heat {heat.number} of {heat.count} is used, {range}, {share} {holds(source.caveats.holds)}"
+  which = "{segment.name().title()} of {segment.count}"
+  "{which} is used, from {range(segment)}, {share} {holds(source.caveats.holds)}"
 }
+
+pub fn range(segment: Segment) -> Text { "{tenths(segment.start)} to {tenths(segment.end)} °C" }
 
 fn tenths(temperature: Degrees) -> Text {
   plain(temperature.round(1, :half_even) else panic("a temperature can be rounded"))

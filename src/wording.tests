@@ -1,5 +1,5 @@
 import ./analysis { Caveats }
-import ./ramp { Heat }
+import ./ramp { Segment }
 
 expect [0.0, 0.05, -0.00012341, 12.3456, 123456.7].map(figure)
   == ["0", "0.05000", "-0.0001234", "12.35", "123457"]
@@ -34,14 +34,14 @@ test "a run that an earlier build read is given no heat's number, and isn't said
     stored_as: "",
     points_in_export: 3_000,
     points_in_ramp: 1_000,
-    heat: none,
+    segment: none,
     caveats: Caveats {},
   }
 
   expect ramp_used(earlier).starts_with("The last full heating ramp is used, which has 1,000 of")
   expect ramp_used(earlier).contains("didn't look for holds")
 
-  heat = Heat { number: 2, count: 3, start: -0.0123, end: 179.9412 }
-  expect ramp_used(Source { ..earlier, heat }).trim()
+  heat = Segment { number: 2, count: 3, start: -0.0123, end: 179.9412 }
+  expect ramp_used(Source { ..earlier, segment: heat }).trim()
     == "Heat 2 of 3 is used, from 0 to 179.9 °C, which has 1,000 of the export's 3,000 readings."
 }
