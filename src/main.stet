@@ -15,6 +15,7 @@ import ./comparison
 import ./fit { Fit }
 import ./fitting { Fits }
 import ./layout
+import ./listing
 import ./notebook
 import ./picking
 import ./plot { Frame }
@@ -43,6 +44,7 @@ fn add_routes(edit router: http.Router<()>) {
   comparison.add_routes(edit router)
   report.add_routes(edit router)
   fitting.add_workers(edit router)
+  listing.add_worker(edit router)
   router.health("/healthz", () => true)
 }
 

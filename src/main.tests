@@ -1032,11 +1032,51 @@ test "an export that only cools is fitted, but one that stays put is refused" {
   })
 }
 
+// The heats have their steps at 90 and 100 °C, and the cooling has its own at 96 °C.
+fn cycle_with(cool: [Point]) -> List<Point> {
+  sweep(30, 180, middle: 90.0) + stay(180, 1_000) + cool + sweep(30, 180)
+}
+
+fn cycle() -> List<Point> { cycle_with(cooling(180, 30)) }
+
+const cycle_ramps: List<Text> = [
+  "Heat 1, from 30 to 180 °C",
+  "Cool 1, from 180 to 30 °C",
+  "Heat 2, from 30 to 180 °C",
+]
+
+fn listed_ramps() -> List<Text> {
+  get("/runs/1").body.split_text("<li>").list()[1..].map(rest => Text(rest.cut('<').0))
+}
+
+test "a run's page lists its ramps in the order that they ran" {
+  with_server(() => {
+    upload_points(cycle())
+    expect listed_ramps() == cycle_ramps and not get("/runs/1").contains(" more.")
+  })
+}
+
+// Goes from 20 to 30 °C and back, with a reading at each turn.
+fn zigzag(ramps: Size) -> List<Point> {
+  List.filled_by(ramps + 1, at => point(if at % 2 == 0 { 20.0 } else { 30.0 }, F64(at)))
+}
+
+test "past 50 ramps, a page says how many more there are" {
+  count = each(50, 51, 123)
+  with_server(() => {
+    upload_points(zigzag(count))
+    expect listed_ramps().size == 50 and listed_ramps()[49] == "Cool 25, from 30 to 20 °C"
+    expect get("/runs/1").contains("And {count - 50} more.") == (count > 50)
+  })
+}
+
 // Runs a scene on the data that an earlier build left.
-fn with_stored(run: EarlierRun, scene: fn()) {
+fn with_stored(run: EarlierRun, has_slow_disk: Bool = false, scene: fn()) {
   scenarios.run(() => either_build(run), autostart: false, () => {
     _ = scenarios.run_command("BUILD=earlier DATA=data")
+    if has_slow_disk { set_disk_fault(:slow(2s)) }
     start([])
+    expect becomes_true(5m, () => get("/healthz").end is :status(200))
     scene()
   })
 }
@@ -1070,5 +1110,41 @@ test "a stored result stays, though it has a hold near its gap, until its window
     fit_with([50, 85, 115, 150])
     expect_refusal("hold at 80 °C is within 5 °C of the gap")
     expect upload("PS", small_export).header("location") == "/runs/2"
+  })
+}
+
+fn stored_cycle() -> EarlierRun {
+  EarlierRun {
+    export: per_gram_headings + rows_of(cycle()),
+    ramp: sweep(30, 180),
+    heat: Segment { number: 2, count: 2, start: 30, end: 180 },
+    picked: stored_windows,
+  }
+}
+
+test "a stored run's ramps are listed, both before and after the list is saved" {
+  with_stored(stored_cycle(), has_slow_disk: true, () => {
+    expect listed_ramps() == cycle_ramps
+    wait(1m)
+    expect listed_ramps() == cycle_ramps
+    expect_usual_mark()
+  })
+}
+
+test "a stored run whose export would be refused today keeps its result, and its page says why" {
+  stored = EarlierRun {
+    export: "Temperature,Heat Flow (%)\n{rows_of(sweep(30, 180))}",
+    ramp: sweep(30, 180),
+    heat: none,
+    picked: stored_windows,
+  }
+
+  why = "The heat flow must be in µW,"
+  with_stored(stored, () => {
+    expect_usual_mark()
+    expect get("/runs/1").contains("so no fit can be added. {why}") and listed_ramps().is_empty()
+
+    // It's saved, so that the export isn't read for every page.
+    expect becomes_true(1m, () => scenarios.count_files_containing(why) > 0)
   })
 }

@@ -85,6 +85,24 @@ pub fn first_to_fit(points: [Point]) -> Cut {
   coolings.cut(points, at) else fail NoRamp.only_holds
 }
 
+// An export's first ramps, in the order that they ran, and how many it has in all.
+pub data Program { first: List<Segment>, count: Size }
+
+const most_listed = 50
+
+pub fn program_of(points: [Point]) -> Program {
+  var listed = List<(Size, Segment)>(), count = 0
+  for direction in Direction.all {
+    ramps = Ramps(points, direction)
+    count += ramps.all.size
+    for at, ramp in ramps.all.first_items(most_listed) {
+      listed.push((ramp.first, ramps.segment(points, at, ramp.holds(points))))
+    }
+  }
+
+  Program { first: listed.sorted_by(it => it.0).first_items(most_listed).map(it => it.1), count }
+}
+
 // An export's ramps that go one way, in the order that they ran.
 data Ramps { direction: Direction, all: List<Ramp> }
 

@@ -247,3 +247,45 @@ test "an export that only cools gives its widest cooling, and the last of a tie"
 test "an export that really heats is refused if its chosen heat is only holds, though it cools too" {
   expect first_to_fit(made_up.sweep(30, 180) + coolings([(180, 30), (180, 30)])) fails :only_holds
 }
+
+type Reading = Int where 0 <= it <= 12
+type Wander = List<Reading> where it.size <= 40
+
+// A ramp is a pair of readings 5 °C apart or more, with none beyond them and no turn of 5 °C
+// between them, that's inside no other such pair.
+fn plain_ramps(temperatures: [Int]) -> List<(Int, Int)> {
+  var pairs = List<(Int, Int)>()
+  for first in 0..temperatures.size {
+    for last in first + 1..temperatures.size {
+      if is_one_way(temperatures[first..last + 1]) { pairs.push((first, last)) }
+    }
+  }
+
+  pairs
+    .filter(
+      pair => not pairs.any(other => other != pair and other.0 <= pair.0 and pair.1 <= other.1)
+    )
+    .map(((first, last)) => (temperatures[first], temperatures[last]))
+}
+
+fn is_one_way(part: [Int]) -> Bool {
+  change = part[part.size - 1] - part[0]
+  heights = part.map(it => (it - part[0]) * change.sign())
+  change.abs() >= 5
+    and heights[1..heights.size - 1].all(height => 0 < height < change.abs())
+    and List
+      .filled_by(heights.size, at => heights[..at].all(it => it - heights[at] < 5))
+      .all(it => it)
+}
+
+test "the ramps are listed in the order that they ran, and numbered each way" (wander: Wander) {
+  found = program_of(wander.map(it => made_up.point(F64(it), 0.0)))
+  expected = plain_ramps(wander.map(it => Int(it)))
+  expect found.count == expected.size
+  expect found.first.map(it => (it.start.to_int(:down), it.end.to_int(:down))) == expected
+  for at, segment in found.first {
+    expect (segment.direction is :heat) == (segment.end > segment.start)
+    expect segment.number == at / 2 + 1
+    expect segment.count == found.first.count(it => it.direction == segment.direction)
+  }
+}

@@ -10,6 +10,7 @@ import ./close_up
 import ./curve { Point }
 import ./fit { Fit, FitId }
 import ./layout { plain }
+import ./listing
 import ./picking
 import ./plot { Frame }
 import ./run { Upload }
@@ -22,10 +23,11 @@ pub fn add_routes(edit router: http.Router<()>) {
 }
 
 fn show(_: Anyone, request: Request, number: Int) -> Response {
-  database.read(request, state => page(state, FitId { run: number, number: 1 }))
+  ramps = listing.section(listing.of_run(request, number))
+  database.read(request, state => page(state, FitId { run: number, number: 1 }, ramps))
 }
 
-fn page(state: State, id: FitId) -> Response {
+fn page(state: State, id: FitId, ending: Html) -> Response {
   // The first plot is this fit's thinned ramp, and any other is the close-up of its windows.
   claim if succeeds { Frame.curve called }
   claim before Frame.curve(_, points, _) {
@@ -61,7 +63,7 @@ fn page(state: State, id: FitId) -> Response {
   }
 
   title = "Run {id.run}: {upload.sample.name}"
-  layout.respond(title, "{details(id.run, upload, fit)}{body}", reloads: fit.fitted is none)
+  layout.respond(title, "{details(id.run, upload, fit)}{body}{ending}", reloads: fit.fitted is none)
 }
 
 fn download(_: Anyone, edit out: http.Stream, request: Request, number: Int) {

@@ -8,12 +8,15 @@ import ./close_up { CloseUp }
 import ./curve { Degrees, Point }
 import ./earlier
 import ./fit { Fit, FitId, RampId, Source }
+import ./listing { Listing }
 import ./outcome { Outcome }
+import ./reading { Measured }
 import ./run { Run }
 import ./thinning
 
 pub type State {
   pub runs: store.Table<Int, Run, store.InMemory, RunIndexes> = store.Table(),  // by number
+  pub listings: store.Table<Int, Listing> = store.Table(),                      // each run's ramps
 
   // Each ramp that has had a fit, by rising temperature. These are large, so they're kept on disk.
   pub ramps: store.Table<RampId, List<Point>, store.OnDisk> = store.Table(),
@@ -71,6 +74,11 @@ pub fn State.ramp(self, id: FitId) -> StoredRamp {
   source = @fit(id).source
   points = @ramps.get(source.id(id.run)) else panic("every fit has a ramp")
   StoredRamp { fit: id, source, points, read_from: proof_only(self) }
+}
+
+pub fn State.keep_ramp(edit self, run: Int, measured: Measured) {
+  @ramps.insert(measured.source.id(run), measured.points)
+  @outlines.insert(measured.source.id(run), measured.outline)
 }
 
 pub fn State.outline(self, id: RampId) -> List<Point> {
@@ -156,7 +164,7 @@ pub State is saved_state.Stored {
   keeps_files = true
 
   fn rules(before: State, after: State, edit tx: Tx) {
-    State { runs, ramps, outlines, close_ups: _, last_number: _ } = after
+    State { runs, listings: _, ramps, outlines, close_ups: _, last_number: _ } = after
 
     uploads_stay = runs.all_changes(before.runs, (_, old_run, new_run) => {
       was = old_run else return true

@@ -6,16 +6,13 @@ import server/attachments
 import server/http { Anyone, NoLimit, Request, Response }
 import server/rules
 import server/verbs { Verbs }
-import ./analysis { Caveats }
-import ./curve { Point }
-import ./export { Unreadable }
-import ./fit { FitId, Source }
+import ./fit { FitId }
 import ./fitting
-import ./ramp { NoRamp }
+import ./ramp { Program }
+import ./reading { Measured }
 import ./run { Run, Upload }
 import ./sample { KelvinPerMinute, Milligrams, Name, Quantity, Sample }
 import ./state { database, State }
-import ./thinning
 
 const max_export_bytes = 32 << 20
 const max_form_bytes = max_export_bytes + (64 << 10)  // with room for the sample's details
@@ -36,7 +33,7 @@ fn upload(_: Anyone<NoLimit>, request: Request, form: multipart.Form) -> Respons
   file = form.file("export") else fail error.bad_request("Choose the instrument's export file.")
   if file.content.size > max_export_bytes { fail error.new(413, "The export is over 32 MiB.") }
   file_name: Text = file.header.client_file_name.first_bytes(255)
-  measured = request.compute(() => read_export(file.content, sample.mass))
+  (program, measured) = request.compute(() => read_export(file.content, sample.mass))
   number = attachments.create_many(
     rules.no_caller(),
     quota_owner,
@@ -45,7 +42,7 @@ fn upload(_: Anyone<NoLimit>, request: Request, form: multipart.Form) -> Respons
     database,
     (state, tx, files) => {
       new = Upload { sample, at: tx.now, file_name, export: files[0] }
-      add_run(edit state, new, measured)
+      add_run(edit state, new, program, measured)
     },
   )
 
@@ -55,61 +52,22 @@ fn upload(_: Anyone<NoLimit>, request: Request, form: multipart.Form) -> Respons
 
 // Returns the run's number. The same export with the same details is the same run, so a form
 // that's sent twice makes only one.
-fn add_run(edit state: State, new: Upload, measured: Measured) -> Int {
+fn add_run(edit state: State, new: Upload, program: Program, measured: Measured) -> Int {
   for row in state.runs.all_with_key(it => it.export_hash, new.export.sha256) {
     if row.value().upload.sample == new.sample { return row.key() }
   }
 
   state.last_number += 1
   state.runs.insert(state.last_number, Run(new, measured.source))
-  state.ramps.insert(measured.source.id(state.last_number), measured.ramp)
-  state.outlines.insert(measured.source.id(state.last_number), measured.outline)
+  state.listings.insert(state.last_number, :ramps(program))
+  state.keep_ramp(state.last_number, measured)
   state.last_number
 }
 
-type Measured { source: Source, ramp: List<Point>, outline: List<Point> }
-  claim @outline == thinning.thin(@ramp)
-
 // The export is read before it's saved, so that the chemist hears at once if it's the wrong file.
-fn read_export(content: [u8], mass: Milligrams) -> Measured {
-  readings = export.parse(content, mass) catch why { fail error.new(422, explain(why)) }
-  cut = ramp.first_to_fit(readings.points) catch why { fail error.new(422, explain_no_ramp(why)) }
-
-  Measured {
-    source: Source {
-      stored_as: cut.segment.name().code(),
-      points_in_export: readings.points.size,
-      points_in_ramp: cut.points.size,
-      segment: cut.segment,
-      caveats: Caveats { holds: cut.holds, last_digit: readings.last_digit },
-    },
-    outline: thinning.thin(cut.points),
-    ramp: cut.points,
-  }
-}
-
-fn explain_no_ramp(why: NoRamp) -> error.Sentence {
-  match why {
-    :flat =>
-      "The export has no heating ramp and no cooling. Its temperature never rises or falls by 5 °C."
-    :only_holds => "Once its holds are left out, the export's ramp spans less than 5 °C."
-  }
-}
-
-fn explain(why: Unreadable) -> error.Sentence {
-  match why {
-    :no_headings => "The export needs a row of headings with a temperature and a heat flow, separated by commas, semicolons or tabs."
-    :no_readings => "The export has no readings below its headings."
-    :too_many_points => "The export has more than {export.max_points} readings."
-    :unknown_temperature_unit => "The temperature must be in °C, K or °F."
-    :unknown_flow_unit => "The heat flow must be in µW, mW, W, mW/g, W/g or mW/mg."
-    :long_line(line) => "Line {line} of the export is longer than {export.max_line_bytes} bytes."
-    :damaged_row(line) => "Line {line} of the export doesn't have one number under each heading."
-    :unclear_headings(line) => "Line {line} of the export looks like headings, but not those of the temperatures and heat flows below it. Remove it if it's a note, or else remove its table."
-    :changed_separator(line) => "Line {line} of the export has numbers that aren't separated as their headings are. Use one separator, or give those readings headings of their own."
-    :mixed_decimal_marks(line) => "By line {line}, the export's readings have both points and commas. Export them with one decimal mark, and no thousands separators."
-    :out_of_range(line) => "Line {line} of the export has an impossible temperature or heat flow."
-  }
+fn read_export(content: [u8], mass: Milligrams) -> (Program, Measured) {
+  accepted = reading.accept(content, mass) catch refused { fail error.new(422, refused.why) }
+  (accepted.program(), accepted.first_ramp())
 }
 
 fn read_sample(fields: multipart.Fields) -> Sample {
