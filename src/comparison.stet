@@ -76,15 +76,9 @@ fn body(state: State, ramps: [RampId]) -> Html {
 
 fn row(entry: Entry, color: Str) -> Html {
   sample = entry.run.upload.sample
-  change: Text = if entry.run.fits[1].fitted?.verdict is some(:transition(found)) {
-    wording.figure(entry.run.fits[1].heat_capacity_change(found.step))
-  } else {
-    ""
-  }
-
   """
     <tr><td><svg width="20" height="10" aria-hidden="true"><rect y="3" width="20" height="4" fill="{color}"/></svg> {entry.number}</td>
     <td><a href="/runs/{entry.number}">{sample.name}</a></td><td>{plain(sample.mass)}</td>
-    <td>{plain(sample.heating_rate)}</td><td>{wording.summary(entry.run.fits[1])}</td><td>{change}</td></tr>
+    <td>{plain(sample.heating_rate)}</td><td>{wording.summary(entry.run.fits[1])}</td><td>{wording.change(entry.run.fits[1])}</td></tr>
     """
 }

@@ -4,12 +4,14 @@ import server/store
 import ./analysis { Analysis, Caveats, Multiple, Windows }
 import ./earlier { RunV1 }
 import ./outcome { Outcome }
-import ./ramp { Segment }
+import ./ramp { Name, Segment }
 import ./sample { KelvinPerMinute }
 
 // A run's fits count from 1.
 pub data FitId { run: Int, number: Int }
 pub FitId is Ordered
+
+pub fn FitId.path(self) -> Href { "/runs/{@run}/fits/{@number}" }
 
 pub data RampId { run: Int, stored_as: Text }
 pub RampId is Ordered
@@ -26,6 +28,8 @@ pub data Source {
 }
 
 pub fn Source.id(self, run: Int) -> RampId { RampId { run, stored_as: @stored_as } }
+
+pub fn Source.name(self) -> Name? { @segment?.name() }
 
 pub type Fit {
   pub readonly source: Source,
@@ -72,6 +76,13 @@ pub fn Fit.of_earlier(run: RunV1) -> Fit {
     multiple: run.multiple,
     fitted: run.fitted,
   }
+}
+
+pub fn Fit.asks_the_same(self, other: Fit) -> Bool {
+  @source.name() == other.source.name()
+    and @rate == other.rate
+    and @picked == other.picked
+    and @multiple == other.multiple
 }
 
 pub fn Fit.pick(edit self, windows: Windows, multiple: Multiple) {

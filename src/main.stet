@@ -11,6 +11,7 @@ import server/http
 import server/saved_state
 import server/saved_state_disk
 import server/work_queue
+import ./adding
 import ./comparison
 import ./fit { Fit }
 import ./fitting { Fits }
@@ -28,7 +29,7 @@ import ./uploads
 claim never uses Fit.record except [State.record]
 
 // These two claim that each curve is drawn from its fit's thinned ramp.
-claim never uses Frame.curve except [run_page.page, comparison.body]
+claim never uses Frame.curve except [run_page.fit_section, comparison.body]
 
 // The whole lab shares one quota, so the default for a single owner would be too small.
 const export_quota = attachments.Options {
@@ -40,6 +41,7 @@ fn add_routes(edit router: http.Router<()>) {
   notebook.add_routes(edit router)
   uploads.add_routes(edit router)
   run_page.add_routes(edit router)
+  adding.add_routes(edit router)
   picking.add_routes(edit router)
   comparison.add_routes(edit router)
   report.add_routes(edit router)

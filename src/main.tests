@@ -207,8 +207,7 @@ test "a fitted run's page draws its baselines, and marks its transition or says 
 }
 
 fn pick(number: Int, ends: [Int; 4], multiple: Str = "") -> Reply {
-  form = "lower_start={ends[0]}&lower_end={ends[1]}&upper_start={ends[2]}&upper_end={ends[3]}"
-  anonymous().post("/runs/{number}/windows", "{form}&multiple={multiple}", :form)
+  post("/runs/{number}/windows", "{windows_form(ends)}&multiple={multiple}")
 }
 
 // A blend, with one transition at 60 °C and another at 140 °C.
@@ -1143,8 +1142,203 @@ test "a stored run whose export would be refused today keeps its result, and its
   with_stored(stored, () => {
     expect_usual_mark()
     expect get("/runs/1").contains("so no fit can be added. {why}") and listed_ramps().is_empty()
+    refused = add_fit("heat1")
+    expect refused.status() == 422 and refused.contains(why)
 
     // It's saved, so that the export isn't read for every page.
     expect becomes_true(1m, () => scenarios.count_files_containing(why) > 0)
+  })
+}
+
+const wide_windows = [40, 70, 125, 160]
+
+fn windows_form(ends: [Int; 4]) -> Text {
+  "lower_start={ends[0]}&lower_end={ends[1]}&upper_start={ends[2]}&upper_end={ends[3]}"
+}
+
+fn post(path: Str, form: Str = "") -> Reply { anonymous().post(path, form, :form) }
+
+fn add_fit(ramp: Str, rate: Int = 10, ends: [Int; 4]? = none) -> Reply {
+  windows = ends.map(it => "&{windows_form(it)}") else ""
+  post("/runs/1/fits", "ramp={ramp}&rate={rate}{windows}")
+}
+
+fn expect_added(reply: Reply, number: Int) {
+  expect reply.status() == 303 and reply.header("location") == "/runs/1/fits/{number}"
+}
+
+// Returns a cell of one fit's row, when there's one run.
+fn cell(number: Int, heading: Str) -> Text {
+  at = column("/fits.csv", "fit").find("{number}") else panic("the sheet has no such fit")
+  column("/fits.csv", heading)[at]
+}
+
+fn is_near(shown: Str, expected: F64, tolerance: F64) -> Bool {
+  shown.to_float() is some(value) and (value - expected).abs() <= tolerance
+}
+
+fn expect_mark(number: Int, ramp: Str, temperature: F64, change: F64 = 0.3) {
+  wait_for_fits()
+  expect cell(number, "ramp") == ramp and is_near(cell(number, "tg_c"), temperature, 0.3)
+  expect is_near(cell(number, "delta_cp_j_per_g_k"), change, 0.01)
+  shown = get("/runs/1/fits/{number}")
+  expect (number_after(shown, "Glass transition at") - temperature).abs() <= 0.3
+  expect (number_after(shown, "heat capacity of") - change).abs() <= 0.01
+}
+
+fn sheet_rows(path: Str = "/fits.csv") -> List<Text> {
+  get(path).body.lines()[1..].map(it => Text(it))
+}
+
+// Fit 1 is of the second heat, fit 2 of the first, and fit 3 of the cooling.
+fn fit_the_cycle() {
+  upload_points(cycle())
+  expect_added(add_fit("heat1"), 2)
+  expect_added(add_fit("cool1", 20, wide_windows), 3)
+  wait_for_fits()
+}
+
+test "each ramp of a run can have a fit, at a rate of its own" {
+  with_server(() => {
+    upload_points(cycle())
+    first = sheet_rows()
+    expect first.size == 1
+    expect_mark(1, "heat2", 100.0)
+
+    fit_the_cycle()
+    expect_mark(2, "heat1", 90.0)
+    expect_mark(3, "cool1", 96.0)
+    expect is_near(cell(3, "step_w_per_g"), 0.1, 0.001) and cell(3, "lower_readings") == "151"
+    expect column("/fits.csv", "windows") == ["suggested", "suggested", "picked"]
+    expect column("/fits.csv", "noise_multiple") == ["5", "5", "5"]
+    expect column("/fits.csv", "heating_rate_k_per_min") == ["10", "10", "10"]
+    expect column("/fits.csv", "ramp_rate_k_per_min") == ["10", "10", "20"]
+    expect get("/fits.csv").body
+      .lines()[0]
+      .replace(`"`, "")
+      .ends_with(",upper_spread_w_per_g,fit,ramp,ramp_rate_k_per_min")
+    expect sheet_rows()[0] == first[0] and shown_transition(1) == 100.0
+
+    cooled = get("/runs/1/fits/3")
+    expect cooled.contains("cooled at 20 K/min") and cooled.contains("Cool 1 of 1 is used")
+    expect cooled.body.contains(`action="/runs/1/fits/3/windows"`)
+    for (ramp, temperature) in [("Heat 2", 100.0), ("Heat 1", 90.0), ("Cool 1", 96.0)] {
+      expect number_after(get("/"), "{ramp}</a>:").round() == temperature
+      expect get("/runs/1").body.contains("<td>{ramp}</td>")
+    }
+
+    expect number_after(get("/runs/1"), "<td>20</td><td>").round() == 96.0
+  })
+}
+
+test "a hold in one ramp stops no other ramp's mark" {
+  with_server(() => {
+    upload_points(cycle_with(cooling(180, 110) + stay(110, 1_000) + cooling(110, 30)[1..]))
+    fit_with(wide_windows)
+    expect_added(add_fit("heat1", 10, wide_windows), 2)
+    expect_added(add_fit("cool1", 20, wide_windows), 3)
+    expect_mark(1, "heat2", 100.0)
+    expect_mark(2, "heat1", 90.0)
+    expect cell(3, "tg_c") == "" and cell(3, "reason").contains("hold at 110 °C lies between")
+    expect get("/runs/1/fits/3").contains("A hold at 110 °C is left out.")
+    expect [1, 2].all(number => not get("/runs/1/fits/{number}").contains("hold"))
+  })
+}
+
+test "a form that asks what a fit already does gives the first such fit" {
+  with_server(() => {
+    upload_points(zigzag(3))
+    expect_added(add_fit("heat2"), 1)
+    expect_added(
+      post(
+        "/runs/1/fits",
+        "ramp=heat2&rate=10.0&lower_start=&lower_end=&upper_start=&upper_end=&multiple=",
+      ),
+      1,
+    )
+    expect_added(add_fit("heat2", 10, wide_windows), 2)
+    expect_added(add_fit("heat2", 20), 3)
+    expect_added(add_fit("heat1"), 4)
+    expect_added(post("/runs/1/fits", "ramp=heat2&rate=10&multiple=6"), 5)
+    expect_added(add_fit("heat2", 10, wide_windows), 2)
+
+    fit_with(wide_windows)
+    expect_added(add_fit("heat2", 10, wide_windows), 1)
+    expect_added(add_fit("heat2"), 6)
+  })
+}
+
+test "a fit that can't be added is refused with the reason, and changes nothing" {
+  with_server(() => {
+    upload_points(stay(180, 200) + stay(30, 200) + sweep(30, 180))
+    for rate in 2..=12 { expect_added(add_fit("heat1", 100 + rate), rate) }
+    wait_for_fits()
+    before = sheet_rows()
+    for (form, status, why) in [
+      ("ramp=cool2&rate=10", 422, "The run has no Cool 2."),
+      ("ramp=cool1&rate=10", 422, "Cool 1 spans less than 5 °C"),
+      ("ramp=heat1&rate=5", 422, "12 fits at a time"),
+      ("ramp=second&rate=10", 400, "such as heat1"),
+      ("rate=10", 400, "ramp"),
+      ("ramp=heat1", 400, "rate"),
+      ("ramp=heat1&rate=", 400, "rate"),
+      ("ramp=heat1&rate=0", 400, "rate"),
+      ("ramp=heat1&rate=1000001", 400, "rate"),
+      ("ramp=heat1&rate=10&multiple=0.5", 400, "multiple"),
+      ("ramp=heat1&rate=10&lower_start=40&lower_end=70&upper_start=125", 400, "all four"),
+      ("ramp=heat1&rate=10&{windows_form([125, 160, 40, 70])}", 400, "lower must end below"),
+    ] {
+      refused = post("/runs/1/fits", form)
+      expect refused.status() == status and refused.contains(why)
+    }
+
+    expect post("/runs/2/fits", "ramp=heat1&rate=10").status() == 404
+    expect get("/runs/1/fits/13").status() == 404 and get("/runs/2/fits/1").status() == 404
+    expect post("/runs/1/fits/13/windows", windows_form(wide_windows)).status() == 404
+    expect_added(add_fit("heat1", 107), 7)
+    expect sheet_rows() == before
+  })
+}
+
+test "a ramp that's past the 50 listed can be fitted" {
+  with_server(() => {
+    upload_points(zigzag(123))
+    expect_added(add_fit("cool61"), 2)
+    expect get("/runs/1/fits/2").contains("Cool 61 of 61 is used, from 30 to 20 °C")
+  })
+}
+
+test "a stored run opens as fit 1 of its heat, and its other ramps can be fitted" {
+  stored = stored_cycle()
+  :transition(was) =
+    analysis.analyze(stored.ramp, stored.picked, 5).verdict else panic("it has a step")
+  with_stored(stored, () => {
+    expect cell(1, "tg_c") == layout.plain(was.temperature)
+      and cell(1, "step_w_per_g") == "{was.step}"
+    expect_mark(1, "heat2", 100.0)
+    expect_added(add_fit("cool1", 20, wide_windows), 2)
+    expect_mark(2, "cool1", 96.0)
+
+    expect_added(add_fit("heat2", 10, [50, 85, 115, 150]), 1)
+    expect_added(add_fit("heat2", 10, wide_windows), 3)
+    expect_mark(3, "heat2", 100.0)
+  })
+}
+
+test "a stored fit whose heat has no number keeps its readings, and a new fit is read afresh" {
+  points = held_at(70)
+  stored = EarlierRun {
+    export: per_gram_headings + rows_of(points),
+    ramp: points.sorted_by(it => it.temperature.units),
+    heat: none,
+    picked: stored_windows,
+  }
+
+  with_stored(stored, () => {
+    expect_added(add_fit("heat1", 10, [50, 85, 115, 150]), 2)
+    expect_mark(2, "heat1", 100.0)
+    fit_with([50, 85, 115, 150])
+    expect column("/fits.csv", "ramp") == ["", "heat1"]
+    expect column("/fits.csv", "lower_readings") == ["1351", "336"]  // without 69.3 to 70.7 °C
   })
 }

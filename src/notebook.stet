@@ -89,9 +89,16 @@ fn run_table(rows: [Html]) -> Html {
 
 fn row(number: Int, run: Run) -> Html {
   sample = run.upload.sample
+  var results = List<Html>()
+  for fit_number, fit in run.fits {
+    results.push("""
+      <div><a href="/runs/{number}/fits/{fit_number}">{wording.ramp_title(fit.source)}</a>: {wording.summary(fit)}</div>
+      """)
+  }
+
   """
     <tr><td><label><input type="checkbox" name="run" value="{number}"> {number}</label></td>
     <td><a href="/runs/{number}">{sample.name}</a></td><td>{plain(sample.mass)}</td>
-    <td>{plain(sample.heating_rate)}</td><td>{time.date(run.upload.at).text()}</td><td>{wording.summary(run.fits[1])}</td></tr>
+    <td>{plain(sample.heating_rate)}</td><td>{time.date(run.upload.at).text()}</td><td>{results}</td></tr>
     """
 }

@@ -12,15 +12,21 @@ const warmest_rest: Degrees = 50
 
 const near_an_end: Degrees = 1
 
-pub table Direction | sign: Int | title: Str | verb: Str {
-  heat              | 1         | "Heat"     | "heated"
-  cool              | -1        | "Cool"     | "cooled"
+pub table Direction | sign: Int | title: Literal | verb: Str {
+  heat              | 1         | "Heat"         | "heated"
+  cool              | -1        | "Cool"         | "cooled"
 }
 
 // An export's heats count from 1, and so do its coolings.
 pub data Name { direction: Direction, number: Size }
 
 pub fn Name.code(self) -> Text { "{@direction.name}{@number}" }
+
+pub fn Name.of_code(code: Str) -> Name? {
+  direction = try Direction.all.first_where(it => code.starts_with(it.name))
+  name = Name { direction, number: try Size.of(try code.trim_prefix(direction.name).to_int()) }
+  if name.number >= 1 and name.code() == code { name } else { none }
+}
 
 pub fn Name.title(self) -> Text { "{@direction.title} {@number}" }
 
@@ -83,6 +89,18 @@ pub fn first_to_fit(points: [Point]) -> Cut {
   at = coolings.last_widest(points)
     else fail if heats.all.is_empty() { NoRamp.flat } else { NoRamp.only_holds }
   coolings.cut(points, at) else fail NoRamp.only_holds
+}
+
+pub type Unfittable = missing | only_holds
+
+pub fn named(points: [Point], name: Name) -> Cut {
+  claim if succeeds {
+    result.segment.name() == name and result.is_in_order_from(points)
+  }
+
+  ramps = Ramps(points, name.direction)
+  if not (1 <= name.number <= ramps.all.size) { fail Unfittable.missing }
+  ramps.cut(points, name.number - 1) else fail Unfittable.only_holds
 }
 
 // An export's first ramps, in the order that they ran, and how many it has in all.

@@ -289,3 +289,23 @@ test "the ramps are listed in the order that they ran, and numbered each way" (w
     expect segment.count == found.first.count(it => it.direction == segment.direction)
   }
 }
+
+expect Name.of_code("cool12") == Name { direction: :cool, number: 12 }
+
+expect [
+  "", "heat", "second", "Heat1", "heat0", "heat01", "heat+1", "heat-1", "heat1.0", "heatheat1",
+].all(code => Name.of_code(code) is none)
+
+test "a ramp that's asked for by name has its own readings, and no other ramp's" {
+  points = program([20, 200, -50, 100, 0, 30])
+  (code, leg, size) = each(
+    ("heat1", 1, 181),
+    ("cool1", 2, 251),
+    ("heat2", 3, 151),
+    ("cool2", 4, 101),
+    ("heat3", 5, 31),
+  )
+  cut = named(points, Name.of_code(code) else panic("it's a ramp's name"))
+  expect cut.points.size == size and cut.points.all(point => point.flow == curve.Flow(leg))
+  expect named(points, Name { direction: :cool, number: 3 }) fails :missing
+}

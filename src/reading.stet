@@ -7,7 +7,7 @@ import ./analysis { Caveats }
 import ./curve { Point }
 import ./export { Readings, Unreadable }
 import ./fit { Source }
-import ./ramp { Cut, NoRamp, Program }
+import ./ramp { Cut, Name, NoRamp, Program }
 import ./sample { Milligrams }
 import ./state { database }
 import ./thinning
@@ -32,6 +32,10 @@ pub fn accept(content: [u8], mass: Milligrams) -> Accepted {
 pub fn Accepted.program(self) -> Program { ramp.program_of(@readings.points) }
 
 pub fn Accepted.first_ramp(take self) -> Measured { Measured(take @first, @readings) }
+
+pub fn Accepted.ramp(self, name: Name) -> Measured {
+  Measured(ramp.named(@readings.points, name), @readings)
+}
 
 // A ramp that's ready to be stored.
 pub type Measured {

@@ -1,14 +1,14 @@
-// Exports the fitted values as a spreadsheet, with a row for each run.
+// Exports the fitted values as a spreadsheet, with a row for each fit.
 import csv
 import server/http { Anyone, Request, Response }
 import server/sheets
 import server/verbs { Verbs }
 import ./analysis { Analysis }
 import ./baseline { Baseline, Window }
-import ./fit { Fit }
+import ./fit { Fit, FitId }
 import ./layout { plain }
 import ./notebook { SearchText }
-import ./run { Run }
+import ./run { Upload }
 import ./state { database }
 import ./wording
 
@@ -24,10 +24,13 @@ const baseline_headings: List<Text> = [
   "start_c", "end_c", "readings", "slope_w_per_g_k", "intercept_w_per_g", "spread_w_per_g",
 ]
 
+const fit_headings: List<Text> = ["fit", "ramp", "ramp_rate_k_per_min"]
+
 const headings = run_headings
   + result_headings
   + baseline_headings.map(heading => "lower_{heading}")
   + baseline_headings.map(heading => "upper_{heading}")
+  + fit_headings
 
 // With no `run`, every run that matches the search is exported.
 data Wanted is http.Query { q: SearchText = "", run: List<Int> = [] }
@@ -46,21 +49,24 @@ fn export_fits(_: Anyone, request: Request, wanted: Wanted) -> Response {
 
     for number in numbers {
       run = state.run(number)
-      if notebook.matches(run, wanted.q) { sheet.write_row(row(number, run, run.fits[1])) }
+      if not notebook.matches(run, wanted.q) { continue }
+      for fit_number, fit in run.fits {
+        sheet.write_row(row(FitId { run: number, number: fit_number }, run.upload, fit))
+      }
     }
 
     sheets.download("fits.csv", sheet)
   })
 }
 
-fn row(number: Int, run: Run, fit: Fit) -> List<Text> {
-  sample = run.upload.sample
+fn row(id: FitId, upload: Upload, fit: Fit) -> List<Text> {
+  sample = upload.sample
   var cells: List<Text> = [
-    "{number}",
+    "{id.run}",
     sample.name,
     plain(sample.mass),
     plain(sample.heating_rate),
-    "{run.upload.at}",
+    "{upload.at}",
     if fit.picked is none { "suggested" } else { "picked" },
     plain(fit.multiple),
   ]
@@ -73,8 +79,8 @@ fn row(number: Int, run: Run, fit: Fit) -> List<Text> {
     cells.push("fitting")
   }
 
-  cells.grow_to(headings.size, "")
-  cells
+  cells.grow_to(headings.size - fit_headings.size, "")
+  cells + ["{id.number}", fit.source.name()?.code() else "", plain(fit.rate)]
 }
 
 fn result_cells(fit: Fit, fitted: Analysis) -> List<Text> {

@@ -10,11 +10,15 @@ import ./sample { Sample }
 // What was uploaded. It never changes.
 pub data Upload { sample: Sample, at: Moment, file_name: Text, export: attachments.File }
 
+pub const most_fits = 12
+
 pub type Run {
   pub readonly upload: Upload,
   pub readonly fits: Map<Int, Fit>,  // by number, and in that order
+  pub readonly last_fit: Int,        // the highest number that a fit has had
 }
-  claim @fits.has(1)
+  claim @fits.has(1) and @fits.size <= most_fits
+  claim every number, _ in @fits { number <= @last_fit }
 
 pub Run is store.Row {
   version = 2
@@ -33,14 +37,44 @@ pub fn Run.new(take upload: Upload, take first: Source) -> Run {
 fn Run.with_first(take upload: Upload, take first: Fit) -> Run {
   var fits = Map<Int, Fit>()
   fits[1] = first
-  Run { upload, fits }
+  Run { upload, fits, last_fit: 1 }
 }
+
+pub fn Run.is_waiting(self) -> Bool { @fits.any((_, fit) => fit.fitted is none) }
 
 // Whether the upload and every fit but one are as they were.
 pub spec fn Run.differs_only_at(self, was: Run, number: Int) -> Bool {
   @upload == was.upload and every other: Int {
     other == number or identical(@fits.get(other), was.fits.get(other))
   }
+}
+
+// Returns the number of the first fit that asks the same, or else of the new one. It's none if the
+// run has no room for that.
+pub fn Run.add(edit self, take new: Fit) -> Int? {
+  spec is_repeat = any _, fit in old @fits { fit.asks_the_same(old new) }
+  claim (result is none) == (not is_repeat and (old @fits).size == 12)
+  claim if result is some(number) {
+    @fits.get(number) is some(fit) and fit.asks_the_same(old new)
+  }
+
+  claim if is_repeat or result is none {
+    identical(self, old self)
+  } else {
+    result == some(old @last_fit + 1)
+      and @last_fit == old @last_fit + 1
+      and identical(@fits.get(@last_fit), some(old new))
+      and @differs_only_at(old self, @last_fit)
+  }
+
+  for number, fit in @fits {
+    if fit.asks_the_same(new) { return number }
+  }
+
+  if @fits.size == most_fits { return none }
+  @last_fit += 1
+  @fits[@last_fit] = new
+  @last_fit
 }
 
 pub fn Run.pick(edit self, number: Int, windows: Windows, multiple: Multiple) {

@@ -1,9 +1,10 @@
-// A run's own page, and its raw export.
+// A run's own page, each of its fits' pages, and its raw export.
 import markup
 import time
 import server/attachments
 import server/http { Anyone, Request, Response }
 import server/verbs { Verbs }
+import ./adding
 import ./analysis { Analysis }
 import ./baseline { Baseline, Window }
 import ./close_up
@@ -13,21 +14,46 @@ import ./layout { plain }
 import ./listing
 import ./picking
 import ./plot { Frame }
-import ./run { Upload }
+import ./run { Run, Upload }
 import ./state { database, State }
 import ./wording { figure }
 
 pub fn add_routes(edit router: http.Router<()>) {
   router.read("GET /runs/:number", show)
+  router.read("GET /runs/:run/fits/:number", show_fit)
   router.stream("GET /runs/:number/export", download)
 }
 
 fn show(_: Anyone, request: Request, number: Int) -> Response {
-  ramps = listing.section(listing.of_run(request, number))
-  database.read(request, state => page(state, FitId { run: number, number: 1 }, ramps))
+  ramps = listing.of_run(request, number)
+  database.read(request, state => {
+    run = state.run(number)
+    body: Html = """
+      {fit_section(state, FitId { run: number, number: 1 }, "/runs/{number}")}
+      {listing.section(ramps)}
+      {fit_table(number, run)}
+      {adding.form(number, ramps)}
+      """
+
+    layout.respond("Run {number}: {run.upload.sample.name}", body, reloads: run.is_waiting())
+  })
 }
 
-fn page(state: State, id: FitId, ending: Html) -> Response {
+fn show_fit(_: Anyone, request: Request, run: Int, number: Int) -> Response {
+  id = FitId { run, number }
+  database.read(request, state => {
+    body: Html = """
+      {fit_section(state, id, id.path())}
+      <p><a href="/runs/{run}">All of this run's ramps and fits</a></p>
+      """
+
+    title = "Run {run}, fit {number}: {state.run(run).upload.sample.name}"
+    layout.respond(title, body, reloads: state.fit(id).fitted is none)
+  })
+}
+
+// `page` is the path of the page that it's on.
+fn fit_section(state: State, id: FitId, page: Href) -> Html {
   // The first plot is this fit's thinned ramp, and any other is the close-up of its windows.
   claim if succeeds { Frame.curve called }
   claim before Frame.curve(_, points, _) {
@@ -50,7 +76,7 @@ fn page(state: State, id: FitId, ending: Html) -> Response {
     """
       {verdict(fit, fitted)}
       {thermogram("Thermogram", outline, fitted)}
-      {picking.form(id.run, fitted)}
+      {picking.form(page, fitted)}
       {close_up_plot(state, id, fitted)}
       {baseline_table(fitted)}
       <p><a href="/fits.csv?run={id.run}">Export these values as CSV</a></p>
@@ -62,8 +88,25 @@ fn page(state: State, id: FitId, ending: Html) -> Response {
       """
   }
 
-  title = "Run {id.run}: {upload.sample.name}"
-  layout.respond(title, "{details(id.run, upload, fit)}{body}{ending}", reloads: fit.fitted is none)
+  "{details(id.run, upload, fit)}{body}"
+}
+
+fn fit_table(number: Int, run: Run) -> Html {
+  var rows = List<Html>()
+  for fit_number, fit in run.fits {
+    rows.push("""
+      <tr><td><a href="/runs/{number}/fits/{fit_number}">Fit {fit_number}</a></td><td>{wording.ramp_title(fit.source)}</td>
+      <td>{plain(fit.rate)}</td><td>{wording.summary(fit)}</td><td>{wording.change(fit)}</td></tr>
+      """)
+  }
+
+  """
+    <h2>Fits</h2>
+    <table>
+    <tr><th>Fit</th><th>Ramp</th><th>Rate (K/min)</th><th>Glass transition</th><th>ΔCp (J/(g·K))</th></tr>
+    {rows}
+    </table>
+    """
 }
 
 fn download(_: Anyone, edit out: http.Stream, request: Request, number: Int) {

@@ -11,7 +11,8 @@ import ./fit { Fit, FitId, RampId, Source }
 import ./listing { Listing }
 import ./outcome { Outcome }
 import ./reading { Measured }
-import ./run { Run }
+import ./run { most_fits, Run }
+import ./sample { KelvinPerMinute }
 import ./thinning
 
 pub type State {
@@ -76,9 +77,9 @@ pub fn State.ramp(self, id: FitId) -> StoredRamp {
   StoredRamp { fit: id, source, points, read_from: proof_only(self) }
 }
 
-pub fn State.keep_ramp(edit self, run: Int, measured: Measured) {
-  @ramps.insert(measured.source.id(run), measured.points)
-  @outlines.insert(measured.source.id(run), measured.outline)
+pub fn State.keep_ramp(edit self, id: RampId, measured: Measured) {
+  @ramps.insert(id, measured.points)
+  @outlines.insert(id, measured.outline)
 }
 
 pub fn State.outline(self, id: RampId) -> List<Point> {
@@ -99,6 +100,39 @@ pub fn State.close_up(self, id: FitId, span: Window) -> CloseUp {
 
   if @close_ups.get(id) is some(saved) and saved.span == span { return saved }
   CloseUp(@ramp(id).points, span)
+}
+
+pub fn State.add_fit(
+  edit self,
+  number: Int,
+  measured: Measured,
+  rate: KelvinPerMinute,
+  picked: Windows?,
+  multiple: Multiple,
+) -> FitId {
+  claim if succeeds {
+    @saved_fit(result) is some(fit)
+      and result.run == number
+      and fit.source.name() == measured.source.name()
+      and (fit.rate, fit.picked, fit.multiple) == (rate, picked, multiple)
+  }
+
+  // No fit that was there is changed, not even the one that's returned.
+  claim every other: FitId {
+    (old self).saved_fit(other) is none or identical(@saved_fit(other), (old self).saved_fit(other))
+  }
+
+  // A stored run's first ramp isn't kept under its name.
+  var run = @run(number)
+  first = run.fits[1].source
+  source = copy if first.name() == measured.source.name() { first } else { measured.source }
+  added = run.add(Fit(source, rate, picked, multiple))
+    else fail error.new(422, "A run can have {most_fits} fits at a time. Remove one first.")
+
+  ramp = source.id(number)
+  if not (@outlines.has(ramp) and @ramps.has(ramp)) { @keep_ramp(ramp, measured) }
+  @runs.put(number, run)
+  FitId { run: number, number: added }
 }
 
 // With no multiple, the fit keeps the one that it has.
@@ -156,7 +190,7 @@ pub data RunIndexes { pub export_hash: store.Index<Text>, pub waiting: store.Ind
 RunIndexes is store.Indexes<Int, Run> {
   fn add_keys(edit self, number: Int, run: Run) {
     @export_hash.add(run.upload.export.sha256)
-    if run.fits.any((_, fit) => fit.fitted is none) { @waiting.add(number) }
+    if run.is_waiting() { @waiting.add(number) }
   }
 }
 
@@ -202,6 +236,16 @@ pub State is saved_state.Stored {
 
     kept_ramps = tx.keeps_rule("a fit keeps its ramp and its rate", ramps_stay)
     proved require kept_ramps
+
+    numbers_are_new = runs.all_changes(before.runs, (_, old_run, new_run) => {
+      was = old_run else return true
+      now = new_run else return true
+      now.last_fit >= was.last_fit
+        and now.fits.all((number, _) => was.fits.has(number) or number > was.last_fit)
+    })
+
+    kept_numbers = tx.keeps_rule("a fit's number is never reused", numbers_are_new)
+    proved require kept_numbers
 
     // This is only proved, since thinning again would hold up every other change.
     if not tx.skips_proof {

@@ -60,7 +60,7 @@ fn add_run(edit state: State, new: Upload, program: Program, measured: Measured)
   state.last_number += 1
   state.runs.insert(state.last_number, Run(new, measured.source))
   state.listings.insert(state.last_number, :ramps(program))
-  state.keep_ramp(state.last_number, measured)
+  state.keep_ramp(measured.source.id(state.last_number), measured)
   state.last_number
 }
 

@@ -20,11 +20,13 @@ pub fn ramp_used(source: Source) -> Text {
   (used, total) = (source.points_in_ramp.with_commas(), source.points_in_export.with_commas())
   share = "which has {used} of the export's {total} readings."
   segment = source.segment
-    else return "The last full heating ramp is used, {share} This run was read by an earlier version, which didn't look for holds, a narrower last heat or too few decimals. To have it read afresh, upload it under another name."
+    else return "The last full heating ramp is used, {share} It was read by an earlier version, which didn't look for holds, a narrower last heat or too few decimals. To have it read afresh, add a fit."
 
   which = "{segment.name().title()} of {segment.count}"
   "{which} is used, from {range(segment)}, {share} {holds(source.caveats.holds)}"
 }
+
+pub fn ramp_title(source: Source) -> Text { source.name()?.title() else "Unnumbered heat" }
 
 pub fn range(segment: Segment) -> Text { "{tenths(segment.start)} to {tenths(segment.end)} °C" }
 
@@ -65,6 +67,12 @@ fn reason(verdict: Verdict) -> Text {
     :hold_between(hold) => "The hold at {plain(hold)} °C lies between the windows, and the curve takes some degrees to recover from a hold."
     :hold_near(hold) => "The hold at {plain(hold)} °C is within {plain(analysis.room_for_a_hold)} °C of the gap between the windows, and the curve takes some degrees to recover from a hold."
   }
+}
+
+// The change in heat capacity, if a transition is marked.
+pub fn change(fit: Fit) -> Text {
+  some(:transition(found)) = fit.fitted?.verdict else return ""
+  figure(fit.heat_capacity_change(found.step))
 }
 
 // A few words for a table's cell.
