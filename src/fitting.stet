@@ -54,8 +54,8 @@ fn waiting_fits() -> List<FitId> {
 
 fn work_out(id: FitId) {
   saved = database.state()
-  fit = saved.fit(id)
-  if fit.fitted is not none { return }  // It was queued twice.
+  fit = saved.run(id.run).fits.get(id.number) else return  // It has been removed.
+  if fit.fitted is not none { return }                     // It was queued twice.
 
   ramp = store.read_state(saved, state => state.ramp(id))
   (picked, multiple) = (fit.picked, fit.multiple)

@@ -20,13 +20,18 @@ import ./listing
 import ./notebook
 import ./picking
 import ./plot { Frame }
+import ./removing
 import ./report
+import ./run { Run }
 import ./run_page
 import ./state { database, State }
 import ./uploads
 
 // `State.record` gives a result to the fit whose ramp it was made from, and nothing goes round it.
 claim never uses Fit.record except [State.record]
+
+// Only the chemist's own request removes a fit.
+claim never uses Run.remove except [removing.remove]
 
 // These two claim that each curve is drawn from its fit's thinned ramp.
 claim never uses Frame.curve except [run_page.fit_section, comparison.body]
@@ -43,6 +48,7 @@ fn add_routes(edit router: http.Router<()>) {
   run_page.add_routes(edit router)
   adding.add_routes(edit router)
   picking.add_routes(edit router)
+  removing.add_routes(edit router)
   comparison.add_routes(edit router)
   report.add_routes(edit router)
   fitting.add_workers(edit router)

@@ -1342,3 +1342,184 @@ test "a stored fit whose heat has no number keeps its readings, and a new fit is
     expect column("/fits.csv", "lower_readings") == ["1351", "336"]  // without 69.3 to 70.7 °C
   })
 }
+
+test "picking or removing a fit leaves the others, and a new one is fitted after a kill" {
+  with_server(() => {
+    fit_the_cycle()
+    before = sheet_rows()
+    expect_added(add_fit("cool1", 20, wide_windows), 3)
+
+    picked = post("/runs/1/fits/2/windows", windows_form([40, 50, 55, 65]))
+    expect picked.header("location") == "/runs/1/fits/2"
+    wait_for_fits()
+    expect cell(2, "tg_c") == "" and cell(2, "reason") != "" and cell(2, "lower_end_c") == "50"
+    expect sheet_rows()[0] == before[0] and sheet_rows()[2] == before[2]
+
+    expect get("/runs/1/fits/2").body.contains("action='/runs/1/fits/2/remove'")
+    expect post("/runs/1/fits/2/remove").header("location") == "/runs/1"
+    expect get("/runs/1/fits/2").status() == 404 and sheet_rows() == [before[0], before[2]]
+
+    expect_added(add_fit("heat1"), 4)
+    kill()
+    start([])
+    expect_mark(4, "heat1", 90.0)
+    expect column("/fits.csv", "fit") == ["1", "3", "4"]
+  })
+}
+
+test "fit 1 can't be removed, and removing another makes room for one more" {
+  with_server(() => {
+    upload_points(zigzag(2))
+    for number in 2..=12 { expect_added(add_fit("cool1", number), number) }
+    wait_for_fits()
+    before = sheet_rows()
+    refused = post("/runs/1/fits/1/remove")
+    expect refused.status() == 422 and refused.contains("Fit 1 can't be removed.")
+    expect not get("/runs/1/fits/1").body.contains("/remove")
+    expect post("/runs/1/fits/13/remove").status() == 404
+      and post("/runs/2/fits/1/remove").status() == 404
+    expect sheet_rows() == before
+
+    expect post("/runs/1/fits/12/remove").status() == 303
+    expect_added(add_fit("cool1", 12), 13)
+  })
+}
+
+// Each ramp has a sharp step of its own size and place, with a reading every 5 °C.
+table Leg | code: Str | rises_at: Int | tg: Str | step: Int {
+  first   | "heat1"   | 85            | "82.5"  | 1
+  cool    | "cool1"   | 100           | "97.5"  | 2
+  second  | "heat2"   | 115           | "112.5" | 4
+}
+
+fn upload_legs() {
+  points = Leg.all.flat_map(leg => List.filled_by(33, at => {
+    temperature = if leg is :cool { 180 - 5 * at } else { 20 + 5 * at }
+    point(F64(temperature), if temperature < leg.rises_at { 0.0 } else { F64(leg.step) })
+  }))
+
+  upload_points(points)
+}
+
+type Rate = Int where 10 <= it <= 11
+type Number = Int where 1 <= it <= 5
+data ModelFit { leg: Leg, rate: Rate, choice: Choice?, multiple: Text }
+
+fn ModelFit.new(leg: Leg, rate: Rate, choice: Choice?) -> ModelFit {
+  var fit = ModelFit { leg, rate, choice: none, multiple: "5" }
+  if choice is some(chosen) { fit.choose(chosen) }
+  fit
+}
+
+fn ModelFit.choose(edit self, choice: Choice) {
+  @choice = choice
+  if choice.multiple != "" { @multiple = choice.multiple }
+}
+
+fn Choice.form(self) -> Text {
+  "{windows_form([20, @lower_end, 135, 180])}&multiple={@multiple}"
+}
+
+fn ModelFit.add(self) -> Reply {
+  post("/runs/1/fits", "ramp={@leg.code}&rate={@rate}&{@choice?.form() else ""}")
+}
+
+fn expect_fits(model: Map<Int, ModelFit>) {
+  wait_for_fits()
+  expect column("/fits.csv", "fit") == model.map((number, _) => "{number}")
+  for number, fit in model {
+    is_marked = fit.choice?.has_enough_readings == some(true)
+    change = F64(fit.leg.step) * 60.0 / F64(fit.rate)
+    expect cell(number, "ramp") == fit.leg.code and cell(number, "noise_multiple") == fit.multiple
+    expect cell(number, "lower_end_c") == "{fit.choice?.lower_end else 68}"
+    expect cell(number, "tg_c") == if is_marked { fit.leg.tg } else { "" }
+    expect is_near(cell(number, "delta_cp_j_per_g_k"), change, 1e-9) == is_marked
+
+    // Both plots leave the lower baseline where this ramp does. Picked windows span all of it.
+    curves = drawn_curves(get("/runs/1/fits/{number}"))
+    expect curves[0].count(place => place.1 == 369.8) == (fit.leg.rises_at - 20) / 5
+    expect curves.size == 2 and (fit.choice is none or curves[1] == curves[0])
+  }
+}
+
+type Change = add(Leg, Rate, Choice?) | pick(Number, Choice) | remove(Number) | crash | look
+type Changes = List<Change> where it.size <= 12
+
+test "a run's fits agree with a plain table of them" (changes: Changes) {
+  set_time_limit(120s)
+  with_server(() => {
+    upload_legs()
+    var model = Map.of_pairs([(1, ModelFit(:second, 10, none))]), last = 1
+    for change in changes {
+      match change {
+        :add(leg, rate, choice) => {
+          new = ModelFit(leg, rate, choice)
+          if model.keys().first_where(number => model[number] == new) is some(same) {
+            expect_added(new.add(), same)
+          } else if model.size == 12 {
+            expect new.add().status() == 422
+          } else {
+            last += 1
+            expect_added(new.add(), last)
+            model[last] = new
+          }
+        }
+        :pick(number, choice) => {
+          status = post("/runs/1/fits/{number}/windows", choice.form()).status()
+          expect status == if model.has(number) { 303 } else { 404 }
+          if edit model.get(number) is some(fit) { fit.choose(choice) }
+        }
+        :remove(number) => {
+          status = post("/runs/1/fits/{number}/remove").status()
+          expect status == if number == 1 { 422 } else if model.has(number) { 303 } else { 404 }
+          if number != 1 { model.retain((other, _) => other != number) }
+        }
+        :crash => {
+          power_loss()
+          start([])
+        }
+        :look => expect_fits(model)
+      }
+    }
+
+    expect_fits(model)
+  })
+}
+
+test "chemists who add, pick and remove fits at once each get what they asked for" {
+  set_time_limit(120s)
+  (first, cooled) = (ModelFit(:second, 10, :strict), ModelFit(:cool, 11, :wide))
+  with_server(() => {
+    upload_legs()
+    simulate(only: [], () => {
+      expect_added(ModelFit(:first, 10, :wide).add(), 2)
+      _ = tasks.map_index(4, at => match at {
+        0 => { expect post("/runs/1/fits/2/remove").status() == 303 }
+        1 => { expect choose(1, :strict).status() == 303 }
+        else => expect_added(cooled.add(), 3)
+      })
+
+      wait(1s)
+    })
+
+    expect_fits(Map.of_pairs([(1, first), (3, cooled)]))
+  })
+}
+
+test "whatever fails, an accepted fit is kept and fitted, and fit 1 is as it was" {
+  set_time_limit(120s)
+  cooled = ModelFit(:cool, 11, :wide)
+  with_server(() => {
+    upload_legs()
+    reply = simulate(() => {
+      sent = cooled.add()
+      wait(1s)
+      sent
+    })
+
+    wait_for_fits()
+    var model = Map.of_pairs([(1, ModelFit(:second, 10, none))])
+    if reply.end is :status(303) or sheet_rows().size > 1 { model[2] = cooled }
+    expect_fits(model)
+  })
+}

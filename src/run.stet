@@ -20,6 +20,11 @@ pub type Run {
   claim @fits.has(1) and @fits.size <= most_fits
   claim every number, _ in @fits { number <= @last_fit }
 
+  // A fit is kept until it's removed.
+  claim every method except [remove] {
+    every number, _ in old @fits { @fits.has(number) }
+  }
+
 pub Run is store.Row {
   version = 2
 
@@ -82,6 +87,14 @@ pub fn Run.pick(edit self, number: Int, windows: Windows, multiple: Multiple) {
 
   edit fit = @fits.get(number) else panic("only a fit that's there is picked")
   fit.pick(windows, multiple)
+}
+
+pub fn Run.remove(edit self, number: Int) {
+  require number != 1
+
+  claim @differs_only_at(old self, number) and not @fits.has(number)
+
+  @fits.retain((other, _) => other != number)
 }
 
 pub fn Run.record(edit self, outcome: Outcome) {

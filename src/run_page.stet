@@ -14,6 +14,7 @@ import ./layout { plain }
 import ./listing
 import ./picking
 import ./plot { Frame }
+import ./removing
 import ./run { Run, Upload }
 import ./state { database, State }
 import ./wording { figure }
@@ -44,6 +45,7 @@ fn show_fit(_: Anyone, request: Request, run: Int, number: Int) -> Response {
   database.read(request, state => {
     body: Html = """
       {fit_section(state, id, id.path())}
+      {removing.form(id)}
       <p><a href="/runs/{run}">All of this run's ramps and fits</a></p>
       """
 

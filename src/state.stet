@@ -145,13 +145,28 @@ pub fn State.pick(edit self, id: FitId, windows: Windows, multiple: Multiple?) {
   @runs.put(id.run, run)
 }
 
+pub fn State.remove_fit(edit self, id: FitId) {
+  claim @differs_only_at(old self, id)
+  claim if succeeds { @saved_fit(id) is none }
+
+  _ = @fit(id)
+  if id.number == 1 {
+    fail error.new(422, "Fit 1 can't be removed. Pick its windows again instead.")
+  }
+
+  var run = @run(id.run)
+  run.remove(id.number)
+  @runs.put(id.run, run)
+  @close_ups.remove(id)
+}
+
 pub fn State.record(edit self, outcome: Outcome) {
   spec id = outcome.id
   claim @differs_only_at(old self, id)
   claim @close_ups.row(id) == (old @close_ups).row(id)
     or @close_ups.row(id) == some(outcome.close_up)
 
-  // It's kept unless the chemist has chosen again.
+  // It's kept unless the chemist has chosen again, or removed the fit.
   claim if (old self).saved_fit(id) is some(was)
       and was.source == outcome.source
       and was.picked == outcome.picked

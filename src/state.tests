@@ -124,3 +124,26 @@ test "a close-up is of the windows that are asked for, whichever one was saved" 
 fn windows_to(end: Celsius) -> Windows {
   Windows { lower: Window { start: 30, end: 40 }, upper: Window { start: 90, end } }
 }
+
+test "a fit's number can't be given out again" {
+  before = notebook_with([])
+  var used = copy before, reset = copy before, tx = saved_state.fake_tx("", Moment.epoch())
+  _ = used.runs.update(1, run => { _ = run.add(Fit(heat, 20)) })
+  used.remove_fit(FitId { run: 1, number: 2 })
+  if each(false, true) {
+    _ = reset.runs.update(1, run => { _ = run.add(Fit(heat, 20)) })
+  }
+
+  saved_state.run_rules(used, reset, edit tx)
+  expect tx.broken_rule is not none
+}
+
+test "a result that comes after its fit was removed is dropped" {
+  var state = notebook_with(sampled(0.0002, 1, _ => 0.0))
+  second = FitId { run: 1, number: 2 }
+  _ = state.runs.update(1, run => { _ = run.add(Fit(heat, 20, near)) })
+  late = Outcome(state.ramp(second), near, 5)
+  state.remove_fit(second)
+  state.record(late)
+  expect state.run(1).fits.keys() == [1] and not state.close_ups.has(second)
+}
