@@ -11,6 +11,13 @@ import ./sample { KelvinPerMinute }
 pub data FitId { run: Int, number: Int }
 pub FitId is Ordered
 
+pub fn FitId.code(self) -> Text { "{@run}.{@number}" }
+
+pub fn FitId.of_code(code: Str) -> FitId? {
+  (run, number) = code.cut('.')
+  FitId { run: try run.to_int(), number: try number?.to_int() }
+}
+
 pub fn FitId.path(self) -> Href { "/runs/{@run}/fits/{@number}" }
 
 pub data RampId { run: Int, stored_as: Text }

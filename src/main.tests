@@ -1322,6 +1322,7 @@ test "a stored run opens as fit 1 of its heat, and its other ramps can be fitted
     expect_added(add_fit("heat2", 10, [50, 85, 115, 150]), 1)
     expect_added(add_fit("heat2", 10, wide_windows), 3)
     expect_mark(3, "heat2", 100.0)
+    expect labels(get("/compare?run=1")) == ["Run 1: Stored, Heat 2", "Run 1: Stored, Cool 1"]
   })
 }
 
@@ -1340,6 +1341,8 @@ test "a stored fit whose heat has no number keeps its readings, and a new fit is
     fit_with([50, 85, 115, 150])
     expect column("/fits.csv", "ramp") == ["", "heat1"]
     expect column("/fits.csv", "lower_readings") == ["1351", "336"]  // without 69.3 to 70.7 °C
+    expect labels(get("/compare?run=1"))
+      == ["Run 1: Stored, Unnumbered heat", "Run 1: Stored, Heat 1"]
   })
 }
 
@@ -1521,5 +1524,85 @@ test "whatever fails, an accepted fit is kept and fitted, and fit 1 is as it was
     var model = Map.of_pairs([(1, ModelFit(:second, 10, none))])
     if reply.end is :status(303) or sheet_rows().size > 1 { model[2] = cooled }
     expect_fits(model)
+  })
+}
+
+// Returns what comes between `opening` and `closing`, wherever a page has them.
+fn pieces(page: Reply, opening: Str, closing: Str) -> List<Text> {
+  page.body.split_text(opening).list()[1..].map(rest => Text(rest.cut_text(closing).0))
+}
+
+fn labels(page: Reply) -> List<Text> {
+  pieces(page, `class="label"`, "</text>").map(piece => Text(piece.cut_last('>').1 else ""))
+}
+
+// The marks' temperatures, to a degree, on a plot from 30 to 180 °C.
+fn marks(page: Reply) -> List<F64> {
+  pieces(page, `<circle cx="`, `"`)
+    .filter_map(x => x.to_float())
+    .map(x => (30.0 + (x - 91.84) * 150.0 / 784.31).round())
+}
+
+test "a comparison and its sheet have just the fits that are named" {
+  with_server(() => {
+    fit_the_cycle()
+    _ = post("/runs/1/fits/2/remove")
+    expect_added(add_fit("heat1"), 4)
+    wait_for_fits()
+
+    compared = get("/compare?fit=1.1&fit=1.3")
+    expect labels(compared) == ["Run 1: Sample, Heat 2", "Run 1: Sample, Cool 1"]
+    expect drawn_curves(compared).map(curve => curve[0].1 > 206.0) == [true, false]
+    expect marks(compared) == [100.0, 96.0]
+    link = pieces(compared, `href="/fits.csv`, `"`)[0].replace("&amp;", "&")
+    expect sheet_rows("/fits.csv{link}") == sheet_rows()[..2]
+
+    expect column("/fits.csv?run=1&fit=1.3", "fit") == ["1", "3", "4"]
+    expect marks(get("/compare?run=1&fit=1.3&fit=1.3")) == [100.0, 96.0, 90.0]
+    for path in ["/compare", "/fits.csv"] {
+      for code in ["1.2", "2.1"] { expect get("{path}?fit={code}").status() == 404 }
+      for code in ["", "1", "1.", "1.1.1", "one"] {
+        expect get("{path}?fit={code}").status() == 400
+      }
+    }
+  })
+}
+
+test "a blend's two transitions share one curve, and the notebook lists both" {
+  blend =
+    measured(:normal(0.0001, 1), t => line(t) + 0.025 * (rise(t, 80.0, 2.0) + rise(t, 140.0, 2.0)))
+  with_server(() => {
+    upload_points(blend)
+    fit_with([35, 60, 100, 120])
+    expect_added(add_fit("heat1", 10, [100, 120, 160, 180]), 2)
+    expect_mark(1, "heat1", 80.0, change: 0.15)
+    expect_mark(2, "heat1", 140.0, change: 0.15)
+
+    compared = get("/compare?run=1")
+    expect drawn_curves(compared).size == 1 and marks(compared) == [80.0, 140.0]
+    expect marks(get("/compare?fit=1.2")) == [140.0]
+    listed = pieces(get("/"), "Heat 1</a>: ", " °C")
+    expect listed.size == 2 and is_near(listed[0], 80.0, 0.3) and is_near(listed[1], 140.0, 0.3)
+  })
+}
+
+test "a sheet keeps a run's fits together, and a comparison takes up to 50" {
+  set_time_limit(120s)
+  with_server(() => {
+    for run in 1..=5 {
+      _ = upload("PS {run}", small_export)
+      for rate in 11..=21 {
+        expect post("/runs/{run}/fits", "ramp=heat1&rate={rate}").status() == 303
+      }
+    }
+
+    sheet = "/fits.csv?fit=2.10&fit=1.3&fit=2.9&fit=2.10"
+    expect column(sheet, "run") == ["2", "2", "1"] and column(sheet, "fit") == ["9", "10", "3"]
+    expect sheet_rows().size == 60
+
+    fifty = "/compare?run=1&run=2&run=3&run=4&fit=4.4&fit=5.1&fit=5.2"
+    expect drawn_curves(get(fifty)).size == 5 and linked_runs(get(fifty)).size == 50
+    expect get("{fifty}&fit=5.3").status() == 400
+    expect get("/compare?{List.filled_by(51, at => "run={at + 1}").join("&")}").status() == 400
   })
 }

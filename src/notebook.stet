@@ -82,7 +82,7 @@ fn run_table(rows: [Html]) -> Html {
     <tr><th>Run</th><th>Sample</th><th>Mass (mg)</th><th>Rate (K/min)</th><th>Uploaded</th><th>Glass transition</th></tr>
     {rows}
     </table>
-    <button>Compare the ticked runs</button>
+    <button>Compare the ticked runs and fits</button>
     </form>
     """
 }
@@ -92,7 +92,8 @@ fn row(number: Int, run: Run) -> Html {
   var results = List<Html>()
   for fit_number, fit in run.fits {
     results.push("""
-      <div><a href="/runs/{number}/fits/{fit_number}">{wording.ramp_title(fit.source)}</a>: {wording.summary(fit)}</div>
+      <div><input type="checkbox" name="fit" value="{number}.{fit_number}" aria-label="Run {number}, fit {fit_number}">
+      <a href="/runs/{number}/fits/{fit_number}">{wording.ramp_title(fit.source)}</a>: {wording.summary(fit)}</div>
       """)
   }
 

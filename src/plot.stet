@@ -77,12 +77,29 @@ pub fn Frame.curve(self, points: [Point], color: Str) -> Html {
     """
 }
 
-// Writes a short label just above a curve's last point.
-pub fn Frame.label(self, last: Point, words: Str, color: Str) -> Html {
-  (x, y) = (@x(F64(last.temperature)), @y(F64(last.flow)) - 6.0)
-  """
-    <text x="{pixels(x)}" y="{pixels(y)}" text-anchor="end" fill="{color}">{words}</text>
-    """
+pub data Label { last: Point, words: Text, color: Text }
+
+const label_height = 15.0
+
+// Writes each label just above its curve's last point. A run's heats end at much the same place, so
+// a label moves to the nearest free line, if there is one.
+pub fn Frame.labels(self, labels: [Label]) -> Html {
+  var taken = List<F64>(), parts = List<Html>()
+  for label in labels {
+    (x, wanted) = (@x(F64(label.last.temperature)), @y(F64(label.last.flow)) - 6.0)
+    free = List.filled_by(51, at => wanted + F64(at - 25) * label_height).filter(y => {
+      top + label_height <= y <= bottom
+        and taken.all(other => (y - other).abs() > label_height - 1.0)
+    })
+
+    y = free.min_by(it => (it - wanted).abs().round()) else wanted
+    taken.push(y)
+    parts.push("""
+      <text class="label" x="{pixels(x)}" y="{pixels(y)}" text-anchor="end" fill="{label.color}">{label.words}</text>
+      """)
+  }
+
+  Html.join(parts)
 }
 
 // Shades both windows, and draws each baseline: solid in its own window, and dashed where it's

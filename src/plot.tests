@@ -33,3 +33,14 @@ test "the baselines and the mark are drawn where they were fitted" {
     and lines.text().contains(`"287.9,42.2 680.1,42.2"`)
   expect frame.transition(fitted, colors[0]).text().contains(`cx="484.0" cy="206.0"`)
 }
+
+test "labels for curves that end together get lines of their own, inside the plotting area" {
+  height = each(1.0, -1.0)
+  points = sampled(0.0, 0, t => step(t, 100.0, height))
+  label = Label { last: points[points.size - 1], words: "PS", color: colors[0] }
+  drawn = Frame.around(points).labels(List.filled(20, label))
+  heights =
+    drawn.text().split_text(` y="`).filter_map(rest => rest.cut('"').0.to_float()).sorted_by(y => y)
+  expect heights.size == 20 and heights[0] >= top + 13.0 and heights[19] <= bottom
+  for at in 1..20 { expect heights[at] - heights[at - 1] >= 13.0 }
+}

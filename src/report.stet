@@ -9,6 +9,7 @@ import ./fit { Fit, FitId }
 import ./layout { plain }
 import ./notebook { SearchText }
 import ./run { Upload }
+import ./selection { Selection }
 import ./state { database }
 import ./wording
 
@@ -32,26 +33,27 @@ const headings = run_headings
   + baseline_headings.map(heading => "upper_{heading}")
   + fit_headings
 
-// With no `run`, every run that matches the search is exported.
-data Wanted is http.Query { q: SearchText = "", run: List<Int> = [] }
+// With no `run` or `fit`, every run that matches the search is exported.
+data Wanted is http.Query { q: SearchText = "", run: List<Int> = [], fit: List<Text> = [] }
 
 pub fn add_routes(edit router: http.Router<()>) { router.read("GET /fits.csv", export_fits) }
 
 fn export_fits(_: Anyone, request: Request, wanted: Wanted) -> Response {
+  named = Selection(wanted.fit, wanted.run)
   database.read(request, state => {
     var sheet = csv.Writer.for_people(',', [:general, :words])
     sheet.write_row(headings)
-    numbers = if wanted.run.is_empty() {
-      state.runs.all().keys()
+    chosen = if named.least_size() == 0 {
+      Selection { fits: [], runs: state.runs.all().keys() }
     } else {
-      Set.of(wanted.run).keys()
+      named
     }
 
-    for number in numbers {
-      run = state.run(number)
+    for run_number, numbers in chosen.by_run(state) {
+      run = state.run(run_number)
       if not notebook.matches(run, wanted.q) { continue }
-      for fit_number, fit in run.fits {
-        sheet.write_row(row(FitId { run: number, number: fit_number }, run.upload, fit))
+      for number in numbers {
+        sheet.write_row(row(FitId { run: run_number, number }, run.upload, run.fits[number]))
       }
     }
 

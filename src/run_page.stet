@@ -81,7 +81,7 @@ fn fit_section(state: State, id: FitId, page: Href) -> Html {
       {picking.form(page, fitted)}
       {close_up_plot(state, id, fitted)}
       {baseline_table(fitted)}
-      <p><a href="/fits.csv?run={id.run}">Export these values as CSV</a></p>
+      <p><a href="/fits.csv?fit={id.code()}">Export these values as CSV</a></p>
       """
   } else {
     """
@@ -108,6 +108,7 @@ fn fit_table(number: Int, run: Run) -> Html {
     <tr><th>Fit</th><th>Ramp</th><th>Rate (K/min)</th><th>Glass transition</th><th>ΔCp (J/(g·K))</th></tr>
     {rows}
     </table>
+    <p><a href="/compare?run={number}">Compare these fits</a>, or <a href="/fits.csv?run={number}">export them as CSV</a></p>
     """
 }
 
