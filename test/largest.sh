@@ -80,5 +80,35 @@ curl -fs "$URL/runs/51/windows" -d 'lower_start=50&lower_end=85&upper_start=115&
 names_the_hold() { curl -fs "$URL/fits.csv?run=51" | grep -q "hold at 110 °C lies between"; }
 eventually names_the_hold
 
+add_fit() { curl -s -o reply -w '%{http_code}' "$URL/runs/$1/fits" -d "$2"; }
+has_marks() { test "$(curl -fs "$URL/fits.csv?run=$1" | tr -d '"' | grep -Ec ',transition,(99\.9|100\.0|100,)')" -eq "$2"; }
+
+# The longest ramp that's first read for an added fit, with the most fits, all asked for at once.
+{ export_of 999000 | awk 'NR == 1 { print; next } { rows[NR] = $0 } END { for (i = NR; i > 1; i--) print rows[i] }'
+  export_of 1000 | tail -n +2; } >cooled.csv
+test "$(upload cooled cooled.csv)" = 303
+adding=""
+for rate in $(seq 11); do
+  test "$(add_fit 52 "ramp=cool1&rate=$rate")" = 303 &
+  adding="$adding $!"
+done
+for job in $adding; do wait "$job"; done
+kill -9 "$server"
+wait "$server" || true
+start
+eventually has_marks 52 12
+test "$(add_fit 52 'ramp=cool1&rate=12')" = 422
+curl -fs "$URL/runs/52/fits/12" | grep -q "Cool 1 of 1 is used"
+test "$(curl -fs "$URL/compare?run=52" | grep -o 'class="curve"' | wc -l)" -eq 2
+curl -fs "$URL/runs/52/fits/12/remove" -d ''
+has_marks 52 11
+
+# The most ramps.
+awk 'BEGIN { print "Temp,DSC"; for (i = 0; i < 1000000; i++) print 20 + i % 2 * 5 ",1" }' >zigzag.csv
+test "$(upload zigzag zigzag.csv)" = 303
+curl -fs "$URL/runs/53" | grep -q "And 999,949 more"
+test "$(add_fit 53 'ramp=cool499999&rate=10')" = 303
+test "$(add_fit 53 'ramp=cool500000&rate=10')" = 422
+
 kill "$server"
 wait "$server"
