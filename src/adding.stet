@@ -26,8 +26,7 @@ data NewFit is http.Form {
 }
 
 pub fn add_routes(edit router: http.Router<()>) {
-  // Saving the longest ramp takes more CPU time than a request gets by default.
-  router.with(http.Options { cpu: 5s }, group => group.write("POST /runs/:number/fits", add))
+  router.with(reading.route_options, group => group.write("POST /runs/:number/fits", add))
 }
 
 fn add(_: Anyone<NoLimit>, request: Request, number: Int, new: NewFit) -> Response {

@@ -1130,6 +1130,13 @@ test "a stored run's ramps are listed, both before and after the list is saved" 
   })
 }
 
+test "a stored run's page has the CPU time to read a long export" {
+  set_time_limit(120s)
+  short = stored_cycle()
+  stored = EarlierRun { ..short, export: short.export + "note 1\n".repeat(200_000) }
+  with_stored(stored, has_slow_disk: true, () => { expect listed_ramps() == cycle_ramps })
+}
+
 test "a stored run whose export would be refused today keeps its result, and its page says why" {
   stored = EarlierRun {
     export: "Temperature,Heat Flow (%)\n{rows_of(sweep(30, 180))}",

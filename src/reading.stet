@@ -2,6 +2,7 @@
 import error
 import server/attachments
 import server/blobs
+import server/http
 import server/slots
 import ./analysis { Caveats }
 import ./curve { Point }
@@ -14,6 +15,10 @@ import ./thinning
 
 // A small request can set a large export being read, so only this much is read at once.
 const most_bytes_at_once = 128 << 20
+
+// For a route that calls `with_kept`. An upload may run past its own limit, so an export that was
+// accepted can take longer to read than that.
+pub const route_options = http.Options { cpu: 30s }
 
 pub type Refused { pub why: error.Sentence }
 

@@ -14,13 +14,14 @@ import ./layout { plain }
 import ./listing
 import ./picking
 import ./plot { Frame }
+import ./reading
 import ./removing
 import ./run { Run, Upload }
 import ./state { database, State }
 import ./wording { figure }
 
 pub fn add_routes(edit router: http.Router<()>) {
-  router.read("GET /runs/:number", show)
+  router.with(reading.route_options, group => group.read("GET /runs/:number", show))
   router.read("GET /runs/:run/fits/:number", show_fit)
   router.stream("GET /runs/:number/export", download)
 }
