@@ -35,6 +35,8 @@ pub Run is store.Row {
 }
 
 pub fn Run.new(take upload: Upload, take first: Source) -> Run {
+  claim every _, fit in result.fits { fit.fitted is none }
+
   rate = upload.sample.heating_rate
   Run.with_first(upload, Fit(first, rate))
 }
@@ -83,6 +85,7 @@ pub fn Run.add(edit self, take new: Fit) -> Int? {
 }
 
 pub fn Run.pick(edit self, number: Int, windows: Windows, multiple: Multiple) {
+  claim @fits.get(number) is some(now) and now.picked == some(windows) and now.multiple == multiple
   claim @differs_only_at(old self, number)
 
   edit fit = @fits.get(number) else panic("only a fit that's there is picked")

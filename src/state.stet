@@ -181,11 +181,13 @@ pub fn State.record(edit self, outcome: Outcome) {
   @close_ups.put(outcome.id, outcome.close_up)
 }
 
-// Whether every fit but one is as it was, with its close-up.
+// Whether every other run is as it was, and so is every other fit, with its close-up.
 pub spec fn State.differs_only_at(self, was: State, id: FitId) -> Bool {
-  @close_ups.differs_only_at(was.close_ups, id) and every other: FitId {
-    other == id or identical(@saved_fit(other), was.saved_fit(other))
-  }
+  @runs.differs_only_at(was.runs, id.run)
+    and @close_ups.differs_only_at(was.close_ups, id)
+    and every other: FitId {
+      other == id or identical(@saved_fit(other), was.saved_fit(other))
+    }
 }
 
 pub spec fn State.outlines_are_true(self) -> Bool {
