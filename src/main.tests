@@ -1392,6 +1392,11 @@ test "fit 1 can't be removed, and removing another makes room for one more" {
 
     expect post("/runs/1/fits/12/remove").status() == 303
     expect_added(add_fit("cool1", 12), 13)
+
+    // They're read back in order.
+    kill()
+    start([])
+    expect column("/fits.csv", "fit").join(" ") == "1 2 3 4 5 6 7 8 9 10 11 13"
   })
 }
 
