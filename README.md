@@ -3,7 +3,8 @@
 An HTTP service that keeps a lab's differential scanning calorimetry runs. Upload an instrument's
 export, and the run gets a page with its thermogram and two fitted baselines. The glass transition
 is marked where the curve is halfway between them, but only if the step stands out from their
-noise. Otherwise the page says why not. Runs can be searched, compared and exported as CSV.
+noise. Otherwise the page says why not. Any of a run's heats and coolings can be fitted too, up to
+12 fits at a time. Runs can be searched, and fits compared and exported as CSV.
 
 ## Running it
 
@@ -18,17 +19,25 @@ The pages' forms work from a script too:
 
     curl -i 127.0.0.1:8080/runs -F name=Polystyrene -F mass=10 -F heating_rate=10 -F export=@examples/polystyrene.csv
     curl -i 127.0.0.1:8080/runs/1/windows -d 'lower_start=50&lower_end=85&upper_start=117&upper_end=150&multiple=5'
+    curl -i 127.0.0.1:8080/runs/1/fits -d 'ramp=heat1&rate=10'
     curl 127.0.0.1:8080/fits.csv
 
 | Route | What it does |
 |-|-|
 | `GET /?q=words` | Lists the runs whose sample or file name has every word, newest first |
 | `POST /runs` | Uploads `export` with `name`, `mass` (mg) and `heating_rate` (K/min). It's fitted in the background, with suggested windows |
-| `GET /runs/1` | The run's page |
-| `POST /runs/1/windows` | Picks the windows (°C) and the noise multiple, and fits the run again |
+| `GET /runs/1` | The run's page, with fit 1, its first 50 ramps and every fit's result |
+| `POST /runs/1/windows` | Picks fit 1's windows (°C) and noise multiple, and fits it again |
+| `POST /runs/1/fits` | Adds a fit of `ramp` (`heat1`, `cool1`…) at `rate` (K/min), with all four window ends or none, and `multiple` if it isn't 5. A repeat gives the existing fit |
+| `GET /runs/1/fits/2` | Fit 2's page |
+| `POST /runs/1/fits/2/windows` | Picks its windows and multiple again |
+| `POST /runs/1/fits/2/remove` | Removes it. Fit 1 can't be removed |
 | `GET /runs/1/export` | The raw export, as it was uploaded |
-| `GET /compare?run=1&run=2` | Up to 50 runs on one plot |
-| `GET /fits.csv` | The fitted values of every run, or of those named by `run` or found by `q` |
+| `GET /compare?run=1&fit=2.3` | Up to 50 fits on one plot, here all of run 1's and fit 3 of run 2. Each ramp is drawn once |
+| `GET /fits.csv` | A row for every fit, or for those named by `run` and `fit`, or found by `q` |
+
+**Back up `DATA` before you upgrade from a build that kept one fit for each run.** The first start
+rewrites the stored curves, and that build can't open them afterward.
 
 ## Exports that it reads
 
@@ -56,36 +65,41 @@ Check a run's plot and its count of readings, since **these are still misread wi
 - Readings that change, without new headings, to a separator other than a comma, a semicolon, a tab,
   `|` or spaces. They're skipped.
 
-A stored run is never read again, and uploading it with the same details gives the same run. To have
-an export read afresh by a newer build, upload it under another name. If a run's page gives no heat's
-number, it was read without the rules for holds, narrower heats and the last digit, and those don't
-apply even when you pick its windows again. The page says so.
+A stored run's ramps are read from its kept export by today's rules, both for its list and for any fit
+that you add. If that export would be refused today, the page says why, and no fit can be added. Its
+fit 1 keeps the readings that it had. If that fit gives no heat's number, it was read without the
+rules for holds, narrower heats and the last digit, and those don't apply even when you pick its
+windows again. The page says so, and its `ramp` in the CSV is blank.
 
-## Heats and holds
+## Ramps and holds
 
-One heat is plotted and fitted: the last that's either full, or rises by at least 30 °C and ends above
-50 °C. A heat is full if it's at least three quarters as wide as the widest. The page says which it
-is, as in "Heat 2 of 2", with its range.
+A heat is a rise of 5 °C or more, and a cooling is such a fall. Each ends the other, and each kind
+counts from 1. Every rule below applies to each ramp separately, and the lower window is always the
+colder one.
+
+Fit 1 is of the last heat that's either full, or rises by at least 30 °C and ends above 50 °C. A heat
+is full if it's at least three quarters as wide as the widest. If the export only cools, it's of the
+widest cooling, and the last on a tie. The page says which it is, as in "Heat 2 of 2", with its range.
 
 **A hold is wherever a quarter of a degree has more readings than 8 °C of the ramp,** and at least
 three. The ramp is counted at the rate that the fastest quarter of its range reaches. A hold's readings
 aren't plotted or fitted, and nor are any others within about 0.75 °C of them. The page names the holds
 inside the ramp, to 0.1 °C. The curve takes some degrees to recover from a hold, so nothing is marked
-if one lies between the windows.
+if one lies between the windows, or within 5 °C of the gap between picked ones. That includes a hold at
+an end of the ramp.
 
 The rule takes the readings to be evenly spaced in time, and it has limits:
 - It misses a shorter stay, such as half a minute at 10 K/min, and a hold that was logged too seldom
   or that wanders too far to crowd a quarter of a degree. Those are fitted as part of the ramp.
 - A stretch at under about 1/32 of that rate is taken for a row of holds. In whole degrees it's 1/8, or
   as much as 1/4 if there are only a reading or two to a degree.
-- Far slower cooling next to an end of the ramp may count as a hold there, which costs it a degree.
+- A far slower ramp next to an end of this one may count as a hold there, which costs it a degree.
 - Holds less than about 0.75 °C apart are named as one.
-- The recovery after a hold is kept. Check a window that has a hold inside it or just below it, above
-  all if the hold is near the window's inner end.
+- The recovery after a hold is kept. Check a window that has a hold inside it or just before it.
 
 ## When suggested windows are trusted
 
-The fit after an upload marks a transition only if the curve is **two straight, parallel stretches
+A fit without picked windows marks a transition only if the curve is **two straight, parallel stretches
 with one step between them.** That's judged on the ramp averaged over 400 equal slices of its range.
 
 - **Straight:** each window's residual spread is at most twice its point-to-point noise, or at most
@@ -101,9 +115,9 @@ between them, and takes the clearest step among the pairs that meet the rule. If
 nothing, and the page and the CSV say that no clear step was found and that you should pick the
 windows. The rule doesn't apply to windows that you pick.
 
-It doesn't try a window that has a hold within 5 °C of its inner end. It takes a pair with a hold
-between them only if that's ten times as clear as any other, and one whose step is too near the last
-digit only if no other meets the rule. It then marks nothing, and says why.
+It doesn't try a window whose inner end is under 5 °C from a hold inside the ramp. It takes a pair with
+a hold between them only if that's ten times as clear as any other, and one whose step is too near the
+last digit only if no other meets the rule. It then marks nothing, and says why.
 
 It would rather give no number than a false one, and it has limits:
 - **It misses real steps** that are within about 15% of the ramp from an end, the start-up hook or a
@@ -133,40 +147,50 @@ at its word.
 - No transition is reported unless the distance between the baselines there is at least the set
   multiple of both residual spreads.
 - No transition is reported if a hold that was found lies between the windows, and the reason then
-  names such a hold. Nor is a step under two and a half units of the last digit that was read. Finding
-  the holds, leaving out their readings and reading that digit are only tested.
+  names such a hold. The same goes for one within 5 °C of the gap between picked windows. Nor is a step
+  under two and a half units of the last digit that was read. Finding the holds, leaving out their
+  readings and reading that digit are only tested.
 - A refusal's reason is true of the curve, and so are the two numbers that it may give. More decimals
   are asked for only if the step at half-height clears every other bar.
-- A clear step between picked windows is marked, unless a hold lies between them or it's under two and
-  a half units of the last digit. It's clear if the readings between them start short of halfway and
-  end past it, and all across that gap the baselines stay on their own sides and are far enough apart:
-  0.000001 W/g, and the multiple of both spreads and of the step's standard error.
+- A clear step between picked windows is marked, unless a hold is in their gap or within 5 °C of it, or
+  the step is under two and a half units of the last digit. It's clear if the readings between them
+  start short of halfway and end past it, and all across that gap the baselines stay on their own sides
+  and are far enough apart: 0.000001 W/g, and the multiple of both spreads and of the step's standard
+  error.
 
 **Proved of what's saved,** for every route and job:
-- A run's saved result is for the multiple, and any picked windows, that are saved with the run.
-- A result is made from the ramp, the holds and the last digit that were saved under that run's number,
-  and no stored ramp or thinned ramp is ever removed or altered.
-- A run without picked windows is given a transition only if its windows passed the check for
-  suggested ones, which runs on every first fit that finds a step. It's told that they can't be trusted
-  only if they failed. A run with picked windows is never told so.
+- A fit's saved result is for the multiple, and any picked windows, that are saved with the fit.
+- A result is made from the ramp, the holds and the last digit that were saved for that fit. A fit's
+  ramp and rate never change, and no stored ramp or thinned ramp is ever removed or altered. That those
+  are the readings of the ramp that the fit names is only tested.
+- A fit without picked windows is given a transition only if its windows passed the check for
+  suggested ones, which runs on every such fit that finds a step. It's told that they can't be trusted
+  only if they failed. A fit with picked windows is never told so.
 - No run is removed, and its sample's details and its export never change.
+- A run always has fit 1, and at most 12 fits. No fit's number is reused, and only the route for
+  removing a fit removes one.
+- The functions that add, pick, remove and save the result of a fit change no other fit. That each
+  route gives them the right fit is only tested.
 
 **Proved of the plots:**
 - Thinning keeps each bucket's lowest and highest point, invents none, and leaves at most 1,600.
-- The points that a run's page or a comparison gives to be drawn are that run's ramp, thinned. A
-  close-up's are the ramp's readings from the lower window's start to the upper's end, thinned.
+- The points that a page gives to be drawn are its fit's stored ramp, thinned, and a comparison gives
+  each of its fits' ramps once. A close-up's are the ramp's readings from the lower window's start to
+  the upper's end, thinned.
 
 Nothing checks old data against these proofs. A result keeps what it was saved with until you pick its
-run's windows, so one from before the rule for suggested windows may not meet it.
+windows, so one from before the rule for suggested windows, or for holds near the gap, may not meet it.
 
 **Only tested:**
 - That rounding leaves the lines and their spreads near their true values, against exact arithmetic.
 - That the check for suggested windows is the rule as it's written above. That the rule refuses peaks,
   and that the search finds clear steps, is tested on drawn runs.
-- Reading exports, which heat is chosen, which readings are a hold's, and that an upload stores its
-  own export's ramp, holds and last digit. The test exports are made up, and none came from a real
-  instrument.
+- Reading exports, splitting them into ramps, which ramp fit 1 takes, which readings are a hold's, and
+  that a fit stores its own ramp's readings, holds and last digit. The test exports are made up, and
+  none came from a real instrument.
 - That the forms save what was typed, that the pages and the CSV show the saved values and put each
   reason into the right words, and that points, lines and marks land on the right pixels, in order.
+- Which fits a comparison or a CSV takes, and that a repeated form gives the lowest-numbered fit.
+- That stored runs open with their values. The tests use a stand-in for the earlier build.
 - That no curve makes a fit panic.
-- That an accepted run or pick survives crashes, disk faults and other chemists, and is then fitted.
+- That an accepted run, fit or pick survives crashes, disk faults and other chemists, and is then fitted.
