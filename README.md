@@ -71,6 +71,9 @@ fit 1 keeps the readings that it had. If that fit gives no heat's number, it was
 rules for holds, narrower heats and the last digit, and those don't apply even when you pick its
 windows again. The page says so, and its `ramp` in the CSV is blank.
 
+A kept export is found in `DATA/blobs` by its size and hash. That relies on how Stet stores such files
+today, so run the tests when you upgrade Stet.
+
 ## Ramps and holds
 
 A heat is a rise of 5 °C or more, and a cooling is such a fall. Each ends the other, and each kind

@@ -7,6 +7,7 @@ import server/verbs { Verbs }
 import ./analysis { Multiple, Windows }
 import ./curve { Celsius }
 import ./fitting
+import ./kept
 import ./listing { Listing }
 import ./picking
 import ./ramp { Name }
@@ -26,7 +27,7 @@ data NewFit is http.Form {
 }
 
 pub fn add_routes(edit router: http.Router<()>) {
-  router.with(reading.route_options, group => group.write("POST /runs/:number/fits", add))
+  router.with(kept.route_options, group => group.write("POST /runs/:number/fits", add))
 }
 
 fn add(_: Anyone<NoLimit>, request: Request, number: Int, new: NewFit) -> Response {
@@ -36,7 +37,7 @@ fn add(_: Anyone<NoLimit>, request: Request, number: Int, new: NewFit) -> Respon
   upload = database.state().run(number).upload
   mass = upload.sample.mass
   measured =
-    reading.with_kept(upload.export, content => request.compute(() => measure(content, mass, name)))
+    kept.with_export(upload, content => request.compute(() => measure(content, mass, name)))
   id = database.change(
     rules.no_caller(),
     (state, _) => state.add_fit(number, measured, new.rate, picked, multiple),

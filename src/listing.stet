@@ -6,6 +6,7 @@ import markup
 import tasks
 import server/http { Request }
 import server/rules
+import ./kept
 import ./ramp { Program }
 import ./reading
 import ./sample { Milligrams }
@@ -38,7 +39,7 @@ fn list_stored_runs() {
 fn save_listing(number: Int) {
   upload = database.state().run(number).upload
   mass = upload.sample.mass
-  listing = reading.with_kept(upload.export, content => {
+  listing = kept.with_export(upload, content => {
     cores.compute(() => read(content, mass))
       else fail error.unavailable("the reading was interrupted")
   })
@@ -58,7 +59,7 @@ pub fn of_run(request: Request, number: Int) -> Listing? {
 
   upload = database.state().run(number).upload
   mass = upload.sample.mass
-  reading.with_kept(upload.export, content => request.compute(() => read(content, mass))) catch e {
+  kept.with_export(upload, content => request.compute(() => read(content, mass))) catch e {
     Log.line("run {number}'s page doesn't list its ramps: {e}")
     return none
   }

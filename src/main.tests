@@ -1307,6 +1307,20 @@ test "a fit that can't be added is refused with the reason, and changes nothing"
   })
 }
 
+test "a fit is made from its own run's export, among others of the same size" {
+  with_server(() => {
+    ends = [40, 50, 60, 70]
+    _ = tasks.map_index(
+      4,
+      at => upload("To {ends[at]}", "Temp,DSC\n{ends[at]},1\n20,1\n90,1\n").status(),
+    )
+    for run in 1..=4 {
+      shown = get(post("/runs/{run}/fits", "ramp=cool1&rate=10").header("location"))
+      expect number_after(shown, "is used, from") == number_after(shown, "fit 2: To")
+    }
+  })
+}
+
 test "a ramp that's past the 50 listed can be fitted" {
   with_server(() => {
     upload_points(zigzag(123))
@@ -1462,6 +1476,18 @@ type Changes = List<Change> where it.size <= 12
 
 test "a run's fits agree with a plain table of them" (changes: Changes) {
   set_time_limit(120s)
+  expect_agreement(changes)
+}
+
+test "a run's fits agree with a plain table of them when it's full" {
+  adds = Leg.all.flat_map(leg => Choice.all.flat_map(choice => [
+    Change.add(leg, 10, choice),
+    :add(leg, 11, choice),
+  ]))
+  expect_agreement(adds + [:remove(3), :crash] + adds)
+}
+
+fn expect_agreement(changes: [Change]) {
   with_server(() => {
     upload_legs()
     var model = Map.of_pairs([(1, ModelFit(:second, 10, none))]), last = 1

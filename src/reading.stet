@@ -1,24 +1,12 @@
 // Takes ramps from an export, whether it's being uploaded or was kept.
 import error
-import server/attachments
-import server/blobs
-import server/http
-import server/slots
 import ./analysis { Caveats }
 import ./curve { Point }
 import ./export { Readings, Unreadable }
 import ./fit { Source }
 import ./ramp { Cut, Name, NoRamp, Program }
 import ./sample { Milligrams }
-import ./state { database }
 import ./thinning
-
-// A small request can set a large export being read, so only this much is read at once.
-const most_bytes_at_once = 128 << 20
-
-// For a route that calls `with_kept`. An upload may run past its own limit, so an export that was
-// accepted can take longer to read than that.
-pub const route_options = http.Options { cpu: 30s }
 
 pub type Refused { pub why: error.Sentence }
 
@@ -62,16 +50,6 @@ fn Measured.new(take cut: Cut, readings: Readings) -> Measured {
     outline: thinning.thin(cut.points),
     points: cut.points,
   }
-}
-
-// Calls `work` with the bytes of a kept export.
-pub fn with_kept<R: Owned>(file: attachments.File, work: fn([u8]) -> R fails error.Error) -> R {
-  size = file.blob.size
-  slots.run_when_free_by_size("exports", size, most_bytes_at_once, 30s, () => {
-    var content = List<u8>()
-    blobs.read(database.upload_folder(), file.blob, 0, size, chunk => content.extend(chunk))
-    work(content)
-  }) else fail error.unavailable("too many exports are being read")
 }
 
 fn explain_no_ramp(why: NoRamp) -> error.Sentence {

@@ -10,18 +10,18 @@ import ./baseline { Baseline, Window }
 import ./close_up
 import ./curve { Point }
 import ./fit { Fit, FitId }
+import ./kept
 import ./layout { plain }
 import ./listing
 import ./picking
 import ./plot { Frame }
-import ./reading
 import ./removing
 import ./run { Run, Upload }
 import ./state { database, State }
 import ./wording { figure }
 
 pub fn add_routes(edit router: http.Router<()>) {
-  router.with(reading.route_options, group => group.read("GET /runs/:number", show))
+  router.with(kept.route_options, group => group.read("GET /runs/:number", show))
   router.read("GET /runs/:run/fits/:number", show_fit)
   router.stream("GET /runs/:number/export", download)
 }
