@@ -1,12 +1,7 @@
 # Notes
 
 ## Open questions
-- When does an export "only cool"? Two coolings always have a rise of 5 °C between them, which counts
-  as a heat. For now the first fit takes a cooling if no heat spans 5 °C without its holds. A bare jump
-  back to the top may still pass for a heat of two readings, and you then add the coolings' fits yourself.
-- Should suggested windows also be refused at exactly 5 °C from a hold, or near one at an end of the
-  ramp? The new rule names picked windows, so suggestions are as they were. Such a suggestion is
-  marked, and loses its mark if you pick the same windows.
+None.
 
 ## Rules that must always hold
 1. Each baseline is fitted only from points inside its own window.
@@ -16,9 +11,10 @@
    residual spread. When none is reported, I'm told why, and the reason is true.
 4. No peak or dip vanishes from a plot, the close-up included: thinning keeps each bucket's lowest and
    highest point.
-5. A result that I'm shown belongs to the run, the windows and the multiple that I'm shown with it.
-   A fit's values and plots come only from the ramp that's named with them.
-6. A run that I uploaded is never lost or altered, and gets fitted even if the server restarts.
+5. A result that I'm shown belongs to the run, the mass, the windows and the multiple that I'm shown
+   with it. A fit's values and plots come only from the ramp that's named with them.
+6. A run that I uploaded is never lost, and gets fitted even if the server restarts. Its export, its
+   date and the record of the details that I uploaded it with are never altered.
 7. Unless I picked the windows, a transition is marked only from windows that meet README.md's rule
    for a baseline. Otherwise I'm told why not. Rules 1 to 4 hold for suggested and picked windows alike.
 8. A hold never supplies a baseline's readings, and no transition is marked across one, or with one
@@ -27,14 +23,21 @@
 10. Adding, picking or removing one fit never changes another, or the run's upload.
 11. An accepted fit is kept until I remove it, and gets fitted even if the server restarts. A run has
     up to 12 at a time, fit 1 can't be removed, and a fit's number is never reused.
+12. A correction changes no other run, and never the raw export. Correcting only the name or the rate
+    moves no transition.
+13. An accepted correction is kept whole, even if the server restarts. The run is then shown as if I had
+    uploaded it with those details and made the same fits.
 
 Rules 8 and 9 don't reach fit 1 of a run that was stored without its holds and last digit. Its page
-says so. A saved result stays until its windows are picked again, even if it has a hold near its gap.
+says so. A saved result stays until its windows are picked again or its run's mass is corrected, even if
+it has a hold near its gap.
 
 ## Other rules
 - A heat is any rise of 5 °C or more, and a fall of 5 °C ends it. A cooling is the reverse. An export
   that has neither is refused, and so is one whose first fit's ramp spans less than 5 °C without its
   holds. Any other such ramp is listed and numbered, but can't be fitted.
+- An export only cools if no heat spans 5 °C without its holds. A bare jump back to the top may still
+  pass for a heat of two readings, and you then add the coolings' fits yourself.
 - Every rule applies to each ramp separately. The lower window is the colder one, on a cooling too.
 - A ramp that ends in a hold ends at that hold's temperature, so a rest at 50 °C isn't above 50 °C.
 - A hold at the inner end of a window counts as between the windows. That reason comes before any
@@ -78,13 +81,23 @@ says so. A saved result stays until its windows are picked again, even if it has
   headings, or two numbers and nothing else. A comment never does.
 - A table's readings may have decimal points or decimal commas. With both, the export is refused.
 - If several columns fit, the first is used, except that a sample's temperature is preferred.
-- Uploading the same export with the same name, mass and heating rate gives the existing run.
+- Uploading the same export with a run's present name, mass and heating rate gives that run, and the
+  lowest numbered if corrections have made several alike.
 - A form for a new fit is matched against each fit's present windows and multiple. Windows that were
-  only suggested count as none picked. A fit's ramp and rate can't be changed.
+  only suggested count as none picked. A fit's ramp can't be changed, and nor can its rate, except that
+  fit 1 has the run's. If a corrected rate makes two fits alike, both are kept.
 - A ramp's name is in lower case, and counts from 1 with no leading zero. Anything else is malformed.
 - A comparison or a CSV has first the runs named by `fit`, and then those named by `run`, each in the
   order given.
 - A stored run's fit 1 whose heat has no number shares its ramp with no other fit, so a comparison
   gives it a curve of its own.
-- A run can't be corrected or removed. After a mistyped mass, the chemist uploads again.
+- A run can't be removed.
+- A change of mass reads each fit's ramp again, by its name and by today's rules, and fits it again in
+  the background. Windows that were only suggested are suggested afresh, so they may move, and a mark
+  may come or go. An export that's already per gram keeps its heat flows.
+- A change of mass is refused if the export would be refused with it, if fit 1's heat has no number, or
+  if a stored fit 1's heat can't be fitted today. Such a run's name and rate can still be corrected.
+  A fit 1 that's of a cooling has a number.
+- Of two corrections at once, the one that's saved last gives all three details.
+- Only the run's own page gives the details that it was uploaded with. A search doesn't match them.
 - The lab's raw exports may take 256 GiB in all. Dates are in UTC.
