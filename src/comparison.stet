@@ -30,7 +30,7 @@ fn compare(_: Anyone, request: Request, chosen: Chosen) -> Response {
       run = state.run(run_number)
       for number in numbers {
         id = FitId { run: run_number, number }
-        entries.push(Entry { id, sample: run.upload.sample, fit: run.fits[number] })
+        entries.push(Entry { id, sample: run.sample(), fit: run.fits[number] })
       }
     }
 

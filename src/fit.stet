@@ -55,8 +55,10 @@ pub type Fit {
     fitted.verdict is not :untrusted_windows
   }
 
-  // A result only comes from `record`, and any other change drops it.
-  claim every method except [record] { @fitted is none or identical(self, old self) }
+  // A result only comes from `record`, and any other change drops it, except one to the rate.
+  claim every method except [record] {
+    @fitted is none or identical(self, Fit { ..old self, rate: @rate })
+  }
 
 pub Fit is store.Row
 
@@ -99,6 +101,9 @@ pub fn Fit.pick(edit self, windows: Windows, multiple: Multiple) {
   @picked = windows
   @multiple = multiple
 }
+
+// The result stays, since it's in °C and W/g, which don't depend on the rate.
+pub fn Fit.correct_rate(edit self, rate: KelvinPerMinute) { @rate = rate }
 
 pub fn Fit.accepts(self, outcome: Outcome) -> Bool {
   @source == outcome.source and @picked == outcome.picked and @multiple == outcome.fitted.multiple

@@ -13,6 +13,7 @@ import server/saved_state_disk
 import server/work_queue
 import ./adding
 import ./comparison
+import ./correcting
 import ./fit { Fit }
 import ./fitting { Fits }
 import ./layout
@@ -46,6 +47,7 @@ fn add_routes(edit router: http.Router<()>) {
   notebook.add_routes(edit router)
   uploads.add_routes(edit router)
   run_page.add_routes(edit router)
+  correcting.add_routes(edit router)
   adding.add_routes(edit router)
   picking.add_routes(edit router)
   removing.add_routes(edit router)

@@ -1644,3 +1644,127 @@ test "a sheet keeps a run's fits together, and a comparison takes up to 50" {
     expect get("/compare?{List.filled_by(51, at => "run={at + 1}").join("&")}").status() == 400
   })
 }
+
+fn correct(number: Int, name: Str, mass: Str = "10", heating_rate: Str = "10") -> Reply {
+  post(
+    "/runs/{number}/details",
+    "name={name.percent_encode()}&mass={mass}&heating_rate={heating_rate}",
+  )
+}
+
+fn expect_corrected(number: Int, name: Str, mass: Str = "10", heating_rate: Str = "10") {
+  reply = correct(number, name, mass, heating_rate)
+  expect reply.status() == 303 and reply.header("location") == "/runs/{number}"
+}
+
+// The export of a 10 mg sample, in mW.
+fn milliwatts_of(points: [Point]) -> Text {
+  rows = rows_of(points.map(it => Point { ..it, flow: it.flow * 10 }), decimals: 5)
+  "Temperature (°C),Heat Flow (mW)\n{rows}"
+}
+
+fn polystyrene() -> Text {
+  milliwatts_of(sweep(30, 180, middle: 90.0) + cooling(180, 30) + sweep(30, 180))
+}
+
+// Fit 1 is of the second heat, and fit 2 of the cooling.
+fn upload_mistyped() {
+  expect upload("Polystrene", polystyrene(), mass: "20").header("location") == "/runs/1"
+  fit_with(wide_windows)
+  expect_added(add_fit("cool1", 20, wide_windows), 2)
+  expect_changes(0.15, 0.15)
+}
+
+fn expect_changes(first: F64, second: F64) {
+  expect_mark(1, "heat2", 100.0, first)
+  expect_mark(2, "cool1", 96.0, second)
+}
+
+const other_details = "It was uploaded with other details: "
+
+test "a corrected name is shown and found, and changes nothing else" {
+  with_server(() => {
+    upload_mistyped()
+    before = get("/fits.csv").body
+    expect not get("/runs/1").contains(other_details)
+
+    wait(48h)
+    expect_corrected(1, "Polystyrene", mass: "20")
+    expect get("/fits.csv").body == before.replace("Polystrene", "Polystyrene")
+    expect linked_runs(get("/?q=polystyrene")) == [1] and sheet_rows("/fits.csv?q=tyrene").size == 2
+    expect linked_runs(get("/?q=polystrene")).is_empty()
+    for path in ["/", "/runs/1/fits/2", "/compare?run=1"] {
+      expect get(path).contains("Polystyrene") and not get(path).contains("Polystrene")
+    }
+
+    expect get("/runs/1").contains("Run 1: Polystyrene")
+    expect get("/runs/1").contains("{other_details}Polystrene, 20 mg, 10 K/min.")
+  })
+}
+
+test "a run's form has its present details, and takes what an upload's does" {
+  with_server(() => {
+    _ = upload("PS", small_export, mass: "10.5")
+    expect_corrected(1, ` <i>"PS" & é `, mass: "+10.50+", heating_rate: "0.000001")
+    form = pieces(get("/runs/1"), `<form action="/runs/1/details" method="post"`, "</form>")[0]
+    expect form.contains(`name="name" value="&lt;i&gt;&quot;PS&quot; &amp; é"`)
+    expect form.contains(`name="mass" value="10.5"`)
+    expect form.contains(`name="heating_rate" value="0.000001"`)
+
+    expect_corrected(1, "é".repeat(200), mass: "10.5", heating_rate: "1000000")
+    expect get("/runs/1").contains("{other_details}PS, 10.5 mg, 10 K/min.")
+  })
+}
+
+test "a malformed correction, or one of an unknown run, says why and changes nothing" {
+  with_server(() => {
+    _ = upload("PS", small_export)
+    wait_for_fits()
+    before = get("/runs/1").body
+    var forms: List<(Text, Text)> = [
+      ("name=+&mass=10&heating_rate=10", "needs a name"),
+      ("name={"x".repeat(201)}&mass=10&heating_rate=10", "needs a name"),
+      ("mass=10&heating_rate=10", "needs a name"),
+      ("name=PET&heating_rate=10", "The mass must be"),
+      ("name=PET&mass=10", "The heating rate must be"),
+    ]
+
+    for number in ["", "0", "-1", "ten", "NaN", "1000001", "1.0000001"] {
+      forms.push(("name=PET&mass={number}&heating_rate=10", "The mass must be"))
+      forms.push(("name=PET&mass=10&heating_rate={number}", "The heating rate must be"))
+    }
+
+    for (form, why) in forms {
+      refused = post("/runs/1/details", form)
+      expect refused.status() == 400 and refused.contains(why)
+    }
+
+    unknown = correct(99, "PET")
+    expect unknown.status() == 404 and unknown.contains("There's no run 99.")
+    expect get("/runs/1").body == before
+  })
+}
+
+test "a corrected rate is fit 1's alone, and both fits stay if that makes two alike" {
+  with_server(() => {
+    upload_mistyped()
+    expect_added(add_fit("heat2", 5, wide_windows), 3)
+    wait_for_fits()
+    marked = column("/fits.csv", "tg_c")
+
+    expect_corrected(1, "Polystrene", mass: "20", heating_rate: "5")
+    expect column("/fits.csv", "tg_c") == marked
+    expect column("/fits.csv", "ramp_rate_k_per_min") == ["5", "20", "5"]
+    expect_changes(0.3, 0.15)
+    expect_added(add_fit("heat2", 5, wide_windows), 1)
+  })
+}
+
+test "an upload is matched against present details, and gives the lowest-numbered run" {
+  with_server(() => {
+    for number in 1..=11 { _ = upload("PS {number}", small_export) }
+    for number in [10, 9, 11] { expect_corrected(number, "PS") }
+    expect upload("PS", small_export).header("location") == "/runs/9"
+    expect upload("PS 9", small_export).header("location") == "/runs/12"
+  })
+}

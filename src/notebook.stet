@@ -7,6 +7,7 @@ import server/verbs { Verbs }
 import ./layout { plain }
 import ./run { Run }
 import ./state { database }
+import ./uploads
 import ./wording
 
 const page_size = 50
@@ -20,7 +21,7 @@ pub fn add_routes(edit router: http.Router<()>) { router.read("GET /", list) }
 // Whether each word of the search is in the sample's name or the file's, ignoring case and accents.
 pub fn matches(run: Run, search: Str) -> Bool {
   search.words().all(word => {
-    text_search.contains(run.upload.sample.name, word)
+    text_search.contains(run.sample().name, word)
       or text_search.contains(run.upload.file_name, word)
   })
 }
@@ -66,9 +67,7 @@ fn upload_form() -> Html {
   """
     <h2>Upload a run</h2>
     <form action="/runs" method="post" enctype="multipart/form-data" class="fields">
-    <label>Sample name <input name="name" maxlength="200" required></label>
-    <label>Mass (mg) <input type="number" name="mass" min="0" step="0.000001" required></label>
-    <label>Heating rate (K/min) <input type="number" name="heating_rate" min="0" step="0.000001" required></label>
+    {uploads.sample_fields(none)}
     <label>Instrument export <input type="file" name="export" required></label>
     <button>Upload</button>
     </form>
@@ -88,7 +87,7 @@ fn run_table(rows: [Html]) -> Html {
 }
 
 fn row(number: Int, run: Run) -> Html {
-  sample = run.upload.sample
+  sample = run.sample()
   var results = List<Html>()
   for fit_number, fit in run.fits {
     results.push("""

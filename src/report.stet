@@ -8,7 +8,7 @@ import ./baseline { Baseline, Window }
 import ./fit { Fit, FitId }
 import ./layout { plain }
 import ./notebook { SearchText }
-import ./run { Upload }
+import ./run { Run }
 import ./selection { Selection }
 import ./state { database }
 import ./wording
@@ -52,23 +52,21 @@ fn export_fits(_: Anyone, request: Request, wanted: Wanted) -> Response {
     for run_number, numbers in chosen.by_run(state) {
       run = state.run(run_number)
       if not notebook.matches(run, wanted.q) { continue }
-      for number in numbers {
-        sheet.write_row(row(FitId { run: run_number, number }, run.upload, run.fits[number]))
-      }
+      for number in numbers { sheet.write_row(row(FitId { run: run_number, number }, run)) }
     }
 
     sheets.download("fits.csv", sheet)
   })
 }
 
-fn row(id: FitId, upload: Upload, fit: Fit) -> List<Text> {
-  sample = upload.sample
+fn row(id: FitId, run: Run) -> List<Text> {
+  (sample, fit) = (run.sample(), run.fits[id.number])
   var cells: List<Text> = [
     "{id.run}",
     sample.name,
     plain(sample.mass),
     plain(sample.heating_rate),
-    "{upload.at}",
+    "{run.upload.at}",
     if fit.picked is none { "suggested" } else { "picked" },
     plain(fit.multiple),
   ]

@@ -1,4 +1,4 @@
-// A run: what was uploaded, and the fits that are made of it.
+// A run: what was uploaded, any correction to its details, and the fits that are made of it.
 import server/attachments
 import server/store
 import ./analysis { Multiple, Windows }
@@ -16,6 +16,7 @@ pub type Run {
   pub readonly upload: Upload,
   pub readonly fits: Map<Int, Fit>,  // by number, and in that order
   pub readonly last_fit: Int,        // the highest number that a fit has had
+  corrected: Sample? = none,
 }
   claim @fits.has(1) and @fits.size <= most_fits
   claim every number, _ in @fits { number <= @last_fit }
@@ -47,11 +48,22 @@ fn Run.with_first(take upload: Upload, take first: Fit) -> Run {
   Run { upload, fits, last_fit: 1 }
 }
 
+// The present details, which are the upload's until they're corrected.
+pub fn Run.sample(self) -> Sample { @corrected else @upload.sample }
+
+pub fn Run.correct(edit self, sample: Sample) {
+  require sample.mass == @sample().mass
+
+  @corrected = sample
+  edit first = @fits[1]
+  first.correct_rate(sample.heating_rate)
+}
+
 pub fn Run.is_waiting(self) -> Bool { @fits.any((_, fit) => fit.fitted is none) }
 
-// Whether the upload and every fit but one are as they were.
+// Whether the upload, the details and every fit but one are as they were.
 pub spec fn Run.differs_only_at(self, was: Run, number: Int) -> Bool {
-  @upload == was.upload and every other: Int {
+  @upload == was.upload and @corrected == was.corrected and every other: Int {
     other == number or identical(@fits.get(other), was.fits.get(other))
   }
 }

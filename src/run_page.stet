@@ -8,6 +8,7 @@ import ./adding
 import ./analysis { Analysis }
 import ./baseline { Baseline, Window }
 import ./close_up
+import ./correcting
 import ./curve { Point }
 import ./fit { Fit, FitId }
 import ./kept
@@ -16,7 +17,7 @@ import ./listing
 import ./picking
 import ./plot { Frame }
 import ./removing
-import ./run { Run, Upload }
+import ./run { Run }
 import ./state { database, State }
 import ./wording { figure }
 
@@ -35,9 +36,10 @@ fn show(_: Anyone, request: Request, number: Int) -> Response {
       {listing.section(ramps)}
       {fit_table(number, run)}
       {adding.form(number, ramps)}
+      {correcting.section(number, run)}
       """
 
-    layout.respond("Run {number}: {run.upload.sample.name}", body, reloads: run.is_waiting())
+    layout.respond("Run {number}: {run.sample().name}", body, reloads: run.is_waiting())
   })
 }
 
@@ -50,7 +52,7 @@ fn show_fit(_: Anyone, request: Request, run: Int, number: Int) -> Response {
       <p><a href="/runs/{run}">All of this run's ramps and fits</a></p>
       """
 
-    title = "Run {run}, fit {number}: {state.run(run).upload.sample.name}"
+    title = "Run {run}, fit {number}: {state.run(run).sample().name}"
     layout.respond(title, body, reloads: state.fit(id).fitted is none)
   })
 }
@@ -73,7 +75,7 @@ fn fit_section(state: State, id: FitId, page: Href) -> Html {
       }
   }
 
-  (upload, fit) = (state.run(id.run).upload, state.fit(id))
+  (run, fit) = (state.run(id.run), state.fit(id))
   outline = state.outline(fit.source.id(id.run))
   body: Html = if fit.fitted is some(fitted) {
     """
@@ -91,7 +93,7 @@ fn fit_section(state: State, id: FitId, page: Href) -> Html {
       """
   }
 
-  "{details(id.run, upload, fit)}{body}"
+  "{details(id.run, run, fit)}{body}"
 }
 
 fn fit_table(number: Int, run: Run) -> Html {
@@ -126,11 +128,11 @@ fn download(_: Anyone, edit out: http.Stream, request: Request, number: Int) {
   )
 }
 
-fn details(number: Int, upload: Upload, fit: Fit) -> Html {
+fn details(number: Int, run: Run, fit: Fit) -> Html {
   direction = fit.source.segment?.direction else :heat
   """
-    <p>{plain(upload.sample.mass)} mg, {direction.verb} at {plain(fit.rate)} K/min.
-    Uploaded on {time.date(upload.at).text()} as <a href="/runs/{number}/export">{upload.file_name}</a>.
+    <p>{plain(run.sample().mass)} mg, {direction.verb} at {plain(fit.rate)} K/min.
+    Uploaded on {time.date(run.upload.at).text()} as <a href="/runs/{number}/export">{run.upload.file_name}</a>.
     <span class="note">{wording.ramp_used(fit.source)}</span></p>
     """
 }

@@ -1,4 +1,4 @@
-// What a chemist says about a run when they upload it.
+// What a chemist says about a run when they upload it, or correct it.
 
 pub type Name = Text where 1 <= it.char_count() <= 200
 

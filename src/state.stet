@@ -12,7 +12,7 @@ import ./listing { Listing }
 import ./outcome { Outcome }
 import ./reading { Measured }
 import ./run { most_fits, Run }
-import ./sample { KelvinPerMinute }
+import ./sample { KelvinPerMinute, Sample }
 import ./thinning
 
 pub type State {
@@ -160,6 +160,13 @@ pub fn State.remove_fit(edit self, id: FitId) {
   @close_ups.remove(id)
 }
 
+pub fn State.correct(edit self, number: Int, sample: Sample) {
+  var run = @run(number)
+  if sample.mass != run.sample().mass { fail error.new(422, "The mass can't be corrected yet.") }
+  run.correct(sample)
+  @runs.put(number, run)
+}
+
 pub fn State.record(edit self, outcome: Outcome) {
   spec id = outcome.id
   claim @differs_only_at(old self, id)
@@ -247,11 +254,12 @@ pub State is saved_state.Stored {
       now = new_run else return true
       now.fits.all((number, fit) => {
         earlier_fit = was.fits.get(number) else return true
-        fit.source == earlier_fit.source and fit.rate == earlier_fit.rate
+        rate = if number == 1 { now.sample().heating_rate } else { earlier_fit.rate }
+        fit.source == earlier_fit.source and fit.rate == rate
       })
     })
 
-    kept_ramps = tx.keeps_rule("a fit keeps its ramp and its rate", ramps_stay)
+    kept_ramps = tx.keeps_rule("a fit keeps its ramp, and its own rate or the run's", ramps_stay)
     proved require kept_ramps
 
     numbers_are_new = runs.all_changes(before.runs, (_, old_run, new_run) => {

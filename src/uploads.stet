@@ -1,5 +1,6 @@
 // Uploading a run.
 import error
+import markup
 import multipart
 import unicode
 import server/attachments
@@ -8,6 +9,7 @@ import server/rules
 import server/verbs { Verbs }
 import ./fit { FitId }
 import ./fitting
+import ./layout { plain }
 import ./ramp { Program }
 import ./reading { Measured }
 import ./run { Run, Upload }
@@ -29,7 +31,12 @@ pub fn add_routes(edit router: http.Router<()>) {
 }
 
 fn upload(_: Anyone<NoLimit>, request: Request, form: multipart.Form) -> Response {
-  sample = read_sample(form.fields)
+  sample = read_sample(
+    form.fields.get("name") else "",
+    form.fields.get("mass") else "",
+    form.fields.get("heating_rate") else "",
+  )
+
   file = form.file("export") else fail error.bad_request("Choose the instrument's export file.")
   if file.content.size > max_export_bytes { fail error.new(413, "The export is over 32 MiB.") }
   file_name: Text = file.header.client_file_name.first_bytes(255)
@@ -51,10 +58,10 @@ fn upload(_: Anyone<NoLimit>, request: Request, form: multipart.Form) -> Respons
 }
 
 // Returns the run's number. The same export with the same details is the same run, so a form
-// that's sent twice makes only one.
+// that's sent twice makes only one. If corrections have made several alike, it's the first.
 fn add_run(edit state: State, new: Upload, program: Program, measured: Measured) -> Int {
   for row in state.runs.all_with_key(it => it.export_hash, new.export.sha256) {
-    if row.value().upload.sample == new.sample { return row.key() }
+    if row.value().sample() == new.sample { return row.key() }
   }
 
   state.last_number += 1
@@ -70,17 +77,24 @@ fn read_export(content: [u8], mass: Milligrams) -> (Program, Measured) {
   (accepted.program(), accepted.first_ramp())
 }
 
-fn read_sample(fields: multipart.Fields) -> Sample {
-  name = Name.of(unicode.trim(fields.get("name") else ""))
-    else fail error.bad_request("The sample needs a name of up to 200 characters.")
-  mass = Milligrams.of(read_quantity(fields, "mass") else fail bad_mass()) else fail bad_mass()
-  heating_rate = KelvinPerMinute.of(read_quantity(fields, "heating_rate") else fail bad_rate())
-    else fail bad_rate()
-  Sample { name, mass, heating_rate }
+// With no sample, the fields start blank.
+pub fn sample_fields(sample: Sample?) -> Html {
+  mass = sample.map(it => plain(it.mass)) else ""
+  rate = sample.map(it => plain(it.heating_rate)) else ""
+  """
+    <label>Sample name <input name="name" value="{sample?.name else ""}" maxlength="200" required></label>
+    <label>Mass (mg) <input type="number" name="mass" value="{mass}" min="0" step="0.000001" required></label>
+    <label>Heating rate (K/min) <input type="number" name="heating_rate" value="{rate}" min="0" step="0.000001" required></label>
+    """
 }
 
-fn read_quantity(fields: multipart.Fields, name: Str) -> Quantity? {
-  Quantity.read((try fields.get(name)).trim())
+pub fn read_sample(typed_name: Str, typed_mass: Str, typed_rate: Str) -> Sample {
+  name = Name.of(unicode.trim(typed_name))
+    else fail error.bad_request("The sample needs a name of up to 200 characters.")
+  mass = Milligrams.of(Quantity.read(typed_mass.trim()) else fail bad_mass()) else fail bad_mass()
+  heating_rate =
+    KelvinPerMinute.of(Quantity.read(typed_rate.trim()) else fail bad_rate()) else fail bad_rate()
+  Sample { name, mass, heating_rate }
 }
 
 fn bad_mass() -> error.Error {
