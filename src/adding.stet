@@ -34,16 +34,20 @@ fn add(_: Anyone<NoLimit>, request: Request, number: Int, new: NewFit) -> Respon
   name = Name.of_code(new.ramp.trim())
     else fail error.bad_request("The ramp needs a name such as heat1 or cool2.")
   (picked, multiple) = (new.windows(), new.multiple else analysis.usual_multiple)
-  upload = database.state().run(number).upload
-  mass = upload.sample.mass
-  measured =
-    kept.with_export(upload, content => request.compute(() => measure(content, mass, name)))
-  id = database.change(
-    rules.no_caller(),
-    (state, _) => state.add_fit(number, measured, new.rate, picked, multiple),
-  )
-  fitting.request(id)
-  http.redirect(id.path())
+
+  // If the mass is corrected while the ramp is being read, it's read again.
+  loop {
+    run = database.state().run(number)
+    mass = run.sample().mass
+    measured =
+      kept.with_export(run.upload, content => request.compute(() => measure(content, mass, name)))
+    id = database.change(
+      rules.no_caller(),
+      (state, _) => state.add_fit(number, measured, new.rate, picked, multiple),
+    ) else continue
+    fitting.request(id)
+    return http.redirect(id.path())
+  }
 }
 
 fn NewFit.windows(self) -> Windows? {
@@ -59,13 +63,7 @@ fn measure(content: [u8], mass: Milligrams, name: Name) -> Measured {
     fail error.new(422, "This run's export would be refused today. {refused.why}")
   }
 
-  accepted.ramp(name) catch why {
-    fail error.new(422, match why {
-      :missing => "The run has no {name.direction.title} {name.number}."
-      :only_holds =>
-        "Once its holds are left out, {name.direction.title} {name.number} spans less than 5 °C."
-    })
-  }
+  accepted.ramp(name)
 }
 
 // The ramp is typed, and not chosen from a menu, since a run may have more than are listed.

@@ -1,10 +1,17 @@
 // Lets the chemist correct a run's name, mass and heating rate.
+import error
 import markup
-import server/http { Anyone, NoLimit, Response }
+import server/http { Anyone, NoLimit, Request, Response }
 import server/rules
 import server/verbs { Verbs }
+import ./fit { FitId }
+import ./fitting
+import ./kept
 import ./layout { plain }
+import ./ramp { Name }
+import ./reading { Reread }
 import ./run { Run }
+import ./sample { Milligrams }
 import ./state { database }
 import ./uploads
 
@@ -12,13 +19,51 @@ import ./uploads
 data Details is http.Form { name: Text = "", mass: Text = "", heating_rate: Text = "" }
 
 pub fn add_routes(edit router: http.Router<()>) {
-  router.write("POST /runs/:number/details", correct)
+  router.with(kept.route_options, group => group.write("POST /runs/:number/details", correct))
 }
 
-fn correct(_: Anyone<NoLimit>, number: Int, details: Details) -> Response {
+fn correct(_: Anyone<NoLimit>, request: Request, number: Int, details: Details) -> Response {
   sample = uploads.read_sample(details.name, details.mass, details.heating_rate)
-  database.change(rules.no_caller(), (state, _) => state.correct(number, sample))
+
+  // If another chemist adds a ramp's first fit or changes the mass meanwhile, this starts again.
+  loop {
+    reread = reread_for(request, database.state().run(number), sample.mass)
+    if database.change(rules.no_caller(), (state, _) => state.correct(number, sample, reread)) {
+      break
+    }
+  }
+
+  for fit_number, fit in database.state().run(number).fits {
+    if fit.fitted is none { fitting.request(FitId { run: number, number: fit_number }) }
+  }
+
   http.redirect("/runs/{number}")
+}
+
+// Returns none if the run has this mass already. The stored ramps can't just be scaled, since
+// they're rounded, and an export may be per gram.
+fn reread_for(request: Request, run: Run, mass: Milligrams) -> Reread? {
+  if mass == run.sample().mass { return none }
+
+  var names = List<Name>()
+  for _, fit in run.fits {
+    names.push_unique(
+      fit.source.name() else fail error.new(
+        422,
+        "The mass can't be changed, since fit 1 was read by an earlier version that didn't give its heat's number. Upload the export again instead.",
+      )
+    )
+  }
+
+  kept.with_export(run.upload, content => request.compute(() => read(content, mass, names)))
+}
+
+fn read(content: [u8], mass: Milligrams, names: [Name]) -> Reread {
+  accepted = reading.accept(content, mass) catch refused {
+    fail error.new(422, "This run's export would be refused today with that mass. {refused.why}")
+  }
+
+  Reread { program: accepted.program(), ramps: names.map(name => accepted.ramp(name)) }
 }
 
 pub fn section(number: Int, run: Run) -> Html {
@@ -36,6 +81,6 @@ pub fn section(number: Int, run: Run) -> Html {
     {uploads.sample_fields(sample)}
     <button>Save these details</button>
     </form>
-    <p class="note">Fit 1 takes this rate, and the other fits keep their own.</p>
+    <p class="note">A new mass has every fit made again. Fit 1 takes this rate, and the other fits keep their own.</p>
     """
 }

@@ -5,7 +5,7 @@ import ./analysis { Analysis, Caveats, Multiple, Windows }
 import ./earlier { RunV1 }
 import ./outcome { Outcome }
 import ./ramp { Name, Segment }
-import ./sample { KelvinPerMinute }
+import ./sample { KelvinPerMinute, Milligrams }
 
 // A run's fits count from 1.
 pub data FitId { run: Int, number: Int }
@@ -32,6 +32,9 @@ pub data Source {
   // A ramp that an early build read has neither of these, and may include holds.
   segment: Segment?,
   caveats: Caveats,
+
+  // The mass that it was read with. One that was saved without this has the upload's.
+  mass: Milligrams? = none,
 }
 
 pub fn Source.id(self, run: Int) -> RampId { RampId { run, stored_as: @stored_as } }
@@ -109,7 +112,7 @@ pub fn Fit.accepts(self, outcome: Outcome) -> Bool {
   @source == outcome.source and @picked == outcome.picked and @multiple == outcome.fitted.multiple
 }
 
-// Drops a result that the chemist's choice has overtaken while it was being worked out.
+// Drops a result that a pick or a change of mass has overtaken while it was being worked out.
 pub fn Fit.record(edit self, outcome: Outcome) {
   spec is_current = old @source == outcome.source
     and old @picked == outcome.picked

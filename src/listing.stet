@@ -44,7 +44,10 @@ fn save_listing(number: Int) {
       else fail error.unavailable("the reading was interrupted")
   })
 
-  database.change(rules.no_caller(), (state, _) => state.listings.put(number, listing))
+  // A change of mass saves a list of its own, and may have done so meanwhile.
+  database.change(rules.no_caller(), (state, _) => {
+    if not state.listings.has(number) { state.listings.put(number, listing) }
+  })
 }
 
 fn read(content: [u8], mass: Milligrams) -> Listing {

@@ -1768,3 +1768,147 @@ test "an upload is matched against present details, and gives the lowest-numbere
     expect upload("PS 9", small_export).header("location") == "/runs/12"
   })
 }
+
+test "a run is corrected again and again, and ends as it was uploaded" {
+  set_time_limit(120s)
+  with_server(() => {
+    upload_mistyped()
+    first = sheet_rows()
+    expect_corrected(1, "Polystyrene", mass: "20")
+
+    expect_corrected(1, "Polystyrene")
+    expect becomes_true(1s, () => not get("/").contains("fitting…"))
+    expect_changes(0.3, 0.3)
+    for (heading, value) in [
+      ("mass_mg", "10"),
+      ("windows", "picked"),
+      ("lower_start_c", "40"),
+      ("lower_end_c", "70"),
+      ("upper_start_c", "125"),
+      ("upper_end_c", "160"),
+    ] {
+      expect column("/fits.csv", heading) == [value, value]
+    }
+
+    expect is_near(cell(1, "step_w_per_g"), -0.05, 0.001)
+    expect is_near(cell(2, "step_w_per_g"), 0.1, 0.001)
+    expect get("/runs/1").contains("{other_details}Polystrene, 20 mg, 10 K/min.")
+    expect get("/runs/1/export").body == polystyrene()
+
+    expect_corrected(1, "Polystyrene", heating_rate: "5")
+    expect_changes(0.6, 0.3)
+    expect column("/fits.csv", "ramp_rate_k_per_min") == ["5", "20"]
+    expect column("/fits.csv", "heating_rate_k_per_min") == ["5", "5"]
+
+    corrected = sheet_rows()
+    expect upload("Polystyrene", polystyrene(), "10", "5").header("location") == "/runs/1"
+    expect upload("Polystrene", polystyrene(), "20", "10").header("location") == "/runs/2"
+    expect_corrected(2, "Polystyrene", heating_rate: "5")
+    wait_for_fits()
+    expect sheet_rows("/fits.csv?run=1") == corrected
+    expect upload("Polystyrene", polystyrene(), "10", "5").header("location") == "/runs/1"
+
+    before = sheet_rows()
+    expect correct(1, "PS", mass: "0").status() == 400 and correct(1, " ").status() == 400
+    expect post("/runs/1/details", "name=PS&mass=10").status() == 400
+    too_light = correct(1, "PS", mass: "0.000001")
+    expect too_light.status() == 422
+      and too_light.contains("an impossible temperature or heat flow")
+    expect correct(99, "PS").status() == 404
+    expect sheet_rows() == before
+
+    expect_corrected(1, "Polystrene", mass: "20")
+    kill()
+    start([])
+    expect_changes(0.15, 0.15)
+    expect sheet_rows("/fits.csv?run=1") == first and not get("/runs/1").contains(other_details)
+  })
+}
+
+test "a fit that's added after a change of mass has that mass, even if its ramp had a fit before" {
+  with_server(() => {
+    upload_mistyped()
+    expect post("/runs/1/fits/2/remove").status() == 303
+    expect_corrected(1, "Polystrene")
+    expect_added(add_fit("cool1", 20, wide_windows), 3)
+    expect_added(add_fit("heat1"), 4)
+    expect_mark(3, "cool1", 96.0)
+    expect_mark(4, "heat1", 90.0)
+  })
+}
+
+test "a change of mass leaves the heat flows of an export that's per gram" {
+  points = each(cycle(), cooling(180, 30))
+  with_server(() => {
+    upload_points(points)
+    steps = column("/fits.csv", "step_w_per_g")
+    expect_corrected(1, "Sample", mass: "0.000001")
+    wait_for_fits()
+    expect column("/fits.csv", "step_w_per_g") == steps and steps != [""]
+    expect column("/fits.csv", "mass_mg") == ["0.000001"]
+  })
+}
+
+test "a stored run's result stays through a new name and rate, and is made afresh for a new mass" {
+  stored = EarlierRun {
+    export: milliwatts_of(held_at(80)),
+    ramp: sweep(30, 180).filter(it => (it.temperature - 80).abs() > 0.5),
+    heat: Segment { number: 1, count: 1, start: 30, end: 180 },
+    caveats: Caveats { holds: [80] },
+    picked: stored_windows,
+  }
+
+  with_stored(stored, () => {
+    expect_added(add_fit("heat1", 10, [50, 86, 115, 150]), 2)
+    expect_corrected(1, "PS", heating_rate: "20")
+    expect_mark(1, "heat1", 100.0, change: 0.15)
+
+    expect_corrected(1, "PS", mass: "5")
+    expect_mark(2, "heat1", 100.0, change: 0.6)
+    expect cell(1, "reason").contains("hold at 80 °C is within 5 °C of the gap")
+    expect labels(get("/compare?run=1")) == ["Run 1: PS, Heat 1"]
+  })
+}
+
+test "a stored run that can't be read again keeps its mass, but takes a new name and rate" {
+  (export, heat, why) = each<(Text, Size?, Text)>(
+    (milliwatts_of(sweep(30, 180)), none, "didn't give its heat's number"),
+    ("Temperature,Heat Flow (%)\n{rows_of(sweep(30, 180))}", some(1), "The heat flow must be in"),
+    (milliwatts_of(sweep(30, 180)), some(2), "The run has no Heat 2."),
+  )
+
+  stored = EarlierRun {
+    export,
+    ramp: sweep(30, 180),
+    heat: heat.map(number => Segment { number, count: number, start: 30, end: 180 }),
+    picked: stored_windows,
+  }
+
+  with_stored(stored, () => {
+    before = sheet_rows()
+    refused = correct(1, "PS", mass: "20", heating_rate: "5")
+    expect refused.status() == 422 and refused.contains(why) and sheet_rows() == before
+
+    marked = cell(1, "tg_c")
+    expect_corrected(1, "PS", mass: "10.0", heating_rate: "5")
+    expect cell(1, "tg_c") == marked and is_near(cell(1, "delta_cp_j_per_g_k"), 0.6, 0.01)
+  })
+}
+
+test "a stored run whose export is refused only with its old mass gets its ramps listed" {
+  // Its headings are now read as watts, which puts the first reading out of range at 10 mg.
+  stored = EarlierRun {
+    export: "Temperature,(W) Heat Flow\n30,20000\n{rows_of(sweep(30, 180))}",
+    ramp: sweep(30, 180),
+    heat: Segment { number: 1, count: 1, start: 30, end: 180 },
+    picked: stored_windows,
+  }
+
+  with_stored(stored, has_slow_disk: each(false, true), () => {
+    expect get("/runs/1").contains("so no fit can be added")
+    expect_corrected(1, "PS", mass: "1000")
+    wait(1m)
+    expect listed_ramps() == ["Heat 1, from 30 to 180 °C"]
+    expect_usual_mark()
+  })
+}

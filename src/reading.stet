@@ -11,7 +11,7 @@ import ./thinning
 pub type Refused { pub why: error.Sentence }
 
 // An export that an upload would take, and the ramp that its first fit would have.
-pub type Accepted { readings: Readings, first: Cut }
+pub type Accepted { mass: Milligrams, readings: Readings, first: Cut }
 
 pub fn accept(content: [u8], mass: Milligrams) -> Accepted {
   readings = export.parse(content, mass) catch why { fail Refused { why: explain(why) } }
@@ -19,16 +19,27 @@ pub fn accept(content: [u8], mass: Milligrams) -> Accepted {
     fail Refused { why: explain_no_ramp(why) }
   }
 
-  Accepted { readings, first }
+  Accepted { mass, readings, first }
 }
 
 pub fn Accepted.program(self) -> Program { ramp.program_of(@readings.points) }
 
-pub fn Accepted.first_ramp(take self) -> Measured { Measured(take @first, @readings) }
+pub fn Accepted.first_ramp(take self) -> Measured { Measured(take @first, @readings, @mass) }
 
 pub fn Accepted.ramp(self, name: Name) -> Measured {
-  Measured(ramp.named(@readings.points, name), @readings)
+  cut = ramp.named(@readings.points, name) catch why {
+    fail error.new(422, match why {
+      :missing => "The run has no {name.direction.title} {name.number}."
+      :only_holds =>
+        "Once its holds are left out, {name.direction.title} {name.number} spans less than 5 °C."
+    })
+  }
+
+  Measured(cut, @readings, @mass)
 }
+
+// A kept export that has been read with a corrected mass, and the ramps that its run's fits had.
+pub data Reread { program: Program, ramps: List<Measured> }
 
 // A ramp that's ready to be stored.
 pub type Measured {
@@ -38,7 +49,7 @@ pub type Measured {
 }
   claim @outline == thinning.thin(@points)
 
-fn Measured.new(take cut: Cut, readings: Readings) -> Measured {
+fn Measured.new(take cut: Cut, readings: Readings, mass: Milligrams) -> Measured {
   Measured {
     source: Source {
       stored_as: cut.segment.name().code(),
@@ -46,6 +57,7 @@ fn Measured.new(take cut: Cut, readings: Readings) -> Measured {
       points_in_ramp: cut.points.size,
       segment: cut.segment,
       caveats: Caveats { holds: cut.holds, last_digit: readings.last_digit },
+      mass,
     },
     outline: thinning.thin(cut.points),
     points: cut.points,

@@ -21,6 +21,10 @@ pub type Run {
   claim @fits.has(1) and @fits.size <= most_fits
   claim every number, _ in @fits { number <= @last_fit }
 
+  // Fit 1 has the run's present rate, and every fit's ramp was read with its present mass.
+  claim @fits.get(1)?.rate == some(@sample().heating_rate)
+  claim every _, fit in @fits { (fit.source.mass else @upload.sample.mass) == @sample().mass }
+
   // A fit is kept until it's removed.
   claim every method except [remove] {
     every number, _ in old @fits { @fits.has(number) }
@@ -51,12 +55,25 @@ fn Run.with_first(take upload: Upload, take first: Fit) -> Run {
 // The present details, which are the upload's until they're corrected.
 pub fn Run.sample(self) -> Sample { @corrected else @upload.sample }
 
-pub fn Run.correct(edit self, sample: Sample) {
-  require sample.mass == @sample().mass
+// A change of mass starts each fit again, from its ramp as that was read with the new mass. It
+// returns false, and changes nothing, if `sources` doesn't have them all.
+pub fn Run.correct(edit self, sample: Sample, sources: [Source]) -> Bool {
+  if sample.mass != @sample().mass {
+    var fits = Map<Int, Fit>()
+    for number, fit in @fits {
+      source = sources.first_where(
+        it => it.name() == fit.source.name() and it.mass == some(sample.mass)
+      ) else return false
+      fits[number] = Fit(source, fit.rate, fit.picked, fit.multiple)
+    }
+
+    @fits = fits
+  }
 
   @corrected = sample
   edit first = @fits[1]
   first.correct_rate(sample.heating_rate)
+  true
 }
 
 pub fn Run.is_waiting(self) -> Bool { @fits.any((_, fit) => fit.fitted is none) }

@@ -10,7 +10,7 @@ import ./earlier
 import ./fit { Fit, FitId, RampId, Source }
 import ./listing { Listing }
 import ./outcome { Outcome }
-import ./reading { Measured }
+import ./reading { Measured, Reread }
 import ./run { most_fits, Run }
 import ./sample { KelvinPerMinute, Sample }
 import ./thinning
@@ -19,7 +19,8 @@ pub type State {
   pub runs: store.Table<Int, Run, store.InMemory, RunIndexes> = store.Table(),  // by number
   pub listings: store.Table<Int, Listing> = store.Table(),                      // each run's ramps
 
-  // Each ramp that has had a fit, by rising temperature. These are large, so they're kept on disk.
+  // Each ramp that has had a fit at its run's present mass, by rising temperature. These are large,
+  // so they're kept on disk.
   pub ramps: store.Table<RampId, List<Point>, store.OnDisk> = store.Table(),
 
   // The same ramps, thinned for display, so that a page needn't read a whole one.
@@ -53,7 +54,7 @@ pub spec fn State.saved_fit(self, id: FitId) -> Fit? {
   run.fits.get(id.number)
 }
 
-// A ramp that knows which fit it's for. A fit's ramp never changes, so this can't go out of date.
+// A ramp that knows which fit it's for. Its source shows whether a change of mass has replaced it.
 pub type StoredRamp {
   pub readonly fit: FitId,
   pub readonly source: Source,
@@ -102,6 +103,7 @@ pub fn State.close_up(self, id: FitId, span: Window) -> CloseUp {
   CloseUp(@ramp(id).points, span)
 }
 
+// Returns none, and changes nothing, if the ramp wasn't read with the run's present mass.
 pub fn State.add_fit(
   edit self,
   number: Int,
@@ -109,10 +111,10 @@ pub fn State.add_fit(
   rate: KelvinPerMinute,
   picked: Windows?,
   multiple: Multiple,
-) -> FitId {
-  claim if succeeds {
-    @saved_fit(result) is some(fit)
-      and result.run == number
+) -> FitId? {
+  claim if succeeds and result is some(id) {
+    @saved_fit(id) is some(fit)
+      and id.run == number
       and fit.source.name() == measured.source.name()
       and (fit.rate, fit.picked, fit.multiple) == (rate, picked, multiple)
   }
@@ -122,8 +124,10 @@ pub fn State.add_fit(
     (old self).saved_fit(other) is none or identical(@saved_fit(other), (old self).saved_fit(other))
   }
 
-  // A stored run's first ramp isn't kept under its name.
   var run = @run(number)
+  if measured.source.mass != some(run.sample().mass) { return none }
+
+  // A stored run's first ramp isn't kept under its name.
   first = run.fits[1].source
   source = copy if first.name() == measured.source.name() { first } else { measured.source }
   added = run.add(Fit(source, rate, picked, multiple))
@@ -160,11 +164,34 @@ pub fn State.remove_fit(edit self, id: FitId) {
   @close_ups.remove(id)
 }
 
-pub fn State.correct(edit self, number: Int, sample: Sample) {
+// Returns false, and changes nothing, if the mass changes and `reread` lacks one of the fits'
+// ramps.
+pub fn State.correct(edit self, number: Int, sample: Sample, reread: Reread?) -> Bool {
   var run = @run(number)
-  if sample.mass != run.sample().mass { fail error.new(422, "The mass can't be corrected yet.") }
-  run.correct(sample)
+  changes_mass = sample.mass != run.sample().mass
+  sources = reread?.ramps.map(it => it.source) else []
+  if not run.correct(sample, sources) { return false }
   @runs.put(number, run)
+  if changes_mass and reread is some(new) { @replace_curves(number, new) }
+  true
+}
+
+// The ramps of removed fits go too, or a later fit would take one that has the old mass.
+fn State.replace_curves(edit self, number: Int, reread: Reread) {
+  (first, next) = (RampId { run: number, stored_as: "" }, RampId { run: number + 1, stored_as: "" })
+  _ = @ramps.remove_range(:between(first, next))
+  _ = @outlines.remove_range(:between(first, next))
+  _ = @close_ups.remove_range(
+    :between(FitId { run: number, number: 1 }, FitId { run: number + 1, number: 0 })
+  )
+  for measured in reread.ramps { @keep_ramp(measured.source.id(number), measured) }
+  @listings.put(number, :ramps(reread.program))
+}
+
+fn State.has_another_mass(self, was: State, number: Int) -> Bool {
+  @runs.get(number) is some(now)
+    and was.runs.get(number) is some(earlier_run)
+    and now.sample().mass != earlier_run.sample().mass
 }
 
 pub fn State.record(edit self, outcome: Outcome) {
@@ -232,21 +259,28 @@ pub State is saved_state.Stored {
     kept_uploads = tx.keeps_rule("an upload is never removed or altered", uploads_stay)
     proved require kept_uploads
 
-    curves_stay = ramps.all_old_rows(before.ramps, _ => false)
-      and outlines.all_old_rows(before.outlines, _ => false)
-    kept_curves = tx.keeps_rule("a curve is never removed or altered", curves_stay)
+    curves_stay = ramps.all_changes(before.ramps, (id, old_ramp, _) => {
+      old_ramp is none or after.has_another_mass(before, id.run)
+    })
+      and outlines.all_changes(before.outlines, (id, old_outline, _) => {
+        old_outline is none or after.has_another_mass(before, id.run)
+      })
+
+    kept_curves = tx.keeps_rule("a curve stays until its run's mass changes", curves_stay)
     proved require kept_curves
 
     starts_whole = runs.all_changes(before.runs, (number, old_run, new_run) => {
       now = new_run else return true
       now.fits.all((fit_number, fit) => {
-        if old_run is some(was) and was.fits.has(fit_number) { return true }
+        is_new = old_run?.fits.has(fit_number) != some(true)
+        if not (is_new or after.has_another_mass(before, number)) { return true }
         ramp = fit.source.id(number)
         fit.fitted is none and ramps.has(ramp) and outlines.has(ramp)
       })
     })
 
-    kept_start = tx.keeps_rule("a new fit has its curves, and no result yet", starts_whole)
+    kept_start =
+      tx.keeps_rule("a new or reweighed fit has its curves, and no result yet", starts_whole)
     proved require kept_start
 
     ramps_stay = runs.all_changes(before.runs, (_, old_run, new_run) => {
@@ -255,7 +289,13 @@ pub State is saved_state.Stored {
       now.fits.all((number, fit) => {
         earlier_fit = was.fits.get(number) else return true
         rate = if number == 1 { now.sample().heating_rate } else { earlier_fit.rate }
-        fit.source == earlier_fit.source and fit.rate == rate
+        has_its_ramp = if now.sample().mass == was.sample().mass {
+          fit.source == earlier_fit.source
+        } else {
+          fit.source.name() == earlier_fit.source.name()
+        }
+
+        has_its_ramp and fit.rate == rate
       })
     })
 
