@@ -1414,20 +1414,32 @@ test "fit 1 can't be removed, and removing another makes room for one more" {
   })
 }
 
-// Each ramp has a sharp step of its own size and place, with a reading every 5 °C.
+// Each ramp has a sharp step of its own size and place, with a reading every 5 °C. The size is in
+// W/g, for a sample of 10 mg.
 table Leg | code: Str | rises_at: Int | tg: Str | step: Int {
   first   | "heat1"   | 85            | "82.5"  | 1
   cool    | "cool1"   | 100           | "97.5"  | 2
   second  | "heat2"   | 115           | "112.5" | 4
 }
 
-fn upload_legs() {
+fn legs_export() -> Text {
   points = Leg.all.flat_map(leg => List.filled_by(33, at => {
     temperature = if leg is :cool { 180 - 5 * at } else { 20 + 5 * at }
     point(F64(temperature), if temperature < leg.rises_at { 0.0 } else { F64(leg.step) })
   }))
 
-  upload_points(points)
+  milliwatts_of(points)
+}
+
+fn upload_legs() {
+  expect upload("Sample", legs_export()).status() == 303
+  wait_for_fits()
+}
+
+table Mass | milligrams: Int {
+  usual    | 10
+  light    | 5
+  heavy    | 40
 }
 
 type Rate = Int where 10 <= it <= 11
@@ -1453,12 +1465,14 @@ fn ModelFit.add(self) -> Reply {
   post("/runs/1/fits", "ramp={@leg.code}&rate={@rate}&{@choice?.form() else ""}")
 }
 
-fn expect_fits(model: Map<Int, ModelFit>) {
+fn expect_fits(model: Map<Int, ModelFit>, mass: Mass = :usual) {
   wait_for_fits()
+  expect column("/fits.csv", "mass_mg").all(it => it == "{mass.milligrams}")
+  expect column("/fits.csv", "heating_rate_k_per_min").all(it => it == "{model[1].rate}")
   expect column("/fits.csv", "fit") == model.map((number, _) => "{number}")
   for number, fit in model {
     is_marked = fit.choice?.has_enough_readings == some(true)
-    change = F64(fit.leg.step) * 60.0 / F64(fit.rate)
+    change = F64(fit.leg.step) * 10.0 / F64(mass.milligrams) * 60.0 / F64(fit.rate)
     expect cell(number, "ramp") == fit.leg.code and cell(number, "noise_multiple") == fit.multiple
     expect cell(number, "lower_end_c") == "{fit.choice?.lower_end else 68}"
     expect cell(number, "tg_c") == if is_marked { fit.leg.tg } else { "" }
@@ -1471,7 +1485,14 @@ fn expect_fits(model: Map<Int, ModelFit>) {
   }
 }
 
-type Change = add(Leg, Rate, Choice?) | pick(Number, Choice) | remove(Number) | crash | look
+type Change =
+  | add(Leg, Rate, Choice?)
+  | pick(Number, Choice)
+  | remove(Number)
+  | correct(Mass, Rate)
+  | crash
+  | look
+
 type Changes = List<Change> where it.size <= 12
 
 test "a run's fits agree with a plain table of them" (changes: Changes) {
@@ -1484,13 +1505,13 @@ test "a run's fits agree with a plain table of them when it's full" {
     Change.add(leg, 10, choice),
     :add(leg, 11, choice),
   ]))
-  expect_agreement(adds + [:remove(3), :crash] + adds)
+  expect_agreement(adds + [:remove(3), :crash] + adds + [:look, :correct(:light, 11)])
 }
 
 fn expect_agreement(changes: [Change]) {
   with_server(() => {
     upload_legs()
-    var model = Map.of_pairs([(1, ModelFit(:second, 10, none))]), last = 1
+    var model = Map.of_pairs([(1, ModelFit(:second, 10, none))]), last = 1, mass = Mass.usual
     for change in changes {
       match change {
         :add(leg, rate, choice) => {
@@ -1515,15 +1536,20 @@ fn expect_agreement(changes: [Change]) {
           expect status == if number == 1 { 422 } else if model.has(number) { 303 } else { 404 }
           if number != 1 { model.retain((other, _) => other != number) }
         }
+        :correct(corrected, rate) => {
+          expect_corrected(1, "Sample", "{corrected.milligrams}", "{rate}")
+          mass = corrected
+          model[1].rate = rate
+        }
         :crash => {
           power_loss()
           start([])
         }
-        :look => expect_fits(model)
+        :look => expect_fits(model, mass)
       }
     }
 
-    expect_fits(model)
+    expect_fits(model, mass)
   })
 }
 
@@ -1910,5 +1936,124 @@ test "a stored run whose export is refused only with its old mass gets its ramps
     wait(1m)
     expect listed_ramps() == ["Heat 1, from 30 to 180 °C"]
     expect_usual_mark()
+  })
+}
+
+// Fit 1 has suggested windows, fit 2 is strict, and fit 3 shares its ramp with fit 1.
+fn upload_with_fits(number: Int, name: Str, mass: Str, heating_rate: Str) {
+  expect upload(name, polystyrene(), mass, heating_rate).header("location") == "/runs/{number}"
+  for form in ["ramp=cool1&rate=20&multiple=40", "ramp=heat2&rate=8"] {
+    expect post("/runs/{number}/fits", "{form}&{windows_form(wide_windows)}").status() == 303
+  }
+}
+
+// All that's shown of a run and its fits, but for its number and the time of its upload.
+fn shown_of(number: Int) -> List<Text> {
+  wait_for_fits()
+  sheet = "/fits.csv?run={number}"
+  var shown = sheet_rows(sheet)
+    .map(row => row.cut(',').1?.replace(column(sheet, "uploaded_at")[0], "") else "")
+
+  for path in ["/runs/#", "/runs/#/fits/2", "/runs/#/fits/3", "/compare?run=#"] {
+    var body = get(path.replace("#", "{number}")).body
+    for numbered in ["Run #", "runs/#", "run=#", "fit=#.", "'#.", ">#.", "</svg> #"] {
+      body = body.replace(numbered.replace("#", "{number}"), numbered)
+    }
+
+    shown.push(
+      body.lines().filter(line => line != "" and not line.contains(other_details)).join("\n")
+    )
+  }
+
+  shown
+}
+
+test "a corrected run is shown just as one that's uploaded so, and its neighbors are as they were" {
+  set_time_limit(120s)
+
+  // At the first mass, the stored heat flows have too few digits to be scaled back.
+  (typed, meant) = each(("1000000", "7.3"), ("7.3", "0.001"), ("7.3", "7.3"))
+  with_server(() => {
+    upload_with_fits(1, "Before", typed, "10")
+    upload_with_fits(2, "Mistyped", typed, "10")
+    upload_with_fits(3, "After", typed, "10")
+    upload_with_fits(4, "PS", meant, "12.5")
+    others = [1, 3, 4].map(number => shown_of(number))
+
+    expect_corrected(2, "PS", meant, "12.5")
+    expect shown_of(2) == others[2]
+    expect [1, 3, 4].map(number => shown_of(number)) == others
+  })
+}
+
+test "chemists who correct a run and add and pick its fits at once get the present mass in each" {
+  set_time_limit(120s)
+  (first, cooled) = (ModelFit(:second, 11, :strict), ModelFit(:cool, 11, :wide))
+
+  // With a head start, either request is saved while the other is reading the export.
+  delay = each(-1500ms, -500ms, 0ms, 500ms, 1500ms)
+  with_server(() => {
+    upload_legs()
+    set_disk_fault(:slow(1s))
+    _ = tasks.map_index(3, at => match at {
+      0 => {
+        wait(max(delay, 0ms))
+        expect_corrected(1, "Sample", "5", "11")
+      }
+      1 => {
+        wait(max(-delay, 0ms))
+        expect_added(cooled.add(), 2)
+      }
+      else => { expect choose(1, :strict).status() == 303 }
+    })
+
+    set_disk_fault(:ok)
+    expect_fits(Map.of_pairs([(1, first), (2, cooled)]), :light)
+  })
+}
+
+test "of corrections at once, one is kept whole, with the results for its mass" {
+  set_time_limit(120s)
+  with_server(() => {
+    upload_legs()
+    simulate(only: [], () => {
+      expect choose(1, :wide).status() == 303
+      _ = tasks.map_index(3, at => {
+        mass = Mass.all[2 - at]
+        expect_corrected(1, mass.name, "{mass.milligrams}")
+      })
+
+      wait(1s)
+    })
+
+    kept = Mass.from_name(cell(1, "sample")) else panic("the run has a corrected name")
+    expect_fits(Map.of_pairs([(1, ModelFit(:second, 10, :wide))]), kept)
+  })
+}
+
+test "whatever fails, an accepted correction is kept whole, and any other is whole or not there" {
+  set_time_limit(120s)
+  cooled = ModelFit(:cool, 10, :wide)
+  with_server(() => {
+    upload_legs()
+    _ = choose(1, :wide)
+    _ = cooled.add()
+    wait_for_fits()
+    reply = simulate(() => {
+      sent = correct(1, "Corrected", "5", "11")
+      wait(1s)
+      sent
+    })
+
+    wait_for_fits()
+    is_kept = reply.end is :status(303) or cell(1, "sample") != "Sample"
+    (name, mass, rate) = if is_kept {
+      ("Corrected", Mass.light, 11)
+    } else {
+      ("Sample", Mass.usual, 10)
+    }
+
+    expect_fits(Map.of_pairs([(1, ModelFit(:second, rate, :wide)), (2, cooled)]), mass)
+    expect cell(1, "sample") == name and get("/runs/1/export").body == legs_export()
   })
 }

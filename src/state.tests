@@ -3,6 +3,8 @@ import server/attachments
 import ./analysis { Caveats }
 import ./curve { Celsius }
 import ./made_up { bell, rise, sampled }
+import ./ramp { Name }
+import ./reading
 import ./run { Upload }
 import ./sample { Milligrams, Sample }
 
@@ -32,8 +34,9 @@ fn notebook_with(ramp: [Point]) -> State {
   state
 }
 
-fn is_allowed(change: fn(edit State)) -> Bool {
-  before = notebook_with([])
+fn is_allowed(change: fn(edit State)) -> Bool { is_allowed_after(notebook_with([]), change) }
+
+fn is_allowed_after(before: State, change: fn(edit State)) -> Bool {
   var after = copy before, tx = saved_state.fake_tx("", Moment.epoch())
   change(edit after)
   saved_state.run_rules(before, after, edit tx)
@@ -146,4 +149,70 @@ test "a result that comes after its fit was removed is dropped" {
   state.remove_fit(second)
   state.record(late)
   expect state.run(1).fits.keys() == [1] and not state.close_ups.has(second)
+}
+
+// Its last digit is too fine for a float, so only the mass tells two readings of it apart.
+const export = "Temperature,Heat Flow\n20,1\n30,2\n20,0e-999\n"
+
+fn measured_at(mass: Milligrams, code: Str) -> Measured {
+  name = Name.of_code(code) else panic("a test's ramp has a name")
+  reading.accept(export, mass).ramp(name) catch _ { panic("a test's export has that ramp") }
+}
+
+fn reread_at(mass: Milligrams, codes: [Str]) -> Reread {
+  program = reading.accept(export, mass).program() catch _ { panic("a test's export can be read") }
+  Reread { program, ramps: codes.map(code => measured_at(mass, code)) }
+}
+
+// Runs 1 and 2 both weigh 10 mg.
+fn notebook_of_two() -> State {
+  var state = State {}
+  measured = measured_at(10, "heat1")
+  for number in 1..=2 {
+    state.runs.insert(number, run_weighing(10, measured.source))
+    state.keep_ramp(measured.source.id(number), measured)
+  }
+
+  state
+}
+
+const lighter = Sample { name: "PS", mass: 5, heating_rate: 10 }
+
+test "a change of mass waits for every fit's ramp, read with that mass" {
+  var state = notebook_of_two()
+  _ = state.add_fit(1, measured_at(10, "cool1"), 20, none, 5)
+  before = state.run(1)
+  for reread in [none, some(reread_at(5, ["heat1"])), some(reread_at(7, ["heat1", "cool1"]))] {
+    expect not state.correct(1, lighter, reread) and state.run(1) == before
+  }
+
+  expect state.correct(1, lighter, reread_at(5, ["heat1", "cool1"]))
+  expect state.ramp(FitId { run: 1, number: 2 }).points == measured_at(5, "cool1").points
+}
+
+test "a ramp or a result that comes from before a change of mass is dropped" {
+  var state = notebook_of_two()
+  late = Outcome(state.ramp(first), none, 5)
+  expect state.correct(1, lighter, reread_at(5, ["heat1"]))
+  state.record(late)
+  expect state.add_fit(1, measured_at(10, "cool1"), 20, none, 5) is none
+  expect state.run(1).fits.keys() == [1] and state.fit(first).fitted is none
+}
+
+test "a change of mass may replace only its own run's curves, and a change of name none" {
+  (sample, run) = (each(lighter, Sample { ..lighter, name: "PET", mass: 10 }), each(1, 2))
+  expect (sample.mass == 5 and run == 1) == is_allowed_after(notebook_of_two(), state => {
+    _ = state.correct(1, sample, reread_at(5, ["heat1"]))
+    state.ramps.put(heat.id(run), measured_at(5, "heat1").points)
+  })
+}
+
+test "a change of mass has to leave each fit its curves, and no result" {
+  slip = each<Text>("", "ramp", "outline", "result")
+  expect (slip == "") == is_allowed_after(notebook_of_two(), state => {
+    _ = state.correct(1, lighter, reread_at(5, ["heat1"]))
+    if slip == "ramp" { state.ramps.remove(heat.id(1)) }
+    if slip == "outline" { state.outlines.remove(heat.id(1)) }
+    if slip == "result" { state.record(Outcome(state.ramp(first), none, 5)) }
+  })
 }
