@@ -103,12 +103,30 @@ test "$(curl -fs "$URL/compare?run=52" | grep -o 'class="curve"' | wc -l)" -eq 2
 curl -fs "$URL/runs/52/fits/12/remove" -d ''
 has_marks 52 11
 
+correct() { curl -s -o reply -w '%{http_code}' "$URL/runs/$1/details" -d "name=corrected&mass=$2&heating_rate=10"; }
+has_steps() { test "$(curl -fs "$URL/fits.csv?run=$1" | tr -d '"' | grep -Ec ",transition,[0-9.]+,-$2")" -eq "$3"; }
+
+# The largest export and the most fits get a new mass, across a kill. Each step is 0.5 mW.
+test "$(correct 1 0.000001)" = 422
+test "$(correct 1 20)" = 303
+test "$(correct 1 4)" = 303
+test "$(add_fit 52 'ramp=cool1&rate=12')" = 303
+test "$(correct 52 4)" = 303
+kill -9 "$server"
+wait "$server" || true
+start
+eventually has_steps 1 '0\.12[45]' 1
+eventually has_steps 52 '0\.12[45]' 12
+curl -fs "$URL/runs/1/export" | cmp - largest.csv
+
 # The most ramps.
 awk 'BEGIN { print "Temp,DSC"; for (i = 0; i < 1000000; i++) print 20 + i % 2 * 5 ",1" }' >zigzag.csv
 test "$(upload zigzag zigzag.csv)" = 303
 curl -fs "$URL/runs/53" | grep -q "And 999,949 more"
 test "$(add_fit 53 'ramp=cool499999&rate=10')" = 303
 test "$(add_fit 53 'ramp=cool500000&rate=10')" = 422
+for number in $(seq 10); do test "$(add_fit 53 "ramp=heat$number&rate=10")" = 303; done
+test "$(correct 53 4)" = 303
 
 kill "$server"
 wait "$server"
