@@ -2031,6 +2031,23 @@ test "of corrections at once, one is kept whole, with the results for its mass" 
   })
 }
 
+test "a correction that gives the mass back, while another is being saved, gets that mass's results" {
+  with_server(() => {
+    upload_legs()
+    _ = choose(1, :wide)
+    wait_for_fits()
+    set_disk_fault(:slow(1s))
+    _ = tasks.map_index(2, at => {
+      wait(500ms * at)
+      expect_corrected(1, ["First", "Second"][at], ["5", "10"][at])
+    })
+
+    set_disk_fault(:ok)
+    expect_fits(Map.of_pairs([(1, ModelFit(:second, 10, :wide))]))
+    expect cell(1, "sample") == "Second"
+  })
+}
+
 test "whatever fails, an accepted correction is kept whole, and any other is whole or not there" {
   set_time_limit(120s)
   cooled = ModelFit(:cool, 10, :wide)
