@@ -16,13 +16,13 @@ import ./state { database }
 import ./uploads
 
 // These are read as an upload's are, so that they have its limits and its reasons.
-data Details is http.Form { name: Text = "", mass: Text = "", heating_rate: Text = "" }
+pub data Details is http.Form { name: Text = "", mass: Text = "", heating_rate: Text = "" }
 
 pub fn add_routes(edit router: http.Router<()>) {
   router.with(kept.route_options, group => group.write("POST /runs/:number/details", correct))
 }
 
-fn correct(_: Anyone<NoLimit>, request: Request, number: Int, details: Details) -> Response {
+pub fn correct(_: Anyone<NoLimit>, request: Request, number: Int, details: Details) -> Response {
   sample = uploads.read_sample(details.name, details.mass, details.heating_rate)
 
   // If another chemist adds a ramp's first fit or changes the mass meanwhile, this starts again.

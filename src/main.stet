@@ -34,6 +34,9 @@ claim never uses Fit.record except [State.record]
 // Only the chemist's own request removes a fit.
 claim never uses Run.remove except [removing.remove]
 
+// Only the chemist's own request changes a run's details.
+claim never uses Run.correct except [correcting.correct]
+
 // These two claim that each curve is drawn from its fit's thinned ramp.
 claim never uses Frame.curve except [run_page.fit_section, comparison.body]
 

@@ -22,13 +22,18 @@ pub type Run {
   claim every number, _ in @fits { number <= @last_fit }
 
   // Fit 1 has the run's present rate, and every fit's ramp was read with its present mass.
-  claim @fits.get(1)?.rate == some(@sample().heating_rate)
-  claim every _, fit in @fits { (fit.source.mass else @upload.sample.mass) == @sample().mass }
+  claim @fits.get(1) is some(first) and first.rate == (@corrected else @upload.sample).heating_rate
+  claim every _, fit in @fits {
+    (fit.source.mass else @upload.sample.mass) == (@corrected else @upload.sample).mass
+  }
 
   // A fit is kept until it's removed.
   claim every method except [remove] {
     every number, _ in old @fits { @fits.has(number) }
   }
+
+  // Only a correction changes the details.
+  claim every method except [correct] { @sample() == (old self).sample() }
 
 pub Run is store.Row {
   version = 2
@@ -47,6 +52,9 @@ pub fn Run.new(take upload: Upload, take first: Source) -> Run {
 }
 
 fn Run.with_first(take upload: Upload, take first: Fit) -> Run {
+  require first.rate == upload.sample.heating_rate
+  require (first.source.mass else upload.sample.mass) == upload.sample.mass
+
   var fits = Map<Int, Fit>()
   fits[1] = first
   Run { upload, fits, last_fit: 1 }
@@ -58,9 +66,47 @@ pub fn Run.sample(self) -> Sample { @corrected else @upload.sample }
 // A change of mass starts each fit again, from its ramp as that was read with the new mass. It
 // returns false, and changes nothing, if `sources` doesn't have them all.
 pub fn Run.correct(edit self, sample: Sample, sources: [Source]) -> Bool {
+  spec keeps_mass = sample.mass == (old self).sample().mass
+  claim result
+    == (keeps_mass or every _, fit in old @fits {
+      any source in sources {
+        source.name() == fit.source.name() and source.mass == some(sample.mass)
+      }
+    })
+
+  claim if result { @sample() == sample } else { identical(self, old self) }
+  claim @upload == old @upload and @last_fit == old @last_fit
+  claim every number, _ in @fits { (old @fits).has(number) }
+
+  // Each fit keeps what the chemist chose for it. With the same mass, it keeps its result too.
+  claim if result {
+    every number, was in old @fits {
+      @fits.get(number) is some(now)
+        and now.source.name() == was.source.name()
+        and (now.picked, now.multiple) == (was.picked, was.multiple)
+        and now.rate == (if number == 1 { sample.heating_rate } else { was.rate })
+        and if keeps_mass {
+          identical(now.source, was.source) and identical(now.fitted, was.fitted)
+        } else {
+          sources.has(now.source) and now.fitted is none
+        }
+    }
+  }
+
   if sample.mass != @sample().mass {
     var fits = Map<Int, Fit>()
     for number, fit in @fits {
+      invariant every done, _ in fits { @fits.has(done) and not _rest.has(done) }
+      invariant every done, was in @fits {
+        _rest.has(done)
+          or (fits.get(done) is some(now)
+            and now.source.name() == was.source.name()
+            and now.source.mass == some(sample.mass)
+            and (now.picked, now.multiple, now.rate) == (was.picked, was.multiple, was.rate)
+            and sources.has(now.source)
+            and now.fitted is none)
+      }
+
       source = sources.first_where(
         it => it.name() == fit.source.name() and it.mass == some(sample.mass)
       ) else return false
@@ -88,6 +134,8 @@ pub spec fn Run.differs_only_at(self, was: Run, number: Int) -> Bool {
 // Returns the number of the first fit that asks the same, or else of the new one. It's none if the
 // run has no room for that.
 pub fn Run.add(edit self, take new: Fit) -> Int? {
+  require (new.source.mass else @upload.sample.mass) == @sample().mass
+
   spec is_repeat = any _, fit in old @fits { fit.asks_the_same(old new) }
   claim (result is none) == (not is_repeat and (old @fits).size == 12)
   claim if result is some(number) {

@@ -167,23 +167,61 @@ pub fn State.remove_fit(edit self, id: FitId) {
 // Returns false, and changes nothing, if the mass changes and `reread` lacks one of the fits'
 // ramps.
 pub fn State.correct(edit self, number: Int, sample: Sample, reread: Reread?) -> Bool {
+  claim if succeeds and result { @runs.row(number)?.sample() == some(sample) }
+  claim if fails or not result { identical(self, old self) }
+
+  // No other run changes, nor anything that's drawn or listed for one.
+  claim every other: Int {
+    other == number
+      or (identical(@runs.row(other), (old @runs).row(other))
+        and identical(@listings.row(other), (old @listings).row(other)))
+  }
+
+  claim every id: RampId {
+    id.run == number
+      or (@ramps.row(id) == (old @ramps).row(id) and @outlines.row(id) == (old @outlines).row(id))
+  }
+
+  claim every id: FitId {
+    id.run == number or @close_ups.row(id) == (old @close_ups).row(id)
+  }
+
+  // With the same mass, no transition moves.
+  claim if (old @runs).row(number)?.sample().mass == some(sample.mass) {
+    succeeds and result and every id: FitId {
+      identical(@saved_fit(id)?.fitted, (old self).saved_fit(id)?.fitted)
+    }
+  }
+
   var run = @run(number)
   changes_mass = sample.mass != run.sample().mass
   sources = reread?.ramps.map(it => it.source) else []
   if not run.correct(sample, sources) { return false }
+  if changes_mass and reread is some(new) { @replace_curves(number, run.fits.keys(), new) }
   @runs.put(number, run)
-  if changes_mass and reread is some(new) { @replace_curves(number, new) }
   true
 }
 
 // The ramps of removed fits go too, or a later fit would take one that has the old mass.
-fn State.replace_curves(edit self, number: Int, reread: Reread) {
+fn State.replace_curves(edit self, number: Int, fits: [Int], reread: Reread) {
+  claim every measured in reread.ramps {
+    @ramps.row(measured.source.id(number)) == some(measured.points)
+      and @outlines.row(measured.source.id(number)) is not none
+  }
+
+  claim every id: RampId {
+    id.run == number
+      or (@ramps.row(id) == (old @ramps).row(id) and @outlines.row(id) == (old @outlines).row(id))
+  }
+
+  claim every id: FitId {
+    id.run == number or @close_ups.row(id) == (old @close_ups).row(id)
+  }
+
   (first, next) = (RampId { run: number, stored_as: "" }, RampId { run: number + 1, stored_as: "" })
   _ = @ramps.remove_range(:between(first, next))
   _ = @outlines.remove_range(:between(first, next))
-  _ = @close_ups.remove_range(
-    :between(FitId { run: number, number: 1 }, FitId { run: number + 1, number: 0 })
-  )
+  for fit in fits { @close_ups.remove(FitId { run: number, number: fit }) }
   for measured in reread.ramps { @keep_ramp(measured.source.id(number), measured) }
   @listings.put(number, :ramps(reread.program))
 }
