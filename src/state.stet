@@ -112,6 +112,10 @@ pub fn State.add_fit(
   picked: Windows?,
   multiple: Multiple,
 ) -> FitId? {
+  claim if succeeds {
+    (result is not none) == (measured.source.mass == (old @runs).row(number)?.sample().mass)
+  }
+
   claim if succeeds and result is some(id) {
     @saved_fit(id) is some(fit)
       and id.run == number
