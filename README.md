@@ -4,7 +4,8 @@ An HTTP service that keeps a lab's differential scanning calorimetry runs. Uploa
 export, and the run gets a page with its thermogram and two fitted baselines. The glass transition
 is marked where the curve is halfway between them, but only if the step stands out from their
 noise. Otherwise the page says why not. Any of a run's heats and coolings can be fitted too, up to
-12 fits at a time. Runs can be searched, and fits compared and exported as CSV.
+12 fits at a time. Runs can be searched and their details corrected, and fits compared and exported
+as CSV.
 
 ## Running it
 
@@ -20,6 +21,7 @@ The pages' forms work from a script too:
     curl -i 127.0.0.1:8080/runs -F name=Polystyrene -F mass=10 -F heating_rate=10 -F export=@examples/polystyrene.csv
     curl -i 127.0.0.1:8080/runs/1/windows -d 'lower_start=50&lower_end=85&upper_start=117&upper_end=150&multiple=5'
     curl -i 127.0.0.1:8080/runs/1/fits -d 'ramp=heat1&rate=10'
+    curl -i 127.0.0.1:8080/runs/1/details -d 'name=Polystyrene&mass=9.8&heating_rate=10'
     curl 127.0.0.1:8080/fits.csv
 
 | Route | What it does |
@@ -27,6 +29,7 @@ The pages' forms work from a script too:
 | `GET /?q=words` | Lists the runs whose sample or file name has every word, newest first |
 | `POST /runs` | Uploads `export` with `name`, `mass` (mg) and `heating_rate` (K/min). It's fitted in the background, with suggested windows |
 | `GET /runs/1` | The run's page, with fit 1, its first 50 ramps and every fit's result |
+| `POST /runs/1/details` | Corrects its `name`, `mass` and `heating_rate`, which are all required |
 | `POST /runs/1/windows` | Picks fit 1's windows (°C) and noise multiple, and fits it again |
 | `POST /runs/1/fits` | Adds a fit of `ramp` (`heat1`, `cool1`…) at `rate` (K/min), with all four window ends or none, and `multiple` if it isn't 5. A repeat gives the existing fit |
 | `GET /runs/1/fits/2` | Fit 2's page |
@@ -36,8 +39,20 @@ The pages' forms work from a script too:
 | `GET /compare?run=1&fit=2.3` | Up to 50 fits on one plot, here all of run 1's and fit 3 of run 2. Each ramp is drawn once |
 | `GET /fits.csv` | A row for every fit, or for those named by `run` and `fit`, or found by `q` |
 
-**Back up `DATA` before you upgrade from a build that kept one fit for each run.** The first start
-rewrites the stored curves, and that build can't open them afterward.
+**Back up `DATA` before you upgrade.** A build from before corrections can't open what this one saves.
+
+## Correcting a run
+
+A run's page has a form for its name, mass and heating rate. The run is then shown as if you had
+uploaded it with those details and made the same fits. It keeps its number, its date, its raw export,
+and its fits with their numbers, picked windows and multiples. Fit 1 takes the corrected rate, and the
+other fits keep their own. While the details differ from the upload's, the page gives those too.
+
+A new name or rate moves no transition. A new mass has the export read again, and every fit made again
+in the background. It gets 422, and nothing changes, if the export would be refused today with that
+mass, or if fit 1 is a stored one whose heat has no number or can't be fitted today.
+
+A repeated upload gives the lowest-numbered run that has that export and those details at present.
 
 ## Exports that it reads
 
@@ -67,9 +82,9 @@ Check a run's plot and its count of readings, since **these are still misread wi
 
 A stored run's ramps are read from its kept export by today's rules, both for its list and for any fit
 that you add. If that export would be refused today, the page says why, and no fit can be added. Its
-fit 1 keeps the readings that it had. If that fit gives no heat's number, it was read without the
-rules for holds, narrower heats and the last digit, and those don't apply even when you pick its
-windows again. The page says so, and its `ramp` in the CSV is blank.
+fit 1 keeps the readings that it had, until you correct its mass. If that fit gives no heat's number,
+it was read without the rules for holds, narrower heats and the last digit, and those don't apply even
+when you pick its windows again. The page says so, and its `ramp` in the CSV is blank.
 
 A kept export is found in `DATA/blobs` by its size and hash. That relies on how Stet stores such files
 today, so run the tests when you upgrade Stet.
@@ -122,6 +137,10 @@ It doesn't try a window whose inner end is under 5 °C from a hold inside the ra
 a hold between them only if that's ten times as clear as any other, and one whose step is too near the
 last digit only if no other meets the rule. It then marks nothing, and says why.
 
+**Picking the same windows can lose the mark,** since picked ones have a stricter rule near holds. A
+suggestion may be marked with a hold exactly 5 °C from its gap, or with one within 5 °C of it at an end
+of the ramp. Picked windows never are.
+
 It would rather give no number than a false one, and it has limits:
 - **It misses real steps** that are within about 15% of the ramp from an end, the start-up hook or a
   peak, that take up more than about a quarter of the ramp, or that overshoot by more than four times
@@ -132,7 +151,8 @@ It would rather give no number than a false one, and it has limits:
   into the shape of a step. Two steps may be read as one if they're less than about 15% of the ramp
   apart, or if one is much smaller.
 - Of several clear steps, it gives only the clearest.
-- A result that was saved before there was this rule keeps its number until you pick its windows.
+- A result that was saved before there was this rule keeps its number until you pick its windows or
+  correct its run's mass.
 
 ## What's proved, and what's tested
 
@@ -163,13 +183,19 @@ at its word.
 
 **Proved of what's saved,** for every route and job:
 - A fit's saved result is for the multiple, and any picked windows, that are saved with the fit.
-- A result is made from the ramp, the holds and the last digit that were saved for that fit. A fit's
-  ramp and rate never change, and no stored ramp or thinned ramp is ever removed or altered. That those
-  are the readings of the ramp that the fit names is only tested.
+- A result is made from the ramp, the holds and the last digit that were saved for that fit. A fit
+  always names the same ramp, and a stored ramp or thinned ramp is removed or altered only when its
+  run's mass changes. That those are the readings of the ramp that the fit names is only tested.
+- Fit 1 has the run's present rate, and no other fit's rate ever changes.
+- Each fit's ramp is recorded as read with the run's present mass, and a change of mass drops all of
+  the run's results. That the readings were really worked out with that mass is only tested.
 - A fit without picked windows is given a transition only if its windows passed the check for
   suggested ones, which runs on every such fit that finds a step. It's told that they can't be trusted
   only if they failed. A fit with picked windows is never told so.
-- No run is removed, and its sample's details and its export never change.
+- No run is removed, and its date, its export and the details that it was uploaded with never change.
+- The function that saves a correction saves all three details, or changes nothing. It changes no other
+  run, nor any other run's curves. It keeps each fit with its number, picked windows and multiple, and
+  with the same mass it keeps every result. That the route gives it what was typed is only tested.
 - A run always has fit 1, and at most 12 fits. No fit's number is reused, and only the route for
   removing a fit removes one.
 - The functions that add, pick, remove and save the result of a fit change no other fit. That each
@@ -182,7 +208,8 @@ at its word.
   the upper's end, thinned.
 
 Nothing checks old data against these proofs. A result keeps what it was saved with until you pick its
-windows, so one from before the rule for suggested windows, or for holds near the gap, may not meet it.
+windows or correct its run's mass, so one from before the rule for suggested windows, or for holds near
+the gap, may not meet it.
 
 **Only tested:**
 - That rounding leaves the lines and their spreads near their true values, against exact arithmetic.
@@ -194,6 +221,9 @@ windows, so one from before the rule for suggested windows, or for holds near th
 - That the forms save what was typed, that the pages and the CSV show the saved values and put each
   reason into the right words, and that points, lines and marks land on the right pixels, in order.
 - Which fits a comparison or a CSV takes, and that a repeated form gives the lowest-numbered fit.
+- That a corrected run's pages, plots and CSV rows are those of a fresh upload, which corrections are
+  refused, and which run a repeated upload gives.
 - That stored runs open with their values. The tests use a stand-in for the earlier build.
 - That no curve makes a fit panic.
-- That an accepted run, fit or pick survives crashes, disk faults and other chemists, and is then fitted.
+- That an accepted run, fit, pick or correction survives crashes, disk faults and other chemists, and
+  is then fitted.
