@@ -165,14 +165,15 @@ at its word.
 - A line and its residual spread are what the least-squares formulas give in floating point. No
   reading in the window is further from its line than the spread times √(n − 2), give or take rounding.
 - A reported transition lies between the end of the lower window and the start of the upper one.
-- It's at half-height: between a reading that's short of halfway and the next, which isn't,
-  interpolated to 0.0001 °C. No other crossing leaves fewer readings on the wrong side.
+- It's where the curve crosses halfway between the baselines, interpolated between two neighboring
+  readings to 0.0001 °C. No other crossing leaves fewer readings on the wrong side.
 - No transition is reported unless the distance between the baselines there is at least the set
   multiple of both residual spreads.
-- No transition is reported if a hold that was found lies between the windows, and the reason then
-  names such a hold. The same goes for one within 5 °C of the gap between picked windows. Nor is a step
-  under two and a half units of the last digit that was read. Finding the holds, leaving out their
-  readings and reading that digit are only tested.
+- No transition is reported if a hold lies between the windows, or within 5 °C of the gap between picked
+  ones. The reason then names such a hold. Finding the holds and leaving out their readings are only
+  tested.
+- No step is reported that's under two and a half units of the export's last digit. Reading that digit
+  is only tested.
 - A refusal's reason is true of the curve, and so are the two numbers that it may give. More decimals
   are asked for only if the step at half-height clears every other bar.
 - A clear step between picked windows is marked, unless a hold is in their gap or within 5 °C of it, or
@@ -187,25 +188,28 @@ at its word.
   always names the same ramp, and a stored ramp or thinned ramp is removed or altered only when its
   run's mass changes. That those are the readings of the ramp that the fit names is only tested.
 - Fit 1 has the run's present rate, and no other fit's rate ever changes.
-- Each fit's ramp is recorded as read with the run's present mass, and a change of mass drops all of
-  the run's results. That the readings were really worked out with that mass is only tested.
+- A change of mass drops all of the run's results, and each fit's ramp is always labelled with the
+  present mass. That its heat flows were really worked out with that mass is only tested.
 - A fit without picked windows is given a transition only if its windows passed the check for
   suggested ones, which runs on every such fit that finds a step. It's told that they can't be trusted
   only if they failed. A fit with picked windows is never told so.
 - No run is removed, and its date, its export and the details that it was uploaded with never change.
-- The function that saves a correction saves all three details, or changes nothing. It changes no other
-  run, nor any other run's curves. It keeps each fit with its number, picked windows and multiple, and
-  with the same mass it keeps every result. That the route gives it what was typed is only tested.
+- Saving a correction saves all three details, or changes nothing. It changes no other run, nor any
+  other run's curves. With the same mass, no baseline, transition or step changes, though fit 1's ΔCp
+  follows the new rate.
+- A correction keeps each fit and its number. Applying the new details to a run keeps each fit's picked
+  windows and multiple too. That the rest of the correction leaves those alone is only tested.
 - A run always has fit 1, and at most 12 fits. No fit's number is reused, and only the route for
   removing a fit removes one.
-- The functions that add, pick, remove and save the result of a fit change no other fit. That each
-  route gives them the right fit is only tested.
+- Adding a fit, picking its windows, saving its result or removing it changes no other fit. That each
+  route acts on the right fit is only tested.
 
 **Proved of the plots:**
 - Thinning keeps each bucket's lowest and highest point, invents none, and leaves at most 1,600.
-- The points that a page gives to be drawn are its fit's stored ramp, thinned, and a comparison gives
-  each of its fits' ramps once. A close-up's are the ramp's readings from the lower window's start to
-  the upper's end, thinned.
+- A page's thermogram is drawn from its fit's stored ramp, thinned. A comparison draws each of its fits'
+  ramps once.
+- A close-up is made by thinning a ramp's readings from the lower window's start to the upper's end, and
+  is shown only with windows of that span. That it's replaced after a change of mass is only tested.
 
 Nothing checks old data against these proofs. A result keeps what it was saved with until you pick its
 windows or correct its run's mass, so one from before the rule for suggested windows, or for holds near
@@ -213,11 +217,12 @@ the gap, may not meet it.
 
 **Only tested:**
 - That rounding leaves the lines and their spreads near their true values, against exact arithmetic.
+- That ΔCp is worked out rightly from the step and the fit's rate.
 - That the check for suggested windows is the rule as it's written above. That the rule refuses peaks,
   and that the search finds clear steps, is tested on drawn runs.
-- Reading exports, splitting them into ramps, which ramp fit 1 takes, which readings are a hold's, and
-  that a fit stores its own ramp's readings, holds and last digit. The test exports are made up, and
-  none came from a real instrument.
+- Reading exports and their units, splitting them into ramps, which ramp fit 1 takes, which readings
+  are a hold's, and that a fit stores its own ramp's readings, holds and last digit. The test exports
+  are made up, and none came from a real instrument.
 - That the forms save what was typed, that the pages and the CSV show the saved values and put each
   reason into the right words, and that points, lines and marks land on the right pixels, in order.
 - Which fits a comparison or a CSV takes, and that a repeated form gives the lowest-numbered fit.
