@@ -92,3 +92,86 @@ those proofs stop. Neither slip is in the program.
   on `Run.correct`.
 - `State.record` saves the close-up of a result that it drops, such as one from before a change of mass.
   No claim ties a saved close-up to the fit's present ramp.
+
+## 2027-01-07, at d0df58c
+
+A second look at the same code, where the review above didn't go, so its bugs still stand. I drove the
+built server over HTTP, and found three more. I had no browser, so I checked the plots' coordinates.
+
+These held up:
+- The search, its paging and its CSV link, with accents, other scripts and `& # % +`. Names that look like
+  formulas or HTML, odd file names, and malformed numbers and queries.
+- 150 runs' baselines against my own least squares, and their spikes and marks against each plot's axes.
+  A comparison of 50 fits, and the CSV of 48,000.
+- Ten uploads of a million readings at once, then picks, new fits and corrections of one as it was fitted.
+- A copied `DATA`, a second server on the same `DATA`, a damaged kept export, and writes that fail at a
+  limit on file size, followed by a kill. No accepted run was lost, and no answer was wrong.
+- Sparse, modulated, sub-zero and broad steps. Of 1,200 curves with a peak, a bend or a hook but no step,
+  one got a suggested mark: a small melting peak, with a ΔCp of 0.02.
+
+The curves below are those of the review above, so fit 1 should be "Heat 2 of 2", at 100 °C.
+
+### Bugs
+
+**1. The last heat is dropped without a warning if its rows have other cells than the headings.**
+
+    Time (min),Temperature (C),Heat Flow (mW)
+    0.000,30.00,-2.15000          and so on for the first heat and the cooling
+    T (C),HF (mW)
+    30.00,-2.15000                and so on for the second heat
+
+- Right: a refusal, or 100 °C. README.md says that an export is refused if another table makes it unclear
+  which headings the readings belong under, and its list of what's misread doesn't have this. If the
+  second table has three columns, it is refused.
+- Seen: it's accepted, and the second heat's 1,501 readings are gone. The page says "Heat 1 of 1" and "the
+  export's 2,252 readings", and marks **90.0 °C**. It's the same without the second row of headings.
+- Rows that are too long go the same way. Under `Step,Temperature (C),Heat Flow (mW)`, a second heat
+  written as `Reheat, 10 K/min, nitrogen,30.00,-2.15000` gives 90.0 °C. With one comma in that label,
+  the export is refused, and with the label in quotes, it gives 100 °C.
+
+**2. Noise alone is marked about once in 16 picks, if the instrument smooths it.** This is a straight
+line with 0.001 mW of noise and a time constant of 3 s, at 10 mg and 10 K/min, in Python:
+
+    random.seed(1); e = 0
+    print("Temperature (C),Heat Flow (mW)")
+    for i in range(1501):
+        e = 0.82 * e + random.gauss(0, 0.0006); T = 30 + i / 10
+        print("%.2f,%.5f" % (T, -2 - 0.005 * T + e))
+
+Pick 60 to 70 and 130 to 140 °C, with a multiple of 5.
+
+- Right: no mark, since there's no step. NOTES.md says "At a multiple of 5, noise alone still passes about
+  once in a million picks", and sets no condition on the noise.
+- Seen: "Glass transition at **97.36 °C**", with a ΔCp of 0.0056. Of seeds 0 to 999, **61** are marked, with
+  a ΔCp of up to 0.008. None is with the usual, wider windows, or with noise that isn't smoothed.
+- Noisier data gives larger steps. With 0.01 mW averaged over ten readings, and windows of 60 to 65 and
+  135 to 140 °C, 26 of 300 are marked, some at 0.05. Rule 3, on the residual spread, isn't broken.
+
+**3. Two kinds of good export are refused, with a reason that's false.** Each is the three ramps under
+`Temperature (C),Heat Flow (mW)`.
+
+- Right: 100 °C. README.md says that such a table is read, in UTF-16 too, and names neither limit.
+- Seen, in UTF-16 with no byte-order mark: 422, "The export needs a row of headings".
+- Seen, with lines that end in CR alone, as in a "Macintosh" CSV: 422, "The export has no readings below
+  its headings". If only the second heat and its repeated headings have such lines, the export is
+  accepted, that heat is dropped, and the mark is at 90.0 °C.
+
+### For the owner to decide
+
+README.md or NOTES.md allows each of these, or doesn't say.
+
+- **A mark is made where there are no readings.** With a step at 88 °C, and the heat flow blank from 80 to
+  125 °C, both suggested and picked windows mark 102.2 °C. The page doesn't mention the missing rows.
+- **A sharp melting peak can be taken for a hold, and vanish from the plot.** A dip of 4 W/g, during which
+  the sample stays within 0.2 °C for a minute, isn't drawn. The page says "A hold at 155.1 °C is left out".
+  A simulated melt of 12 mg of ice was called a hold too.
+- **Padding with zeros defeats the rule for the last digit.** A straight line, rounded to 0.1 mW and written
+  as `-2.100`, gets a suggested mark with a ΔCp of 0.06. Written as `-2.1`, it gets none.
+- **The page doesn't say which columns were read.** Two heats side by side give the first, as "Heat 1 of 1",
+  at 90 °C. `Reference Heat Flow` is used if it comes before `Sample Heat Flow`, and `Nonrev Heat Flow` if
+  it comes before `Rev Heat Flow`.
+- **A note with numbers in both columns is a reading,** though README.md has a note with a number in one
+  refused. `Min,30.00,-3.40` and `Max,180.00,-2.15` below a table of three columns become fit 1's heat.
+  `Purge gas,60,50` inside a picked window costs the mark.
+- **Uploading an export again doesn't replace a kept one that's lost.** The upload redirects to the run, whose
+  download still gets 503. Adding a fit still gets 500, and says only "it failed".
