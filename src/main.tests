@@ -2074,3 +2074,58 @@ test "whatever fails, an accepted correction is kept whole, and any other is who
     expect cell(1, "sample") == name and get("/runs/1/export").body == legs_export()
   })
 }
+
+// An export's rows of `points`, in mW for a sample of 10 mg, with `opening` before each.
+fn rows_opening(opening: Str, points: [Point]) -> Text {
+  points.map(it => "{opening}{it.temperature},{F64(it.flow * 10).to_fixed(5)}\n").join("")
+}
+
+fn three_ramps(headings: Str, openings: [Str; 3]) -> Text {
+  "{headings}\n"
+    + rows_opening(openings[0], sweep(30, 180, middle: 90.0))
+    + rows_opening(openings[1], cooling(180, 30))
+    + rows_opening(openings[2], sweep(30, 180))
+}
+
+fn expect_second_heat(export: Str) {
+  expect upload("PS", export).status() == 303
+  expect_mark(1, "heat2", 100.0)
+  shown = get("/runs/1")
+  expect shown.contains("Heat 2 of 2") and shown.contains("the export's 3,753 readings")
+}
+
+fn expect_refused_at(export: Str, line_number: Int) {
+  refused = upload("PS", export)
+  expect refused.status() == 422 and refused.contains("Line {line_number} of the export")
+  expect linked_runs(get("/")).is_empty()
+}
+
+test "a heat is read though its rows' labels have the words of headings" {
+  openings = each<[Str; 3]>(
+    ["PS DSC 1,Heat,", "PS DSC 1,Cool,", "PS DSC 1,Reheat to max temp,"],
+    ["PS-DSC-01,Temperature ramp,"; 3],
+    ["PS,Heat,", "PS,Cool,", `PS,"Reheat, 10 K/min, nitrogen",`],
+  )
+
+  with_server(() => {
+    expect_second_heat(three_ramps("Sample,Step,Temperature (C),Heat Flow (mW)", openings))
+  })
+}
+
+test "a heat whose rows have fewer or more cells than the headings is refused, with its line" {
+  untimed = three_ramps("Time (min),Temperature (C),Heat Flow (mW)", ["0.5,", "15.5,", ""])
+  (export, line_number) = each(
+    (untimed, 2_254),
+    (untimed.replace("\n30.0000,", "\nT (C),HF (mW)\n30.0000,"), 2_255),
+    (
+      three_ramps("Step,Temperature (C),Heat Flow (mW)", [
+        "Heat,",
+        "Cool,",
+        "Reheat, 10 K/min, nitrogen,",
+      ]),
+      2_254,
+    ),
+  )
+
+  with_server(() => expect_refused_at(export, line_number))
+}
