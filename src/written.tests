@@ -210,3 +210,79 @@ fn refused_line(text: Str) -> Int? {
 
   none
 }
+
+// What may stand in a row's other cells. Some of it has the words of headings.
+table Label | text: Str {
+  time      | "0.5"
+  step      | "Heat"
+  sample    | "PS DSC 1"
+  reheat    | "Reheat to max temp"
+  flow      | "Heat Flow"
+  ramp      | "Temperature ramp"
+  empty     | ""
+}
+
+data Labels { first: Label, second: Label }
+
+fn Labels.line(self, layout: Layout, rest: Str) -> Text {
+  [@first.text, @second.text, rest].join(layout.separator.text)
+}
+
+fn Layout.labelled_headings(self) -> Text {
+  gap = @separator.text
+  units: Text = if @units() == "" { "" } else { "Name{gap}Step{gap}{@units().trim_prefix("#")}" }
+  "Name{gap}Step{gap}{@headings()}{units}"
+}
+
+type Labelled = reading(Labels) | commented_out(Labels) | blank_flow(Labels) | headings
+
+test "a row is read the same whatever its labels are" (
+  layout: Layout,
+  rows: List<Labelled>,
+  last: Labels,
+) {
+  if not layout.signal.is_known() { return }
+  lines: List<Text> = (rows + [Labelled.reading(last)]).map(row => match row {
+    :reading(labels) => labels.line(layout, layout.reading())
+    :commented_out(labels) => "#{labels.line(layout, layout.reading())}"
+    :blank_flow(labels) => labels.line(layout, layout.line(layout.scale.reading, ""))
+    :headings => layout.labelled_headings()
+  })
+
+  expect export.parse(layout.labelled_headings() + lines.join(""), 10).points
+    == List.filled(rows.count(row => row is :reading(_)) + 1, reading)
+}
+
+// Each of these is written twice, under headings that have room for two labels.
+type Stretch = fitting(Labels) | labelled(List<Label>) | renamed(Labels) | reversed(Labels)
+type Stretches = List<Stretch> where 1 <= it.size <= 4
+
+test "no stretch of readings is passed over, whatever cells its rows have" (
+  layout: Layout,
+  stretches: Stretches,
+  repeats_headings: Bool,
+) {
+  if not layout.signal.is_known() { return }
+  var text = ""
+  gap = layout.separator.text
+  for at, stretch in stretches {
+    if at == 0 or repeats_headings { text += layout.labelled_headings() }
+
+    // A note of just the labels may pass for headings.
+    if stretch is :renamed(labels) { text += labels.line(layout, "\n") }
+    row: Text = match stretch {
+      :fitting(labels) | :renamed(labels) => labels.line(layout, layout.reading())
+      :labelled(labels) => labels.map(label => "{label.text}{gap}").join("") + layout.reading()
+      :reversed(labels) => "{layout.reading().trim()}{gap}{labels.first.text}{gap}Reheat\n"
+    }
+
+    text += row.repeat(2)
+  }
+
+  points = export.parse(text, 10).points catch export.Unreadable(_) {
+    expect not stretches.all(stretch => stretch is :fitting(_))
+    return
+  }
+
+  expect points == List.filled(2 * stretches.size, reading)
+}
