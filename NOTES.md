@@ -27,6 +27,7 @@ None.
     moves no transition.
 13. An accepted correction is kept whole, even if the server restarts. The run is then shown as if I had
     uploaded it with those details and made the same fits.
+14. An accepted export loses no row that has numbers under both headings and isn't a comment.
 
 Rules 8 and 9 don't reach fit 1 of a run that was stored without its holds and last digit. Its page
 says so. A saved result stays until its windows are picked again or its run's mass is corrected, even if
@@ -77,6 +78,7 @@ it has a hold near its gap.
   follow a row with other words under both headings, as another table's do, or if later headings have
   rows of numbers below them but no readings. A comment counts as such a row only if the table's own
   headings are in one.
+- A reading that's commented out, or that leaves one number blank, is never taken for headings.
 - A line counts as a reading with another separator if, split that way, it has numbers under both
   headings, or two numbers and nothing else. A comment never does.
 - A table's readings may have decimal points or decimal commas. With both, the export is refused.

@@ -71,6 +71,15 @@ below the headings has a number in one of those two columns, if a note or anothe
 unclear which headings the readings belong under, or if the readings change separator without new
 headings.
 
+A row with a number under both headings is a reading, whatever its labels say, unless it begins with `#`.
+**Two rows of numbers that don't fit, with no reading between them, refuse the export,** with the first
+one's line. A row of numbers is any line but a comment that has two numbers in cells of their own, between
+commas, semicolons or tabs. It fits if it's a reading or a gap. A gap has a cell for each heading and
+nothing more, with one of the two numbers blank, or the same in place of both, such as `NaN`. So one row
+that doesn't fit is passed over as a note, even if it was a reading, and two notes such as
+`Indium,156.6,28.7` need a `#`. The rule starts at the first headings, so a table above those is
+passed over.
+
 Check a run's plot and its count of readings, since **these are still misread without a warning:**
 - An unusual unit before its column's name, if the heading doesn't open with it in brackets, as in
   `BTU/h Heat Flow`.
@@ -78,7 +87,9 @@ Check a run's plot and its count of readings, since **these are still misread wi
 - A note between readings that could be the table's own headings, such as `Second heat, DSC, same temp`
   in a table of three columns with commas.
 - Readings that change, without new headings, to a separator other than a comma, a semicolon, a tab,
-  `|` or spaces. They're skipped.
+  `|` or spaces. They're skipped, as are those that change to `|` or spaces and have other columns too.
+- Rows that have lost or gained a column, but still fit. With numbers under both headings they're read,
+  and with a blank under one they're skipped.
 
 A stored run's ramps are read from its kept export by today's rules, both for its list and for any fit
 that you add. If that export would be refused today, the page says why, and no fit can be added. Its

@@ -101,6 +101,17 @@ pub fn Columns.are_named_in(self, row: [Text]) -> Bool {
   not first.is_empty() and not second.is_empty() and first != second
 }
 
+pub fn Columns.fit(self, row: [Text]) -> Bool { row.size >= @count and not @has_extra_cells(row) }
+
+pub fn Columns.has_extra_cells(self, row: [Text]) -> Bool {
+  row.size > @count and row[@count..].any(cell => cell != "")
+}
+
+// Whether a row has the same under both headings, as a gap in the readings does.
+pub fn Columns.have_the_same_in(self, row: [Text]) -> Bool {
+  row.get(@temperature_at) == row.get(@flow_at)
+}
+
 fn unit_at(row: [Text], at: Size) -> List<Text>? {
   cell = try row.get(at)
 

@@ -18,6 +18,7 @@ pub type Unreadable =
   | unknown_flow_unit
   | long_line(Int)
   | damaged_row(Int)
+  | misfit_rows(Int)
   | unclear_headings(Int)
   | changed_separator(Int)
   | mixed_decimal_marks(Int)
@@ -39,8 +40,9 @@ pub fn parse(export: [u8], mass: Milligrams) -> Readings {
     if raw_line.size > max_line_bytes { fail Unreadable.long_line(line_number) }
 
     line = raw_line.trim_suffix("\r")
-    if Columns.headed_by(line) is some(headed) {
-      if current is some(ended) {
+    if Columns.headed_by(line) is some(headed) and current?.has_row(line) != some(true) {
+      if edit current is some(ended) {
+        ended.pass_over(line, line_number)
         ended.check_nothing_was_skipped()
         if ended.has_units_row { last_with_units_row = ended }
       }
@@ -49,6 +51,7 @@ pub fn parse(export: [u8], mass: Milligrams) -> Readings {
         headings: line,
         headings_line: line_number,
         is_first: current is none,
+        may_be_a_note: not headed.has_units(),
         columns: columns_of_repeat(line, last_with_units_row) else headed,
       }
 
@@ -73,6 +76,7 @@ type Table {
   headings: Text,
   headings_line: Int,
   is_first: Bool,
+  may_be_a_note: Bool,  // as "DSC run, temperature sweep" is, which passes for headings
   columns: Columns,
   has_units_row: Bool = false,
   has_readings: Bool = false,
@@ -81,6 +85,18 @@ type Table {
   has_decimal_commas: Bool = false,
   other_headings_line: Int? = none,
   other_separator_line: Int? = none,
+  misfits: Misfits? = none,
+}
+
+// The rows of numbers since the last reading that don't fit the headings. One may be a note, or a
+// last row that was cut short. Two could be a heat.
+data Misfits { first_line: Int, are_readings: Bool }
+
+// Whether a line is a reading, even one that's partly blank or is commented out. Its labels may
+// have the words of headings.
+fn Table.has_row(self, line: Str) -> Bool {
+  row = columns.cells(line.trim_prefix("#"), @columns.separator)
+  has_both_numbers(row, @columns) or (@columns.fit(row) and read_row(row, @columns) is :incomplete)
 }
 
 // Headings that are repeated keep their units, unless they're given new ones.
@@ -94,9 +110,12 @@ fn Table.read_line(edit self, line: Str, line_number: Int, mass: Milligrams) -> 
   is_comment = line.starts_with("#")
   match if is_comment { Row.words } else { read_row(row, @columns) } {
     :numbers(temperature, flow) => {
+      if @other_separator_line is some(other) { fail Unreadable.changed_separator(other) }
+      @check_rows_fit()
+      @misfits = none
+
       // Nothing tells a note in the table from the headings of a different one.
       if @other_headings_line is some(other) { fail Unreadable.unclear_headings(other) }
-      if @other_separator_line is some(other) { fail Unreadable.changed_separator(other) }
       @check_decimal_marks(row, line_number)
       @has_readings = true
       return to_reading(temperature, flow, last_place(row[@columns.flow_at]), @columns, mass)
@@ -115,9 +134,7 @@ fn Table.read_line(edit self, line: Str, line_number: Int, mass: Milligrams) -> 
     :damaged => if @columns.has_units() { fail Unreadable.damaged_row(line_number) }
   }
 
-  if not (is_comment or @has_readings or @has_skipped_numbers) {
-    @has_skipped_numbers = has_two_numbers(line)
-  }
+  @pass_over(line, line_number)
 
   // Until the table has a reading, its headings may be only a note.
   if not is_comment and @other_separator_line is none and @has_other_separator(line, row) {
@@ -126,6 +143,24 @@ fn Table.read_line(edit self, line: Str, line_number: Int, mass: Milligrams) -> 
   }
 
   none
+}
+
+// Keeps track of the numbers in a line that gave no reading.
+fn Table.pass_over(edit self, line: Str, line_number: Int) {
+  if line.starts_with("#") or not has_two_numbers(line) { return }
+  @has_skipped_numbers = true
+
+  row = columns.cells(line, @columns.separator)
+  is_gap = read_row(row, @columns) is :incomplete or @columns.have_the_same_in(row)
+  if is_gap and @columns.fit(row) { return }
+  @misfits = Misfits {
+    first_line: @misfits?.first_line else line_number,
+    are_readings: @misfits is not none or has_both_numbers(row, @columns),
+  }
+}
+
+fn Table.check_rows_fit(self) {
+  if @misfits is some(rows) and rows.are_readings { fail Unreadable.misfit_rows(rows.first_line) }
 }
 
 // Whether a line that gave no reading looks like one when it's split another way: it has numbers
@@ -163,16 +198,20 @@ fn Table.check_decimal_marks(edit self, row: [Text], line_number: Int) {
 }
 
 // If a table has numbers but no readings, its headings may be only a note, which hides the rest of
-// the table before it.
+// the table before it. A note above the first table hides nothing.
 fn Table.check_nothing_was_skipped(self) {
-  if @has_readings or @is_first { return }
-  if @has_skipped_numbers { fail Unreadable.unclear_headings(@headings_line) }
-  if @other_separator_line is some(other) { fail Unreadable.changed_separator(other) }
+  if not (@has_readings or @is_first) {
+    if @has_skipped_numbers { fail Unreadable.unclear_headings(@headings_line) }
+    if @other_separator_line is some(other) { fail Unreadable.changed_separator(other) }
+  }
+
+  if @has_readings or @has_units_row or not @may_be_a_note { @check_rows_fit() }
 }
 
 fn has_two_numbers(line: Str) -> Bool {
   columns.separators.any(separator => {
-    columns.cells(line, separator).count(cell => read_number(cell) is not none) >= 2
+    line.has(separator)
+      and columns.cells(line, separator).count(cell => read_number(cell) is not none) >= 2
   })
 }
 
@@ -206,13 +245,16 @@ fn read_row(row: [Text], layout: Columns) -> Row {
   match (read_cell(row, layout.temperature_at), read_cell(row, layout.flow_at)) {
     (:number(temperature), :number(flow)) => {
       // Decimal commas between commas would shift the columns, and still look like numbers.
-      has_extra_cells = row.size > layout.count and row[layout.count..].any(cell => cell != "")
-      if has_extra_cells { :damaged } else { :numbers(temperature, flow) }
+      if layout.has_extra_cells(row) { :damaged } else { :numbers(temperature, flow) }
     }
     (:number(_), :words) | (:words, :number(_)) => :damaged
     (:number(_), :blank) | (:blank, :number(_)) => :incomplete
     else => :words
   }
+}
+
+fn has_both_numbers(row: [Text], layout: Columns) -> Bool {
+  [layout.temperature_at, layout.flow_at].all(at => read_cell(row, at) is :number(_))
 }
 
 fn read_cell(row: [Text], at: Size) -> Cell {

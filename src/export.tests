@@ -188,3 +188,36 @@ test "a short row, a comment or a note with numbers isn't taken for another sepa
 
   expect read_text(export) == one_point
 }
+
+test "two rows of numbers that don't fit are refused, unless a reading comes between them" {
+  misfit = each("21,-5", "a,,c,21,-5", ",,,21,-5", "a;b;c;21;-5")
+  (first, reading) = ("Time,Temp,DSC\n", "0,20.5,-5\n")
+  expect read_text("{first}{reading}{misfit}\n{reading}{misfit}") == one_point + one_point
+
+  twice = "{misfit}\n{each("", "\n", "# again\n", "Segment 2\n")}{misfit}\n"
+  expect read_text(first + reading + twice + each("", reading, first + reading)) fails :misfit_rows(
+    3
+  )
+  expect read_text(first + twice + first + reading) fails :misfit_rows(2)
+  expect read_text("Time,Temp,DSC,\n0,20.5,-5,\n21,-5,\n22,-5,") fails :misfit_rows(3)
+}
+
+test "gaps in the readings, comments, and notes above the table may have any numbers" {
+  export = each(
+    "Time,Step,Temp,DSC\n0,1,20.5,-5,\n1,1,21,\n2,1,22,,\n3,1,,\n4,1,,\n5,1,NaN,NaN\n6,1,NaN,NaN",
+    "Time,Temp,DSC\n0,20.5,-5\n#Indium,156.6,28.7,1\n#Zinc,419.5,107.5,1",
+    "DSC run, temperature sweep\nIndium,156.6,28.7\nZinc,419.5,107.5\n1,2,3\nTemp,DSC\n20.5,-5",
+  )
+
+  expect read_text(export) == one_point
+}
+
+test "headings may have numbers of their own" {
+  expect read_text("1,2,Temp,DSC\n0,0,20.5,-5\n".repeat(2)) == one_point + one_point
+}
+
+test "even one labelled reading isn't lost below a note that passes for headings" {
+  reading = "DSC,Reheat to max temp,20.5,-5\n"
+  expect read_text("Name,Step,Temp,DSC\n{reading}DSC,temp\n{reading}") fails :unclear_headings(3)
+  expect read_text("Temp,DSC\nSegment 1\n20.5,-5,a\nTemp,DSC\n20.5,-5") fails :misfit_rows(3)
+}

@@ -81,6 +81,7 @@ fn explain(why: Unreadable) -> error.Sentence {
     :unknown_flow_unit => "The heat flow must be in µW, mW, W, mW/g, W/g or mW/mg."
     :long_line(line) => "Line {line} of the export is longer than {export.max_line_bytes} bytes."
     :damaged_row(line) => "Line {line} of the export doesn't have one number under each heading."
+    :misfit_rows(line) => "Line {line} of the export begins rows of numbers that don't fit their headings. Give them one cell for each heading, with quotes around any label that has a separator, or begin each with # if they're notes."
     :unclear_headings(line) => "Line {line} of the export looks like headings, but not those of the temperatures and heat flows below it. Remove it if it's a note, or else remove its table."
     :changed_separator(line) => "Line {line} of the export has numbers that aren't separated as their headings are. Use one separator, or give those readings headings of their own."
     :mixed_decimal_marks(line) => "By line {line}, the export's readings have both points and commas. Export them with one decimal mark, and no thousands separators."
