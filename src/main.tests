@@ -2129,3 +2129,40 @@ test "a heat whose rows have fewer or more cells than the headings is refused, w
 
   with_server(() => expect_refused_at(export, line_number))
 }
+
+// One heat. Each row is made from its own reading, and from that of a curve with its step at 90 °C.
+fn heat_with(headings: Str, row: fn(Point, Point) -> Text) -> Text {
+  (heat, other) = (sweep(30, 180), sweep(30, 180, middle: 90.0))
+  "{headings}\n{List.filled_by(heat.size, at => row(heat[at], other[at])).join("\n")}"
+}
+
+test "a non-reversing or reference heat flow isn't read if there's another" {
+  flows = each(
+    "Nonrev Heat Flow (mW),Heat Flow (mW)",
+    "Nonrev Heat Flow (mW),Rev Heat Flow (mW)",
+    "Reference Heat Flow (mW),Sample Heat Flow (mW)",
+    "Time (s),Nonrev Heat Flow (mW)",
+  )
+
+  export = heat_with(
+    "Temperature (C),{flows}",
+    (own, other) => "{own.temperature},{other.flow * 10},{own.flow * 10}",
+  )
+
+  with_server(() => {
+    expect upload("PS", export).status() == 303
+    expect_mark(1, "heat1", 100.0)
+  })
+}
+
+test "the sample's temperature is read if the row above the headings says which it is" {
+  export = heat_with(
+    "Program,Sample,\nTemperature,Temperature,Heat Flow",
+    (own, _) => "{own.temperature + 3},{own.temperature},{own.flow * 10}",
+  )
+
+  with_server(() => {
+    expect upload("PS", export).status() == 303
+    expect_mark(1, "heat1", 100.0)
+  })
+}
