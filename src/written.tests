@@ -286,3 +286,55 @@ test "no stretch of readings is passed over, whatever cells its rows have" (
 
   expect points == List.filled(2 * stretches.size, reading)
 }
+
+table Flow      | heading: Str              | is_last_resort: Bool {
+  total         | "Heat Flow"               | false
+  reversing     | "Rev Heat Flow"           | false
+  sample        | "Sample DSC"              | false
+  nonrev        | "Nonrev Heat Flow"        | true
+  non_rev       | "Non-Rev. Heat Flow (mW)" | true
+  nonreversing  | "NONREVERSING DSC"        | true
+  non_reversing | "Non-reversing HeatFlow"  | true
+  reference     | "Reference Heat Flow"     | true
+}
+
+table Sensor   | above: Str | heading: Str {
+  bare         | ""         | "Temperature"
+  program      | "Program"  | "Temperature"
+  furnace      | ""         | "Furnace Temp"
+  sample_above | "Sample"   | "Temperature"
+  sample       | ""         | "Sample Temp"
+}
+
+type Column = flow(Flow) | temperature(Sensor) | mass
+type Others = List<Column> where it.size <= 6
+
+test "the sample's own columns are read, among any others and in any order" (
+  others: Others,
+  flow: Flow,
+  sensor: Sensor,
+  separator: Separator,
+  repeats_both_rows: Bool,
+) {
+  all = others + [Column.flow(flow), :temperature(sensor)]
+  cells = all.map(column => match column {
+    :flow(it) => ("", it.heading)
+    :temperature(it) => (it.above, it.heading)
+    :mass => ("Sample", "Mass")
+  })
+
+  // Each column's number is its position.
+  above = "{cells.map(it => it.0).join(separator.text)}\n"
+  below = "{cells.map(it => it.1).join(separator.text)}\n"
+    + "{List.filled_by(all.size, at => "{at}").join(separator.text)}\n"
+  text = above + below + (if repeats_both_rows { above } else { "" }) + below
+
+  flow_at = all.find_where(column => column is :flow(it) and not it.is_last_resort)
+    else all.find_where(column => column is :flow(_))
+  temperature_at = all.find(:temperature(:sample))
+    else all.find(:temperature(:sample_above))
+    else all.find_where(column => column is :temperature(_))
+  read =
+    export.parse(text, 1).points.map(it => (it.temperature.to_int(:down), it.flow.to_int(:down)))
+  expect read.map(it => (some(it.0), some(it.1))) == List.filled(2, (temperature_at, flow_at))
+}
