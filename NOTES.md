@@ -82,7 +82,8 @@ it has a hold near its gap.
 - A line counts as a reading with another separator if, split that way, it has numbers under both
   headings, or two numbers and nothing else. A comment never does.
 - A table's readings may have decimal points or decimal commas. With both, the export is refused.
-- If several columns fit, the first is used, except that a sample's temperature is preferred.
+- Only a heat flow's own heading makes it a last resort, and not the cell above. If the heat flow that's
+  chosen has an unknown unit, the export is refused, and no other column is tried.
 - Uploading the same export with a run's present name, mass and heating rate gives that run, and the
   lowest numbered if corrections have made several alike.
 - A form for a new fit is matched against each fit's present windows and multiple. Windows that were

@@ -62,6 +62,13 @@ that has `Temperature` or `Temp`, and `Heat Flow` or `DSC`. Units go before or a
 in a row below: °C, K or °F, and µW, mW, W, mW/g, W/g or mW/mg. With no unit, °C and mW are assumed.
 Any other unit, such as `%`, is refused.
 
+If several columns fit, these are read:
+- **The heat flow** is the first that isn't headed `Nonrev`, `Non-rev`, `Nonreversing`, `Non-reversing` or
+  `Reference`. One of those is read only if there's no other, and then it's the first. A derivative or a
+  baseline is never read.
+- **The temperature** is the first with `Sample` in its heading, or else the first with `Sample` in the cell
+  directly above, or else the first. Headings that are repeated without that row keep their choice.
+
 An export's last digit is the finest decimal place to which any of its heat flows is written, trailing
 zeros and exponents included. No step under two and a half units of it is marked. If nothing else
 stops the mark, the reason says to export more decimals.

@@ -17,7 +17,9 @@ pub table FlowUnit    | milliwatts: F64 | is_per_gram: Bool {
 pub data Columns {
   separator: csv.Separator,
   count: Size,
+  names: List<Text>,  // the headings, without their spaces, punctuation or empty cells
   temperature_at: Size,
+  temperature_rank: Size = 0,  // which of the temperatures it is, if its heading doesn't say
   temperature_unit: TemperatureUnit?,
   flow_at: Size,
   flow_unit: FlowUnit?,
@@ -56,7 +58,7 @@ pub fn Columns.headed_by(line: Str) -> Columns? {
   for separator in separators {
     row = cells(line, separator)
     headings = row.map(cell => words(cell))
-    flow_at = headings.find_where(heading => after_flow(heading) is not none) else continue
+    first_flow_at = headings.find_where(heading => is_flow(heading)) else continue
 
     // Some instruments give the programmed temperature first, and the sample's own after it.
     temperature_at = headings.find_where(
@@ -64,11 +66,16 @@ pub fn Columns.headed_by(line: Str) -> Columns? {
     )
       else headings.find_where(heading => is_temperature(heading))
       else continue
-    if temperature_at == flow_at { continue }
+    if temperature_at == first_flow_at { continue }
+
+    flow_at = List.filled_by(headings.size, at => at).first_where(at => {
+      at != temperature_at and is_flow(headings[at]) and not is_last_resort(headings[at])
+    }) else first_flow_at
 
     return Columns {
       separator,
       count: headings.size,
+      names: headings.map(heading => heading.join("")).filter(name => name != ""),
       temperature_at,
       temperature_unit: temperature_unit_of_heading(row[temperature_at]),
       flow_at,
@@ -77,6 +84,22 @@ pub fn Columns.headed_by(line: Str) -> Columns? {
   }
 
   none
+}
+
+// If no temperature's heading says that it's the sample's, the line `above` may. Headings that
+// repeat the `latest` ones needn't repeat that line.
+pub fn Columns.prefer_sample(edit self, line: Str, above: Str, latest: Columns?) {
+  (row, upper) = (cells(line, @separator), cells(above, @separator))
+  if words(row[@temperature_at]).has("sample") { return }
+
+  places = List
+    .filled_by(row.size, at => at)
+    .filter(at => at != @flow_at and is_temperature(words(row[at])))
+  rank = places.find_where(at => upper.get(at) is some(cell) and words(cell).has("sample"))
+    else if latest is some(it) and it.names == @names { it.temperature_rank } else { 0 }
+  @temperature_at = places.get(rank) else return
+  @temperature_rank = rank
+  @temperature_unit = temperature_unit_of_heading(row[@temperature_at])
 }
 
 pub fn Columns.has_units(self) -> Bool { @temperature_unit is not none and @flow_unit is not none }
@@ -142,6 +165,14 @@ fn words(cell: Str) -> List<Text> {
 }
 
 fn is_temperature(heading: [Text]) -> Bool { after_temperature(heading) is not none }
+
+fn is_flow(heading: [Text]) -> Bool { after_flow(heading) is not none }
+
+// Neither a non-reversing heat flow nor the reference's shows the sample's glass transition.
+fn is_last_resort(heading: [Text]) -> Bool {
+  spaced = " {heading.join(" ")} ".replace(" non ", " non")
+  [" nonrev ", " nonreversing ", " reference "].any(word => spaced.contains(word))
+}
 
 // Returns the words that follow the name in a temperature's heading.
 fn after_temperature(heading: [Text]) -> [Text]? {

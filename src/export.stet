@@ -34,19 +34,24 @@ pub fn parse(export: [u8], mass: Milligrams) -> Readings {
   text = decode(export)
   var points = List<Point>(), current: Table? = none, line_number = 0
   var last_with_units_row: Table? = none, last_digit = F64.infinity()
+  var latest: Columns? = none, previous: Str = ""
   for raw_line in text.split('\n') {
     line_number += 1
+    above = replace(edit previous, raw_line)
     if raw_line.is_blank() { continue }
     if raw_line.size > max_line_bytes { fail Unreadable.long_line(line_number) }
 
     line = raw_line.trim_suffix("\r")
-    if Columns.headed_by(line) is some(headed) and current?.has_row(line) != some(true) {
+    if Columns.headed_by(line) is some(found) and current?.has_row(line) != some(true) {
       if edit current is some(ended) {
         ended.pass_over(line, line_number)
         ended.check_nothing_was_skipped()
         if ended.has_units_row { last_with_units_row = ended }
+        if ended.has_readings or ended.has_units_row { latest = ended.columns }
       }
 
+      var headed = found
+      headed.prefer_sample(line, above, latest)
       current = Table {
         headings: line,
         headings_line: line_number,

@@ -221,3 +221,17 @@ test "even one labelled reading isn't lost below a note that passes for headings
   expect read_text("Name,Step,Temp,DSC\n{reading}DSC,temp\n{reading}") fails :unclear_headings(3)
   expect read_text("Temp,DSC\nSegment 1\n20.5,-5,a\nTemp,DSC\n20.5,-5") fails :misfit_rows(3)
 }
+
+test "only the line directly above a temperature can say that it's the sample's" {
+  export = each(
+    "Program,Sample,\r\nTemp (°C),Temp (K),DSC\r\n0,293.65,-5",
+    "#Program;Sample\n#Temp;Temp;DSC\n#°C;K;mW\n0;293.65;-5",
+    "Program,Sample,\n\nTemp,Temp,DSC\n20.5,0,-5",
+    "Program,Sample,\nExo up\nTemp,Temp,DSC\n20.5,0,-5",
+    "Sample,PS\nProgram Temp,Sample Temp,DSC\n0,20.5,-5",
+    "Reference,Sample,\nDSC,DSC,Temp\n-5,0,20.5",
+    "Nonrev Heat Flow,DSC Temperature\n-5,20.5",
+  )
+
+  expect read_text(export) == one_point
+}
