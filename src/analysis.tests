@@ -1,4 +1,4 @@
-import ./made_up { drift, peak, point, sampled, step }
+import ./made_up { Smoothing, drift, peak, point, sampled, smoothed, step }
 
 const usual = Windows {
   lower: Window { start: 40, end: 75 },
@@ -154,4 +154,33 @@ test "a step has to reach two and a half units of the last digit, which is the l
 
   noisy = sampled(0.5, 0, t => step(t, 100.0, 0.625))
   expect analyze(noisy, usual, 5, Caveats { last_digit: 1.0 }).verdict is :step_too_small(_, _)
+}
+
+const ten_wide = Windows {
+  lower: Window { start: 60, end: 70 },
+  upper: Window { start: 130, end: 140 },
+}
+
+// The temperatures that are marked on that many drawn curves, with a multiple of 5.
+fn marks_on(
+  curves: Size,
+  smoothing: Smoothing,
+  windows: Windows,
+  shape: fn(F64) -> F64,
+) -> List<Celsius> {
+  List
+    .filled_by(curves, seed => analyze(smoothed(smoothing, 0.00006, seed, shape), windows, 5))
+    .filter_map(fitted => if fitted.verdict is :transition(found) {
+      found.temperature
+    } else {
+      none
+    })
+}
+
+test "of 1,000 lines with smoothed noise, at most two are marked, and all are if they have a step" {
+  set_time_limit(120s)
+  expect marks_on(1_000, :lagged(0.82), ten_wide, drift).size <= 2
+
+  marks = marks_on(1_000, :lagged(0.82), ten_wide, t => drift(t) + step(t, 100.0, -0.01))
+  expect marks.size == 1_000 and marks.all(mark => 98.5 <= mark <= 101.5)
 }

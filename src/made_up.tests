@@ -101,3 +101,24 @@ pub fn stay(temperature: Int, readings: Size) -> List<Point> {
 
   points
 }
+
+// Noise as an instrument smooths it: each reading's keeps a share of the last one's, or is the mean
+// of the latest few.
+pub type Smoothing = lagged(share: F64) | averaged(readings: Size)
+
+// 1,501 readings from 30 to 180 °C. `noise` is the standard deviation of each new draw.
+pub fn smoothed(smoothing: Smoothing, noise: F64, seed: Int, shape: fn(F64) -> F64) -> List<Point> {
+  var rng = random.new(seed), draws = List<F64>(), error = 0.0, points = List<Point>()
+  for tenth in 300..=1_800 {
+    draws.push(noise * rng.normal())
+    error = match smoothing {
+      :lagged(share) => share * error + draws[draws.size - 1]
+      :averaged(readings) => draws.last_items(readings).sum() / F64(readings)
+    }
+
+    temperature = F64(tenth) / 10.0
+    points.push(point(temperature, ((shape(temperature) + error) * 1e6).round() / 1e6))
+  }
+
+  points
+}
