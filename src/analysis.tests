@@ -184,3 +184,42 @@ test "of 1,000 lines with smoothed noise, at most two are marked, and all are if
   marks = marks_on(1_000, :lagged(0.82), ten_wide, t => drift(t) + step(t, 100.0, -0.01))
   expect marks.size == 1_000 and marks.all(mark => 98.5 <= mark <= 101.5)
 }
+
+// Each window is over ten times as long as the noise takes to change.
+test "however noise is smoothed, it's seldom marked between windows that are wide enough to show it" {
+  set_time_limit(120s)
+  (smoothing, width) = each<(Smoothing, Degrees)>(
+    (:lagged(0.0), 1),
+    (:lagged(0.5), 3),
+    (:lagged(0.7), 5),
+    (:lagged(0.9), 15),
+    (:averaged(3), 3),
+    (:averaged(10), 10),
+  )
+
+  half_gap: Degrees = each(15, 45)
+  windows = Windows {
+    lower: Window { start: 100 - half_gap - width, end: 100 - half_gap },
+    upper: Window { start: 100 + half_gap, end: 100 + half_gap + width },
+  }
+
+  expect marks_on(300, smoothing, windows, drift).size <= 1
+}
+
+// In hundredths of a W/g, at 75 °C from the step.
+type Bow = Int where -3 <= it <= 3
+
+test "a clear step is marked on baselines that are smoothed, gently curved or both" (
+  seed: u16,
+  bow: Bow,
+) {
+  smoothing = each(Smoothing.lagged(0.0), :lagged(0.82), :averaged(30))
+  points = smoothed(smoothing, each(0.0, 0.00006), seed, t => {
+    drift(t) + step(t, 100.0, -0.05) + F64(bow) / 100.0 * ((t - 100.0) / 75.0).powi(2)
+  })
+
+  for windows in [usual, ten_wide] {
+    expect analyze(points, windows, 5).verdict is :transition(found)
+      and 98 < found.temperature < 102
+  }
+}
