@@ -31,7 +31,7 @@ None.
 
 Rules 8 and 9 don't reach fit 1 of a run that was stored without its holds and last digit. Its page
 says so. A saved result stays until its windows are picked again or its run's mass is corrected, even if
-it has a hold near its gap.
+it has a hold near its gap, or was marked without allowing for smoothing.
 
 ## Other rules
 - A heat is any rise of 5 °C or more, and a fall of 5 °C ends it. A cooling is the reverse. An export
@@ -56,7 +56,8 @@ it has a hold near its gap.
 - A result is labelled "suggested" until the chemist picks the fit's windows.
 - A step also isn't marked if it's under 0.000001 W/g, if the baselines meet or cross between the
   windows, or if it's less than the multiple times its own standard error, as with narrow, distant
-  windows. At a multiple of 5, noise alone still passes about once in a million picks.
+  windows. That's judged first without README.md's allowance for smoothing, and then with it, for picked
+  and suggested windows alike.
 - If the curve passes halfway more than once, the crossing that leaves the fewest readings on the
   wrong side is used. On a tie, it's the coldest. Nothing is marked if a step before the first
   reading between the windows would leave as few, or one after the last would leave fewer.

@@ -39,7 +39,7 @@ The pages' forms work from a script too:
 | `GET /compare?run=1&fit=2.3` | Up to 50 fits on one plot, here all of run 1's and fit 3 of run 2. Each ramp is drawn once |
 | `GET /fits.csv` | A row for every fit, or for those named by `run` and `fit`, or found by `q` |
 
-**Back up `DATA` before you upgrade.** A build from before corrections can't open what this one saves.
+**Back up `DATA` before you upgrade.** A build from before the rule for smoothing can't open what this one saves.
 
 ## Correcting a run
 
@@ -133,6 +133,29 @@ The rule takes the readings to be evenly spaced in time, and it has limits:
 - Holds less than about 0.75 °C apart are named as one.
 - The recovery after a hold is kept. Check a window that has a hold inside it or just before it.
 
+## Noise and smoothing
+
+A step has to be the multiple times the larger residual spread, and the multiple times its own standard
+error. Smoothed readings tell less than independent ones, so **in that error, a window's n readings count
+as n (1 − r) / (1 + r) − 3,** but as at least 3 and at most n. Here r is the correlation of each residual
+with the next. If this stops a mark, the reason says so. It changes no line and no spread.
+
+Noise alone is still marked now and then. These odds are from simulating the rule on straight lines with
+normal noise, a reading every 0.1 °C, a multiple of 5, and picked windows about 60 °C apart:
+
+| Noise | Each window | Marked |
+|-|-|-|
+| Independent | 10 °C | None of 2 million |
+| Independent | 1 °C | 1 in 40,000 |
+| Keeps 0.82 of the last reading's, as a lag of 3 s does at 10 K/min | 10 °C | 1 in 6,000 |
+| The same | 2 °C | 1 in 200 |
+| The same, with as much independent noise added | 10 °C | 1 in 600 |
+| Keeps 0.98 of the last reading's | 10 °C | 1 in 90 |
+
+So the rule's limit is noise that wanders for more than about a tenth of a window, or that wanders beneath
+faster noise. Pick wider windows for those. A bend counts as smoothing too, so a small step on a curved
+baseline may need closer windows.
+
 ## When suggested windows are trusted
 
 A fit without picked windows marks a transition only if the curve is **two straight, parallel stretches
@@ -180,13 +203,14 @@ at its word.
 **Proved of a fit:**
 - Each baseline is fitted from its own window. No point outside that window can change it. There's
   no line only if the window has fewer than 10 readings, or they're all at one temperature.
-- A line and its residual spread are what the least-squares formulas give in floating point. No
+- A line, its residual spread and its r are what the textbook's formulas give in floating point. No
   reading in the window is further from its line than the spread times √(n − 2), give or take rounding.
 - A reported transition lies between the end of the lower window and the start of the upper one.
 - It's where the curve crosses halfway between the baselines, interpolated between two neighboring
   readings to 0.0001 °C. No other crossing leaves fewer readings on the wrong side.
 - No transition is reported unless the distance between the baselines there is at least the set
-  multiple of both residual spreads.
+  multiple of both residual spreads. Nor is one that's under the multiple of its standard error, with
+  smoothing allowed for as above. How seldom that lets noise through is only tested.
 - No transition is reported if a hold lies between the windows, or within 5 °C of the gap between picked
   ones. The reason then names such a hold. Finding the holds and leaving out their readings are only
   tested.
@@ -198,7 +222,7 @@ at its word.
   the step is under two and a half units of the last digit. It's clear if the readings between them
   start short of halfway and end past it, and all across that gap the baselines stay on their own sides
   and are far enough apart: 0.000001 W/g, and the multiple of both spreads and of the step's standard
-  error.
+  error, with and without the allowance for smoothing.
 
 **Proved of what's saved,** for every route and job:
 - A fit's saved result is for the multiple, and any picked windows, that are saved with the fit.
@@ -230,11 +254,12 @@ at its word.
   is shown only with windows of that span. That it's replaced after a change of mass is only tested.
 
 Nothing checks old data against these proofs. A result keeps what it was saved with until you pick its
-windows or correct its run's mass, so one from before the rule for suggested windows, or for holds near
-the gap, may not meet it.
+windows or correct its run's mass, so one from before the rule for suggested windows, for holds near
+the gap or for smoothing, may not meet it.
 
 **Only tested:**
 - That rounding leaves the lines and their spreads near their true values, against exact arithmetic.
+- That smoothed noise is seldom marked, and that clear steps on smoothed or gently curved baselines are.
 - That ΔCp is worked out rightly from the step and the fit's rate.
 - That the check for suggested windows is the rule as it's written above. That the rule refuses peaks,
   and that the search finds clear steps, is tested on drawn runs.

@@ -47,6 +47,7 @@ pub type Verdict =
   | hold_between(Degrees)
   | too_few_decimals(height: F64, needed: F64)
   | hold_near(Degrees)  // Only picked windows get this.
+  | uncertain_for_smoothing(height: F64, needed: F64)
 
 pub type Analysis {
   pub readonly windows: Windows,
@@ -184,6 +185,10 @@ fn Baselines.step_error_at(self, temperature: Celsius) -> F64 {
   @lower.error_at(F64(temperature)).hypot(@upper.error_at(F64(temperature)))
 }
 
+fn Baselines.smoothed_step_error_at(self, temperature: Celsius) -> F64 {
+  @lower.smoothed_error_at(F64(temperature)).hypot(@upper.smoothed_error_at(F64(temperature)))
+}
+
 fn judge(
   points: [Point],
   windows: Windows,
@@ -223,6 +228,13 @@ fn judge(
   needed_for_certainty = F64(multiple) * lines.step_error_at(temperature)
   prove identical(needed_for_certainty, gap.bar_for_certainty(multiple, temperature))
   if step.abs() < needed_for_certainty { return :step_uncertain(step.abs(), needed_for_certainty) }
+
+  // They drift further if the instrument has smoothed the noise.
+  needed_for_smoothing = F64(multiple) * lines.smoothed_step_error_at(temperature)
+  prove identical(needed_for_smoothing, gap.bar_for_smoothing(multiple, temperature))
+  if step.abs() < needed_for_smoothing {
+    return :uncertain_for_smoothing(step.abs(), needed_for_smoothing)
+  }
 
   // This comes last, so that the chemist exports again only if that would help.
   needed_for_rounding = least_step_in_digits * last_digit

@@ -84,9 +84,13 @@ fn marks_noise(noise: F64, seed: Int, windows: Windows, multiple: Multiple) -> B
 }
 
 test "a fluke is marked only as far as it clears the bar" {
-  // These lines are 7.99 spreads apart at the mark, and 5.17 standard errors.
+  // These lines are 7.99 spreads apart at the mark, and 5.17 standard errors, or 5.03 once
+  // smoothing is allowed for.
   windows = Windows { lower: Window { start: 28, end: 37 }, upper: Window { start: 65, end: 74 } }
-  expect marks_noise(0.001, 1, windows, 5.17) and not marks_noise(0.001, 1, windows, 5.18)
+  points = sampled(0.001, 1, drift)
+  expect analyze(points, windows, 5.03).verdict is :transition(_)
+  expect analyze(points, windows, each(5.04, 5.17)).verdict is :uncertain_for_smoothing(_, _)
+  expect analyze(points, windows, 5.18).verdict is :step_uncertain(_, _)
 }
 
 test "narrow, distant windows don't make a step out of noise" {

@@ -4,6 +4,12 @@ import ./curve { Celsius, Point }
 // With fewer points, the residuals say too little about the noise.
 pub const least_points = 10
 
+// Fitting a line hides some of the smoothing, which makes the readings seem this many too many.
+const hidden_by_the_fit = 3.0
+
+// A bend makes any window seem smoothed all through, and mustn't cost a clear step its mark.
+const least_independent = 3.0
+
 // Both ends belong to the window.
 pub data Window { start: Celsius, end: Celsius } where start < end
 
@@ -19,6 +25,9 @@ pub data Baseline {
   slope: F64,
   spread: F64,    // the residuals' standard deviation, with n - 2 degrees of freedom
   leverage: F64,  // the sum of the squared distances from the center
+
+  // How far each residual goes with the next, from -1 to 1. An earlier build didn't save this.
+  correlation: F64 = 0.0,
 }
 
 pub fn Baseline.at(self, temperature: F64) -> F64 { @level + @slope * (temperature - @center) }
@@ -30,6 +39,13 @@ pub fn Baseline.residual(self, point: Point) -> F64 {
 // The standard error of `at`, which grows as the line is extended past its window.
 pub fn Baseline.error_at(self, temperature: F64) -> F64 {
   @spread * (1.0 / F64(@points) + squared(temperature - @center) / @leverage).sqrt()
+}
+
+// The same, allowing for smoothing: readings that stray together count as fewer.
+pub fn Baseline.smoothed_error_at(self, temperature: F64) -> F64 {
+  count = F64(@points)
+  independent = count * (1.0 - @correlation) / (1.0 + @correlation) - hidden_by_the_fit
+  @error_at(temperature) * (count / min(max(independent, least_independent), count)).sqrt()
 }
 
 // Returns none if the window has too few points, or they're all at one temperature.
@@ -76,7 +92,9 @@ pub fn least_squares(points: [Point]) -> Baseline? {
   })
 
   spread = (squared_residuals / (count - 2.0)).sqrt()
-  line = Baseline { points: points.size, center, level, slope, spread, leverage }
+  products = neighbors_products(points, center, level, slope)
+  correlation = if squared_residuals > 0.0 { products / squared_residuals } else { 0.0 }
+  line = Baseline { points: points.size, center, level, slope, spread, leverage, correlation }
   prove identical(
     squared_residuals,
     points.sum(point => square(F64(point.flow) - level - slope * offset(point, center))),
@@ -89,6 +107,24 @@ pub fn least_squares(points: [Point]) -> Baseline? {
       / line.leverage,
   )
   line
+}
+
+fn neighbors_products(points: [Point], center: F64, level: F64, slope: F64) -> F64 {
+  claim identical(result, products_before(points.size, points, center, level, slope))
+
+  var sum = 0.0, previous = 0.0
+  for at, point in points {
+    invariant identical(sum, products_before(at, points, center, level, slope))
+    invariant if at > 0 {
+      identical(previous, F64(points[at - 1].flow) - level - slope * offset(points[at - 1], center))
+    }
+
+    residual = F64(point.flow) - level - slope * (F64(point.temperature) - center)
+    if at > 0 { sum += previous * residual }
+    previous = residual
+  }
+
+  sum
 }
 
 // Proofs can't follow `powi`.
@@ -115,6 +151,22 @@ pub spec fn is_least_squares(line: Baseline, points: [Point]) -> Bool {
     and identical(line.leverage, points.sum(point => square(offset(point, line.center))))
     and identical(line.slope, covariation / line.leverage)
     and identical(line.spread, (squared_misses(line, points) / (count - 2.0)).sqrt())
+    and identical(line.correlation, correlation_of(line, points))
+}
+
+spec fn correlation_of(line: Baseline, points: [Point]) -> F64 {
+  products = products_before(points.size, points, line.center, line.level, line.slope)
+  if squared_misses(line, points) > 0.0 { products / squared_misses(line, points) } else { 0.0 }
+}
+
+// The sum of each residual times the one before it, over the readings before `end`.
+spec fn products_before(end: Int, points: [Point], center: F64, level: F64, slope: F64) -> F64 {
+  if not (2 <= end <= points.size) { return 0.0 }
+  (one, next) = (points[end - 2], points[end - 1])
+  products_before(end - 1, points, center, level, slope)
+    + (F64(one.flow) - level - slope * offset(one, center)) * (
+      F64(next.flow) - level - slope * offset(next, center)
+    )
 }
 
 spec fn offset(point: Point, center: F64) -> F64 { F64(point.temperature) - center }

@@ -8,8 +8,16 @@ test "a line matches one that was worked out by hand" {
   residuals = [1.0, -1.0, -1.0, 1.0, 0.0, 0.0, 1.0, -1.0, -1.0, 1.0]
   points = List.filled_by(10, t => point(F64(t), 1.0 + 2.0 * F64(t) + residuals[t]))
   line = fit(points, Window { start: 0, end: 9 }) else panic("both ends are in the window")
-  expect line
-    == Baseline { points: 10, center: 4.5, level: 10.0, slope: 2.0, spread: 1.0, leverage: 82.5 }
+  expect line == Baseline {
+    points: 10,
+    center: 4.5,
+    level: 10.0,
+    slope: 2.0,
+    spread: 1.0,
+    leverage: 82.5,
+    correlation: -0.25,
+  }
+
   expect line.at(20.0) == 41.0
   expect (line.error_at(20.0) - 1.735546).abs() < 1e-6
 }
@@ -89,4 +97,19 @@ test "they agree on quiet, steep, offset and narrow ramps too" {
   points = sampled(noise, 1, t => offset + slope * t)
   expect_exact(points)
   expect_exact(points[600..610])
+}
+
+test "a window's readings count as n (1 - r) / (1 + r) - 3, but as at least 3 and at most n" {
+  (correlation, worth) = each((0.6, 22.0), (0.0, 97.0), (0.9, 3.0), (-0.1, 100.0), (-1.0, 100.0))
+  line = Baseline {
+    points: 100,
+    center: 0.0,
+    level: 0.0,
+    slope: 0.0,
+    spread: 1.0,
+    leverage: 1.0,
+    correlation,
+  }
+
+  expect (line.smoothed_error_at(0.0) - 1.0 / worth.sqrt()).abs() < 1e-12
 }

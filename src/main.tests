@@ -2166,3 +2166,11 @@ test "the sample's temperature is read if the row above the headings says which 
     expect_mark(1, "heat1", 100.0)
   })
 }
+
+test "a step that only smoothed noise makes isn't marked, and the page says why" {
+  with_server(() => {
+    upload_points(made_up.smoothed(:lagged(0.82), 0.00006, 10, drift))
+    fit_with([60, 70, 130, 140])
+    expect_refusal("once smoothing is allowed for")
+  })
+}

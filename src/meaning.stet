@@ -106,12 +106,23 @@ spec fn error_of(line: Baseline, temperature: Celsius) -> F64 {
   line.spread * (1.0 / F64(line.points) + offset * offset / line.leverage).sqrt()
 }
 
+// The same, with each window's readings counted as README.md's rule for smoothing says.
+pub spec fn Gap.bar_for_smoothing(self, multiple: Multiple, temperature: Celsius) -> F64 {
+  F64(multiple)
+    * smoothed_error_of(@lower, temperature).hypot(smoothed_error_of(@upper, temperature))
+}
+
+spec fn smoothed_error_of(line: Baseline, temperature: Celsius) -> F64 {
+  (n, r) = (F64(line.points), line.correlation)
+  error_of(line, temperature) * (n / min(max(n * (1.0 - r) / (1.0 + r) - 3.0, 3.0), n)).sqrt()
+}
+
 spec fn Gap.lines_meet(self, windows: Windows) -> Bool {
   (@step(windows.lower.end) > 0.0) != (@step(windows.upper.start) > 0.0)
 }
 
 // A marked transition is at half-height. Its step is the distance between the lines there, and
-// clears both bars.
+// clears every bar.
 pub spec fn Gap.bears_out_mark(
   self,
   found: Transition,
@@ -122,6 +133,7 @@ pub spec fn Gap.bears_out_mark(
     and identical(found.step, @step(found.temperature))
     and found.step.abs() >= @bar(multiple)
     and not (found.step.abs() < @bar_for_certainty(multiple, found.temperature))
+    and not (found.step.abs() < @bar_for_smoothing(multiple, found.temperature))
     and not @lines_meet(windows)
 }
 
@@ -144,6 +156,14 @@ pub spec fn Gap.bears_out(
       @is_step_at_half_height(at, height) and identical(needed, @bar_for_certainty(multiple, at))
     }
 
+    // Without the allowance for smoothing, it would have stood out.
+    :uncertain_for_smoothing(height, needed) => height < needed and any at: Celsius {
+      @is_step_at_half_height(at, height)
+        and identical(needed, @bar_for_smoothing(multiple, at))
+        and height >= @bar(multiple)
+        and not (height < @bar_for_certainty(multiple, at))
+    }
+
     // Nothing else stops the mark.
     :too_few_decimals(height, needed) => not (height >= needed)
       and identical(needed, 2.5 * last_digit)
@@ -152,6 +172,7 @@ pub spec fn Gap.bears_out(
         @is_step_at_half_height(at, height)
           and height >= @bar(multiple)
           and not (height < @bar_for_certainty(multiple, at))
+          and not (height < @bar_for_smoothing(multiple, at))
       }
     :baselines_cross => @lines_meet(windows)
     :never_halfway => not @starts_short_and_ends_past()
@@ -169,13 +190,15 @@ pub spec fn Gap.is_step_at_half_height(self, temperature: Celsius, height: F64) 
 // window to the other.
 pub spec fn Gap.has_clear_step(self, windows: Windows, multiple: Multiple) -> Bool {
   @starts_short_and_ends_past() and not @lines_meet(windows) and every at: Celsius {
-    if windows.lower.end <= at <= windows.upper.start { @clears_both_bars(multiple, at) }
+    if windows.lower.end <= at <= windows.upper.start { @clears_every_bar(multiple, at) }
   }
 }
 
-pub spec fn Gap.clears_both_bars(self, multiple: Multiple, temperature: Celsius) -> Bool {
+pub spec fn Gap.clears_every_bar(self, multiple: Multiple, temperature: Celsius) -> Bool {
   height = @step(temperature).abs()
-  height >= @bar(multiple) and height >= @bar_for_certainty(multiple, temperature)
+  height >= @bar(multiple)
+    and height >= @bar_for_certainty(multiple, temperature)
+    and height >= @bar_for_smoothing(multiple, temperature)
 }
 
 pub proof fn moving_the_split(gap: Gap, at: Int) {

@@ -59,6 +59,7 @@ fn reason(verdict: Verdict) -> Text {
       "Each window needs at least {baseline.least_points} readings, at more than one temperature."
     :step_too_small(height, needed) => "The step of {figure(height)} W/g doesn't stand out from the baseline noise. It would have to be {figure(needed)} W/g."
     :step_uncertain(height, needed) => "The baselines are too uncertain this far from their windows. The step of {figure(height)} W/g would have to be {figure(needed)} W/g. Try wider or closer windows."
+    :uncertain_for_smoothing(height, needed) => "The baselines are too uncertain once smoothing is allowed for. Readings that stray from their line together, as smoothed or curved ones do, count as fewer. The step of {figure(height)} W/g would have to be {figure(needed)} W/g. Try wider or closer windows."
     :baselines_cross =>
       "The baselines meet or cross between the windows, so they don't frame a step."
     :never_halfway => "The readings between the windows don't start nearer the lower baseline and end nearer the upper."

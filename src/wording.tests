@@ -15,6 +15,10 @@ test "each refusal is put in its own words, with its numbers in their places" {
       :step_uncertain(0.25, 0.5),
       "uncertain this far from their windows. The step of 0.2500 W/g would have to be 0.5000 W/g",
     ),
+    (
+      :uncertain_for_smoothing(0.25, 0.5),
+      "as smoothed or curved ones do, count as fewer. The step of 0.2500 W/g would have to be 0.5000 W/g",
+    ),
     (:baselines_cross, "meet or cross between the windows"),
     (:never_halfway, "don't start nearer the lower baseline and end nearer the upper"),
     (:untrusted_windows, "can't be trusted as baselines"),
