@@ -7,7 +7,7 @@ import server/scenarios {
 }
 import ./analysis { Caveats, Windows }
 import ./baseline { Window }
-import ./curve { Point }
+import ./curve { Degrees, Point }
 import ./earlier { EarlierRun }
 import ./made_up {
   Noise, bell, cooling, drift, glassy, line, measured, point, rise, sampled, settling, stay, step,
@@ -2173,4 +2173,42 @@ test "a step that only smoothed noise makes isn't marked, and the page says why"
     fit_with([60, 70, 130, 140])
     expect_refusal("once smoothing is allowed for")
   })
+}
+
+// The three ramps, each under its own headings. The heats are in W/g.
+fn reheaded(headings: [Str; 3], zero: Degrees = 0, cooling_scale: Int = 1) -> Text {
+  cooled = cooling(180, 30).map(it => Point { ..it, flow: it.flow * cooling_scale })
+  ramps = [sweep(30, 180, middle: 90.0), cooled, sweep(30, 180)]
+  var export = ""
+  for at, ramp in ramps {
+    rows = rows_of(ramp.map(it => Point { ..it, temperature: it.temperature + zero }))
+    export += headings[at] + if headings[at].starts_with("Time") { timed(rows) } else { rows }
+  }
+
+  export
+}
+
+fn timed(rows: Str) -> Text { rows.lines().map(row => "0,{row}\n").join("") }
+
+const bare_headings = "Temperature,Heat Flow\n"
+
+test "repeated headings keep their units, with a space or a comma more, or after another table" {
+  (units, zero) = each<(Str, Degrees)>(("°C", 0), ("K", 273.15))
+  (middle, last) = each<(Text, Text)>(
+    ("", "Temperature,Heat Flow \n"),
+    ("", "Temperature,Heat Flow,\n"),
+    ("Time,{bare_headings}min,{units},W/g\n", bare_headings),
+  )
+
+  export = reheaded(["{bare_headings}{units},W/g\n", middle, last], zero)
+  with_server(() => expect_second_heat(export))
+}
+
+test "headings with no unit are refused, with their line, after tables in different units" {
+  export = reheaded(
+    ["{bare_headings}°C,W/g\n", "Time,{bare_headings}min,°C,mW\n", bare_headings],
+    cooling_scale: 10,
+  )
+
+  with_server(() => expect_refused_at(export, 2_257))
 }
