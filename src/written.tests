@@ -338,3 +338,85 @@ test "the sample's own columns are read, among any others and in any order" (
     export.parse(text, 1).points.map(it => (it.temperature.to_int(:down), it.flow.to_int(:down)))
   expect read.map(it => (some(it.0), some(it.1))) == List.filled(2, (temperature_at, flow_at))
 }
+
+// None of these changes what a row of headings says.
+type Dress = plain | spaced | quoted | empty_cell_after | empty_cell_before
+
+data Headed {
+  scale: Scale?,
+  signal: Signal?,
+  has_units_row: Bool,
+  has_time: Bool,
+  dress: Dress,
+  separator: Separator,
+}
+
+type Tables = List<Headed> where 1 <= it.size <= 5
+
+fn Headed.names(self) -> List<Text> {
+  (scale, signal) = if @has_units_row { (none, none) } else { (@scale?.unit, @signal?.unit) }
+  [
+    "Temperature{scale.map(it => " ({it})") else ""}",
+    "Heat Flow{signal.map(it => " ({it})") else ""}",
+  ]
+}
+
+fn Headed.line(self, time: Str, cells: [Text]) -> Text {
+  all: List<Text> = if @has_time { [Text(time)] + cells } else { copy cells }
+  dressed: List<Text> = match @dress {
+    :plain => all
+    :spaced => all.map(cell => " {cell.replace(" ", "  ")} ")
+    :quoted => all.map(cell => "\"{cell}\"")
+    :empty_cell_after => all + [Text("")]
+    :empty_cell_before => [Text("")] + all
+  }
+
+  "{dressed.join(@separator.text)}\n"
+}
+
+// The unit that a table is in, or none if nothing tells. `given` are those that earlier tables
+// gave, and `repeated` is the latest one's, if this repeats its headings.
+fn meant<U: Equal + Copy>(own: U?, given: [U], repeated: U?, usual: U) -> U? {
+  if own is not none { return own }
+  first = given.first() else return usual
+  if given.all(unit => unit == first) { first } else { repeated }
+}
+
+test "each table is read in the unit that the export has given, or else refused with its line" (
+  tables: Tables,
+) {
+  if tables.any(it => it.signal?.is_known() == some(false)) { return }
+  var text = "", latest: (Scale, Signal)? = none
+  for at, table in tables {
+    headings_line = text.count("\n") + 1
+    text += table.line("Time", table.names())
+    if table.has_units_row {
+      text += table.line("", [Text(table.scale?.unit else ""), Text(table.signal?.unit else "")])
+    }
+
+    is_repeat = at > 0
+      and tables[at - 1].names() == table.names()
+      and tables[at - 1].has_time == table.has_time
+    repeated = if is_repeat { latest } else { none }
+    scale = meant(
+      table.scale,
+      tables[..at].filter_map(it => it.scale),
+      repeated.map(it => it.0),
+      :celsius,
+    )
+    signal = meant(
+      table.signal,
+      tables[..at].filter_map(it => it.signal),
+      repeated.map(it => it.1),
+      :milliwatts,
+    )
+    (some(known_scale), some(known_signal)) = (scale, signal) else {
+      expect refused_line(text + table.line("0", ["20", "1"])) == some(headings_line)
+      return
+    }
+
+    text += table.line("0", [known_scale.reading, known_signal.reading])
+    expect export.parse(text, 10).points == List.filled(at + 1, reading)
+    latest = (known_scale, known_signal)
+  }
+}
