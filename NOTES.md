@@ -28,6 +28,7 @@ None.
 13. An accepted correction is kept whole, even if the server restarts. The run is then shown as if I had
     uploaded it with those details and made the same fits.
 14. An accepted export loses no row that has numbers under both headings and isn't a comment.
+15. °C or mW is never assumed once the export has given another unit for that quantity.
 
 Rules 8 and 9 don't reach fit 1 of a run that was stored without its holds and last digit. Its page
 says so. A saved result stays until its windows are picked again or its run's mass is corrected, even if
@@ -71,7 +72,14 @@ it has a hold near its gap, or was marked without allowing for smoothing.
   heat flow is skipped, but one with a number and a non-number refuses the export.
 - A row between the headings and the first reading gives the units if it has a known unit under either
   heading, even in a `#` comment. Until then, any other words there are taken for unknown units, unless
-  they're in a comment. Headings that are repeated keep their units, unless they're given new ones.
+  they're in a comment.
+- A unit that was only assumed isn't one that the export gave. After a table with no units and one in W/g,
+  a third with none is in W/g. An unknown unit is kept as a known one is, and so refuses the export,
+  unless it has no readings below it and could be the words of a note.
+- A heat flow that's headed as normalized or specific, with no unit, keeps only a unit that's per gram, and
+  is otherwise in W/g. That then counts as given.
+- Headings are a repeat if they have the same words, in any case and with any punctuation or separator.
+  The latest headings are the last that had readings or a row of units.
 - A heading is refused if it has different known units before and after its name. With no unit after
   it, it's refused if it opens with an unknown one in brackets, or has a unit among other words before
   the name, as in `Sample F Temperature`.

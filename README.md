@@ -59,8 +59,12 @@ A repeated upload gives the lowest-numbered run that has that export and those d
 A table separated by commas, semicolons or tabs, in UTF-8, Latin-1 or UTF-16, of up to 32 MiB and a
 million readings. Decimal commas are fine, but thousands separators aren't. It needs a row of headings
 that has `Temperature` or `Temp`, and `Heat Flow` or `DSC`. Units go before or after those names, or
-in a row below: °C, K or °F, and µW, mW, W, mW/g, W/g or mW/mg. With no unit, °C and mW are assumed.
-Any other unit, such as `%`, is refused.
+in a row below: °C, K or °F, and µW, mW, W, mW/g, W/g or mW/mg. Any other unit, such as `%`, is refused.
+
+Headings that give no unit keep the one that the export has given, and °C or mW is assumed only if it has
+given none. If earlier tables gave different units, a repeat of the latest headings keeps theirs, whatever
+its spaces, quotes and empty cells. Any other headings that lack that unit refuse the export, with their
+line. So does a row among the readings that has another unit under either heading.
 
 If several columns fit, these are read:
 - **The heat flow** is the first that isn't headed `Nonrev`, `Non-rev`, `Nonreversing`, `Non-reversing` or
@@ -90,6 +94,7 @@ passed over.
 Check a run's plot and its count of readings, since **these are still misread without a warning:**
 - An unusual unit before its column's name, if the heading doesn't open with it in brackets, as in
   `BTU/h Heat Flow`.
+- Units that are only in a note, in a row above the headings, or together in one cell, as in `# [K] [W/g]`.
 - Thousands separators, if no reading has a decimal mark.
 - A note between readings that could be the table's own headings, such as `Second heat, DSC, same temp`
   in a table of three columns with commas.

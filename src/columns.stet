@@ -13,16 +13,24 @@ pub table FlowUnit    | milliwatts: F64 | is_per_gram: Bool {
   watts_per_gram      | 1e3             | true
 }
 
-// A unit is none if the export names one that we don't know, such as an uncalibrated µV.
+// What an export says of a column's unit.
+pub type Said<U> =
+  | nothing
+  | known(U)
+  | unknown  // such as an uncalibrated µV
+  | words    // which may be an unknown unit, or only part of a note
+  | several  // Its table says nothing, and earlier ones gave different units.
+
 pub data Columns {
   separator: csv.Separator,
   count: Size,
   names: List<Text>,  // the headings, without their spaces, punctuation or empty cells
   temperature_at: Size,
   temperature_rank: Size = 0,  // which of the temperatures it is, if its heading doesn't say
-  temperature_unit: TemperatureUnit?,
+  temperature_unit: Said<TemperatureUnit>,
   flow_at: Size,
-  flow_unit: FlowUnit?,
+  flow_unit: Said<FlowUnit>,
+  is_per_gram: Bool,  // as a heading such as "Normalized Heat Flow" says, even with no unit
 }
 
 pub const separators: [csv.Separator] = ['\t', ';', ',']
@@ -80,6 +88,7 @@ pub fn Columns.headed_by(line: Str) -> Columns? {
       temperature_unit: temperature_unit_of_heading(row[temperature_at]),
       flow_at,
       flow_unit: flow_unit_of_heading(row[flow_at]),
+      is_per_gram: headings[flow_at].any(word => per_gram_words.has(word)),
     }
   }
 
@@ -102,18 +111,55 @@ pub fn Columns.prefer_sample(edit self, line: Str, above: Str, latest: Columns?)
   @temperature_unit = temperature_unit_of_heading(row[@temperature_at])
 }
 
-pub fn Columns.has_units(self) -> Bool { @temperature_unit is not none and @flow_unit is not none }
+pub fn Columns.has_units(self) -> Bool {
+  not (@temperature_unit is :unknown | :words or @flow_unit is :unknown | :words)
+}
+
+// A note such as "DSC run, temperature sweep" passes for headings, but has words in place of units.
+pub fn Columns.may_be_a_note(self) -> Bool { @temperature_unit is :words or @flow_unit is :words }
+
+// The units that readings are in, where those can be told.
+pub fn Columns.units(self) -> (TemperatureUnit?, FlowUnit?) {
+  usual_flow: FlowUnit = if @is_per_gram { :watts_per_gram } else { :milliwatts_total }
+  (@temperature_unit.or_usual(:celsius), @flow_unit.or_usual(usual_flow))
+}
+
+fn Said.or_usual<U: Copy>(self, usual: U) -> U? {
+  match self {
+    :nothing => usual
+    :known(unit) => unit
+    :unknown | :words | :several => none
+  }
+}
 
 // Whether a row has a unit that we know under either heading, which shows that it isn't a note.
 pub fn Columns.finds_a_unit(self, row: [Text]) -> Bool {
-  (unit_at(row, @temperature_at) is some(degrees) and temperature_unit(degrees) is not none)
-    or (unit_at(row, @flow_at) is some(power) and flow_unit(power) is not none)
+  (unit_at(row, @temperature_at) is some(degrees) and temperature_unit(degrees) is :known(_))
+    or (unit_at(row, @flow_at) is some(power) and flow_unit(power) is :known(_))
 }
 
 // Takes the units from a row of their own. A cell that names none leaves its heading's.
 pub fn Columns.read_units(edit self, row: [Text]) {
-  if unit_at(row, @temperature_at) is some(unit) { @temperature_unit = temperature_unit(unit) }
-  if unit_at(row, @flow_at) is some(unit) { @flow_unit = flow_unit(unit) }
+  is_sure = @finds_a_unit(row)
+  if unit_at(row, @temperature_at) is some(unit) {
+    said = temperature_unit(unit)
+    @temperature_unit = if is_sure and said is :words { :unknown } else { said }
+  }
+
+  if unit_at(row, @flow_at) is some(unit) {
+    said = flow_unit(unit)
+    @flow_unit = if is_sure and said is :words { :unknown } else { said }
+  }
+}
+
+// Whether a row has a known unit under either heading that isn't the one in use.
+pub fn Columns.finds_another_unit(self, row: [Text]) -> Bool {
+  (unit_at(row, @temperature_at) is some(degrees)
+      and temperature_unit(degrees) is :known(scale)
+      and some(scale) != @units().0)
+    or (unit_at(row, @flow_at) is some(power)
+      and flow_unit(power) is :known(unit)
+      and some(unit) != @units().1)
 }
 
 // Whether a row names two things in these columns, as another table's headings would. A ruled line
@@ -209,47 +255,51 @@ fn leading_unit(cell: Str, before: [Text], unit_words: [Str]) -> List<Text> {
 fn either_unit<U: Equal + Copy>(
   leading: [Text],
   trailing: [Text],
-  unit_of: fn([Text]) -> U?,
-) -> U? {
+  unit_of: fn([Text]) -> Said<U>,
+) -> Said<U> {
   if unit_name(trailing).is_empty() { return unit_of(leading) }
-  if unit_name(leading).is_empty() or unit_of(leading) is none { return unit_of(trailing) }
-  if unit_of(leading) == unit_of(trailing) { unit_of(trailing) } else { none }
+  if unit_of(leading) is not :known(_) { return unit_of(trailing) }
+  if unit_of(leading) == unit_of(trailing) { unit_of(trailing) } else { :unknown }
 }
 
-fn temperature_unit_of_heading(cell: Str) -> TemperatureUnit? {
+fn temperature_unit_of_heading(cell: Str) -> Said<TemperatureUnit> {
   heading = words(cell)
-  after = try after_temperature(heading)
+  after = after_temperature(heading) else panic("it's a temperature's heading")
   leading = leading_unit(cell, heading[..heading.size - after.size - 1], temperature_unit_words)
   either_unit(leading, after.filter(word => word != "sample"), unit => temperature_unit(unit))
 }
 
-fn temperature_unit(unit: [Text]) -> TemperatureUnit? {
+fn temperature_unit(unit: [Text]) -> Said<TemperatureUnit> {
   match unit_name(unit) {
-    "" | "c" | "degc" | "celsius" => :celsius
-    "k" | "kelvin" => :kelvin
-    "f" | "degf" => :fahrenheit
-    else => none
+    "" => :nothing
+    "c" | "degc" | "celsius" => :known(:celsius)
+    "k" | "kelvin" => :known(:kelvin)
+    "f" | "degf" => :known(:fahrenheit)
+    else => if is_made_of(unit, temperature_unit_words) { :unknown } else { :words }
   }
 }
 
-fn flow_unit_of_heading(cell: Str) -> FlowUnit? {
+fn flow_unit_of_heading(cell: Str) -> Said<FlowUnit> {
   heading = words(cell)
-  after = try after_flow(heading)
+  after = after_flow(heading) else panic("it's a heat flow's heading")
   before = heading[..heading.size - after.size - 1].filter(word => word != "heat")
   leading = leading_unit(cell, before, flow_unit_words)
   trailing = after.filter(word => word != "sample" and not per_gram_words.has(word))
-  is_per_gram = heading.any(word => per_gram_words.has(word))
-  if is_per_gram and unit_name(leading + trailing).is_empty() { return :watts_per_gram }
   either_unit(leading, trailing, unit => flow_unit(unit))
 }
 
-fn flow_unit(unit: [Text]) -> FlowUnit? {
+fn flow_unit(unit: [Text]) -> Said<FlowUnit> {
   match unit_name(unit) {
-    "uw" => :microwatts
-    "" | "mw" => :milliwatts_total
-    "w" => :watts
-    "mw/g" | "uw/mg" => :milliwatts_per_gram
-    "w/g" | "mw/mg" => :watts_per_gram
-    else => none
+    "" => :nothing
+    "uw" => :known(:microwatts)
+    "mw" => :known(:milliwatts_total)
+    "w" => :known(:watts)
+    "mw/g" | "uw/mg" => :known(:milliwatts_per_gram)
+    "w/g" | "mw/mg" => :known(:watts_per_gram)
+    else => if is_made_of(unit, flow_unit_words) { :unknown } else { :words }
   }
+}
+
+fn is_made_of(unit: [Text], unit_words: [Str]) -> Bool {
+  unit.all(word => unit_words.has(word) or filler.has(word))
 }

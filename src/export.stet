@@ -2,6 +2,7 @@
 import csv
 import ./columns { Columns }
 import ./curve { Celsius, Degrees, Flow, LastDigit, Point, WattsPerGram }
+import ./precedent { Precedent }
 import ./sample { Milligrams }
 
 pub const max_points = 1_000_000
@@ -20,6 +21,7 @@ pub type Unreadable =
   | damaged_row(Int)
   | misfit_rows(Int)
   | unclear_headings(Int)
+  | unclear_units(Int)
   | changed_separator(Int)
   | mixed_decimal_marks(Int)
   | out_of_range(Int)
@@ -33,8 +35,7 @@ data Reading { point: Point, last_digit: LastDigit }
 pub fn parse(export: [u8], mass: Milligrams) -> Readings {
   text = decode(export)
   var points = List<Point>(), current: Table? = none, line_number = 0
-  var last_with_units_row: Table? = none, last_digit = F64.infinity()
-  var latest: Columns? = none, previous: Str = ""
+  var last_digit = F64.infinity(), precedent = Precedent(), previous: Str = ""
   for raw_line in text.split('\n') {
     line_number += 1
     above = replace(edit previous, raw_line)
@@ -46,18 +47,18 @@ pub fn parse(export: [u8], mass: Milligrams) -> Readings {
       if edit current is some(ended) {
         ended.pass_over(line, line_number)
         ended.check_nothing_was_skipped()
-        if ended.has_units_row { last_with_units_row = ended }
-        if ended.has_readings or ended.has_units_row { latest = ended.columns }
+        precedent.add(ended.headed, ended.columns, ended.is_more_than_a_note())
       }
 
       var headed = found
-      headed.prefer_sample(line, above, latest)
+      headed.prefer_sample(line, above, precedent.latest)
+      precedent.lend_units(edit headed)
       current = Table {
         headings: line,
         headings_line: line_number,
         is_first: current is none,
-        may_be_a_note: not headed.has_units(),
-        columns: columns_of_repeat(line, last_with_units_row) else headed,
+        headed,
+        columns: headed,
       }
 
       continue
@@ -81,8 +82,8 @@ type Table {
   headings: Text,
   headings_line: Int,
   is_first: Bool,
-  may_be_a_note: Bool,  // as "DSC run, temperature sweep" is, which passes for headings
-  columns: Columns,
+  headed: Columns,
+  columns: Columns,  // the same, with the units that a row below the headings gives
   has_units_row: Bool = false,
   has_readings: Bool = false,
   has_skipped_numbers: Bool = false,
@@ -104,10 +105,7 @@ fn Table.has_row(self, line: Str) -> Bool {
   has_both_numbers(row, @columns) or (@columns.fit(row) and read_row(row, @columns) is :incomplete)
 }
 
-// Headings that are repeated keep their units, unless they're given new ones.
-fn columns_of_repeat(headings: Str, earlier: Table?) -> Columns? {
-  if earlier is some(same) and same.headings == headings { same.columns } else { none }
-}
+fn Table.is_more_than_a_note(self) -> Bool { @has_readings or @has_units_row }
 
 // Returns the line's reading, if it has one.
 fn Table.read_line(edit self, line: Str, line_number: Int, mass: Milligrams) -> Reading? {
@@ -121,6 +119,10 @@ fn Table.read_line(edit self, line: Str, line_number: Int, mass: Milligrams) -> 
 
       // Nothing tells a note in the table from the headings of a different one.
       if @other_headings_line is some(other) { fail Unreadable.unclear_headings(other) }
+      if @columns.temperature_unit is :several or @columns.flow_unit is :several {
+        fail Unreadable.unclear_units(@headings_line)
+      }
+
       @check_decimal_marks(row, line_number)
       @has_readings = true
       return to_reading(temperature, flow, last_place(row[@columns.flow_at]), @columns, mass)
@@ -128,7 +130,8 @@ fn Table.read_line(edit self, line: Str, line_number: Int, mass: Milligrams) -> 
     }
     :words => if not @has_readings {
       @read_units(row, is_comment)
-    } else if (not is_comment or @headings.starts_with("#")) and @columns.are_named_in(row) {
+    } else if ((not is_comment or @headings.starts_with("#")) and @columns.are_named_in(row))
+        or @columns.finds_another_unit(row) {
       @other_headings_line = line_number
     }
 
@@ -210,7 +213,7 @@ fn Table.check_nothing_was_skipped(self) {
     if @other_separator_line is some(other) { fail Unreadable.changed_separator(other) }
   }
 
-  if @has_readings or @has_units_row or not @may_be_a_note { @check_rows_fit() }
+  if @is_more_than_a_note() or not @headed.may_be_a_note() { @check_rows_fit() }
 }
 
 fn has_two_numbers(line: Str) -> Bool {
@@ -288,8 +291,8 @@ fn to_reading(
   layout: Columns,
   mass: Milligrams,
 ) -> Reading? {
-  temperature_unit = layout.temperature_unit else fail Unreadable.unknown_temperature_unit
-  flow_unit = layout.flow_unit else fail Unreadable.unknown_flow_unit
+  temperature_unit = layout.units().0 else fail Unreadable.unknown_temperature_unit
+  flow_unit = layout.units().1 else fail Unreadable.unknown_flow_unit
   degrees = try Degrees.from_float(temperature_unit.to_celsius(temperature), :half_even)
   specific_flow = try Flow.from_float(flow_unit.to_watts_per_gram(flow, mass), :half_even)
   Reading {

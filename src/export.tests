@@ -235,3 +235,27 @@ test "only the line directly above a temperature can say that it's the sample's"
 
   expect read_text(export) == one_point
 }
+
+test "a unit is kept from wherever it was given, and an assumed one gives way to it" {
+  export = each(
+    "Temp,DSC\n20.5,-5\nTemp (K),DSC (W/g)\n293.65,-0.5\nTemp,DSC\n293.65,-0.5",
+    "Temp (K),DSC (W/g)\nSegment 1\n" + "Temp,DSC\n293.65,-0.5\n".repeat(3),
+    "Temp,DSC (mW)\n°C,W/g\n20.5,-0.5\n" + "Temp,DSC (mW),\n20.5,-0.5\n".repeat(2),
+    "Temp,DSC (W/g)\n20.5,-0.5\nTemp,DSC\n°C,mW\n20.5,-5\n# DSC run, temp sweep\nTemp,DSC\n20.5,-5",
+    "Temp,DSC (mW)\n20.5,-5\n" + "Temp,Normalized DSC\n20.5,-0.5\n".repeat(2),
+    "Temp,Normalized DSC\n20.5,-0.5\n" + "Temp,DSC\n20.5,-0.5\n".repeat(2),
+    "Temp,DSC (mW/g)\n20.5,-500\n" + "Temp,Normalized DSC\n20.5,-500\n".repeat(2),
+    "Specific heat by DSC, temperature sweep\n" + "Temp,DSC\n20.5,-5\n".repeat(3),
+    "Temp,DSC\n20.5,-5\n#°C,mW\n20.5,-5\n,mW\n20.5,-5\n°C,W/g",
+  )
+
+  expect read_text(export) == one_point + one_point + one_point
+}
+
+test "°C or mW isn't assumed after an unknown unit, or after another among the readings" {
+  unknown = each("Temp,DSC (µV)", "Temp,DSC\n°C,BTU/h", "Temp,DSC\n,%")
+  expect read_text("{unknown}\nTime,Temp,DSC\n0,20,1") fails :unknown_flow_unit
+
+  units = each(",W/g", "K,", "#K,W/g")
+  expect read_text("Temp,DSC\n20,1\n{units}\n21,1") fails :unclear_headings(3)
+}

@@ -83,6 +83,7 @@ fn explain(why: Unreadable) -> error.Sentence {
     :damaged_row(line) => "Line {line} of the export doesn't have one number under each heading."
     :misfit_rows(line) => "Line {line} of the export begins rows of numbers that don't fit their headings. Give them one cell for each heading, with quotes around any label that has a separator, or begin each with # if they're notes."
     :unclear_headings(line) => "Line {line} of the export looks like headings, but not those of the temperatures and heat flows below it. Remove it if it's a note, or else remove its table."
+    :unclear_units(line) => "Line {line} of the export has headings that lack a unit, and the tables above gave different ones. Give these headings their units."
     :changed_separator(line) => "Line {line} of the export has numbers that aren't separated as their headings are. Use one separator, or give those readings headings of their own."
     :mixed_decimal_marks(line) => "By line {line}, the export's readings have both points and commas. Export them with one decimal mark, and no thousands separators."
     :out_of_range(line) => "Line {line} of the export has an impossible temperature or heat flow."

@@ -411,7 +411,8 @@ test "each table is read in the unit that the export has given, or else refused 
       :milliwatts,
     )
     (some(known_scale), some(known_signal)) = (scale, signal) else {
-      expect refused_line(text + table.line("0", ["20", "1"])) == some(headings_line)
+      expect export.parse(text + table.line("0", ["20", "1"]), 10) fails :unclear_units(line)
+        and line == headings_line
       return
     }
 
