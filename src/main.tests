@@ -1,5 +1,6 @@
 // These tests run the real server on a simulated network, disk and clock.
 import csv
+import math
 import multipart
 import tasks
 import server/scenarios {
@@ -2211,4 +2212,58 @@ test "headings with no unit are refused, with their line, after tables in differ
   )
 
   with_server(() => expect_refused_at(export, 2_257))
+}
+
+// The lowest and highest heat flow that each of a page's plots draws at about this temperature,
+// going by its axes' labels.
+fn reaches(page: Reply, temperature: F64) -> List<(F64, F64)?> {
+  curves = drawn_curves(page)
+  plots = pieces(page, `role="img"`, "<svg x=")
+  List.filled_by(plots.size, at => {
+    (across, down) = (ticks(plots[at], "x1", "middle"), ticks(plots[at], "y1", "end"))
+    flows = curves[at]
+      .filter(place => (value_at(across, place.0) - temperature).abs() < 0.9)
+      .map(place => value_at(down, place.1))
+    (try flows.min(), try flows.max())
+  })
+}
+
+// The place in pixels and the value of each label that's anchored so.
+fn ticks(grid: Str, coordinate: Str, anchor: Str) -> List<(F64, F64)> {
+  grid.split_text("<line").filter_map(tick => {
+    place = try tick.cut_text("{coordinate}=\"").1
+    label = try tick.cut_text("text-anchor=\"{anchor}\">").1
+    (try place.cut('"').0.to_float(), try label.cut('<').0.to_float())
+  })
+}
+
+fn value_at(ticks: [(F64, F64)], place: F64) -> F64 {
+  (first, last) = (ticks[0], ticks[ticks.size - 1])
+  first.1 + (place - first.0) * (last.1 - first.1) / (last.0 - first.0)
+}
+
+fn dips_to(page: Reply, temperature: F64, flow: F64) -> List<Bool> {
+  reaches(page, temperature).map(reach => reach is some((low, _)) and (low - flow).abs() < 0.01)
+}
+
+// The sample stays at 155.1 °C for a minute as it melts.
+fn melting() -> List<Point> {
+  heat = sweep(30, 180)
+  melt =
+    List.filled_by(101, k => point(155.1, glassy(155.1) - 4.0 * (math.pi * F64(k) / 100.0).sin()))
+  heat[..1_251] + melt + heat[1_252..]
+}
+
+test "a sharp melt that's taken for a hold is drawn, and isn't fitted" {
+  with_server(() => {
+    expect upload("PS", milliwatts_of(melting())).status() == 303
+    fit_with([40, 70, 125, 170])
+    expect dips_to(get("/runs/1"), 155.1, -4.33) == [true, true]
+    expect dips_to(get("/compare?run=1"), 155.1, -4.33) == [true]
+    expect_usual_mark()
+    expect exported("upper_readings") == 436.0
+
+    fit_with([40, 70, 125, 145])
+    expect dips_to(get("/runs/1"), 155.1, -4.33) == [true, false]
+  })
 }
