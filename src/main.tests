@@ -2267,3 +2267,55 @@ test "a sharp melt that's taken for a hold is drawn, and isn't fitted" {
     expect dips_to(get("/runs/1"), 155.1, -4.33) == [true, false]
   })
 }
+
+// A stay, which may or may not be taken for a hold. It's at 40 °C plus ten times
+// `place`, and has one peak and one dip, of that many W/g.
+type Tenth = Int where 0 <= it <= 13
+type Height = Int where 1 <= it <= 9
+type Count = Int where 0 <= it <= 99
+data Event { place: Tenth, peak: Height, dip: Height, quiet_readings: Count }
+type Events = List<Event> where 1 <= it.size <= 4
+
+fn Event.temperature(self) -> F64 { F64(40 + 10 * @place) }
+
+fn Event.readings(self) -> List<Point> {
+  List.filled(@quiet_readings, point(@temperature(), 0.0))
+    + [point(@temperature() + 0.1, F64(@peak)), point(@temperature() - 0.1, -F64(@dip))]
+}
+
+test "each plot reaches every peak and dip in its range, in a hold or not, but none at the ramp's ends" (
+  drawn: Events,
+  cools: Bool,
+  span_end: Tenth,
+) {
+  set_time_limit(120s)
+  var events = drawn.sorted_by(it => it.place)
+  events.dedup_by(it => it.place)
+  var points = List.filled(50, point(30.0, 99.0))
+  for half in 61..360 {
+    points.push(point(F64(half) / 2.0, 0.0))
+    for event in events.filter(it => it.temperature() == F64(half) / 2.0) {
+      points += event.readings()
+    }
+  }
+
+  points += List.filled(50, point(180.0, -99.0))
+  with_server(() => {
+    upload_points(if cools { points.reversed() } else { points })
+    end = 45 + 10 * span_end
+    fit_with([25, 33, 35, end])
+    pages = [get("/runs/1"), get("/compare?run=1")]
+    for event in events {
+      found = pages
+        .flat_map(page => reaches(page, event.temperature()))
+        .map(reach => reach.map(((low, high)) => (low.round(), high.round())))
+      whole = some((-F64(event.dip), F64(event.peak)))
+      expect found == [whole, if event.temperature() < F64(end) { whole } else { none }, whole]
+    }
+
+    for temperature in [30.0, 180.0] {
+      found = pages.flat_map(page => reaches(page, temperature))
+      expect found.all(reach => (reach.map(((low, high)) => high.abs() + low.abs()) else 0.0) < 1.0)
+    }
+  })
+}
