@@ -10,7 +10,7 @@ None.
 3. No transition is reported unless the step is at least the set multiple of the larger baseline's
    residual spread. When none is reported, I'm told why, and the reason is true.
 4. No peak or dip vanishes from a plot, the close-up included: thinning keeps each bucket's lowest and
-   highest point.
+   highest point. That goes for one inside a ramp that's taken for a hold, too.
 5. A result that I'm shown belongs to the run, the mass, the windows and the multiple that I'm shown
    with it. A fit's values and plots come only from the ramp that's named with them.
 6. A run that I uploaded is never lost, and gets fitted even if the server restarts. Its export, its
@@ -31,7 +31,8 @@ None.
 15. °C or mW is never assumed once the export has given another unit for that quantity.
 
 Rules 8 and 9 don't reach fit 1 of a run that was stored without its holds and last digit. Its page
-says so. A saved result stays until its windows are picked again or its run's mass is corrected, even if
+says so. A fit that was stored before holds were drawn keeps its plots, until its run's mass is
+corrected. A saved result stays until its windows are picked again or its run's mass is corrected, even if
 it has a hold near its gap, or was marked without allowing for smoothing.
 
 ## Other rules
@@ -68,6 +69,8 @@ it has a hold near its gap, or was marked without allowing for smoothing.
   of the ramp. Their lines are still shown and exported, and the reason says what's wrong with them.
 - A plot's buckets are up to 800 runs of equally many readings. The close-up has buckets of its own,
   over the readings from the start of the lower window to the end of the upper.
+- A hold's two readings are added to a plot after it's thinned. A close-up has both if the hold's
+  temperature is in its range, and otherwise any that's in range itself.
 - An export that can't be read is refused at once, and isn't kept. A row with a blank temperature or
   heat flow is skipped, but one with a number and a non-number refuses the export.
 - A row between the headings and the first reading gives the units if it has a known unit under either

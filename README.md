@@ -124,10 +124,15 @@ widest cooling, and the last on a tie. The page says which it is, as in "Heat 2 
 
 **A hold is wherever a quarter of a degree has more readings than 8 °C of the ramp,** and at least
 three. The ramp is counted at the rate that the fastest quarter of its range reaches. A hold's readings
-aren't plotted or fitted, and nor are any others within about 0.75 °C of them. The page names the holds
+aren't fitted, and nor are any others within about 0.75 °C of them. The page names the holds
 inside the ramp, to 0.1 °C. The curve takes some degrees to recover from a hold, so nothing is marked
 if one lies between the windows, or within 5 °C of the gap between picked ones. That includes a hold at
 an end of the ramp.
+
+A sharp melt can look like a hold, so **every plot that has such a hold in its range draws the lowest and
+the highest heat flow** of the readings left out with it, each at its own temperature. A hold at an end of
+the ramp isn't drawn. Nor are those of a fit that was stored before this rule, whose page says that they're
+left out.
 
 The rule takes the readings to be evenly spaced in time, and it has limits:
 - It misses a shorter stay, such as half a minute at 10 K/min, and a hold that was logged too seldom
@@ -257,6 +262,9 @@ at its word.
   ramps once.
 - A close-up is made by thinning a ramp's readings from the lower window's start to the upper's end, and
   is shown only with windows of that span. That it's replaced after a change of mass is only tested.
+- The thermogram and the close-up are also given the lowest and highest reading that were saved for each
+  hold in their range, however the ramp is thinned. Finding those two readings, and that a comparison has
+  them, are only tested.
 
 Nothing checks old data against these proofs. A result keeps what it was saved with until you pick its
 windows or correct its run's mass, so one from before the rule for suggested windows, for holds near

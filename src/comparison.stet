@@ -5,6 +5,7 @@ import server/http { Anyone, Request, Response }
 import server/verbs { Verbs }
 import ./curve { Point }
 import ./fit { Fit, FitId, RampId }
+import ./hold
 import ./layout { plain }
 import ./plot { Frame, Label }
 import ./sample { Sample }
@@ -64,7 +65,7 @@ fn ramps_of(entries: [Entry]) -> List<RampId> {
 fn body(state: State, ramps: [RampId], entries: [Entry]) -> Html {
   // Each ramp is drawn in its turn, from its own thinned points.
   claim if succeeds { Frame.curve.calls.size == ramps.size }
-  claim before Frame.curve(_, points, _) {
+  claim before Frame.curve(_, points, _, _) {
     ramps.get(Frame.curve.calls.size) is some(ramp)
       and if state.outlines_are_true() { state.is_thinned_ramp(ramp, points) }
   }
@@ -79,10 +80,11 @@ fn body(state: State, ramps: [RampId], entries: [Entry]) -> Html {
     outlines.push(state.outline(ramp))
   }
 
-  frame = Frame.around(outlines.flat_map(outline => outline))
+  held = ramps.map(ramp => held_in(ramp, entries))
+  frame = Frame.around((outlines + held).flat_map(points => points))
   var curves = List<Html>(), labels = List<Label>()
   for at, outline in outlines {
-    curves.push(frame.curve(outline, color_at(at)))
+    curves.push(frame.curve(outline, held[at], color_at(at)))
     entry = entries.first_where(it => it.ramp() == ramps[at]) else panic("each ramp is an entry's")
     words: Text = "Run {entry.id.run}: {entry.sample.name}, {wording.ramp_title(entry.fit.source)}"
     labels.push(Label { last: outline[outline.size - 1], words, color: color_at(at) })
@@ -103,6 +105,13 @@ fn body(state: State, ramps: [RampId], entries: [Entry]) -> Html {
     </table>
     {next_steps(entries.map(entry => entry.id.code()))}
     """
+}
+
+// A stored fit has no holds to draw, though a later fit of the same ramp may.
+fn held_in(ramp: RampId, entries: [Entry]) -> List<Point> {
+  entry = entries.first_where(it => it.ramp() == ramp and not it.fit.source.reaches.is_empty())
+    else return []
+  hold.drawn(entry.fit.source.reaches)
 }
 
 fn color_at(at: Size) -> Str { plot.colors[at % plot.colors.size] }

@@ -3,6 +3,7 @@
 import server/store
 import ./analysis { Analysis, Caveats, Multiple, Windows }
 import ./earlier { RunV1 }
+import ./hold { Reach }
 import ./outcome { Outcome }
 import ./ramp { Name, Segment }
 import ./sample { KelvinPerMinute, Milligrams }
@@ -35,6 +36,9 @@ pub data Source {
 
   // The mass that it was read with. One that was saved without this has the upload's.
   mass: Milligrams? = none,
+
+  // What's drawn of the holds inside it. An earlier build didn't save this.
+  reaches: List<Reach> = [],
 }
 
 pub fn Source.id(self, run: Int) -> RampId { RampId { run, stored_as: @stored_as } }

@@ -1,6 +1,7 @@
 // Finds a ramp's isothermal holds. Readings come at a steady pace, so a hold is where too many of
 // them share a temperature. README.md gives the same rule, with its limits.
-import ./curve { Celsius, Degrees }
+import ./baseline { Window }
+import ./curve { Celsius, Degrees, Point }
 
 // A hold has more readings in this band than the ramp has in `least_worth`. 10 °C worth must be
 // caught. A ramp in whole degrees that slows to a quarter of its rate has 4 °C worth, and rounding
@@ -52,6 +53,47 @@ pub fn find(temperatures: [Celsius]) -> List<Hold> {
 pub fn taking(holds: [Hold], temperature: Celsius) -> Hold? {
   next = try holds.get(holds.partition_point(hold => hold.end < temperature))
   if next.start <= temperature { next } else { none }
+}
+
+// What's drawn of the hold at `temperature`, since a sharp melt can look like one: the readings
+// with the lowest and the highest heat flow, of those that go with it.
+pub data Reach { temperature: Degrees, lowest: Point, highest: Point }
+
+pub fn reaches(holds: [Hold], points: [Point]) -> List<Reach> {
+  var found = Map<Degrees, Reach>()
+  for point in points {
+    temperature = taking(holds, point.temperature)?.temperature else continue
+    edit reach =
+      found.get_or_insert(temperature, Reach { temperature, lowest: point, highest: point })
+    if point.flow < reach.lowest.flow { reach.lowest = point }
+    if point.flow > reach.highest.flow { reach.highest = point }
+  }
+
+  found.values()
+}
+
+// The readings that a plot of `span`, or of the whole ramp, draws for its holds. A hold that's just
+// outside the span may still have one inside it.
+pub fn drawn(all: [Reach], span: Window? = none) -> List<Point> {
+  claim every reach in all {
+    if span is none or (span is some(it) and it.start <= reach.temperature <= it.end) {
+      result.has(reach.lowest) and result.has(reach.highest)
+    }
+  }
+
+  var points = List<Point>()
+  for reach in all {
+    for point in [reach.lowest, reach.highest] {
+      if is_in(span, reach.temperature) or is_in(span, point.temperature) { points.push(point) }
+    }
+  }
+
+  points
+}
+
+fn is_in(span: Window?, temperature: Degrees) -> Bool {
+  window = span else return true
+  window.start <= temperature <= window.end
 }
 
 // The positions of its first and last readings.

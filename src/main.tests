@@ -824,7 +824,8 @@ test "a hold between the windows is named, and nothing is marked across it" {
     upload_points(held_at(110))
     fit_with(usual_windows)
     expect_refusal("hold at 110 °C lies between the windows")
-    expect get("/runs/1").contains("A hold at 110 °C is left out.")
+    expect get("/runs/1")
+      .contains("A hold at 110 °C is not fitted. Its lowest and highest heat flows are drawn")
   })
 }
 
@@ -880,7 +881,7 @@ test "a ramp that slows to a quarter of its rate, or is in whole degrees, has no
 }
 
 test "a page names the first ten holds, and counts the rest" {
-  (count, ending) = each((10, "130 °C are left out."), (13, "130 °C and 3 more are left out."))
+  (count, ending) = each((10, "130 °C are not fitted."), (13, "130 °C and 3 more are not fitted."))
   var points = sweep(30, 40)
   for at in 0..count {
     points += stay(40 + 10 * at, 100) + sweep(40 + 10 * at, 50 + 10 * at)
@@ -1105,6 +1106,7 @@ test "a stored result stays, though it has a hold near its gap, until its window
     wait(1m)
     expect_usual_mark()
     expect drawn_curves(get("/runs/1")).map(curve => curve.size) == [1_490, 990]
+    expect get("/runs/1").contains("A hold at 80 °C is left out.")
     expect get("/runs/1/export").body == stored.export
 
     fit_with([50, 85, 115, 150])
@@ -1248,7 +1250,7 @@ test "a hold in one ramp stops no other ramp's mark" {
     expect_mark(1, "heat2", 100.0)
     expect_mark(2, "heat1", 90.0)
     expect cell(3, "tg_c") == "" and cell(3, "reason").contains("hold at 110 °C lies between")
-    expect get("/runs/1/fits/3").contains("A hold at 110 °C is left out.")
+    expect get("/runs/1/fits/3").contains("A hold at 110 °C is not fitted.")
     expect [1, 2].all(number => not get("/runs/1/fits/{number}").contains("hold"))
   })
 }
@@ -2317,5 +2319,15 @@ test "each plot reaches every peak and dip in its range, in a hold or not, but n
       found = pages.flat_map(page => reaches(page, temperature))
       expect found.all(reach => (reach.map(((low, high)) => high.abs() + low.abs()) else 0.0) < 1.0)
     }
+  })
+}
+
+test "the close-up has a dip that's in its range, or whose hold is, though the other isn't" {
+  (hold, dip_at, expected) = each((120.0, 120.4, true), (120.2, 119.8, true), (120.2, 120.4, false))
+  stayed = List.filled(100, point(hold, glassy(hold))) + [point(dip_at, -4.0)]
+  with_server(() => {
+    upload_points(sweep(30, 120) + stayed + sweep(121, 180))
+    fit_with([40, 70, 110, 120])
+    expect dips_to(get("/runs/1"), dip_at, -4.0) == [true, expected]
   })
 }

@@ -70,8 +70,11 @@ fn Frame.place(self, temperature: F64, flow: F64) -> Text {
   "{pixels(@x(temperature))},{pixels(@y(flow))}"
 }
 
-pub fn Frame.curve(self, points: [Point], color: Str) -> Html {
-  places = points.map(point => @place(F64(point.temperature), F64(point.flow))).join(" ")
+// `held` are the readings that stand for holds. They join the curve after it has been thinned, so
+// that none is lost to a taller neighbor.
+pub fn Frame.curve(self, points: [Point], held: [Point], color: Str) -> Html {
+  in_order = (points + held).sorted_by(point => point.temperature.units)
+  places = in_order.map(point => @place(F64(point.temperature), F64(point.flow))).join(" ")
   """
     <polyline class="curve" points="{places}" fill="none" stroke="{color}" stroke-width="1.5" stroke-linejoin="round"/>
     """

@@ -15,7 +15,7 @@ test "every point is drawn inside the plotting area" (first: Point, rest: List<P
     expect top <= frame.y(F64(point.flow)) <= bottom
   }
 
-  drawn = frame.draw("", [frame.curve(points, colors[0])])
+  drawn = frame.draw("", [frame.curve(points, [], colors[0])])
   expect not drawn.text().lower_ascii().contains("nan")
 }
 

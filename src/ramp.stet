@@ -1,7 +1,7 @@
 // Splits an export into its heats and coolings. A run that heats, cools and heats again passes each
 // temperature three times, and a window mustn't mix those passes.
 import ./curve { Degrees, Point }
-import ./hold { Hold }
+import ./hold { Hold, Reach }
 
 // A smaller turn is jitter and doesn't end a ramp, and a smaller rise or fall isn't a ramp.
 pub const least_turn: Degrees = 5
@@ -52,6 +52,8 @@ fn Segment.coldest(self) -> Degrees { min(@start, @end) }
 
 fn Segment.hottest(self) -> Degrees { max(@start, @end) }
 
+fn Segment.has_inside(self, temperature: Degrees) -> Bool { @coldest() < temperature < @hottest() }
+
 // The holds that the ramp starts or ends in. `kept` are its points, which stop short of such an end
 // and reach any other. That's so of stored ramps too, which were saved without these holds.
 pub fn Segment.end_holds(self, kept: [Point]) -> List<Degrees> {
@@ -61,9 +63,9 @@ pub fn Segment.end_holds(self, kept: [Point]) -> List<Degrees> {
   holds
 }
 
-// A ramp's points by rising temperature, without those of its holds, and the temperatures of the
-// holds that it carries on across.
-pub data Cut { segment: Segment, points: List<Point>, holds: List<Degrees> }
+// A ramp's points by rising temperature, without those of its holds, and the temperatures and
+// reaches of the holds that it carries on across.
+pub data Cut { segment: Segment, points: List<Point>, holds: List<Degrees>, reaches: List<Reach> }
 
 spec fn Cut.is_in_order_from(self, points: [Point]) -> Bool {
   (every point in @points { points.has(point) })
@@ -176,8 +178,8 @@ fn Ramps.cut(self, points: [Point], at: Size) -> Cut? {
 
   ramp = @all[at]
   holds = ramp.holds(points)
-  var kept =
-    points[ramp.first..ramp.last + 1].filter(point => hold.taking(holds, point.temperature) is none)
+  readings = points[ramp.first..ramp.last + 1]
+  var kept = readings.filter(point => hold.taking(holds, point.temperature) is none)
 
   // Of a cooling's readings at one rounded temperature, the last was really the coldest.
   if @direction is :cool { kept.reverse() }
@@ -187,8 +189,9 @@ fn Ramps.cut(self, points: [Point], at: Size) -> Cut? {
   }
 
   segment = @segment(points, at, holds)
-  inside = holds.map(it => it.temperature).filter(it => segment.coldest() < it < segment.hottest())
-  Cut { segment, points: kept, holds: inside }
+  inside = holds.map(it => it.temperature).filter(it => segment.has_inside(it))
+  reaches = hold.reaches(holds, readings).filter(it => segment.has_inside(it.temperature))
+  Cut { segment, points: kept, holds: inside, reaches }
 }
 
 // A heat is full if it's at least three quarters as wide as the widest. A narrower one may only be

@@ -58,6 +58,7 @@ fn Measured.new(take cut: Cut, readings: Readings, mass: Milligrams) -> Measured
       segment: cut.segment,
       caveats: Caveats { holds: cut.holds, last_digit: readings.last_digit },
       mass,
+      reaches: cut.reaches,
     },
     outline: thinning.thin(cut.points),
     points: cut.points,

@@ -11,6 +11,7 @@ import ./close_up
 import ./correcting
 import ./curve { Point }
 import ./fit { Fit, FitId }
+import ./hold
 import ./kept
 import ./layout { plain }
 import ./listing
@@ -59,16 +60,21 @@ fn show_fit(_: Anyone, request: Request, run: Int, number: Int) -> Response {
 
 // `page` is the path of the page that it's on.
 fn fit_section(state: State, id: FitId, page: Href) -> Html {
-  // The first plot is this fit's thinned ramp, and any other is the close-up of its windows.
+  // The first plot is this fit's thinned ramp, and any other is the close-up of its windows. Each
+  // has the fit's holds in its range.
   claim if succeeds { Frame.curve called }
-  claim before Frame.curve(_, points, _) {
+  claim before Frame.curve(_, points, held, _) {
     state.saved_fit(id) is some(saved)
       and if Frame.curve never called {
-        if state.outlines_are_true() { state.is_thinned_ramp(saved.source.id(id.run), points) }
+        held == hold.drawn(saved.source.reaches)
+          and if state.outlines_are_true() {
+            state.is_thinned_ramp(saved.source.id(id.run), points)
+          }
       } else {
         any State.close_up(_, whose, span) returned shown {
           whose == id
             and points == shown.points
+            and held == hold.drawn(saved.source.reaches, span)
             and saved.fitted is some(fitted)
             and span == close_up.span_of(fitted.windows)
         }
@@ -76,20 +82,20 @@ fn fit_section(state: State, id: FitId, page: Href) -> Html {
   }
 
   (run, fit) = (state.run(id.run), state.fit(id))
-  outline = state.outline(fit.source.id(id.run))
+  (outline, held) = (state.outline(fit.source.id(id.run)), hold.drawn(fit.source.reaches))
   body: Html = if fit.fitted is some(fitted) {
     """
       {verdict(fit, fitted)}
-      {thermogram("Thermogram", outline, fitted)}
+      {thermogram("Thermogram", outline, held, fitted)}
       {picking.form(page, fitted)}
-      {close_up_plot(state, id, fitted)}
+      {close_up_plot(state, id, fit, fitted)}
       {baseline_table(fitted)}
       <p><a href="/fits.csv?fit={id.code()}">Export these values as CSV</a></p>
       """
   } else {
     """
       <p class="verdict">Fitting… This page reloads until the baselines are ready.</p>
-      {thermogram("Thermogram", outline, none)}
+      {thermogram("Thermogram", outline, held, none)}
       """
   }
 
@@ -156,9 +162,9 @@ fn verdict(fit: Fit, fitted: Analysis) -> Html {
     """
 }
 
-fn thermogram(title: Str, points: [Point], fitted: Analysis?) -> Html {
-  frame = Frame.around(points)
-  var layers: List<Html> = [frame.curve(points, plot.colors[0])]
+fn thermogram(title: Str, points: [Point], held: [Point], fitted: Analysis?) -> Html {
+  frame = Frame.around(points + held)
+  var layers: List<Html> = [frame.curve(points, held, plot.colors[0])]
   if fitted is some(known) {
     layers.extend([frame.baselines(known), frame.transition(known, "#222222")])
   }
@@ -167,10 +173,11 @@ fn thermogram(title: Str, points: [Point], fitted: Analysis?) -> Html {
 }
 
 // A melting peak can dwarf the step, so the part from one window to the other gets its own plot.
-fn close_up_plot(state: State, id: FitId, fitted: Analysis) -> Html {
-  points = state.close_up(id, close_up.span_of(fitted.windows)).points
-  if points.size < 2 { return "" }
-  "<h2>Close-up</h2>{thermogram("Close-up of the windows", points, fitted)}"
+fn close_up_plot(state: State, id: FitId, fit: Fit, fitted: Analysis) -> Html {
+  span = close_up.span_of(fitted.windows)
+  (points, held) = (state.close_up(id, span).points, hold.drawn(fit.source.reaches, span))
+  if points.size + held.size < 2 { return "" }
+  "<h2>Close-up</h2>{thermogram("Close-up of the windows", points, held, fitted)}"
 }
 
 fn baseline_table(fitted: Analysis) -> Html {

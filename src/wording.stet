@@ -23,7 +23,7 @@ pub fn ramp_used(source: Source) -> Text {
     else return "The last full heating ramp is used, {share} It was read by an earlier version, which didn't look for holds, a narrower last heat or too few decimals. To have it read afresh, add a fit."
 
   which = "{segment.name().title()} of {segment.count}"
-  "{which} is used, from {range(segment)}, {share} {holds(source.caveats.holds)}"
+  "{which} is used, from {range(segment)}, {share} {holds(source)}"
 }
 
 pub fn ramp_title(source: Source) -> Text { source.name()?.title() else "Unnumbered heat" }
@@ -36,14 +36,20 @@ fn tenths(temperature: Degrees) -> Text {
 
 const most_holds_named = 10
 
-fn holds(temperatures: [Degrees]) -> Text {
+fn holds(source: Source) -> Text {
+  temperatures = source.caveats.holds
+  if temperatures.is_empty() { return "" }
   named = temperatures.first_items(most_holds_named).map(hold => "{plain(hold)} °C").join(", ")
-  match temperatures.size {
-    0 => ""
-    1 => "A hold at {named} is left out."
-    count if count <= most_holds_named => "Holds at {named} are left out."
-    count => "Holds at {named} and {(count - most_holds_named).with_commas()} more are left out."
+  (subject, whose): (Text, Str) = match temperatures.size {
+    1 => ("A hold at {named} is", "Its")
+    count if count <= most_holds_named => ("Holds at {named} are", "Each one's")
+    count =>
+      ("Holds at {named} and {(count - most_holds_named).with_commas()} more are", "Each one's")
   }
+
+  // A stored fit's plots don't have its holds.
+  if source.reaches.is_empty() { return "{subject} left out." }
+  "{subject} not fitted. {whose} lowest and highest heat flows are drawn, since a sharp melt can look like a hold."
 }
 
 // Says why no transition was marked.
