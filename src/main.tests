@@ -2331,3 +2331,48 @@ test "the close-up has a dip that's in its range, or whose hold is, though the o
     expect dips_to(get("/runs/1"), dip_at, -4.0) == [true, expected]
   })
 }
+
+test "a fit that's added to a stored run has today's reading of its ramp, and fit 1 keeps its own" {
+  // The earlier build read the first of these heat flows.
+  stored = EarlierRun {
+    export: heat_with(
+      "Temperature (C),Nonrev Heat Flow (W/g),Heat Flow (W/g)",
+      (own, other) => "{own.temperature},{other.flow},{own.flow}",
+    ),
+    ramp: sweep(30, 180, middle: 90.0),
+    heat: Segment { number: 1, count: 1, start: 30, end: 180 },
+    picked: Windows {
+      lower: Window { start: 40, end: 70 },
+      upper: Window { start: 125, end: 160 },
+    },
+  }
+
+  with_stored(stored, () => {
+    expect_added(add_fit("heat1"), 2)
+    expect_added(add_fit("heat1", 10, usual_windows), 3)
+    expect_mark(1, "heat1", 90.0)
+    expect_mark(2, "heat1", 100.0)
+    expect_mark(3, "heat1", 100.0)
+    expect drawn_curves(get("/compare?run=1")).size == 2
+  })
+}
+
+test "a stored fit's melt stays undrawn, but a fit that's added of that heat draws it" {
+  stored = EarlierRun {
+    export: per_gram_headings + rows_of(melting(), decimals: 9),
+    ramp: sweep(30, 180).filter(it => not (154.4 <= it.temperature <= 155.8)),
+    heat: Segment { number: 1, count: 1, start: 30, end: 180 },
+    caveats: Caveats { holds: [155.1] },
+    picked: stored_windows,
+  }
+
+  with_stored(stored, () => {
+    expect_added(add_fit("heat1", 10, [40, 70, 125, 170]), 2)
+    expect_mark(2, "heat1", 100.0)
+    expect dips_to(get("/runs/1"), 155.1, -4.33) == [false, false]
+    expect dips_to(get("/runs/1/fits/2"), 155.1, -4.33) == [true, true]
+
+    compared = get("/compare?run=1")
+    expect drawn_curves(compared).size == 1 and dips_to(compared, 155.1, -4.33) == [true]
+  })
+}
