@@ -123,6 +123,13 @@ pub fn State.add_fit(
       and (fit.rate, fit.picked, fit.multiple) == (rate, picked, multiple)
   }
 
+  // A new fit has what was just read, whatever an earlier build stored for that ramp.
+  claim if succeeds and result is some(id) and (old self).saved_fit(id) is none {
+    @saved_fit(id) is some(fit)
+      and identical(fit.source, Source { ..measured.source, stored_as: fit.source.stored_as })
+      and @ramps.row(fit.source.id(number)) == some(measured.points)
+  }
+
   // No fit that was there is changed, not even the one that's returned.
   claim every other: FitId {
     (old self).saved_fit(other) is none or identical(@saved_fit(other), (old self).saved_fit(other))
