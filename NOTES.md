@@ -105,7 +105,8 @@ it has a hold near its gap, or was marked without allowing for smoothing.
 - A comparison or a CSV has first the runs named by `fit`, and then those named by `run`, each in the
   order given.
 - A stored run's fit 1 whose heat has no number shares its ramp with no other fit, so a comparison
-  gives it a curve of its own.
+  gives it a curve of its own. So it does for a stored fit whose readings aren't those that are read today.
+  A curve has its holds drawn if any of the compared fits on it does.
 - A run can't be removed.
 - A change of mass reads each fit's ramp again, by its name and by today's rules, and fits it again in
   the background. Windows that were only suggested are suggested afresh, so they may move, and a mark

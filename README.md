@@ -103,9 +103,10 @@ Check a run's plot and its count of readings, since **these are still misread wi
 - Rows that have lost or gained a column, but still fit. With numbers under both headings they're read,
   and with a blank under one they're skipped.
 
-A stored run's ramps are read from its kept export by today's rules, both for its list and for any fit
-that you add. If that export would be refused today, the page says why, and no fit can be added. Its
-fit 1 keeps the readings that it had, until you correct its mass. If that fit gives no heat's number,
+Any fit that you add to a stored run is read from its kept export by today's rules. If that export would
+be refused today, no fit can be added, and you're told why. Its list of ramps and its other fits stay as they
+were read, until you correct its mass. Uploading the export again with the same details only gives that run,
+so **to have a misread run read afresh, upload it under another name.** If fit 1 gives no heat's number,
 it was read without the rules for holds, narrower heats and the last digit, and those don't apply even
 when you pick its windows again. The page says so, and its `ramp` in the CSV is blank.
 
@@ -238,7 +239,9 @@ at its word.
 - A fit's saved result is for the multiple, and any picked windows, that are saved with the fit.
 - A result is made from the ramp, the holds and the last digit that were saved for that fit. A fit
   always names the same ramp, and a stored ramp or thinned ramp is removed or altered only when its
-  run's mass changes. That those are the readings of the ramp that the fit names is only tested.
+  run's mass changes. A fit that's added gets the readings that were just read for it, and never
+  different ones that were stored before. That those are the readings of the ramp that the fit names is
+  only tested.
 - Fit 1 has the run's present rate, and no other fit's rate ever changes.
 - A change of mass drops all of the run's results, and each fit's ramp is always labelled with the
   present mass. That its heat flows were really worked out with that mass is only tested.

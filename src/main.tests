@@ -1117,7 +1117,7 @@ test "a stored result stays, though it has a hold near its gap, until its window
 
 fn stored_cycle() -> EarlierRun {
   EarlierRun {
-    export: per_gram_headings + rows_of(cycle()),
+    export: per_gram_headings + rows_of(cycle(), decimals: 9),
     ramp: sweep(30, 180),
     heat: Segment { number: 2, count: 2, start: 30, end: 180 },
     picked: stored_windows,

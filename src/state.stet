@@ -138,9 +138,7 @@ pub fn State.add_fit(
   var run = @run(number)
   if measured.source.mass != some(run.sample().mass) { return none }
 
-  // A stored run's first ramp isn't kept under its name.
-  first = run.fits[1].source
-  source = copy if first.name() == measured.source.name() { first } else { measured.source }
+  source = Source { ..measured.source, stored_as: @place_for(number, run.fits[1].source, measured) }
   added = run.add(Fit(source, rate, picked, multiple))
     else fail error.new(422, "A run can have {most_fits} fits at a time. Remove one first.")
 
@@ -148,6 +146,23 @@ pub fn State.add_fit(
   if not (@outlines.has(ramp) and @ramps.has(ramp)) { @keep_ramp(ramp, measured) }
   @runs.put(number, run)
   FitId { run: number, number: added }
+}
+
+// Fits of one ramp share its stored readings, unless an earlier build read other ones for it.
+fn State.place_for(self, number: Int, first: Source, measured: Measured) -> Text {
+  claim if @ramps.row(RampId { run: number, stored_as: result }) is some(stored) {
+    stored == measured.points
+  }
+
+  // A stored run's first ramp isn't kept under its name.
+  is_first = first.name() == measured.source.name()
+  var stored_as = copy if is_first { first.stored_as } else { measured.source.stored_as }
+  while @ramps.get(RampId { run: number, stored_as }) is some(points)
+      and points != measured.points {
+    stored_as += "+"
+  }
+
+  stored_as
 }
 
 // With no multiple, the fit keeps the one that it has.
