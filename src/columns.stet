@@ -26,7 +26,8 @@ pub data Columns {
   count: Size,
   names: List<Text>,  // the headings, without their spaces, punctuation or empty cells
   temperature_at: Size,
-  temperature_rank: Size = 0,  // which of the temperatures it is, if its heading doesn't say
+  temperatures: List<Size>,    // where each temperature is
+  temperature_rank: Size = 0,  // which of those is read, if its heading doesn't say
   temperature_unit: Said<TemperatureUnit>,
   flow_at: Size,
   flow_unit: Said<FlowUnit>,
@@ -60,9 +61,11 @@ pub fn FlowUnit.to_watts_per_gram(self, reading: F64, mass: Milligrams) -> F64 {
   reading * @milliwatts / if @is_per_gram { 1000.0 } else { F64(mass) }
 }
 
+// A quick test that most lines fail.
+pub fn may_be_headings(line: Str) -> Bool { line.lower_ascii().contains("temp") }
+
 // Returns the columns that this line heads, or none if it isn't a row of headings.
 pub fn Columns.headed_by(line: Str) -> Columns? {
-  if not line.lower_ascii().contains("temp") { return none }
   for separator in separators {
     row = cells(line, separator)
     headings = row.map(cell => words(cell))
@@ -76,7 +79,8 @@ pub fn Columns.headed_by(line: Str) -> Columns? {
       else continue
     if temperature_at == first_flow_at { continue }
 
-    flow_at = List.filled_by(headings.size, at => at).first_where(at => {
+    places = List.filled_by(headings.size, at => Size(at))
+    flow_at = places.first_where(at => {
       at != temperature_at and is_flow(headings[at]) and not is_last_resort(headings[at])
     }) else first_flow_at
 
@@ -85,6 +89,7 @@ pub fn Columns.headed_by(line: Str) -> Columns? {
       count: headings.size,
       names: headings.map(heading => heading.join("")).filter(name => name != ""),
       temperature_at,
+      temperatures: places.filter(at => at != flow_at and is_temperature(headings[at])),
       temperature_unit: temperature_unit_of_heading(row[temperature_at]),
       flow_at,
       flow_unit: flow_unit_of_heading(row[flow_at]),
@@ -98,15 +103,13 @@ pub fn Columns.headed_by(line: Str) -> Columns? {
 // If no temperature's heading says that it's the sample's, the line `above` may. Headings that
 // repeat the `latest` ones needn't repeat that line.
 pub fn Columns.prefer_sample(edit self, line: Str, above: Str, latest: Columns?) {
+  if @temperatures.size < 2 { return }
   (row, upper) = (cells(line, @separator), cells(above, @separator))
   if words(row[@temperature_at]).has("sample") { return }
 
-  places = List
-    .filled_by(row.size, at => at)
-    .filter(at => at != @flow_at and is_temperature(words(row[at])))
-  rank = places.find_where(at => upper.get(at) is some(cell) and words(cell).has("sample"))
+  rank = @temperatures.find_where(at => upper.get(at) is some(cell) and words(cell).has("sample"))
     else if latest is some(it) and it.names == @names { it.temperature_rank } else { 0 }
-  @temperature_at = places.get(rank) else return
+  @temperature_at = @temperatures.get(rank) else return
   @temperature_rank = rank
   @temperature_unit = temperature_unit_of_heading(row[@temperature_at])
 }
@@ -187,7 +190,7 @@ fn unit_at(row: [Text], at: Size) -> List<Text>? {
   // A % that only begins a line marks a comment, and isn't a unit.
   is_marked = at == 0 and cell.starts_with("%") and (cell != "%" or row.size == 1)
   unit = words(if is_marked { cell.trim_chars("%") } else { cell })
-  if unit_name(unit).is_empty() { none } else { unit }
+  if unit.all(word => filler.has(word)) { none } else { unit }
 }
 
 // Splits a line into trimmed cells. The notes around an export's table needn't be valid CSV, so a
@@ -203,11 +206,13 @@ pub fn cells(line: Str, separator: csv.Separator) -> List<Text> {
 
 // Turns "DSC/(mW/mg)" into ["dsc", "mw", "mg"].
 fn words(cell: Str) -> List<Text> {
-  plain = cell.lower_ascii().replace("°", " ").replace("º", " ").replace("µ", "u").replace("μ", "u")
-  plain.replace("%", " % ")
-    .split_in(punctuation)
-    .filter(word => not word.is_empty())
-    .map(word => Text(word))
+  var plain = cell.lower_ascii()
+  if not plain.is_ascii() {
+    plain = plain.replace("°", " ").replace("º", " ").replace("µ", "u").replace("μ", "u")
+  }
+
+  if plain.has('%') { plain = plain.replace("%", " % ") }
+  plain.split_in(punctuation).filter_map(word => if word.is_empty() { none } else { Text(word) })
 }
 
 fn is_temperature(heading: [Text]) -> Bool { after_temperature(heading) is not none }

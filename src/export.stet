@@ -43,9 +43,11 @@ pub fn parse(export: [u8], mass: Milligrams) -> Readings {
     if raw_line.size > max_line_bytes { fail Unreadable.long_line(line_number) }
 
     line = raw_line.trim_suffix("\r")
-    if Columns.headed_by(line) is some(found) and current?.has_row(line) != some(true) {
+    if columns.may_be_headings(line)
+        and current?.has_row(line) != some(true)
+        and Columns.headed_by(line) is some(found) {
       if edit current is some(ended) {
-        ended.pass_over(line, line_number)
+        ended.pass_over(line, columns.cells(line, ended.columns.separator), line_number)
         ended.check_nothing_was_skipped()
         precedent.add(ended.headed, ended.columns, ended.is_more_than_a_note())
       }
@@ -142,7 +144,7 @@ fn Table.read_line(edit self, line: Str, line_number: Int, mass: Milligrams) -> 
     :damaged => if @columns.has_units() { fail Unreadable.damaged_row(line_number) }
   }
 
-  @pass_over(line, line_number)
+  @pass_over(line, row, line_number)
 
   // Until the table has a reading, its headings may be only a note.
   if not is_comment and @other_separator_line is none and @has_other_separator(line, row) {
@@ -154,13 +156,13 @@ fn Table.read_line(edit self, line: Str, line_number: Int, mass: Milligrams) -> 
 }
 
 // Keeps track of the numbers in a line that gave no reading.
-fn Table.pass_over(edit self, line: Str, line_number: Int) {
-  if line.starts_with("#") or not has_two_numbers(line) { return }
+fn Table.pass_over(edit self, line: Str, row: [Text], line_number: Int) {
+  if line.starts_with("#") { return }
+  is_gap =
+    @columns.fit(row) and (@columns.have_the_same_in(row) or read_row(row, @columns) is :incomplete)
+  if (is_gap and @has_readings) or not has_two_numbers(line) { return }
   @has_skipped_numbers = true
-
-  row = columns.cells(line, @columns.separator)
-  is_gap = read_row(row, @columns) is :incomplete or @columns.have_the_same_in(row)
-  if is_gap and @columns.fit(row) { return }
+  if is_gap { return }
   @misfits = Misfits {
     first_line: @misfits?.first_line else line_number,
     are_readings: @misfits is not none or has_both_numbers(row, @columns),
