@@ -128,5 +128,21 @@ test "$(add_fit 53 'ramp=cool500000&rate=10')" = 422
 for number in $(seq 10); do test "$(add_fit 53 "ramp=heat$number&rate=10")" = 303; done
 test "$(correct 53 4)" = 303
 
+# The most readings, each with labels that have the words of headings.
+export_of 1000000 | LC_ALL=C awk -F, 'NR == 1 { print "Name,Step,Temp,DSC"; next }
+  { printf "DSC,temp,%.4f,%.5f\n", $2, $3 }' >labelled.csv
+test "$(upload labelled labelled.csv)" = 303
+eventually has_marks 54 1
+
+# About the most holds, each with a peak and a dip to draw.
+LC_ALL=C awk 'BEGIN {
+  print "Temp,DSC"
+  for (t = -270; t < 1200; t += 3) print t ",-1"
+  for (; t < 4999; t += 0.3) for (i = -2; i <= 2; i++) printf "%.1f,%d\n", t, i
+}' >holds.csv
+test "$(upload holds holds.csv)" = 303
+curl -fs "$URL/runs/55" | grep -Eq "and 12,[0-9]+ more are not fitted"
+test "$(curl -fs "$URL/compare?run=55" | grep 'class="curve"' | wc -w)" -gt 24000
+
 kill "$server"
 wait "$server"
