@@ -259,3 +259,11 @@ test "°C or mW isn't assumed after an unknown unit, or after another among the 
   units = each(",W/g", "K,", "#K,W/g")
   expect read_text("Temp,DSC\n20,1\n{units}\n21,1") fails :unclear_headings(3)
 }
+
+test "every reading is read, however each table ends its lines" {
+  table = "Program,Sample,\nTemp,Temp,DSC\n0,20.5,-5\n"
+  ends = ["\n", "\r\n", "\r", "\r\r\n"]
+  export = table.replace("\n", each(ends)) + table.replace("\n", each(ends))
+  expect read_text(export) == one_point + one_point
+  expect read_text(export + "0,x,1") fails :damaged_row(7)
+}
