@@ -57,7 +57,7 @@ A repeated upload gives the lowest-numbered run that has that export and those d
 ## Exports that it reads
 
 A table separated by commas, semicolons or tabs, in UTF-8, Latin-1 or UTF-16, of up to 32 MiB and a
-million readings. Decimal commas are fine, but thousands separators aren't. It needs a row of headings
+million readings. Lines may end in LF, CR or both. Decimal commas are fine, but thousands separators aren't. It needs a row of headings
 that has `Temperature` or `Temp`, and `Heat Flow` or `DSC`. Units go before or after those names, or
 in a row below: °C, K or °F, and µW, mW, W, mW/g, W/g or mW/mg. Any other unit, such as `%`, is refused.
 

@@ -33,16 +33,15 @@ data Reading { point: Point, last_digit: LastDigit }
 
 // An export with several segments may repeat its headings, and each table is read by its own.
 pub fn parse(export: [u8], mass: Milligrams) -> Readings {
-  text = decode(export)
+  text = with_line_feeds(decode(export))
   var points = List<Point>(), current: Table? = none, line_number = 0
   var last_digit = F64.infinity(), precedent = Precedent(), previous: Str = ""
-  for raw_line in text.split('\n') {
+  for line in text.split('\n') {
     line_number += 1
-    above = replace(edit previous, raw_line)
-    if raw_line.is_blank() { continue }
-    if raw_line.size > max_line_bytes { fail Unreadable.long_line(line_number) }
+    above = replace(edit previous, line)
+    if line.is_blank() { continue }
+    if line.size > max_line_bytes { fail Unreadable.long_line(line_number) }
 
-    line = raw_line.trim_suffix("\r")
     if columns.may_be_headings(line)
         and current?.has_row(line) != some(true)
         and Columns.headed_by(line) is some(found) {
@@ -246,6 +245,12 @@ fn decode(export: [u8]) -> Text {
       Text.from_latin1(export)
     }
   }
+}
+
+// A line may end in CR, LF or both, and a file that was converted twice has two CRs.
+fn with_line_feeds(take text: Text) -> Text {
+  if not text.has('\r') { return text }
+  text.replace("\r\r\n", "\n").replace("\r\n", "\n").replace("\r", "\n")
 }
 
 type Cell = number(F64) | blank | words
