@@ -1,7 +1,11 @@
 # Notes
 
 ## Open questions
-None.
+- Should a row be refused if it has fewer cells than the headings, but numbers under both? It's read, as
+  rule 14's ticket says. So under `Time,Temperature,Heat Flow,Purge`, a heat that has lost its times is
+  misread. Refusing it would also refuse rows that only leave off their last cells.
+- Does rule 15 cover a unit in a note, or above the headings, as in `# [K] [W/g]`? For now a unit is given
+  only in a heading, or in a cell below one.
 
 ## Rules that must always hold
 1. Each baseline is fitted only from points inside its own window.
