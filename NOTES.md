@@ -1,8 +1,8 @@
 # Notes
 
 ## Open questions
-- Should a row be refused if it has fewer cells than the headings, but numbers under both? It's read, as
-  rule 14's ticket says. So under `Time,Temperature,Heat Flow,Purge`, a heat that has lost its times is
+- Should a row be refused if it has fewer cells than the headings, but numbers under both? For now it's a
+  reading. So under `Time,Temperature,Heat Flow,Purge`, a heat that has lost its times is
   misread. Refusing it would also refuse rows that only leave off their last cells.
 - Does rule 15 cover a unit in a note, or above the headings, as in `# [K] [W/g]`? For now a unit is given
   only in a heading, or in a cell below one.

@@ -39,7 +39,8 @@ The pages' forms work from a script too:
 | `GET /compare?run=1&fit=2.3` | Up to 50 fits on one plot, here all of run 1's and fit 3 of run 2. Each ramp is drawn once |
 | `GET /fits.csv` | A row for every fit, or for those named by `run` and `fit`, or found by `q` |
 
-**Back up `DATA` before you upgrade.** A build from before the rule for smoothing can't open what this one saves.
+**Back up `DATA` before you upgrade.** A build from before the rule for smoothing can't open what this
+one saves.
 
 ## Correcting a run
 
@@ -57,9 +58,10 @@ A repeated upload gives the lowest-numbered run that has that export and those d
 ## Exports that it reads
 
 A table separated by commas, semicolons or tabs, in UTF-8, Latin-1 or UTF-16, of up to 32 MiB and a
-million readings. Lines may end in LF, CR or both. Decimal commas are fine, but thousands separators aren't. It needs a row of headings
-that has `Temperature` or `Temp`, and `Heat Flow` or `DSC`. Units go before or after those names, or
-in a row below: °C, K or °F, and µW, mW, W, mW/g, W/g or mW/mg. Any other unit, such as `%`, is refused.
+million readings. Lines may end in LF, CR or both. Decimal commas are fine, but thousands separators
+aren't. It needs a row of headings that has `Temperature` or `Temp`, and `Heat Flow` or `DSC`. Units go
+before or after those names, or in a row below: °C, K or °F, and µW, mW, W, mW/g, W/g or mW/mg. Any other
+unit, such as `%`, is refused.
 
 Headings that give no unit keep the one that the export has given, and °C or mW is assumed only if it has
 given none. If earlier tables gave different units, a repeat of the latest headings keeps theirs, whatever
@@ -262,7 +264,7 @@ at its word.
 **Proved of the plots:**
 - Thinning keeps each bucket's lowest and highest point, invents none, and leaves at most 1,600.
 - A page's thermogram is drawn from its fit's stored ramp, thinned. A comparison draws each of its fits'
-  ramps once.
+  stored ramps once.
 - A close-up is made by thinning a ramp's readings from the lower window's start to the upper's end, and
   is shown only with windows of that span. That it's replaced after a change of mass is only tested.
 - The thermogram and the close-up are also given the lowest and highest reading that were saved for each

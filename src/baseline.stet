@@ -114,6 +114,7 @@ fn neighbors_products(points: [Point], center: F64, level: F64, slope: F64) -> F
 
   var sum = 0.0, previous = 0.0
   for at, point in points {
+    // The sum has every pair so far, and `previous` is the last reading's residual.
     invariant identical(sum, products_before(at, points, center, level, slope))
     invariant if at > 0 {
       identical(previous, F64(points[at - 1].flow) - level - slope * offset(points[at - 1], center))
@@ -226,6 +227,5 @@ proof fn root_keeps_the_bound(term: F64, sum: F64, freedom: F64) {
 
   claim term.abs() <= (sum / freedom).sqrt() * freedom.sqrt() * 1.000001 + 1e-12
 
-  prove sum <= 1e37
   prove term.abs() <= 1e19
 }
