@@ -1,12 +1,5 @@
 # Notes
 
-## Open questions
-- Should a row be refused if it has fewer cells than the headings, but numbers under both? For now it's a
-  reading. So under `Time,Temperature,Heat Flow,Purge`, a heat that has lost its times is
-  misread. Refusing it would also refuse rows that only leave off their last cells.
-- Does rule 15 cover a unit in a note, or above the headings, as in `# [K] [W/g]`? For now a unit is given
-  only in a heading, or in a cell below one.
-
 ## Rules that must always hold
 1. Each baseline is fitted only from points inside its own window.
 2. A reported transition lies between the end of the lower window and the start of the upper one,
@@ -31,8 +24,10 @@
     moves no transition.
 13. An accepted correction is kept whole, even if the server restarts. The run is then shown as if I had
     uploaded it with those details and made the same fits.
-14. An accepted export loses no row that has numbers under both headings and isn't a comment.
-15. °C or mW is never assumed once the export has given another unit for that quantity.
+14. An accepted export loses no row that has numbers under both headings and isn't a comment, even if
+    the row is short.
+15. °C or mW is never assumed once the export has given another unit for that quantity. A unit is given
+    only in a heading, or in a cell below one.
 
 Rules 8 and 9 don't reach fit 1 of a run that was stored without its holds and last digit. Its page
 says so. A fit that was stored before holds were drawn keeps its plots, until its run's mass is
