@@ -21,20 +21,23 @@ pub fn sampled(noise: F64, seed: Int, shape: fn(F64) -> F64) -> List<Point> {
   points
 }
 
+// The shapes that curves are made of, in W/g. Heat that a sample takes up is plotted downward.
 pub fn drift(temperature: F64) -> F64 { -0.2 - 0.0005 * temperature }
 
-// A smooth step that's half done at `middle`, and all but over 15 degrees to either side.
-pub fn step(temperature: F64, middle: F64, height: F64) -> F64 {
-  height / (1.0 + ((middle - temperature) / 2.0).exp())
+// A smooth step that's half done at `middle`, and all but over 7.5 widths to either side.
+pub fn step(temperature: F64, middle: F64, height: F64, width: F64 = 2.0) -> F64 {
+  height / (1.0 + ((middle - temperature) / width).exp())
 }
 
-pub fn peak(temperature: F64, middle: F64, height: F64) -> F64 {
-  height * (-((temperature - middle) / 3.0).powi(2)).exp()
+const usual_peak_width = 3.0 / 2.0.sqrt()
+
+// A bell, whose width is its standard deviation.
+pub fn peak(temperature: F64, middle: F64, height: F64, width: F64 = usual_peak_width) -> F64 {
+  height * (-((temperature - middle) / width).powi(2) / 2.0).exp()
 }
 
-// A ramp as an instrument gives it: 1,501 readings from 30 to 180 °C, to six decimals, with the
-// heat that the sample takes up plotted downward.
-pub fn measured(noise: Noise, uptake: fn(F64) -> F64) -> List<Point> {
+// A ramp as an instrument gives it: 1,501 readings from 30 to 180 °C, to six decimals.
+pub fn measured(noise: Noise, shape: fn(F64) -> F64) -> List<Point> {
   var rng = random.new(if noise is :normal(_, seed) { seed } else { 0 }), points = List<Point>()
   for tenth in 300..=1_800 {
     temperature = F64(tenth) / 10.0
@@ -43,24 +46,13 @@ pub fn measured(noise: Noise, uptake: fn(F64) -> F64) -> List<Point> {
       :normal(deviation, _) => deviation * rng.normal()
     }
 
-    points.push(point(temperature, ((error - uptake(temperature)) * 1e6).round() / 1e6))
+    points.push(point(temperature, ((shape(temperature) + error) * 1e6).round() / 1e6))
   }
 
   points
 }
 
 pub type Noise = alternating | normal(deviation: F64, seed: Int)
-
-// The parts of an uptake.
-pub fn line(temperature: F64) -> F64 { -drift(temperature) }
-
-pub fn rise(temperature: F64, middle: F64, width: F64) -> F64 {
-  1.0 / (1.0 + ((middle - temperature) / width).exp())
-}
-
-pub fn bell(temperature: F64, middle: F64, width: F64) -> F64 {
-  (-((temperature - middle) / width).powi(2) / 2.0).exp()
-}
 
 // The hook that a ramp has while the instrument settles. It multiplies the rest.
 pub fn settling(temperature: F64) -> F64 { 1.0 - (-(temperature - 30.0) / 1.5).exp() }

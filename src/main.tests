@@ -11,8 +11,7 @@ import ./baseline { Window }
 import ./curve { Degrees, Point }
 import ./earlier { EarlierRun }
 import ./made_up {
-  Noise, bell, cooling, drift, glassy, line, measured, point, rise, sampled, settling, stay, step,
-  sweep,
+  Noise, cooling, drift, glassy, measured, peak, point, sampled, settling, stay, step, sweep,
 }
 import ./ramp { Segment }
 
@@ -378,9 +377,9 @@ test "the sheet has each run's fitted values, or the reason that there's no tran
 
 // Uploads a run of 10 mg at 10 K/min, and waits for its fit. Unless it's told which
 // noise to add, it tries each kind in turn.
-fn upload_measured(uptake: fn(F64) -> F64, only: Noise? = none) {
+fn upload_measured(shape: fn(F64) -> F64, only: Noise? = none) {
   noise = only else each(Noise.alternating, :normal(0.0002, 1), :normal(0.0002, 2))
-  rows = measured(noise, uptake).map(point => {
+  rows = measured(noise, shape).map(point => {
     "{F64(point.temperature).to_fixed(1)},{F64(point.flow).to_fixed(6)}"
   })
 
@@ -403,14 +402,14 @@ fn expect_no_clear_step() {
 test "a sample that only melts gets no transition, and the chemist is asked to pick the windows" {
   middle = each(130.0, 150.0)
   with_server(() => {
-    upload_measured(t => line(t) + 1.2 * bell(t, middle, 5.0))
+    upload_measured(t => drift(t) - peak(t, middle, 1.2, width: 5.0))
     expect_no_clear_step()
   })
 }
 
 test "a start-up hook and a melting peak don't make a transition between them" {
   with_server(() => {
-    upload_measured(t => (line(t) + 2.0 * bell(t, 130.0, 4.0)) * settling(t))
+    upload_measured(t => (drift(t) - peak(t, 130.0, 2.0, width: 4.0)) * settling(t))
     expect_no_clear_step()
   })
 }
@@ -423,7 +422,7 @@ fn expect_suggested_transition(expected: F64) {
 }
 
 fn aged(t: F64) -> F64 {
-  (line(t) + 0.05 * rise(t, 100.0, 1.5) + 0.12 * bell(t, 104.0, 2.0)) * settling(t)
+  (drift(t) - step(t, 100.0, 0.05, width: 1.5) - peak(t, 104.0, 0.12, width: 2.0)) * settling(t)
 }
 
 test "an aged sample's step is found, though it ends in an overshoot" {
@@ -452,8 +451,9 @@ test "a clear step is found after a hook, alone or before crystallization and me
 
   with_server(() => {
     upload_measured(t => {
-      peaks = melting.0 * bell(t, melting.1, melting.2) - crystallization * bell(t, 115.0, 4.0)
-      (line(t) + height * rise(t, middle, width) + peaks) * settling(t)
+      peaks = peak(t, melting.1, melting.0, width: melting.2)
+        - peak(t, 115.0, crystallization, width: 4.0)
+      (drift(t) - step(t, middle, height, width) - peaks) * settling(t)
     })
 
     expect_suggested_transition(middle)
@@ -463,7 +463,7 @@ test "a clear step is found after a hook, alone or before crystallization and me
 test "windows that aren't trusted as a suggestion give their transition once they're picked" {
   with_server(() => {
     // Melting shifts this baseline, so windows near the ends have a step between them.
-    upload_measured(t => line(t) + 1.2 * bell(t, 105.0, 4.0) + 0.05 * rise(t, 105.0, 2.0))
+    upload_measured(t => drift(t) - peak(t, 105.0, 1.2, width: 4.0) - step(t, 105.0, 0.05))
     expect_no_clear_step()
     expect get("/runs/1").contains("can't be trusted as baselines")
     expect column("/fits.csv", "lower_start_c") == ["45"]
@@ -867,7 +867,7 @@ test "holds at the ends spoil neither the windows that reach them nor the plot" 
 test "a ramp that slows to a quarter of its rate, or is in whole degrees, has no hold" {
   slow = List.filled_by(399, at => 160.025 + F64(at) / 40.0).map(t => point(t, glassy(t)))
   melting = (sweep(30, 160) + slow + sweep(170, 180)).map(it => {
-    point(F64(it.temperature), F64(it.flow) - 0.5 * bell(F64(it.temperature), 165.0, 2.0))
+    point(F64(it.temperature), F64(it.flow) - peak(F64(it.temperature), 165.0, 0.5, width: 2.0))
   })
 
   rounded = sweep(30, 180).map(it => point(F64(it.temperature).round(), F64(it.flow)))
@@ -1636,8 +1636,7 @@ test "a comparison and its sheet have just the fits that are named" {
 }
 
 test "a blend's two transitions share one curve, and the notebook lists both" {
-  blend =
-    measured(:normal(0.0001, 1), t => line(t) + 0.025 * (rise(t, 80.0, 2.0) + rise(t, 140.0, 2.0)))
+  blend = measured(:normal(0.0001, 1), t => drift(t) - step(t, 80.0, 0.025) - step(t, 140.0, 0.025))
   with_server(() => {
     upload_points(blend)
     fit_with([35, 60, 100, 120])

@@ -2,7 +2,7 @@
 import server/attachments
 import ./analysis { Caveats }
 import ./curve { Celsius }
-import ./made_up { bell, rise, sampled }
+import ./made_up { peak, sampled, step }
 import ./ramp { Name }
 import ./reading
 import ./run { Upload }
@@ -94,7 +94,7 @@ test "a fit keeps only a result for its own ramp, and its present windows and mu
 }
 
 test "a first fit's refusal of its windows is dropped if the chemist has since picked the same ones" {
-  refused = outcome_of(t => bell(t, 100.0, 4.0) + 0.05 * rise(t, 100.0, 2.0), none, 5)
+  refused = outcome_of(t => peak(t, 100.0, 1.0, width: 4.0) + step(t, 100.0, 0.05), none, 5)
   expect refused.fitted.verdict is :untrusted_windows
   var stored = Fit(heat, 10)
   stored.record(refused)

@@ -1,6 +1,6 @@
 import random { Rng }
 import ./analysis { Verdict }
-import ./made_up { Noise, bell, drift, line, measured, peak, point, rise, sampled, settling, step }
+import ./made_up { Noise, drift, measured, peak, point, sampled, settling, step }
 
 fn suggested_verdict(points: [Point]) -> Verdict {
   first_fit(points, analysis.usual_multiple, Caveats {}).verdict
@@ -48,7 +48,7 @@ test "the narrowest ramps get windows, even at the ends of the scale" {
 test "even around a broad step near an end, each window is at least half as wide as the gap" {
   (middle, width) = (each(60.0, 68.0, 76.0, 142.0), each(2.0, 3.0, 4.0))
   windows =
-    suggest(measured(:alternating, t => line(t) + 0.05 * rise(t, middle, width)), Caveats {})
+    suggest(measured(:alternating, t => drift(t) - step(t, middle, 0.05, width: width)), Caveats {})
 
   // Each end is rounded to a whole degree.
   least_width = (windows.upper.start - windows.lower.end).div(2, :down) - 2
@@ -81,7 +81,7 @@ fn drawn_verdict(edit rng: Rng, sample: fn(F64) -> F64) -> Verdict {
   ]
   (noise, has_hook) = (noises[rng.below(4)], rng.chance(0.7))
   suggested_verdict(
-    measured(noise, t => (line(t) + sample(t)) * if has_hook { settling(t) } else { 1.0 })
+    measured(noise, t => (drift(t) - sample(t)) * if has_hook { settling(t) } else { 1.0 })
   )
 }
 
@@ -94,7 +94,7 @@ fn Peak.draw(edit rng: Rng, middle: F64, height: F64) -> Peak {
 }
 
 fn Peak.at(self, t: F64) -> F64 {
-  @height * bell(t, @middle, if t < @middle { @lead } else { @tail })
+  peak(t, @middle, @height, width: if t < @middle { @lead } else { @tail })
 }
 
 data Step { middle: F64, height: F64, width: F64, overshoot: F64 = 0.0, delay: F64 = 4.0 }
@@ -117,7 +117,8 @@ fn Step.aged(self, edit rng: Rng, most_overshoot: F64) -> Step {
 }
 
 fn Step.at(self, t: F64) -> F64 {
-  @height * (rise(t, @middle, @width) + @overshoot * bell(t, @middle + @delay, 2.0))
+  @height
+    * (step(t, @middle, 1.0, width: @width) + peak(t, @middle + @delay, @overshoot, width: 2.0))
 }
 
 // Whether the verdict gives this step's half-height, within 0.5 °C, and its size, within 15%.
@@ -172,7 +173,7 @@ test "a step with room on both sides is always found, fresh or aged, melting or 
   glass = Step.draw(edit rng, 70.0, 105.0).aged(edit rng, each(0.0, 3.0))
   melting = each(0.0, 1.0) * uniform(edit rng, 0.1, 2.5)
   expect glass.is_given_by(
-    drawn_verdict(edit rng, t => glass.at(t) + melting * bell(t, 160.0, 4.0))
+    drawn_verdict(edit rng, t => glass.at(t) + peak(t, 160.0, melting, width: 4.0))
   )
 }
 

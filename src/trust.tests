@@ -1,6 +1,6 @@
 import math
 import ./analysis { Windows }
-import ./made_up { bell, drift, rise, sampled }
+import ./made_up { drift, peak, sampled, step }
 
 const usual = Windows {
   lower: Window { start: 50, end: 80 },
@@ -15,7 +15,7 @@ fn trusts(noise: F64, shape: fn(F64) -> F64) -> Bool {
   is_met(trial, points)
 }
 
-fn glass(t: F64) -> F64 { rise(t, 100.0, 1.0) }
+fn glass(t: F64) -> F64 { step(t, 100.0, 1.0, width: 1.0) }
 
 test "a window may ripple by twice its noise, or by 0.0003 W/g" {
   (window, direction) = (each(usual.lower, usual.upper), each(1.0, -1.0))
@@ -31,7 +31,7 @@ test "a window may ripple by twice its noise, or by 0.0003 W/g" {
 
 test "a window's point-to-point noise is its standard deviation, even on a bend" {
   bend = each(0.0, 1.0)
-  points = sampled(0.01, each(1, 2, 3), t => drift(t) + bend * bell(t, 100.0, 30.0))
+  points = sampled(0.01, each(1, 2, 3), t => drift(t) + peak(t, 100.0, bend, width: 30.0))
   line = baseline.least_squares(points) else panic("the points are at different temperatures")
   expect 0.009 < noise(points, line) < 0.011
 }
@@ -56,10 +56,11 @@ test "the curve may overshoot by four steps, and undershoot by one" {
   direction = each(1.0, -1.0)
   (middle, height, expected) =
     each((110.0, 3.9, true), (110.0, 4.1, false), (88.0, -0.9, true), (88.0, -1.1, false))
-  expect expected == trusts(0.0, t => direction * (glass(t) + height * bell(t, middle, 1.5)))
+  expect expected == trusts(0.0, t => direction * (glass(t) + peak(t, middle, height, width: 1.5)))
 }
 
 test "the curve may stay about halfway for a quarter of the 40 degrees between the windows" {
   (pause, expected) = each((9.5, true), (10.5, false))
-  expect expected == trusts(0.0, t => 0.4 * rise(t, 95.0, 0.1) + 0.6 * rise(t, 95.0 + pause, 0.1))
+  expect expected
+    == trusts(0.0, t => step(t, 95.0, 0.4, width: 0.1) + step(t, 95.0 + pause, 0.6, width: 0.1))
 }
