@@ -84,6 +84,12 @@ pub fn cooling(from: Int, to: Int, middle: F64 = 96.0) -> List<Point> {
   points
 }
 
+// A heat with its step at 90 °C, a cooling with its own at 96 °C, and a heat with one at 100 °C.
+// They have 3,753 readings in all.
+pub fn three_ramps() -> List<List<Point>> {
+  [sweep(30, 180, middle: 90.0), cooling(180, 30), sweep(30, 180)]
+}
+
 // Stays within 0.01 °C of a temperature, with the same noise and no heat flow.
 pub fn stay(temperature: Int, readings: Size) -> List<Point> {
   var rng = random.new(temperature), points = List<Point>()

@@ -12,7 +12,9 @@ import ./curve { Degrees, Point }
 import ./earlier { EarlierRun }
 import ./made_up {
   Noise, cooling, drift, glassy, measured, peak, point, sampled, settling, stay, step, sweep,
+  three_ramps,
 }
+import ./made_up_export { Unit, export_of, rows_of }
 import ./ramp { Segment }
 
 with scenarios
@@ -21,14 +23,14 @@ fn with_server(scene: fn()) { scenarios.run(main, scene) }
 
 const small_export = "Temperature,Heat Flow\n20,1\n30,2\n"
 
-// The export of a 10 mg sample, in mW.
-fn export_of(shape: fn(F64) -> F64) -> Text {
-  rows = sampled(0.0002, 1, shape).map(point => "{point.temperature},{point.flow * 10}")
-  "Temperature (°C),Heat Flow (mW)\n{rows.join("\n")}\n"
+fn sampled_export(shape: fn(F64) -> F64) -> Text {
+  export_of(sampled(0.0002, 1, shape), :milliwatts, decimals: 9)
 }
 
 // A glass transition of 0.05 W/g, which at 10 K/min is 0.3 J/(g·K).
-fn glassy_export(middle: F64 = 100.0) -> Text { export_of(t => drift(t) + step(t, middle, -0.05)) }
+fn glassy_export(middle: F64 = 100.0) -> Text {
+  sampled_export(t => drift(t) + step(t, middle, -0.05))
+}
 
 fn get(path: Str) -> Reply { anonymous().get(path) }
 
@@ -157,7 +159,7 @@ fn wait_for_fits() {
 test "a run is fitted in the background, as soon as it's uploaded" {
   with_server(() => {
     _ = upload("PS", glassy_export())
-    _ = upload("Empty pan", export_of(drift))
+    _ = upload("Empty pan", sampled_export(drift))
     expect becomes_true(1s, () => not get("/").contains("fitting…"))
     expect get("/?q=PS").contains(" °C (suggested windows)")
     expect get("/?q=pan").contains("none marked (suggested windows)")
@@ -190,7 +192,7 @@ fn number_after(page: Reply, words: Str) -> F64 {
 test "a fitted run's page draws its baselines, and marks its transition or says why not" {
   with_server(() => {
     _ = upload("PS", glassy_export())
-    _ = upload("Empty pan", export_of(drift))
+    _ = upload("Empty pan", sampled_export(drift))
     wait_for_fits()
 
     glassy = get("/runs/1")
@@ -212,7 +214,7 @@ fn pick(number: Int, ends: [Int; 4], multiple: Str = "") -> Reply {
 
 // A blend, with one transition at 60 °C and another at 140 °C.
 fn blend_export() -> Text {
-  export_of(t => drift(t) + step(t, 60.0, -0.05) + step(t, 140.0, -0.05))
+  sampled_export(t => drift(t) + step(t, 60.0, -0.05) + step(t, 140.0, -0.05))
 }
 
 const around_first = [20, 45, 75, 100]
@@ -314,7 +316,7 @@ test "a comparison draws each chosen run once, with its own transition" {
     _ = upload("PS", glassy_export(100.0))
     _ = upload("PET", glassy_export(75.0))
     _ = upload("PLA", glassy_export(60.0), heating_rate: "20")
-    _ = upload("Empty pan", export_of(drift))
+    _ = upload("Empty pan", sampled_export(drift))
     wait_for_fits()
 
     compared = get("/compare?run=3&run=1&run=4&run=3")
@@ -341,7 +343,7 @@ fn column(path: Str, heading: Str) -> List<Text> {
 test "the sheet has each run's fitted values, or the reason that there's no transition" {
   with_server(() => {
     _ = upload("PS", glassy_export(), mass: "5", heating_rate: "20")
-    _ = upload("=1+1, empty", export_of(drift))
+    _ = upload("=1+1, empty", sampled_export(drift))
     _ = upload("Short", small_export)
     _ = pick(1, [40, 75, 125, 170])
     wait_for_fits()
@@ -375,16 +377,9 @@ test "the sheet has each run's fitted values, or the reason that there's no tran
   })
 }
 
-// Uploads a run of 10 mg at 10 K/min, and waits for its fit. Unless it's told which
-// noise to add, it tries each kind in turn.
-fn upload_measured(shape: fn(F64) -> F64, only: Noise? = none) {
-  noise = only else each(Noise.alternating, :normal(0.0002, 1), :normal(0.0002, 2))
-  rows = measured(noise, shape).map(point => {
-    "{F64(point.temperature).to_fixed(1)},{F64(point.flow).to_fixed(6)}"
-  })
-
-  expect upload("Sample", "Temperature (°C),Heat Flow (W/g)\n{rows.join("\n")}\n").status() == 303
-  wait_for_fits()
+// A test that calls this runs once with each kind.
+fn each_noise() -> Noise {
+  each(Noise.alternating, :normal(0.0002, 1), :normal(0.0002, 2))
 }
 
 fn expect_no_clear_step() {
@@ -402,14 +397,16 @@ fn expect_no_clear_step() {
 test "a sample that only melts gets no transition, and the chemist is asked to pick the windows" {
   middle = each(130.0, 150.0)
   with_server(() => {
-    upload_measured(t => drift(t) - peak(t, middle, 1.2, width: 5.0))
+    upload_points(measured(each_noise(), t => drift(t) - peak(t, middle, 1.2, width: 5.0)))
     expect_no_clear_step()
   })
 }
 
 test "a start-up hook and a melting peak don't make a transition between them" {
   with_server(() => {
-    upload_measured(t => (drift(t) - peak(t, 130.0, 2.0, width: 4.0)) * settling(t))
+    upload_points(
+      measured(each_noise(), t => (drift(t) - peak(t, 130.0, 2.0, width: 4.0)) * settling(t))
+    )
     expect_no_clear_step()
   })
 }
@@ -427,14 +424,14 @@ fn aged(t: F64) -> F64 {
 
 test "an aged sample's step is found, though it ends in an overshoot" {
   with_server(() => {
-    upload_measured(aged)
+    upload_points(measured(each_noise(), aged))
     expect_suggested_transition(99.2)
   })
 }
 
 test "an aged sample's picked windows give its half-height and its change in heat capacity" {
   with_server(() => {
-    upload_measured(aged, :alternating)
+    upload_points(measured(:alternating, aged))
     _ = pick(1, [55, 85, 120, 150])
     wait_for_fits()
     expect get("/runs/1").contains("Glass transition at 99.19 °C")
@@ -450,11 +447,11 @@ test "a clear step is found after a hook, alone or before crystallization and me
   )
 
   with_server(() => {
-    upload_measured(t => {
+    upload_points(measured(each_noise(), t => {
       peaks = peak(t, melting.1, melting.0, width: melting.2)
         - peak(t, 115.0, crystallization, width: 4.0)
       (drift(t) - step(t, middle, height, width) - peaks) * settling(t)
-    })
+    }))
 
     expect_suggested_transition(middle)
   })
@@ -463,7 +460,9 @@ test "a clear step is found after a hook, alone or before crystallization and me
 test "windows that aren't trusted as a suggestion give their transition once they're picked" {
   with_server(() => {
     // Melting shifts this baseline, so windows near the ends have a step between them.
-    upload_measured(t => drift(t) - peak(t, 105.0, 1.2, width: 4.0) - step(t, 105.0, 0.05))
+    upload_points(
+      measured(each_noise(), t => drift(t) - peak(t, 105.0, 1.2, width: 4.0) - step(t, 105.0, 0.05))
+    )
     expect_no_clear_step()
     expect get("/runs/1").contains("can't be trusted as baselines")
     expect column("/fits.csv", "lower_start_c") == ["45"]
@@ -482,7 +481,7 @@ test "windows that aren't trusted as a suggestion give their transition once the
 test "a curve that passes halfway and falls back isn't said never to have passed it" {
   with_server(() => {
     // The step itself comes after the last reading between the windows.
-    _ = upload("PS", export_of(t => if 80.0 <= t <= 90.0 or t > 120.1 { 0.05 } else { 0.0 }))
+    _ = upload("PS", sampled_export(t => if 80.0 <= t <= 90.0 or t > 120.1 { 0.05 } else { 0.0 }))
     _ = pick(1, [40, 75, 120, 160])
     wait_for_fits()
     expect column("/fits.csv", "reason") == [
@@ -780,14 +779,8 @@ test "windows around just two readings still get a close-up" {
   })
 }
 
-fn rows_of(points: [Point], decimals: Size = 6) -> Text {
-  points.map(it => "{it.temperature},{F64(it.flow).to_fixed(decimals)}\n").join("")
-}
-
-const per_gram_headings = "Temperature (°C),Heat Flow (W/g)\n"
-
 fn upload_points(points: [Point], decimals: Size = 6) {
-  expect upload("Sample", per_gram_headings + rows_of(points, decimals)).status() == 303
+  expect upload("Sample", export_of(points, decimals: decimals)).status() == 303
   wait_for_fits()
 }
 
@@ -1012,7 +1005,7 @@ test "a heat flow in percent is refused" {
 test "readings that change separator are refused, with the line" {
   rest = rows_of(sweep(180, 30) + sweep(30, 180, middle: 120.0)).replace(",", ";")
   with_server(() => {
-    refused = upload("PS", per_gram_headings + rows_of(sweep(30, 180)) + rest)
+    refused = upload("PS", export_of(sweep(30, 180)) + rest)
     expect refused.status() == 422 and refused.contains("Line 1503 of the export")
     expect linked_runs(get("/")).is_empty()
   })
@@ -1020,8 +1013,7 @@ test "readings that change separator are refused, with the line" {
 
 test "an export that only cools is fitted, but one that stays put is refused" {
   with_server(() => {
-    expect upload("PS", per_gram_headings + rows_of(cooling(180, 30)), heating_rate: "20").status()
-      == 303
+    expect upload("PS", export_of(cooling(180, 30)), heating_rate: "20").status() == 303
     wait_for_fits()
     expect (exported("tg_c") - 96.0).abs() <= 0.3
       and (exported("delta_cp_j_per_g_k") - 0.3).abs() <= 0.01
@@ -1029,16 +1021,15 @@ test "an export that only cools is fitted, but one that stays put is refused" {
     expect shown.contains("cooled at 20 K/min")
       and shown.contains("Cool 1 of 1 is used, from 180 to 30 °C")
 
-    expect upload("PS", per_gram_headings + rows_of(stay(30, 1_000))).status() == 422
+    expect upload("PS", export_of(stay(30, 1_000))).status() == 422
   })
 }
 
-// The heats have their steps at 90 and 100 °C, and the cooling has its own at 96 °C.
-fn cycle_with(cool: [Point]) -> List<Point> {
-  sweep(30, 180, middle: 90.0) + stay(180, 1_000) + cool + sweep(30, 180)
+// The three ramps with a hold before the cooling, for which another may stand in.
+fn cycle(cool: List<Point>? = none) -> List<Point> {
+  ramps = three_ramps()
+  ramps[0] + stay(180, 1_000) + (cool else ramps[1]) + ramps[2]
 }
-
-fn cycle() -> List<Point> { cycle_with(cooling(180, 30)) }
 
 const cycle_ramps: List<Text> = [
   "Heat 1, from 30 to 180 °C",
@@ -1095,7 +1086,7 @@ const stored_windows = Windows {
 
 test "a stored result stays, though it has a hold near its gap, until its windows are picked again" {
   stored = EarlierRun {
-    export: per_gram_headings + rows_of(held_at(80)),
+    export: export_of(held_at(80)),
     ramp: sweep(30, 180).filter(it => (it.temperature - 80).abs() > 0.5),
     heat: Segment { number: 1, count: 1, start: 30, end: 180 },
     caveats: Caveats { holds: [80] },
@@ -1117,7 +1108,7 @@ test "a stored result stays, though it has a hold near its gap, until its window
 
 fn stored_cycle() -> EarlierRun {
   EarlierRun {
-    export: per_gram_headings + rows_of(cycle(), decimals: 9),
+    export: export_of(cycle(), decimals: 9),
     ramp: sweep(30, 180),
     heat: Segment { number: 2, count: 2, start: 30, end: 180 },
     picked: stored_windows,
@@ -1243,7 +1234,7 @@ test "each ramp of a run can have a fit, at a rate of its own" {
 
 test "a hold in one ramp stops no other ramp's mark" {
   with_server(() => {
-    upload_points(cycle_with(cooling(180, 110) + stay(110, 1_000) + cooling(110, 30)[1..]))
+    upload_points(cycle(cooling(180, 110) + stay(110, 1_000) + cooling(110, 30)[1..]))
     fit_with(wide_windows)
     expect_added(add_fit("heat1", 10, wide_windows), 2)
     expect_added(add_fit("cool1", 20, wide_windows), 3)
@@ -1353,7 +1344,7 @@ test "a stored run opens as fit 1 of its heat, and its other ramps can be fitted
 test "a stored fit whose heat has no number keeps its readings, and a new fit is read afresh" {
   points = held_at(70)
   stored = EarlierRun {
-    export: per_gram_headings + rows_of(points),
+    export: export_of(points),
     ramp: points.sorted_by(it => it.temperature.units),
     heat: none,
     picked: stored_windows,
@@ -1431,7 +1422,7 @@ fn legs_export() -> Text {
     point(F64(temperature), if temperature < leg.rises_at { 0.0 } else { F64(leg.step) })
   }))
 
-  milliwatts_of(points)
+  export_of(points, :milliwatts)
 }
 
 fn upload_legs() {
@@ -1685,15 +1676,7 @@ fn expect_corrected(number: Int, name: Str, mass: Str = "10", heating_rate: Str 
   expect reply.status() == 303 and reply.header("location") == "/runs/{number}"
 }
 
-// The export of a 10 mg sample, in mW.
-fn milliwatts_of(points: [Point]) -> Text {
-  rows = rows_of(points.map(it => Point { ..it, flow: it.flow * 10 }), decimals: 5)
-  "Temperature (°C),Heat Flow (mW)\n{rows}"
-}
-
-fn polystyrene() -> Text {
-  milliwatts_of(sweep(30, 180, middle: 90.0) + cooling(180, 30) + sweep(30, 180))
-}
+fn polystyrene() -> Text { export_of(three_ramps().flat_map(ramp => ramp), :milliwatts) }
 
 // Fit 1 is of the second heat, and fit 2 of the cooling.
 fn upload_mistyped() {
@@ -1879,7 +1862,7 @@ test "a change of mass leaves the heat flows of an export that's per gram" {
 
 test "a stored run's result stays through a new name and rate, and is made afresh for a new mass" {
   stored = EarlierRun {
-    export: milliwatts_of(held_at(80)),
+    export: export_of(held_at(80), :milliwatts),
     ramp: sweep(30, 180).filter(it => (it.temperature - 80).abs() > 0.5),
     heat: Segment { number: 1, count: 1, start: 30, end: 180 },
     caveats: Caveats { holds: [80] },
@@ -1900,9 +1883,9 @@ test "a stored run's result stays through a new name and rate, and is made afres
 
 test "a stored run that can't be read again keeps its mass, but takes a new name and rate" {
   (export, heat, why) = each<(Text, Size?, Text)>(
-    (milliwatts_of(sweep(30, 180)), none, "didn't give its heat's number"),
+    (export_of(sweep(30, 180), :milliwatts), none, "didn't give its heat's number"),
     ("Temperature,Heat Flow (%)\n{rows_of(sweep(30, 180))}", some(1), "The heat flow must be in"),
-    (milliwatts_of(sweep(30, 180)), some(2), "The run has no Heat 2."),
+    (export_of(sweep(30, 180), :milliwatts), some(2), "The run has no Heat 2."),
   )
 
   stored = EarlierRun {
@@ -2077,16 +2060,11 @@ test "whatever fails, an accepted correction is kept whole, and any other is who
   })
 }
 
-// An export's rows of `points`, in mW for a sample of 10 mg, with `opening` before each.
-fn rows_opening(opening: Str, points: [Point]) -> Text {
-  points.map(it => "{opening}{it.temperature},{F64(it.flow * 10).to_fixed(5)}\n").join("")
-}
-
-fn three_ramps(headings: Str, openings: [Str; 3]) -> Text {
-  "{headings}\n"
-    + rows_opening(openings[0], sweep(30, 180, middle: 90.0))
-    + rows_opening(openings[1], cooling(180, 30))
-    + rows_opening(openings[2], sweep(30, 180))
+// The three ramps in mW, each with its own cells at the start of its rows.
+fn labelled(headings: Str, openings: [Str; 3]) -> Text {
+  var export: Text = "{headings}\n"
+  for at, ramp in three_ramps() { export += rows_of(ramp, :milliwatts, opening: openings[at]) }
+  export
 }
 
 fn expect_second_heat(export: Str) {
@@ -2110,17 +2088,17 @@ test "a heat is read though its rows' labels have the words of headings" {
   )
 
   with_server(() => {
-    expect_second_heat(three_ramps("Sample,Step,Temperature (C),Heat Flow (mW)", openings))
+    expect_second_heat(labelled("Sample,Step,Temperature (C),Heat Flow (mW)", openings))
   })
 }
 
 test "a heat whose rows have fewer or more cells than the headings is refused, with its line" {
-  untimed = three_ramps("Time (min),Temperature (C),Heat Flow (mW)", ["0.5,", "15.5,", ""])
+  untimed = labelled("Time (min),Temperature (C),Heat Flow (mW)", ["0.5,", "15.5,", ""])
   (export, line_number) = each(
     (untimed, 2_254),
     (untimed.replace("\n30.0000,", "\nT (C),HF (mW)\n30.0000,"), 2_255),
     (
-      three_ramps("Step,Temperature (C),Heat Flow (mW)", [
+      labelled("Step,Temperature (C),Heat Flow (mW)", [
         "Heat,",
         "Cool,",
         "Reheat, 10 K/min, nitrogen,",
@@ -2178,19 +2156,18 @@ test "a step that only smoothed noise makes isn't marked, and the page says why"
 }
 
 // The three ramps, each under its own headings. The heats are in W/g.
-fn reheaded(headings: [Str; 3], zero: Degrees = 0, cooling_scale: Int = 1) -> Text {
-  cooled = cooling(180, 30).map(it => Point { ..it, flow: it.flow * cooling_scale })
-  ramps = [sweep(30, 180, middle: 90.0), cooled, sweep(30, 180)]
+fn reheaded(headings: [Str; 3], zero: Degrees = 0, cooling_unit: Unit = :per_gram) -> Text {
   var export = ""
-  for at, ramp in ramps {
-    rows = rows_of(ramp.map(it => Point { ..it, temperature: it.temperature + zero }))
-    export += headings[at] + if headings[at].starts_with("Time") { timed(rows) } else { rows }
+  for at, ramp in three_ramps() {
+    export += headings[at] + rows_of(
+      ramp.map(it => Point { ..it, temperature: it.temperature + zero }),
+      if at == 1 { cooling_unit } else { :per_gram },
+      opening: if headings[at].starts_with("Time") { "0," } else { "" },
+    )
   }
 
   export
 }
-
-fn timed(rows: Str) -> Text { rows.lines().map(row => "0,{row}\n").join("") }
 
 const bare_headings = "Temperature,Heat Flow\n"
 
@@ -2209,7 +2186,7 @@ test "repeated headings keep their units, with a space or a comma more, or after
 test "headings with no unit are refused, with their line, after tables in different units" {
   export = reheaded(
     ["{bare_headings}°C,W/g\n", "Time,{bare_headings}min,°C,mW\n", bare_headings],
-    cooling_scale: 10,
+    cooling_unit: :milliwatts,
   )
 
   with_server(() => expect_refused_at(export, 2_257))
@@ -2257,7 +2234,7 @@ fn melting() -> List<Point> {
 
 test "a sharp melt that's taken for a hold is drawn, and isn't fitted" {
   with_server(() => {
-    expect upload("PS", milliwatts_of(melting())).status() == 303
+    expect upload("PS", export_of(melting(), :milliwatts)).status() == 303
     fit_with([40, 70, 125, 170])
     expect dips_to(get("/runs/1"), 155.1, -4.33) == [true, true]
     expect dips_to(get("/compare?run=1"), 155.1, -4.33) == [true]
@@ -2358,7 +2335,7 @@ test "a fit that's added to a stored run has today's reading of its ramp, and fi
 
 test "a stored fit's melt stays undrawn, but a fit that's added of that heat draws it" {
   stored = EarlierRun {
-    export: per_gram_headings + rows_of(melting(), decimals: 9),
+    export: export_of(melting(), decimals: 9),
     ramp: sweep(30, 180).filter(it => not (154.4 <= it.temperature <= 155.8)),
     heat: Segment { number: 1, count: 1, start: 30, end: 180 },
     caveats: Caveats { holds: [155.1] },
