@@ -411,13 +411,6 @@ test "a start-up hook and a melting peak don't make a transition between them" {
   })
 }
 
-fn expect_suggested_transition(expected: F64) {
-  expect column("/fits.csv", "windows") == ["suggested"]
-  expect column("/fits.csv", "tg_c")[0].to_float() is some(found)
-    and (found - expected).abs() <= 0.5
-  expect (number_after(get("/runs/1"), "Glass transition at") - expected).abs() <= 0.5
-}
-
 fn aged(t: F64) -> F64 {
   (drift(t) - step(t, 100.0, 0.05, width: 1.5) - peak(t, 104.0, 0.12, width: 2.0)) * settling(t)
 }
@@ -425,7 +418,8 @@ fn aged(t: F64) -> F64 {
 test "an aged sample's step is found, though it ends in an overshoot" {
   with_server(() => {
     upload_points(measured(each_noise(), aged))
-    expect_suggested_transition(99.2)
+    expect column("/fits.csv", "windows") == ["suggested"]
+    expect_only_mark(temperature: 99.2)
   })
 }
 
@@ -453,7 +447,8 @@ test "a clear step is found after a hook, alone or before crystallization and me
       (drift(t) - step(t, middle, height, width) - peaks) * settling(t)
     }))
 
-    expect_suggested_transition(middle)
+    expect column("/fits.csv", "windows") == ["suggested"]
+    expect_only_mark(temperature: middle, change: 6.0 * height)
   })
 }
 
@@ -795,12 +790,6 @@ fn exported(heading: Str) -> F64 {
   column("/fits.csv", heading)[0].to_float() else panic("the sheet has no number there")
 }
 
-fn expect_usual_mark() {
-  expect column("/fits.csv", "reason") == [""]
-  expect (exported("tg_c") - 100.0).abs() <= 0.3
-  expect (exported("delta_cp_j_per_g_k") - 0.3).abs() < 0.005
-}
-
 fn expect_refusal(words: Str) {
   expect column("/fits.csv", "tg_c") == [""]
   expect column("/fits.csv", "reason")[0].contains(words)
@@ -826,7 +815,7 @@ test "a hold inside a window gives it no readings" {
   with_server(() => {
     upload_points(held_at(70))
     fit_with(usual_windows)
-    expect_usual_mark()
+    expect_only_mark()
     expect 330.0 <= exported("lower_readings") <= 352.0
   })
 }
@@ -852,7 +841,7 @@ test "holds at the ends spoil neither the windows that reach them nor the plot" 
   with_server(() => {
     upload_points(stay(30, 144_000) + sweep(30, 180) + stay(180, 300))
     fit_with([30, 85, 115, 180])
-    expect_usual_mark()
+    expect_only_mark()
     expect drawn_curves(get("/runs/1"))[0].size >= 1_479
   })
 }
@@ -868,7 +857,7 @@ test "a ramp that slows to a quarter of its rate, or is in whole degrees, has no
   with_server(() => {
     upload_points(points)
     fit_with(usual_windows)
-    expect_usual_mark()
+    expect_only_mark()
     expect get("/runs/1").contains(readings) and not get("/runs/1").contains("hold")
   })
 }
@@ -895,7 +884,7 @@ test "wherever a hold is, the first fit marks the step from one side of it, or s
     if (hold - 100).abs() < 12 {
       expect_refusal("hold at {hold} °C lies between the windows")
     } else {
-      expect_usual_mark()
+      expect_only_mark()
       expect not (exported("lower_end_c") <= F64(hold) <= exported("upper_start_c"))
     }
   })
@@ -904,7 +893,7 @@ test "wherever a hold is, the first fit marks the step from one side of it, or s
 test "a narrower second heat is the one that's used, and the page says so" {
   with_server(() => {
     upload_points(sweep(30, 300, middle: 60.0) + sweep(300, 30)[1..] + sweep(30, 180)[1..])
-    expect_usual_mark()
+    expect_only_mark("heat2")
     expect get("/runs/1").contains("Heat 2 of 2 is used, from 30 to 180 °C")
   })
 }
@@ -912,7 +901,7 @@ test "a narrower second heat is the one that's used, and the page says so" {
 test "a return to room temperature counts as a heat, but isn't used" {
   with_server(() => {
     upload_points(sweep(-80, 200) + sweep(200, -80)[1..] + sweep(-80, 25)[1..])
-    expect_usual_mark()
+    expect_only_mark()
     expect get("/runs/1").contains("Heat 1 of 2 is used, from -80 to 200 °C")
   })
 }
@@ -934,7 +923,7 @@ test "a real step is marked in an export with three decimals" {
   with_server(() => {
     upload_points(sweep(30, 180), decimals: 3)
     fit_with(usual_windows)
-    expect_usual_mark()
+    expect_only_mark()
   })
 }
 
@@ -990,7 +979,7 @@ test "units that come before their columns' names are read" {
   with_server(() => {
     expect upload("PS", "(K) Temperature,(W/g) Heat Flow\n{rows_of(rows)}").status() == 303
     wait_for_fits()
-    expect_usual_mark()
+    expect_only_mark()
   })
 }
 
@@ -1095,7 +1084,7 @@ test "a stored result stays, though it has a hold near its gap, until its window
 
   with_stored(stored, () => {
     wait(1m)
-    expect_usual_mark()
+    expect_only_mark()
     expect drawn_curves(get("/runs/1")).map(curve => curve.size) == [1_490, 990]
     expect get("/runs/1").contains("A hold at 80 °C is left out.")
     expect get("/runs/1/export").body == stored.export
@@ -1120,7 +1109,7 @@ test "a stored run's ramps are listed, both before and after the list is saved" 
     expect listed_ramps() == cycle_ramps
     wait(1m)
     expect listed_ramps() == cycle_ramps
-    expect_usual_mark()
+    expect_only_mark("heat2")
   })
 }
 
@@ -1141,7 +1130,7 @@ test "a stored run whose export would be refused today keeps its result, and its
 
   why = "The heat flow must be in µW,"
   with_stored(stored, () => {
-    expect_usual_mark()
+    expect_only_mark(ramp: "")
     expect get("/runs/1").contains("so no fit can be added. {why}") and listed_ramps().is_empty()
     refused = add_fit("heat1")
     expect refused.status() == 422 and refused.contains(why)
@@ -1178,13 +1167,25 @@ fn is_near(shown: Str, expected: F64, tolerance: F64) -> Bool {
   shown.to_float() is some(value) and (value - expected).abs() <= tolerance
 }
 
+// Waits for a fit of run 1, and expects the sheet and its pages to give this transition and ΔCp.
 fn expect_mark(number: Int, ramp: Str, temperature: F64, change: F64 = 0.3) {
   wait_for_fits()
-  expect cell(number, "ramp") == ramp and is_near(cell(number, "tg_c"), temperature, 0.3)
-  expect is_near(cell(number, "delta_cp_j_per_g_k"), change, 0.01)
-  shown = get("/runs/1/fits/{number}")
-  expect (number_after(shown, "Glass transition at") - temperature).abs() <= 0.3
-  expect (number_after(shown, "heat capacity of") - change).abs() <= 0.01
+  expect cell(number, "ramp") == ramp and cell(number, "reason") == ""
+  expect is_near(cell(number, "tg_c"), temperature, 0.3)
+  expect is_near(cell(number, "delta_cp_j_per_g_k"), change, 0.005)
+
+  var pages: List<Reply> = [get("/runs/1/fits/{number}")]
+  if number == 1 { pages.push(get("/runs/1")) }
+  for page in pages {
+    expect (number_after(page, "Glass transition at") - temperature).abs() <= 0.3
+    expect (number_after(page, "heat capacity of") - change).abs() <= 0.005
+  }
+}
+
+// The same, of a notebook that has just one fit, whose result is there already.
+fn expect_only_mark(ramp: Str = "heat1", temperature: F64 = 100.0, change: F64 = 0.3) {
+  expect column("/fits.csv", "status") == ["transition"]
+  expect_mark(1, ramp, temperature, change)
 }
 
 fn sheet_rows(path: Str = "/fits.csv") -> List<Text> {
@@ -1920,7 +1921,7 @@ test "a stored run whose export is refused only with its old mass gets its ramps
     expect_corrected(1, "PS", mass: "1000")
     wait(1m)
     expect listed_ramps() == ["Heat 1, from 30 to 180 °C"]
-    expect_usual_mark()
+    expect_only_mark()
   })
 }
 
@@ -2238,7 +2239,7 @@ test "a sharp melt that's taken for a hold is drawn, and isn't fitted" {
     fit_with([40, 70, 125, 170])
     expect dips_to(get("/runs/1"), 155.1, -4.33) == [true, true]
     expect dips_to(get("/compare?run=1"), 155.1, -4.33) == [true]
-    expect_usual_mark()
+    expect_only_mark()
     expect exported("upper_readings") == 436.0
 
     fit_with([40, 70, 125, 145])
