@@ -16,6 +16,7 @@ import ./made_up {
 }
 import ./made_up_export { Unit, export_of, rows_of }
 import ./ramp { Segment }
+import ./scenes/drawn { dips_to, drawn_curves, labels, leaves_zero_for, marks, pieces, reaches }
 
 with scenarios
 
@@ -115,9 +116,7 @@ test "a one-reading spike in a long run reaches the top of the plot" {
   with_server(() => {
     rows = List.filled_by(5_000, at => "{F64(at) / 20.0},{if at == 3_210 { 9 } else { at % 2 }}")
     _ = upload("PS", "Temperature,Heat Flow\n{rows.join("\n")}")
-
-    // With its margin, the plot's highest point is 42.2 pixels down.
-    expect get("/runs/1").body.contains(",42.2 ")
+    expect drawn_curves(get("/runs/1"))[0].any(place => place.is_at(160.5, 0.9))
   })
 }
 
@@ -485,16 +484,6 @@ test "a curve that passes halfway and falls back isn't said never to have passed
   })
 }
 
-// Returns the places, in pixels, that each curve on a page is drawn through.
-fn drawn_curves(page: Reply) -> List<List<(F64, F64)>> {
-  page.body.split_text(`class="curve" points="`).list()[1..].map(rest => {
-    rest.cut('"').0.words().map(place => {
-      (x, y) = place.cut(',')
-      (x.to_float() else panic("x is a number"), y?.to_float() else panic("y is a number"))
-    })
-  })
-}
-
 // 8,000 readings from 0 °C, 40 to a degree, so each bucket of the whole ramp has 10.
 fn long_export(flow_at: fn(Size) -> Int) -> Text {
   rows = List.filled_by(8_000, at => "{F64(at) / 40.0},{flow_at(at)}")
@@ -514,9 +503,8 @@ test "each page draws every bucket's highest and lowest reading, in its place" {
     for path in ["/runs/1", "/compare?run=1"] {
       drawn = drawn_curves(get(path))[0]
       expect drawn.size == 1_600
-      for at, (x, y) in drawn {
-        expect (x - (91.84 + 784.31 * F64(at) / 1_599.0)).abs() < 0.06
-        expect y == if at % 2 == 0 { 42.2 } else { 369.8 }
+      for at, place in drawn {
+        expect place.is_at(F64(2 + 5 * at) / 40.0, if at % 2 == 0 { 0.9 } else { -0.9 })
       }
     }
   })
@@ -526,9 +514,9 @@ test "a comparison's plot has room for every run's peaks and dips" {
   with_server(() => {
     _ = upload("Peak", long_export(at => if at == 3_333 { 9 } else { 0 }))
     _ = upload("Dip", long_export(at => if at == 5_555 { -9 } else { 0 }))
-    heights = drawn_curves(get("/compare?run=2&run=1"))
-      .map(curve => curve.map(it => it.1).filter(y => y != 206.0))
-    expect heights == [[369.8], [42.2]]
+    expect drawn_curves(get("/compare?run=2&run=1")) is [dipping, peaking]
+      and leaves_zero_for(dipping, [-0.9])
+      and leaves_zero_for(peaking, [0.9])
   })
 }
 
@@ -546,10 +534,9 @@ test "the close-up keeps a peak or a dip at its edge, beside a larger one that's
     _ = pick(1, [100, 105, 115, 120])
     wait_for_fits()
 
-    // With its margins, a plot's points are from 42.2 to 369.8 pixels down, and end at 876.2
-    // across.
     close_up = drawn_curves(get("/runs/1"))[1]
-    expect close_up.last() == some((876.2, if sign > 0 { 42.2 } else { 369.8 }))
+    expect close_up.last() is some(edge) and edge.is_at(120.0, 0.5 * F64(sign))
+    expect leaves_zero_for(close_up, [0.5 * F64(sign)])
   })
 }
 
@@ -564,9 +551,9 @@ test "the close-up tells apart peaks and dips that the whole plot draws as one" 
     _ = pick(1, [100, 105, 115, 119])
     wait_for_fits()
 
-    heights =
-      drawn_curves(get("/runs/1")).map(curve => curve.map(it => it.1).filter(y => y != 206.0))
-    expect heights == [[42.2, 369.8], [42.2, 369.8, 42.2, 369.8]]
+    expect drawn_curves(get("/runs/1")) is [whole, close_up]
+      and leaves_zero_for(whole, [0.9, -0.9])
+      and leaves_zero_for(close_up, [0.9, -0.9, 0.9, -0.9])
   })
 }
 
@@ -621,7 +608,7 @@ fn expect_notebook(model: [ModelRun]) {
   // Both plots leave the lower baseline where this run does. Picked windows span the whole ramp.
   for at, run in model {
     curves = drawn_curves(get("/runs/{at + 1}"))
-    expect curves[0].count(place => place.1 == 369.8) == (run.polymer.rises_at - 20) / 5
+    expect curves[0].count(place => place.has_flow(0.0)) == (run.polymer.rises_at - 20) / 5
     expect curves.size == 2 and (run.choice is none or curves[1] == curves[0])
   }
 }
@@ -1475,7 +1462,7 @@ fn expect_fits(model: Map<Int, ModelFit>, mass: Mass = :usual) {
 
     // Both plots leave the lower baseline where this ramp does. Picked windows span all of it.
     curves = drawn_curves(get("/runs/1/fits/{number}"))
-    expect curves[0].count(place => place.1 == 369.8) == (fit.leg.rises_at - 20) / 5
+    expect curves[0].count(place => place.has_flow(0.0)) == (fit.leg.rises_at - 20) / 5
     expect curves.size == 2 and (fit.choice is none or curves[1] == curves[0])
   }
 }
@@ -1586,22 +1573,6 @@ test "whatever fails, an accepted fit is kept and fitted, and fit 1 is as it was
   })
 }
 
-// Returns what comes between `opening` and `closing`, wherever a page has them.
-fn pieces(page: Reply, opening: Str, closing: Str) -> List<Text> {
-  page.body.split_text(opening).list()[1..].map(rest => Text(rest.cut_text(closing).0))
-}
-
-fn labels(page: Reply) -> List<Text> {
-  pieces(page, `class="label"`, "</text>").map(piece => Text(piece.cut_last('>').1 else ""))
-}
-
-// The marks' temperatures, to a degree, on a plot from 30 to 180 °C.
-fn marks(page: Reply) -> List<F64> {
-  pieces(page, `<circle cx="`, `"`)
-    .filter_map(x => x.to_float())
-    .map(x => (30.0 + (x - 91.84) * 150.0 / 784.31).round())
-}
-
 test "a comparison and its sheet have just the fits that are named" {
   with_server(() => {
     fit_the_cycle()
@@ -1611,9 +1582,11 @@ test "a comparison and its sheet have just the fits that are named" {
 
     compared = get("/compare?fit=1.1&fit=1.3")
     expect labels(compared) == ["Run 1: Sample, Heat 2", "Run 1: Sample, Cool 1"]
-    expect drawn_curves(compared).map(curve => curve[0].1 > 206.0) == [true, false]
+    expect drawn_curves(compared) is [heated, cooled]
+      and heated[0].is_at(30.0, -0.215)
+      and cooled[0].is_at(30.0, 0.43)
     expect marks(compared) == [100.0, 96.0]
-    link = pieces(compared, `href="/fits.csv`, `"`)[0].replace("&amp;", "&")
+    link = pieces(compared.body, `href="/fits.csv`, `"`)[0].replace("&amp;", "&")
     expect sheet_rows("/fits.csv{link}") == sheet_rows()[..2]
 
     expect column("/fits.csv?run=1&fit=1.3", "fit") == ["1", "3", "4"]
@@ -1639,7 +1612,7 @@ test "a blend's two transitions share one curve, and the notebook lists both" {
     compared = get("/compare?run=1")
     expect drawn_curves(compared).size == 1 and marks(compared) == [80.0, 140.0]
     expect marks(get("/compare?fit=1.2")) == [140.0]
-    listed = pieces(get("/"), "Heat 1</a>: ", " °C")
+    listed = pieces(get("/").body, "Heat 1</a>: ", " °C")
     expect listed.size == 2 and is_near(listed[0], 80.0, 0.3) and is_near(listed[1], 140.0, 0.3)
   })
 }
@@ -1718,7 +1691,7 @@ test "a run's form has its present details, and takes what an upload's does" {
   with_server(() => {
     _ = upload("PS", small_export, mass: "10.5")
     expect_corrected(1, ` <i>"PS" & é `, mass: "+10.50+", heating_rate: "0.000001")
-    form = pieces(get("/runs/1"), `<form action="/runs/1/details" method="post"`, "</form>")[0]
+    form = pieces(get("/runs/1").body, `<form action="/runs/1/details" method="post"`, "</form>")[0]
     expect form.contains(`name="name" value="&lt;i&gt;&quot;PS&quot; &amp; é"`)
     expect form.contains(`name="mass" value="10.5"`)
     expect form.contains(`name="heating_rate" value="0.000001"`)
@@ -2191,38 +2164,6 @@ test "headings with no unit are refused, with their line, after tables in differ
   )
 
   with_server(() => expect_refused_at(export, 2_257))
-}
-
-// The lowest and highest heat flow that each of a page's plots draws at about this temperature,
-// going by its axes' labels.
-fn reaches(page: Reply, temperature: F64) -> List<(F64, F64)?> {
-  curves = drawn_curves(page)
-  plots = pieces(page, `role="img"`, "<svg x=")
-  List.filled_by(plots.size, at => {
-    (across, down) = (ticks(plots[at], "x1", "middle"), ticks(plots[at], "y1", "end"))
-    flows = curves[at]
-      .filter(place => (value_at(across, place.0) - temperature).abs() < 0.9)
-      .map(place => value_at(down, place.1))
-    (try flows.min(), try flows.max())
-  })
-}
-
-// The place in pixels and the value of each label that's anchored so.
-fn ticks(grid: Str, coordinate: Str, anchor: Str) -> List<(F64, F64)> {
-  grid.split_text("<line").filter_map(tick => {
-    place = try tick.cut_text("{coordinate}=\"").1
-    label = try tick.cut_text("text-anchor=\"{anchor}\">").1
-    (try place.cut('"').0.to_float(), try label.cut('<').0.to_float())
-  })
-}
-
-fn value_at(ticks: [(F64, F64)], place: F64) -> F64 {
-  (first, last) = (ticks[0], ticks[ticks.size - 1])
-  first.1 + (place - first.0) * (last.1 - first.1) / (last.0 - first.0)
-}
-
-fn dips_to(page: Reply, temperature: F64, flow: F64) -> List<Bool> {
-  reaches(page, temperature).map(reach => reach is some((low, _)) and (low - flow).abs() < 0.01)
 }
 
 // The sample stays at 155.1 °C for a minute as it melts.

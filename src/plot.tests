@@ -1,5 +1,5 @@
 import ./analysis { Windows }
-import ./made_up { sampled, step }
+import ./made_up { point, sampled, step }
 
 fn labels(low: F64, high: F64) -> Text { Axis { low, high }.ticks().map(tick => tick.1).join(" ") }
 
@@ -17,6 +17,19 @@ test "every point is drawn inside the plotting area" (first: Point, rest: List<P
 
   drawn = frame.draw("", [frame.curve(points, [], colors[0])])
   expect not drawn.text().lower_ascii().contains("nan")
+}
+
+test "a curve is drawn through its points' own pixels" {
+  points = List.filled_by(1_600, at => point(F64(at) / 8.0, if at % 2 == 0 { 0.9 } else { -0.9 }))
+  drawn = Frame.around(points).curve(points, [], colors[0])
+  places = drawn.text().cut_text(`points="`).1?.cut('"').0.words().list() else []
+  expect places.size == 1_600
+  for at, place in places {
+    (x, y) = place.cut(',')
+    expect x.to_float() is some(across)
+      and (across - 91.84 - 784.31 * F64(at) / 1_599.0).abs() < 0.06
+    expect y == some(if at % 2 == 0 { "42.2" } else { "369.8" })
+  }
 }
 
 test "the baselines and the mark are drawn where they were fitted" {
