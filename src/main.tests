@@ -557,21 +557,24 @@ test "the close-up tells apart peaks and dips that the whole plot draws as one" 
   })
 }
 
-// Each of these samples has a sharp step of its own size, halfway between two readings.
-table Polymer | rises_at: Int | tg: Str | step: Str {
-  pla         | 85            | "82.5"  | "1"
-  ps          | 100           | "97.5"  | "2"
-  pmma        | 115           | "112.5" | "4"
+// Each of these samples has a sharp step of its own size, halfway between two readings. The size
+// is in W/g, for a sample of 10 mg.
+table Polymer | rises_at: Int | tg: Str | step: Int {
+  pla         | 85            | "82.5"  | 1
+  ps          | 100           | "97.5"  | 2
+  pmma        | 115           | "112.5" | 4
 }
 
 // There's a reading every 5 °C, which is too few for suggested windows, and quick to fit.
-fn upload_polymer(polymer: Polymer) -> Reply {
-  rows = List.filled_by(33, at => {
+fn Polymer.heat(self) -> List<Point> {
+  List.filled_by(33, at => {
     temperature = 20 + 5 * at
-    "{temperature},{if temperature < polymer.rises_at { "0.0" } else { polymer.step }}"
+    point(F64(temperature), if temperature < @rises_at { 0.0 } else { F64(@step) })
   })
+}
 
-  upload(polymer.name, "Temperature,Heat Flow (W/g)\n{rows.join("\n")}")
+fn upload_polymer(polymer: Polymer) -> Reply {
+  upload(polymer.name, export_of(polymer.heat(), decimals: 1))
 }
 
 table Choice | lower_end: Int | multiple: Str | has_enough_readings: Bool {
@@ -580,36 +583,50 @@ table Choice | lower_end: Int | multiple: Str | has_enough_readings: Bool {
   narrow     | 60             | "2"           | false
 }
 
-fn choose(number: Int, choice: Choice) -> Reply {
-  pick(number, [20, choice.lower_end, 135, 180], choice.multiple)
+fn Choice.form(self) -> Text {
+  "{windows_form([20, @lower_end, 135, 180])}&multiple={@multiple}"
 }
 
-data ModelRun { polymer: Polymer, choice: Choice? = none, multiple: Text = "5" }
+fn choose(number: Int, choice: Choice) -> Reply { post("/runs/{number}/windows", choice.form()) }
 
-fn ModelRun.choose(edit self, choice: Choice) {
+// What has been chosen for a fit so far.
+data Chosen { choice: Choice?, multiple: Text }
+
+fn Chosen.new(first: Choice? = none) -> Chosen {
+  var chosen = Chosen { choice: none, multiple: "5" }
+  if first is some(choice) { chosen.choose(choice) }
+  chosen
+}
+
+fn Chosen.choose(edit self, choice: Choice) {
   @choice = choice
   if choice.multiple != "" { @multiple = choice.multiple }
 }
 
+fn Chosen.gives_a_mark(self) -> Bool { @choice?.has_enough_readings == some(true) }
+
+// Expects a row of the sheet, counting from 0, and the plots on `page`, to be of this polymer's
+// curve with these choices.
+fn Chosen.expect_result(self, polymer: Polymer, row: Size, page: Str) {
+  expect column("/fits.csv", "noise_multiple")[row] == @multiple
+  expect column("/fits.csv", "lower_end_c")[row] == "{@choice?.lower_end else 68}"
+  expect column("/fits.csv", "tg_c")[row] == if @gives_a_mark() { polymer.tg } else { "" }
+
+  // Both plots leave the lower baseline where this ramp does. Picked windows span all of it.
+  curves = drawn_curves(get(page))
+  expect curves[0].count(place => place.has_flow(0.0)) == (polymer.rises_at - 20) / 5
+  expect curves.size == 2 and (@choice is none or curves[1] == curves[0])
+}
+
+data ModelRun { polymer: Polymer, chosen: Chosen }
+
 fn expect_notebook(model: [ModelRun]) {
   wait_for_fits()
-  marked = model.map(run => if run.choice?.has_enough_readings == some(true) {
-    some(run.polymer)
-  } else {
-    none
-  })
-
   expect column("/fits.csv", "sample") == model.map(run => "{run.polymer.name}")
-  expect column("/fits.csv", "noise_multiple") == model.map(run => run.multiple)
-  expect column("/fits.csv", "lower_end_c") == model.map(run => "{run.choice?.lower_end else 68}")
-  expect column("/fits.csv", "tg_c") == marked.map(polymer => "{polymer?.tg else ""}")
-  expect column("/fits.csv", "step_w_per_g") == marked.map(polymer => "{polymer?.step else ""}")
-
-  // Both plots leave the lower baseline where this run does. Picked windows span the whole ramp.
   for at, run in model {
-    curves = drawn_curves(get("/runs/{at + 1}"))
-    expect curves[0].count(place => place.has_flow(0.0)) == (run.polymer.rises_at - 20) / 5
-    expect curves.size == 2 and (run.choice is none or curves[1] == curves[0])
+    run.chosen.expect_result(run.polymer, at, "/runs/{at + 1}")
+    expect column("/fits.csv", "step_w_per_g")[at]
+      == if run.chosen.gives_a_mark() { "{run.polymer.step}" } else { "" }
   }
 }
 
@@ -623,12 +640,15 @@ test "the notebook agrees with a plain list of runs" (actions: Actions) {
     for action in actions {
       match action {
         :upload(polymer) | :choose(polymer, _) => {
-          if not model.any(run => run.polymer == polymer) { model.push(ModelRun { polymer }) }
+          if not model.any(run => run.polymer == polymer) {
+            model.push(ModelRun { polymer, chosen: Chosen() })
+          }
+
           at = model.find_where(run => run.polymer == polymer) else panic("it was just added")
           expect upload_polymer(polymer).header("location") == "/runs/{at + 1}"
           if action is :choose(_, choice) {
             expect choose(at + 1, choice).status() == 303
-            model[at].choose(choice)
+            model[at].chosen.choose(choice)
           }
         }
         :crash => {
@@ -658,7 +678,7 @@ test "chemists who upload and pick at once each get their own sample's result" {
 
     expect numbers.sorted() == [1, 2, 3]
     polymers = Polymer.all.sorted_by(polymer => numbers[Int(polymer)])
-    expect_notebook(polymers.map(polymer => ModelRun { polymer, choice: :wide }))
+    expect_notebook(polymers.map(polymer => ModelRun { polymer, chosen: Chosen(:wide) }))
   })
 }
 
@@ -676,9 +696,9 @@ test "whatever fails, an accepted pick is fitted, and the run has one pick's res
 
     wait_for_fits()
     is_kept = reply.end is :status(303) or column("/fits.csv", "lower_end_c") == ["65"]
-    var run = ModelRun { polymer: :ps }
-    run.choose(if is_kept { :strict } else { :narrow })
-    expect_notebook([run])
+    expect_notebook([
+      ModelRun { polymer: :ps, chosen: Chosen(if is_kept { :strict } else { :narrow }) },
+    ])
   })
 }
 
@@ -1396,19 +1416,19 @@ test "fit 1 can't be removed, and removing another makes room for one more" {
   })
 }
 
-// Each ramp has a sharp step of its own size and place, with a reading every 5 °C. The size is in
-// W/g, for a sample of 10 mg.
-table Leg | code: Str | rises_at: Int | tg: Str | step: Int {
-  first   | "heat1"   | 85            | "82.5"  | 1
-  cool    | "cool1"   | 100           | "97.5"  | 2
-  second  | "heat2"   | 115           | "112.5" | 4
+// The ramps of one export, each with a different polymer's curve.
+table Leg | code: Str | polymer: Polymer {
+  first   | "heat1"   | :pla
+  cool    | "cool1"   | :ps
+  second  | "heat2"   | :pmma
 }
 
 fn legs_export() -> Text {
-  points = Leg.all.flat_map(leg => List.filled_by(33, at => {
-    temperature = if leg is :cool { 180 - 5 * at } else { 20 + 5 * at }
-    point(F64(temperature), if temperature < leg.rises_at { 0.0 } else { F64(leg.step) })
-  }))
+  points = Leg.all.flat_map(leg => if leg is :cool {
+    leg.polymer.heat().reversed()
+  } else {
+    leg.polymer.heat()
+  })
 
   export_of(points, :milliwatts)
 }
@@ -1426,25 +1446,14 @@ table Mass | milligrams: Int {
 
 type Rate = Int where 10 <= it <= 11
 type Number = Int where 1 <= it <= 5
-data ModelFit { leg: Leg, rate: Rate, choice: Choice?, multiple: Text }
+data ModelFit { leg: Leg, rate: Rate, chosen: Chosen }
 
 fn ModelFit.new(leg: Leg, rate: Rate, choice: Choice?) -> ModelFit {
-  var fit = ModelFit { leg, rate, choice: none, multiple: "5" }
-  if choice is some(chosen) { fit.choose(chosen) }
-  fit
-}
-
-fn ModelFit.choose(edit self, choice: Choice) {
-  @choice = choice
-  if choice.multiple != "" { @multiple = choice.multiple }
-}
-
-fn Choice.form(self) -> Text {
-  "{windows_form([20, @lower_end, 135, 180])}&multiple={@multiple}"
+  ModelFit { leg, rate, chosen: Chosen(choice) }
 }
 
 fn ModelFit.add(self) -> Reply {
-  post("/runs/1/fits", "ramp={@leg.code}&rate={@rate}&{@choice?.form() else ""}")
+  post("/runs/1/fits", "ramp={@leg.code}&rate={@rate}&{@chosen.choice?.form() else ""}")
 }
 
 fn expect_fits(model: Map<Int, ModelFit>, mass: Mass = :usual) {
@@ -1452,18 +1461,12 @@ fn expect_fits(model: Map<Int, ModelFit>, mass: Mass = :usual) {
   expect column("/fits.csv", "mass_mg").all(it => it == "{mass.milligrams}")
   expect column("/fits.csv", "heating_rate_k_per_min").all(it => it == "{model[1].rate}")
   expect column("/fits.csv", "fit") == model.map((number, _) => "{number}")
-  for number, fit in model {
-    is_marked = fit.choice?.has_enough_readings == some(true)
-    change = F64(fit.leg.step) * 10.0 / F64(mass.milligrams) * 60.0 / F64(fit.rate)
-    expect cell(number, "ramp") == fit.leg.code and cell(number, "noise_multiple") == fit.multiple
-    expect cell(number, "lower_end_c") == "{fit.choice?.lower_end else 68}"
-    expect cell(number, "tg_c") == if is_marked { fit.leg.tg } else { "" }
-    expect is_near(cell(number, "delta_cp_j_per_g_k"), change, 1e-9) == is_marked
-
-    // Both plots leave the lower baseline where this ramp does. Picked windows span all of it.
-    curves = drawn_curves(get("/runs/1/fits/{number}"))
-    expect curves[0].count(place => place.has_flow(0.0)) == (fit.leg.rises_at - 20) / 5
-    expect curves.size == 2 and (fit.choice is none or curves[1] == curves[0])
+  for row, number in model.keys() {
+    ModelFit { leg, rate, chosen } = model[number]
+    chosen.expect_result(leg.polymer, row, "/runs/1/fits/{number}")
+    change = F64(leg.polymer.step) * 10.0 / F64(mass.milligrams) * 60.0 / F64(rate)
+    expect cell(number, "ramp") == leg.code
+    expect is_near(cell(number, "delta_cp_j_per_g_k"), change, 1e-9) == chosen.gives_a_mark()
   }
 }
 
@@ -1511,7 +1514,7 @@ fn expect_agreement(changes: [Change]) {
         :pick(number, choice) => {
           status = post("/runs/1/fits/{number}/windows", choice.form()).status()
           expect status == if model.has(number) { 303 } else { 404 }
-          if edit model.get(number) is some(fit) { fit.choose(choice) }
+          if edit model.get(number) is some(fit) { fit.chosen.choose(choice) }
         }
         :remove(number) => {
           status = post("/runs/1/fits/{number}/remove").status()
