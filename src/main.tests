@@ -1,55 +1,35 @@
-// These tests run the real server on a simulated network, disk and clock.
-import csv
-import math
-import multipart
+// Starts the real server on a simulated network, disk and clock, for the tests in scenes/.
 import tasks
-import server/scenarios {
-  Reply, anonymous, becomes_true, kill, power_loss, set_disk_fault, start, wait,
-}
+import server/scenarios { Reply, becomes_true, kill, power_loss, set_disk_fault, start, wait }
 import ./analysis { Caveats, Windows }
 import ./baseline { Window }
 import ./curve { Degrees, Point }
 import ./earlier { EarlierRun }
+import ./layout
 import ./made_up {
-  Noise, cooling, drift, glassy, measured, peak, point, sampled, settling, stay, step, sweep,
-  three_ramps,
+  Noise, cooling, drift, glassy, measured, peak, point, settling, stay, step, sweep, three_ramps,
 }
 import ./made_up_export { Unit, export_of, rows_of }
 import ./ramp { Segment }
-import ./scenes/drawn { dips_to, drawn_curves, labels, leaves_zero_for, marks, pieces, reaches }
+import ./scenes/helpers/drawn {
+  dips_to, drawn_curves, labels, leaves_zero_for, marks, pieces, reaches,
+}
+import ./scenes/helpers/requests {
+  add_fit, correct, expect_added, expect_corrected, fit_with, get, pick, post, post_form, upload,
+  upload_points, usual_windows, wait_for_fits, wide_windows, windows_form,
+}
+import ./scenes/helpers/samples {
+  cycle, cycle_ramps, fit_the_cycle, glassy_export, heat_with, held_at, melting, polystyrene,
+  sampled_export, small_export, zigzag,
+}
+import ./scenes/helpers/shown {
+  cell, column, expect_mark, expect_only_mark, expect_refusal, exported, is_near, linked_runs,
+  listed_ramps, number_after, sheet_rows, shown_transition,
+}
 
 with scenarios
 
 fn with_server(scene: fn()) { scenarios.run(main, scene) }
-
-const small_export = "Temperature,Heat Flow\n20,1\n30,2\n"
-
-fn sampled_export(shape: fn(F64) -> F64) -> Text {
-  export_of(sampled(0.0002, 1, shape), :milliwatts, decimals: 9)
-}
-
-// A glass transition of 0.05 W/g, which at 10 K/min is 0.3 J/(g·K).
-fn glassy_export(middle: F64 = 100.0) -> Text {
-  sampled_export(t => drift(t) + step(t, middle, -0.05))
-}
-
-fn get(path: Str) -> Reply { anonymous().get(path) }
-
-fn post_form(parts: [multipart.Part]) -> Reply {
-  form = multipart.encode(parts) catch _ { panic("a test's form can be encoded") }
-  anonymous()
-    .with_header("content-type", form.content_type)
-    .call_with_bytes("POST", "/runs", form.body)
-}
-
-fn upload(name: Str, export: [u8], mass: Str = "10", heating_rate: Str = "10") -> Reply {
-  post_form([
-    :field("name", name),
-    :field("mass", mass),
-    :field("heating_rate", heating_rate),
-    :file("export", "run.csv", "text/csv", export),
-  ])
-}
 
 test "runs are numbered in order, across a crash" {
   with_server(() => {
@@ -120,11 +100,6 @@ test "a one-reading spike in a long run reaches the top of the plot" {
   })
 }
 
-// Returns the numbers of the runs that a page links to, in order.
-fn linked_runs(page: Reply) -> List<Int> {
-  page.body.split_text(`href="/runs/`).filter_map(rest => rest.cut('"').0.to_int())
-}
-
 test "a search finds the runs that have all of its words, newest first" {
   with_server(() => {
     expect get("/").contains("No runs were found.")
@@ -149,10 +124,6 @@ test "a long list goes on to older runs, with the same search" {
     link = first.body.cut_text("<a href='").1 else panic("there's a link to older runs")
     expect linked_runs(get(link.cut('\'').0.replace("&amp;", "&"))) == [1]
   })
-}
-
-fn wait_for_fits() {
-  expect becomes_true(2m, () => not get("/").contains("fitting…"))
 }
 
 test "a run is fitted in the background, as soon as it's uploaded" {
@@ -182,12 +153,6 @@ test "whatever fails, an accepted run is kept whole, and is fitted" {
   })
 }
 
-// Returns the number that follows `words` on a page.
-fn number_after(page: Reply, words: Str) -> F64 {
-  rest = page.body.cut_text(words).1 else panic("the page doesn't have those words")
-  (rest.words().first() else "").to_float() else panic("no number follows those words")
-}
-
 test "a fitted run's page draws its baselines, and marks its transition or says why not" {
   with_server(() => {
     _ = upload("PS", glassy_export())
@@ -207,10 +172,6 @@ test "a fitted run's page draws its baselines, and marks its transition or says 
   })
 }
 
-fn pick(number: Int, ends: [Int; 4], multiple: Str = "") -> Reply {
-  post("/runs/{number}/windows", "{windows_form(ends)}&multiple={multiple}")
-}
-
 // A blend, with one transition at 60 °C and another at 140 °C.
 fn blend_export() -> Text {
   sampled_export(t => drift(t) + step(t, 60.0, -0.05) + step(t, 140.0, -0.05))
@@ -218,10 +179,6 @@ fn blend_export() -> Text {
 
 const around_first = [20, 45, 75, 100]
 const around_second = [100, 125, 155, 180]
-
-fn shown_transition(number: Int) -> F64 {
-  number_after(get("/runs/{number}"), "Glass transition at").round()
-}
 
 test "the chemist's windows and multiple decide the result" {
   with_server(() => {
@@ -326,17 +283,6 @@ test "a comparison draws each chosen run once, with its own transition" {
     expect number_after(compared, "\n<td>10</td><td>").round() == 100.0
     expect get("/compare").status() == 400 and get("/compare?run=1&run=9").status() == 404
   })
-}
-
-// Returns a column of an exported sheet, whose rows must all be as long as its headings.
-fn column(path: Str, heading: Str) -> List<Text> {
-  sheet = get(path).body
-  var reader = csv.named_reader(sheet, ','), cells = List<Text>()
-  while reader.next() {
-    cells.push(reader.get(heading) else panic("the sheet has no such column"))
-  }
-
-  cells
 }
 
 test "the sheet has each run's fitted values, or the reason that there's no transition" {
@@ -781,33 +727,6 @@ test "windows around just two readings still get a close-up" {
   })
 }
 
-fn upload_points(points: [Point], decimals: Size = 6) {
-  expect upload("Sample", export_of(points, decimals: decimals)).status() == 303
-  wait_for_fits()
-}
-
-const usual_windows = [50, 85, 115, 150]
-
-fn fit_with(ends: [Int; 4], multiple: Str = "") {
-  expect pick(1, ends, multiple).status() == 303
-  wait_for_fits()
-}
-
-fn exported(heading: Str) -> F64 {
-  column("/fits.csv", heading)[0].to_float() else panic("the sheet has no number there")
-}
-
-fn expect_refusal(words: Str) {
-  expect column("/fits.csv", "tg_c") == [""]
-  expect column("/fits.csv", "reason")[0].contains(words)
-  shown = get("/runs/1")
-  expect shown.contains(words) and not shown.body.contains(`class="transition"`)
-}
-
-fn held_at(temperature: Int) -> List<Point> {
-  sweep(30, temperature) + stay(temperature, 1_000) + sweep(temperature, 180)[1..]
-}
-
 test "a hold between the windows is named, and nothing is marked across it" {
   with_server(() => {
     upload_points(held_at(110))
@@ -1021,32 +940,11 @@ test "an export that only cools is fitted, but one that stays put is refused" {
   })
 }
 
-// The three ramps with a hold before the cooling, for which another may stand in.
-fn cycle(cool: List<Point>? = none) -> List<Point> {
-  ramps = three_ramps()
-  ramps[0] + stay(180, 1_000) + (cool else ramps[1]) + ramps[2]
-}
-
-const cycle_ramps: List<Text> = [
-  "Heat 1, from 30 to 180 °C",
-  "Cool 1, from 180 to 30 °C",
-  "Heat 2, from 30 to 180 °C",
-]
-
-fn listed_ramps() -> List<Text> {
-  get("/runs/1").body.split_text("<li>").list()[1..].map(rest => Text(rest.cut('<').0))
-}
-
 test "a run's page lists its ramps in the order that they ran" {
   with_server(() => {
     upload_points(cycle())
     expect listed_ramps() == cycle_ramps and not get("/runs/1").contains(" more.")
   })
-}
-
-// Goes from 20 to 30 °C and back, with a reading at each turn.
-fn zigzag(ramps: Size) -> List<Point> {
-  List.filled_by(ramps + 1, at => point(if at % 2 == 0 { 20.0 } else { 30.0 }, F64(at)))
 }
 
 test "past 50 ramps, a page says how many more there are" {
@@ -1145,66 +1043,6 @@ test "a stored run whose export would be refused today keeps its result, and its
     // It's saved, so that the export isn't read for every page.
     expect becomes_true(1m, () => scenarios.count_files_containing(why) > 0)
   })
-}
-
-const wide_windows = [40, 70, 125, 160]
-
-fn windows_form(ends: [Int; 4]) -> Text {
-  "lower_start={ends[0]}&lower_end={ends[1]}&upper_start={ends[2]}&upper_end={ends[3]}"
-}
-
-fn post(path: Str, form: Str = "") -> Reply { anonymous().post(path, form, :form) }
-
-fn add_fit(ramp: Str, rate: Int = 10, ends: [Int; 4]? = none) -> Reply {
-  windows = ends.map(it => "&{windows_form(it)}") else ""
-  post("/runs/1/fits", "ramp={ramp}&rate={rate}{windows}")
-}
-
-fn expect_added(reply: Reply, number: Int) {
-  expect reply.status() == 303 and reply.header("location") == "/runs/1/fits/{number}"
-}
-
-// Returns a cell of one fit's row, when there's one run.
-fn cell(number: Int, heading: Str) -> Text {
-  at = column("/fits.csv", "fit").find("{number}") else panic("the sheet has no such fit")
-  column("/fits.csv", heading)[at]
-}
-
-fn is_near(shown: Str, expected: F64, tolerance: F64) -> Bool {
-  shown.to_float() is some(value) and (value - expected).abs() <= tolerance
-}
-
-// Waits for a fit of run 1, and expects the sheet and its pages to give this transition and ΔCp.
-fn expect_mark(number: Int, ramp: Str, temperature: F64, change: F64 = 0.3) {
-  wait_for_fits()
-  expect cell(number, "ramp") == ramp and cell(number, "reason") == ""
-  expect is_near(cell(number, "tg_c"), temperature, 0.3)
-  expect is_near(cell(number, "delta_cp_j_per_g_k"), change, 0.005)
-
-  var pages: List<Reply> = [get("/runs/1/fits/{number}")]
-  if number == 1 { pages.push(get("/runs/1")) }
-  for page in pages {
-    expect (number_after(page, "Glass transition at") - temperature).abs() <= 0.3
-    expect (number_after(page, "heat capacity of") - change).abs() <= 0.005
-  }
-}
-
-// The same, of a notebook that has just one fit, whose result is there already.
-fn expect_only_mark(ramp: Str = "heat1", temperature: F64 = 100.0, change: F64 = 0.3) {
-  expect column("/fits.csv", "status") == ["transition"]
-  expect_mark(1, ramp, temperature, change)
-}
-
-fn sheet_rows(path: Str = "/fits.csv") -> List<Text> {
-  get(path).body.lines()[1..].map(it => Text(it))
-}
-
-// Fit 1 is of the second heat, fit 2 of the first, and fit 3 of the cooling.
-fn fit_the_cycle() {
-  upload_points(cycle())
-  expect_added(add_fit("heat1"), 2)
-  expect_added(add_fit("cool1", 20, wide_windows), 3)
-  wait_for_fits()
 }
 
 test "each ramp of a run can have a fit, at a rate of its own" {
@@ -1641,20 +1479,6 @@ test "a sheet keeps a run's fits together, and a comparison takes up to 50" {
   })
 }
 
-fn correct(number: Int, name: Str, mass: Str = "10", heating_rate: Str = "10") -> Reply {
-  post(
-    "/runs/{number}/details",
-    "name={name.percent_encode()}&mass={mass}&heating_rate={heating_rate}",
-  )
-}
-
-fn expect_corrected(number: Int, name: Str, mass: Str = "10", heating_rate: Str = "10") {
-  reply = correct(number, name, mass, heating_rate)
-  expect reply.status() == 303 and reply.header("location") == "/runs/{number}"
-}
-
-fn polystyrene() -> Text { export_of(three_ramps().flat_map(ramp => ramp), :milliwatts) }
-
 // Fit 1 is of the second heat, and fit 2 of the cooling.
 fn upload_mistyped() {
   expect upload("Polystrene", polystyrene(), mass: "20").header("location") == "/runs/1"
@@ -2087,12 +1911,6 @@ test "a heat whose rows have fewer or more cells than the headings is refused, w
   with_server(() => expect_refused_at(export, line_number))
 }
 
-// One heat. Each row is made from its own reading, and from that of a curve with its step at 90 °C.
-fn heat_with(headings: Str, row: fn(Point, Point) -> Text) -> Text {
-  (heat, other) = (sweep(30, 180), sweep(30, 180, middle: 90.0))
-  "{headings}\n{List.filled_by(heat.size, at => row(heat[at], other[at])).join("\n")}"
-}
-
 test "a non-reversing or reference heat flow isn't read if there's another" {
   flows = each(
     "Nonrev Heat Flow (mW),Heat Flow (mW)",
@@ -2169,14 +1987,6 @@ test "headings with no unit are refused, with their line, after tables in differ
   with_server(() => expect_refused_at(export, 2_257))
 }
 
-// The sample stays at 155.1 °C for a minute as it melts.
-fn melting() -> List<Point> {
-  heat = sweep(30, 180)
-  melt =
-    List.filled_by(101, k => point(155.1, glassy(155.1) - 4.0 * (math.pi * F64(k) / 100.0).sin()))
-  heat[..1_251] + melt + heat[1_252..]
-}
-
 test "a sharp melt that's taken for a hold is drawn, and isn't fitted" {
   with_server(() => {
     expect upload("PS", export_of(melting(), :milliwatts)).status() == 303
@@ -2194,6 +2004,7 @@ test "a sharp melt that's taken for a hold is drawn, and isn't fitted" {
 // A stay, which may or may not be taken for a hold. It's at 40 °C plus ten times
 // `place`, and has one peak and one dip, of that many W/g.
 type Tenth = Int where 0 <= it <= 13
+
 type Height = Int where 1 <= it <= 9
 type Count = Int where 0 <= it <= 99
 data Event { place: Tenth, peak: Height, dip: Height, quiet_readings: Count }
