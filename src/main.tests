@@ -3,19 +3,19 @@ import tasks
 import server/scenarios { Reply, becomes_true, kill, power_loss, set_disk_fault, start, wait }
 import ./analysis { Caveats, Windows }
 import ./baseline { Window }
-import ./curve { Degrees, Point }
+import ./curve { Point }
 import ./earlier { EarlierRun }
 import ./layout
 import ./made_up {
-  Noise, cooling, drift, glassy, measured, peak, point, settling, stay, step, sweep, three_ramps,
+  Noise, cooling, drift, glassy, measured, peak, point, settling, stay, step, sweep,
 }
-import ./made_up_export { Unit, export_of, rows_of }
+import ./made_up_export { export_of, rows_of }
 import ./ramp { Segment }
 import ./scenes/helpers/drawn {
   dips_to, drawn_curves, labels, leaves_zero_for, marks, pieces, reaches,
 }
 import ./scenes/helpers/requests {
-  add_fit, correct, expect_added, expect_corrected, fit_with, get, pick, post, post_form, upload,
+  add_fit, correct, expect_added, expect_corrected, fit_with, get, pick, post, upload,
   upload_points, usual_windows, wait_for_fits, wide_windows, windows_form,
 }
 import ./scenes/helpers/samples {
@@ -29,100 +29,13 @@ import ./scenes/helpers/shown {
 
 with scenarios
 
-fn with_server(scene: fn()) { scenarios.run(main, scene) }
-
-test "runs are numbered in order, across a crash" {
-  with_server(() => {
-    expect upload("PS", small_export).header("location") == "/runs/1"
-    kill()
-    start([])
-    expect upload("PMMA", small_export).header("location") == "/runs/2"
-  })
-}
-
-test "a form that's sent twice at once makes one run" {
-  with_server(() => {
-    places = simulate(only: [], () => {
-      tasks.map_index(2, _ => upload("PS", small_export).header("location"))
-    })
-
-    expect places == ["/runs/1", "/runs/1"]
-    expect linked_runs(get("/")).size == 1
-  })
-}
-
-test "an upload with a missing or impossible detail is refused" {
-  with_server(() => {
-    expect upload(" ", small_export).status() == 400
-    expect upload("x".repeat(201), small_export).status() == 400
-    for number in ["", "0", "-1", "ten", "NaN", "1000001"] {
-      expect upload("PS", small_export, mass: number).contains("The mass must be")
-      expect upload("PS", small_export, heating_rate: number).contains("The heating rate must be")
-    }
-
-    no_file = post_form([:field("name", "PS"), :field("mass", "1"), :field("heating_rate", "1")])
-    expect no_file.status() == 400
-    expect linked_runs(get("/")).is_empty()
-  })
-}
-
-test "an export that can't be analyzed is refused with the reason, and nothing is kept" {
-  with_server(() => {
-    damaged = upload("PS", small_export + "40,x\n")
-    expect damaged.status() == 422 and damaged.contains("Line 4 of the export")
-    expect upload("PS", "%PDF-1.7").contains("needs a row of headings")
-    expect upload("PS", "Temp,Heat Flow\n24,1\n20,1\n").contains("no heating ramp")
-    expect linked_runs(get("/")).is_empty()
-  })
-}
-
-test "a run's page has its details and its curve, and its export comes back as it was" {
-  with_server(() => {
-    export = concat([[0xb0, '\n'], glassy_export().replace("°", "")])
-    _ = upload("<b>PS</b>", export, mass: "10.50")
-    power_loss()
-    start([])
-
-    shown = get("/runs/1")
-    expect shown.body.contains("<h1>Run 1: &lt;b&gt;PS&lt;/b&gt;</h1>")
-    expect shown.contains("10.5 mg, heated at 10 K/min")
-    expect shown.body.contains(`class="curve"`)
-    expect get("/runs/1/export").bytes() == export
-    expect get("/runs/2").status() == 404 and get("/runs/2/export").status() == 404
-  })
-}
+pub fn with_server(scene: fn()) { scenarios.run(main, scene) }
 
 test "a one-reading spike in a long run reaches the top of the plot" {
   with_server(() => {
     rows = List.filled_by(5_000, at => "{F64(at) / 20.0},{if at == 3_210 { 9 } else { at % 2 }}")
     _ = upload("PS", "Temperature,Heat Flow\n{rows.join("\n")}")
     expect drawn_curves(get("/runs/1"))[0].any(place => place.is_at(160.5, 0.9))
-  })
-}
-
-test "a search finds the runs that have all of its words, newest first" {
-  with_server(() => {
-    expect get("/").contains("No runs were found.")
-    for name in ["PS annealed", "PMMA Annealed", "Résine époxy"] { _ = upload(name, small_export) }
-
-    expect linked_runs(get("/")) == [3, 2, 1]
-    expect linked_runs(get("/?q=anneal")) == [2, 1]
-    expect linked_runs(get("/?q=ANNEALED+pmma")) == [2]
-    expect linked_runs(get("/?q=epoxy+run.csv")) == [3]
-    expect linked_runs(get("/?q=PET")).is_empty()
-  })
-}
-
-test "a long list goes on to older runs, with the same search" {
-  with_server(() => {
-    for number in 1..=52 {
-      _ = upload(if number == 2 { "PET" } else { "P&S {number}" }, small_export)
-    }
-
-    first = get("/?q=p%26s")
-    expect linked_runs(first) == List.filled_by(50, at => 52 - at)
-    link = first.body.cut_text("<a href='").1 else panic("there's a link to older runs")
-    expect linked_runs(get(link.cut('\'').0.replace("&amp;", "&"))) == [1]
   })
 }
 
@@ -691,17 +604,6 @@ fn cells_after(page: Reply, heading: Str) -> List<Text> {
   row.words().filter_map(word => word.to_float()).map(number => "{number}")
 }
 
-test "the same export with a corrected name, mass or heating rate is a new run" {
-  with_server(() => {
-    expect upload("PS", small_export).header("location") == "/runs/1"
-    expect upload("PS", small_export, mass: "11").header("location") == "/runs/2"
-    expect upload("PS", small_export, heating_rate: "20").header("location") == "/runs/3"
-    expect upload("PET", small_export).header("location") == "/runs/4"
-    expect upload("PS", small_export + "40,3\n").header("location") == "/runs/5"
-    expect upload("PS", small_export, mass: "11.0").header("location") == "/runs/2"
-  })
-}
-
 test "a fit that couldn't be saved is tried again once there's room" {
   with_server(() => {
     // The power fails before the first try is synced, and the disk is full for the second.
@@ -897,32 +799,6 @@ test "a step is marked just if it's two and a half units of the last digit, howe
     } else {
       expect_refusal("export more decimals")
     }
-  })
-}
-
-test "units that come before their columns' names are read" {
-  rows = sweep(30, 180).map(it => Point { ..it, temperature: it.temperature + 273.15 })
-  with_server(() => {
-    expect upload("PS", "(K) Temperature,(W/g) Heat Flow\n{rows_of(rows)}").status() == 303
-    wait_for_fits()
-    expect_only_mark()
-  })
-}
-
-test "a heat flow in percent is refused" {
-  with_server(() => {
-    refused = upload("PS", "Temperature,Heat Flow (%)\n{rows_of(sweep(30, 180))}")
-    expect refused.status() == 422 and refused.contains("The heat flow must be in")
-    expect linked_runs(get("/")).is_empty()
-  })
-}
-
-test "readings that change separator are refused, with the line" {
-  rest = rows_of(sweep(180, 30) + sweep(30, 180, middle: 120.0)).replace(",", ";")
-  with_server(() => {
-    refused = upload("PS", export_of(sweep(30, 180)) + rest)
-    expect refused.status() == 422 and refused.contains("Line 1503 of the export")
-    expect linked_runs(get("/")).is_empty()
   })
 }
 
@@ -1861,130 +1737,12 @@ test "whatever fails, an accepted correction is kept whole, and any other is who
   })
 }
 
-// The three ramps in mW, each with its own cells at the start of its rows.
-fn labelled(headings: Str, openings: [Str; 3]) -> Text {
-  var export: Text = "{headings}\n"
-  for at, ramp in three_ramps() { export += rows_of(ramp, :milliwatts, opening: openings[at]) }
-  export
-}
-
-fn expect_second_heat(export: Str) {
-  expect upload("PS", export).status() == 303
-  expect_mark(1, "heat2", 100.0)
-  shown = get("/runs/1")
-  expect shown.contains("Heat 2 of 2") and shown.contains("the export's 3,753 readings")
-}
-
-fn expect_refused_at(export: Str, line_number: Int) {
-  refused = upload("PS", export)
-  expect refused.status() == 422 and refused.contains("Line {line_number} of the export")
-  expect linked_runs(get("/")).is_empty()
-}
-
-test "a heat is read though its rows' labels have the words of headings" {
-  openings = each<[Str; 3]>(
-    ["PS DSC 1,Heat,", "PS DSC 1,Cool,", "PS DSC 1,Reheat to max temp,"],
-    ["PS-DSC-01,Temperature ramp,"; 3],
-    ["PS,Heat,", "PS,Cool,", `PS,"Reheat, 10 K/min, nitrogen",`],
-  )
-
-  with_server(() => {
-    expect_second_heat(labelled("Sample,Step,Temperature (C),Heat Flow (mW)", openings))
-  })
-}
-
-test "a heat whose rows have fewer or more cells than the headings is refused, with its line" {
-  untimed = labelled("Time (min),Temperature (C),Heat Flow (mW)", ["0.5,", "15.5,", ""])
-  (export, line_number) = each(
-    (untimed, 2_254),
-    (untimed.replace("\n30.0000,", "\nT (C),HF (mW)\n30.0000,"), 2_255),
-    (
-      labelled("Step,Temperature (C),Heat Flow (mW)", [
-        "Heat,",
-        "Cool,",
-        "Reheat, 10 K/min, nitrogen,",
-      ]),
-      2_254,
-    ),
-  )
-
-  with_server(() => expect_refused_at(export, line_number))
-}
-
-test "a non-reversing or reference heat flow isn't read if there's another" {
-  flows = each(
-    "Nonrev Heat Flow (mW),Heat Flow (mW)",
-    "Nonrev Heat Flow (mW),Rev Heat Flow (mW)",
-    "Reference Heat Flow (mW),Sample Heat Flow (mW)",
-    "Time (s),Nonrev Heat Flow (mW)",
-  )
-
-  export = heat_with(
-    "Temperature (C),{flows}",
-    (own, other) => "{own.temperature},{other.flow * 10},{own.flow * 10}",
-  )
-
-  with_server(() => {
-    expect upload("PS", export).status() == 303
-    expect_mark(1, "heat1", 100.0)
-  })
-}
-
-test "the sample's temperature is read if the row above the headings says which it is" {
-  export = heat_with(
-    "Program,Sample,\nTemperature,Temperature,Heat Flow",
-    (own, _) => "{own.temperature + 3},{own.temperature},{own.flow * 10}",
-  )
-
-  with_server(() => {
-    expect upload("PS", export).status() == 303
-    expect_mark(1, "heat1", 100.0)
-  })
-}
-
 test "a step that only smoothed noise makes isn't marked, and the page says why" {
   with_server(() => {
     upload_points(made_up.smoothed(:lagged(0.82), 0.00006, 10, drift))
     fit_with([60, 70, 130, 140])
     expect_refusal("once smoothing is allowed for")
   })
-}
-
-// The three ramps, each under its own headings. The heats are in W/g.
-fn reheaded(headings: [Str; 3], zero: Degrees = 0, cooling_unit: Unit = :per_gram) -> Text {
-  var export = ""
-  for at, ramp in three_ramps() {
-    export += headings[at] + rows_of(
-      ramp.map(it => Point { ..it, temperature: it.temperature + zero }),
-      if at == 1 { cooling_unit } else { :per_gram },
-      opening: if headings[at].starts_with("Time") { "0," } else { "" },
-    )
-  }
-
-  export
-}
-
-const bare_headings = "Temperature,Heat Flow\n"
-
-test "repeated headings keep their units, with a space or a comma more, or after another table" {
-  (units, zero) = each<(Str, Degrees)>(("°C", 0), ("K", 273.15))
-  (middle, last) = each<(Text, Text)>(
-    ("", "Temperature,Heat Flow \n"),
-    ("", "Temperature,Heat Flow,\n"),
-    ("Time,{bare_headings}min,{units},W/g\n", bare_headings),
-  )
-
-  export = reheaded(["{bare_headings}{units},W/g\n", middle, last], zero)
-  with_server(() => expect_second_heat(export))
-}
-
-test "headings with no unit are refused, with their line, after tables in different units" {
-  export = reheaded(
-    ["{bare_headings}°C,W/g\n", "Time,{bare_headings}min,°C,mW\n", bare_headings],
-    cooling_unit: :milliwatts,
-  )
-
-  with_server(() => expect_refused_at(export, 2_257))
 }
 
 test "a sharp melt that's taken for a hold is drawn, and isn't fitted" {
