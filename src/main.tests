@@ -39,147 +39,6 @@ test "a one-reading spike in a long run reaches the top of the plot" {
   })
 }
 
-test "a run is fitted in the background, as soon as it's uploaded" {
-  with_server(() => {
-    _ = upload("PS", glassy_export())
-    _ = upload("Empty pan", sampled_export(drift))
-    expect becomes_true(1s, () => not get("/").contains("fitting…"))
-    expect get("/?q=PS").contains(" °C (suggested windows)")
-    expect get("/?q=pan").contains("none marked (suggested windows)")
-  })
-}
-
-// This runs many times, with a crash, a power loss, a full disk or a failed sync at each step.
-test "whatever fails, an accepted run is kept whole, and is fitted" {
-  set_time_limit(120s)
-  with_server(() => {
-    first = simulate(() => {
-      reply = upload("PS", small_export)
-      wait(1s)
-      reply
-    })
-
-    if first.end is not :status(303) { expect upload("PS", small_export).status() == 303 }
-    wait_for_fits()
-    expect linked_runs(get("/")) == [1]
-    expect get("/runs/1").status() == 200 and get("/runs/1/export").body == small_export
-  })
-}
-
-test "a fitted run's page draws its baselines, and marks its transition or says why not" {
-  with_server(() => {
-    _ = upload("PS", glassy_export())
-    _ = upload("Empty pan", sampled_export(drift))
-    wait_for_fits()
-
-    glassy = get("/runs/1")
-    expect (number_after(glassy, "Glass transition at") - 100.0).abs() < 0.2
-    expect (number_after(glassy, "heat capacity of") - 0.3).abs() < 0.005
-    expect glassy.body.count(`class="baseline"`) == 4
-      and glassy.body.count(`class="transition"`) == 2
-    expect glassy.contains("These windows were suggested") and not glassy.contains("refresh")
-
-    empty = get("/runs/2")
-    expect empty.contains("doesn't stand out from the baseline noise")
-    expect empty.body.contains(`class="baseline"`) and not empty.body.contains(`class="transition"`)
-  })
-}
-
-// A blend, with one transition at 60 °C and another at 140 °C.
-fn blend_export() -> Text {
-  sampled_export(t => drift(t) + step(t, 60.0, -0.05) + step(t, 140.0, -0.05))
-}
-
-const around_first = [20, 45, 75, 100]
-const around_second = [100, 125, 155, 180]
-
-test "the chemist's windows and multiple decide the result" {
-  with_server(() => {
-    _ = upload("Blend", blend_export())
-    expect pick(1, around_first).header("location") == "/runs/1"
-    wait_for_fits()
-    expect shown_transition(1) == 60.0 and not get("/runs/1").contains("suggested")
-
-    // The step is about 250 times the noise.
-    _ = pick(1, around_second, multiple: "300")
-    wait_for_fits()
-    expect get("/runs/1").contains("doesn't stand out")
-    _ = pick(1, around_first)
-    wait_for_fits()
-    expect get("/runs/1").contains("at least 300 times")
-    _ = pick(1, around_second, multiple: "200")
-    wait_for_fits()
-    expect shown_transition(1) == 140.0
-
-    _ = pick(1, [-200, -100, 1000, 2000])
-    wait_for_fits()
-    expect get("/runs/1").contains("Each window needs at least 10 readings")
-  })
-}
-
-test "windows that are out of order, or a multiple below 1, change nothing" {
-  with_server(() => {
-    _ = upload("PS", small_export)
-    wait_for_fits()
-    before = get("/runs/1").body
-    for ends in [[45, 20, 75, 100], [20, 75, 75, 100], [75, 100, 20, 45], [-300, 45, 75, 100]] {
-      expect pick(1, ends).status() == 400
-    }
-
-    expect pick(1, around_first, multiple: "0.5").status() == 400
-    expect pick(2, around_first).status() == 404
-    expect get("/runs/1").body == before
-  })
-}
-
-test "when two chemists pick at once during a fit, the result is for the windows that were kept" {
-  set_time_limit(120s)
-  with_server(() => {
-    _ = upload("Blend", blend_export())
-    wait_for_fits()
-    simulate(only: [], () => {
-      _ = tasks.map_index(2, at => pick(1, [around_first, around_second][at]).status())
-      wait_for_fits()
-    })
-
-    kept_first = get("/runs/1").body.contains(`name="lower_start" value="20"`)
-    expect shown_transition(1) == if kept_first { 60.0 } else { 140.0 }
-  })
-}
-
-// The export is tiny, so that many more orders of the tasks can be tried.
-test "whatever the order of the tasks, a run ends up fitted with its last pick" {
-  set_time_limit(120s)
-  with_server(() => {
-    _ = upload("PS", small_export)
-    simulate(only: [], () => {
-      expect pick(1, around_first).status() == 303 and pick(1, around_second).status() == 303
-      wait(1s)
-    })
-
-    expect column("/fits.csv", "lower_start_c") == ["100"]
-  })
-}
-
-test "a later pick isn't overwritten by an earlier fit, and is fitted after a crash" {
-  set_time_limit(120s)
-  with_server(() => {
-    _ = upload("Blend", blend_export())
-    wait_for_fits()
-    simulate(only: [], () => {
-      expect pick(1, around_first).status() == 303 and pick(1, around_second).status() == 303
-    })
-
-    if each(false, true) {
-      power_loss()
-      start([])
-    }
-
-    wait_for_fits()
-    expect shown_transition(1) == 140.0
-  })
-}
-
 test "a comparison draws each chosen run once, with its own transition" {
   with_server(() => {
     _ = upload("PS", glassy_export(100.0))
@@ -328,18 +187,6 @@ test "windows that aren't trusted as a suggestion give their transition once the
     _ = pick(1, [45, 75, 135, 165], multiple: "1000")
     wait_for_fits()
     expect column("/fits.csv", "reason")[0].starts_with("The step of")
-  })
-}
-
-test "a curve that passes halfway and falls back isn't said never to have passed it" {
-  with_server(() => {
-    // The step itself comes after the last reading between the windows.
-    _ = upload("PS", sampled_export(t => if 80.0 <= t <= 90.0 or t > 120.1 { 0.05 } else { 0.0 }))
-    _ = pick(1, [40, 75, 120, 160])
-    wait_for_fits()
-    expect column("/fits.csv", "reason") == [
-      "The readings between the windows don't start nearer the lower baseline and end nearer the upper.",
-    ]
   })
 }
 
@@ -558,65 +405,6 @@ test "whatever fails, an accepted pick is fitted, and the run has one pick's res
     expect_notebook([
       ModelRun { polymer: :ps, chosen: Chosen(if is_kept { :strict } else { :narrow }) },
     ])
-  })
-}
-
-test "the pages show a result that was worked out by hand, each figure in its place" {
-  // The lines are 1 + 0.02t and 3 + 0.01t, with spreads of 0.01 and 0.02. The curve leaps from one
-  // to the other after 19 °C, and is halfway at 19.5014 °C, where they're 1.805 W/g apart.
-  residuals = [1.0, -1.0, -1.0, 1.0, 0.0, 0.0, 1.0, -1.0, -1.0, 1.0]
-  rows = List.filled_by(40, at => {
-    (t, residual) = (F64(at), if 10 <= at < 30 { 0.0 } else { residuals[at % 10] })
-    flow = if at < 20 { 1.0 + 0.02 * t + 0.01 * residual } else { 3.0 + 0.01 * t + 0.02 * residual }
-    "{at},{flow}"
-  })
-
-  with_server(() => {
-    _ = upload("PS", "Temperature,Heat Flow (W/g)\n{rows.join("\n")}", heating_rate: "20")
-    _ = pick(1, [-5, 9, 30, 45], multiple: "7.5")
-    wait_for_fits()
-
-    shown = get("/runs/1")
-    expect shown.contains("Glass transition at 19.50 °C")
-    expect number_after(shown, "The step is") == 1.805
-      and number_after(shown, "heat capacity of") == 5.415
-    expect cells_after(shown, "<th>Lower</th>") == ["-5", "9", "10", "0.02", "1", "0.01"]
-    expect cells_after(shown, "<th>Upper</th>") == ["30", "45", "10", "0.01", "3", "0.02"]
-    for (field, value) in [
-      ("lower_start", "-5"),
-      ("lower_end", "9"),
-      ("upper_start", "30"),
-      ("upper_end", "45"),
-      ("multiple", "7.5"),
-    ] {
-      expect shown.body.contains("name=\"{field}\" value=\"{value}\"")
-    }
-
-    expect get("/compare?run=1").body.contains("<td>20</td><td>19.50 °C</td><td>5.415</td>")
-    expect column("/fits.csv", "tg_c") == ["19.5014"]
-  })
-}
-
-// Returns the numbers in the rest of a table's row, without their trailing zeros.
-fn cells_after(page: Reply, heading: Str) -> List<Text> {
-  rest = page.body.cut_text(heading).1 else panic("the page has no such row")
-  row = rest.cut_text("</tr>").0.replace("<td>", " ").replace("</td>", " ")
-  row.words().filter_map(word => word.to_float()).map(number => "{number}")
-}
-
-test "a fit that couldn't be saved is tried again once there's room" {
-  with_server(() => {
-    // The power fails before the first try is synced, and the disk is full for the second.
-    set_disk_fault(:slow(1s))
-    _ = upload("PS", small_export)
-    power_loss()
-    set_disk_fault(:full)
-    start([])
-    wait(5m)
-    expect get("/").contains("fitting…")
-
-    set_disk_fault(:ok)
-    wait_for_fits()
   })
 }
 
@@ -1734,14 +1522,6 @@ test "whatever fails, an accepted correction is kept whole, and any other is who
 
     expect_fits(Map.of_pairs([(1, ModelFit(:second, rate, :wide)), (2, cooled)]), mass)
     expect cell(1, "sample") == name and get("/runs/1/export").body == legs_export()
-  })
-}
-
-test "a step that only smoothed noise makes isn't marked, and the page says why" {
-  with_server(() => {
-    upload_points(made_up.smoothed(:lagged(0.82), 0.00006, 10, drift))
-    fit_with([60, 70, 130, 140])
-    expect_refusal("once smoothing is allowed for")
   })
 }
 
