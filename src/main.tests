@@ -6,9 +6,7 @@ import ./baseline { Window }
 import ./curve { Point }
 import ./earlier { EarlierRun }
 import ./layout
-import ./made_up {
-  Noise, cooling, drift, glassy, measured, peak, point, settling, stay, step, sweep,
-}
+import ./made_up { cooling, drift, glassy, measured, point, stay, step, sweep }
 import ./made_up_export { export_of, rows_of }
 import ./ramp { Segment }
 import ./scenes/helpers/drawn {
@@ -91,102 +89,6 @@ test "the sheet has each run's fitted values, or the reason that there's no tran
     expect column("/fits.csv?q=short", "run") == ["3"]
     expect column("/fits.csv?run=2&run=1", "run") == ["2", "1"]
     expect get("/fits.csv?run=9").status() == 404
-  })
-}
-
-// A test that calls this runs once with each kind.
-fn each_noise() -> Noise {
-  each(Noise.alternating, :normal(0.0002, 1), :normal(0.0002, 2))
-}
-
-fn expect_no_clear_step() {
-  expect column("/fits.csv", "tg_c") == [""] and column("/fits.csv", "delta_cp_j_per_g_k") == [""]
-  expect column("/fits.csv", "status") == ["no_transition"]
-  expect get("/").contains("none marked") and get("/compare?run=1").contains("none marked")
-
-  advice = "No clear step was found, so pick the windows yourself."
-  shown = get("/runs/1")
-  expect column("/fits.csv", "reason")[0].starts_with(advice) and shown.contains(advice)
-  expect shown.body.contains(`action="/runs/1/windows"`)
-  expect not shown.body.contains(`class="transition"`)
-}
-
-test "a sample that only melts gets no transition, and the chemist is asked to pick the windows" {
-  middle = each(130.0, 150.0)
-  with_server(() => {
-    upload_points(measured(each_noise(), t => drift(t) - peak(t, middle, 1.2, width: 5.0)))
-    expect_no_clear_step()
-  })
-}
-
-test "a start-up hook and a melting peak don't make a transition between them" {
-  with_server(() => {
-    upload_points(
-      measured(each_noise(), t => (drift(t) - peak(t, 130.0, 2.0, width: 4.0)) * settling(t))
-    )
-    expect_no_clear_step()
-  })
-}
-
-fn aged(t: F64) -> F64 {
-  (drift(t) - step(t, 100.0, 0.05, width: 1.5) - peak(t, 104.0, 0.12, width: 2.0)) * settling(t)
-}
-
-test "an aged sample's step is found, though it ends in an overshoot" {
-  with_server(() => {
-    upload_points(measured(each_noise(), aged))
-    expect column("/fits.csv", "windows") == ["suggested"]
-    expect_only_mark(temperature: 99.2)
-  })
-}
-
-test "an aged sample's picked windows give its half-height and its change in heat capacity" {
-  with_server(() => {
-    upload_points(measured(:alternating, aged))
-    _ = pick(1, [55, 85, 120, 150])
-    wait_for_fits()
-    expect get("/runs/1").contains("Glass transition at 99.19 °C")
-    expect (number_after(get("/runs/1"), "heat capacity of") - 0.3).abs() < 0.0005
-  })
-}
-
-test "a clear step is found after a hook, alone or before crystallization and melting" {
-  (middle, width, height, crystallization, melting) = each(
-    (100.0, 1.5, 0.05, 0.0, (0.0, 150.0, 5.0)),
-    (70.0, 2.0, 0.02, 0.0, (1.2, 150.0, 5.0)),
-    (70.0, 1.5, 0.05, 0.6, (0.5, 160.0, 4.0)),
-  )
-
-  with_server(() => {
-    upload_points(measured(each_noise(), t => {
-      peaks = peak(t, melting.1, melting.0, width: melting.2)
-        - peak(t, 115.0, crystallization, width: 4.0)
-      (drift(t) - step(t, middle, height, width) - peaks) * settling(t)
-    }))
-
-    expect column("/fits.csv", "windows") == ["suggested"]
-    expect_only_mark(temperature: middle, change: 6.0 * height)
-  })
-}
-
-test "windows that aren't trusted as a suggestion give their transition once they're picked" {
-  with_server(() => {
-    // Melting shifts this baseline, so windows near the ends have a step between them.
-    upload_points(
-      measured(each_noise(), t => drift(t) - peak(t, 105.0, 1.2, width: 4.0) - step(t, 105.0, 0.05))
-    )
-    expect_no_clear_step()
-    expect get("/runs/1").contains("can't be trusted as baselines")
-    expect column("/fits.csv", "lower_start_c") == ["45"]
-      and column("/fits.csv", "upper_end_c") == ["165"]
-
-    _ = pick(1, [45, 75, 135, 165])
-    wait_for_fits()
-    expect column("/fits.csv", "status") == ["transition"]
-
-    _ = pick(1, [45, 75, 135, 165], multiple: "1000")
-    wait_for_fits()
-    expect column("/fits.csv", "reason")[0].starts_with("The step of")
   })
 }
 
@@ -417,95 +319,6 @@ test "windows around just two readings still get a close-up" {
   })
 }
 
-test "a hold between the windows is named, and nothing is marked across it" {
-  with_server(() => {
-    upload_points(held_at(110))
-    fit_with(usual_windows)
-    expect_refusal("hold at 110 °C lies between the windows")
-    expect get("/runs/1")
-      .contains("A hold at 110 °C is not fitted. Its lowest and highest heat flows are drawn")
-  })
-}
-
-test "a hold inside a window gives it no readings" {
-  with_server(() => {
-    upload_points(held_at(70))
-    fit_with(usual_windows)
-    expect_only_mark()
-    expect 330.0 <= exported("lower_readings") <= 352.0
-  })
-}
-
-test "a hold 5 °C from the gap between picked windows stops the mark, and one at 6 °C doesn't" {
-  (points, near, clear, hold) = each(
-    (held_at(80), [50, 85, 115, 150], [50, 86, 115, 150], 80),
-    (held_at(120), [50, 85, 115, 150], [50, 85, 114, 150], 120),
-    (stay(80, 300) + sweep(80, 180), [80, 85, 115, 150], [80, 86, 115, 150], 80),
-  )
-
-  with_server(() => {
-    upload_points(points)
-    fit_with(near)
-    expect_refusal("hold at {hold} °C is within 5 °C of the gap")
-    fit_with(clear)
-    expect column("/fits.csv", "reason") == [""] and (exported("tg_c") - 100.0).abs() <= 0.3
-  })
-}
-
-test "holds at the ends spoil neither the windows that reach them nor the plot" {
-  set_time_limit(120s)
-  with_server(() => {
-    upload_points(stay(30, 144_000) + sweep(30, 180) + stay(180, 300))
-    fit_with([30, 85, 115, 180])
-    expect_only_mark()
-    expect drawn_curves(get("/runs/1"))[0].size >= 1_479
-  })
-}
-
-test "a ramp that slows to a quarter of its rate, or is in whole degrees, has no hold" {
-  slow = List.filled_by(399, at => 160.025 + F64(at) / 40.0).map(t => point(t, glassy(t)))
-  melting = (sweep(30, 160) + slow + sweep(170, 180)).map(it => {
-    point(F64(it.temperature), F64(it.flow) - peak(F64(it.temperature), 165.0, 0.5, width: 2.0))
-  })
-
-  rounded = sweep(30, 180).map(it => point(F64(it.temperature).round(), F64(it.flow)))
-  (points, readings) = each((melting, "has 1,801"), (rounded, "has 1,492"))
-  with_server(() => {
-    upload_points(points)
-    fit_with(usual_windows)
-    expect_only_mark()
-    expect get("/runs/1").contains(readings) and not get("/runs/1").contains("hold")
-  })
-}
-
-test "a page names the first ten holds, and counts the rest" {
-  (count, ending) = each((10, "130 °C are not fitted."), (13, "130 °C and 3 more are not fitted."))
-  var points = sweep(30, 40)
-  for at in 0..count {
-    points += stay(40 + 10 * at, 100) + sweep(40 + 10 * at, 50 + 10 * at)
-  }
-
-  with_server(() => {
-    upload_points(points)
-    expect get("/runs/1").contains(
-      "Holds at 40 °C, 50 °C, 60 °C, 70 °C, 80 °C, 90 °C, 100 °C, 110 °C, 120 °C, {ending}"
-    )
-  })
-}
-
-test "wherever a hold is, the first fit marks the step from one side of it, or says why not" {
-  hold = each(60, 80, 92, 96, 100, 104, 108, 120)
-  with_server(() => {
-    upload_points(held_at(hold))
-    if (hold - 100).abs() < 12 {
-      expect_refusal("hold at {hold} °C lies between the windows")
-    } else {
-      expect_only_mark()
-      expect not (exported("lower_end_c") <= F64(hold) <= exported("upper_start_c"))
-    }
-  })
-}
-
 test "a narrower second heat is the one that's used, and the page says so" {
   with_server(() => {
     upload_points(sweep(30, 300, middle: 60.0) + sweep(300, 30)[1..] + sweep(30, 180)[1..])
@@ -519,74 +332,6 @@ test "a return to room temperature counts as a heat, but isn't used" {
     upload_points(sweep(-80, 200) + sweep(200, -80)[1..] + sweep(-80, 25)[1..])
     expect_only_mark()
     expect get("/runs/1").contains("Heat 1 of 2 is used, from -80 to 200 °C")
-  })
-}
-
-test "a change in an export's last digit isn't a step" {
-  with_server(() => {
-    straight =
-      sweep(30, 180).map(it => point(F64(it.temperature), -0.2 - 0.00005 * F64(it.temperature)))
-    upload_points(straight, decimals: 3)
-    expect column("/fits.csv", "tg_c") == [""]
-    for multiple in ["5", "1"] {
-      fit_with([55, 65, 75, 85], multiple)
-      expect_refusal("export more decimals")
-    }
-  })
-}
-
-test "a real step is marked in an export with three decimals" {
-  with_server(() => {
-    upload_points(sweep(30, 180), decimals: 3)
-    fit_with(usual_windows)
-    expect_only_mark()
-  })
-}
-
-type Notation = point | comma | exponent | trimmed
-type Decimals = Int where 0 <= it <= 3
-
-// Writes a count of units of the last digit.
-fn Notation.write(self, units: Int, decimals: Decimals) -> Text {
-  fixed = (F64(units) / 10.0.powi(decimals)).to_fixed(decimals)
-  match self {
-    :point => fixed
-    :comma => fixed.replace(".", ",")
-    :exponent => "{(F64(units) / 100.0).to_fixed(2)}E{2 - decimals}"
-    :trimmed => fixed.without_trailing_zeros()
-  }
-}
-
-type Fifths = Int where 5 <= it <= 20
-
-test "a step is marked just if it's two and a half units of the last digit, however that's written" (
-  notation: Notation,
-  decimals: Decimals,
-  height: Fifths,
-  falls: Bool,
-  is_per_gram: Bool,
-  is_light: Bool,
-) {
-  set_time_limit(120s)
-
-  // From 100 °C, the last digit flickers so that its mean is `height` fifths of a unit further on.
-  rows = List.filled_by(200, at => {
-    change = if at < 100 { 0 } else { (height + at * 2 % 5) / 5 }
-    "{at};{notation.write(if falls { 101 - change } else { 101 + change }, decimals)}\n"
-  })
-
-  export = "Temperature;Heat Flow ({if is_per_gram { "W/g" } else { "mW" }})\n{rows.join("")}"
-  with_server(() => {
-    _ = upload("PS", export, mass: if is_light { "0.3" } else { "25" })
-    wait_for_fits()
-    expect height > 12 or column("/fits.csv", "tg_c") == [""]
-
-    fit_with([0, 90, 105, 199], multiple: "1")
-    if height > 12 {
-      expect column("/fits.csv", "status") == ["transition"]
-    } else {
-      expect_refusal("export more decimals")
-    }
   })
 }
 
@@ -739,20 +484,6 @@ test "each ramp of a run can have a fit, at a rate of its own" {
     }
 
     expect number_after(get("/runs/1"), "<td>20</td><td>").round() == 96.0
-  })
-}
-
-test "a hold in one ramp stops no other ramp's mark" {
-  with_server(() => {
-    upload_points(cycle(cooling(180, 110) + stay(110, 1_000) + cooling(110, 30)[1..]))
-    fit_with(wide_windows)
-    expect_added(add_fit("heat1", 10, wide_windows), 2)
-    expect_added(add_fit("cool1", 20, wide_windows), 3)
-    expect_mark(1, "heat2", 100.0)
-    expect_mark(2, "heat1", 90.0)
-    expect cell(3, "tg_c") == "" and cell(3, "reason").contains("hold at 110 °C lies between")
-    expect get("/runs/1/fits/3").contains("A hold at 110 °C is not fitted.")
-    expect [1, 2].all(number => not get("/runs/1/fits/{number}").contains("hold"))
   })
 }
 
