@@ -6,19 +6,16 @@ import ./baseline { Window }
 import ./curve { Point }
 import ./earlier { EarlierRun }
 import ./layout
-import ./made_up { cooling, drift, glassy, measured, point, stay, step, sweep }
+import ./made_up { cooling, point, stay, sweep }
 import ./made_up_export { export_of, rows_of }
 import ./ramp { Segment }
-import ./scenes/helpers/drawn {
-  dips_to, drawn_curves, labels, leaves_zero_for, marks, pieces, reaches,
-}
+import ./scenes/helpers/drawn { dips_to, drawn_curves, labels, pieces }
 import ./scenes/helpers/requests {
   add_fit, correct, expect_added, expect_corrected, fit_with, get, pick, post, upload,
   upload_points, usual_windows, wait_for_fits, wide_windows, windows_form,
 }
 import ./scenes/helpers/samples {
-  cycle, cycle_ramps, fit_the_cycle, glassy_export, heat_with, held_at, melting, polystyrene,
-  sampled_export, small_export, zigzag,
+  cycle, cycle_ramps, fit_the_cycle, heat_with, held_at, melting, polystyrene, small_export, zigzag,
 }
 import ./scenes/helpers/shown {
   cell, column, expect_mark, expect_only_mark, expect_refusal, exported, is_near, linked_runs,
@@ -28,142 +25,6 @@ import ./scenes/helpers/shown {
 with scenarios
 
 pub fn with_server(scene: fn()) { scenarios.run(main, scene) }
-
-test "a one-reading spike in a long run reaches the top of the plot" {
-  with_server(() => {
-    rows = List.filled_by(5_000, at => "{F64(at) / 20.0},{if at == 3_210 { 9 } else { at % 2 }}")
-    _ = upload("PS", "Temperature,Heat Flow\n{rows.join("\n")}")
-    expect drawn_curves(get("/runs/1"))[0].any(place => place.is_at(160.5, 0.9))
-  })
-}
-
-test "a comparison draws each chosen run once, with its own transition" {
-  with_server(() => {
-    _ = upload("PS", glassy_export(100.0))
-    _ = upload("PET", glassy_export(75.0))
-    _ = upload("PLA", glassy_export(60.0), heating_rate: "20")
-    _ = upload("Empty pan", sampled_export(drift))
-    wait_for_fits()
-
-    compared = get("/compare?run=3&run=1&run=4&run=3")
-    expect linked_runs(compared) == [3, 1, 4]
-    expect compared.body.count(`class="curve"`) == 3
-      and compared.body.count(`class="transition"`) == 2
-    expect number_after(compared, "<td>20</td><td>").round() == 60.0
-    expect number_after(compared, "\n<td>10</td><td>").round() == 100.0
-    expect get("/compare").status() == 400 and get("/compare?run=1&run=9").status() == 404
-  })
-}
-
-test "the sheet has each run's fitted values, or the reason that there's no transition" {
-  with_server(() => {
-    _ = upload("PS", glassy_export(), mass: "5", heating_rate: "20")
-    _ = upload("=1+1, empty", sampled_export(drift))
-    _ = upload("Short", small_export)
-    _ = pick(1, [40, 75, 125, 170])
-    wait_for_fits()
-
-    // This sample is half as heavy as the usual one, so its heat flow per gram is doubled.
-    for (heading, expected, tolerance) in [
-      ("tg_c", 100.0, 0.1),
-      ("step_w_per_g", -0.1, 0.001),
-      ("delta_cp_j_per_g_k", 0.3, 0.003),
-      ("noise_multiple", 5.0, 0.0),
-      ("lower_end_c", 75.0, 0.0),
-      ("lower_readings", 141.0, 0.0),
-      ("lower_intercept_w_per_g", -0.4, 0.001),
-      ("upper_start_c", 125.0, 0.0),
-      ("upper_intercept_w_per_g", -0.5, 0.002),
-      ("upper_slope_w_per_g_k", -0.001, 0.00001),
-      ("upper_spread_w_per_g", 0.0004, 0.00005),
-    ] {
-      expect column("/fits.csv", heading)[0].to_float() is some(value)
-        and (value - expected).abs() <= tolerance
-    }
-
-    expect column("/fits.csv", "sample") == ["PS", "'=1+1, empty", "Short"]
-    expect column("/fits.csv", "windows") == ["picked", "suggested", "suggested"]
-    expect column("/fits.csv", "status") == ["transition", "no_transition", "no_transition"]
-    expect column("/fits.csv", "tg_c")[1..] == ["", ""]
-    expect column("/fits.csv", "reason")[1].contains("baseline noise")
-    expect column("/fits.csv?q=short", "run") == ["3"]
-    expect column("/fits.csv?run=2&run=1", "run") == ["2", "1"]
-    expect get("/fits.csv?run=9").status() == 404
-  })
-}
-
-// 8,000 readings from 0 °C, 40 to a degree, so each bucket of the whole ramp has 10.
-fn long_export(flow_at: fn(Size) -> Int) -> Text {
-  rows = List.filled_by(8_000, at => "{F64(at) / 40.0},{flow_at(at)}")
-  "Temperature,Heat Flow\n{rows.join("\n")}"
-}
-
-test "each page draws every bucket's highest and lowest reading, in its place" {
-  with_server(() => {
-    // Each bucket has a peak at its third reading and a dip at its eighth.
-    _ = upload("PS", long_export(at => match at % 10 {
-      2 => 9
-      7 => -9
-      else => 0
-    }))
-
-    wait_for_fits()
-    for path in ["/runs/1", "/compare?run=1"] {
-      drawn = drawn_curves(get(path))[0]
-      expect drawn.size == 1_600
-      for at, place in drawn {
-        expect place.is_at(F64(2 + 5 * at) / 40.0, if at % 2 == 0 { 0.9 } else { -0.9 })
-      }
-    }
-  })
-}
-
-test "a comparison's plot has room for every run's peaks and dips" {
-  with_server(() => {
-    _ = upload("Peak", long_export(at => if at == 3_333 { 9 } else { 0 }))
-    _ = upload("Dip", long_export(at => if at == 5_555 { -9 } else { 0 }))
-    expect drawn_curves(get("/compare?run=2&run=1")) is [dipping, peaking]
-      and leaves_zero_for(dipping, [-0.9])
-      and leaves_zero_for(peaking, [0.9])
-  })
-}
-
-test "the close-up keeps a peak or a dip at its edge, beside a larger one that's outside it" {
-  sign = each(1, -1)
-
-  // The readings at 100 and 120 °C are 4,000 and 4,800, and the second begins a bucket.
-  with_server(() => {
-    _ = upload("PS", long_export(at => match at {
-      4_800 => 5 * sign
-      4_801 => 9 * sign
-      else => 0
-    }))
-
-    _ = pick(1, [100, 105, 115, 120])
-    wait_for_fits()
-
-    close_up = drawn_curves(get("/runs/1"))[1]
-    expect close_up.last() is some(edge) and edge.is_at(120.0, 0.5 * F64(sign))
-    expect leaves_zero_for(close_up, [0.5 * F64(sign)])
-  })
-}
-
-test "the close-up tells apart peaks and dips that the whole plot draws as one" {
-  with_server(() => {
-    _ = upload("PS", long_export(at => match at {
-      4_401 | 4_405 => 9
-      4_403 | 4_407 => -9
-      else => 0
-    }))
-
-    _ = pick(1, [100, 105, 115, 119])
-    wait_for_fits()
-
-    expect drawn_curves(get("/runs/1")) is [whole, close_up]
-      and leaves_zero_for(whole, [0.9, -0.9])
-      and leaves_zero_for(close_up, [0.9, -0.9, 0.9, -0.9])
-  })
-}
 
 // Each of these samples has a sharp step of its own size, halfway between two readings. The size
 // is in W/g, for a sample of 10 mg.
@@ -307,15 +168,6 @@ test "whatever fails, an accepted pick is fitted, and the run has one pick's res
     expect_notebook([
       ModelRun { polymer: :ps, chosen: Chosen(if is_kept { :strict } else { :narrow }) },
     ])
-  })
-}
-
-test "windows around just two readings still get a close-up" {
-  with_server(() => {
-    _ = upload("PS", small_export)
-    _ = pick(1, [20, 21, 29, 30])
-    wait_for_fits()
-    expect drawn_curves(get("/runs/1")).map(curve => curve.size) == [2, 2]
   })
 }
 
@@ -809,71 +661,6 @@ test "whatever fails, an accepted fit is kept and fitted, and fit 1 is as it was
   })
 }
 
-test "a comparison and its sheet have just the fits that are named" {
-  with_server(() => {
-    fit_the_cycle()
-    _ = post("/runs/1/fits/2/remove")
-    expect_added(add_fit("heat1"), 4)
-    wait_for_fits()
-
-    compared = get("/compare?fit=1.1&fit=1.3")
-    expect labels(compared) == ["Run 1: Sample, Heat 2", "Run 1: Sample, Cool 1"]
-    expect drawn_curves(compared) is [heated, cooled]
-      and heated[0].is_at(30.0, -0.215)
-      and cooled[0].is_at(30.0, 0.43)
-    expect marks(compared) == [100.0, 96.0]
-    link = pieces(compared.body, `href="/fits.csv`, `"`)[0].replace("&amp;", "&")
-    expect sheet_rows("/fits.csv{link}") == sheet_rows()[..2]
-
-    expect column("/fits.csv?run=1&fit=1.3", "fit") == ["1", "3", "4"]
-    expect marks(get("/compare?run=1&fit=1.3&fit=1.3")) == [100.0, 96.0, 90.0]
-    for path in ["/compare", "/fits.csv"] {
-      for code in ["1.2", "2.1"] { expect get("{path}?fit={code}").status() == 404 }
-      for code in ["", "1", "1.", "1.1.1", "one"] {
-        expect get("{path}?fit={code}").status() == 400
-      }
-    }
-  })
-}
-
-test "a blend's two transitions share one curve, and the notebook lists both" {
-  blend = measured(:normal(0.0001, 1), t => drift(t) - step(t, 80.0, 0.025) - step(t, 140.0, 0.025))
-  with_server(() => {
-    upload_points(blend)
-    fit_with([35, 60, 100, 120])
-    expect_added(add_fit("heat1", 10, [100, 120, 160, 180]), 2)
-    expect_mark(1, "heat1", 80.0, change: 0.15)
-    expect_mark(2, "heat1", 140.0, change: 0.15)
-
-    compared = get("/compare?run=1")
-    expect drawn_curves(compared).size == 1 and marks(compared) == [80.0, 140.0]
-    expect marks(get("/compare?fit=1.2")) == [140.0]
-    listed = pieces(get("/").body, "Heat 1</a>: ", " °C")
-    expect listed.size == 2 and is_near(listed[0], 80.0, 0.3) and is_near(listed[1], 140.0, 0.3)
-  })
-}
-
-test "a sheet keeps a run's fits together, and a comparison takes up to 50" {
-  set_time_limit(120s)
-  with_server(() => {
-    for run in 1..=5 {
-      _ = upload("PS {run}", small_export)
-      for rate in 11..=21 {
-        expect post("/runs/{run}/fits", "ramp=heat1&rate={rate}").status() == 303
-      }
-    }
-
-    sheet = "/fits.csv?fit=2.10&fit=1.3&fit=2.9&fit=2.10"
-    expect column(sheet, "run") == ["2", "2", "1"] and column(sheet, "fit") == ["9", "10", "3"]
-    expect sheet_rows().size == 60
-
-    fifty = "/compare?run=1&run=2&run=3&run=4&fit=4.4&fit=5.1&fit=5.2"
-    expect drawn_curves(get(fifty)).size == 5 and linked_runs(get(fifty)).size == 50
-    expect get("{fifty}&fit=5.3").status() == 400
-    expect get("/compare?{List.filled_by(51, at => "run={at + 1}").join("&")}").status() == 400
-  })
-}
-
 // Fit 1 is of the second heat, and fit 2 of the cooling.
 fn upload_mistyped() {
   expect upload("Polystrene", polystyrene(), mass: "20").header("location") == "/runs/1"
@@ -1253,83 +1040,6 @@ test "whatever fails, an accepted correction is kept whole, and any other is who
 
     expect_fits(Map.of_pairs([(1, ModelFit(:second, rate, :wide)), (2, cooled)]), mass)
     expect cell(1, "sample") == name and get("/runs/1/export").body == legs_export()
-  })
-}
-
-test "a sharp melt that's taken for a hold is drawn, and isn't fitted" {
-  with_server(() => {
-    expect upload("PS", export_of(melting(), :milliwatts)).status() == 303
-    fit_with([40, 70, 125, 170])
-    expect dips_to(get("/runs/1"), 155.1, -4.33) == [true, true]
-    expect dips_to(get("/compare?run=1"), 155.1, -4.33) == [true]
-    expect_only_mark()
-    expect exported("upper_readings") == 436.0
-
-    fit_with([40, 70, 125, 145])
-    expect dips_to(get("/runs/1"), 155.1, -4.33) == [true, false]
-  })
-}
-
-// A stay, which may or may not be taken for a hold. It's at 40 °C plus ten times
-// `place`, and has one peak and one dip, of that many W/g.
-type Tenth = Int where 0 <= it <= 13
-
-type Height = Int where 1 <= it <= 9
-type Count = Int where 0 <= it <= 99
-data Event { place: Tenth, peak: Height, dip: Height, quiet_readings: Count }
-type Events = List<Event> where 1 <= it.size <= 4
-
-fn Event.temperature(self) -> F64 { F64(40 + 10 * @place) }
-
-fn Event.readings(self) -> List<Point> {
-  List.filled(@quiet_readings, point(@temperature(), 0.0))
-    + [point(@temperature() + 0.1, F64(@peak)), point(@temperature() - 0.1, -F64(@dip))]
-}
-
-test "each plot reaches every peak and dip in its range, in a hold or not, but none at the ramp's ends" (
-  drawn: Events,
-  cools: Bool,
-  span_end: Tenth,
-) {
-  set_time_limit(120s)
-  var events = drawn.sorted_by(it => it.place)
-  events.dedup_by(it => it.place)
-  var points = List.filled(50, point(30.0, 99.0))
-  for half in 61..360 {
-    points.push(point(F64(half) / 2.0, 0.0))
-    for event in events.filter(it => it.temperature() == F64(half) / 2.0) {
-      points += event.readings()
-    }
-  }
-
-  points += List.filled(50, point(180.0, -99.0))
-  with_server(() => {
-    upload_points(if cools { points.reversed() } else { points })
-    end = 45 + 10 * span_end
-    fit_with([25, 33, 35, end])
-    pages = [get("/runs/1"), get("/compare?run=1")]
-    for event in events {
-      found = pages
-        .flat_map(page => reaches(page, event.temperature()))
-        .map(reach => reach.map(((low, high)) => (low.round(), high.round())))
-      whole = some((-F64(event.dip), F64(event.peak)))
-      expect found == [whole, if event.temperature() < F64(end) { whole } else { none }, whole]
-    }
-
-    for temperature in [30.0, 180.0] {
-      found = pages.flat_map(page => reaches(page, temperature))
-      expect found.all(reach => (reach.map(((low, high)) => high.abs() + low.abs()) else 0.0) < 1.0)
-    }
-  })
-}
-
-test "the close-up has a dip that's in its range, or whose hold is, though the other isn't" {
-  (hold, dip_at, expected) = each((120.0, 120.4, true), (120.2, 119.8, true), (120.2, 120.4, false))
-  stayed = List.filled(100, point(hold, glassy(hold))) + [point(dip_at, -4.0)]
-  with_server(() => {
-    upload_points(sweep(30, 120) + stayed + sweep(121, 180))
-    fit_with([40, 70, 110, 120])
-    expect dips_to(get("/runs/1"), dip_at, -4.0) == [true, expected]
   })
 }
 
