@@ -130,3 +130,15 @@ test "a sheet keeps a run's fits together, and a comparison takes up to 50" {
     expect get("/compare?{List.filled_by(51, at => "run={at + 1}").join("&")}").status() == 400
   })
 }
+
+test "a search narrows the runs that a sheet names, but an unknown run is still refused" {
+  with_server(() => {
+    for name in ["PS", "PET"] { _ = upload(name, small_export) }
+    expect column("/fits.csv?q=pet&run=1&run=2", "run") == ["2"]
+    unmatched = get("/fits.csv?q=pet&run=1")
+    expect unmatched.status() == 200
+      and unmatched.body.lines() == get("/fits.csv").body.lines()[..1]
+    expect column("/fits.csv?run=1&fit=2.1", "run") == ["2", "1"]
+    expect get("/fits.csv?q=pet&run=9").status() == 404
+  })
+}

@@ -10,7 +10,7 @@ import ./helpers/shown { expect_mark, expect_only_mark, linked_runs }
 
 with scenarios
 
-fn expect_second_heat(export: Str) {
+fn expect_second_heat(export: [u8]) {
   expect upload("PS", export).status() == 303
   expect_mark(1, "heat2", 100.0)
   shown = get("/runs/1")
@@ -69,6 +69,39 @@ test "readings that change separator are refused, with the line" {
   })
 }
 
+test "a heat whose rows only leave off their last cell is read" {
+  var export = "Time (min),Temperature (C),Heat Flow (mW),Purge\n"
+  for at, ramp in three_ramps() {
+    rows = rows_of(ramp, :milliwatts, opening: "1.5,")
+    export += if at < 2 { rows.replace("\n", ",50\n") } else { rows }
+  }
+
+  with_server(() => expect_second_heat(export))
+}
+
+test "one last row that's cut short is passed over, but two are refused unless they're comments" {
+  whole = labelled("Time (min),Temperature (C),Heat Flow (mW)", ["1.5,"; 3])
+  passed_over = each("1.5,180.10\n", "#1.5,180.10\n#1.5,180.20\n")
+  with_server(() => {
+    expect_refused_at("{whole}1.5,180.10\n1.5,180.20\n", 3_755)
+    expect_second_heat(whole + passed_over)
+  })
+}
+
+test "an export in °F, µW, decimal commas, CRs and UTF-16 is read, and comes back as it was" {
+  rows = three_ramps().flat_map(ramp => ramp).map(it => {
+    "{(F64(it.temperature) * 1.8 + 32.0).to_fixed(2)};{F64(it.flow * 10_000).to_fixed(2)}\r"
+  })
+
+  var units = List<u16>(), export = List<u8>()
+  units.extend_utf16("\u{feff}Temperature (°F);Heat Flow (µW)\r{rows.join("").replace(".", ",")}")
+  for unit in units { export.put_le16(unit) }
+  with_server(() => {
+    expect_second_heat(export)
+    expect get("/runs/1/export").bytes() == export
+  })
+}
+
 test "a non-reversing or reference heat flow isn't read if there's another" {
   flows = each(
     "Nonrev Heat Flow (mW),Heat Flow (mW)",
@@ -91,6 +124,18 @@ test "a non-reversing or reference heat flow isn't read if there's another" {
 test "the sample's temperature is read if the row above the headings says which it is" {
   export = heat_with(
     "Program,Sample,\nTemperature,Temperature,Heat Flow",
+    (own, _) => "{own.temperature + 3},{own.temperature},{own.flow * 10}",
+  )
+
+  with_server(() => {
+    expect upload("PS", export).status() == 303
+    expect_mark(1, "heat1", 100.0)
+  })
+}
+
+test "Sample in a temperature's own heading counts for more than Sample above another" {
+  export = heat_with(
+    "Sample,Program,\nTemperature,Sample Temperature,Heat Flow",
     (own, _) => "{own.temperature + 3},{own.temperature},{own.flow * 10}",
   )
 

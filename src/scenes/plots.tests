@@ -1,13 +1,17 @@
 // No peak or dip vanishes from a plot, whether it's thinned or taken for a hold.
-import server/scenarios
+import math
+import server/scenarios { kill, start }
 import /src/curve { Point }
-import /src/made_up { glassy, point, sweep }
+import /src/made_up { glassy, point, sweep, three_ramps }
 import /src/made_up_export { export_of }
 import /src/main { with_server }
 import ./helpers/drawn { dips_to, drawn_curves, leaves_zero_for, reaches }
-import ./helpers/requests { fit_with, get, pick, upload, upload_points, wait_for_fits }
+import ./helpers/requests {
+  add_fit, expect_added, expect_corrected, fit_with, get, pick, upload, upload_points,
+  wait_for_fits,
+}
 import ./helpers/samples { melting, small_export }
-import ./helpers/shown { expect_only_mark, exported }
+import ./helpers/shown { expect_mark, expect_only_mark, exported }
 
 with scenarios
 
@@ -112,6 +116,36 @@ test "a sharp melt that's taken for a hold is drawn, and isn't fitted" {
 
     fit_with([40, 70, 125, 145])
     expect dips_to(get("/runs/1"), 155.1, -4.33) == [true, false]
+  })
+}
+
+// Expects fit 2's two plots and the run's comparison to rise to this heat flow at 140 °C.
+fn expect_cooling_peak(flow: F64) {
+  found = reaches(get("/runs/1/fits/2"), 140.0) + reaches(get("/compare?run=1"), 140.0)
+  expect found.map(reach => reach is some((_, high)) and (high - flow).abs() <= 0.02) == [true; 3]
+  expect drawn_curves(get("/runs/1")).map(curve => curve.all(place => place.flow < 0.0))
+    == [true; 2]
+}
+
+test "a cooling's sharp peak is drawn for its own fit, and again after a change of mass and a kill" {
+  var ramps = three_ramps()
+  at_140 = ramps[1][200]
+  crystallizing = List.filled_by(
+    101,
+    k => point(140.0, F64(at_140.flow) + 4.0 * (math.pi * F64(k) / 100.0).sin()),
+  )
+  ramps[1] = ramps[1][..200] + crystallizing + ramps[1][201..]
+  with_server(() => {
+    expect upload("PS", export_of(ramps.flat_map(ramp => ramp), :milliwatts)).status() == 303
+    expect_added(add_fit("cool1", 20, [40, 70, 120, 160]), 2)
+    expect_mark(2, "cool1", 96.0)
+    expect_cooling_peak(4.64)
+
+    expect_corrected(1, "PS", mass: "5")
+    kill()
+    start([])
+    expect_mark(2, "cool1", 96.0, change: 0.6)
+    expect_cooling_peak(9.28)
   })
 }
 
