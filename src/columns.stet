@@ -2,6 +2,7 @@
 // units.
 import csv
 import ./sample { Milligrams }
+import ./cells { words }
 
 pub type TemperatureUnit = celsius | kelvin | fahrenheit
 
@@ -34,8 +35,6 @@ pub data Columns {
   is_per_gram: Bool,  // as a heading such as "Normalized Heat Flow" says, even with no unit
 }
 
-pub const separators: [csv.Separator] = ['\t', ';', ',']
-const punctuation = ascii_set_where(c => not c.is_letter() and not c.is_digit() and c != '%')
 const comment_marks = ascii_set("#% ")
 
 // These may stand beside a unit, and don't change it.
@@ -66,8 +65,8 @@ pub fn may_be_headings(line: Str) -> Bool { line.lower_ascii().contains("temp") 
 
 // Returns the columns that this line heads, or none if it isn't a row of headings.
 pub fn Columns.headed_by(line: Str) -> Columns? {
-  for separator in separators {
-    row = cells(line, separator)
+  for separator in cells.separators {
+    row = cells.split(line, separator)
     headings = row.map(cell => words(cell))
     first_flow_at = headings.find_where(heading => is_flow(heading)) else continue
 
@@ -104,7 +103,7 @@ pub fn Columns.headed_by(line: Str) -> Columns? {
 // repeat the `latest` ones needn't repeat that line.
 pub fn Columns.prefer_sample(edit self, line: Str, above: Str, latest: Columns?) {
   if @temperatures.size < 2 { return }
-  (row, upper) = (cells(line, @separator), cells(above, @separator))
+  (row, upper) = (cells.split(line, @separator), cells.split(above, @separator))
   if words(row[@temperature_at]).has("sample") { return }
 
   rank = @temperatures.find_where(at => upper.get(at) is some(cell) and words(cell).has("sample"))
@@ -191,28 +190,6 @@ fn unit_at(row: [Text], at: Size) -> List<Text>? {
   is_marked = at == 0 and cell.starts_with("%") and (cell != "%" or row.size == 1)
   unit = words(if is_marked { cell.trim_chars("%") } else { cell })
   if unit.all(word => filler.has(word)) { none } else { unit }
-}
-
-// Splits a line into trimmed cells. The notes around an export's table needn't be valid CSV, so a
-// line with a stray quote is split at every separator.
-pub fn cells(line: Str, separator: csv.Separator) -> List<Text> {
-  if line.has('"') {
-    rows = csv.rows(line, separator) catch csv.ParseError(_) { [] }
-    if rows is [row] { return row.map(cell => Text(cell.trim())) }
-  }
-
-  line.split(separator).map(cell => Text(cell.trim()))
-}
-
-// Turns "DSC/(mW/mg)" into ["dsc", "mw", "mg"].
-fn words(cell: Str) -> List<Text> {
-  var plain = cell.lower_ascii()
-  if not plain.is_ascii() {
-    plain = plain.replace("°", " ").replace("º", " ").replace("µ", "u").replace("μ", "u")
-  }
-
-  if plain.has('%') { plain = plain.replace("%", " % ") }
-  plain.split_in(punctuation).filter_map(word => if word.is_empty() { none } else { Text(word) })
 }
 
 fn is_temperature(heading: [Text]) -> Bool { after_temperature(heading) is not none }

@@ -4,6 +4,7 @@ import ./columns { Columns }
 import ./curve { Celsius, Degrees, Flow, LastDigit, Point, WattsPerGram }
 import ./precedent { Precedent }
 import ./sample { Milligrams }
+import ./cells
 
 pub const max_points = 1_000_000
 pub const max_line_bytes = 100_000
@@ -46,7 +47,7 @@ pub fn parse(export: [u8], mass: Milligrams) -> Readings {
         and current?.has_row(line) != some(true)
         and Columns.headed_by(line) is some(found) {
       if edit current is some(ended) {
-        ended.pass_over(line, columns.cells(line, ended.columns.separator), line_number)
+        ended.pass_over(line, cells.split(line, ended.columns.separator), line_number)
         ended.check_nothing_was_skipped()
         precedent.add(ended.headed, ended.columns, ended.is_more_than_a_note())
       }
@@ -102,7 +103,7 @@ data Misfits { first_line: Int, are_readings: Bool }
 // Whether a line is a reading, even one that's partly blank or is commented out. Its labels may
 // have the words of headings.
 fn Table.has_row(self, line: Str) -> Bool {
-  row = columns.cells(line.trim_prefix("#"), @columns.separator)
+  row = cells.split(line.trim_prefix("#"), @columns.separator)
   has_both_numbers(row, @columns) or (@columns.fit(row) and read_row(row, @columns) is :incomplete)
 }
 
@@ -110,7 +111,7 @@ fn Table.is_more_than_a_note(self) -> Bool { @has_readings or @has_units_row }
 
 // Returns the line's reading, if it has one.
 fn Table.read_line(edit self, line: Str, line_number: Int, mass: Milligrams) -> Reading? {
-  row = columns.cells(line, @columns.separator)
+  row = cells.split(line, @columns.separator)
   is_comment = line.starts_with("#")
   match if is_comment { Row.words } else { read_row(row, @columns) } {
     :numbers(temperature, flow) => {
@@ -182,16 +183,16 @@ fn Table.has_other_separator(self, line: Str, row: [Text]) -> Bool {
 
   var splits = other_separators
     .filter(separator => separator != @columns.separator and line.has(separator))
-    .map(separator => columns.cells(line, separator))
+    .map(separator => cells.split(line, separator))
   splits.push(line.words().map(word => Text(word)))
-  splits.any(cells => {
-    read_row(cells, @columns) is :numbers(_, _)
-      or (has_only_numbers(cells) and cells.count(cell => cell != "") >= 2)
+  splits.any(other => {
+    read_row(other, @columns) is :numbers(_, _)
+      or (has_only_numbers(other) and other.count(cell => cell != "") >= 2)
   })
 }
 
-fn has_only_numbers(cells: [Text]) -> Bool {
-  cells.all(cell => cell.is_empty() or read_number(cell) is not none)
+fn has_only_numbers(row: [Text]) -> Bool {
+  row.all(cell => cell.is_empty() or cells.number(cell) is not none)
 }
 
 // If the readings have both points and commas, one of those separates thousands.
@@ -218,9 +219,9 @@ fn Table.check_nothing_was_skipped(self) {
 }
 
 fn has_two_numbers(line: Str) -> Bool {
-  columns.separators.any(separator => {
+  cells.separators.any(separator => {
     line.has(separator)
-      and columns.cells(line, separator).count(cell => read_number(cell) is not none) >= 2
+      and cells.split(line, separator).count(cell => cells.number(cell) is not none) >= 2
   })
 }
 
@@ -275,10 +276,8 @@ fn has_both_numbers(row: [Text], layout: Columns) -> Bool {
 fn read_cell(row: [Text], at: Size) -> Cell {
   cell = row.get(at) else return :blank
   if cell.is_empty() { return :blank }
-  :number(read_number(cell) else return :words)
+  :number(cells.number(cell) else return :words)
 }
-
-fn read_number(cell: Str) -> F64? { cell.to_float() else cell.replace(",", ".").to_float() }
 
 // What a 1 in a number's last place is worth, such as 0.01 for "-2,50" or for "2.5e-1".
 fn last_place(number: Str) -> F64 {
