@@ -1,63 +1,50 @@
-// Finds the temperature and heat flow columns of an export by their headings, and converts their
-// units.
+// Finds the temperature and heat flow columns of an export by their headings.
 import csv
-import ./sample { Milligrams }
+import ./units { FlowUnit, Said, TemperatureUnit, Unit }
 import ./cells { words }
 
-pub type TemperatureUnit = celsius | kelvin | fahrenheit
-
-pub table FlowUnit    | milliwatts: F64 | is_per_gram: Bool {
-  microwatts          | 0.001           | false
-  milliwatts_total    | 1.0             | false
-  watts               | 1e3             | false
-  milliwatts_per_gram | 1.0             | true
-  watts_per_gram      | 1e3             | true
+// One of the two columns that are read.
+pub data Column<U> {
+  at: Size,
+  said: Said<U>,
+  usual: U,  // its unit if the export says nothing
 }
 
-// What an export says of a column's unit.
-pub type Said<U> =
-  | nothing
-  | known(U)
-  | unknown  // such as an uncalibrated µV
-  | words    // which may be an unknown unit, or only part of a note
-  | several  // Its table says nothing, and earlier ones gave different units.
+// The unit that its readings are in, if that can be told.
+pub fn Column.unit<U: Unit>(self) -> U? {
+  match @said {
+    :nothing => @usual
+    :known(unit) => unit
+    :unknown | :words | :several => none
+  }
+}
+
+fn Column.known_unit_in<U: Unit>(self, row: [Text]) -> U? {
+  :known(unit) = units.in_row<U>(row, @at) else return none
+  unit
+}
+
+fn Column.finds_another_unit<U: Unit>(self, row: [Text]) -> Bool {
+  @known_unit_in(row) is some(found) and some(found) != @unit()
+}
+
+// A cell that says nothing leaves the heading's unit.
+fn Column.read_unit<U: Unit>(edit self, row: [Text], is_a_row_of_units: Bool) {
+  match units.in_row<U>(row, @at) {
+    :nothing => {}
+    :words if is_a_row_of_units => @said = :unknown
+    said => @said = said
+  }
+}
 
 pub data Columns {
   separator: csv.Separator,
   count: Size,
-  names: List<Text>,  // the headings, without their spaces, punctuation or empty cells
-  temperature_at: Size,
+  names: List<Text>,           // the headings, without their spaces, punctuation or empty cells
   temperatures: List<Size>,    // where each temperature is
   temperature_rank: Size = 0,  // which of those is read, if its heading doesn't say
-  temperature_unit: Said<TemperatureUnit>,
-  flow_at: Size,
-  flow_unit: Said<FlowUnit>,
-  is_per_gram: Bool,  // as a heading such as "Normalized Heat Flow" says, even with no unit
-}
-
-const comment_marks = ascii_set("#% ")
-
-// These may stand beside a unit, and don't change it.
-const filler: [Str] = ["deg", "degrees", "per", "endo", "exo", "up", "down"]
-const per_gram_words: [Str] = ["normalized", "normalised", "specific"]
-
-// Before a name, one of these shows that the words there may give a unit other than the default.
-const temperature_unit_words: [Str] = ["k", "kelvin", "f", "degf", "uv", "mv"]
-
-const flow_unit_words: [Str] = [
-  "uw", "w", "kw", "g", "mg", "kg", "uv", "mv", "v", "mcal", "cal", "mj", "j", "%",
-]
-
-pub fn TemperatureUnit.to_celsius(self, reading: F64) -> F64 {
-  match self {
-    :celsius => reading
-    :kelvin => reading - 273.15
-    :fahrenheit => (reading - 32.0) / 1.8
-  }
-}
-
-pub fn FlowUnit.to_watts_per_gram(self, reading: F64, mass: Milligrams) -> F64 {
-  reading * @milliwatts / if @is_per_gram { 1000.0 } else { F64(mass) }
+  temperature: Column<TemperatureUnit>,
+  flow: Column<FlowUnit>,
 }
 
 // A quick test that most lines fail.
@@ -87,12 +74,9 @@ pub fn Columns.headed_by(line: Str) -> Columns? {
       separator,
       count: headings.size,
       names: headings.map(heading => heading.join("")).filter(name => name != ""),
-      temperature_at,
       temperatures: places.filter(at => at != flow_at and is_temperature(headings[at])),
-      temperature_unit: temperature_unit_of_heading(row[temperature_at]),
-      flow_at,
-      flow_unit: flow_unit_of_heading(row[flow_at]),
-      is_per_gram: headings[flow_at].any(word => per_gram_words.has(word)),
+      temperature: temperature_column(row, temperature_at),
+      flow: flow_column(row, flow_at),
     }
   }
 
@@ -104,71 +88,43 @@ pub fn Columns.headed_by(line: Str) -> Columns? {
 pub fn Columns.prefer_sample(edit self, line: Str, above: Str, latest: Columns?) {
   if @temperatures.size < 2 { return }
   (row, upper) = (cells.split(line, @separator), cells.split(above, @separator))
-  if words(row[@temperature_at]).has("sample") { return }
+  if words(row[@temperature.at]).has("sample") { return }
 
   rank = @temperatures.find_where(at => upper.get(at) is some(cell) and words(cell).has("sample"))
     else if latest is some(it) and it.names == @names { it.temperature_rank } else { 0 }
-  @temperature_at = @temperatures.get(rank) else return
+  @temperature = temperature_column(row, @temperatures.get(rank) else return)
   @temperature_rank = rank
-  @temperature_unit = temperature_unit_of_heading(row[@temperature_at])
 }
 
 pub fn Columns.has_units(self) -> Bool {
-  not (@temperature_unit is :unknown | :words or @flow_unit is :unknown | :words)
+  not (@temperature.said is :unknown | :words or @flow.said is :unknown | :words)
 }
 
 // A note such as "DSC run, temperature sweep" passes for headings, but has words in place of units.
-pub fn Columns.may_be_a_note(self) -> Bool { @temperature_unit is :words or @flow_unit is :words }
-
-// The units that readings are in, where those can be told.
-pub fn Columns.units(self) -> (TemperatureUnit?, FlowUnit?) {
-  usual_flow: FlowUnit = if @is_per_gram { :watts_per_gram } else { :milliwatts_total }
-  (@temperature_unit.or_usual(:celsius), @flow_unit.or_usual(usual_flow))
-}
-
-fn Said.or_usual<U: Copy>(self, usual: U) -> U? {
-  match self {
-    :nothing => usual
-    :known(unit) => unit
-    :unknown | :words | :several => none
-  }
-}
+pub fn Columns.may_be_a_note(self) -> Bool { @temperature.said is :words or @flow.said is :words }
 
 // Whether a row has a unit that we know under either heading, which shows that it isn't a note.
 pub fn Columns.finds_a_unit(self, row: [Text]) -> Bool {
-  (unit_at(row, @temperature_at) is some(degrees) and temperature_unit(degrees) is :known(_))
-    or (unit_at(row, @flow_at) is some(power) and flow_unit(power) is :known(_))
+  @temperature.known_unit_in(row) is not none or @flow.known_unit_in(row) is not none
 }
 
-// Takes the units from a row of their own. A cell that names none leaves its heading's.
+// Takes the units from a row of their own.
 pub fn Columns.read_units(edit self, row: [Text]) {
-  is_sure = @finds_a_unit(row)
-  if unit_at(row, @temperature_at) is some(unit) {
-    said = temperature_unit(unit)
-    @temperature_unit = if is_sure and said is :words { :unknown } else { said }
-  }
-
-  if unit_at(row, @flow_at) is some(unit) {
-    said = flow_unit(unit)
-    @flow_unit = if is_sure and said is :words { :unknown } else { said }
-  }
+  is_a_row_of_units = @finds_a_unit(row)
+  @temperature.read_unit(row, is_a_row_of_units)
+  @flow.read_unit(row, is_a_row_of_units)
 }
 
 // Whether a row has a known unit under either heading that isn't the one in use.
 pub fn Columns.finds_another_unit(self, row: [Text]) -> Bool {
-  (unit_at(row, @temperature_at) is some(degrees)
-      and temperature_unit(degrees) is :known(scale)
-      and some(scale) != @units().0)
-    or (unit_at(row, @flow_at) is some(power)
-      and flow_unit(power) is :known(unit)
-      and some(unit) != @units().1)
+  @temperature.finds_another_unit(row) or @flow.finds_another_unit(row)
 }
 
 // Whether a row names two things in these columns, as another table's headings would. A ruled line
 // or a gap in the readings, such as "NaN,NaN", doesn't.
 pub fn Columns.are_named_in(self, row: [Text]) -> Bool {
-  first = words(row.get(@temperature_at) else return false)
-  second = words(row.get(@flow_at) else return false)
+  first = words(row.get(@temperature.at) else return false)
+  second = words(row.get(@flow.at) else return false)
   not first.is_empty() and not second.is_empty() and first != second
 }
 
@@ -180,16 +136,7 @@ pub fn Columns.has_extra_cells(self, row: [Text]) -> Bool {
 
 // Whether a row has the same under both headings, as a gap in the readings does.
 pub fn Columns.have_the_same_in(self, row: [Text]) -> Bool {
-  row.get(@temperature_at) == row.get(@flow_at)
-}
-
-fn unit_at(row: [Text], at: Size) -> List<Text>? {
-  cell = try row.get(at)
-
-  // A % that only begins a line marks a comment, and isn't a unit.
-  is_marked = at == 0 and cell.starts_with("%") and (cell != "%" or row.size == 1)
-  unit = words(if is_marked { cell.trim_chars("%") } else { cell })
-  if unit.all(word => filler.has(word)) { none } else { unit }
+  row.get(@temperature.at) == row.get(@flow.at)
 }
 
 fn is_temperature(heading: [Text]) -> Bool { after_temperature(heading) is not none }
@@ -219,69 +166,24 @@ fn after_flow(heading: [Text]) -> [Text]? {
   none
 }
 
-fn unit_name(unit: [Text]) -> Text { unit.filter(word => not filler.has(word)).join("/") }
-
-// Returns those of the words before a heading's name that give its unit: any in the brackets that
-// it opens with, or all of them if the others have one of `unit_words`.
-fn leading_unit(cell: Str, before: [Text], unit_words: [Str]) -> List<Text> {
-  plain = cell.trim_chars(comment_marks).replace("[", "(").replace("]", ")")
-  bracketed = Set.of(words(plain.strip_prefix("(")?.cut(')').0 else ""))
-  has_bare_unit = before.any(word => unit_words.has(word) and not bracketed.has(word))
-  before.filter(word => {
-    is_label = word == "sample" or word.to_u64() is not none
-    not per_gram_words.has(word) and (has_bare_unit or (bracketed.has(word) and not is_label))
-  })
-}
-
-// The unit after a name decides, unless a known one before it disagrees.
-fn either_unit<U: Equal + Copy>(
-  leading: [Text],
-  trailing: [Text],
-  unit_of: fn([Text]) -> Said<U>,
-) -> Said<U> {
-  if unit_name(trailing).is_empty() { return unit_of(leading) }
-  if unit_of(leading) is not :known(_) { return unit_of(trailing) }
-  if unit_of(leading) == unit_of(trailing) { unit_of(trailing) } else { :unknown }
-}
-
-fn temperature_unit_of_heading(cell: Str) -> Said<TemperatureUnit> {
-  heading = words(cell)
+fn temperature_column(row: [Text], at: Size) -> Column<TemperatureUnit> {
+  heading = words(row[at])
   after = after_temperature(heading) else panic("it's a temperature's heading")
-  leading = leading_unit(cell, heading[..heading.size - after.size - 1], temperature_unit_words)
-  either_unit(leading, after.filter(word => word != "sample"), unit => temperature_unit(unit))
+  before = heading[..heading.size - after.size - 1]
+  trailing = after.filter(word => word != "sample")
+  Column { at, said: units.in_heading<TemperatureUnit>(row[at], before, trailing), usual: :celsius }
 }
 
-fn temperature_unit(unit: [Text]) -> Said<TemperatureUnit> {
-  match unit_name(unit) {
-    "" => :nothing
-    "c" | "degc" | "celsius" => :known(:celsius)
-    "k" | "kelvin" => :known(:kelvin)
-    "f" | "degf" => :known(:fahrenheit)
-    else => if is_made_of(unit, temperature_unit_words) { :unknown } else { :words }
-  }
-}
-
-fn flow_unit_of_heading(cell: Str) -> Said<FlowUnit> {
-  heading = words(cell)
+// A heading such as "Normalized Heat Flow" is per gram, even with no unit.
+fn flow_column(row: [Text], at: Size) -> Column<FlowUnit> {
+  heading = words(row[at])
   after = after_flow(heading) else panic("it's a heat flow's heading")
   before = heading[..heading.size - after.size - 1].filter(word => word != "heat")
-  leading = leading_unit(cell, before, flow_unit_words)
-  trailing = after.filter(word => word != "sample" and not per_gram_words.has(word))
-  either_unit(leading, trailing, unit => flow_unit(unit))
-}
-
-fn flow_unit(unit: [Text]) -> Said<FlowUnit> {
-  match unit_name(unit) {
-    "" => :nothing
-    "uw" => :known(:microwatts)
-    "mw" => :known(:milliwatts_total)
-    "w" => :known(:watts)
-    "mw/g" | "uw/mg" => :known(:milliwatts_per_gram)
-    "w/g" | "mw/mg" => :known(:watts_per_gram)
-    else => if is_made_of(unit, flow_unit_words) { :unknown } else { :words }
+  trailing = after.filter(word => word != "sample" and not units.means_per_gram(word))
+  is_per_gram = heading.any(word => units.means_per_gram(word))
+  Column {
+    at,
+    said: units.in_heading<FlowUnit>(row[at], before, trailing),
+    usual: if is_per_gram { :watts_per_gram } else { :milliwatts_total },
   }
-}
-
-fn is_made_of(unit: [Text], unit_words: [Str]) -> Bool {
-  unit.all(word => unit_words.has(word) or filler.has(word))
 }

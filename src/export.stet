@@ -121,13 +121,13 @@ fn Table.read_line(edit self, line: Str, line_number: Int, mass: Milligrams) -> 
 
       // Nothing tells a note in the table from the headings of a different one.
       if @other_headings_line is some(other) { fail Unreadable.unclear_headings(other) }
-      if @columns.temperature_unit is :several or @columns.flow_unit is :several {
+      if @columns.temperature.said is :several or @columns.flow.said is :several {
         fail Unreadable.unclear_units(@headings_line)
       }
 
       @check_decimal_marks(row, line_number)
       @has_readings = true
-      return to_reading(temperature, flow, last_place(row[@columns.flow_at]), @columns, mass)
+      return to_reading(temperature, flow, last_place(row[@columns.flow.at]), @columns, mass)
         else fail Unreadable.out_of_range(line_number)
     }
     :words => if not @has_readings {
@@ -197,7 +197,7 @@ fn has_only_numbers(row: [Text]) -> Bool {
 
 // If the readings have both points and commas, one of those separates thousands.
 fn Table.check_decimal_marks(edit self, row: [Text], line_number: Int) {
-  for at in [@columns.temperature_at, @columns.flow_at] {
+  for at in [@columns.temperature.at, @columns.flow.at] {
     if row[at].has('.') { @has_decimal_points = true }
     if row[at].has(',') { @has_decimal_commas = true }
   }
@@ -258,7 +258,7 @@ type Cell = number(F64) | blank | words
 type Row = numbers(F64, F64) | words | incomplete | damaged
 
 fn read_row(row: [Text], layout: Columns) -> Row {
-  match (read_cell(row, layout.temperature_at), read_cell(row, layout.flow_at)) {
+  match (read_cell(row, layout.temperature.at), read_cell(row, layout.flow.at)) {
     (:number(temperature), :number(flow)) => {
       // Decimal commas between commas would shift the columns, and still look like numbers.
       if layout.has_extra_cells(row) { :damaged } else { :numbers(temperature, flow) }
@@ -270,7 +270,7 @@ fn read_row(row: [Text], layout: Columns) -> Row {
 }
 
 fn has_both_numbers(row: [Text], layout: Columns) -> Bool {
-  [layout.temperature_at, layout.flow_at].all(at => read_cell(row, at) is :number(_))
+  [layout.temperature.at, layout.flow.at].all(at => read_cell(row, at) is :number(_))
 }
 
 fn read_cell(row: [Text], at: Size) -> Cell {
@@ -297,8 +297,8 @@ fn to_reading(
   layout: Columns,
   mass: Milligrams,
 ) -> Reading? {
-  temperature_unit = layout.units().0 else fail Unreadable.unknown_temperature_unit
-  flow_unit = layout.units().1 else fail Unreadable.unknown_flow_unit
+  temperature_unit = layout.temperature.unit() else fail Unreadable.unknown_temperature_unit
+  flow_unit = layout.flow.unit() else fail Unreadable.unknown_flow_unit
   degrees = try Degrees.from_float(temperature_unit.to_celsius(temperature), :half_even)
   specific_flow = try Flow.from_float(flow_unit.to_watts_per_gram(flow, mass), :half_even)
   Reading {

@@ -1,5 +1,6 @@
 // What an export's earlier tables settle for headings that give no units.
-import ./columns { Columns, FlowUnit, Said, TemperatureUnit }
+import ./columns { Columns }
+import ./units { FlowUnit, Said, TemperatureUnit }
 
 pub type Precedent {
   pub readonly latest: Columns? = none,  // the last headings that were surely more than a note
@@ -14,9 +15,9 @@ pub fn Precedent.new() -> Precedent { Precedent {} }
 // Adds a table, as its headings had it, and as the rows below them left it.
 pub fn Precedent.add(edit self, headed: Columns, ended: Columns, is_a_table: Bool) {
   if is_a_table { @latest = ended }
-  record(edit @temperature_units, headed.temperature_unit, ended.temperature_unit)
-  record(edit @flow_units, headed.flow_unit, ended.flow_unit)
-  if is_a_table and ended.is_per_gram and ended.flow_unit is :nothing {
+  record(edit @temperature_units, headed.temperature.said, ended.temperature.said)
+  record(edit @flow_units, headed.flow.said, ended.flow.said)
+  if is_a_table and ended.flow.usual.is_per_gram and ended.flow.said is :nothing {
     @flow_units.push_unique(:known(:watts_per_gram))
   }
 }
@@ -36,12 +37,12 @@ pub fn Precedent.lend_units(self, edit headed: Columns) {
 
   // A heat flow that's headed as per gram can't be in mW.
   flow_units = @flow_units.filter(
-    said => not (headed.is_per_gram and said is :known(unit) and not unit.is_per_gram)
+    said => not (headed.flow.usual.is_per_gram and said is :known(unit) and not unit.is_per_gram)
   )
 
-  headed.temperature_unit =
-    kept(headed.temperature_unit, repeated?.temperature_unit, @temperature_units)
-  headed.flow_unit = kept(headed.flow_unit, repeated?.flow_unit, flow_units)
+  headed.temperature.said =
+    kept(headed.temperature.said, repeated?.temperature.said, @temperature_units)
+  headed.flow.said = kept(headed.flow.said, repeated?.flow.said, flow_units)
 }
 
 // A repeat keeps its table's unit even if it names another, since a row of units overrode that one.
