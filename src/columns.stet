@@ -1,4 +1,4 @@
-// Finds the temperature and heat flow columns of an export by their headings.
+// Where a table has its temperatures and heat flows, and the units that they're in.
 import csv
 import ./units { FlowUnit, Said, TemperatureUnit, Unit }
 import ./cells { words }
@@ -39,61 +39,9 @@ fn Column.read_unit<U: Unit>(edit self, row: [Text], is_a_row_of_units: Bool) {
 
 pub data Columns {
   separator: csv.Separator,
-  count: Size,
-  names: List<Text>,           // the headings, without their spaces, punctuation or empty cells
-  temperatures: List<Size>,    // where each temperature is
-  temperature_rank: Size = 0,  // which of those is read, if its heading doesn't say
+  count: Size,  // of all of the table's columns
   temperature: Column<TemperatureUnit>,
   flow: Column<FlowUnit>,
-}
-
-// A quick test that most lines fail.
-pub fn may_be_headings(line: Str) -> Bool { line.lower_ascii().contains("temp") }
-
-// Returns the columns that this line heads, or none if it isn't a row of headings.
-pub fn Columns.headed_by(line: Str) -> Columns? {
-  for separator in cells.separators {
-    row = cells.split(line, separator)
-    headings = row.map(cell => words(cell))
-    first_flow_at = headings.find_where(heading => is_flow(heading)) else continue
-
-    // Some instruments give the programmed temperature first, and the sample's own after it.
-    temperature_at = headings.find_where(
-      heading => is_temperature(heading) and heading.has("sample")
-    )
-      else headings.find_where(heading => is_temperature(heading))
-      else continue
-    if temperature_at == first_flow_at { continue }
-
-    places = List.filled_by(headings.size, at => Size(at))
-    flow_at = places.first_where(at => {
-      at != temperature_at and is_flow(headings[at]) and not is_last_resort(headings[at])
-    }) else first_flow_at
-
-    return Columns {
-      separator,
-      count: headings.size,
-      names: headings.map(heading => heading.join("")).filter(name => name != ""),
-      temperatures: places.filter(at => at != flow_at and is_temperature(headings[at])),
-      temperature: temperature_column(row, temperature_at),
-      flow: flow_column(row, flow_at),
-    }
-  }
-
-  none
-}
-
-// If no temperature's heading says that it's the sample's, the line `above` may. Headings that
-// repeat the `latest` ones needn't repeat that line.
-pub fn Columns.prefer_sample(edit self, line: Str, above: Str, latest: Columns?) {
-  if @temperatures.size < 2 { return }
-  (row, upper) = (cells.split(line, @separator), cells.split(above, @separator))
-  if words(row[@temperature.at]).has("sample") { return }
-
-  rank = @temperatures.find_where(at => upper.get(at) is some(cell) and words(cell).has("sample"))
-    else if latest is some(it) and it.names == @names { it.temperature_rank } else { 0 }
-  @temperature = temperature_column(row, @temperatures.get(rank) else return)
-  @temperature_rank = rank
 }
 
 pub fn Columns.has_units(self) -> Bool {
@@ -137,53 +85,4 @@ pub fn Columns.has_extra_cells(self, row: [Text]) -> Bool {
 // Whether a row has the same under both headings, as a gap in the readings does.
 pub fn Columns.have_the_same_in(self, row: [Text]) -> Bool {
   row.get(@temperature.at) == row.get(@flow.at)
-}
-
-fn is_temperature(heading: [Text]) -> Bool { after_temperature(heading) is not none }
-
-fn is_flow(heading: [Text]) -> Bool { after_flow(heading) is not none }
-
-// Neither a non-reversing heat flow nor the reference's shows the sample's glass transition.
-fn is_last_resort(heading: [Text]) -> Bool {
-  spaced = " {heading.join(" ")} ".replace(" non ", " non")
-  [" nonrev ", " nonreversing ", " reference "].any(word => spaced.contains(word))
-}
-
-// Returns the words that follow the name in a temperature's heading.
-fn after_temperature(heading: [Text]) -> [Text]? {
-  heading[(try heading.find_where(word => word is "temp" | "temperature")) + 1..]
-}
-
-// Returns the words that follow the name in a heat flow's heading.
-fn after_flow(heading: [Text]) -> [Text]? {
-  if heading.any(word => word.starts_with("deriv") or word == "baseline") { return none }
-  for at, word in heading {
-    if word is "dsc" | "heatflow" or (word == "flow" and at > 0 and heading[at - 1] == "heat") {
-      return heading[at + 1..]
-    }
-  }
-
-  none
-}
-
-fn temperature_column(row: [Text], at: Size) -> Column<TemperatureUnit> {
-  heading = words(row[at])
-  after = after_temperature(heading) else panic("it's a temperature's heading")
-  before = heading[..heading.size - after.size - 1]
-  trailing = after.filter(word => word != "sample")
-  Column { at, said: units.in_heading<TemperatureUnit>(row[at], before, trailing), usual: :celsius }
-}
-
-// A heading such as "Normalized Heat Flow" is per gram, even with no unit.
-fn flow_column(row: [Text], at: Size) -> Column<FlowUnit> {
-  heading = words(row[at])
-  after = after_flow(heading) else panic("it's a heat flow's heading")
-  before = heading[..heading.size - after.size - 1].filter(word => word != "heat")
-  trailing = after.filter(word => word != "sample" and not units.means_per_gram(word))
-  is_per_gram = heading.any(word => units.means_per_gram(word))
-  Column {
-    at,
-    said: units.in_heading<FlowUnit>(row[at], before, trailing),
-    usual: if is_per_gram { :watts_per_gram } else { :milliwatts_total },
-  }
 }

@@ -2,7 +2,8 @@
 import csv
 import ./columns { Columns }
 import ./curve { Celsius, Degrees, Flow, LastDigit, Point, WattsPerGram }
-import ./precedent { Precedent }
+import ./headings { Headings }
+import ./precedent { Precedent, Settled }
 import ./sample { Milligrams }
 import ./cells
 
@@ -43,24 +44,22 @@ pub fn parse(export: [u8], mass: Milligrams) -> Readings {
     if line.is_blank() { continue }
     if line.size > max_line_bytes { fail Unreadable.long_line(line_number) }
 
-    if columns.may_be_headings(line)
+    if headings.may_be_in(line)
         and current?.has_row(line) != some(true)
-        and Columns.headed_by(line) is some(found) {
+        and Headings.read(line, above) is some(found) {
       if edit current is some(ended) {
         ended.pass_over(line, cells.split(line, ended.columns.separator), line_number)
         ended.check_nothing_was_skipped()
         precedent.add(ended.headed, ended.columns, ended.is_more_than_a_note())
       }
 
-      var headed = found
-      headed.prefer_sample(line, above, precedent.latest)
-      precedent.lend_units(edit headed)
+      headed = precedent.settle(found)
       current = Table {
         headings: line,
         headings_line: line_number,
         is_first: current is none,
         headed,
-        columns: headed,
+        columns: headed.columns,
       }
 
       continue
@@ -84,7 +83,7 @@ type Table {
   headings: Text,
   headings_line: Int,
   is_first: Bool,
-  headed: Columns,
+  headed: Settled,
   columns: Columns,  // the same, with the units that a row below the headings gives
   has_units_row: Bool = false,
   has_readings: Bool = false,
@@ -215,7 +214,7 @@ fn Table.check_nothing_was_skipped(self) {
     if @other_separator_line is some(other) { fail Unreadable.changed_separator(other) }
   }
 
-  if @is_more_than_a_note() or not @headed.may_be_a_note() { @check_rows_fit() }
+  if @is_more_than_a_note() or not @headed.columns.may_be_a_note() { @check_rows_fit() }
 }
 
 fn has_two_numbers(line: Str) -> Bool {
