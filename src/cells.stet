@@ -28,3 +28,13 @@ pub fn words(cell: Str) -> List<Text> {
 
 // The decimal mark may be a point or a comma.
 pub fn number(cell: Str) -> F64? { cell.to_float() else cell.replace(",", ".").to_float() }
+
+// What a 1 in a number's last place is worth, such as 0.01 for "-2,50" or for "2.5e-1".
+pub fn last_place(cell: Str) -> F64 {
+  (digits, exponent) = cell.cut(if cell.has('E') { 'E' } else { 'e' })
+  decimals = digits.cut(if digits.has(',') { ',' } else { '.' }).1?.size else 0
+  one: Text = if decimals == 0 { "1" } else { "0.{"0".repeat(decimals - 1)}1" }
+
+  // Only a zero can be written to a place that's too large for a float.
+  "{one}e{exponent else "0"}".to_float() else F64.infinity()
+}

@@ -75,14 +75,3 @@ pub fn Columns.are_named_in(self, row: [Text]) -> Bool {
   second = words(row.get(@flow.at) else return false)
   not first.is_empty() and not second.is_empty() and first != second
 }
-
-pub fn Columns.fit(self, row: [Text]) -> Bool { row.size >= @count and not @has_extra_cells(row) }
-
-pub fn Columns.has_extra_cells(self, row: [Text]) -> Bool {
-  row.size > @count and row[@count..].any(cell => cell != "")
-}
-
-// Whether a row has the same under both headings, as a gap in the readings does.
-pub fn Columns.have_the_same_in(self, row: [Text]) -> Bool {
-  row.get(@temperature.at) == row.get(@flow.at)
-}

@@ -129,9 +129,6 @@ test "a thousands separator isn't read as a decimal mark" {
   expect read_text(export) fails :mixed_decimal_marks(3)
 }
 
-expect ["5", "-1200", "5.", ".5", "-0.200", "-2,50", "2.5e-1", "2,50E+03", "1e3"].map(last_place)
-  == [1.0, 1.0, 1.0, 0.1, 0.001, 0.01, 0.01, 10.0, 1_000.0]
-
 test "an export's last digit is the finest of any heat flow's, in W/g" {
   (export, expected) = each(
     ("Temp,Heat Flow (W/g)\n20.12345,-0.2\n21,-0.200\n22,0", 0.001),

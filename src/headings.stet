@@ -7,12 +7,12 @@ import ./units { FlowUnit, TemperatureUnit }
 // What a row of headings says, with the line above it. `Precedent.settle` decides the rest.
 pub data Headings {
   separator: csv.Separator,
-  count: Size,
+  row: List<Text>,
   names: List<Text>,  // the headings, without their spaces, punctuation or empty cells
   flow: Column<FlowUnit>,
 
-  // The temperatures that may be read, and which of them, if any, has "Sample" above it.
-  temperatures: List<Column<TemperatureUnit>>,
+  // Where the temperatures that may be read are, and which of them, if any, has "Sample" above it.
+  temperatures: List<Size>,
   below_sample: Size?,
 }
 
@@ -37,11 +37,11 @@ pub fn Headings.read(line: Str, above: Str) -> Headings? {
 
     return Headings {
       separator,
-      count: headings.size,
       names: headings.map(heading => heading.join("")).filter(name => name != ""),
       flow: flow_column(row, flow_at),
-      temperatures: choices.map(at => temperature_column(row, at)),
       below_sample: below_sample(choices, above, separator),
+      temperatures: choices,
+      row,
     }
   }
 
@@ -65,12 +65,18 @@ fn places_where(headings: [List<Text>], is_wanted: fn([Text]) -> Bool) -> List<S
   List.filled_by(headings.size, at => Size(at)).filter(at => is_wanted(headings[at]))
 }
 
-fn temperature_column(row: [Text], at: Size) -> Column<TemperatureUnit> {
-  heading = words(row[at])
+// `rank` says which of its temperatures.
+pub fn Headings.temperature(self, rank: Size) -> Column<TemperatureUnit> {
+  at = @temperatures[rank]
+  heading = words(@row[at])
   after = after_temperature(heading) else panic("it's a temperature's heading")
   before = heading[..heading.size - after.size - 1]
   trailing = after.filter(word => word != "sample")
-  Column { at, said: units.in_heading<TemperatureUnit>(row[at], before, trailing), usual: :celsius }
+  Column {
+    at,
+    said: units.in_heading<TemperatureUnit>(@row[at], before, trailing),
+    usual: :celsius,
+  }
 }
 
 // A heading such as "Normalized Heat Flow" is per gram, even with no unit.

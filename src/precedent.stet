@@ -39,7 +39,7 @@ fn record<U: Unit>(edit given: List<Said<U>>, began: Said<U>, ended: Said<U>) {
 pub fn Precedent.settle(self, headings: Headings) -> Settled {
   repeated = @repeated_by(headings)
   temperature_rank = headings.below_sample else repeated?.temperature_rank else 0
-  temperature = headings.temperatures[temperature_rank]
+  temperature = headings.temperature(temperature_rank)
 
   // A heat flow that's headed as per gram can't be in mW.
   flow_units = @flow_units.filter(
@@ -51,7 +51,7 @@ pub fn Precedent.settle(self, headings: Headings) -> Settled {
     temperature_rank,
     columns: Columns {
       separator: headings.separator,
-      count: headings.count,
+      count: headings.row.size,
       temperature: with_unit(temperature, repeated?.columns.temperature.said, @temperature_units),
       flow: with_unit(headings.flow, repeated?.columns.flow.said, flow_units),
     },
