@@ -10,8 +10,8 @@ import ./fitting
 import ./kept
 import ./listing { Listing }
 import ./picking
-import ./ramp { Name }
-import ./reading { Measured }
+import ./ramp { RampName }
+import ./intake { Measured }
 import ./sample { KelvinPerMinute, Milligrams }
 import ./state { database }
 import ./wording
@@ -31,7 +31,7 @@ pub fn add_routes(edit router: http.Router<()>) {
 }
 
 fn add(_: Anyone<NoLimit>, request: Request, number: Int, new: NewFit) -> Response {
-  name = Name.of_code(new.ramp.trim())
+  name = RampName.of_code(new.ramp.trim())
     else fail error.bad_request("The ramp needs a name such as heat1 or cool2.")
   (picked, multiple) = (new.windows(), new.multiple else analysis.usual_multiple)
 
@@ -58,8 +58,8 @@ fn NewFit.windows(self) -> Windows? {
   }
 }
 
-fn measure(content: [u8], mass: Milligrams, name: Name) -> Measured {
-  accepted = reading.accept(content, mass) catch refused {
+fn measure(content: [u8], mass: Milligrams, name: RampName) -> Measured {
+  accepted = intake.accept(content, mass) catch refused {
     fail error.new(422, "This run's export would be refused today. {refused.why}")
   }
 

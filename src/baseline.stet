@@ -51,7 +51,7 @@ pub fn Baseline.smoothed_error_at(self, temperature: F64) -> F64 {
 // Returns none if the window has too few points, or they're all at one temperature.
 pub fn fit(points: [Point], window: Window) -> Baseline? {
   spec readings = readings_in(points, window.start, window.end)
-  claim (result is none) == (readings.size < 10 or is_a_hold(readings))
+  claim (result is none) == (readings.size < 10 or is_at_one_temperature(readings))
   claim if result is some(line) { is_least_squares(line, readings) }
 
   inside = window.points_in(points)
@@ -75,7 +75,7 @@ pub proof fn outside_points_are_ignored(
 pub fn least_squares(points: [Point]) -> Baseline? {
   require points.size > 2
 
-  claim (result is none) == is_a_hold(points)
+  claim (result is none) == is_at_one_temperature(points)
   claim if result is some(line) { is_least_squares(line, points) }
 
   if points.all(point => point.temperature == points[0].temperature) { return none }
@@ -138,7 +138,7 @@ pub spec fn readings_in(points: [Point], coldest: Celsius, hottest: Celsius) -> 
   points.filter(point => coldest <= point.temperature <= hottest)
 }
 
-pub spec fn is_a_hold(points: [Point]) -> Bool {
+pub spec fn is_at_one_temperature(points: [Point]) -> Bool {
   every point in points { point.temperature == points[0].temperature }
 }
 

@@ -8,8 +8,8 @@ import ./fit { FitId }
 import ./fitting
 import ./kept
 import ./layout { plain }
-import ./ramp { Name }
-import ./reading { Reread }
+import ./ramp { RampName }
+import ./intake { Reread }
 import ./run { Run }
 import ./sample { Milligrams }
 import ./state { database }
@@ -45,7 +45,7 @@ pub fn correct(_: Anyone<NoLimit>, request: Request, number: Int, details: Detai
 fn reread_for(request: Request, run: Run, mass: Milligrams) -> Reread? {
   if mass == run.sample().mass { return none }
 
-  var names = List<Name>()
+  var names = List<RampName>()
   for _, fit in run.fits {
     names.push_unique(
       fit.source.name() else fail error.new(
@@ -58,8 +58,8 @@ fn reread_for(request: Request, run: Run, mass: Milligrams) -> Reread? {
   kept.with_export(run.upload, content => request.compute(() => read(content, mass, names)))
 }
 
-fn read(content: [u8], mass: Milligrams, names: [Name]) -> Reread {
-  accepted = reading.accept(content, mass) catch refused {
+fn read(content: [u8], mass: Milligrams, names: [RampName]) -> Reread {
+  accepted = intake.accept(content, mass) catch refused {
     fail error.new(422, "This run's export would be refused today with that mass. {refused.why}")
   }
 

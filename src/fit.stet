@@ -5,7 +5,7 @@ import ./analysis { Analysis, Caveats, Multiple, Windows }
 import ./earlier { RunV1 }
 import ./hold { Reach }
 import ./outcome { Outcome }
-import ./ramp { Name, Segment }
+import ./ramp { RampName, Segment }
 import ./sample { KelvinPerMinute, Milligrams }
 
 // A run's fits count from 1.
@@ -43,7 +43,7 @@ pub data Source {
 
 pub fn Source.id(self, run: Int) -> RampId { RampId { run, stored_as: @stored_as } }
 
-pub fn Source.name(self) -> Name? { @segment?.name() }
+pub fn Source.name(self) -> RampName? { @segment?.name() }
 
 pub type Fit {
   pub readonly source: Source,

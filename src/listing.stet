@@ -8,7 +8,7 @@ import server/http { Request }
 import server/rules
 import ./kept
 import ./ramp { Program }
-import ./reading
+import ./intake
 import ./sample { Milligrams }
 import ./state { database }
 import ./wording
@@ -51,7 +51,7 @@ fn save_listing(number: Int) {
 }
 
 fn read(content: [u8], mass: Milligrams) -> Listing {
-  accepted = reading.accept(content, mass) catch refused { return :refused("{refused.why}") }
+  accepted = intake.accept(content, mass) catch refused { return :refused("{refused.why}") }
   :ramps(accepted.program())
 }
 

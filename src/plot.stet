@@ -111,8 +111,8 @@ pub fn Frame.baselines(self, fitted: Analysis) -> Html {
   (lower, upper) = (fitted.windows.lower, fitted.windows.upper)
   gap = Window { start: lower.end, end: upper.start }
   var parts: List<Html> = [@shade(lower), @shade(upper)]
-  for (fit, window) in [(fitted.lower, lower), (fitted.upper, upper)] {
-    line = fit else continue
+  for (fitted_line, window) in [(fitted.lower, lower), (fitted.upper, upper)] {
+    line = fitted_line else continue
     parts.push("""
       <g class="baseline" fill="none" stroke="{baseline_color}">
       <polyline points="{@along(line, window)}" stroke-width="2"/>

@@ -18,17 +18,17 @@ pub table Direction | sign: Int | title: Literal | verb: Str {
 }
 
 // An export's heats count from 1, and so do its coolings.
-pub data Name { direction: Direction, number: Size }
+pub data RampName { direction: Direction, number: Size }
 
-pub fn Name.code(self) -> Text { "{@direction.name}{@number}" }
+pub fn RampName.code(self) -> Text { "{@direction.name}{@number}" }
 
-pub fn Name.of_code(code: Str) -> Name? {
+pub fn RampName.of_code(code: Str) -> RampName? {
   direction = try Direction.all.first_where(it => code.starts_with(it.name))
-  name = Name { direction, number: try Size.of(try code.trim_prefix(direction.name).to_int()) }
+  name = RampName { direction, number: try Size.of(try code.trim_prefix(direction.name).to_int()) }
   if name.number >= 1 and name.code() == code { name } else { none }
 }
 
-pub fn Name.title(self) -> Text { "{@direction.title} {@number}" }
+pub fn RampName.title(self) -> Text { "{@direction.title} {@number}" }
 
 // The positions of a ramp's first and last points, which are its extremes.
 data Ramp { first: Size, last: Size }
@@ -46,7 +46,7 @@ pub data Segment {
   end: Degrees,
 }
 
-pub fn Segment.name(self) -> Name { Name { direction: @direction, number: @number } }
+pub fn Segment.name(self) -> RampName { RampName { direction: @direction, number: @number } }
 
 fn Segment.coldest(self) -> Degrees { min(@start, @end) }
 
@@ -95,7 +95,7 @@ pub fn first_to_fit(points: [Point]) -> Cut {
 
 pub type Unfittable = missing | only_holds
 
-pub fn named(points: [Point], name: Name) -> Cut {
+pub fn named(points: [Point], name: RampName) -> Cut {
   claim if succeeds {
     result.segment.name() == name and result.is_in_order_from(points)
   }

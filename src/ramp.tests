@@ -290,11 +290,11 @@ test "the ramps are listed in the order that they ran, and numbered each way" (w
   }
 }
 
-expect Name.of_code("cool12") == Name { direction: :cool, number: 12 }
+expect RampName.of_code("cool12") == RampName { direction: :cool, number: 12 }
 
 expect [
   "", "heat", "second", "Heat1", "heat0", "heat01", "heat+1", "heat-1", "heat1.0", "heatheat1",
-].all(code => Name.of_code(code) is none)
+].all(code => RampName.of_code(code) is none)
 
 test "a ramp that's asked for by name has its own readings, and no other ramp's" {
   points = program([20, 200, -50, 100, 0, 30])
@@ -305,7 +305,7 @@ test "a ramp that's asked for by name has its own readings, and no other ramp's"
     ("cool2", 4, 101),
     ("heat3", 5, 31),
   )
-  cut = named(points, Name.of_code(code) else panic("it's a ramp's name"))
+  cut = named(points, RampName.of_code(code) else panic("it's a ramp's name"))
   expect cut.points.size == size and cut.points.all(point => point.flow == curve.Flow(leg))
-  expect named(points, Name { direction: :cool, number: 3 }) fails :missing
+  expect named(points, RampName { direction: :cool, number: 3 }) fails :missing
 }

@@ -90,8 +90,8 @@ fn result_cells(fit: Fit, fitted: Analysis) -> List<Text> {
   ["transition", plain(found.temperature), "{found.step}", "{change}", ""]
 }
 
-fn baseline_cells(window: Window, fit: Baseline?) -> List<Text> {
+fn baseline_cells(window: Window, fitted_line: Baseline?) -> List<Text> {
   (start, end) = (plain(window.start), plain(window.end))
-  line = fit else return [start, end, "", "", "", ""]
+  line = fitted_line else return [start, end, "", "", "", ""]
   [start, end, "{line.points}", "{line.slope}", "{line.at(0.0)}", "{line.spread}"]
 }

@@ -192,8 +192,8 @@ fn baseline_table(fitted: Analysis) -> Html {
     """
 }
 
-fn baseline_row(name: Str, window: Window, fit: Baseline?) -> Html {
-  values: Html = if fit is some(line) {
+fn baseline_row(name: Str, window: Window, fitted_line: Baseline?) -> Html {
+  values: Html = if fitted_line is some(line) {
     "<td>{line.points}</td><td>{figure(line.slope)}</td><td>{figure(line.at(0.0))}</td><td>{figure(line.spread)}</td>"
   } else {
     "<td colspan='4'>too few readings, or all at one temperature</td>"

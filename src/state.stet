@@ -10,7 +10,7 @@ import ./earlier
 import ./fit { Fit, FitId, RampId, Source }
 import ./listing { Listing }
 import ./outcome { Outcome }
-import ./reading { Measured, Reread }
+import ./intake { Measured, Reread }
 import ./run { most_fits, Run }
 import ./sample { KelvinPerMinute, Sample }
 import ./thinning

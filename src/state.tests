@@ -3,8 +3,8 @@ import server/attachments
 import ./analysis { Caveats }
 import ./curve { Celsius }
 import ./made_up { peak, sampled, step }
-import ./ramp { Name }
-import ./reading
+import ./ramp { RampName }
+import ./intake
 import ./run { Upload }
 import ./sample { Milligrams, Sample }
 
@@ -155,12 +155,12 @@ test "a result that comes after its fit was removed is dropped" {
 const export = "Temperature,Heat Flow\n20,1\n30,2\n20,0e-999\n"
 
 fn measured_at(mass: Milligrams, code: Str) -> Measured {
-  name = Name.of_code(code) else panic("a test's ramp has a name")
-  reading.accept(export, mass).ramp(name) catch _ { panic("a test's export has that ramp") }
+  name = RampName.of_code(code) else panic("a test's ramp has a name")
+  intake.accept(export, mass).ramp(name) catch _ { panic("a test's export has that ramp") }
 }
 
 fn reread_at(mass: Milligrams, codes: [Str]) -> Reread {
-  program = reading.accept(export, mass).program() catch _ { panic("a test's export can be read") }
+  program = intake.accept(export, mass).program() catch _ { panic("a test's export can be read") }
   Reread { program, ramps: codes.map(code => measured_at(mass, code)) }
 }
 

@@ -11,9 +11,9 @@ import ./fit { FitId }
 import ./fitting
 import ./layout { plain }
 import ./ramp { Program }
-import ./reading { Measured }
+import ./intake { Measured }
 import ./run { Run, Upload }
-import ./sample { KelvinPerMinute, Milligrams, Name, Quantity, Sample }
+import ./sample { KelvinPerMinute, Milligrams, SampleName, Quantity, Sample }
 import ./state { database, State }
 
 const max_export_bytes = 32 << 20
@@ -73,7 +73,7 @@ fn add_run(edit state: State, new: Upload, program: Program, measured: Measured)
 
 // The export is read before it's saved, so that the chemist hears at once if it's the wrong file.
 fn read_export(content: [u8], mass: Milligrams) -> (Program, Measured) {
-  accepted = reading.accept(content, mass) catch refused { fail error.new(422, refused.why) }
+  accepted = intake.accept(content, mass) catch refused { fail error.new(422, refused.why) }
   (accepted.program(), accepted.first_ramp())
 }
 
@@ -89,7 +89,7 @@ pub fn sample_fields(sample: Sample?) -> Html {
 }
 
 pub fn read_sample(typed_name: Str, typed_mass: Str, typed_rate: Str) -> Sample {
-  name = Name.of(unicode.trim(typed_name))
+  name = SampleName.of(unicode.trim(typed_name))
     else fail error.bad_request("The sample needs a name of up to 200 characters.")
   mass = Milligrams.of(Quantity.read(typed_mass.trim()) else fail bad_mass()) else fail bad_mass()
   heating_rate =

@@ -4,7 +4,7 @@ import ./analysis { Caveats }
 import ./curve { Point }
 import ./export { Readings, Unreadable }
 import ./fit { Source }
-import ./ramp { Cut, Name, NoRamp, Program }
+import ./ramp { Cut, RampName, NoRamp, Program }
 import ./sample { Milligrams }
 import ./thinning
 
@@ -26,7 +26,7 @@ pub fn Accepted.program(self) -> Program { ramp.program_of(@readings.points) }
 
 pub fn Accepted.first_ramp(take self) -> Measured { Measured(take @first, @readings, @mass) }
 
-pub fn Accepted.ramp(self, name: Name) -> Measured {
+pub fn Accepted.ramp(self, name: RampName) -> Measured {
   cut = ramp.named(@readings.points, name) catch why {
     fail error.new(422, match why {
       :missing => "The run has no {name.direction.title} {name.number}."
