@@ -42,12 +42,11 @@ pub fn are_trusted(points: [Point], windows: Windows) -> Bool {
   trust.is_met(analysis.analyze(coarse, windows, analysis.usual_multiple), coarse)
 }
 
-// Returns the trusted windows around the clearest step. A change in the last digit can be clearer
-// than any real step, so it comes after them all. If there are none, it returns one near each end,
-// for the chemist to start from.
+// Returns the trusted windows that have the most merit. If there are none, it returns one near each
+// end, for the chemist to start from.
 fn suggest(points: [Point], caveats: Caveats) -> Windows {
   (span, coarse) = (Span.of_ramp(points), averaged(points))
-  var best = span.windows(50, 20, 20), best_score = 0.0, is_best_rounding = true
+  var best = span.windows(50, 20, 20), best_merit = no_merit
   for middle in 0..=100 {
     for half_gap in half_gaps {
       for width in widths {
@@ -56,27 +55,40 @@ fn suggest(points: [Point], caveats: Caveats) -> Windows {
         if half_gap + width > min(middle, 100 - middle) { continue }
         windows = span.windows(middle, half_gap, width)
         if only_just_clear_a_hold(windows, caveats) { continue }
-        clarity = clarity_of(analysis.analyze(coarse, windows, analysis.usual_multiple), coarse)
-          else continue
-        verdict = analysis.analyze(coarse, windows, analysis.usual_multiple, caveats).verdict
-        is_rounding = verdict is :too_few_decimals(_, _)
-        score = if verdict is :hold_between(_) { clarity * worth_across_a_hold } else { clarity }
-        is_better = if is_rounding == is_best_rounding {
-          score > best_score
-        } else {
-          not is_rounding
-        }
-
-        if is_better {
+        merit = Merit.of(windows, coarse, caveats) else continue
+        if merit.beats(best_merit) {
           best = windows
-          best_score = score
-          is_best_rounding = is_rounding
+          best_merit = merit
         }
       }
     }
   }
 
   best
+}
+
+data Merit { clarity: F64, may_be_rounding: Bool }
+
+// This is the least in both ways, so any clear pair beats it, even one whose step may be rounding.
+// That pair marks nothing, but it tells the chemist to export more decimals.
+const no_merit = Merit { clarity: 0.0, may_be_rounding: true }
+
+// A change in the last digit can be clearer than any real step, so it comes after them all.
+fn Merit.beats(self, other: Merit) -> Bool {
+  if @may_be_rounding != other.may_be_rounding { return other.may_be_rounding }
+  @clarity > other.clarity
+}
+
+// The pair is analyzed twice. A hold or the last digit would leave it no step to measure, so its
+// clarity is taken without the caveats. Then it's analyzed with them, to see if either stops its
+// mark.
+fn Merit.of(windows: Windows, coarse: [Point], caveats: Caveats) -> Merit? {
+  clarity = try clarity_of(analysis.analyze(coarse, windows, analysis.usual_multiple), coarse)
+  verdict = analysis.analyze(coarse, windows, analysis.usual_multiple, caveats).verdict
+  Merit {
+    clarity: if verdict is :hold_between(_) { clarity * worth_across_a_hold } else { clarity },
+    may_be_rounding: verdict is :too_few_decimals(_, _),
+  }
 }
 
 fn only_just_clear_a_hold(windows: Windows, caveats: Caveats) -> Bool {
