@@ -11,8 +11,8 @@ import ./kept
 import ./listing { Listing }
 import ./picking
 import ./ramp { RampName }
-import ./intake { Measured }
-import ./sample { KelvinPerMinute, Milligrams }
+import ./intake { Refused }
+import ./sample { KelvinPerMinute }
 import ./state { database }
 import ./wording
 
@@ -38,9 +38,15 @@ fn add(_: Anyone<NoLimit>, request: Request, number: Int, new: NewFit) -> Respon
   // If the mass is corrected while the ramp is being read, it's read again.
   loop {
     run = database.state().run(number)
-    mass = run.sample().mass
-    measured =
-      kept.with_export(run.upload, content => request.compute(() => measure(content, mass, name)))
+    measured = kept.read(
+      request,
+      run.upload,
+      run.sample().mass,
+      export => export.ramp(name),
+    ) catch Refused(refused) {
+      fail error.new(422, "This run's export would be refused today. {refused.why}")
+    }
+
     id = database.change(
       rules.no_caller(),
       (state, _) => state.add_fit(number, measured, new.rate, picked, multiple),
@@ -56,14 +62,6 @@ fn NewFit.windows(self) -> Windows? {
     [none, none, none, none] => none
     else => fail error.bad_request("Give all four ends of the windows, or none for suggested ones.")
   }
-}
-
-fn measure(content: [u8], mass: Milligrams, name: RampName) -> Measured {
-  accepted = intake.accept(content, mass) catch refused {
-    fail error.new(422, "This run's export would be refused today. {refused.why}")
-  }
-
-  accepted.ramp(name)
 }
 
 // The ramp is typed, and not chosen from a menu, since a run may have more than are listed.

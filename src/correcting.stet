@@ -9,7 +9,7 @@ import ./fitting
 import ./kept
 import ./layout { plain }
 import ./ramp { RampName }
-import ./intake { Reread }
+import ./intake { Refused, Reread }
 import ./run { Run }
 import ./sample { Milligrams }
 import ./state { database }
@@ -55,15 +55,9 @@ fn reread_for(request: Request, run: Run, mass: Milligrams) -> Reread? {
     )
   }
 
-  kept.with_export(run.upload, content => request.compute(() => read(content, mass, names)))
-}
-
-fn read(content: [u8], mass: Milligrams, names: [RampName]) -> Reread {
-  accepted = intake.accept(content, mass) catch refused {
+  kept.read(request, run.upload, mass, export => export.reread(names)) catch Refused(refused) {
     fail error.new(422, "This run's export would be refused today with that mass. {refused.why}")
   }
-
-  Reread { program: accepted.program(), ramps: names.map(name => accepted.ramp(name)) }
 }
 
 pub fn section(number: Int, run: Run) -> Html {

@@ -41,6 +41,10 @@ pub fn Accepted.ramp(self, name: RampName) -> Measured {
 // A kept export that has been read with a corrected mass, and the ramps that its run's fits had.
 pub data Reread { program: Program, ramps: List<Measured> }
 
+pub fn Accepted.reread(self, names: [RampName]) -> Reread {
+  Reread { program: @program(), ramps: names.map(name => @ramp(name)) }
+}
+
 // A ramp that's ready to be stored.
 pub type Measured {
   pub readonly source: Source,

@@ -4,31 +4,67 @@
 // in its folder for a file that begins with the export, which the export's hash shows. If that
 // module's layout changes, no export is found, but a wrong one is never read.
 import codec
+import cores
 import error
 import io
 import sha256
-import server/http
+import server/http { Request }
 import server/slots
+import ./intake { Accepted, Refused }
 import ./run { Upload }
+import ./sample { Milligrams }
 import ./state { database }
 
 // A small request can set a large export being read, so only this much is read at once.
 const most_bytes_at_once = 128 << 20
 
-// For a route that calls `with_export`. An upload may run past its own limit, so an export that was
+// For a route that calls `read`. An upload may run past its own limit, so an export that was
 // accepted can take longer to read than that.
 pub const route_options = http.Options { cpu: 30s }
 
-// Calls `work` with the export's bytes.
-pub fn with_export<R: Owned>(upload: Upload, work: fn([u8]) -> R fails error.Error) -> R {
-  slots.run_when_free_by_size("exports", upload.export.blob.size, most_bytes_at_once, 30s, () => {
-    found = find(upload) catch e {
-      Log.line("the kept exports can't be read: {e}")
-      fail error.unavailable("the export can't be read")
+// Reads the export by today's rules with this mass, and returns what `pick` takes from it. It fails
+// with `intake.Refused` if an upload would. A background job has no `request`.
+pub fn read<R: Copy + Owned>(
+  request: Request?,
+  upload: Upload,
+  mass: Milligrams,
+  pick: pure fn(Accepted) -> R fails error.Error,
+) -> R {
+  size = upload.export.blob.size
+  answer = slots.run_when_free_by_size("exports", size, most_bytes_at_once, 30s, () => {
+    content = content_of(upload)
+    if request is some(asking) {
+      return asking.compute(() => answer_from(content, mass, pick))
     }
 
-    work(found else fail error.new(500, "a kept export is missing"))
+    cores.compute(() => answer_from(content, mass, pick))
+      else fail error.unavailable("the reading was interrupted")
   }) else fail error.unavailable("too many exports are being read")
+
+  match take answer {
+    :picked(it) => it
+    :refused(refused) => fail refused
+  }
+}
+
+// A request's computation can only fail with an `error.Error`, so a refusal leaves it as a value.
+type Answer<R> = picked(R) | refused(Refused)
+
+fn answer_from<R: Owned>(
+  content: [u8],
+  mass: Milligrams,
+  pick: pure fn(Accepted) -> R fails error.Error,
+) -> Answer<R> {
+  :picked(pick(intake.accept(content, mass) catch refused { return :refused(refused) }))
+}
+
+fn content_of(upload: Upload) -> List<u8> {
+  found = find(upload) catch e {
+    Log.line("the kept exports can't be read: {e}")
+    fail error.unavailable("the export can't be read")
+  }
+
+  found else fail error.new(500, "a kept export is missing")
 }
 
 fn find(upload: Upload) -> List<u8>? {

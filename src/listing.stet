@@ -1,15 +1,13 @@
 // Lists a run's ramps. An upload saves its list, and a run from before then gets one from its kept
 // export.
-import cores
-import error
 import markup
 import tasks
 import server/http { Request }
 import server/rules
 import ./kept
 import ./ramp { Program }
-import ./intake
-import ./sample { Milligrams }
+import ./intake { Refused }
+import ./run { Upload }
 import ./state { database }
 import ./wording
 
@@ -37,12 +35,7 @@ fn list_stored_runs() {
 }
 
 fn save_listing(number: Int) {
-  upload = database.state().run(number).upload
-  mass = upload.sample.mass
-  listing = kept.with_export(upload, content => {
-    cores.compute(() => read(content, mass))
-      else fail error.unavailable("the reading was interrupted")
-  })
+  listing = read(none, database.state().run(number).upload)
 
   // A change of mass saves a list of its own, and may have done so meanwhile.
   database.change(rules.no_caller(), (state, _) => {
@@ -50,9 +43,18 @@ fn save_listing(number: Int) {
   })
 }
 
-fn read(content: [u8], mass: Milligrams) -> Listing {
-  accepted = intake.accept(content, mass) catch refused { return :refused("{refused.why}") }
-  :ramps(accepted.program())
+// A run that has no list still has its upload's mass, since a change of mass saves one.
+fn read(request: Request?, upload: Upload) -> Listing {
+  program = kept.read(
+    request,
+    upload,
+    upload.sample.mass,
+    export => export.program(),
+  ) catch Refused(refused) {
+    return :refused("{refused.why}")
+  }
+
+  :ramps(program)
 }
 
 // A page doesn't wait for its run's turn to be listed. This returns none if the export can't be
@@ -61,8 +63,7 @@ pub fn of_run(request: Request, number: Int) -> Listing? {
   if database.state().listings.get(number) is some(saved) { return saved }
 
   upload = database.state().run(number).upload
-  mass = upload.sample.mass
-  kept.with_export(upload, content => request.compute(() => read(content, mass))) catch e {
+  read(request, upload) catch e {
     Log.line("run {number}'s page doesn't list its ramps: {e}")
     return none
   }
