@@ -4,12 +4,13 @@ import markup
 import server/http { Anyone, Request, Response }
 import server/verbs { Verbs }
 import ./curve { Point }
-import ./fit { Fit, FitId, RampId }
+import ./fit { Fit, FitId }
 import ./hold
 import ./layout { plain }
 import ./plot { Frame, Label }
 import ./sample { Sample }
 import ./selection { Selection }
+import ./source { RampId }
 import ./state { database, State }
 import ./wording
 
@@ -107,10 +108,10 @@ fn body(state: State, ramps: [RampId], entries: [Entry]) -> Html {
     """
 }
 
-// A stored fit has no holds to draw, though a later fit of the same ramp may.
+// A curve has its holds drawn if any of the compared fits on it does.
 fn held_in(ramp: RampId, entries: [Entry]) -> List<Point> {
-  entry = entries.first_where(it => it.ramp() == ramp and not it.fit.source.reaches.is_empty())
-    else return []
+  entry =
+    entries.first_where(it => it.ramp() == ramp and it.fit.source.holds() is :drawn) else return []
   hold.drawn(entry.fit.source.reaches)
 }
 

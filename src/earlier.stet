@@ -2,9 +2,10 @@
 import server/attachments
 import server/store
 import ./analysis { Analysis, Caveats, Multiple, Windows }
-import ./fit { FitId, RampId, Source }
+import ./fit { FitId }
 import ./ramp { Segment }
 import ./sample { Sample }
+import ./source { RampId, Source, only_ramps_place }
 
 pub data UploadV1 {
   sample: Sample,
@@ -33,12 +34,9 @@ pub type RunV1 {
 
 pub RunV1 is store.Row
 
-// A key is converted without its row, so it can't say which heat this was.
-const only_ramp = ""
-
 pub fn UploadV1.source(self) -> Source {
   Source {
-    stored_as: only_ramp,
+    stored_as: only_ramps_place,
     points_in_export: @points_in_export,
     points_in_ramp: @points_in_ramp,
     segment: @heat,
@@ -46,6 +44,6 @@ pub fn UploadV1.source(self) -> Source {
   }
 }
 
-pub fn ramp_of(run: Int) -> RampId? { RampId { run, stored_as: only_ramp } }
+pub fn ramp_of(run: Int) -> RampId? { RampId { run, stored_as: only_ramps_place } }
 
 pub fn fit_of(run: Int) -> FitId? { FitId { run, number: 1 } }

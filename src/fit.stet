@@ -1,12 +1,11 @@
 // One of a run's fits: which ramp it's of, how that's to be fitted, and the result once there is
 // one.
 import server/store
-import ./analysis { Analysis, Caveats, Multiple, Windows }
+import ./analysis { Analysis, Multiple, Windows }
 import ./earlier { RunV1 }
-import ./hold { Reach }
 import ./outcome { Outcome }
-import ./ramp { RampName, Segment }
-import ./sample { KelvinPerMinute, Milligrams }
+import ./sample { KelvinPerMinute }
+import ./source { Source }
 
 // A run's fits count from 1.
 pub data FitId { run: Int, number: Int }
@@ -20,30 +19,6 @@ pub fn FitId.of_code(code: Str) -> FitId? {
 }
 
 pub fn FitId.path(self) -> Href { "/runs/{@run}/fits/{@number}" }
-
-pub data RampId { run: Int, stored_as: Text }
-pub RampId is Ordered
-
-// The ramp that a fit is made from. Its points are kept apart, under `stored_as`.
-pub data Source {
-  stored_as: Text,
-  points_in_export: Size,
-  points_in_ramp: Size,
-
-  // A ramp that an early build read has neither of these, and may include holds.
-  segment: Segment?,
-  caveats: Caveats,
-
-  // The mass that it was read with. One that was saved without this has the upload's.
-  mass: Milligrams? = none,
-
-  // What's drawn of the holds inside it. An earlier build didn't save this.
-  reaches: List<Reach> = [],
-}
-
-pub fn Source.id(self, run: Int) -> RampId { RampId { run, stored_as: @stored_as } }
-
-pub fn Source.name(self) -> RampName? { @segment?.name() }
 
 pub type Fit {
   pub readonly source: Source,

@@ -3,9 +3,9 @@ import error
 import ./analysis { Caveats }
 import ./curve { Point }
 import ./export { Readings, Unreadable }
-import ./fit { Source }
 import ./ramp { Cut, RampName, NoRamp, Program }
 import ./sample { Milligrams }
+import ./source { Source, usual_place }
 import ./thinning
 
 pub type Refused { pub why: error.Sentence }
@@ -56,7 +56,7 @@ pub type Measured {
 fn Measured.new(take cut: Cut, readings: Readings, mass: Milligrams) -> Measured {
   Measured {
     source: Source {
-      stored_as: cut.segment.name().code(),
+      stored_as: usual_place(cut.segment.name()),
       points_in_export: readings.points.size,
       points_in_ramp: cut.points.size,
       segment: cut.segment,

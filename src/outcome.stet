@@ -2,7 +2,8 @@
 // every result that's saved.
 import ./analysis { Analysis, Caveats, Multiple, Windows }
 import ./close_up { CloseUp }
-import ./fit { FitId, Source }
+import ./fit { FitId }
+import ./source { Source }
 import ./state { StoredRamp }
 import ./suggestion
 

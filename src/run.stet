@@ -3,9 +3,10 @@ import server/attachments
 import server/store
 import ./analysis { Multiple, Windows }
 import ./earlier { RunV1, UploadV1 }
-import ./fit { Fit, Source }
+import ./fit { Fit }
 import ./outcome { Outcome }
 import ./sample { Sample }
+import ./source { Source }
 
 // What was uploaded. It never changes.
 pub data Upload { sample: Sample, at: Moment, file_name: Text, export: attachments.File }

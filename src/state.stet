@@ -7,12 +7,13 @@ import ./baseline { Window }
 import ./close_up { CloseUp }
 import ./curve { Degrees, Point }
 import ./earlier
-import ./fit { Fit, FitId, RampId, Source }
+import ./fit { Fit, FitId }
+import ./intake { Measured, Reread }
 import ./listing { Listing }
 import ./outcome { Outcome }
-import ./intake { Measured, Reread }
 import ./run { most_fits, Run }
 import ./sample { KelvinPerMinute, Sample }
+import ./source { RampId, Source, next_place_to_try }
 import ./thinning
 
 pub type State {
@@ -154,12 +155,10 @@ fn State.place_for(self, number: Int, first: Source, measured: Measured) -> Text
     stored == measured.points
   }
 
-  // A stored run's first ramp isn't kept under its name.
-  is_first = first.name() == measured.source.name()
-  var stored_as = copy if is_first { first.stored_as } else { measured.source.stored_as }
+  var stored_as = measured.source.first_place_to_try(first)
   while @ramps.get(RampId { run: number, stored_as }) is some(points)
       and points != measured.points {
-    stored_as += "+"
+    stored_as = next_place_to_try(stored_as)
   }
 
   stored_as
@@ -244,7 +243,7 @@ fn State.replace_curves(edit self, number: Int, fits: [Int], reread: Reread) {
     id.run == number or @close_ups.row(id) == (old @close_ups).row(id)
   }
 
-  (first, next) = (RampId { run: number, stored_as: "" }, RampId { run: number + 1, stored_as: "" })
+  (first, next) = (RampId.least_of(number), RampId.least_of(number + 1))
   _ = @ramps.remove_range(:between(first, next))
   _ = @outlines.remove_range(:between(first, next))
   for fit in fits { @close_ups.remove(FitId { run: number, number: fit }) }

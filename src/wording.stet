@@ -2,9 +2,10 @@
 import ./analysis { Transition, Verdict }
 import ./baseline
 import ./curve { Degrees }
-import ./fit { Fit, Source }
+import ./fit { Fit }
 import ./layout { plain }
 import ./ramp { Segment }
+import ./source { Source }
 
 // Four significant digits at least, since heat flows differ by many powers of ten.
 pub fn figure(value: F64) -> Text {
@@ -38,18 +39,23 @@ const most_holds_named = 10
 
 fn holds(source: Source) -> Text {
   temperatures = source.caveats.holds
-  if temperatures.is_empty() { return "" }
-  named = temperatures.first_items(most_holds_named).map(hold => "{plain(hold)} °C").join(", ")
-  (subject, whose): (Text, Str) = match temperatures.size {
-    1 => ("A hold at {named} is", "Its")
-    count if count <= most_holds_named => ("Holds at {named} are", "Each one's")
-    count =>
-      ("Holds at {named} and {(count - most_holds_named).with_commas()} more are", "Each one's")
+  match source.holds() {
+    :absent => ""
+    :undrawn => "{holds_are(temperatures)} left out."
+    :drawn => {
+      whose = if temperatures.size == 1 { "Its" } else { "Each one's" }
+      "{holds_are(temperatures)} not fitted. {whose} lowest and highest heat flows are drawn, since a sharp melt can look like a hold."
+    }
   }
+}
 
-  // A stored fit's plots don't have its holds.
-  if source.reaches.is_empty() { return "{subject} left out." }
-  "{subject} not fitted. {whose} lowest and highest heat flows are drawn, since a sharp melt can look like a hold."
+fn holds_are(temperatures: [Degrees]) -> Text {
+  named = temperatures.first_items(most_holds_named).map(hold => "{plain(hold)} °C").join(", ")
+  match temperatures.size {
+    1 => "A hold at {named} is"
+    count if count <= most_holds_named => "Holds at {named} are"
+    count => "Holds at {named} and {(count - most_holds_named).with_commas()} more are"
+  }
 }
 
 // Says why no transition was marked.
