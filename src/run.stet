@@ -5,11 +5,15 @@ import ./analysis { Multiple, Windows }
 import ./earlier { RunV1, UploadV1 }
 import ./fit { Fit }
 import ./outcome { Outcome }
-import ./sample { Sample }
+import ./sample { Milligrams, Sample }
 import ./source { Source }
 
 // What was uploaded. It never changes.
 pub data Upload { sample: Sample, at: Moment, file_name: Text, export: attachments.File }
+
+// The mass that one of its ramps was read with. One that was saved before masses could be corrected
+// doesn't say.
+fn Upload.mass_of(self, source: Source) -> Milligrams { source.mass else @sample.mass }
 
 pub const most_fits = 12
 
@@ -23,9 +27,9 @@ pub type Run {
   claim every number, _ in @fits { number <= @last_fit }
 
   // Fit 1 has the run's present rate, and every fit's ramp was read with its present mass.
-  claim @fits.get(1) is some(first) and first.rate == (@corrected else @upload.sample).heating_rate
+  claim @fits.get(1) is some(first) and first.rate == present(@upload, @corrected).heating_rate
   claim every _, fit in @fits {
-    (fit.source.mass else @upload.sample.mass) == (@corrected else @upload.sample).mass
+    @upload.mass_of(fit.source) == present(@upload, @corrected).mass
   }
 
   // A fit is kept until it's removed.
@@ -35,6 +39,9 @@ pub type Run {
 
   // Only a correction changes the details.
   claim every method except [correct] { @sample() == (old self).sample() }
+
+// A run's present details, for its claims. It's kept apart from `Run.sample`, which they check.
+spec fn present(upload: Upload, corrected: Sample?) -> Sample { corrected else upload.sample }
 
 pub Run is store.Row {
   version = 2
@@ -54,7 +61,7 @@ pub fn Run.new(take upload: Upload, take first: Source) -> Run {
 
 fn Run.with_first(take upload: Upload, take first: Fit) -> Run {
   require first.rate == upload.sample.heating_rate
-  require (first.source.mass else upload.sample.mass) == upload.sample.mass
+  require upload.mass_of(first.source) == upload.sample.mass
 
   var fits = Map<Int, Fit>()
   fits[1] = first
@@ -135,7 +142,7 @@ pub spec fn Run.differs_only_at(self, was: Run, number: Int) -> Bool {
 // Returns the number of the first fit that asks the same, or else of the new one. It's none if the
 // run has no room for that.
 pub fn Run.add(edit self, take new: Fit) -> Int? {
-  require (new.source.mass else @upload.sample.mass) == @sample().mass
+  require @upload.mass_of(new.source) == @sample().mass
 
   spec is_repeat = any _, fit in old @fits { fit.asks_the_same(old new) }
   claim (result is none) == (not is_repeat and (old @fits).size == 12)
