@@ -251,12 +251,6 @@ fn State.replace_curves(edit self, number: Int, fits: [Int], reread: Reread) {
   @listings.put(number, :ramps(reread.program))
 }
 
-fn State.has_another_mass(self, was: State, number: Int) -> Bool {
-  @runs.get(number) is some(now)
-    and was.runs.get(number) is some(earlier_run)
-    and now.sample().mass != earlier_run.sample().mass
-}
-
 pub fn State.record(edit self, outcome: Outcome) {
   spec id = outcome.id
   claim @differs_only_at(old self, id)
@@ -312,72 +306,103 @@ pub State is saved_state.Stored {
   keeps_files = true
 
   fn rules(before: State, after: State, edit tx: Tx) {
-    State { runs, listings: _, ramps, outlines, close_ups: _, last_number: _ } = after
+    // A new table has to be named here, so that its rules aren't forgotten.
+    State { runs: _, listings: _, ramps: _, outlines: _, close_ups: _, last_number: _ } = after
 
-    uploads_stay = runs.all_changes(before.runs, (_, old_run, new_run) => {
-      was = old_run else return true
-      new_run is some(now) and now.upload == was.upload
-    })
-
-    kept_uploads = tx.keeps_rule("an upload is never removed or altered", uploads_stay)
+    kept_uploads =
+      tx.keeps_rule("an upload is never removed or altered", uploads_stay(before, after))
     proved require kept_uploads
 
-    curves_stay = ramps.all_changes(before.ramps, (id, old_ramp, _) => {
-      old_ramp is none or after.has_another_mass(before, id.run)
-    })
-      and outlines.all_changes(before.outlines, (id, old_outline, _) => {
-        old_outline is none or after.has_another_mass(before, id.run)
-      })
+    kept_readings = tx.keeps_rule(
+      "a curve stays until its run's mass changes",
+      ramps_and_outlines_stay(before, after),
+    )
+    proved require kept_readings
 
-    kept_curves = tx.keeps_rule("a curve stays until its run's mass changes", curves_stay)
-    proved require kept_curves
-
-    starts_whole = runs.all_changes(before.runs, (number, old_run, new_run) => {
-      now = new_run else return true
-      now.fits.all((fit_number, fit) => {
-        is_new = old_run?.fits.has(fit_number) != some(true)
-        if not (is_new or after.has_another_mass(before, number)) { return true }
-        ramp = fit.source.id(number)
-        fit.fitted is none and ramps.has(ramp) and outlines.has(ramp)
-      })
-    })
-
-    kept_start =
-      tx.keeps_rule("a new or reweighed fit has its curves, and no result yet", starts_whole)
+    kept_start = tx.keeps_rule(
+      "a new or reweighed fit has its curves, and no result yet",
+      fits_start_whole(before, after),
+    )
     proved require kept_start
 
-    ramps_stay = runs.all_changes(before.runs, (_, old_run, new_run) => {
-      was = old_run else return true
-      now = new_run else return true
-      now.fits.all((number, fit) => {
-        earlier_fit = was.fits.get(number) else return true
-        rate = if number == 1 { now.sample().heating_rate } else { earlier_fit.rate }
-        has_its_ramp = if now.sample().mass == was.sample().mass {
-          fit.source == earlier_fit.source
-        } else {
-          fit.source.name() == earlier_fit.source.name()
-        }
+    kept_fits = tx.keeps_rule(
+      "a fit keeps its ramp, and its own rate or the run's",
+      fits_keep_source_and_rate(before, after),
+    )
+    proved require kept_fits
 
-        has_its_ramp and fit.rate == rate
-      })
-    })
-
-    kept_ramps = tx.keeps_rule("a fit keeps its ramp, and its own rate or the run's", ramps_stay)
-    proved require kept_ramps
-
-    numbers_are_new = runs.all_changes(before.runs, (_, old_run, new_run) => {
-      was = old_run else return true
-      now = new_run else return true
-      now.last_fit >= was.last_fit
-        and now.fits.all((number, _) => was.fits.has(number) or number > was.last_fit)
-    })
-
-    kept_numbers = tx.keeps_rule("a fit's number is never reused", numbers_are_new)
+    kept_numbers =
+      tx.keeps_rule("a fit's number is never reused", fit_numbers_are_new(before, after))
     proved require kept_numbers
 
     // This is only proved, since thinning again would hold up every other change.
     if not tx.skips_proof {
-      proved require if before.outlines_are_true() { after.outlines_are_true() }
+      proved require outlines_stay_true(before, after)
     }
   }
+}
+
+fn uploads_stay(before: State, after: State) -> Bool {
+  after.runs.all_changes(before.runs, (_, old_run, new_run) => {
+    was = old_run else return true
+    new_run is some(now) and now.upload == was.upload
+  })
+}
+
+fn ramps_and_outlines_stay(before: State, after: State) -> Bool {
+  after.ramps.all_changes(before.ramps, (id, old_ramp, _) => {
+    old_ramp is none or mass_changes(before, after, id.run)
+  })
+    and after.outlines.all_changes(before.outlines, (id, old_outline, _) => {
+      old_outline is none or mass_changes(before, after, id.run)
+    })
+}
+
+fn fits_start_whole(before: State, after: State) -> Bool {
+  after.runs.all_changes(before.runs, (number, old_run, new_run) => {
+    now = new_run else return true
+    now.fits.all((fit_number, fit) => {
+      is_new = old_run?.fits.has(fit_number) != some(true)
+      if not (is_new or mass_changes(before, after, number)) { return true }
+      ramp = fit.source.id(number)
+      fit.fitted is none and after.ramps.has(ramp) and after.outlines.has(ramp)
+    })
+  })
+}
+
+fn fits_keep_source_and_rate(before: State, after: State) -> Bool {
+  after.runs.all_changes(before.runs, (_, old_run, new_run) => {
+    was = old_run else return true
+    now = new_run else return true
+    now.fits.all((number, fit) => {
+      earlier_fit = was.fits.get(number) else return true
+      rate = if number == 1 { now.sample().heating_rate } else { earlier_fit.rate }
+      has_its_ramp = if now.sample().mass == was.sample().mass {
+        fit.source == earlier_fit.source
+      } else {
+        fit.source.name() == earlier_fit.source.name()
+      }
+
+      has_its_ramp and fit.rate == rate
+    })
+  })
+}
+
+fn fit_numbers_are_new(before: State, after: State) -> Bool {
+  after.runs.all_changes(before.runs, (_, old_run, new_run) => {
+    was = old_run else return true
+    now = new_run else return true
+    now.last_fit >= was.last_fit
+      and now.fits.all((number, _) => was.fits.has(number) or number > was.last_fit)
+  })
+}
+
+spec fn outlines_stay_true(before: State, after: State) -> Bool {
+  not before.outlines_are_true() or after.outlines_are_true()
+}
+
+fn mass_changes(before: State, after: State, number: Int) -> Bool {
+  after.runs.get(number) is some(now)
+    and before.runs.get(number) is some(was)
+    and now.sample().mass != was.sample().mass
 }
