@@ -1,28 +1,53 @@
 # DSC Run Notebook
 
-An HTTP service that keeps a lab's differential scanning calorimetry runs. Upload an instrument's
-export, and the run gets a page with its thermogram and two fitted baselines. The glass transition
-is marked where the curve is halfway between them, but only if the step stands out from their
-noise. Otherwise the page says why not. Any of a run's heats and coolings can be fitted too, up to
-12 fits at a time. Runs can be searched and their details corrected, and fits compared and exported
-as CSV.
+This is a web service for a polymer lab that runs differential scanning calorimetry (DSC). It keeps
+all of the lab's runs in one searchable notebook, and finds their glass transitions.
 
-## Running it
+You upload an instrument's export, and the run gets a page with its thermogram. The service fits a
+straight baseline in a window of temperatures on each side of the step, and marks the glass
+transition where the curve is halfway between the two lines. It does so only if the step stands out
+from their noise, and otherwise the page says why not. You can pick the windows yourself, fit any of
+the run's other heats and coolings, correct its details, compare fits on one plot, and export their
+values as CSV.
+
+Before you put a number in a report, read the [known limits](#known-limits). Before you upgrade, read
+about [data from earlier builds](#data-from-earlier-builds).
+
+## Your first run
+
+Build the server and start it, from this folder:
 
     stet build
     tmp/main
 
-Then open http://127.0.0.1:8080. `HOST` and `PORT` move it, `HOSTS` lists the names that it answers
-to, and `DATA` is the folder for its data, `data` by default. **Nobody signs in,** so keep it on a
-network that only the lab can reach.
+In another terminal, in the same folder, upload the example. It's a made-up run of 10 mg at 10 K/min.
 
-The pages' forms work from a script too:
+    curl 127.0.0.1:8080/runs -F name=Polystyrene -F mass=10 -F heating_rate=10 -F export=@examples/polystyrene.csv
 
-    curl -i 127.0.0.1:8080/runs -F name=Polystyrene -F mass=10 -F heating_rate=10 -F export=@examples/polystyrene.csv
-    curl -i 127.0.0.1:8080/runs/1/windows -d 'lower_start=50&lower_end=85&upper_start=117&upper_end=150&multiple=5'
-    curl -i 127.0.0.1:8080/runs/1/fits -d 'ramp=heat1&rate=10'
-    curl -i 127.0.0.1:8080/runs/1/details -d 'name=Polystyrene&mass=9.8&heating_rate=10'
-    curl 127.0.0.1:8080/fits.csv
+Open http://127.0.0.1:8080/runs/1. The page says **"Glass transition at 101.02 °C"**, with a change in
+heat capacity (ΔCp) of 0.3005 J/(g·K). Those come from windows that the service suggested. Now pick
+your own, give the fit a second to finish, and export a few of its values:
+
+    curl 127.0.0.1:8080/runs/1/windows -d 'lower_start=50&lower_end=85&upper_start=117&upper_end=150'
+    sleep 1
+    curl -s 127.0.0.1:8080/fits.csv | cut -d, -f2,6,8,9
+
+That prints:
+
+    sample,windows,status,tg_c
+    "Polystyrene","picked","transition","101.0434"
+
+You can do all of this in a browser too, starting from http://127.0.0.1:8080.
+
+## Settings and routes
+
+`HOST` and `PORT` set the server's address, and `HOSTS` lists the names that it answers to. `DATA` is the
+folder for its data, which is `data` by default. **Nobody signs in,** so keep it on a network that only
+the lab can reach.
+
+A *ramp* is one heat or one cooling of a run. A *fit* is a ramp with two windows and their result. An
+upload makes fit 1, and a run can have up to 12 fits at a time. A fit's *multiple* is how many times the
+noise its step has to be.
 
 | Route | What it does |
 |-|-|
@@ -37,10 +62,7 @@ The pages' forms work from a script too:
 | `POST /runs/1/fits/2/remove` | Removes it. Fit 1 can't be removed |
 | `GET /runs/1/export` | The raw export, as it was uploaded |
 | `GET /compare?run=1&fit=2.3` | Up to 50 fits on one plot, here all of run 1's and fit 3 of run 2. Each ramp is drawn once |
-| `GET /fits.csv` | A row for every fit, or for those named by `run` and `fit`, or found by `q` |
-
-**Back up `DATA` before you upgrade.** A build from before the rule for smoothing can't open what this
-one saves.
+| `GET /fits.csv` | A row for every fit, or for those named by `run` and `fit`. With `q`, it keeps just the runs that the search finds |
 
 ## Correcting a run
 
@@ -50,15 +72,14 @@ and its fits with their numbers, picked windows and multiples. Fit 1 takes the c
 other fits keep their own. While the details differ from the upload's, the page gives those too.
 
 A new name or rate moves no transition. A new mass has the export read again, and every fit made again
-in the background. It gets 422, and nothing changes, if the export would be refused today with that
-mass, or if fit 1 is a stored one whose heat has no number or can't be fitted today.
+in the background. It gets 422, and nothing changes, if the export would be refused with that mass.
 
 A repeated upload gives the lowest-numbered run that has that export and those details at present.
 
 ## Exports that it reads
 
-A table separated by commas, semicolons or tabs, in UTF-8, Latin-1 or UTF-16, of up to 32 MiB and a
-million readings. Lines may end in LF, CR or both. Decimal commas are fine, but thousands separators
+An export is a table separated by commas, semicolons or tabs, in UTF-8, Latin-1 or UTF-16, of up to 32 MiB
+and a million readings. Lines may end in LF, CR or both. Decimal commas are fine, but thousands separators
 aren't. It needs a row of headings that has `Temperature` or `Temp`, and `Heat Flow` or `DSC`. Units go
 before or after those names, or in a row below: °C, K or °F, and µW, mW, W, mW/g, W/g or mW/mg. Any other
 unit, such as `%`, is refused.
@@ -93,28 +114,6 @@ that doesn't fit is passed over as a note, even if it was a reading, and two not
 `Indium,156.6,28.7` need a `#`. The rule starts at the first headings, so a table above those is
 passed over.
 
-Check a run's plot and its count of readings, since **these are still misread without a warning:**
-- An unusual unit before its column's name, if the heading doesn't open with it in brackets, as in
-  `BTU/h Heat Flow`.
-- Units that are only in a note, in a row above the headings, or together in one cell, as in `# [K] [W/g]`.
-- Thousands separators, if no reading has a decimal mark.
-- A note between readings that could be the table's own headings, such as `Second heat, DSC, same temp`
-  in a table of three columns with commas.
-- Readings that change, without new headings, to a separator other than a comma, a semicolon, a tab,
-  `|` or spaces. They're skipped, as are those that change to `|` or spaces and have other columns too.
-- Rows that have lost or gained a column, but still fit. With numbers under both headings they're read,
-  and with a blank under one they're skipped.
-
-Any fit that you add to a stored run is read from its kept export by today's rules. If that export would
-be refused today, no fit can be added, and you're told why. Its list of ramps and its other fits stay as they
-were read, until you correct its mass. Uploading the export again with the same details only gives that run,
-so **to have a misread run read afresh, upload it under another name.** If fit 1 gives no heat's number,
-it was read without the rules for holds, narrower heats and the last digit, and those don't apply even
-when you pick its windows again. The page says so, and its `ramp` in the CSV is blank.
-
-A kept export is found in `DATA/blobs` by its size and hash. That relies on how Stet stores such files
-today, so run the tests when you upgrade Stet.
-
 ## Ramps and holds
 
 A heat is a rise of 5 °C or more, and a cooling is such a fall. Each ends the other, and each kind
@@ -134,17 +133,7 @@ an end of the ramp.
 
 A sharp melt can look like a hold, so **every plot that has such a hold in its range draws the lowest and
 the highest heat flow** of the readings left out with it, each at its own temperature. A hold at an end of
-the ramp isn't drawn. Nor are those of a fit that was stored before this rule, whose page says that they're
-left out.
-
-The rule takes the readings to be evenly spaced in time, and it has limits:
-- It misses a shorter stay, such as half a minute at 10 K/min, and a hold that was logged too seldom
-  or that wanders too far to crowd a quarter of a degree. Those are fitted as part of the ramp.
-- A stretch at under about 1/32 of that rate is taken for a row of holds. In whole degrees it's 1/8, or
-  as much as 1/4 if there are only a reading or two to a degree.
-- A far slower ramp next to an end of this one may count as a hold there, which costs it a degree.
-- Holds less than about 0.75 °C apart are named as one.
-- The recovery after a hold is kept. Check a window that has a hold inside it or just before it.
+the ramp isn't drawn.
 
 ## Noise and smoothing
 
@@ -152,22 +141,6 @@ A step has to be the multiple times the larger residual spread, and the multiple
 error. Smoothed readings tell less than independent ones, so **in that error, a window's n readings count
 as n (1 − r) / (1 + r) − 3,** but as at least 3 and at most n. Here r is the correlation of each residual
 with the next. If this stops a mark, the reason says so. It changes no line and no spread.
-
-Noise alone is still marked now and then. These odds are from simulating the rule on straight lines with
-normal noise, a reading every 0.1 °C, a multiple of 5, and picked windows about 60 °C apart:
-
-| Noise | Each window | Marked |
-|-|-|-|
-| Independent | 10 °C | None of 2 million |
-| Independent | 1 °C | 1 in 40,000 |
-| Keeps 0.82 of the last reading's, as a lag of 3 s does at 10 K/min | 10 °C | 1 in 6,000 |
-| The same | 2 °C | 1 in 200 |
-| The same, with as much independent noise added | 10 °C | 1 in 600 |
-| Keeps 0.98 of the last reading's | 10 °C | 1 in 90 |
-
-So the rule's limit is noise that wanders for more than about a tenth of a window, or that wanders beneath
-faster noise. Pick wider windows for those. A bend counts as smoothing too, so a small step on a curved
-baseline may need closer windows.
 
 ## When suggested windows are trusted
 
@@ -195,7 +168,75 @@ last digit only if no other meets the rule. It then marks nothing, and says why.
 suggestion may be marked with a hold exactly 5 °C from its gap, or with one within 5 °C of it at an end
 of the ramp. Picked windows never are.
 
-It would rather give no number than a false one, and it has limits:
+## Known limits
+
+### Exports that are misread without a warning
+
+Check each run's plot and its count of readings, because none of these is refused.
+
+- A unit is given only in a heading, or in a cell below one. Units are ignored if they're only in a note,
+  in a row above the headings, or together in one cell, as in `# [K] [W/g]`.
+- An unusual unit before its column's name is ignored, unless the heading opens with it in brackets. So
+  `BTU/h Heat Flow` is read as mW.
+- `?W`, which is what `µW` becomes in a file that's saved as ASCII, is read as watts.
+- A thousands separator is read as a decimal mark, if no reading has a decimal mark of its own.
+- A short row with numbers under both headings is a reading. So rows that have lost or gained a column,
+  but still fit, are read from the wrong cells. With a blank under one heading, they're skipped.
+- A note or a table of results that has numbers under both headings is read as readings.
+- A row whose first label begins with `#`, such as `#2 heat`, is skipped as a comment.
+- A note between readings is taken for headings if it could be the table's own, as
+  `Second heat, DSC, same temp` could in a table of three columns with commas.
+- Readings are skipped if they change, without new headings, to a separator other than a comma, a
+  semicolon, a tab, `|` or spaces. So are those that change to `|` or spaces and have other columns too.
+- Of two heats side by side, only the first is read.
+
+### Good exports that are refused
+
+- UTF-16 needs a byte-order mark.
+- The units `℃` and `W g⁻¹` are refused. Write `°C` and `W/g`.
+- The heading `DSC Temperature` is refused if it comes before `Heat Flow`.
+
+### Marks that can be wrong
+
+- A change of heating rate can be marked as a transition.
+- So can rounding, if the export's numbers are padded with zeros.
+- A mark can fall where readings are missing.
+- A hold inside a picked window can spoil the result, since the readings from the curve's recovery are
+  kept. Check any window that has a hold inside it or just before it.
+
+Noise alone is still marked now and then. These odds are from simulating the rule on straight lines with
+normal noise, a reading every 0.1 °C, a multiple of 5, and picked windows about 60 °C apart:
+
+| Noise | Each window | Marked |
+|-|-|-|
+| Independent | 10 °C | None of 2 million |
+| Independent | 1 °C | 1 in 40,000 |
+| Keeps 0.82 of the last reading's, as a lag of 3 s does at 10 K/min | 10 °C | 1 in 6,000 |
+| The same | 2 °C | 1 in 200 |
+| The same, with as much independent noise added | 10 °C | 1 in 600 |
+| Keeps 0.98 of the last reading's | 10 °C | 1 in 90 |
+
+So the rule's limit is noise that wanders for more than about a tenth of a window, or that wanders beneath
+faster noise. Pick wider windows for those. A bend counts as smoothing too, so a small step on a curved
+baseline may need closer windows.
+
+### Ramps and holds that are mistaken
+
+The rule for holds takes the readings to be evenly spaced in time.
+
+- It misses a shorter stay, such as half a minute at 10 K/min, and a hold that was logged too seldom
+  or that wanders too far to crowd a quarter of a degree. Those are fitted as part of the ramp.
+- A stretch at under about 1/32 of that rate is taken for a row of holds. In whole degrees it's 1/8, or
+  as much as 1/4 if there are only a reading or two to a degree.
+- A far slower ramp next to an end of this one may count as a hold there, which costs it a degree.
+- Holds less than about 0.75 °C apart are named as one.
+- In an export that only cools, a bare jump back to the top may pass for a heat of two readings. You then
+  have to add the coolings' fits yourself.
+
+### Steps that suggested windows miss or mistake
+
+The search would rather give no number than a false one.
+
 - **It misses real steps** that are within about 15% of the ramp from an end, the start-up hook or a
   peak, that take up more than about a quarter of the ramp, or that overshoot by more than four times
   their height. It may miss one whose baselines are curved or have very different slopes, or whose
@@ -205,15 +246,42 @@ It would rather give no number than a false one, and it has limits:
   into the shape of a step. Two steps may be read as one if they're less than about 15% of the ramp
   apart, or if one is much smaller.
 - Of several clear steps, it gives only the clearest.
-- A result that was saved before there was this rule keeps its number until you pick its windows or
-  correct its run's mass.
+
+### Kept exports
+
+- Uploading an export again doesn't replace a kept one that's lost.
+- A kept export is found in `DATA/blobs` by its size and hash. That relies on how Stet stores such files
+  today, so run the tests when you upgrade Stet.
+
+## Data from earlier builds
+
+**Back up `DATA` before you upgrade.** This build opens what any earlier one saved, but a build from
+before the rule for smoothing can't open what this one saves.
+
+A stored run isn't read or fitted again just because the rules have changed:
+- **A result** stays as it was saved until you pick its windows or correct its run's mass. So it may not
+  meet today's rules for suggested windows, for holds near the gap or for smoothing.
+- **The list of ramps and the fits' readings** stay as they were read until you correct the run's mass.
+  Uploading the export again with the same details only gives that run, so to have a misread run read
+  afresh, upload it under another name.
+- **A fit that you add** is read from the kept export by today's rules. If that export would be refused
+  today, no fit can be added, and you're told why. If the new fit's readings differ from a stored fit's,
+  a comparison gives each its own curve.
+- **A fit that was saved before holds were drawn** keeps its plots until you correct the mass, and its page
+  says that its holds are left out. In a comparison, a curve has its holds drawn if any of the compared
+  fits on it does.
+- **A fit 1 that gives no heat's number** was read without the rules for holds, narrower heats and the last
+  digit, and those don't apply even when you pick its windows again. The page says so, its `ramp` in the
+  CSV is blank, and it has a curve of its own in a comparison. A fit 1 of a cooling always has a number.
+- **A change of mass gets 422** if fit 1's heat has no number or can't be fitted today, or if the export
+  would be refused today with that mass. The name and the rate can still be corrected.
 
 ## What's proved, and what's tested
 
 The proofs cover every input, but not a call that panics or runs out of memory. They take Stet's store
-at its word.
+at its word, and they don't cover data that an earlier build saved.
 
-**Proved of a fit:**
+**This is proved of a fit:**
 - Each baseline is fitted from its own window. No point outside that window can change it. There's
   no line only if the window has fewer than 10 readings, or they're all at one temperature.
 - A line, its residual spread and its r are what the textbook's formulas give in floating point. No
@@ -237,7 +305,7 @@ at its word.
   and are far enough apart: 0.000001 W/g, and the multiple of both spreads and of the step's standard
   error, with and without the allowance for smoothing.
 
-**Proved of what's saved,** for every route and job:
+**This is proved of what's saved,** for every route and job:
 - A fit's saved result is for the multiple, and any picked windows, that are saved with the fit.
 - A result is made from the ramp, the holds and the last digit that were saved for that fit. A fit
   always names the same ramp, and a stored ramp or thinned ramp is removed or altered only when its
@@ -261,7 +329,7 @@ at its word.
 - Adding a fit, picking its windows, saving its result or removing it changes no other fit. That each
   route acts on the right fit is only tested.
 
-**Proved of the plots:**
+**This is proved of the plots:**
 - Thinning keeps each bucket's lowest and highest point, invents none, and leaves at most 1,600.
 - A page's thermogram is drawn from its fit's stored ramp, thinned. A comparison draws each of its fits'
   stored ramps once.
@@ -271,11 +339,7 @@ at its word.
   hold in their range, however the ramp is thinned. Finding those two readings, and that a comparison has
   them, are only tested.
 
-Nothing checks old data against these proofs. A result keeps what it was saved with until you pick its
-windows or correct its run's mass, so one from before the rule for suggested windows, for holds near
-the gap or for smoothing, may not meet it.
-
-**Only tested:**
+**These are only tested:**
 - That rounding leaves the lines and their spreads near their true values, against exact arithmetic.
 - That smoothed noise is seldom marked, and that clear steps on smoothed or gently curved baselines are.
 - That ΔCp is worked out rightly from the step and the fit's rate.
@@ -293,3 +357,9 @@ the gap or for smoothing, may not meet it.
 - That no curve makes a fit panic.
 - That an accepted run, fit, pick or correction survives crashes, disk faults and other chemists, and
   is then fitted.
+
+## Working on it
+
+`stet prove --thorough` checks the proofs, and `stet test --thorough --scripts` runs the tests. A module's
+own tests are beside it in src/, and those that drive the whole server are in src/scenes/, by subject.
+NOTES.md has the rules that must always hold, and the finer rules that this page leaves out.
