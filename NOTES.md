@@ -25,14 +25,14 @@
 12. An accepted export loses no row that has numbers under both headings and isn't a comment.
 13. °C or mW is never assumed once the export has given another unit for that quantity.
 
-README.md's "Data from earlier builds" says where a stored fit is let off rules 3 to 6.
+The only exceptions are for stored fits, and are in README.md under "Data from earlier builds".
 
 ## Other rules
 
 ### Exports
 - An export that can't be read is refused at once, and isn't kept.
-- A row with a blank temperature or heat flow is skipped. Neither it nor a reading that's commented out
-  is ever taken for headings.
+- A row with a blank temperature or heat flow is skipped, but one with a number and a non-number refuses
+  the export. A reading that's commented out, or that leaves one number blank, is never taken for headings.
 - An export is refused if it's unclear which headings its readings belong under. That's so if they
   follow a row with other words under both headings, as another table's do, or if later headings have
   rows of numbers below them but no readings. A comment counts as such a row only if the table's own

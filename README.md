@@ -204,8 +204,10 @@ Check each run's plot and its count of readings, because none of these is refuse
 - A hold inside a picked window can spoil the result, since the readings from the curve's recovery are
   kept. Check any window that has a hold inside it or just before it.
 
-Noise alone is still marked now and then. These odds are from simulating the rule on straight lines with
-normal noise, a reading every 0.1 °C, a multiple of 5, and picked windows about 60 °C apart:
+### Noise that's marked
+
+Noise alone is still marked now and then. These odds are from simulating the rule for smoothing on straight
+lines with normal noise, a reading every 0.1 °C, a multiple of 5, and picked windows about 60 °C apart:
 
 | Noise | Each window | Marked |
 |-|-|-|
