@@ -34,10 +34,11 @@ pub fn parse(export: [u8], mass: Milligrams) -> Readings {
   for text in whole.split('\n') {
     line_number += 1
     above = replace(edit previous, text)
-    if text.size > max_line_bytes and not text.is_blank() { fail Unreadable.long_line(line_number) }
+    if text.is_blank() { continue }
+    if text.size > max_line_bytes { fail Unreadable.long_line(line_number) }
 
     match Line(text, line_number, above, current?.columns) {
-      :nothing => {}
+      :preamble => {}
       :headings(found, as_a_row) => {
         if edit current is some(ended) and as_a_row is some(row) {
           ended.end_before(row, edit precedent)

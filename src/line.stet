@@ -4,8 +4,9 @@ import ./cells
 import ./columns { Columns }
 import ./headings { Headings }
 
+// A blank line has no meaning, and isn't one of these.
 pub type Line =
-  | nothing  // It's blank, or a note above the first headings.
+  | preamble  // a note above the first headings
   | row(Row)
 
   // If there's a table above, this is also the line as a row of that one, which it may really be.
@@ -34,10 +35,9 @@ pub type Gap =
 pub fn Line.new(text: Str, line_number: Int, above: Str, under: Columns?) -> Line {
   from text
 
-  if text.is_blank() { return :nothing }
   columns = under else {
-    if not headings.may_be_in(text) { return :nothing }
-    return :headings(Headings.read(text, above) else return :nothing, none)
+    if not headings.may_be_in(text) { return :preamble }
+    return :headings(Headings.read(text, above) else return :preamble, none)
   }
 
   split = cells.split(text, columns.separator)
