@@ -7,11 +7,11 @@ import server/verbs { Verbs }
 import ./analysis { Multiple, Windows }
 import ./curve { Celsius }
 import ./fitting
+import ./intake { Refused }
 import ./kept
 import ./listing { Listing }
 import ./picking
 import ./ramp { RampName }
-import ./intake { Refused }
 import ./sample { KelvinPerMinute }
 import ./state { database }
 import ./wording

@@ -1,7 +1,7 @@
 // Where a table has its temperatures and heat flows, and the units that they're in.
 import csv
-import ./units { FlowUnit, Said, TemperatureUnit, Unit }
 import ./cells { words }
+import ./units { FlowUnit, Said, TemperatureUnit, Unit }
 
 // One of the two columns that are read.
 pub data Column<U> {

@@ -6,10 +6,10 @@ import server/rules
 import server/verbs { Verbs }
 import ./fit { FitId }
 import ./fitting
+import ./intake { Refused, Reread }
 import ./kept
 import ./layout { plain }
 import ./ramp { RampName }
-import ./intake { Refused, Reread }
 import ./run { Run }
 import ./sample { Milligrams }
 import ./state { database }

@@ -4,9 +4,9 @@ import markup
 import tasks
 import server/http { Request }
 import server/rules
+import ./intake { Refused }
 import ./kept
 import ./ramp { Program }
-import ./intake { Refused }
 import ./run { Upload }
 import ./state { database }
 import ./wording

@@ -9,9 +9,9 @@ import server/rules
 import server/verbs { Verbs }
 import ./fit { FitId }
 import ./fitting
+import ./intake { Measured }
 import ./layout { plain }
 import ./ramp { Program }
-import ./intake { Measured }
 import ./run { Run, Upload }
 import ./sample { KelvinPerMinute, Milligrams, SampleName, Quantity, Sample }
 import ./state { database, State }
